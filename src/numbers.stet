@@ -1,0 +1,206 @@
+// Sets of numbers, as unions of ranges. Every condition on an input or on a target is one of these.
+import ./fraction { Fraction, is_below }
+
+pub data Bound { at: Fraction, is_included: Bool }
+
+// A range with no bound on one side goes on forever.
+pub data Range { low: Bound?, high: Bound? }
+
+// The ranges are in rising order, and none is empty or touches the next.
+pub type NumberSet { pub readonly ranges: List<Range> }
+
+spec fn is_above_low(x: Fraction, low: Bound?) -> Bool {
+  bound = low else return true
+  if bound.is_included { not is_below(x, bound.at) } else { is_below(bound.at, x) }
+}
+
+spec fn is_under_high(x: Fraction, high: Bound?) -> Bool {
+  bound = high else return true
+  if bound.is_included { not is_below(bound.at, x) } else { is_below(x, bound.at) }
+}
+
+pub spec fn Range.holds(self, x: Fraction) -> Bool {
+  is_above_low(x, @low) and is_under_high(x, @high)
+}
+
+pub spec fn NumberSet.holds(self, x: Fraction) -> Bool {
+  any range in @ranges { range.holds(x) }
+}
+
+fn Range.is_empty(self) -> Bool {
+  claim every x: Fraction {
+    if result { not @holds(x) }
+  }
+
+  (some(low), some(high)) = (@low, @high) else return false
+  order = low.at.compare(high.at)
+  order > 0 or (order == 0 and not (low.is_included and high.is_included))
+}
+
+// Returns the range's number, if it has just one.
+pub fn Range.only_number(self) -> Fraction? {
+  low = try @low
+  if @high == low { low.at } else { none }
+}
+
+fn higher_low(a: Bound?, b: Bound?) -> Bound? {
+  claim every x: Fraction {
+    is_above_low(x, result) == (is_above_low(x, a) and is_above_low(x, b))
+  }
+
+  first = a else return b
+  second = b else return a
+  order = first.at.compare(second.at)
+  if order > 0 or (order == 0 and second.is_included) { a } else { b }
+}
+
+fn lower_high(a: Bound?, b: Bound?) -> Bound? {
+  claim every x: Fraction {
+    is_under_high(x, result) == (is_under_high(x, a) and is_under_high(x, b))
+  }
+
+  first = a else return b
+  second = b else return a
+  order = first.at.compare(second.at)
+  if order < 0 or (order == 0 and second.is_included) { a } else { b }
+}
+
+fn Range.overlap(self, other: Range) -> Range {
+  claim every x: Fraction { result.holds(x) == (@holds(x) and other.holds(x)) }
+
+  Range { low: higher_low(@low, other.low), high: lower_high(@high, other.high) }
+}
+
+fn Bound.other_side(self) -> Bound { Bound { at: @at, is_included: not @is_included } }
+
+fn Range.outside(self) -> NumberSet {
+  claim every x: Fraction { result.holds(x) == not @holds(x) }
+
+  var ranges = List<Range>()
+  if @low is some(low) { ranges.push(Range { low: none, high: low.other_side() }) }
+  if @high is some(high) { ranges.push(Range { low: high.other_side(), high: none }) }
+  NumberSet { ranges }
+}
+
+pub fn NumberSet.nothing() -> NumberSet {
+  claim every x: Fraction { not result.holds(x) }
+
+  NumberSet { ranges: [] }
+}
+
+pub fn NumberSet.everything() -> NumberSet {
+  claim every x: Fraction { result.holds(x) }
+
+  NumberSet { ranges: [Range { low: none, high: none }] }
+}
+
+pub table Relation | symbol: Str {
+  below            | "<"
+  at_most          | "<="
+  equal            | "=="
+  unequal          | "!="
+  at_least         | ">="
+  above            | ">"
+}
+
+// Returns the numbers that have this relation to zero.
+pub fn Relation.to_zero(self) -> NumberSet {
+  claim every x: Fraction {
+    result.holds(x) == match self {
+      :below => x.top() < 0
+      :at_most => x.top() <= 0
+      :equal => x.top() == 0
+      :unequal => x.top() != 0
+      :at_least => x.top() >= 0
+      :above => x.top() > 0
+    }
+  }
+
+  open = Bound { at: Fraction(0), is_included: false }
+  closed = open.other_side()
+  ranges: List<Range> = match self {
+    :below => [Range { low: none, high: open }]
+    :at_most => [Range { low: none, high: closed }]
+    :equal => [Range { low: closed, high: closed }]
+    :unequal => [Range { low: none, high: open }, Range { low: open, high: none }]
+    :at_least => [Range { low: closed, high: none }]
+    :above => [Range { low: open, high: none }]
+  }
+
+  NumberSet { ranges }
+}
+
+pub fn NumberSet.is_empty(self) -> Bool {
+  claim every x: Fraction {
+    if result { not @holds(x) }
+  }
+
+  @ranges.is_empty()
+}
+
+pub fn NumberSet.has(self, x: Fraction) -> Bool {
+  claim result == @holds(x)
+
+  @ranges.any(range => range.has(x))
+}
+
+fn Range.has(self, x: Fraction) -> Bool {
+  claim result == @holds(x)
+
+  point = Bound { at: x, is_included: true }
+  not Range { low: @low, high: point }.is_empty()
+    and not Range { low: point, high: @high }.is_empty()
+}
+
+pub fn NumberSet.intersection(self, other: NumberSet) -> NumberSet {
+  claim every x: Fraction { result.holds(x) == (@holds(x) and other.holds(x)) }
+
+  var common = NumberSet.nothing()
+  for at, range in @ranges {
+    invariant every x: Fraction {
+      common.holds(x) == (other.holds(x) and any done in @ranges[..at] { done.holds(x) })
+    }
+
+    common.add_overlaps(range, other)
+  }
+
+  common
+}
+
+fn NumberSet.add_overlaps(edit self, range: Range, other: NumberSet) {
+  claim every x: Fraction {
+    @holds(x) == ((old self).holds(x) or (range.holds(x) and other.holds(x)))
+  }
+
+  for at, part in other.ranges {
+    invariant every x: Fraction {
+      @holds(x)
+        == ((old self).holds(x)
+          or (range.holds(x) and any done in other.ranges[..at] { done.holds(x) }))
+    }
+
+    overlap = range.overlap(part)
+    if not overlap.is_empty() { @ranges.push(overlap) }
+  }
+}
+
+pub fn NumberSet.complement(self) -> NumberSet {
+  claim every x: Fraction { result.holds(x) == not @holds(x) }
+
+  NumberSet.everything().without(self)
+}
+
+pub fn NumberSet.without(self, other: NumberSet) -> NumberSet {
+  claim every x: Fraction { result.holds(x) == (@holds(x) and not other.holds(x)) }
+
+  var rest = self
+  for at, range in other.ranges {
+    invariant every x: Fraction {
+      rest.holds(x) == (@holds(x) and not any done in other.ranges[..at] { done.holds(x) })
+    }
+
+    rest = rest.intersection(range.outside())
+  }
+
+  rest
+}
