@@ -102,3 +102,55 @@ pub Fraction is Shown {
     if @is_whole() { "{@numerator}" } else { "{@numerator}/{@denominator}" }
   }
 }
+
+// The numerator of b - a, over the product of their denominators.
+spec fn gap(a: Fraction, b: Fraction) -> Int { b.top() * a.bottom() - a.top() * b.bottom() }
+
+proof fn same_sign(a: Int, a_factor: Int, b: Int, b_factor: Int) {
+  require a_factor > 0, b_factor > 0, a * a_factor == b * b_factor
+  claim (a > 0) == (b > 0) and (a < 0) == (b < 0)
+}
+
+pub proof fn order_of_sums(
+  a: Fraction,
+  b: Fraction,
+  by: Fraction,
+  new_a: Fraction,
+  new_b: Fraction,
+) {
+  require is_sum(a, by, new_a), is_sum(b, by, new_b)
+  claim is_below(new_a, new_b) == is_below(a, b) and is_below(new_b, new_a) == is_below(b, a)
+
+  before = a.bottom() * b.bottom() * by.bottom()
+  after = new_a.bottom() * new_b.bottom() * by.bottom()
+  prove gap(new_a, new_b) * before == gap(a, b) * after
+  same_sign(gap(new_a, new_b), before, gap(a, b), after)
+}
+
+pub proof fn order_of_products(
+  a: Fraction,
+  b: Fraction,
+  by: Fraction,
+  new_a: Fraction,
+  new_b: Fraction,
+) {
+  require is_product(a, by, new_a), is_product(b, by, new_b)
+  claim if by.top() > 0 {
+    is_below(new_a, new_b) == is_below(a, b) and is_below(new_b, new_a) == is_below(b, a)
+  }
+
+  claim if by.top() < 0 {
+    is_below(new_a, new_b) == is_below(b, a) and is_below(new_b, new_a) == is_below(a, b)
+  }
+
+  before = a.bottom() * b.bottom() * by.bottom()
+  after = new_a.bottom() * new_b.bottom()
+  prove gap(new_a, new_b) * before == gap(a, b) * after * by.top()
+  if by.top() > 0 {
+    same_sign(gap(new_a, new_b), before, gap(a, b), after * by.top())
+  }
+
+  if by.top() < 0 {
+    same_sign(gap(new_a, new_b), before, -gap(a, b), after * -by.top())
+  }
+}

@@ -1,5 +1,5 @@
 // Sets of numbers, as unions of ranges. Every condition on an input or on a target is one of these.
-import ./fraction { Fraction, is_below }
+import ./fraction { Fraction, is_below, is_product, is_sum }
 
 pub data Bound { at: Fraction, is_included: Bool }
 
@@ -203,4 +203,88 @@ pub fn NumberSet.without(self, other: NumberSet) -> NumberSet {
   }
 
   rest
+}
+
+fn Bound.shifted(self, by: Fraction) -> Bound {
+  claim result.is_included == @is_included
+  claim every x: Fraction, y: Fraction {
+    if is_sum(x, by, y) {
+      is_below(y, result.at) == is_below(x, @at) and is_below(result.at, y) == is_below(@at, x)
+    }
+  }
+
+  at = @at.plus(by)
+  prove every x: Fraction, y: Fraction {
+    if is_sum(x, by, y) {
+      is_below(y, at) == is_below(x, @at) and is_below(at, y) == is_below(@at, x)
+    }
+  } by {
+    fraction.order_of_sums(x, @at, by, y, at)
+  }
+
+  Bound { at, is_included: @is_included }
+}
+
+fn Range.shifted(self, by: Fraction) -> Range {
+  claim every x: Fraction, y: Fraction {
+    if is_sum(x, by, y) { result.holds(y) == @holds(x) }
+  }
+
+  Range { low: @low.map(low => low.shifted(by)), high: @high.map(high => high.shifted(by)) }
+}
+
+// Adds `by` to each number of the set.
+pub fn NumberSet.shifted(self, by: Fraction) -> NumberSet {
+  claim every x: Fraction, y: Fraction {
+    if is_sum(x, by, y) { result.holds(y) == @holds(x) }
+  }
+
+  NumberSet { ranges: @ranges.map(range => range.shifted(by)) }
+}
+
+fn Bound.scaled(self, by: Fraction) -> Bound {
+  require not by.is_zero()
+  claim result.is_included == @is_included
+  claim every x: Fraction, y: Fraction {
+    if is_product(x, by, y) {
+      (below, above) = (is_below(y, result.at), is_below(result.at, y))
+      (is_below(x, @at), is_below(@at, x))
+        == if by.top() > 0 { (below, above) } else { (above, below) }
+    }
+  }
+
+  at = @at.times(by)
+  prove every x: Fraction, y: Fraction {
+    if is_product(x, by, y) {
+      (below, above) = (is_below(y, at), is_below(at, y))
+      (is_below(x, @at), is_below(@at, x))
+        == if by.top() > 0 { (below, above) } else { (above, below) }
+    }
+  } by {
+    fraction.order_of_products(x, @at, by, y, at)
+  }
+
+  Bound { at, is_included: @is_included }
+}
+
+fn Range.scaled(self, by: Fraction) -> Range {
+  require not by.is_zero()
+  claim every x: Fraction, y: Fraction {
+    if is_product(x, by, y) { result.holds(y) == @holds(x) }
+  }
+
+  low = @low.map(bound => bound.scaled(by))
+  high = @high.map(bound => bound.scaled(by))
+  if by.sign() > 0 { Range { low, high } } else { Range { low: high, high: low } }
+}
+
+// Multiplies each number of the set by `by`.
+pub fn NumberSet.scaled(self, by: Fraction) -> NumberSet {
+  require not by.is_zero()
+  claim every x: Fraction, y: Fraction {
+    if is_product(x, by, y) { result.holds(y) == @holds(x) }
+  }
+
+  ranges = @ranges.map(range => range.scaled(by))
+  NumberSet { ranges: if by.sign() > 0 { ranges } else { ranges.reversed() } }
 }

@@ -38,3 +38,13 @@ test "ranges stay in order, and apart" (first: List<Cut>, second: List<Cut>) {
   expect is_tidy(a.intersection(b)) and is_tidy(a.without(b)) and is_tidy(a.complement())
   expect a.complement().complement() == a
 }
+
+type Factor = End where it != 0
+
+expect Relation.above.to_zero().scaled(Fraction(-2)) == Relation.below.to_zero()
+
+test "a shift or a scaling keeps the order, and can be undone" (cuts: List<Cut>, factor: Factor) {
+  (set, by) = (all_but(cuts), Fraction(factor))
+  expect is_tidy(set.shifted(by)) and set.shifted(by).shifted(by.negated()) == set
+  expect is_tidy(set.scaled(by)) and set.scaled(by).scaled(by.reciprocal()) == set
+}
