@@ -1,0 +1,280 @@
+"""The Python side of syntax.stet: turns Python's tree into ours, and decides what each name means."""
+import ast
+import collections
+import importlib.util
+import inspect
+import re
+import symtable
+import types
+import warnings
+from decimal import Decimal
+
+from stet import (Action, Alternative, Arm, Assignment, Builtin, Expr, Form, Function, InvalidPython,
+                  Link, Operator, Parameter, Relation, Script, Site, Statement, Step)
+
+MAX_DEPTH = 50  # A deeper tree may not be able to cross into Stet.
+MAX_EXCERPT = 80
+
+OPERATORS = {ast.Add: Operator.add, ast.Sub: Operator.subtract,
+             ast.Mult: Operator.multiply, ast.Div: Operator.divide}
+RELATIONS = {ast.Lt: Relation.below, ast.LtE: Relation.at_most, ast.Eq: Relation.equal,
+             ast.NotEq: Relation.unequal, ast.GtE: Relation.at_least, ast.Gt: Relation.above}
+BUILTINS = {"min": Builtin.min, "max": Builtin.max, "abs": Builtin.abs}
+DEFINITIONS = (ast.FunctionDef, ast.AsyncFunctionDef, ast.ClassDef)
+
+
+class Unsupported(Exception):
+    """Holds the reason, which goes into the tree in place of the node."""
+
+
+def parse(source):
+    try:
+        with warnings.catch_warnings(action="ignore"):
+            module = Module(importlib.util.decode_source(source))
+    except SyntaxError as error:
+        place = f"line {error.lineno}: " if error.lineno else ""
+        raise InvalidPython(place + error.msg)
+    except (ValueError, LookupError) as error:
+        raise InvalidPython(str(error))
+    except (RecursionError, MemoryError):
+        raise InvalidPython("it's nested too deeply for Python to read")
+    return module.script()
+
+
+def names_bound(tree):
+    """Yields a name each time that the top level binds it, or that a function declares it global."""
+    pending = [tree]
+    while pending:
+        match node := pending.pop():
+            case ast.Name(ctx=ast.Store() | ast.Del()):
+                yield node.id
+            case ast.alias():
+                yield node.asname or node.name.partition(".")[0]
+            case ast.ExceptHandler(name=name) | ast.MatchAs(name=name) | ast.MatchStar(name=name):
+                yield name
+            case ast.MatchMapping():
+                yield node.rest
+        if isinstance(node, DEFINITIONS):
+            yield node.name
+            for inner in ast.walk(node):
+                if isinstance(inner, ast.Global):
+                    yield from inner.names
+        else:
+            pending.extend(ast.iter_child_nodes(node))
+
+
+def written_number(text):
+    """Returns a decimal's value as it's written, so that 0.1 is a tenth."""
+    if re.search(r"[eE][-+]?0*[1-9]\d{5}", text.replace("_", "")):
+        raise Unsupported("its exponent is too large")
+    return Form.number(*Decimal(text).as_integer_ratio())
+
+
+class Module:
+    def __init__(self, text):
+        self.tree = ast.parse(text)
+        self.lines = text.encode().split(b"\n")  # The tree's columns count bytes.
+        self.binding_counts = collections.Counter(names_bound(self.tree))
+        self.tables = {(table.get_name(), table.get_lineno()): table
+                       for table in symtable.symtable(text, "script", "exec").get_children()}
+
+        # Compiling finds the errors that parsing misses, and says which functions are generators.
+        code = compile(text, "script", "exec")
+        self.generators = {inner.co_name for inner in code.co_consts
+                           if isinstance(inner, types.CodeType) and inspect.CO_GENERATOR & inner.co_flags}
+
+    def script(self):
+        return Script({node.name: self.function(node) for node in self.tree.body
+                       if isinstance(node, (ast.FunctionDef, ast.AsyncFunctionDef))})
+
+    def text(self, node):
+        """Returns the part of the node that's on its first line."""
+        end = node.end_col_offset if node.end_lineno == node.lineno else None
+        return self.lines[node.lineno - 1][node.col_offset:end].decode().strip()
+
+    def site(self, node):
+        text = self.text(node)
+        is_cut = len(text) > MAX_EXCERPT or node.end_lineno > node.lineno
+        return Site(node.lineno, text[:MAX_EXCERPT] + (" ..." if is_cut else ""))
+
+    def check_stable(self, name):
+        """Refuses a name from outside the function, unless it can only mean one thing."""
+        if self.binding_counts[name] > 1:
+            raise Unsupported(f"the script sets {name} in more than one place")
+        if self.binding_counts["*"]:
+            raise Unsupported(f"an `import *` may have replaced {name}")
+
+    def function(self, node):
+        outside = Scope(self, set())
+        positional = node.args.posonlyargs + node.args.args
+        defaults = [None] * (len(positional) - len(node.args.defaults)) + node.args.defaults
+        parameters = [Parameter(arg.arg, default and outside.expression(default, 0))
+                      for arg, default in zip(positional + node.args.kwonlyargs, defaults + node.args.kw_defaults)]
+        try:
+            self.check_plain(node)
+        except Unsupported as reason:
+            return Function(parameters, [Statement(self.site(node), Action.unsupported(str(reason)))])
+
+        inside = Scope(self, set(self.tables[node.name, node.lineno].get_locals()))
+        return Function(parameters, inside.block(node.body, 0))
+
+    def check_plain(self, node):
+        if self.binding_counts[node.name] > 1:
+            raise Unsupported(f"the script sets {node.name} in more than one place")
+        if node.decorator_list:
+            raise Unsupported("a decorator may change what it returns")
+        if isinstance(node, ast.AsyncFunctionDef) or node.name in self.generators:
+            raise Unsupported("an async function or a generator doesn't return a number")
+        if node.args.vararg or node.args.kwarg:
+            raise Unsupported("it takes any number of arguments")
+
+
+class Scope:
+    """Translates the code of one function, or of the top level, which has no locals."""
+
+    def __init__(self, module, local_names):
+        self.module = module
+        self.local_names = local_names
+
+    def block(self, nodes, depth):
+        return [self.statement(node, depth + 1) for node in nodes if not does_nothing(node)]
+
+    def statement(self, node, depth):
+        try:
+            action = self.action(node, depth)
+        except Unsupported as reason:
+            action = Action.unsupported(str(reason))
+        return Statement(self.module.site(node), action)
+
+    def action(self, node, depth):
+        check_depth(depth)
+        match node:
+            case ast.Assign() | ast.AnnAssign():
+                return Action.assign([Assignment(name, self.expression(value, depth))
+                                      for name, value in assignments(node)])
+            case ast.AugAssign(target=ast.Name()):
+                value = ast.copy_location(ast.BinOp(node.target, node.op, node.value), node)
+                return Action.assign([Assignment(node.target.id, self.expression(value, depth))])
+            case ast.If():
+                arms, rest = [], [node]
+                while len(rest) == 1 and isinstance(arm := rest[0], ast.If):
+                    arms.append(Arm(self.expression(arm.test, depth), self.block(arm.body, depth)))
+                    rest = arm.orelse
+                return Action.branch(arms, self.block(rest, depth))
+            case ast.Assert():
+                failure = Statement(self.module.site(node), Action.raise_error)
+                return Action.branch([Arm(self.expression(node.test, depth), [])], [failure])
+            case ast.Return():
+                value = node.value or ast.copy_location(ast.Constant(None), node)
+                return Action.give(self.expression(value, depth))
+            case ast.Raise():
+                return Action.raise_error
+            case ast.For() | ast.While():
+                raise Unsupported("it's a loop")
+        raise Unsupported("it isn't an assignment, if, return, raise or assert")
+
+    def expression(self, node, depth):
+        try:
+            form = self.form(node, depth + 1)
+        except Unsupported as reason:
+            form = Form.unsupported(str(reason))
+        return Expr(self.module.site(node), form)
+
+    def form(self, node, depth):
+        check_depth(depth)
+
+        def inner(child):
+            return self.expression(child, depth)
+
+        match node:
+            case ast.Constant(value=int()):
+                return Form.number(int(node.value), 1)
+            case ast.Constant(value=float()):
+                return written_number(self.module.text(node))
+            case ast.Constant(value=str() | None):
+                return Form.literal(ascii(node.value))
+            case ast.Name():
+                return self.name(node.id)
+            case ast.UnaryOp(op=ast.UAdd()):
+                return Form.negate(Expr(self.module.site(node), Form.negate(inner(node.operand))))
+            case ast.UnaryOp(op=ast.USub()):
+                return Form.negate(inner(node.operand))
+            case ast.UnaryOp(op=ast.Not()):
+                return Form.invert(inner(node.operand))
+            case ast.BinOp() if type(node.op) in OPERATORS:
+                steps = []
+                while isinstance(node, ast.BinOp) and type(node.op) in OPERATORS:
+                    steps.append(Step(self.module.site(node), OPERATORS[type(node.op)], inner(node.right)))
+                    node = node.left
+                return Form.arithmetic(inner(node), steps[::-1])
+            case ast.Compare() if all(type(op) in RELATIONS for op in node.ops):
+                links = [Link(RELATIONS[type(op)], inner(operand)) for op, operand in zip(node.ops, node.comparators)]
+                return Form.comparison(inner(node.left), links)
+            case ast.BoolOp():
+                join = Form.conjunction if isinstance(node.op, ast.And) else Form.disjunction
+                return join([inner(value) for value in node.values])
+            case ast.IfExp():
+                alternatives = []
+                while isinstance(node, ast.IfExp):
+                    alternatives.append(Alternative(inner(node.test), inner(node.body)))
+                    node = node.orelse
+                return Form.choice(alternatives, inner(node))
+            case ast.Call():
+                return self.call(node, inner)
+        raise Unsupported("it isn't linear arithmetic, a comparison, a cap or a minimum")
+
+    def name(self, name):
+        if name in self.local_names:
+            return Form.local(name)
+        raise Unsupported("it isn't one of the function's inputs or variables")
+
+    def call(self, node, inner):
+        builtin = BUILTINS.get(self.library_name(node.func))
+        if builtin is None:
+            raise Unsupported("it calls a function whose reverse isn't known")
+
+        arguments = node.args
+        if builtin in (Builtin.min, Builtin.max):
+            match arguments:
+                case [ast.List() | ast.Tuple() as items]:
+                    arguments = items.elts
+                    fits = len(arguments) > 0
+                case _:
+                    fits = len(arguments) > 1
+        else:
+            fits = len(arguments) == 1
+        if node.keywords or not fits:
+            raise Unsupported("the function can't be reversed with these arguments")
+        return Form.builtin(builtin, [inner(argument) for argument in arguments])
+
+    def library_name(self, node):
+        """Returns the name of the built-in function that the node means, or None."""
+        if isinstance(node, ast.Name) and node.id not in self.local_names:
+            self.module.check_stable(node.id)
+            if not self.module.binding_counts[node.id]:
+                return node.id
+        return None
+
+
+def check_depth(depth):
+    if depth > MAX_DEPTH:
+        raise Unsupported(f"it's nested more than {MAX_DEPTH} levels deep")
+
+
+def does_nothing(node):
+    match node:
+        case ast.Pass() | ast.Expr(value=ast.Constant()) | ast.AnnAssign(target=ast.Name(), value=None):
+            return True
+    return False
+
+
+def assignments(node):
+    """Returns each name that an assignment sets, with its value."""
+    pairs = []
+    for target in node.targets if isinstance(node, ast.Assign) else [node.target]:
+        is_parallel = (isinstance(target, ast.Tuple) and isinstance(node.value, ast.Tuple)
+                       and len(target.elts) == len(node.value.elts))
+        pairs += zip(target.elts, node.value.elts) if is_parallel else [(target, node.value)]
+    if not all(isinstance(target, ast.Name) for target, _ in pairs):
+        raise Unsupported("it doesn't give each name a value of its own")
+    return [(target.id, value) for target, value in pairs]

@@ -1,0 +1,56 @@
+// A Python script, as far as it can be reversed. syntax.py reads it with Python's ast module, and
+// never runs it. Anything else stays in the tree as `unsupported`, so that it's only refused if the
+// function can reach it.
+//
+// Chains such as `a + b + c` and `elif` are lists here, since a tree from Python can't be deep.
+import big { Integer }
+import ./numbers { Relation }
+
+// Where a step is, and the start of its text.
+pub data Site { line: Int, excerpt: Text }
+
+pub data Expr { site: Site, form: Form }
+
+pub type Form =
+  | number(numerator: Integer, denominator: Integer)
+  | literal(Text)  // a string or None, written as Python
+  | local(Text)
+  | negate(Expr)
+  | arithmetic(Expr, List<Step>)
+  | comparison(Expr, List<Link>)
+  | invert(Expr)             // not
+  | conjunction(List<Expr>)  // and
+  | disjunction(List<Expr>)  // or
+  | choice(List<Alternative>, otherwise: Expr)
+  | builtin(Builtin, List<Expr>)
+  | unsupported(reason: Text)
+
+pub type Operator = add | subtract | multiply | divide
+pub type Builtin = min | max | abs
+
+// The site covers the chain up to this operand.
+pub data Step { site: Site, operator: Operator, operand: Expr }
+pub data Link { relation: Relation, operand: Expr }
+pub data Alternative { condition: Expr, value: Expr }
+
+pub data Statement { site: Site, action: Action }
+
+pub type Action =
+  | assign(List<Assignment>)  // Every value is worked out before any name changes.
+  | branch(List<Arm>, otherwise: List<Statement>)
+  | give(Expr)  // return
+  | raise_error
+  | unsupported(reason: Text)
+
+pub data Assignment { name: Text, value: Expr }
+pub data Arm { condition: Expr, body: List<Statement> }
+
+pub data Parameter { name: Text, default_value: Expr? }
+pub data Function { parameters: List<Parameter>, body: List<Statement> }
+pub data Script { functions: Map<Text, Function> }
+
+pub data InvalidPython { message: Text }
+
+pub port Syntax {
+  parse(source: [u8]) readonly -> Script fails InvalidPython
+}
