@@ -1,0 +1,27 @@
+test "like terms combine and cancel" {
+  var atoms = Atoms()
+  (a, b) = (atoms.known(:input("a")), atoms.known(:input("b")))
+  expect a.plus(b).plus(a) == b.plus(a.scaled(Fraction(2)))
+  expect a.plus(Known.one()).plus(a.negated()).as_constant() == Fraction(1)
+  expect a.plus(Known.one()).as_constant() is none
+  expect atoms.product(a, b) == atoms.product(b, a)
+}
+
+test "dividing by a sum cancels any multiple of it" {
+  var atoms = Atoms()
+  (a, b) = (atoms.known(:input("a")), atoms.known(:input("b")))
+  sum = Known.one().plus(a.negated())
+  per_sum = atoms.reciprocal(sum.scaled(Fraction(-1)))
+  expect atoms.product(sum.scaled(Fraction(3)), per_sum) == Known.constant(Fraction(-3))
+
+  // A sum that's left by itself is a sum again.
+  (product, per_b) = (atoms.product(sum, b), atoms.reciprocal(b))
+  expect atoms.product(product, per_b) == sum
+}
+
+test "repeated products stay small" {
+  var atoms = Atoms()
+  var value = atoms.known(:input("a"))
+  for _ in 0..100 { value = atoms.product(value, value).plus(Known.one()) }
+  expect value.terms.size == 2 and atoms.all.size == 100
+}
