@@ -288,3 +288,22 @@ pub fn NumberSet.scaled(self, by: Fraction) -> NumberSet {
   ranges = @ranges.map(range => range.scaled(by))
   NumberSet { ranges: if by.sign() > 0 { ranges } else { ranges.reversed() } }
 }
+
+// Undoes linear arithmetic: returns each x for which x * scale + shift is in the set.
+pub fn NumberSet.before(self, scale: Fraction, shift: Fraction) -> NumberSet {
+  require not scale.is_zero()
+  claim every x: Fraction, product: Fraction, y: Fraction {
+    if is_product(x, scale, product) and is_sum(product, shift, y) { result.holds(x) == @holds(y) }
+  }
+
+  (back, inverse) = (shift.negated(), scale.reciprocal())
+  prove every product: Fraction, y: Fraction {
+    if is_sum(product, shift, y) { is_sum(y, back, product) }
+  }
+
+  prove every x: Fraction, product: Fraction {
+    if is_product(x, scale, product) { is_product(product, inverse, x) }
+  }
+
+  @shifted(back).scaled(inverse)
+}

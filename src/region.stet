@@ -1,0 +1,133 @@
+// The conditions under which one branch of a function is taken.
+import ./algebra { Atoms, Factor, Known, Linear, Term }
+import ./fraction { Fraction }
+import ./numbers { NumberSet, Relation }
+
+// The subject has no constant term and its first coefficient is 1. So `x > 2` and `7 - 3 * x > 0`
+// have the same subject, and become one condition.
+pub data Condition { subject: Linear, allowed: NumberSet }
+
+// The conditions stay in the order in which they arose. The reverse function tests them in that
+// order, so it knows that a divisor isn't zero before it divides.
+//
+// Conditions on different subjects may contradict each other unnoticed. Such a region costs the
+// reverse function a test that's never true.
+pub type Region { pub readonly conditions: List<Condition> }
+
+pub fn Region.everywhere() -> Region { Region { conditions: [] } }
+
+// subject * scale + shift
+data Parts { subject: Linear, scale: Fraction, shift: Fraction }
+
+// Returns none for a constant.
+fn take_apart(value: Linear) -> Parts? {
+  shift = value.offset.constant_part()
+  varying = value.minus(Linear.constant(shift))
+  lead = try (varying.slope.terms.first() else varying.offset.terms.first())
+  Parts { subject: varying.scaled(lead.coefficient.reciprocal()), scale: lead.coefficient, shift }
+}
+
+// Returns the part of the region where the value is one of those allowed, or none if there's
+// plainly no such part.
+pub fn Region.restricted(self, value: Linear, allowed: NumberSet, atoms: Atoms) -> Region? {
+  parts = take_apart(value) else {
+    return if allowed.has(value.offset.constant_part()) { copy self } else { none }
+  }
+
+  condition = Condition {
+    subject: parts.subject,
+    allowed: allowed.before(parts.scale, parts.shift),
+  }
+
+  if @without_factor(condition, atoms) is some(simpler) {
+    return @restricted(simpler.subject, simpler.allowed, atoms)
+  }
+
+  narrowed = @allowed_for(condition.subject).intersection(condition.allowed)
+  if narrowed.is_empty() { return none }
+
+  var conditions = copy @conditions
+  if edit conditions.first_where(each => each.subject == condition.subject) is some(earlier) {
+    earlier.allowed = narrowed
+  } else {
+    conditions.push(condition)
+  }
+
+  Region { conditions }
+}
+
+fn Region.allowed_for(self, subject: Linear) -> NumberSet {
+  condition =
+    @conditions.first_where(each => each.subject == subject) else return NumberSet.everything()
+  condition.allowed
+}
+
+// Returns a set that has every number that the value takes in the region, and perhaps more.
+pub fn Region.bounds(self, value: Linear) -> NumberSet {
+  parts =
+    take_apart(value) else return Relation.equal.to_zero().shifted(value.offset.constant_part())
+  @allowed_for(parts.subject).scaled(parts.scale).shifted(parts.shift)
+}
+
+fn Region.is_sure(self, atom: Size, relation: Relation, atoms: Atoms) -> Bool {
+  @bounds(Linear.flat(atoms.content(atom))).without(relation.to_zero()).is_empty()
+}
+
+// Returns 1 or -1, if the factor plainly has that sign all through the region.
+fn Region.factor_sign(self, factor: Factor, atoms: Atoms) -> Int? {
+  if factor.power % 2 == 0 {
+    return if @is_sure(factor.atom, :unequal, atoms) { 1 } else { none }
+  }
+
+  if @is_sure(factor.atom, :above, atoms) { return 1 }
+  if @is_sure(factor.atom, :below, atoms) { -1 } else { none }
+}
+
+// Returns 1 or -1, if the term plainly has that sign all through the region.
+pub fn Region.sign(self, term: Term, atoms: Atoms) -> Int? {
+  var sign = term.coefficient.sign()
+  for factor in term.factors { sign *= try @factor_sign(factor, atoms) }
+  sign
+}
+
+// If a condition is only about the sign of a product, removes one factor that can't change the
+// outcome. Where load is above zero, `x / load >= 0` becomes `x >= 0`.
+fn Region.without_factor(self, condition: Condition, atoms: Atoms) -> Condition? {
+  Condition { subject, allowed } = condition
+  [term] = (subject.slope.terms + subject.offset.terms) else return none
+  if term.factors.is_empty() or allowed.scaled(Fraction(2)) != allowed { return none }
+
+  ignores_sign = allowed.scaled(Fraction(-1)) == allowed
+  for factor in term.factors {
+    is_ignored = ignores_sign and @is_sure(factor.atom, :unequal, atoms)
+    sign = (if is_ignored { 1 } else { @factor_sign(factor, atoms) }) else continue
+    rest = Known.of_terms([
+      Term { coefficient: Fraction(sign), factors: term.factors.filter(each => each != factor) },
+    ])
+    smaller = if subject.is_flat() {
+      Linear.flat(rest)
+    } else {
+      Linear { slope: rest, offset: Known.zero() }
+    }
+
+    return Condition { subject: smaller, allowed }
+  }
+
+  none
+}
+
+// Returns the part of the region where it's safe to divide by this.
+pub fn Region.where_nonzero(self, divisor: Known, edit atoms: Atoms) -> Region? {
+  if divisor.is_zero() { return none }
+
+  var region = self
+  for factor in atoms.as_term(divisor).factors {
+    region = try region.restricted(
+      Linear.flat(atoms.content(factor.atom)),
+      Relation.unequal.to_zero(),
+      atoms,
+    )
+  }
+
+  region
+}

@@ -1,0 +1,47 @@
+// The region where value - limit has this relation to zero.
+fn Region.given(
+  self,
+  value: Linear,
+  relation: Relation,
+  limit: Int,
+  atoms: Atoms = Atoms(),
+) -> Region? {
+  @restricted(value.minus(Linear.constant(Fraction(limit))), relation.to_zero(), atoms)
+}
+
+test "conditions on multiples of one formula are combined" {
+  x = Linear.unknown()
+  region = Region.everywhere().given(x, :at_least, 2) else panic("it has points")
+  expect region.given(x.scaled(Fraction(-3)), :above, -6) is none
+
+  point = region.given(x.scaled(Fraction(-3)), :at_least, -6) else panic("it has a point")
+  expect point.conditions.size == 1
+  expect point.bounds(x.scaled(Fraction(5))) == Relation.equal.to_zero().shifted(Fraction(10))
+}
+
+test "a condition on a constant is settled at once" {
+  expect Region.everywhere().given(Linear.constant(Fraction(1)), :above, 0) == Region.everywhere()
+  expect Region.everywhere().given(Linear.constant(Fraction(1)), :above, 1) is none
+}
+
+test "a factor is dropped only if its sign is known, and only the sign matters" {
+  var atoms = Atoms()
+  load = atoms.known(:input("load"))
+  (x, product) = (Linear.unknown(), Linear.unknown().times(load, edit atoms))
+  negative =
+    Region.everywhere().given(Linear.flat(load), :below, 0, atoms) else panic("it has points")
+  expect negative.given(product, :above, 0, atoms) == negative.given(x, :below, 0, atoms)
+  expect negative.given(product, :above, 1, atoms)?.bounds(x) == NumberSet.everything()
+
+  nonzero = Region.everywhere().where_nonzero(load, edit atoms) else panic("it has points")
+  expect nonzero.given(product, :equal, 0, atoms) == nonzero.given(x, :equal, 0, atoms)
+  expect nonzero.given(product, :above, 0, atoms)?.bounds(x) == NumberSet.everything()
+}
+
+test "nothing is left where a divisor is zero" {
+  var atoms = Atoms()
+  sum = atoms.known(:input("load")).plus(Known.one())
+  region = Region.everywhere().given(Linear.flat(sum), :equal, 0, atoms) else panic("it has points")
+  expect region.where_nonzero(sum, edit atoms) is none
+  expect region.where_nonzero(Known.zero(), edit atoms) is none
+}
