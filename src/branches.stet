@@ -1,0 +1,348 @@
+// Follows every way through a function with its chosen input unknown. Each if, cap and minimum
+// splits the region in two, until the result is one linear formula in each part.
+import ./algebra { Atoms, Known, Linear }
+import ./fraction { Fraction }
+import ./numbers { Relation }
+import ./region { Region }
+import ./syntax {
+  Alternative, Arm, Assignment, Builtin, Expr, Function, Link, Site, Statement, Step,
+}
+
+// In this region, the `return` at this site gives this formula.
+pub data Branch { site: Site, region: Region, formula: Linear }
+
+// A step that can't be reversed.
+pub data Refusal { site: Site, reason: Text }
+
+type Value = number(Linear) | literal(Text)
+type Locals = Map<Text, Value>
+
+// A list of outcomes has regions that don't overlap. They leave out the points at which Python
+// would raise an error, since the function has no result there.
+data Outcome<T> { region: Region, value: T }
+
+data Returned { site: Site, value: Value }
+data Split { yes: List<Region> = [], no: List<Region> = [] }
+
+type Explorer { unknown: Text, atoms: Atoms }
+
+pub data Explored { branches: List<Branch>, atoms: Atoms }
+
+// The branches don't overlap, and cover every point at which the function returns a number.
+pub fn explore(function: Function, unknown: Str) -> Explored fails Refusal {
+  var explorer = Explorer { unknown, atoms: Atoms() }, locals: Locals = Map()
+  for parameter in function.parameters {
+    locals[parameter.name] = :number(
+      if parameter.name == unknown {
+        Linear.unknown()
+      } else {
+        Linear.flat(explorer.atoms.known(:input(parameter.name)))
+      }
+    )
+  }
+
+  var returns = List<Outcome<Returned>>()
+  _ = explorer.run(function.body, only(Region.everywhere(), locals), edit returns)
+
+  var branches = List<Branch>()
+  for Outcome { region, value: Returned { site, value } } in take returns {
+    if value is :number(formula) { branches.push(Branch { site, region, formula }) }
+  }
+
+  Explored { branches, atoms: explorer.atoms }
+}
+
+fn only<T>(take region: Region, take value: T) -> List<Outcome<T>> { [Outcome { region, value }] }
+
+fn Value.as_number(self, site: Site) -> Linear fails Refusal {
+  :number(number) = self else fail Refusal { site, reason: "it uses text or None as a number" }
+  number
+}
+
+fn truth_value(is_true: Bool) -> Value {
+  :number(Linear.constant(Fraction(if is_true { 1 } else { 0 })))
+}
+
+// Runs a block from each of these states, and returns the states that reach its end.
+fn Explorer.run(
+  edit self,
+  block: [Statement],
+  take states: List<Outcome<Locals>>,
+  edit returns: List<Outcome<Returned>>,
+) -> List<Outcome<Locals>> fails Refusal {
+  for statement in block {
+    var next = List<Outcome<Locals>>()
+    for state in take states {
+      match statement.action {
+        :assign(assignments) => next.append(@assign(assignments, state))
+        :branch(arms, otherwise) => next.append(@branch(arms, otherwise, state, edit returns))
+        :give(expr) => for Outcome { region, value } in @evaluate(expr, state.value, state.region) {
+          returns.push(Outcome { region, value: Returned { site: statement.site, value } })
+        }
+        :raise_error => {}
+        :unsupported(reason) => fail Refusal { site: statement.site, reason }
+      }
+    }
+
+    states = next
+  }
+
+  states
+}
+
+fn Explorer.assign(
+  edit self,
+  assignments: [Assignment],
+  state: Outcome<Locals>,
+) -> List<Outcome<Locals>> fails Refusal {
+  @evaluate_all(assignments.map(each => each.value), state.value, state.region).map(outcome => {
+    var locals = state.value
+    for at, assignment in assignments { locals[assignment.name] = outcome.value[at] }
+    Outcome { region: outcome.region, value: locals }
+  })
+}
+
+fn Explorer.branch(
+  edit self,
+  arms: [Arm],
+  otherwise: [Statement],
+  state: Outcome<Locals>,
+  edit returns: List<Outcome<Returned>>,
+) -> List<Outcome<Locals>> fails Refusal {
+  var ends = List<Outcome<Locals>>(), undecided: List<Region> = [state.region]
+  for arm in arms {
+    Split { yes, no } = @decide(arm.condition, state.value, undecided)
+    ends.append(
+      @run(arm.body, yes.map(region => Outcome { region, value: state.value }), edit returns)
+    )
+    undecided = no
+  }
+
+  ends
+    + @run(otherwise, undecided.map(region => Outcome { region, value: state.value }), edit returns)
+}
+
+// Divides the regions by whether Python takes the condition to be true.
+fn Explorer.decide(edit self, condition: Expr, locals: Locals, regions: [Region]) -> Split
+    fails Refusal {
+  var split = Split {}
+  for region in regions {
+    for outcome in @evaluate(condition, locals, region) {
+      Split { yes, no } = @split(outcome.region, outcome.value.as_number(condition.site), :unequal)
+      split.yes.append(yes)
+      split.no.append(no)
+    }
+  }
+
+  split
+}
+
+// Divides a region by whether the value has this relation to zero.
+fn Explorer.split(self, region: Region, value: Linear, relation: Relation) -> Split {
+  var split = Split {}
+  allowed = relation.to_zero()
+  if region.restricted(value, allowed, @atoms) is some(part) { split.yes.push(part) }
+  if region.restricted(value, allowed.complement(), @atoms) is some(part) { split.no.push(part) }
+  split
+}
+
+fn Split.outcomes<T: Copy>(self, if_yes: T, if_no: T) -> List<Outcome<T>> {
+  @yes.map(region => Outcome { region, value: if_yes })
+    + @no.map(region => Outcome { region, value: if_no })
+}
+
+fn Explorer.evaluate(edit self, expr: Expr, locals: Locals, region: Region) -> List<Outcome<Value>>
+    fails Refusal {
+  match expr.form {
+    :number(top, bottom) => only(region, :number(Linear.constant(Fraction.ratio(top, bottom))))
+    :literal(text) => only(region, :literal(text))
+
+    // Python raises an error for a variable that has no value yet.
+    :local(name) => if locals.get(name) is some(value) { only(region, value) } else { [] }
+    :negate(operand) => @evaluate(operand, locals, region).map(outcome => {
+      Outcome {
+        region: outcome.region,
+        value: Value.number(outcome.value.as_number(expr.site).negated()),
+      }
+    })
+    :arithmetic(first, steps) => @arithmetic(first, steps, locals, region)
+    :comparison(first, links) => @comparison(expr.site, first, links, locals, region)
+    :invert(operand) =>
+      @decide(operand, locals, [region]).outcomes(truth_value(false), truth_value(true))
+    :conjunction(operands) => @first_that_is(false, operands, locals, region)
+    :disjunction(operands) => @first_that_is(true, operands, locals, region)
+    :choice(alternatives, otherwise) => @choice(alternatives, otherwise, locals, region)
+    :builtin(builtin, arguments) => @evaluate_all(arguments, locals, region).flat_map(outcome => {
+      @builtin(builtin, outcome.value.map(value => value.as_number(expr.site)), outcome.region)
+    })
+    :unsupported(reason) => fail Refusal { site: expr.site, reason }
+  }
+}
+
+fn Explorer.evaluate_all(
+  edit self,
+  exprs: [Expr],
+  locals: Locals,
+  region: Region,
+) -> List<Outcome<List<Value>>> fails Refusal {
+  var outcomes = only(region, List<Value>())
+  for expr in exprs {
+    outcomes = outcomes.flat_map(done => @evaluate(expr, locals, done.region).map(next => {
+      Outcome { region: next.region, value: done.value + [next.value] }
+    }))
+  }
+
+  outcomes
+}
+
+fn Explorer.arithmetic(
+  edit self,
+  first: Expr,
+  steps: [Step],
+  locals: Locals,
+  region: Region,
+) -> List<Outcome<Value>> fails Refusal {
+  var outcomes = @evaluate(first, locals, region)
+  for step in steps {
+    outcomes = outcomes.flat_map(
+      left => @evaluate(step.operand, locals, left.region).flat_map(right => {
+        @operate(
+          step,
+          left.value.as_number(step.site),
+          right.value.as_number(step.site),
+          right.region,
+        )
+      })
+    )
+  }
+
+  outcomes
+}
+
+fn Explorer.operate(
+  edit self,
+  step: Step,
+  left: Linear,
+  right: Linear,
+  region: Region,
+) -> List<Outcome<Value>> fails Refusal {
+  match step.operator {
+    :add => only(region, :number(left.plus(right)))
+    :subtract => only(region, :number(left.minus(right)))
+    :multiply if right.is_flat() => only(region, :number(left.times(right.offset, edit @atoms)))
+    :multiply if left.is_flat() => only(region, :number(right.times(left.offset, edit @atoms)))
+    :multiply => fail Refusal { site: step.site, reason: "both factors depend on {@unknown}" }
+    :divide => {
+      if not right.is_flat() {
+        fail Refusal { site: step.site, reason: "the divisor depends on {@unknown}" }
+      }
+
+      safe = region.where_nonzero(right.offset, edit @atoms) else return []
+      reciprocal = @atoms.reciprocal(right.offset)
+      only(safe, :number(left.times(reciprocal, edit @atoms)))
+    }
+  }
+}
+
+// A chain such as `0 < x < 10` stops at its first false link.
+fn Explorer.comparison(
+  edit self,
+  site: Site,
+  first: Expr,
+  links: [Link],
+  locals: Locals,
+  region: Region,
+) -> List<Outcome<Value>> fails Refusal {
+  var holding = @evaluate(first, locals, region), broken = List<Region>()
+  for link in links {
+    holding = holding.flat_map(
+      left => @evaluate(link.operand, locals, left.region).flat_map(right => {
+        difference = left.value.as_number(site).minus(right.value.as_number(site))
+        Split { yes, no } = @split(right.region, difference, link.relation)
+        broken.append(no)
+        yes.map(part => Outcome { region: part, value: right.value })
+      })
+    )
+  }
+
+  Split { yes: holding.map(each => each.region), no: broken }.outcomes(
+    truth_value(true),
+    truth_value(false),
+  )
+}
+
+// `and` gives its first false operand, and `or` its first true one, or else the last.
+fn Explorer.first_that_is(
+  edit self,
+  wanted: Bool,
+  operands: [Expr],
+  locals: Locals,
+  region: Region,
+) -> List<Outcome<Value>> fails Refusal {
+  var outcomes = List<Outcome<Value>>(), undecided: List<Region> = [region]
+  for at, operand in operands {
+    reached = undecided.flat_map(part => @evaluate(operand, locals, part))
+    if at == operands.size - 1 { return outcomes + reached }
+
+    undecided = reached.flat_map(outcome => {
+      Split { yes, no } = @split(
+        outcome.region,
+        outcome.value.as_number(operand.site),
+        if wanted { :unequal } else { :equal },
+      )
+      outcomes.append(yes.map(part => Outcome { region: part, value: outcome.value }))
+      no
+    })
+  }
+
+  panic("`and` and `or` have operands")
+}
+
+fn Explorer.choice(
+  edit self,
+  alternatives: [Alternative],
+  otherwise: Expr,
+  locals: Locals,
+  region: Region,
+) -> List<Outcome<Value>> fails Refusal {
+  var outcomes = List<Outcome<Value>>(), undecided: List<Region> = [region]
+  for alternative in alternatives {
+    Split { yes, no } = @decide(alternative.condition, locals, undecided)
+    outcomes.append(yes.flat_map(part => @evaluate(alternative.value, locals, part)))
+    undecided = no
+  }
+
+  outcomes + undecided.flat_map(part => @evaluate(otherwise, locals, part))
+}
+
+fn Explorer.builtin(
+  self,
+  builtin: Builtin,
+  arguments: [Linear],
+  region: Region,
+) -> List<Outcome<Value>> {
+  match builtin {
+    :min => @extreme(arguments, :below, region)
+    :max => @extreme(arguments, :above, region)
+    :abs => @extreme([arguments[0], arguments[0].negated()], :above, region)
+  }
+}
+
+// Finds the number that beats the others. A tie goes to the flat one, so that a cap's range is in
+// one piece in the reverse function.
+fn Explorer.extreme(
+  self,
+  numbers: [Linear],
+  beats: Relation,
+  region: Region,
+) -> List<Outcome<Value>> {
+  var outcomes = only(region, numbers[0])
+  for number in numbers[1..] {
+    outcomes = outcomes.flat_map(best => {
+      (rival, favorite) = if number.is_flat() { (best.value, number) } else { (number, best.value) }
+      @split(best.region, rival.minus(favorite), beats).outcomes(rival, favorite)
+    })
+  }
+
+  outcomes.map(outcome => Outcome { region: outcome.region, value: Value.number(outcome.value) })
+}

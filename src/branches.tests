@@ -1,0 +1,57 @@
+import ./syntax { Syntax }
+
+fn explore_source(source: Str) -> Explored { explore(Syntax.parse(source).functions["f"], "x") }
+
+// Returns what f gives for each x from -2 to 4, with a dash where it gives no number.
+fn results(body: Str, before: Str = "") -> Text {
+  branches = explore_source("{before}\ndef f(x):\n {body}").branches
+  var cells = List<Text>()
+  for whole in -2..=4 {
+    x = Fraction(whole)
+    cells.push(match branches.filter(each => each.region.bounds(Linear.unknown()).has(x)) {
+      [] => "-"
+      [Branch { formula, .. }] =>
+        "{x.times(formula.slope.constant_part()).plus(formula.offset.constant_part())}"
+      else => "overlap"
+    })
+  }
+
+  cells.join(" ")
+}
+
+fn refusal(body: Str, before: Str = "") -> Text {
+  _ = results(body, before) catch Refusal(e) { return "{e.site.excerpt}: {e.reason}" }
+  "not refused"
+}
+
+expect results("return 0.1 * (1 - x) / 3") == "1/10 1/15 1/30 0 -1/30 -1/15 -1/10"
+expect results("return max(0, min(x, 2.5, 3))") == "0 0 0 1 2 5/2 5/2"
+expect results("return abs(x - 1)") == "3 2 1 0 1 2 3"
+expect results("return 0 < x <= 2") == "0 0 0 1 1 0 0"
+expect results("return x and 7 or -x + 9") == "7 7 9 7 7 7 7"
+expect results("return 5 if not x else 6 if x != 2 else +x") == "6 6 5 6 2 6 6"
+expect results("a, x = x, 2\n a *= x\n return a") == "-4 -2 0 2 4 6 8"
+expect results("if x < 0: y = 1\n elif x < 2: return 2\n else: y = x\n return y") == "1 1 2 2 2 3 4"
+
+test "there's no result where Python raises an error or returns no number" {
+  expect results("assert x > -2\n if x == 0: raise ValueError\n if x < 3: return 1")
+    == "- 1 - 1 1 - -"
+  expect results("if x > 0: y = x\n return y") == "- - - 1 2 3 4"
+  expect results("return x / (x > 1)") == "- - - - 2 3 4"
+  expect results("return 'low' if x < 0 else None if x < 2 else x") == "- - - - 2 3 4"
+}
+
+test "a step that can't be reversed is named" {
+  expect refusal("return 1 + x * (x + 1) / 2") == "x * (x + 1): both factors depend on x"
+  expect refusal("return 1 / x") == "1 / x: the divisor depends on x"
+  expect refusal("while x: pass") == "while x: pass: it's a loop"
+  expect refusal("return x + 'a'") == "x + 'a': it uses text or None as a number"
+}
+
+expect refusal("if x > 2 and x < 1: return x * x") == "not refused"
+
+test "caps on one formula add branches, and don't multiply them" {
+  var source = "def f(x, allowance): return 0"
+  for tier in 0..30 { source.add(" + max(x - allowance - {tier}, 0)") }
+  expect explore_source(source).branches.size == 31
+}
