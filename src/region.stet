@@ -16,6 +16,15 @@ pub type Region { pub readonly conditions: List<Condition> }
 
 pub fn Region.everywhere() -> Region { Region { conditions: [] } }
 
+// Keeps the conditions that are only about the other inputs.
+pub fn Region.without_unknown(self) -> Region {
+  Region { conditions: @conditions.filter(condition => condition.subject.is_flat()) }
+}
+
+pub fn Region.conditions_on_unknown(self) -> List<Condition> {
+  @conditions.filter(condition => not condition.subject.is_flat())
+}
+
 // subject * scale + shift
 data Parts { subject: Linear, scale: Fraction, shift: Fraction }
 

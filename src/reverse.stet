@@ -1,0 +1,79 @@
+// Solves each branch for the chosen input, and turns its conditions into conditions on the target.
+import ./algebra { Atoms, Known, Linear }
+import ./branches { Branch }
+import ./numbers { Bound, Relation }
+import ./region { Condition, Region }
+import ./syntax { Site }
+
+// One case of the reverse function. The unknown of its region, and of a `value`, is the target.
+pub data Case { site: Site, region: Region, answer: Answer }
+
+pub type Answer =
+  | value(Linear)
+  | stretch(List<Limit>)  // Every input that's within all of these limits.
+
+pub type Limit =
+  | spans(List<Span>)
+  | unsolved(Condition)  // The slope's sign isn't known until the other inputs are.
+
+// A range whose ends may depend on the other inputs.
+pub data Span { low: End?, high: End? }
+pub data End { at: Known, is_included: Bool }
+
+// A branch whose slope depends on the other inputs may give both kinds of case.
+pub fn solve(branches: [Branch], edit atoms: Atoms) -> List<Case> {
+  var cases = List<Case>()
+  for branch in branches {
+    if where_sloped(branch, edit atoms) is some(sloped) { cases.push(sloped) }
+    if where_flat(branch, edit atoms) is some(flat) { cases.push(flat) }
+  }
+
+  cases
+}
+
+// The input is (target - offset) / slope, if that meets the branch's conditions.
+fn where_sloped(branch: Branch, edit atoms: Atoms) -> Case? {
+  var region = try branch.region.without_unknown().where_nonzero(branch.formula.slope, edit atoms)
+  rise = Linear.unknown().minus(Linear.flat(branch.formula.offset))
+  per_slope = atoms.reciprocal(branch.formula.slope)
+  for Condition { subject, allowed } in branch.region.conditions_on_unknown() {
+    ratio = atoms.product(subject.slope, per_slope)
+    in_target = rise.times(ratio, edit atoms).plus(Linear.flat(subject.offset))
+    region = try region.restricted(in_target, allowed, atoms)
+  }
+
+  Case { site: branch.site, region, answer: :value(rise.times(per_slope, edit atoms)) }
+}
+
+// If the target is the offset, every input that meets the branch's conditions gives it.
+fn where_flat(branch: Branch, edit atoms: Atoms) -> Case? {
+  zero = Relation.equal.to_zero()
+  inputs = try branch.region.restricted(Linear.flat(branch.formula.slope), zero, atoms)
+  rise = Linear.unknown().minus(Linear.flat(branch.formula.offset))
+  region = try inputs.without_unknown().restricted(rise, zero, atoms)
+  Case { site: branch.site, region, answer: :stretch(limits(inputs, edit atoms)) }
+}
+
+// Returns what the region asks of its unknown, given that the other inputs meet their conditions.
+pub fn limits(region: Region, edit atoms: Atoms) -> List<Limit> {
+  region.conditions_on_unknown().map(condition => limit(condition, region, edit atoms))
+}
+
+fn limit(condition: Condition, region: Region, edit atoms: Atoms) -> Limit {
+  slope = atoms.as_term(condition.subject.slope)
+  sign = region.sign(slope, atoms) else return :unsolved(condition)
+  spans = condition.allowed.ranges.map(range => {
+    low = range.low.map(bound => crossing(condition.subject, bound, edit atoms))
+    high = range.high.map(bound => crossing(condition.subject, bound, edit atoms))
+    if sign > 0 { Span { low, high } } else { Span { low: high, high: low } }
+  })
+
+  :spans(spans)
+}
+
+// Returns the value of the unknown at which the formula meets the bound.
+fn crossing(formula: Linear, bound: Bound, edit atoms: Atoms) -> End {
+  per_slope = atoms.reciprocal(formula.slope)
+  at = atoms.product(Known.constant(bound.at).plus(formula.offset.negated()), per_slope)
+  End { at, is_included: bound.is_included }
+}
