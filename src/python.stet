@@ -1,0 +1,234 @@
+// Writes formulas and conditions as Python, for the body of one function.
+//
+// Python divides two ints as floats. So every name that's used in arithmetic holds a Fraction, and
+// a constant that isn't whole is written as one.
+import big { Integer }
+import ./algebra { Atoms, Factor, Known, Linear, Term }
+import ./fraction { Fraction }
+import ./numbers { Bound, Range }
+import ./region { Condition, Region }
+import ./reverse { End, Limit, Span }
+
+// The names from support.py that a function's body uses, which an input mustn't hide.
+const reserved: List<Text> = ["Fraction", "Range", "_common", "_exact", "_solve", "_tidy"]
+
+// Gives out names, and remembers which atoms have been written, so that they can be prepared.
+pub type Namespace {
+  atoms: Atoms,
+  pub readonly target: Text = "",
+  taken: Set<Text>,
+  inputs: Map<Text, Text> = Map(),
+  named_atoms: Map<Size, Text> = Map(),
+}
+
+pub fn Namespace.new(take atoms: Atoms, inputs: [Text]) -> Namespace {
+  var names = Namespace { atoms, taken: Set.of(reserved + inputs) }
+  for input in inputs {
+    names.inputs[input] = if reserved.has(input) { names.fresh(input) } else { input }
+  }
+
+  names.target = names.fresh("target")
+  names
+}
+
+pub fn Namespace.fresh(edit self, wish: Str) -> Text {
+  var name: Text = wish
+  while @taken.has(name) { name.add("_") }
+  @taken.add(name)
+  name
+}
+
+pub fn Namespace.input(self, name: Str) -> Text { @inputs[name] }
+
+// Returns the statements that give a value to each name that's been written so far.
+pub fn Namespace.preparation(edit self) -> List<Text> {
+  var lines = List<Text>()
+
+  // A definition only names earlier atoms, which this loop has yet to reach.
+  for atom in reverse 0..@atoms.all.size {
+    name = @named_atoms.get(atom) else continue
+    value = match copy @atoms.all[atom] {
+      :input(_) => "_exact({name})"
+      :sum(sum) => @unless_undefined(@known(sum), sum)
+    }
+
+    lines.push("{name} = {value}")
+  }
+
+  lines.reversed()
+}
+
+// A definition comes before the conditions, so it may divide by zero. No case that applies then
+// reads it, but it mustn't raise an error.
+fn Namespace.unless_undefined(edit self, value: Str, part: Known) -> Text {
+  divisors = Set.of(
+    part.terms.flat_map(
+      term => term.factors.filter(factor => factor.power < 0).map(factor => factor.atom)
+    )
+  )
+  if divisors.is_empty() { return value }
+  "{value} if {divisors.map(atom => "{@atom(atom)} != 0").join(" and ")} else Fraction(0)"
+}
+
+// A sum of inputs is written out. One that has other sums in it gets a name, or else the text could
+// double at each level.
+fn Namespace.atom(edit self, atom: Size) -> Text {
+  if @named_atoms.get(atom) is some(name) { return name }
+  name = match @atoms.all[atom] {
+    :input(input) => @input(input)
+    :sum(sum)
+        if sum.terms.all(
+          term => term.factors.all(factor => @atoms.all[factor.atom] is :input(_))
+        ) => {
+      return "({@known(sum)})"
+    }
+    :sum(_) => @fresh("part_{atom}")
+  }
+
+  @named_atoms[atom] = name
+  name
+}
+
+// Python refuses a decimal literal of more than 4,300 digits.
+fn integer(value: Integer) -> Text {
+  if value.magnitude.bit_length() <= 14_000 { return "{value}" }
+  "{if value.negative { "-" } else { "" }}0x{value.magnitude.to_radix(16)}"
+}
+
+fn constant(value: Fraction) -> Text {
+  if value.is_whole() { return integer(value.numerator) }
+  "Fraction({integer(value.numerator)}, {integer(value.denominator)})"
+}
+
+data Addend { is_negative: Bool, text: Text }
+
+// `extra` has any factors that aren't atoms.
+fn Namespace.addend(edit self, term: Term, take extra: List<Text> = []) -> Addend {
+  is_negative = term.coefficient.sign() < 0
+  size = if is_negative { term.coefficient.negated() } else { term.coefficient }
+  var above = extra, below = List<Text>()
+  for Factor { atom, power } in term.factors {
+    text = if power.abs() == 1 { @atom(atom) } else { "{@atom(atom)} ** {power.abs()}" }
+    if power > 0 { above.push(text) } else { below.push(text) }
+  }
+
+  if above.is_empty() and below.is_empty() { return Addend { is_negative, text: constant(size) } }
+  if above.is_empty() or size.numerator != Integer.from_int(1) {
+    above.insert(0, integer(size.numerator))
+  }
+
+  if not size.is_whole() { below.insert(0, integer(size.denominator)) }
+  divisor = match below {
+    [] => ""
+    [only] => " / {only}"
+    else => " / ({below.join(" * ")})"
+  }
+
+  Addend { is_negative, text: above.join(" * ") + divisor }
+}
+
+fn sum_of(addends: [Addend]) -> Text {
+  var text = ""
+  for addend in addends.sorted_by(each => each.is_negative) {
+    if not text.is_empty() {
+      text.add(if addend.is_negative { " - " } else { " + " })
+    } else if addend.is_negative {
+      text.add("-")
+    }
+
+    text.add(addend.text)
+  }
+
+  if text.is_empty() { "0" } else { text }
+}
+
+// The unknown is written as the target.
+pub fn Namespace.linear(edit self, formula: Linear) -> Text {
+  target = @target
+  sloped = formula.slope.terms.map(term => @addend(term, [target]))
+  sum_of(
+    sloped
+      + formula.offset.terms.sorted_by(term => term.factors.is_empty()).map(term => @addend(term))
+  )
+}
+
+pub fn Namespace.known(edit self, known: Known) -> Text { @linear(Linear.flat(known)) }
+
+// Returns the tests that a target and the other inputs have to pass, in order.
+pub fn Namespace.tests(edit self, region: Region) -> List<Text> {
+  region.conditions.map(condition => @condition(condition))
+}
+
+fn Namespace.condition(edit self, condition: Condition) -> Text {
+  Condition { subject, allowed } = condition
+
+  // `target <= cap` reads better than `target - cap <= 0`.
+  moved = if subject.is_flat() { Known.zero() } else { subject.offset.negated() }
+  left = @linear(subject.plus(Linear.flat(moved)))
+  if allowed.complement().ranges is [range] and range.only_number() is some(number) {
+    return "{left} != {@known(moved.plus(Known.constant(number)))}"
+  }
+
+  options = allowed.ranges.map(range => @within(left, range, moved))
+  if options is [only] { only } else { "({options.join(" or ")})" }
+}
+
+fn Namespace.within(edit self, left: Str, range: Range, moved: Known) -> Text {
+  low = range.low.map(bound => (@known(moved.plus(Known.constant(bound.at))), or_equal(bound)))
+  high = range.high.map(bound => (@known(moved.plus(Known.constant(bound.at))), or_equal(bound)))
+  match (low, high) {
+    (some((at, _)), _) if range.only_number() is not none => "{left} == {at}"
+    (some((start, from)), some((end, to))) => "{start} <{from} {left} <{to} {end}"
+    (some((start, from)), none) => "{left} >{from} {start}"
+    (none, some((end, to))) => "{left} <{to} {end}"
+    (none, none) => panic("a comparison always rules something out")
+  }
+}
+
+fn or_equal(bound: Bound) -> Text {
+  if bound.is_included { "=" } else { "" }
+}
+
+// Writes a list of the Ranges that are within all of the limits.
+pub fn Namespace.ranges(edit self, limits: [Limit]) -> Text {
+  match limits.map(limit => @limit(limit)) {
+    [] => "[Range()]"
+    [only] => only
+    lists => "_common({lists.join(", ")})"
+  }
+}
+
+fn Namespace.limit(edit self, limit: Limit) -> Text {
+  match limit {
+    :spans(spans) => @spans(spans)
+    :unsolved(Condition { subject, allowed }) => {
+      spans = allowed.ranges.map(range => Span {
+        low: range.low.map(b => as_end(b)),
+        high: range.high.map(b => as_end(b)),
+      })
+
+      "_solve({@known(subject.slope)}, {@known(subject.offset)}, {@spans(spans)})"
+    }
+  }
+}
+
+fn as_end(bound: Bound) -> End {
+  End { at: Known.constant(bound.at), is_included: bound.is_included }
+}
+
+fn Namespace.spans(edit self, spans: [Span]) -> Text {
+  "[{spans.map(span => @span(span)).join(", ")}]"
+}
+
+fn Namespace.span(edit self, span: Span) -> Text {
+  var ends = List<Text>()
+  if span.low is some(low) {
+    ends.push("{if low.is_included { "at_least" } else { "above" }}={@known(low.at)}")
+  }
+
+  if span.high is some(high) {
+    ends.push("{if high.is_included { "at_most" } else { "below" }}={@known(high.at)}")
+  }
+
+  "Range({ends.join(", ")})"
+}
