@@ -151,8 +151,12 @@ fn Split.outcomes<T: Copy>(self, if_yes: T, if_no: T) -> List<Outcome<T>> {
     + @no.map(region => Outcome { region, value: if_no })
 }
 
-fn Explorer.evaluate(edit self, expr: Expr, locals: Locals, region: Region) -> List<Outcome<Value>>
-    fails Refusal {
+fn Explorer.evaluate(
+  edit self,
+  expr: Expr,
+  locals: Locals,
+  take region: Region,
+) -> List<Outcome<Value>> fails Refusal {
   match expr.form {
     :number(top, bottom) => only(region, :number(Linear.constant(Fraction.ratio(top, bottom))))
     :literal(text) => only(region, :literal(text))
@@ -183,7 +187,7 @@ fn Explorer.evaluate_all(
   edit self,
   exprs: [Expr],
   locals: Locals,
-  region: Region,
+  take region: Region,
 ) -> List<Outcome<List<Value>>> fails Refusal {
   var outcomes = only(region, List<Value>())
   for expr in exprs {
@@ -200,7 +204,7 @@ fn Explorer.arithmetic(
   first: Expr,
   steps: [Step],
   locals: Locals,
-  region: Region,
+  take region: Region,
 ) -> List<Outcome<Value>> fails Refusal {
   var outcomes = @evaluate(first, locals, region)
   for step in steps {
@@ -224,7 +228,7 @@ fn Explorer.operate(
   step: Step,
   left: Linear,
   right: Linear,
-  region: Region,
+  take region: Region,
 ) -> List<Outcome<Value>> fails Refusal {
   match step.operator {
     :add => only(region, :number(left.plus(right)))
@@ -251,7 +255,7 @@ fn Explorer.comparison(
   first: Expr,
   links: [Link],
   locals: Locals,
-  region: Region,
+  take region: Region,
 ) -> List<Outcome<Value>> fails Refusal {
   var holding = @evaluate(first, locals, region), broken = List<Region>()
   for link in links {
@@ -277,7 +281,7 @@ fn Explorer.first_that_is(
   wanted: Bool,
   operands: [Expr],
   locals: Locals,
-  region: Region,
+  take region: Region,
 ) -> List<Outcome<Value>> fails Refusal {
   var outcomes = List<Outcome<Value>>(), undecided: List<Region> = [region]
   for at, operand in operands {
@@ -303,7 +307,7 @@ fn Explorer.choice(
   alternatives: [Alternative],
   otherwise: Expr,
   locals: Locals,
-  region: Region,
+  take region: Region,
 ) -> List<Outcome<Value>> fails Refusal {
   var outcomes = List<Outcome<Value>>(), undecided: List<Region> = [region]
   for alternative in alternatives {

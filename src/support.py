@@ -1,0 +1,90 @@
+from decimal import Decimal
+from fractions import Fraction
+from math import inf
+
+
+class Range:
+    """Every number between two ends, as in Range(above=0, at_most=5). A missing end is infinite."""
+
+    def __init__(self, *, above=None, at_least=None, below=None, at_most=None):
+        low = above if at_least is None else at_least
+        high = below if at_most is None else at_most
+        self.low = -inf if low is None else _exact(low)
+        self.high = inf if high is None else _exact(high)
+        self.includes_low = at_least is not None
+        self.includes_high = at_most is not None
+
+    # A cut is a place just before a number, (n, False), or just after it, (n, True).
+    def _cuts(self):
+        return (self.low, not self.includes_low), (self.high, self.includes_high)
+
+    def __contains__(self, number):
+        start, stop = self._cuts()
+        return start <= (_exact(number), False) < stop
+
+    def __eq__(self, other):
+        return isinstance(other, Range) and self._cuts() == other._cuts()
+
+    def __hash__(self):
+        return hash(self._cuts())
+
+    def __repr__(self):
+        ends = [f"{name}={end.numerator if end.denominator == 1 else end!r}"
+                for name, end in _ends(*self._cuts()).items()]
+        return f"Range({', '.join(ends)})"
+
+
+def _exact(number):
+    """Reads a float as it prints, so that 0.1 is a tenth."""
+    if isinstance(number, float):
+        return Fraction(float.__repr__(number))
+    if isinstance(number, (int, Fraction, Decimal)):
+        return Fraction(number)
+    raise TypeError(f"{number!r} isn't a number")
+
+
+def _ends(start, stop):
+    ends = {"above" if start[1] else "at_least": start[0], "at_most" if stop[1] else "below": stop[0]}
+    return {name: end for name, end in ends.items() if abs(end) != inf}
+
+
+def _between(start, stop):
+    return [Range(**_ends(start, stop))] if start < stop else []
+
+
+def _common(first, *others):
+    """Returns the numbers that are in every one of these lists of ranges."""
+    for other in others:
+        pairs = [(a._cuts(), b._cuts()) for a in first for b in other]
+        first = [part for a, b in pairs for part in _between(max(a[0], b[0]), min(a[1], b[1]))]
+    return first
+
+
+def _solve(slope, offset, allowed):
+    """Returns each x for which slope * x + offset is in one of the allowed ranges."""
+    if slope == 0:
+        return [Range()] if any(offset in part for part in allowed) else []
+
+    def back(end, is_after):
+        if abs(end) == inf:
+            return (end if slope > 0 else -end), is_after == (slope > 0)
+        return (end - offset) / slope, is_after == (slope > 0)
+
+    return [part for each in allowed for part in _between(*sorted(back(*cut) for cut in each._cuts()))]
+
+
+def _joined(answers):
+    """Sorts numbers and ranges into pairs of cuts, joining those that touch."""
+    joined = []
+    for start, stop in sorted(answer._cuts() if isinstance(answer, Range) else ((answer, False), (answer, True))
+                              for answer in answers):
+        if joined and start <= joined[-1][1]:
+            joined[-1] = joined[-1][0], max(stop, joined[-1][1])
+        else:
+            joined.append((start, stop))
+    return joined
+
+
+def _tidy(answers):
+    """Lists the answers in rising order, with each stretch as one Range and each lone number as itself."""
+    return [start[0] if start[0] == stop[0] else Range(**_ends(start, stop)) for start, stop in _joined(answers)]

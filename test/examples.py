@@ -1,0 +1,57 @@
+#!/usr/bin/env python3
+"""Calls reverse functions whose answers were worked out by hand."""
+from decimal import Decimal
+from fractions import Fraction
+
+from harness import reverse, same
+
+
+def test_answers_are_exact():
+    back = reverse("def f(x, load): return x * 0.9 / load + 0.1")
+    for target in 0.3, Decimal("0.3"), Fraction(3, 10):
+        same(back.x_for(target, load=1), [Fraction(2, 9)])
+    same(back.x_for(1, load=0), [])
+
+
+def test_separate_solutions_are_all_kept():
+    back = reverse("def f(x): return abs(abs(x) - 2)")
+    same(back.x_for(1), [-3, -1, 1, 3])
+    same(back.x_for(2), [-4, 0, 4])
+
+
+def test_a_flat_stretch_is_one_range():
+    back = reverse("""
+def f(x):
+    if x <= 1: return x
+    if x < 2: return 1
+    if x < 3: return min(x, 1)
+    if x > 5 and x != 7: return 1
+    return x - 3
+""")
+    Range = back.Range
+    same(back.x_for(1), [Range(at_least=1, below=3), 4, Range(above=5, below=7), Range(above=7)])
+
+
+def test_a_range_knows_its_ends():
+    [stretch] = reverse("def f(x): return 0.1 < x <= 2").x_for(1)
+    same(repr(stretch), "Range(above=Fraction(1, 10), at_most=2)")
+    same([x in stretch for x in (0.1, 1, 2, 3)], [False, True, True, False])
+    same((stretch.low, stretch.includes_low, stretch.high, stretch.includes_high), (Fraction(1, 10), False, 2, True))
+
+
+def test_another_input_may_flip_or_flatten_the_slope():
+    back = reverse("def f(x, rate): return min(x * rate, 6)")
+    same(back.x_for(6, 2), [back.Range(at_least=3)])
+    same(back.x_for(6, -2), [back.Range(at_most=-3)])
+    same(back.x_for(6, 0), [])
+    same(back.x_for(0, 0), [back.Range()])
+
+
+def test_inputs_may_have_any_names():
+    back = reverse("def f(x, target, answers, Range, _exact): return max(x + target, answers * Range * _exact)")
+    same(back.x_for(24, 1, 2, 3, 4), [back.Range(at_most=23)])
+
+
+for name, test in list(globals().items()):
+    if name.startswith("test_"):
+        test()

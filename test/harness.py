@@ -1,0 +1,27 @@
+"""Runs the built program on a script, and loads the module that it writes."""
+import os
+import pathlib
+import subprocess
+import types
+
+
+def run(source, *arguments):
+    pathlib.Path("script.py").write_text(source)
+    return subprocess.run([os.environ["PROGRAM"], "script.py", *arguments], capture_output=True, text=True)
+
+
+def load(text):
+    module = types.ModuleType("reverse")
+    exec(text, vars(module))
+    return module
+
+
+def reverse(source, *options):
+    """Returns the module that reverses f for x."""
+    result = run(source, "f", "x", *options)
+    assert result.returncode == 0, result.stderr
+    return load(result.stdout)
+
+
+def same(actual, expected):
+    assert actual == expected, f"expected {expected!r}, but got {actual!r}"
