@@ -1,6 +1,7 @@
 // backward SCRIPT FUNCTION INPUT [-o FILE]
 //
-// Writes the reverse of a Python function for one of its inputs.
+// Writes the reverse of a Python function for one of its inputs, and lists the targets that no
+// value of that input can reach.
 import cli
 import io
 import system
@@ -39,6 +40,7 @@ fn run(options: Options) {
 
   module = writer.write_module(reversal)
   io.save_or_print(options.out?.path(), add => add(module))
+  io.print_error(writer.reach_report(reversal))
 }
 
 // Prints the message on standard error, with any control characters escaped, and returns the code.

@@ -33,6 +33,7 @@ test "a cap becomes a condition on the target" with scenarios {
   with_tool(() => {
     printed = run_command("s.py hours battery")
     expect printed.exit_code == 0 and printed.stdout.contains(expected)
+    expect printed.stderr == "No value of battery gives:\n  target > 72\n"
     expect run_command("s.py hours battery -o out.py").stdout == ""
     expect read_file("out.py") == printed.stdout
   })

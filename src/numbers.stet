@@ -193,7 +193,7 @@ pub fn NumberSet.complement(self) -> NumberSet {
 pub fn NumberSet.without(self, other: NumberSet) -> NumberSet {
   claim every x: Fraction { result.holds(x) == (@holds(x) and not other.holds(x)) }
 
-  var rest = self
+  var rest = copy self
   for at, range in other.ranges {
     invariant every x: Fraction {
       rest.holds(x) == (@holds(x) and not any done in other.ranges[..at] { done.holds(x) })
@@ -306,4 +306,21 @@ pub fn NumberSet.before(self, scale: Fraction, shift: Fraction) -> NumberSet {
   }
 
   @shifted(back).scaled(inverse)
+}
+
+pub fn NumberSet.outside_all(sets: [NumberSet]) -> NumberSet {
+  claim every x: Fraction {
+    result.holds(x) == not any set in sets { set.holds(x) }
+  }
+
+  var rest = NumberSet.everything()
+  for at, set in sets {
+    invariant every x: Fraction {
+      rest.holds(x) == not any done in sets[..at] { done.holds(x) }
+    }
+
+    rest = rest.without(set)
+  }
+
+  rest
 }

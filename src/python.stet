@@ -10,7 +10,7 @@ import ./region { Condition, Region }
 import ./reverse { End, Limit, Span }
 
 // The names from support.py that a function's body uses, which an input mustn't hide.
-const reserved: List<Text> = ["Fraction", "Range", "_common", "_exact", "_solve", "_tidy"]
+const reserved: List<Text> = ["Fraction", "Range", "_common", "_exact", "_gaps", "_solve", "_tidy"]
 
 // Gives out names, and remembers which atoms have been written, so that they can be prepared.
 pub type Namespace {
@@ -185,7 +185,7 @@ fn Namespace.within(edit self, left: Str, range: Range, moved: Known) -> Text {
   }
 }
 
-fn or_equal(bound: Bound) -> Text {
+pub fn or_equal(bound: Bound) -> Text {
   if bound.is_included { "=" } else { "" }
 }
 

@@ -1,12 +1,17 @@
 // Solves each branch for the chosen input, and turns its conditions into conditions on the target.
 import ./algebra { Atoms, Known, Linear }
 import ./branches { Branch }
-import ./numbers { Bound, Relation }
+import ./numbers { Bound, NumberSet, Relation }
 import ./region { Condition, Region }
 import ./syntax { Site }
 
 // One case of the reverse function. The unknown of its region, and of a `value`, is the target.
-pub data Case { site: Site, region: Region, answer: Answer }
+pub data Case {
+  site: Site,
+  region: Region,
+  targets: List<Limit>,  // The region's conditions on the target, solved for it.
+  answer: Answer,
+}
 
 pub type Answer =
   | value(Linear)
@@ -31,6 +36,26 @@ pub fn solve(branches: [Branch], edit atoms: Atoms) -> List<Case> {
   cases
 }
 
+// Returns targets that are out of reach whatever the other inputs are. If there are no others,
+// these are all of the unreachable targets.
+pub fn never_reached(cases: [Case]) -> NumberSet {
+  NumberSet.outside_all(cases.map(case => case.reach()))
+}
+
+// Returns a set that has every target that the case can reach.
+fn Case.reach(self) -> NumberSet {
+  var reach = @region.bounds(Linear.unknown())
+
+  // If the target has to equal another input, such as a cap, it has that input's bounds.
+  for limit in @targets {
+    if limit is :spans([Span { low: some(low), high: some(high) }]) and low == high {
+      reach = reach.intersection(@region.bounds(Linear.flat(low.at)))
+    }
+  }
+
+  reach
+}
+
 // The input is (target - offset) / slope, if that meets the branch's conditions.
 fn where_sloped(branch: Branch, edit atoms: Atoms) -> Case? {
   var region = try branch.region.without_unknown().where_nonzero(branch.formula.slope, edit atoms)
@@ -42,7 +67,8 @@ fn where_sloped(branch: Branch, edit atoms: Atoms) -> Case? {
     region = try region.restricted(in_target, allowed, atoms)
   }
 
-  Case { site: branch.site, region, answer: :value(rise.times(per_slope, edit atoms)) }
+  answer = Answer.value(rise.times(per_slope, edit atoms))
+  Case { site: branch.site, targets: limits(region, edit atoms), region, answer }
 }
 
 // If the target is the offset, every input that meets the branch's conditions gives it.
@@ -51,11 +77,12 @@ fn where_flat(branch: Branch, edit atoms: Atoms) -> Case? {
   inputs = try branch.region.restricted(Linear.flat(branch.formula.slope), zero, atoms)
   rise = Linear.unknown().minus(Linear.flat(branch.formula.offset))
   region = try inputs.without_unknown().restricted(rise, zero, atoms)
-  Case { site: branch.site, region, answer: :stretch(limits(inputs, edit atoms)) }
+  answer = Answer.stretch(limits(inputs, edit atoms))
+  Case { site: branch.site, targets: limits(region, edit atoms), region, answer }
 }
 
 // Returns what the region asks of its unknown, given that the other inputs meet their conditions.
-pub fn limits(region: Region, edit atoms: Atoms) -> List<Limit> {
+fn limits(region: Region, edit atoms: Atoms) -> List<Limit> {
   region.conditions_on_unknown().map(condition => limit(condition, region, edit atoms))
 }
 

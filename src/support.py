@@ -88,3 +88,9 @@ def _joined(answers):
 def _tidy(answers):
     """Lists the answers in rising order, with each stretch as one Range and each lone number as itself."""
     return [start[0] if start[0] == stop[0] else Range(**_ends(start, stop)) for start, stop in _joined(answers)]
+
+
+def _gaps(ranges):
+    """Lists the numbers that are in none of the ranges, as _tidy does."""
+    cuts = [(-inf, True), *(cut for pair in _joined(ranges) for cut in pair), (inf, False)]
+    return _tidy(gap for start, stop in zip(cuts[::2], cuts[1::2]) for gap in _between(start, stop))

@@ -1,11 +1,12 @@
 // Writes the reverse function as a Python module, which needs only Python's standard library.
-import ./algebra { Atoms, Linear }
-import ./python { Namespace }
-import ./region { Region }
-import ./reverse { Case, Limit }
+import ./algebra { Atoms }
+import ./numbers { Range }
+import ./python { Namespace, or_equal }
+import ./reverse { Case }
 
-// The code that every module begins with: Range, and the helpers that the reverse function calls.
+// The code that every module begins with: Range, and the helpers that its functions call.
 const support: Str = embed "support.py"
+const quotes = "\"\"\""
 
 // An input that the reverse function takes besides the target.
 pub data Input { name: Text }
@@ -18,17 +19,43 @@ pub data Reversal {
   atoms: Atoms,
 }
 
-pub fn Reversal.function_name(self) -> Text { "{@unknown}_for" }
-
 pub fn write_module(reversal: Reversal) -> Text {
   summary = "The reverse of {reversal.function}() for {reversal.unknown}, written by backward."
-  "\"\"\"{summary}\"\"\"\n{support}\n\n{reverse_function(reversal)}"
+  header = "{quotes}{summary}\n\n{reach_report(reversal)}\n{quotes}\n{support}"
+  [header, reverse_function(reversal), unreachable_function(reversal)].join("\n\n")
+}
+
+// Lists the unreachable targets for a person to read.
+pub fn reach_report(reversal: Reversal) -> Text {
+  gaps = reverse.never_reached(reversal.cases).ranges
+  var lines = gaps.map(range => "  {describe(range)}")
+  if not gaps.is_empty() { lines.insert(0, "No value of {reversal.unknown} gives:") }
+
+  if not reversal.inputs.is_empty() {
+    others = reversal.inputs.map(input => input.name).join(", ")
+    lines.push(
+      "{if gaps.is_empty() { "Some" } else { "Other" }} targets may be out of reach, depending on {others}."
+    )
+    lines.push("unreachable_targets() lists them all.")
+  }
+
+  if lines.is_empty() { "Every target can be reached." } else { lines.join("\n") }
+}
+
+fn describe(range: Range) -> Text {
+  if range.only_number() is some(number) { return "target = {number}" }
+  match (range.low, range.high) {
+    (some(low), some(high)) => "{low.at} <{or_equal(low)} target <{or_equal(high)} {high.at}"
+    (some(low), none) => "target >{or_equal(low)} {low.at}"
+    (none, some(high)) => "target <{or_equal(high)} {high.at}"
+    (none, none) => "any target"
+  }
 }
 
 fn reverse_function(reversal: Reversal) -> Text {
   var names = Namespace(reversal.atoms, reversal.inputs.map(input => input.name))
   answers = names.fresh("answers")
-  var body: List<Text> = ["{answers} = []"]
+  var body: List<Text> = ["{names.target} = _exact({names.target})", "{answers} = []"]
   for case in reversal.cases {
     action = match case.answer {
       :value(formula) => "{answers}.append({names.linear(formula)})"
@@ -40,15 +67,38 @@ fn reverse_function(reversal: Reversal) -> Text {
   }
 
   body.push("return _tidy({answers})")
-  summary =
-    "Returns every {reversal.unknown} for which {reversal.function}() gives exactly {names.target}."
-  details =
-    "The list is in rising order. It has a Fraction for a lone value and a Range for a stretch."
+  documentation: List<Text> = [
+    "{quotes}Returns every {reversal.unknown} for which {reversal.function}() gives exactly {names.target}.",
+    "",
+    "The list is in rising order, with a Fraction for a lone value and a Range for a stretch.",
+    quotes,
+  ]
+
+  arguments = [names.target] + parameters(reversal.inputs, names)
+  definition("{reversal.unknown}_for", arguments, documentation + names.preparation() + body)
+}
+
+fn unreachable_function(reversal: Reversal) -> Text {
+  var names = Namespace(reversal.atoms, reversal.inputs.map(input => input.name))
+  reached = names.fresh("reached")
+  var body: List<Text> = ["{reached} = []"]
+  for case in reversal.cases {
+    var tests = names.tests(case.region.without_unknown())
+
+    // The other inputs may leave a stretch empty, and then it reaches nothing.
+    if case.answer is :stretch(limits) and not (limits is [] | [:spans(_)]) {
+      tests.push(names.ranges(limits))
+    }
+
+    body.append(guarded(tests, "{reached} += {names.ranges(case.targets)}"))
+  }
+
+  body.push("return _gaps({reached})")
+  documentation = "{quotes}Returns every target that no value of {reversal.unknown} gives.{quotes}"
   definition(
-    "{reversal.function_name()}({([names.target] + parameters(reversal.inputs, names)).join(", ")})",
-    ["\"\"\"{summary}", "", details, "\"\"\"", "{names.target} = _exact({names.target})"]
-      + names.preparation()
-      + body,
+    "unreachable_targets",
+    parameters(reversal.inputs, names),
+    [documentation] + names.preparation() + body,
   )
 }
 
@@ -60,7 +110,7 @@ fn guarded(tests: [Text], action: Text) -> List<Text> {
   if tests.is_empty() { [action] } else { ["if {tests.join(" and ")}:", "    {action}"] }
 }
 
-fn definition(signature: Str, lines: [Text]) -> Text {
-  "def {signature}:\n"
-    + lines.map(line => if line.is_empty() { "\n" } else { "    {line}\n" }).join("")
+fn definition(name: Str, arguments: [Text], lines: [Text]) -> Text {
+  body = lines.map(line => if line.is_empty() { "\n" } else { "    {line}\n" }).join("")
+  "def {name}({arguments.join(", ")}):\n{body}"
 }

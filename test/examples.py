@@ -3,7 +3,7 @@
 from decimal import Decimal
 from fractions import Fraction
 
-from harness import reverse, same
+from harness import reverse, run, same
 
 
 def test_answers_are_exact():
@@ -50,6 +50,23 @@ def test_another_input_may_flip_or_flatten_the_slope():
 def test_inputs_may_have_any_names():
     back = reverse("def f(x, target, answers, Range, _exact): return max(x + target, answers * Range * _exact)")
     same(back.x_for(24, 1, 2, 3, 4), [back.Range(at_most=23)])
+
+
+def test_unreachable_targets_are_listed():
+    source = "def f(x): return min(x, 5) if x > 1 else 0.5 if x > 0 else -abs(x + 1) if x != -1 else 3"
+    same(run(source, "f", "x").stderr, "No value of x gives:\n  0 <= target < 1/2\n  1/2 < target <= 1\n  target > 5\n")
+    same(run("def f(x): return x or None", "f", "x").stderr, "No value of x gives:\n  target = 0\n")
+    same(run("def f(x): raise Error", "f", "x").stderr, "No value of x gives:\n  any target\n")
+    same(run("def f(x): return -x", "f", "x").stderr, "Every target can be reached.\n")
+
+
+def test_unreachable_targets_follow_the_other_inputs():
+    source = "def f(x, cap): return max(0, min(x, cap))"
+    same(run(source, "f", "x").stderr, "No value of x gives:\n  target < 0\n"
+         "Other targets may be out of reach, depending on cap.\n"
+         "unreachable_targets() lists them all.\n")
+    back = reverse(source)
+    same(back.unreachable_targets(cap=5), [back.Range(below=0), back.Range(above=5)])
 
 
 for name, test in list(globals().items()):
