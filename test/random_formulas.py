@@ -1,0 +1,134 @@
+#!/usr/bin/env python3
+"""Reverses random functions, and judges the answers by running the originals in Python's fractions.
+
+usage: random_formulas.py [COUNT [FIRST_SEED]]
+"""
+import ast
+import random
+import re
+import sys
+from fractions import Fraction
+
+from harness import load, run
+
+NUMBERS = ["0", "1", "1", "2", "3", "-1", "-2", "0.5", "0.1", "1.5"]  # Few, so that ties are common.
+RELATIONS = ["<", "<=", "==", "!=", ">=", ">"]
+GRID = [Fraction(n, 2) for n in range(-8, 9)] + [Fraction(-10 ** 6), Fraction(10 ** 6)]
+NEARBY = Fraction(1, 10 ** 9)
+
+
+class Author:
+    """Writes a function f(x, ...) that's linear in x, piece by piece."""
+
+    def __init__(self, rng):
+        self.rng = rng
+        self.others = ["a", "b"][:rng.randrange(3)]
+
+    def fill(self, depth, *templates):
+        """Chooses a template. In it, K is free of x, V may depend on x, C is a condition, and R a relation."""
+        parts = {"K": self.known, "V": self.value, "C": self.condition, "R": lambda _: self.rng.choice(RELATIONS)}
+        return re.sub(r"\b[KVCR]\b", lambda found: parts[found[0]](depth - 1), self.rng.choice(templates))
+
+    def known(self, depth):
+        if depth <= 0 or self.rng.random() < 0.6:
+            return self.rng.choice(NUMBERS + self.others * 4)
+        return self.fill(depth, "(K + K)", "(K - K)", "(K * K)", "(K / K)", "max(K, K)")
+
+    def value(self, depth):
+        if depth <= 0:
+            return self.rng.choice(["x", "x", "y"])
+        return self.fill(depth, "(V + K)", "(K - V)", "(V + V)", "(V - V)", "(V * K)", "(K * V)", "(V / K)",
+                         "min(V, K)", "max(K, V)", "min(V, V, K)", "abs(V)", "(-V)", "(V if C else K)", "(V or K)")
+
+    def condition(self, depth):
+        return self.fill(depth, "V R K", "V R K", "V R V", "K R K", "K R V R K",
+                         "(V R K and V R K)", "(K R K or not V R K)", "V")
+
+    def script(self):
+        lines = [self.fill(3, "y = V", "y += V", "y *= K", "x, y = y, V", "assert C", "if C: return K",
+                           "if C: return V", "if C: y = V\n    elif C: y = K", "if C: raise ValueError")
+                 for _ in range(self.rng.randrange(4))]
+        lines = ["y = x", *lines, self.fill(4, "return V")]
+        return f"def f({', '.join(['x', *self.others])}):\n" + "".join(f"    {line}\n" for line in lines)
+
+
+class Exactly(ast.NodeTransformer):
+    def visit_Constant(self, node):
+        return ast.parse(f"Fraction('{node.value}')", mode="eval").body
+
+
+def original(source):
+    """Returns the function in exact arithmetic. It gives None where it would raise an error."""
+    names = {"Fraction": Fraction}
+    exec(ast.unparse(Exactly().visit(ast.parse(source))), names)
+
+    def call(x, others):
+        try:
+            return names["f"](x, **others)
+        except (ZeroDivisionError, AssertionError, ValueError):
+            return None
+    return call
+
+
+def has(items, number):
+    return any(item == number if isinstance(item, Fraction) else number in item for item in items)
+
+
+def ends(item):
+    pair = (item, item) if isinstance(item, Fraction) else (item.low, item.high)
+    return [end for end in pair if isinstance(end, Fraction)]
+
+
+def probes(items):
+    """Returns the numbers at, beside and between the ends of these values and ranges."""
+    points = [end for item in items for end in ends(item)]
+    return ([point + step for point in points for step in (-NEARBY, 0, NEARBY)]
+            + [(low + high) / 2 for low, high in zip(points, points[1:])])
+
+
+def check_apart(items):
+    for left, right in zip(items, items[1:]):
+        end, start = ends(left)[-1], ends(right)[0]
+        assert end < start or (end == start and not has(items, end)), f"{items} is split or out of order"
+
+
+def is_listed(report, target):
+    """Reads the command's list of unreachable targets, whose lines are such as `0 < target <= 1/2`."""
+    tests = [re.sub(r"\d+", r"Fraction(\g<0>)", line).replace(" = ", " == ").replace("any target", "True")
+             for line in report.splitlines() if line.startswith("  ")]
+    return any(eval(test, {"Fraction": Fraction, "target": target}) for test in tests)
+
+
+def check(forward, back, report, others):
+    results = {x: forward(x, others) for x in GRID}
+    unreachable = back.unreachable_targets(**others)
+    check_apart(unreachable)
+    for target in {*results.values(), *GRID, *probes(unreachable)} - {None}:
+        answers = back.x_for(target, **others)
+        where = f"for {target} with {others}, the answers are {answers}"
+        check_apart(answers)
+        for x, result in [*results.items(), *((x, forward(x, others)) for x in probes(answers))]:
+            assert has(answers, x) == (result == target), f"{where}, but {x} gives {result}"
+        assert has(unreachable, target) == (not answers), f"{where}, but {unreachable} are unreachable"
+        if answers or not others:
+            assert is_listed(report, target) == (not answers), f"{where}, but the command printed {report}"
+
+
+def main(count=300, first_seed=0):
+    for seed in range(first_seed, first_seed + count):
+        rng = random.Random(seed)
+        author = Author(rng)
+        source = author.script()
+        try:
+            result = run(source, "f", "x")
+            assert result.returncode == 0, result.stderr
+            forward, back = original(source), load(result.stdout)
+            for _ in range(3 ** len(author.others)):
+                others = {name: Fraction(rng.choice(NUMBERS)) for name in author.others}
+                check(forward, back, result.stderr, others)
+        except Exception:
+            print(f"seed {seed}:\n{source}")
+            raise
+
+
+main(*map(int, sys.argv[1:]))
