@@ -5,7 +5,7 @@ import ./fraction { Fraction }
 import ./numbers { Relation }
 import ./region { Region }
 import ./syntax {
-  Alternative, Arm, Assignment, Builtin, Expr, Function, Link, Site, Statement, Step,
+  Alternative, Arm, Assignment, Builtin, Expr, Function, Script, Link, Site, Statement, Step,
 }
 
 // In this region, the `return` at this site gives this formula.
@@ -24,13 +24,18 @@ data Outcome<T> { region: Region, value: T }
 data Returned { site: Site, value: Value }
 data Split { yes: List<Region> = [], no: List<Region> = [] }
 
-type Explorer { unknown: Text, atoms: Atoms }
+type Explorer {
+  script: read Script,
+  unknown: Text,
+  atoms: Atoms,
+  entered: List<Text> = [],  // The script's definitions that are being worked out.
+}
 
 pub data Explored { branches: List<Branch>, atoms: Atoms }
 
 // The branches don't overlap, and cover every point at which the function returns a number.
-pub fn explore(function: Function, unknown: Str) -> Explored fails Refusal {
-  var explorer = Explorer { unknown, atoms: Atoms() }, locals: Locals = Map()
+pub fn explore(script: Script, function: Function, unknown: Str) -> Explored fails Refusal {
+  var explorer = Explorer { script, unknown, atoms: Atoms() }, locals: Locals = Map()
   for parameter in function.parameters {
     locals[parameter.name] = :number(
       if parameter.name == unknown {
@@ -163,6 +168,7 @@ fn Explorer.evaluate(
 
     // Python raises an error for a variable that has no value yet.
     :local(name) => if locals.get(name) is some(value) { only(region, value) } else { [] }
+    :constant(name) => @constant(expr.site, name, region)
     :negate(operand) => @evaluate(operand, locals, region).map(outcome => {
       Outcome {
         region: outcome.region,
@@ -196,6 +202,23 @@ fn Explorer.evaluate_all(
     }))
   }
 
+  outcomes
+}
+
+fn Explorer.enter(edit self, site: Site, name: Str) fails Refusal {
+  if @entered.has(name) {
+    fail Refusal { site, reason: "{name} is defined in terms of itself" }
+  }
+
+  @entered.push(name)
+}
+
+fn Explorer.constant(edit self, site: Site, name: Str, take region: Region) -> List<Outcome<Value>>
+    fails Refusal {
+  @enter(site, name)
+  script = @script
+  outcomes = @evaluate(script.constants[name], Map(), region)
+  _ = @entered.pop()
   outcomes
 }
 
@@ -329,6 +352,7 @@ fn Explorer.builtin(
     :min => @extreme(arguments, :below, region)
     :max => @extreme(arguments, :above, region)
     :abs => @extreme([arguments[0], arguments[0].negated()], :above, region)
+    :identity => only(region, :number(arguments[0]))
   }
 }
 

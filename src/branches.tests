@@ -1,6 +1,9 @@
 import ./syntax { Syntax }
 
-fn explore_source(source: Str) -> Explored { explore(Syntax.parse(source).functions["f"], "x") }
+fn explore_source(source: Str) -> Explored {
+  script = Syntax.parse(source)
+  explore(script, script.functions["f"], "x")
+}
 
 // Returns what f gives for each x from -2 to 4, with a dash where it gives no number.
 fn results(body: Str, before: Str = "") -> Text {
@@ -54,4 +57,29 @@ test "caps on one formula add branches, and don't multiply them" {
   var source = "def f(x, allowance): return 0"
   for tier in 0..30 { source.add(" + max(x - allowance - {tier}, 0)") }
   expect explore_source(source).branches.size == 31
+}
+
+test "a script's constants are read" {
+  expect results("return min(x, CAP)", "LOW, HIGH = 1, 3\nCAP: float = HIGH - LOW")
+    == "-2 -1 0 1 2 2 2"
+
+  // An assignment anywhere in a function makes the name local.
+  expect results("if x > 0: CAP = 1\n return CAP", "CAP = 2") == "- - - 1 1 1 1"
+}
+
+test "a name that isn't plainly constant is refused" {
+  twice = each("A = 1\nA += 1", "A = 1\nif debug: A = 2", "A = 1\ndef g():\n global A\n A = 2")
+  expect refusal("return A", twice) == "A: the script sets A in more than one place"
+  expect refusal("return A", "from settings import A")
+    == "A: it isn't an input, a variable or a constant of this script"
+  expect refusal("return A", "A = input()")
+    == "input(): it calls a function whose reverse isn't known"
+  expect refusal("return A", "A = B\nB = A") == "A: A is defined in terms of itself"
+}
+
+test "conversions to exact numbers are followed" {
+  imports = "import decimal\nfrom fractions import Fraction as F"
+  expect results("return F(x, 2) + F('1/4') + decimal.Decimal('.25') + float(1)", imports)
+    == "1/2 1 3/2 2 5/2 3 7/2"
+  expect refusal("return float('inf')") == "float('inf'): it can't be read as a finite number"
 }

@@ -20,7 +20,7 @@ pub fn derive(script: Script, request: Request) -> Reversal {
     fail not_among("{request.function} has no input named {request.unknown}", names)
   }
 
-  var explored = branches.explore(function, request.unknown)
+  var explored = branches.explore(script, function, request.unknown)
   cases = reverse.solve(explored.branches, edit explored.atoms)
   inputs = names.filter(name => name != request.unknown).map(name => Input { name })
   Reversal {

@@ -2,8 +2,8 @@ import ./fraction { Fraction }
 import ./syntax { Syntax }
 
 fn cases_of(body: Str) -> List<Case> {
-  function = Syntax.parse("def f(x, a):\n {body}").functions["f"]
-  var explored = branches.explore(function, "x")
+  script = Syntax.parse("def f(x, a):\n {body}")
+  var explored = branches.explore(script, script.functions["f"], "x")
   solve(explored.branches, edit explored.atoms)
 }
 

@@ -1,13 +1,14 @@
 """The Python side of syntax.stet: turns Python's tree into ours, and decides what each name means."""
 import ast
 import collections
+import contextlib
 import importlib.util
 import inspect
 import re
 import symtable
 import types
 import warnings
-from decimal import Decimal
+from fractions import Fraction
 
 from stet import (Action, Alternative, Arm, Assignment, Builtin, Expr, Form, Function, InvalidPython,
                   Link, Operator, Parameter, Relation, Script, Site, Statement, Step)
@@ -19,7 +20,8 @@ OPERATORS = {ast.Add: Operator.add, ast.Sub: Operator.subtract,
              ast.Mult: Operator.multiply, ast.Div: Operator.divide}
 RELATIONS = {ast.Lt: Relation.below, ast.LtE: Relation.at_most, ast.Eq: Relation.equal,
              ast.NotEq: Relation.unequal, ast.GtE: Relation.at_least, ast.Gt: Relation.above}
-BUILTINS = {"min": Builtin.min, "max": Builtin.max, "abs": Builtin.abs}
+BUILTINS = {"min": Builtin.min, "max": Builtin.max, "abs": Builtin.abs, "float": Builtin.identity,
+            "fractions.Fraction": Builtin.identity, "decimal.Decimal": Builtin.identity}
 DEFINITIONS = (ast.FunctionDef, ast.AsyncFunctionDef, ast.ClassDef)
 
 
@@ -63,11 +65,23 @@ def names_bound(tree):
             pending.extend(ast.iter_child_nodes(node))
 
 
+def imported_names(tree):
+    """Yields each name that the top level imports, with its full name, such as fractions.Fraction."""
+    for node in tree.body:
+        if isinstance(node, ast.Import):
+            yield from ((alias.asname or alias.name, alias.name) for alias in node.names)
+        elif isinstance(node, ast.ImportFrom) and node.level == 0:
+            yield from ((alias.asname or alias.name, f"{node.module}.{alias.name}") for alias in node.names)
+
+
 def written_number(text):
-    """Returns a decimal's value as it's written, so that 0.1 is a tenth."""
+    """Returns a number's value as it's written, so that 0.1 is a tenth."""
     if re.search(r"[eE][-+]?0*[1-9]\d{5}", text.replace("_", "")):
         raise Unsupported("its exponent is too large")
-    return Form.number(*Decimal(text).as_integer_ratio())
+    try:
+        return Form.number(*Fraction(text).as_integer_ratio())
+    except (ValueError, ZeroDivisionError):
+        raise Unsupported("it can't be read as a finite number")
 
 
 class Module:
@@ -77,6 +91,14 @@ class Module:
         self.binding_counts = collections.Counter(names_bound(self.tree))
         self.tables = {(table.get_name(), table.get_lineno()): table
                        for table in symtable.symtable(text, "script", "exec").get_children()}
+        self.imports = dict(imported_names(self.tree))
+        self.functions = {node.name: node for node in self.tree.body
+                          if isinstance(node, (ast.FunctionDef, ast.AsyncFunctionDef))}
+        self.constants = {}
+        for node in self.tree.body:
+            if isinstance(node, (ast.Assign, ast.AnnAssign)) and node.value:
+                with contextlib.suppress(Unsupported):  # Its names are refused where they're read.
+                    self.constants.update(assignments(node))
 
         # Compiling finds the errors that parsing misses, and says which functions are generators.
         code = compile(text, "script", "exec")
@@ -84,8 +106,11 @@ class Module:
                            if isinstance(inner, types.CodeType) and inspect.CO_GENERATOR & inner.co_flags}
 
     def script(self):
-        return Script({node.name: self.function(node) for node in self.tree.body
-                       if isinstance(node, (ast.FunctionDef, ast.AsyncFunctionDef))})
+        return Script({name: self.function(node) for name, node in self.functions.items()},
+                      {name: self.top_level(node) for name, node in self.constants.items()})
+
+    def top_level(self, node):
+        return Scope(self, set()).expression(node, 0)
 
     def text(self, node):
         """Returns the part of the node that's on its first line."""
@@ -105,10 +130,9 @@ class Module:
             raise Unsupported(f"an `import *` may have replaced {name}")
 
     def function(self, node):
-        outside = Scope(self, set())
         positional = node.args.posonlyargs + node.args.args
         defaults = [None] * (len(positional) - len(node.args.defaults)) + node.args.defaults
-        parameters = [Parameter(arg.arg, default and outside.expression(default, 0))
+        parameters = [Parameter(arg.arg, default and self.top_level(default))
                       for arg, default in zip(positional + node.args.kwonlyargs, defaults + node.args.kw_defaults)]
         try:
             self.check_plain(node)
@@ -196,7 +220,7 @@ class Scope:
             case ast.Name():
                 return self.name(node.id)
             case ast.UnaryOp(op=ast.UAdd()):
-                return Form.negate(Expr(self.module.site(node), Form.negate(inner(node.operand))))
+                return Form.builtin(Builtin.identity, [inner(node.operand)])
             case ast.UnaryOp(op=ast.USub()):
                 return Form.negate(inner(node.operand))
             case ast.UnaryOp(op=ast.Not()):
@@ -226,33 +250,39 @@ class Scope:
     def name(self, name):
         if name in self.local_names:
             return Form.local(name)
-        raise Unsupported("it isn't one of the function's inputs or variables")
+        self.module.check_stable(name)
+        if name in self.module.constants:
+            return Form.constant(name)
+        raise Unsupported("it isn't an input, a variable or a constant of this script")
 
     def call(self, node, inner):
-        builtin = BUILTINS.get(self.library_name(node.func))
-        if builtin is None:
+        name = self.library_name(node.func)
+        if name not in BUILTINS:
             raise Unsupported("it calls a function whose reverse isn't known")
+        if node.keywords:
+            raise Unsupported(f"{name} can't be reversed with keyword arguments")
 
-        arguments = node.args
-        if builtin in (Builtin.min, Builtin.max):
-            match arguments:
-                case [ast.List() | ast.Tuple() as items]:
-                    arguments = items.elts
-                    fits = len(arguments) > 0
-                case _:
-                    fits = len(arguments) > 1
-        else:
-            fits = len(arguments) == 1
-        if node.keywords or not fits:
-            raise Unsupported("the function can't be reversed with these arguments")
-        return Form.builtin(builtin, [inner(argument) for argument in arguments])
+        match name, node.args:
+            case "min" | "max", [ast.List(elts=[_, *_] as items) | ast.Tuple(elts=[_, *_] as items)]:
+                return Form.builtin(BUILTINS[name], [inner(item) for item in items])
+            case "min" | "max", [_, _, *_]:
+                return Form.builtin(BUILTINS[name], [inner(argument) for argument in node.args])
+            case "fractions.Fraction", [top, bottom]:
+                return Form.arithmetic(inner(top), [Step(self.module.site(node), Operator.divide, inner(bottom))])
+            case _, [ast.Constant(value=str(text))] if BUILTINS[name] == Builtin.identity:
+                return written_number(text)
+            case _, [argument] if name not in ("min", "max"):
+                return Form.builtin(BUILTINS[name], [inner(argument)])
+        raise Unsupported(f"{name} can't be reversed with these arguments")
 
     def library_name(self, node):
-        """Returns the name of the built-in function that the node means, or None."""
+        """Returns the full name of the built-in or imported function that the node means, or None."""
+        if isinstance(node, ast.Attribute) and isinstance(node.value, ast.Name):
+            module = self.library_name(node.value)
+            return module and f"{module}.{node.attr}"
         if isinstance(node, ast.Name) and node.id not in self.local_names:
             self.module.check_stable(node.id)
-            if not self.module.binding_counts[node.id]:
-                return node.id
+            return self.module.imports.get(node.id) if self.module.binding_counts[node.id] else node.id
         return None
 
 

@@ -15,6 +15,7 @@ pub type Form =
   | number(numerator: Integer, denominator: Integer)
   | literal(Text)  // a string or None, written as Python
   | local(Text)
+  | constant(Text)
   | negate(Expr)
   | arithmetic(Expr, List<Step>)
   | comparison(Expr, List<Link>)
@@ -26,7 +27,10 @@ pub type Form =
   | unsupported(reason: Text)
 
 pub type Operator = add | subtract | multiply | divide
-pub type Builtin = min | max | abs
+
+// `identity` is a conversion such as float(x) or Fraction(x), which changes nothing in exact
+// arithmetic.
+pub type Builtin = min | max | abs | identity
 
 // The site covers the chain up to this operand.
 pub data Step { site: Site, operator: Operator, operand: Expr }
@@ -47,7 +51,7 @@ pub data Arm { condition: Expr, body: List<Statement> }
 
 pub data Parameter { name: Text, default_value: Expr? }
 pub data Function { parameters: List<Parameter>, body: List<Statement> }
-pub data Script { functions: Map<Text, Function> }
+pub data Script { functions: Map<Text, Function>, constants: Map<Text, Expr> }
 
 pub data InvalidPython { message: Text }
 
