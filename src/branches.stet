@@ -79,7 +79,7 @@ fn Explorer.run(
     var next = List<Outcome<Locals>>()
     for state in take states {
       match statement.action {
-        :assign(assignments) => next.append(@assign(assignments, state))
+        :assign(assignments) => next.append(@assign(assignments, state, into: state.value))
         :branch(arms, otherwise) => next.append(@branch(arms, otherwise, state, edit returns))
         :give(expr) => for Outcome { region, value } in @evaluate(expr, state.value, state.region) {
           returns.push(Outcome { region, value: Returned { site: statement.site, value } })
@@ -95,13 +95,15 @@ fn Explorer.run(
   states
 }
 
+// Works out the values in this state, and adds them to `into`.
 fn Explorer.assign(
   edit self,
   assignments: [Assignment],
   state: Outcome<Locals>,
+  into: Locals,
 ) -> List<Outcome<Locals>> fails Refusal {
   @evaluate_all(assignments.map(each => each.value), state.value, state.region).map(outcome => {
-    var locals = state.value
+    var locals = into
     for at, assignment in assignments { locals[assignment.name] = outcome.value[at] }
     Outcome { region: outcome.region, value: locals }
   })
@@ -185,6 +187,7 @@ fn Explorer.evaluate(
     :builtin(builtin, arguments) => @evaluate_all(arguments, locals, region).flat_map(outcome => {
       @builtin(builtin, outcome.value.map(value => value.as_number(expr.site)), outcome.region)
     })
+    :call(name, arguments) => @call(expr.site, name, arguments, locals, region)
     :unsupported(reason) => fail Refusal { site: expr.site, reason }
   }
 }
@@ -220,6 +223,37 @@ fn Explorer.constant(edit self, site: Site, name: Str, take region: Region) -> L
   outcomes = @evaluate(script.constants[name], Map(), region)
   _ = @entered.pop()
   outcomes
+}
+
+fn Explorer.call(
+  edit self,
+  site: Site,
+  name: Str,
+  arguments: [Assignment],
+  locals: Locals,
+  take region: Region,
+) -> List<Outcome<Value>> fails Refusal {
+  script = @script
+  function = script.functions[name]
+  var states = @assign(arguments, Outcome { region, value: locals }, into: Map())
+
+  @enter(site, name)
+  defaults = function.parameters
+    .filter(each => not arguments.any(given => given.name == each.name))
+    .map(each => {
+      Assignment {
+        name: each.name,
+        value: each.default_value else panic("syntax.py checks the call"),
+      }
+    })
+
+  states = states.flat_map(state => @assign(defaults, state, into: state.value))
+  var returns = List<Outcome<Returned>>()
+  ends = @run(function.body, states, edit returns)
+  _ = @entered.pop()
+
+  returns.map(each => Outcome { region: each.region, value: each.value.value })
+    + ends.map(end => Outcome { region: end.region, value: Value.literal("None") })
 }
 
 fn Explorer.arithmetic(

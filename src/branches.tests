@@ -83,3 +83,25 @@ test "conversions to exact numbers are followed" {
     == "1/2 1 3/2 2 5/2 3 7/2"
   expect refusal("return float('inf')") == "float('inf'): it can't be read as a finite number"
 }
+
+test "the script's other functions are followed" {
+  clamp = "TOP = 3\ndef clamp(v, low=0, *, high=TOP): return max(low, min(v, high))"
+  expect results("return clamp(x)", clamp) == "0 0 0 1 2 3 3"
+  expect results("TOP = 9\n return clamp(clamp(x, -1), high=2, low=-9)", clamp) == "-1 -1 0 1 2 2 2"
+  expect results("return g(x)", "def g(y):\n if y > 0: return y") == "- - - 1 2 3 4"
+}
+
+test "a helper sees its own variables, and not its caller's" {
+  expect results("y = 5\n return g(x) + y", "def g(x):\n if x > 0: y = 1\n return y")
+    == "- - - 6 6 6 6"
+  expect results("return g(x + 1, x)", "def g(x, y): return x - y") == "1 1 1 1 1 1 1"
+}
+
+test "a call that can't be followed is refused" {
+  expect refusal("return f(x - 1)") == "f(x - 1): f is defined in terms of itself"
+  expect refusal("return g(x)", "def g(y): return y * y") == "y * y: both factors depend on x"
+
+  call = each("g()", "g(x, 1)", "g(x, y=1)", "g(x, z=1)", "g(**x)")
+  expect refusal("return {call}", "def g(y): return y")
+    == "{call}: its arguments can't be matched with the parameters of g"
+}

@@ -130,10 +130,7 @@ class Module:
             raise Unsupported(f"an `import *` may have replaced {name}")
 
     def function(self, node):
-        positional = node.args.posonlyargs + node.args.args
-        defaults = [None] * (len(positional) - len(node.args.defaults)) + node.args.defaults
-        parameters = [Parameter(arg.arg, default and self.top_level(default))
-                      for arg, default in zip(positional + node.args.kwonlyargs, defaults + node.args.kw_defaults)]
+        parameters = [Parameter(name, default and self.top_level(default)) for name, default in defaults(node).items()]
         try:
             self.check_plain(node)
         except Unsupported as reason:
@@ -243,8 +240,12 @@ class Scope:
                     alternatives.append(Alternative(inner(node.test), inner(node.body)))
                     node = node.orelse
                 return Form.choice(alternatives, inner(node))
+            case ast.Call(func=ast.Name(id=name)) if name in self.module.functions and name not in self.local_names:
+                self.module.check_stable(name)
+                arguments = arguments_by_name(self.module.functions[name], node)
+                return Form.call(name, [Assignment(key, inner(value)) for key, value in arguments.items()])
             case ast.Call():
-                return self.call(node, inner)
+                return self.library_call(node, inner)
         raise Unsupported("it isn't linear arithmetic, a comparison, a cap or a minimum")
 
     def name(self, name):
@@ -255,7 +256,7 @@ class Scope:
             return Form.constant(name)
         raise Unsupported("it isn't an input, a variable or a constant of this script")
 
-    def call(self, node, inner):
+    def library_call(self, node, inner):
         name = self.library_name(node.func)
         if name not in BUILTINS:
             raise Unsupported("it calls a function whose reverse isn't known")
@@ -296,6 +297,26 @@ def does_nothing(node):
         case ast.Pass() | ast.Expr(value=ast.Constant()) | ast.AnnAssign(target=ast.Name(), value=None):
             return True
     return False
+
+
+def defaults(function):
+    """Maps each of a function's named parameters to its default, or to None."""
+    args = function.args
+    positional = args.posonlyargs + args.args
+    values = [None] * (len(positional) - len(args.defaults)) + args.defaults + args.kw_defaults
+    return {arg.arg: value for arg, value in zip(positional + args.kwonlyargs, values)}
+
+
+def arguments_by_name(function, call):
+    args = function.args
+    by_position = {arg.arg: value for arg, value in zip(args.posonlyargs + args.args, call.args)}
+    by_keyword = {keyword.arg: keyword.value for keyword in call.keywords}
+    free = {arg.arg for arg in args.args + args.kwonlyargs} - by_position.keys()
+    given = by_position | by_keyword
+    is_complete = all(default or name in given for name, default in defaults(function).items())
+    if len(by_position) < len(call.args) or not by_keyword.keys() <= free or not is_complete:
+        raise Unsupported(f"its arguments can't be matched with the parameters of {function.name}")
+    return given
 
 
 def assignments(node):

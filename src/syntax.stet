@@ -24,6 +24,7 @@ pub type Form =
   | disjunction(List<Expr>)  // or
   | choice(List<Alternative>, otherwise: Expr)
   | builtin(Builtin, List<Expr>)
+  | call(Text, List<Assignment>)  // of the script's own function, with the arguments that are given
   | unsupported(reason: Text)
 
 pub type Operator = add | subtract | multiply | divide
