@@ -5,7 +5,8 @@ import ./fraction { Fraction }
 import ./numbers { Relation }
 import ./region { Region }
 import ./syntax {
-  Alternative, Arm, Assignment, Builtin, Expr, Function, Script, Link, Site, Statement, Step,
+  Alternative, Arm, Assignment, Builtin, Expr, Function, Script, Link, Parameter, Site, Statement,
+  Step,
 }
 
 // In this region, the `return` at this site gives this formula.
@@ -33,17 +34,42 @@ type Explorer {
 
 pub data Explored { branches: List<Branch>, atoms: Atoms }
 
+pub type Constant = number(Fraction) | literal(Text)
+
+fn Constant.as_value(self) -> Value {
+  match self {
+    :number(number) => :number(Linear.constant(number))
+    :literal(text) => :literal(text)
+  }
+}
+
+// Works out an expression from outside any function. Returns none if it has no value, or isn't one
+// that can be followed.
+pub fn constant_value(script: Script, expr: Expr) -> Constant? {
+  var explorer = Explorer { script, unknown: "", atoms: Atoms() }
+  outcomes = explorer.evaluate(expr, Map(), Region.everywhere()) catch _ { return none }
+  match (try outcomes.first()).value {
+    :number(number) => :number(try number.offset.as_constant())
+    :literal(text) => :literal(text)
+  }
+}
+
 // The branches don't overlap, and cover every point at which the function returns a number.
-pub fn explore(script: Script, function: Function, unknown: Str) -> Explored fails Refusal {
+pub fn explore(
+  script: Script,
+  function: Function,
+  unknown: Str,
+  fixed: Map<Text, Constant> = Map(),
+) -> Explored fails Refusal {
   var explorer = Explorer { script, unknown, atoms: Atoms() }, locals: Locals = Map()
-  for parameter in function.parameters {
-    locals[parameter.name] = :number(
-      if parameter.name == unknown {
-        Linear.unknown()
-      } else {
-        Linear.flat(explorer.atoms.known(:input(parameter.name)))
-      }
-    )
+  for Parameter { name, .. } in function.parameters {
+    locals[name] = if fixed.get(name) is some(constant) {
+      constant.as_value()
+    } else if name == unknown {
+      :number(Linear.unknown())
+    } else {
+      :number(Linear.flat(explorer.atoms.known(:input(name))))
+    }
   }
 
   var returns = List<Outcome<Returned>>()

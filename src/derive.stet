@@ -1,10 +1,10 @@
 // From a script and the user's choices to the cases of the reverse function.
-import ./branches
+import ./branches { Constant }
 import ./reverse
-import ./syntax { Script }
+import ./syntax { Assignment, Script }
 import ./writer { Input, Reversal }
 
-pub data Request { function: Text, unknown: Text }
+pub data Request { function: Text, unknown: Text, settings: List<Assignment> }
 
 // The request names something that the script doesn't have.
 pub data BadRequest { message: Text }
@@ -20,16 +20,49 @@ pub fn derive(script: Script, request: Request) -> Reversal {
     fail not_among("{request.function} has no input named {request.unknown}", names)
   }
 
-  var explored = branches.explore(script, function, request.unknown)
+  fixed = fixed_inputs(script, request, names)
+  var explored = branches.explore(script, function, request.unknown, fixed)
   cases = reverse.solve(explored.branches, edit explored.atoms)
-  inputs = names.filter(name => name != request.unknown).map(name => Input { name })
+
+  var inputs = List<Input>()
+  for parameter in function.parameters {
+    if parameter.name == request.unknown or fixed.has(parameter.name) { continue }
+    default_value = if parameter.default_value is some(expr) {
+      branches.constant_value(script, expr)
+    } else {
+      none
+    }
+
+    inputs.push(Input { name: parameter.name, default_value })
+  }
+
   Reversal {
     function: request.function,
     unknown: request.unknown,
+    fixed,
     inputs,
     cases,
     atoms: explored.atoms,
   }
+}
+
+fn fixed_inputs(script: Script, request: Request, names: [Text]) -> Map<Text, Constant> {
+  var fixed = Map<Text, Constant>()
+  for Assignment { name, value } in request.settings {
+    if not names.has(name) {
+      fail not_among("{request.function} has no input named {name}", names)
+    }
+
+    if name == request.unknown {
+      fail BadRequest { message: "{name} is the input to solve for, so it can't be set" }
+    }
+
+    if fixed.has(name) { fail BadRequest { message: "{name} is set twice" } }
+    fixed[name] =
+      branches.constant_value(script, value) else panic("a setting is a number or a literal")
+  }
+
+  fixed
 }
 
 fn not_among(problem: Str, names: [Text]) -> BadRequest {

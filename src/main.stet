@@ -1,4 +1,4 @@
-// backward SCRIPT FUNCTION INPUT [-o FILE]
+// backward SCRIPT FUNCTION INPUT [--set NAME=VALUE]... [-o FILE]
 //
 // Writes the reverse of a Python function for one of its inputs, and lists the targets that no
 // value of that input can reach.
@@ -7,19 +7,31 @@ import io
 import system
 import ./branches { Refusal }
 import ./derive { BadRequest, Request }
-import ./syntax { InvalidPython, Syntax }
+import ./syntax { Assignment, InvalidPython, Syntax }
 import ./writer
+
+type Setting = Text where it.has('='), "needs a name and a value, as in load=500"
 
 // Writes a Python function that finds each INPUT for which FUNCTION gives a target.
 data Options {
   script: cli.File,
   function: Text,
   unknown: Text,
-  out: cli.File?,  // where to write it, in place of standard output
+  settings: List<Setting>,  // give another input a fixed value
+  out: cli.File?,           // where to write it, in place of standard output
 }
 
 Options is cli.Cli {
-  script as "SCRIPT", function as "FUNCTION", unknown as "INPUT", out as "-o --out FILE"
+  script as "SCRIPT",
+  function as "FUNCTION",
+  unknown as "INPUT",
+  settings as "--set NAME=VALUE",
+  out as "-o --out FILE"
+}
+
+fn read_setting(setting: Setting) -> Assignment {
+  (name, some(value)) = setting.cut('=') else panic("a Setting has an equals sign")
+  Assignment { name, value: Syntax.parse_value(value) }
 }
 
 fn run(options: Options) {
@@ -36,6 +48,7 @@ fn run(options: Options) {
   reversal = derive.derive(Syntax.parse(source), Request {
     function: options.function,
     unknown: options.unknown,
+    settings: options.settings.map(setting => read_setting(setting)),
   })
 
   module = writer.write_module(reversal)

@@ -8,6 +8,9 @@ const script = """
   def area(side):
       return side * side
 
+  def cost(units, price):
+      return units * price
+
   """
 
 fn with_tool(scene: fn()) {
@@ -61,8 +64,22 @@ test "a mistake in the command is explained" with scenarios {
     expect run_command("bad.py f x")
       == failure(2, "bad.py isn't valid Python: line 1: invalid syntax")
     expect run_command("s.py f x")
-      == failure(2, "the script has no function named f (it has hours, area)")
+      == failure(2, "the script has no function named f (it has hours, area, cost)")
     expect run_command("s.py hours x") == failure(2, "hours has no input named x (it has battery)")
     expect run_command("s.py hours").exit_code == 2
+  })
+}
+
+test "a mistake in --set is explained" with scenarios {
+  with_tool(() => {
+    set = "s.py cost units --set"
+    expect run_command("{set} tax=1")
+      == failure(2, "cost has no input named tax (it has units, price)")
+    expect run_command("{set} units=1")
+      == failure(2, "units is the input to solve for, so it can't be set")
+    expect run_command("{set} price=1 --set price=2") == failure(2, "price is set twice")
+    expect run_command("{set} price=5O")
+      == failure(1, "s.py:8: can't reverse `units * price`: it uses text or None as a number")
+    expect run_command("{set} price").stderr.contains("needs a name and a value")
   })
 }

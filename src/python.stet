@@ -95,7 +95,7 @@ fn integer(value: Integer) -> Text {
   "{if value.negative { "-" } else { "" }}0x{value.magnitude.to_radix(16)}"
 }
 
-fn constant(value: Fraction) -> Text {
+pub fn constant(value: Fraction) -> Text {
   if value.is_whole() { return integer(value.numerator) }
   "Fraction({integer(value.numerator)}, {integer(value.denominator)})"
 }

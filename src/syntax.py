@@ -43,6 +43,14 @@ def parse(source):
     return module.script()
 
 
+def parse_value(text):
+    try:
+        form = written_number({"True": "1", "False": "0"}.get(text, text))
+    except Unsupported:
+        form = Form.literal(text if text == "None" else ascii(text))
+    return Expr(Site(0, text), form)
+
+
 def names_bound(tree):
     """Yields a name each time that the top level binds it, or that a function declares it global."""
     pending = [tree]

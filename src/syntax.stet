@@ -58,4 +58,7 @@ pub data InvalidPython { message: Text }
 
 pub port Syntax {
   parse(source: [u8]) readonly -> Script fails InvalidPython
+
+  // Reads a value from the command line: a number such as 0.9 or 2/3, True, False, None or text.
+  parse_value(text: Str) readonly -> Expr
 }

@@ -1,5 +1,6 @@
 // Writes the reverse function as a Python module, which needs only Python's standard library.
 import ./algebra { Atoms }
+import ./branches { Constant }
 import ./numbers { Range }
 import ./python { Namespace, or_equal }
 import ./reverse { Case }
@@ -9,11 +10,12 @@ const support: Str = embed "support.py"
 const quotes = "\"\"\""
 
 // An input that the reverse function takes besides the target.
-pub data Input { name: Text }
+pub data Input { name: Text, default_value: Constant? }
 
 pub data Reversal {
   function: Text,
   unknown: Text,
+  fixed: Map<Text, Constant>,
   inputs: List<Input>,
   cases: List<Case>,
   atoms: Atoms,
@@ -21,7 +23,9 @@ pub data Reversal {
 
 pub fn write_module(reversal: Reversal) -> Text {
   summary = "The reverse of {reversal.function}() for {reversal.unknown}, written by backward."
-  header = "{quotes}{summary}\n\n{reach_report(reversal)}\n{quotes}\n{support}"
+  notes =
+    reversal.fixed.map((name, value) => "# This is only for {name} = {written(value)}.\n").join("")
+  header = "{quotes}{summary}\n\n{reach_report(reversal)}\n{quotes}\n{notes}{support}"
   [header, reverse_function(reversal), unreachable_function(reversal)].join("\n\n")
 }
 
@@ -103,7 +107,27 @@ fn unreachable_function(reversal: Reversal) -> Text {
 }
 
 fn parameters(inputs: [Input], names: Namespace) -> List<Text> {
-  inputs.map(input => names.input(input.name))
+  var list = inputs.map(input => {
+    name = names.input(input.name)
+    if input.default_value is some(value) { "{name}={written(value)}" } else { name }
+  })
+
+  // Only a keyword-only parameter may be required after one that has a default.
+  for at in 1..inputs.size {
+    if inputs[at - 1].default_value is not none and inputs[at].default_value is none {
+      list.insert(at, "*")
+      break
+    }
+  }
+
+  list
+}
+
+fn written(value: Constant) -> Text {
+  match value {
+    :number(number) => python.constant(number)
+    :literal(text) => text
+  }
 }
 
 fn guarded(tests: [Text], action: Text) -> List<Text> {

@@ -69,6 +69,19 @@ def test_unreachable_targets_follow_the_other_inputs():
     same(back.unreachable_targets(cap=5), [back.Range(below=0), back.Range(above=5)])
 
 
+def test_other_inputs_keep_their_defaults():
+    back = reverse("LOSS = 0.1\ndef f(x, keep=1 - LOSS, fee=unknown(), *, tax=2): return x * keep + fee + tax")
+    same(back.x_for(12, fee=1), [10])
+    same(back.x_for(12, 1, fee=0, tax=0), [12])
+
+
+def test_other_inputs_can_be_fixed():
+    source = "def f(x, cap, is_doubled): return min(x, cap) * (2 if is_doubled else 1)"
+    settings = "--set", "cap=1/3", "--set", "is_doubled=True"
+    same(run(source, "f", "x", *settings).stderr, "No value of x gives:\n  target > 2/3\n")
+    same(reverse(source, *settings).x_for(0.5), [Fraction(1, 4)])
+
+
 for name, test in list(globals().items()):
     if name.startswith("test_"):
         test()
