@@ -2,9 +2,17 @@
 // inputs, which only get their values when the reverse function is called.
 import ./fraction { Fraction }
 
+pub table Rounding | mode: Round | python: Str {
+  floor            | :floor      | "math.floor"
+  ceiling          | :ceiling    | "math.ceil"
+  truncate         | :down       | "math.trunc"
+  nearest          | :half_even  | "round"
+}
+
 // A quantity that the algebra doesn't look inside.
 pub type Atom =
   | input(Text)
+  | rounded(Rounding, Known)
   | sum(Known)  // A sum that's a factor. Products are never multiplied out, so formulas stay small.
 
 // Each atom is stored once, after those that it's made from, and is named by its position.

@@ -1,11 +1,12 @@
 // Follows every way through a function with its chosen input unknown. Each if, cap and minimum
 // splits the region in two, until the result is one linear formula in each part.
-import ./algebra { Atoms, Known, Linear }
+import ./algebra { Atoms, Linear, Rounding }
+import ./arithmetic
 import ./fraction { Fraction }
 import ./numbers { Relation }
 import ./region { Region }
 import ./syntax {
-  Alternative, Arm, Assignment, Builtin, Expr, Function, Script, Link, Parameter, Site, Statement,
+  Alternative, Arm, Assignment, Builtin, Expr, Function, Link, Parameter, Script, Site, Statement,
   Step,
 }
 
@@ -203,6 +204,9 @@ fn Explorer.evaluate(
         value: Value.number(outcome.value.as_number(expr.site).negated()),
       }
     })
+    :rounded(rounding, operand) => @evaluate(operand, locals, region).map(outcome => {
+      Outcome { region: outcome.region, value: @rounded(expr.site, rounding, outcome.value) }
+    })
     :arithmetic(first, steps) => @arithmetic(first, steps, locals, region)
     :comparison(first, links) => @comparison(expr.site, first, links, locals, region)
     :invert(operand) =>
@@ -313,22 +317,19 @@ fn Explorer.operate(
   right: Linear,
   take region: Region,
 ) -> List<Outcome<Value>> fails Refusal {
-  match step.operator {
-    :add => only(region, :number(left.plus(right)))
-    :subtract => only(region, :number(left.minus(right)))
-    :multiply if right.is_flat() => only(region, :number(left.times(right.offset, edit @atoms)))
-    :multiply if left.is_flat() => only(region, :number(right.times(left.offset, edit @atoms)))
-    :multiply => fail Refusal { site: step.site, reason: "both factors depend on {@unknown}" }
-    :divide => {
-      if not right.is_flat() {
-        fail Refusal { site: step.site, reason: "the divisor depends on {@unknown}" }
-      }
-
-      safe = region.where_nonzero(right.offset, edit @atoms) else return []
-      reciprocal = @atoms.reciprocal(right.offset)
-      only(safe, :number(left.times(reciprocal, edit @atoms)))
-    }
+  applied = arithmetic.apply(step.operator, left, right, region, edit @atoms) catch obstacle {
+    fail Refusal { site: step.site, reason: obstacle.reason(@unknown) }
   }
+
+  if applied is some((safe, value)) { only(safe, :number(value)) } else { [] }
+}
+
+fn Explorer.rounded(edit self, site: Site, rounding: Rounding, value: Value) -> Value
+    fails Refusal {
+  number = value.as_number(site)
+  :number(arithmetic.rounded(number, rounding, edit @atoms) catch obstacle {
+    fail Refusal { site, reason: obstacle.reason(@unknown) }
+  })
 }
 
 // A chain such as `0 < x < 10` stops at its first false link.

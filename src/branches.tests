@@ -105,3 +105,31 @@ test "a call that can't be followed is refused" {
   expect refusal("return {call}", "def g(y): return y")
     == "{call}: its arguments can't be matched with the parameters of g"
 }
+
+test "a step that doesn't depend on the chosen input may round or take a power" {
+  (step, expected) = each(
+    ("-7 // 2", "-4"),
+    ("-7 % 2.5", "1/2"),
+    ("int(-3.5)", "-3"),
+    ("round(2.5)", "2"),
+    ("round(-3.5)", "-4"),
+    ("round(0.125, 2)", "3/25"),
+    ("math.ceil(-1.5)", "-1"),
+    ("math.floor(-1.5)", "-2"),
+    ("1.5 ** -3", "8/27"),
+    ("0 ** 0", "1"),
+    ("0 ** -1", "-"),
+    ("1 % 0", "-"),
+  )
+
+  expect results("return {step}", "import math").starts_with("{expected} ")
+}
+
+test "rounding or a power of the chosen input is refused" {
+  step = each("x // 2", "x % 2", "int(x)", "round(x, 2)")
+  expect refusal("return 1 + {step}") == "{step}: it rounds a value that depends on x"
+  expect refusal("return x ** 2") == "x ** 2: a power isn't linear in x"
+  expect refusal("return 2 ** x") == "2 ** x: a power isn't linear in x"
+  expect refusal("return x * 2 ** 0.5")
+    == "2 ** 0.5: the exponent isn't a whole number between -10000 and 10000"
+}

@@ -9,8 +9,10 @@ import ./numbers { Bound, Range }
 import ./region { Condition, Region }
 import ./reverse { End, Limit, Span }
 
-// The names from support.py that a function's body uses, which an input mustn't hide.
-const reserved: List<Text> = ["Fraction", "Range", "_common", "_exact", "_gaps", "_solve", "_tidy"]
+// The names that a function's body uses, which an input mustn't hide.
+const reserved: List<Text> = [
+  "Fraction", "Range", "_common", "_exact", "_gaps", "_solve", "_tidy", "math", "round",
+]
 
 // Gives out names, and remembers which atoms have been written, so that they can be prepared.
 pub type Namespace {
@@ -49,6 +51,8 @@ pub fn Namespace.preparation(edit self) -> List<Text> {
     name = @named_atoms.get(atom) else continue
     value = match copy @atoms.all[atom] {
       :input(_) => "_exact({name})"
+      :rounded(rounding, value) =>
+        @unless_undefined("Fraction({rounding.python}({@known(value)}))", value)
       :sum(sum) => @unless_undefined(@known(sum), sum)
     }
 
@@ -61,13 +65,15 @@ pub fn Namespace.preparation(edit self) -> List<Text> {
 // A definition comes before the conditions, so it may divide by zero. No case that applies then
 // reads it, but it mustn't raise an error.
 fn Namespace.unless_undefined(edit self, value: Str, part: Known) -> Text {
-  divisors = Set.of(
-    part.terms.flat_map(
-      term => term.factors.filter(factor => factor.power < 0).map(factor => factor.atom)
-    )
-  )
+  divisors = Set.of(factors_in(part).filter(factor => factor.power < 0).map(factor => factor.atom))
   if divisors.is_empty() { return value }
   "{value} if {divisors.map(atom => "{@atom(atom)} != 0").join(" and ")} else Fraction(0)"
+}
+
+fn factors_in(known: Known) -> List<Factor> { known.terms.flat_map(term => term.factors) }
+
+fn Namespace.has_only_inputs(self, known: Known) -> Bool {
+  factors_in(known).all(factor => @atoms.all[factor.atom] is :input(_))
 }
 
 // A sum of inputs is written out. One that has other sums in it gets a name, or else the text could
@@ -76,13 +82,8 @@ fn Namespace.atom(edit self, atom: Size) -> Text {
   if @named_atoms.get(atom) is some(name) { return name }
   name = match @atoms.all[atom] {
     :input(input) => @input(input)
-    :sum(sum)
-        if sum.terms.all(
-          term => term.factors.all(factor => @atoms.all[factor.atom] is :input(_))
-        ) => {
-      return "({@known(sum)})"
-    }
-    :sum(_) => @fresh("part_{atom}")
+    :sum(sum) if @has_only_inputs(sum) => return "({@known(sum)})"
+    :sum(_) | :rounded(_, _) => @fresh("part_{atom}")
   }
 
   @named_atoms[atom] = name

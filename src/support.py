@@ -1,6 +1,6 @@
+import math
 from decimal import Decimal
 from fractions import Fraction
-from math import inf
 
 
 class Range:
@@ -9,8 +9,8 @@ class Range:
     def __init__(self, *, above=None, at_least=None, below=None, at_most=None):
         low = above if at_least is None else at_least
         high = below if at_most is None else at_most
-        self.low = -inf if low is None else _exact(low)
-        self.high = inf if high is None else _exact(high)
+        self.low = -math.inf if low is None else _exact(low)
+        self.high = math.inf if high is None else _exact(high)
         self.includes_low = at_least is not None
         self.includes_high = at_most is not None
 
@@ -45,7 +45,7 @@ def _exact(number):
 
 def _ends(start, stop):
     ends = {"above" if start[1] else "at_least": start[0], "at_most" if stop[1] else "below": stop[0]}
-    return {name: end for name, end in ends.items() if abs(end) != inf}
+    return {name: end for name, end in ends.items() if abs(end) != math.inf}
 
 
 def _between(start, stop):
@@ -66,7 +66,7 @@ def _solve(slope, offset, allowed):
         return [Range()] if any(offset in part for part in allowed) else []
 
     def back(end, is_after):
-        if abs(end) == inf:
+        if abs(end) == math.inf:
             return (end if slope > 0 else -end), is_after == (slope > 0)
         return (end - offset) / slope, is_after == (slope > 0)
 
@@ -92,5 +92,5 @@ def _tidy(answers):
 
 def _gaps(ranges):
     """Lists the numbers that are in none of the ranges, as _tidy does."""
-    cuts = [(-inf, True), *(cut for pair in _joined(ranges) for cut in pair), (inf, False)]
+    cuts = [(-math.inf, True), *(cut for pair in _joined(ranges) for cut in pair), (math.inf, False)]
     return _tidy(gap for start, stop in zip(cuts[::2], cuts[1::2]) for gap in _between(start, stop))

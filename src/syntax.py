@@ -11,17 +11,20 @@ import warnings
 from fractions import Fraction
 
 from stet import (Action, Alternative, Arm, Assignment, Builtin, Expr, Form, Function, InvalidPython,
-                  Link, Operator, Parameter, Relation, Script, Site, Statement, Step)
+                  Link, Operator, Parameter, Relation, Rounding, Script, Site, Statement, Step)
 
 MAX_DEPTH = 50  # A deeper tree may not be able to cross into Stet.
 MAX_EXCERPT = 80
 
-OPERATORS = {ast.Add: Operator.add, ast.Sub: Operator.subtract,
-             ast.Mult: Operator.multiply, ast.Div: Operator.divide}
+OPERATORS = {ast.Add: Operator.add, ast.Sub: Operator.subtract, ast.Mult: Operator.multiply,
+             ast.Div: Operator.divide, ast.FloorDiv: Operator.floor_divide, ast.Mod: Operator.modulo,
+             ast.Pow: Operator.power}
 RELATIONS = {ast.Lt: Relation.below, ast.LtE: Relation.at_most, ast.Eq: Relation.equal,
              ast.NotEq: Relation.unequal, ast.GtE: Relation.at_least, ast.Gt: Relation.above}
 BUILTINS = {"min": Builtin.min, "max": Builtin.max, "abs": Builtin.abs, "float": Builtin.identity,
             "fractions.Fraction": Builtin.identity, "decimal.Decimal": Builtin.identity}
+ROUNDINGS = {"math.floor": Rounding.floor, "math.ceil": Rounding.ceiling, "math.trunc": Rounding.truncate,
+             "int": Rounding.truncate, "round": Rounding.nearest}
 DEFINITIONS = (ast.FunctionDef, ast.AsyncFunctionDef, ast.ClassDef)
 
 
@@ -266,12 +269,16 @@ class Scope:
 
     def library_call(self, node, inner):
         name = self.library_name(node.func)
-        if name not in BUILTINS:
+        if name not in BUILTINS and name not in ROUNDINGS:
             raise Unsupported("it calls a function whose reverse isn't known")
         if node.keywords:
             raise Unsupported(f"{name} can't be reversed with keyword arguments")
 
         match name, node.args:
+            case "round", [value, places]:
+                return rounded_to_places(self.module.site(node), inner(value), inner(places))
+            case _, [value] if name in ROUNDINGS:
+                return Form.rounded(ROUNDINGS[name], inner(value))
             case "min" | "max", [ast.List(elts=[_, *_] as items) | ast.Tuple(elts=[_, *_] as items)]:
                 return Form.builtin(BUILTINS[name], [inner(item) for item in items])
             case "min" | "max", [_, _, *_]:
@@ -293,6 +300,16 @@ class Scope:
             self.module.check_stable(node.id)
             return self.module.imports.get(node.id) if self.module.binding_counts[node.id] else node.id
         return None
+
+
+def rounded_to_places(site, value, places):
+    """Returns round(value * 10 ** places) / 10 ** places."""
+    def combine(left, operator, right):
+        return Expr(site, Form.arithmetic(left, [Step(site, operator, right)]))
+
+    scale = combine(Expr(site, Form.number(10, 1)), Operator.power, places)
+    whole = Expr(site, Form.rounded(Rounding.nearest, combine(value, Operator.multiply, scale)))
+    return combine(whole, Operator.divide, scale).form
 
 
 def check_depth(depth):

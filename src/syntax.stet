@@ -4,6 +4,7 @@
 //
 // Chains such as `a + b + c` and `elif` are lists here, since a tree from Python can't be deep.
 import big { Integer }
+import ./algebra { Rounding }
 import ./numbers { Relation }
 
 // Where a step is, and the start of its text.
@@ -23,11 +24,12 @@ pub type Form =
   | conjunction(List<Expr>)  // and
   | disjunction(List<Expr>)  // or
   | choice(List<Alternative>, otherwise: Expr)
+  | rounded(Rounding, Expr)
   | builtin(Builtin, List<Expr>)
   | call(Text, List<Assignment>)  // of the script's own function, with the arguments that are given
   | unsupported(reason: Text)
 
-pub type Operator = add | subtract | multiply | divide
+pub type Operator = add | subtract | multiply | divide | floor_divide | modulo | power
 
 // `identity` is a conversion such as float(x) or Fraction(x), which changes nothing in exact
 // arithmetic.

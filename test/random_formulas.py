@@ -32,7 +32,9 @@ class Author:
     def known(self, depth):
         if depth <= 0 or self.rng.random() < 0.6:
             return self.rng.choice(NUMBERS + self.others * 4)
-        return self.fill(depth, "(K + K)", "(K - K)", "(K * K)", "(K / K)", "max(K, K)")
+        return self.fill(depth, "(K + K)", "(K - K)", "(K * K)", "(K / K)", "max(K, K)",
+                         "Fraction(K // K)", "(K % K)", "(K ** 2)", "(K ** -1)", "Fraction(round(K))", "round(K, 1)",
+                         "Fraction(int(K))", "Fraction(math.ceil(K))")
 
     def value(self, depth):
         if depth <= 0:
@@ -49,17 +51,24 @@ class Author:
                            "if C: return V", "if C: y = V\n    elif C: y = K", "if C: raise ValueError")
                  for _ in range(self.rng.randrange(4))]
         lines = ["y = x", *lines, self.fill(4, "return V")]
-        return f"def f({', '.join(['x', *self.others])}):\n" + "".join(f"    {line}\n" for line in lines)
+        start = f"import math\nfrom fractions import Fraction\ndef f({', '.join(['x', *self.others])}):\n"
+        return start + "".join(f"    {line}\n" for line in lines)
 
 
 class Exactly(ast.NodeTransformer):
+    def visit_Call(self, node):
+        if isinstance(node.func, ast.Name) and node.func.id == "round":
+            node.args[0] = self.visit(node.args[0])  # The number of places has to stay an int.
+            return node
+        return self.generic_visit(node)
+
     def visit_Constant(self, node):
         return ast.parse(f"Fraction('{node.value}')", mode="eval").body
 
 
 def original(source):
     """Returns the function in exact arithmetic. It gives None where it would raise an error."""
-    names = {"Fraction": Fraction}
+    names = {}
     exec(ast.unparse(Exactly().visit(ast.parse(source))), names)
 
     def call(x, others):

@@ -1,0 +1,91 @@
+// Python's arithmetic on linear formulas. A step that doesn't depend on the unknown needn't be
+// undone, so it may also round or take a power.
+import ./algebra { Atoms, Known, Linear, Rounding }
+import ./fraction { Fraction }
+import ./region { Region }
+import ./syntax { Operator }
+
+pub type Obstacle = product | divisor | rounding | power | exponent | free_exponent
+
+const max_exponent = 10_000
+
+pub fn Obstacle.reason(self, unknown: Str) -> Text {
+  match self {
+    :product => "both factors depend on {unknown}"
+    :divisor => "the divisor depends on {unknown}"
+    :rounding => "it rounds a value that depends on {unknown}"
+    :power => "a power isn't linear in {unknown}"
+    :exponent => "the exponent isn't a whole number between -{max_exponent} and {max_exponent}"
+    :free_exponent => "the exponent depends on another input, which --set can fix"
+  }
+}
+
+// Returns the result, and the part of the region where the step doesn't divide by zero.
+pub fn apply(
+  operator: Operator,
+  left: Linear,
+  right: Linear,
+  take region: Region,
+  edit atoms: Atoms,
+) -> (Region, Linear)? fails Obstacle {
+  match operator {
+    :add => (region, left.plus(right))
+    :subtract => (region, left.minus(right))
+    :multiply if right.is_flat() => (region, left.times(right.offset, edit atoms))
+    :multiply if left.is_flat() => (region, right.times(left.offset, edit atoms))
+    :multiply => fail Obstacle.product
+    :divide => divide(left, right, region, edit atoms)
+    :floor_divide | :modulo => {
+      (safe, ratio) = try divide(left, right, region, edit atoms)
+      quotient = rounded(ratio, :floor, edit atoms)
+      if operator == :floor_divide { return (safe, quotient) }
+      (safe, left.minus(quotient.times(right.offset, edit atoms)))
+    }
+    :power => power(left, right, region, edit atoms)
+  }
+}
+
+fn divide(left: Linear, right: Linear, region: Region, edit atoms: Atoms) -> (Region, Linear)?
+    fails Obstacle {
+  if not right.is_flat() { fail Obstacle.divisor }
+  safe = try region.where_nonzero(right.offset, edit atoms)
+  reciprocal = atoms.reciprocal(right.offset)
+  (safe, left.times(reciprocal, edit atoms))
+}
+
+fn power(
+  base: Linear,
+  exponent: Linear,
+  take region: Region,
+  edit atoms: Atoms,
+) -> (Region, Linear)? fails Obstacle {
+  if not exponent.is_flat() { fail Obstacle.power }
+  constant = exponent.offset.as_constant() else fail Obstacle.free_exponent
+  if constant == Fraction(1) { return (region, base) }
+  if not base.is_flat() { fail Obstacle.power }
+
+  count = constant.numerator.to_int() else fail Obstacle.exponent
+  if not (constant.is_whole() and -max_exponent <= count <= max_exponent) { fail Obstacle.exponent }
+  raised = Linear.flat(repeated_product(base.offset, count.abs(), edit atoms))
+  if count < 0 {
+    divide(Linear.constant(Fraction(1)), raised, region, edit atoms)
+  } else {
+    (region, raised)
+  }
+}
+
+fn repeated_product(base: Known, count: Int, edit atoms: Atoms) -> Known {
+  if count == 0 { return Known.one() }
+  half = repeated_product(base, count / 2, edit atoms)
+  square = atoms.product(half, half)
+  if count % 2 == 0 { square } else { atoms.product(square, base) }
+}
+
+pub fn rounded(value: Linear, rounding: Rounding, edit atoms: Atoms) -> Linear fails Obstacle {
+  if not value.is_flat() { fail Obstacle.rounding }
+  constant = value.offset.as_constant()
+    else return Linear.flat(atoms.known(:rounded(rounding, value.offset)))
+  whole = constant.numerator.div_rounded(constant.denominator, rounding.mode)
+    else panic("a denominator isn't zero")
+  Linear.constant(Fraction.whole(whole))
+}
