@@ -12,6 +12,7 @@ pub table Rounding | mode: Round | python: Str {
 // A quantity that the algebra doesn't look inside.
 pub type Atom =
   | input(Text)
+  | matches(input: Text, literal: Text)  // 1 if the input is this text or None, and otherwise 0
   | rounded(Rounding, Known)
   | sum(Known)  // A sum that's a factor. Products are never multiplied out, so formulas stay small.
 
@@ -90,6 +91,13 @@ fn Atoms.id(edit self, atom: Atom) -> Size {
 }
 
 pub fn Atoms.known(edit self, atom: Atom) -> Known { Known.of_atom(@id(atom)) }
+
+// Returns the atom that the formula is, if it's no more than that.
+pub fn Atoms.lone_atom(self, formula: Linear) -> Atom? {
+  [Term { coefficient, factors: [Factor { atom, power: 1 }] }] =
+    formula.offset.terms else return none
+  if formula.is_flat() and coefficient == Fraction(1) { @all[atom] } else { none }
+}
 
 // Returns the atom's value, in the form that conditions on it have.
 pub fn Atoms.content(self, atom: Size) -> Known {

@@ -91,6 +91,14 @@ fn Value.as_number(self, site: Site) -> Linear fails Refusal {
   number
 }
 
+// Returns a number that's zero where Python takes the value to be false.
+fn Value.truth(self) -> Linear {
+  match self {
+    :number(number) => number
+    :literal(text) => Linear.constant(Fraction(if text == "None" or text == "''" { 0 } else { 1 }))
+  }
+}
+
 fn truth_value(is_true: Bool) -> Value {
   :number(Linear.constant(Fraction(if is_true { 1 } else { 0 })))
 }
@@ -162,7 +170,7 @@ fn Explorer.decide(edit self, condition: Expr, locals: Locals, regions: [Region]
   var split = Split {}
   for region in regions {
     for outcome in @evaluate(condition, locals, region) {
-      Split { yes, no } = @split(outcome.region, outcome.value.as_number(condition.site), :unequal)
+      Split { yes, no } = @split(outcome.region, outcome.value.truth(), :unequal)
       split.yes.append(yes)
       split.no.append(no)
     }
@@ -345,7 +353,12 @@ fn Explorer.comparison(
   for link in links {
     holding = holding.flat_map(
       left => @evaluate(link.operand, locals, left.region).flat_map(right => {
-        difference = left.value.as_number(site).minus(right.value.as_number(site))
+        difference = if link.relation is :equal | :unequal {
+          @mismatch(left.value, right.value, right.region)
+        } else {
+          left.value.as_number(site).minus(right.value.as_number(site))
+        }
+
         Split { yes, no } = @split(right.region, difference, link.relation)
         broken.append(no)
         yes.map(part => Outcome { region: part, value: right.value })
@@ -357,6 +370,24 @@ fn Explorer.comparison(
     truth_value(true),
     truth_value(false),
   )
+}
+
+// Returns a number that's zero where the values are equal.
+fn Explorer.mismatch(edit self, left: Value, right: Value, region: Region) -> Linear {
+  one = Linear.constant(Fraction(1))
+  match (left, right) {
+    (:number(a), :number(b)) => a.minus(b)
+    (:literal(a), :literal(b)) => Linear.constant(Fraction(if a == b { 0 } else { 1 }))
+    (:number(number), :literal(text)) | (:literal(text), :number(number)) => {
+      // Another input may be anything until it's used in arithmetic.
+      some(:input(name)) = @atoms.lone_atom(number) else return one
+      if region.literal_of(name, @atoms) is some(settled) {
+        return @mismatch(:literal(settled), :literal(text), region)
+      }
+
+      one.minus(Linear.flat(@atoms.known(:matches(name, text))))
+    }
+  }
 }
 
 // `and` gives its first false operand, and `or` its first true one, or else the last.
@@ -373,11 +404,8 @@ fn Explorer.first_that_is(
     if at == operands.size - 1 { return outcomes + reached }
 
     undecided = reached.flat_map(outcome => {
-      Split { yes, no } = @split(
-        outcome.region,
-        outcome.value.as_number(operand.site),
-        if wanted { :unequal } else { :equal },
-      )
+      Split { yes, no } =
+        @split(outcome.region, outcome.value.truth(), if wanted { :unequal } else { :equal })
       outcomes.append(yes.map(part => Outcome { region: part, value: outcome.value }))
       no
     })

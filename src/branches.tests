@@ -133,3 +133,17 @@ test "rounding or a power of the chosen input is refused" {
   expect refusal("return x * 2 ** 0.5")
     == "2 ** 0.5: the exponent isn't a whole number between -10000 and 10000"
 }
+
+test "text and None are compared as Python does" {
+  helper = "def g(y):\n if y > 0: return y"
+  expect results("return 9 if g(x) is None else g(x)", helper) == "9 9 9 1 2 3 4"
+  expect results("return g(x) or '' or 7", helper) == "7 7 7 1 2 3 4"
+  expect results("kind = 'a' if x not in (0, 2) else \"b\"\n return kind == 'b'") == "0 0 1 0 1 0 0"
+  expect refusal("return 'a' < 'b'") == "'a' < 'b': it uses text or None as a number"
+}
+
+test "an input is never two choices at once" {
+  var source = "def f(x, kind):"
+  for choice in 0..30 { source.add("\n if kind == 'k{choice}': x += {choice}") }
+  expect explore_source("{source}\n return x").branches.size == 31
+}

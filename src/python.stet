@@ -51,6 +51,7 @@ pub fn Namespace.preparation(edit self) -> List<Text> {
     name = @named_atoms.get(atom) else continue
     value = match copy @atoms.all[atom] {
       :input(_) => "_exact({name})"
+      :matches(_, _) => panic("a match never gets a name")
       :rounded(rounding, value) =>
         @unless_undefined("Fraction({rounding.python}({@known(value)}))", value)
       :sum(sum) => @unless_undefined(@known(sum), sum)
@@ -82,6 +83,7 @@ fn Namespace.atom(edit self, atom: Size) -> Text {
   if @named_atoms.get(atom) is some(name) { return name }
   name = match @atoms.all[atom] {
     :input(input) => @input(input)
+    :matches(_, _) => panic("a match is only ever a whole condition")
     :sum(sum) if @has_only_inputs(sum) => return "({@known(sum)})"
     :sum(_) | :rounded(_, _) => @fresh("part_{atom}")
   }
@@ -162,6 +164,9 @@ pub fn Namespace.tests(edit self, region: Region) -> List<Text> {
 
 fn Namespace.condition(edit self, condition: Condition) -> Text {
   Condition { subject, allowed } = condition
+  if @atoms.lone_atom(subject) is some(:matches(input, literal)) {
+    return "{@input(input)} {if allowed.has(Fraction(1)) { "==" } else { "!=" }} {literal}"
+  }
 
   // `target <= cap` reads better than `target - cap <= 0`.
   moved = if subject.is_flat() { Known.zero() } else { subject.offset.negated() }

@@ -25,6 +25,16 @@ pub fn Region.conditions_on_unknown(self) -> List<Condition> {
   @conditions.filter(condition => not condition.subject.is_flat())
 }
 
+// Returns the text or None that an input is all through the region, if it's been found to be one.
+pub fn Region.literal_of(self, name: Str, atoms: Atoms) -> Text? {
+  for Condition { subject, allowed } in @conditions {
+    some(:matches(input, literal)) = atoms.lone_atom(subject) else continue
+    if input == name and not allowed.has(Fraction(0)) { return literal }
+  }
+
+  none
+}
+
 // subject * scale + shift
 data Parts { subject: Linear, scale: Fraction, shift: Fraction }
 

@@ -242,6 +242,14 @@ class Scope:
             case ast.Compare() if all(type(op) in RELATIONS for op in node.ops):
                 links = [Link(RELATIONS[type(op)], inner(operand)) for op, operand in zip(node.ops, node.comparators)]
                 return Form.comparison(inner(node.left), links)
+            case ast.Compare(ops=[ast.Is() | ast.IsNot() as op], comparators=[ast.Constant(value=None) as none]):
+                relation = Relation.equal if isinstance(op, ast.Is) else Relation.unequal
+                return Form.comparison(inner(node.left), [Link(relation, inner(none))])
+            case ast.Compare(ops=[ast.In() | ast.NotIn() as op], comparators=[items]) if lists_literals(items):
+                site, left = self.module.site(node), inner(node.left)
+                found = Form.disjunction([Expr(site, Form.comparison(left, [Link(Relation.equal, inner(item))]))
+                                          for item in items.elts])
+                return found if isinstance(op, ast.In) else Form.invert(Expr(site, found))
             case ast.BoolOp():
                 join = Form.conjunction if isinstance(node.op, ast.And) else Form.disjunction
                 return join([inner(value) for value in node.values])
@@ -315,6 +323,11 @@ def rounded_to_places(site, value, places):
 def check_depth(depth):
     if depth > MAX_DEPTH:
         raise Unsupported(f"it's nested more than {MAX_DEPTH} levels deep")
+
+
+def lists_literals(node):
+    return (isinstance(node, (ast.Tuple, ast.List, ast.Set)) and len(node.elts) > 0
+            and all(isinstance(item, ast.Constant) for item in node.elts))
 
 
 def does_nothing(node):

@@ -82,6 +82,32 @@ def test_other_inputs_can_be_fixed():
     same(reverse(source, *settings).x_for(0.5), [Fraction(1, 4)])
 
 
+def test_another_input_may_be_a_choice():
+    source = """
+def f(x, chemistry="lead"):
+    if chemistry == "lithium": depth = 0.9
+    if chemistry in ("lead", "gel"): depth = 0.5
+    return x * depth
+"""
+    back = reverse(source)
+    same([back.x_for(9, kind) for kind in ("lithium", "lead", "gel", "other")], [[10], [18], [18], []])
+    same(back.x_for(9), [18])
+    same(back.unreachable_targets("other"), [back.Range()])
+    same(reverse(source, "--set", "chemistry=lithium").x_for(9), [10])
+
+
+def test_an_input_that_is_used_as_a_number_has_to_be_one():
+    source = "def f(x, cap=None): return x if cap is None else min(x, cap)"
+    same(reverse(source).x_for(9, cap=5), [])
+    same(reverse(source, "--set", "cap=None").x_for(9), [9])
+    try:
+        reverse(source).x_for(9)
+    except TypeError as error:
+        same(str(error), "None isn't a number")
+    else:
+        raise AssertionError("None was taken as a number")
+
+
 for name, test in list(globals().items()):
     if name.startswith("test_"):
         test()
