@@ -101,6 +101,8 @@ fn limit(condition: Condition, region: Region, edit atoms: Atoms) -> Limit {
 // Returns the value of the unknown at which the formula meets the bound.
 fn crossing(formula: Linear, bound: Bound, edit atoms: Atoms) -> End {
   per_slope = atoms.reciprocal(formula.slope)
-  at = atoms.product(Known.constant(bound.at).plus(formula.offset.negated()), per_slope)
+
+  // Each part is divided by itself, so that factors cancel.
+  at = per_slope.scaled(bound.at).plus(atoms.product(formula.offset.negated(), per_slope))
   End { at, is_included: bound.is_included }
 }

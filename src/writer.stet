@@ -5,7 +5,7 @@ import ./numbers { Range }
 import ./python { Namespace, or_equal }
 import ./reverse { Case }
 
-// The code that every module begins with: Range, and the helpers that its functions call.
+// The code that every module has: its imports, Range, and the helpers that its functions call.
 const support: Str = embed "support.py"
 const quotes = "\"\"\""
 
@@ -25,8 +25,9 @@ pub fn write_module(reversal: Reversal) -> Text {
   summary = "The reverse of {reversal.function}() for {reversal.unknown}, written by backward."
   notes =
     reversal.fixed.map((name, value) => "# This is only for {name} = {written(value)}.\n").join("")
-  header = "{quotes}{summary}\n\n{reach_report(reversal)}\n{quotes}\n{notes}{support}"
-  [header, reverse_function(reversal), unreachable_function(reversal)].join("\n\n")
+  (imports, some(helpers)) = support.cut_text("\n\n\n") else panic("support.py begins with imports")
+  header = "{quotes}{summary}\n\n{reach_report(reversal)}\n{quotes}\n{notes}{imports}\n"
+  [header, reverse_function(reversal), unreachable_function(reversal), helpers].join("\n\n")
 }
 
 // Lists the unreachable targets for a person to read.

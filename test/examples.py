@@ -1,9 +1,10 @@
 #!/usr/bin/env python3
 """Calls reverse functions whose answers were worked out by hand."""
+import pathlib
 from decimal import Decimal
 from fractions import Fraction
 
-from harness import reverse, run, same
+from harness import load, reverse, run, same
 
 
 def test_answers_are_exact():
@@ -106,6 +107,18 @@ def test_an_input_that_is_used_as_a_number_has_to_be_one():
         same(str(error), "None isn't a number")
     else:
         raise AssertionError("None was taken as a number")
+
+
+def test_the_battery_example():
+    source = (pathlib.Path(__file__).parent / "../examples/battery.py").read_text()
+    text = run(source, "backup_hours", "battery_wh").stdout
+    assert "Range(at_least=72 * (load_watts + 15) / efficiency + 200)" in text
+    back = load(text)
+    same(back.battery_wh_for(10, load_watts=400), [Fraction(43300, 9)])
+    same(back.battery_wh_for(72, load_watts=435), [back.Range(at_least=36200)])
+    same(back.battery_wh_for(0, load_watts=435), [back.Range(at_least=0, at_most=200)])
+    same(back.battery_wh_for(80, load_watts=435), [])
+    same(back.unreachable_targets(load_watts=435), [back.Range(below=0), back.Range(above=72)])
 
 
 for name, test in list(globals().items()):
