@@ -147,3 +147,9 @@ test "an input is never two choices at once" {
   for choice in 0..30 { source.add("\n if kind == 'k{choice}': x += {choice}") }
   expect explore_source("{source}\n return x").branches.size == 31
 }
+
+test "tiers that grow with another input don't multiply either" {
+  var source = "def f(x, days): return 0"
+  for tier in 0..30 { source.add(" + min(max(x - {tier} * days, 0), days)") }
+  expect explore_source(source).branches.size <= 3 * 32  // for days above, at and below zero
+}

@@ -154,3 +154,34 @@ pub proof fn order_of_products(
     same_sign(gap(new_a, new_b), before, -gap(a, b), after * -by.top())
   }
 }
+
+// If neither of a and b is above its partner, nor is their sum. It's below if either of them is.
+pub spec fn sums_are_ordered(
+  a: Fraction,
+  b: Fraction,
+  a_b: Fraction,
+  c: Fraction,
+  d: Fraction,
+  c_d: Fraction,
+) -> Bool {
+  is_below(c, a)
+    or is_below(d, b)
+    or (not is_below(c_d, a_b) and is_below(a_b, c_d) == (is_below(a, c) or is_below(b, d)))
+}
+
+pub proof fn order_of_two_sums(
+  a: Fraction,
+  b: Fraction,
+  a_b: Fraction,
+  c: Fraction,
+  d: Fraction,
+  c_d: Fraction,
+) {
+  require is_sum(a, b, a_b), is_sum(c, d, c_d)
+  claim sums_are_ordered(a, b, a_b, c, d, c_d)
+
+  (first, second) = (a.bottom() * c.bottom(), b.bottom() * d.bottom())
+  gaps = gap(a, c) * second + gap(b, d) * first
+  prove gap(a_b, c_d) * (first * second) == gaps * (a_b.bottom() * c_d.bottom())
+  same_sign(gap(a_b, c_d), first * second, gaps, a_b.bottom() * c_d.bottom())
+}

@@ -324,3 +324,40 @@ pub fn NumberSet.outside_all(sets: [NumberSet]) -> NumberSet {
 
   rest
 }
+
+fn add_bounds(a: Bound?, b: Bound?) -> Bound? {
+  claim every x: Fraction, y: Fraction, sum: Fraction {
+    if is_sum(x, y, sum) and is_above_low(x, a) and is_above_low(y, b) { is_above_low(sum, result) }
+  }
+
+  claim every x: Fraction, y: Fraction, sum: Fraction {
+    if is_sum(x, y, sum) and is_under_high(x, a) and is_under_high(y, b) {
+      is_under_high(sum, result)
+    }
+  }
+
+  (first, second) = (try a, try b)
+  at = first.at.plus(second.at)
+  prove every x: Fraction, y: Fraction, sum: Fraction {
+    if is_sum(x, y, sum) {
+      fraction.sums_are_ordered(x, y, sum, first.at, second.at, at)
+        and fraction.sums_are_ordered(first.at, second.at, at, x, y, sum)
+    }
+  } by {
+    fraction.order_of_two_sums(x, y, sum, first.at, second.at, at)
+    fraction.order_of_two_sums(first.at, second.at, at, x, y, sum)
+  }
+
+  Bound { at, is_included: first.is_included and second.is_included }
+}
+
+// Returns the numbers that can be made by adding one from each range.
+pub fn Range.sums(self, other: Range) -> NumberSet {
+  claim every x: Fraction, y: Fraction, sum: Fraction {
+    if is_sum(x, y, sum) and @holds(x) and other.holds(y) { result.holds(sum) }
+  }
+
+  NumberSet {
+    ranges: [Range { low: add_bounds(@low, other.low), high: add_bounds(@high, other.high) }],
+  }
+}

@@ -72,7 +72,30 @@ pub fn Region.restricted(self, value: Linear, allowed: NumberSet, atoms: Atoms) 
     conditions.push(condition)
   }
 
-  Region { conditions }
+  Region { conditions }.with_consequences(condition, atoms)
+}
+
+// Two conditions with the same slope also limit the other inputs: `x > 10 * days` and
+// `x < 20 * days` need days above zero. Without this, tiers that grow with another input would
+// give a branch for nearly every combination of them.
+fn Region.with_consequences(take self, added: Condition, atoms: Atoms) -> Region? {
+  if added.subject.is_flat() { return self }
+  [range] = added.allowed.ranges else return self
+
+  var region = self
+  for other in @conditions_on_unknown() {
+    difference = added.subject.minus(other.subject)
+    if not difference.is_flat() or difference.offset.is_zero() { continue }
+    [negated] = other.allowed.scaled(Fraction(-1)).ranges else continue
+    implied = range.sums(negated)
+    if implied == NumberSet.everything() { continue }
+    narrowed = try region.restricted(difference, implied, atoms)
+
+    // It follows from the others, so it's only kept if it's short enough to be worth reading.
+    if difference.offset.terms.size == 1 { region = narrowed }
+  }
+
+  region
 }
 
 fn Region.allowed_for(self, subject: Linear) -> NumberSet {
