@@ -73,18 +73,19 @@ fn Namespace.unless_undefined(edit self, value: Str, part: Known) -> Text {
 
 fn factors_in(known: Known) -> List<Factor> { known.terms.flat_map(term => term.factors) }
 
-fn Namespace.has_only_inputs(self, known: Known) -> Bool {
-  factors_in(known).all(factor => @atoms.all[factor.atom] is :input(_))
+// A sum that divides isn't simple, since a definition that it's written out in wouldn't guard it.
+fn Namespace.is_simple(self, sum: Known) -> Bool {
+  factors_in(sum).all(factor => factor.power > 0 and @atoms.all[factor.atom] is :input(_))
 }
 
-// A sum of inputs is written out. One that has other sums in it gets a name, or else the text could
+// A simple sum is written out. One that has other sums in it gets a name, or else the text could
 // double at each level.
 fn Namespace.atom(edit self, atom: Size) -> Text {
   if @named_atoms.get(atom) is some(name) { return name }
   name = match @atoms.all[atom] {
     :input(input) => @input(input)
     :matches(_, _) => panic("a match is only ever a whole condition")
-    :sum(sum) if @has_only_inputs(sum) => return "({@known(sum)})"
+    :sum(sum) if @is_simple(sum) => return "({@known(sum)})"
     :sum(_) | :rounded(_, _) => @fresh("part_{atom}")
   }
 

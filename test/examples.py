@@ -121,6 +121,12 @@ def test_the_battery_example():
     same(back.unreachable_targets(load_watts=435), [back.Range(below=0), back.Range(above=72)])
 
 
+def test_a_division_inside_a_nested_sum_is_guarded():
+    back = reverse("def f(x, a): return x / (a * (1 / a + 2) + a)")
+    same(back.x_for(1, a=1), [4])
+    same(back.x_for(1, a=0), [])
+
+
 for name, test in list(globals().items()):
     if name.startswith("test_"):
         test()
