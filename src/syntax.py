@@ -215,8 +215,8 @@ class Scope:
     def form(self, node, depth):
         check_depth(depth)
 
-        def inner(child):
-            return self.expression(child, depth)
+        def inner(child, added_levels=0):
+            return self.expression(child, depth + added_levels)
 
         match node:
             case ast.Constant(value=int()):
@@ -246,8 +246,8 @@ class Scope:
                 relation = Relation.equal if isinstance(op, ast.Is) else Relation.unequal
                 return Form.comparison(inner(node.left), [Link(relation, inner(none))])
             case ast.Compare(ops=[ast.In() | ast.NotIn() as op], comparators=[items]) if lists_literals(items):
-                site, left = self.module.site(node), inner(node.left)
-                found = Form.disjunction([Expr(site, Form.comparison(left, [Link(Relation.equal, inner(item))]))
+                site, left = self.module.site(node), inner(node.left, added_levels=2)
+                found = Form.disjunction([Expr(site, Form.comparison(left, [Link(Relation.equal, inner(item, 2))]))
                                           for item in items.elts])
                 return found if isinstance(op, ast.In) else Form.invert(Expr(site, found))
             case ast.BoolOp():
@@ -284,7 +284,7 @@ class Scope:
 
         match name, node.args:
             case "round", [value, places]:
-                return rounded_to_places(self.module.site(node), inner(value), inner(places))
+                return rounded_to_places(self.module.site(node), inner(value, added_levels=2), inner(places, 3))
             case _, [value] if name in ROUNDINGS:
                 return Form.rounded(ROUNDINGS[name], inner(value))
             case "min" | "max", [ast.List(elts=[_, *_] as items) | ast.Tuple(elts=[_, *_] as items)]:

@@ -24,7 +24,16 @@ test "long chains stay shallow" {
 }
 
 test "a tree that's as deep as Python allows still crosses" {
-  (open, close) = each(("-(", ")"), ("+(", ")"), ("1 + (", ")"), ("min(1, ", ")"), ("1 < (", ")"))
+  (open, close) = each(
+    ("-(", ")"),
+    ("+(", ")"),
+    ("1 + (", ")"),
+    ("min(1, ", ")"),
+    ("1 < (", ")"),
+    ("round(", ", 1)"),
+    ("round(1, ", ")"),
+    ("(", " not in (1,))"),
+  )
   expect returned_form(open.repeat(150) + "x" + close.repeat(150)) is not :unsupported(_)
 }
 
