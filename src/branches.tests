@@ -68,7 +68,12 @@ test "a script's constants are read" {
 }
 
 test "a name that isn't plainly constant is refused" {
-  twice = each("A = 1\nA += 1", "A = 1\nif debug: A = 2", "A = 1\ndef g():\n global A\n A = 2")
+  twice = each(
+    "A = 1\nA += 1",
+    "A = 1\nif debug: A = 2",
+    "A = 1\ndef g(b=(A := 2)): pass",
+    "A = 1\ndef g():\n global A\n A = 2",
+  )
   expect refusal("return A", twice) == "A: the script sets A in more than one place"
   expect refusal("return A", "from settings import A")
     == "A: it isn't an input, a variable or a constant of this script"
@@ -152,4 +157,11 @@ test "tiers that grow with another input don't multiply either" {
   var source = "def f(x, days): return 0"
   for tier in 0..30 { source.add(" + min(max(x - {tier} * days, 0), days)") }
   expect explore_source(source).branches.size <= 3 * 32  // for days above, at and below zero
+}
+
+test "a script's own max is followed, unless the built-in one may have been used first" {
+  own = "def max(a, b): return 1"
+  expect results("return min(x, CAP)", "{own}\nCAP = max(2, 3)") == "-2 -1 0 1 1 1 1"
+  expect refusal("return min(x, CAP)", "CAP = max(2, 3)\n{own}")
+    == "max(2, 3): the script sets max in more than one place"
 }

@@ -1,5 +1,6 @@
 """The Python side of syntax.stet: turns Python's tree into ours, and decides what each name means."""
 import ast
+import builtins
 import collections
 import contextlib
 import importlib.util
@@ -72,8 +73,19 @@ def names_bound(tree):
             for inner in ast.walk(node):
                 if isinstance(inner, ast.Global):
                     yield from inner.names
+            # Defaults and decorators run at the top level.
+            pending.extend(child for child in ast.iter_child_nodes(node) if not isinstance(child, ast.stmt))
         else:
             pending.extend(ast.iter_child_nodes(node))
+
+
+def builtins_replaced_late(tree):
+    """Yields each built-in name that's used above the script's own definition, where it may mean either."""
+    for node in tree.body:
+        if isinstance(node, DEFINITIONS) and hasattr(builtins, node.name):
+            uses = (inner for inner in ast.walk(tree) if isinstance(inner, ast.Name) and inner.id == node.name)
+            if any(use.lineno < node.lineno for use in uses):
+                yield node.name
 
 
 def imported_names(tree):
@@ -99,7 +111,7 @@ class Module:
     def __init__(self, text):
         self.tree = ast.parse(text)
         self.lines = text.encode().split(b"\n")  # The tree's columns count bytes.
-        self.binding_counts = collections.Counter(names_bound(self.tree))
+        self.binding_counts = collections.Counter([*names_bound(self.tree), *builtins_replaced_late(self.tree)])
         self.tables = {(table.get_name(), table.get_lineno()): table
                        for table in symtable.symtable(text, "script", "exec").get_children()}
         self.imports = dict(imported_names(self.tree))
