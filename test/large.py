@@ -1,0 +1,31 @@
+#!/usr/bin/env python3
+"""Reverses functions that are far longer than a person would write, and checks a few answers."""
+from fractions import Fraction
+
+from harness import reverse, same
+
+
+def function(parameters, lines):
+    return f"def f({parameters}):\n" + "".join(f"    {line}\n" for line in lines)
+
+
+tiers = reverse(function("x", ["y = 0", *(f"y += max(x - {n}, 0)" for n in range(1000)), "return y"]))
+same(tiers.x_for(sum(range(1001))), [1000])
+same(tiers.unreachable_targets(), [tiers.Range(below=0)])
+
+steps = reverse(function("x", ["if x < 0: return 0", *(f"elif x < {n}: return {n}" for n in range(1, 900))]))
+same(steps.x_for(700), [steps.Range(at_least=699, below=700)])
+same(len(steps.unreachable_targets()), 901)
+
+folds = reverse(function("x", ["x = abs(2 * x - 1)"] * 12 + ["return x"]))
+same(len(folds.x_for(Fraction(1, 3))), 2 ** 12)
+
+switches = reverse(function("x, " + ", ".join(f"on{n}" for n in range(10)),
+                            ["load = 1", *(f"if on{n}: load += {2 ** n}" for n in range(10)), "return x / load"]))
+same(switches.x_for(3, *[True] * 10), [3 * 1024])
+
+savings = reverse(function("x, rate", ["x = x + x * rate"] * 120 + ["return x"]))
+same(savings.x_for(1, 0.01), [Fraction(100, 101) ** 120])
+
+digits = reverse(function("x", ["return x * 1.0001 ** 10000"]))
+same(digits.x_for(1), [Fraction(10000, 10001) ** 10000])
