@@ -145,6 +145,8 @@ pub proof fn order_of_products(
 
   before = a.bottom() * b.bottom() * by.bottom()
   after = new_a.bottom() * new_b.bottom()
+
+  // The gap is multiplied by `by`, apart from denominators, which are positive.
   prove gap(new_a, new_b) * before == gap(a, b) * after * by.top()
   if by.top() > 0 {
     same_sign(gap(new_a, new_b), before, gap(a, b), after * by.top())
@@ -182,6 +184,8 @@ pub proof fn order_of_two_sums(
 
   (first, second) = (a.bottom() * c.bottom(), b.bottom() * d.bottom())
   gaps = gap(a, c) * second + gap(b, d) * first
+
+  // The gap between the sums is the sum of the gaps.
   prove gap(a_b, c_d) * (first * second) == gaps * (a_b.bottom() * c_d.bottom())
   same_sign(gap(a_b, c_d), first * second, gaps, a_b.bottom() * c_d.bottom())
 }

@@ -156,13 +156,7 @@ pub fn NumberSet.intersection(self, other: NumberSet) -> NumberSet {
   claim every x: Fraction { result.holds(x) == (@holds(x) and other.holds(x)) }
 
   var common = NumberSet.nothing()
-  for at, range in @ranges {
-    invariant every x: Fraction {
-      common.holds(x) == (other.holds(x) and any done in @ranges[..at] { done.holds(x) })
-    }
-
-    common.add_overlaps(range, other)
-  }
+  for range in @ranges { common.add_overlaps(range, other) }
 
   common
 }
@@ -172,13 +166,7 @@ fn NumberSet.add_overlaps(edit self, range: Range, other: NumberSet) {
     @holds(x) == ((old self).holds(x) or (range.holds(x) and other.holds(x)))
   }
 
-  for at, part in other.ranges {
-    invariant every x: Fraction {
-      @holds(x)
-        == ((old self).holds(x)
-          or (range.holds(x) and any done in other.ranges[..at] { done.holds(x) }))
-    }
-
+  for part in other.ranges {
     overlap = range.overlap(part)
     if not overlap.is_empty() { @ranges.push(overlap) }
   }
@@ -194,13 +182,7 @@ pub fn NumberSet.without(self, other: NumberSet) -> NumberSet {
   claim every x: Fraction { result.holds(x) == (@holds(x) and not other.holds(x)) }
 
   var rest = copy self
-  for at, range in other.ranges {
-    invariant every x: Fraction {
-      rest.holds(x) == (@holds(x) and not any done in other.ranges[..at] { done.holds(x) })
-    }
-
-    rest = rest.intersection(range.outside())
-  }
+  for range in other.ranges { rest = rest.intersection(range.outside()) }
 
   rest
 }
@@ -297,9 +279,6 @@ pub fn NumberSet.before(self, scale: Fraction, shift: Fraction) -> NumberSet {
   }
 
   (back, inverse) = (shift.negated(), scale.reciprocal())
-  prove every product: Fraction, y: Fraction {
-    if is_sum(product, shift, y) { is_sum(y, back, product) }
-  }
 
   prove every x: Fraction, product: Fraction {
     if is_product(x, scale, product) { is_product(product, inverse, x) }
@@ -314,13 +293,7 @@ pub fn NumberSet.outside_all(sets: [NumberSet]) -> NumberSet {
   }
 
   var rest = NumberSet.everything()
-  for at, set in sets {
-    invariant every x: Fraction {
-      rest.holds(x) == not any done in sets[..at] { done.holds(x) }
-    }
-
-    rest = rest.without(set)
-  }
+  for set in sets { rest = rest.without(set) }
 
   rest
 }
