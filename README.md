@@ -58,14 +58,14 @@ independent yes-or-no input doubles the size of the output, so `--set` those tha
 Proved, for every input:
 - Adding, multiplying, inverting and comparing fractions is exact. That a common divisor leaves no
   remainder is checked on every call.
-- Combining conditions, negating one, or carrying one through `x * scale + shift` neither adds a
-  number nor loses one, even at the end of a range.
+- Intersecting two sets of numbers, negating one, or carrying one through `x * scale + shift` neither
+  adds a number nor loses one, even at the end of a range. Every condition is such a set.
 - The gaps that are found among some sets of targets hold exactly the numbers that are in none.
 - No module is written unless the function was reversed. With `-o`, none is written until a check
   has said that two paths are different files. That these are the script and the output is tested.
 
-Only tested: reading Python, following its branches, the algebra on other inputs, and the Python
-that's written. So the promises that every answer is exact, that none is missing and that the
-unreachable targets are right rest on tests. The main one, test/random_formulas.py, reverses 300
-random functions. It runs each original in Python's own fractions, on a grid and at, beside and
-between the ends of every answer.
+Only tested: reading Python, following its branches, the algebra that says which sets to combine,
+and the Python that's written. So the promises that every answer is exact, that none is missing and
+that the unreachable targets are right rest on tests. The main one, test/random_formulas.py,
+reverses 300 random functions. It runs each original in Python's own fractions, on a grid and at,
+beside and between the ends of every answer.
