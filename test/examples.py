@@ -4,7 +4,7 @@ import pathlib
 from decimal import Decimal
 from fractions import Fraction
 
-from harness import load, reverse, run, same
+from harness import load, reverse, run, same, type_error
 
 
 def test_answers_are_exact():
@@ -101,12 +101,83 @@ def test_an_input_that_is_used_as_a_number_has_to_be_one():
     source = "def f(x, cap=None): return x if cap is None else min(x, cap)"
     same(reverse(source).x_for(9, cap=5), [])
     same(reverse(source, "--set", "cap=None").x_for(9), [9])
-    try:
-        reverse(source).x_for(9)
-    except TypeError as error:
-        same(str(error), "None isn't a number")
-    else:
-        raise AssertionError("None was taken as a number")
+    same(type_error(reverse(source).x_for, 9, cap="5"), "'5' isn't a number")
+
+
+def test_a_cap_may_be_optional():
+    back = reverse("""
+def f(x, watts, cap=None):
+    h = x / watts
+    if cap is not None:
+        h = min(h, cap)
+    return h
+""")
+    same(back.x_for(10, watts=100), [1000])
+    same(back.unreachable_targets(watts=100), [])
+    same(back.x_for(10, watts=100, cap=8), [])
+    same(back.x_for(8, watts=100, cap=8), [back.Range(at_least=800)])
+    same(type_error(back.x_for, 10, watts="100"), "'100' isn't a number")
+    same(type_error(back.unreachable_targets, watts=None), "None isn't a number")
+
+
+def test_none_and_empty_text_and_zero_are_false():
+    back = reverse("def f(x, efficiency=None): return x * (efficiency or 0.9) / 100")
+    same([back.x_for(9, efficiency) for efficiency in (None, "", 0, 0.5)], [[1000], [1000], [1000], [1800]])
+    same(type_error(back.x_for, 9, "high"), "'high' isn't a number")
+
+
+def test_other_text_is_true():
+    back = reverse("""
+def f(x, coupon=""):
+    if coupon == "SAVE":
+        return x * 0.8
+    if coupon:
+        return x * 0.9
+    return x
+""")
+    same([back.x_for(72, coupon) for coupon in ("SAVE", "other", True, "", None)], [[90], [80], [80], [72], [72]])
+
+
+def test_two_inputs_are_compared_as_they_are():
+    back = reverse("def f(x, origin, destination): return 5 + x if origin == destination else 5 + 2 * x")
+    for pair in ("north", "north"), (None, None), (0.1, Fraction(1, 10)), (True, 1):
+        same(back.x_for(11, *pair), [6])
+    for pair in ("north", "south"), (1, "1"), (None, "None"), (None, ""), (None, 0), ("", 0):
+        same(back.x_for(11, *pair), [3])
+
+
+def test_a_target_that_only_none_reaches_is_not_called_unreachable():
+    source = """
+def f(x, cap=None):
+    if cap == 0:
+        return 0
+    if not cap:
+        return x / 100
+    return max(0, min(x / 100, cap, 72))
+"""
+    same(run(source, "f", "x").stderr,
+         "Some targets may be out of reach, depending on cap.\nunreachable_targets() lists them all.\n")
+    back = reverse(source)
+    same(back.x_for(80), [8000])
+    same(back.x_for(80, cap=100), [])
+
+
+def test_the_type_error_comes_if_any_value_of_the_chosen_input_would_cause_it():
+    source = """
+def f(x, is_boosted=False, boost=None):
+    if is_boosted and x > 1000:
+        return x * boost / 100
+    return x / 100
+"""
+    back = reverse(source)
+    same(back.x_for(5), [500])
+    same(type_error(back.x_for, 5, is_boosted=True), "None isn't a number")
+    same(type_error(back.unreachable_targets, is_boosted=True), "None isn't a number")
+    same(back.x_for(30, is_boosted=True, boost=2), [1500])
+
+    fixed = run(source, "f", "x", "--set", "is_boosted=True", "--set", "boost=None")
+    same((fixed.returncode, fixed.stdout), (1, ""))
+    assert "it uses text or None as a number" in fixed.stderr
 
 
 def test_the_battery_example():

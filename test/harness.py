@@ -25,3 +25,12 @@ def reverse(source, *options):
 
 def same(actual, expected):
     assert actual == expected, f"expected {expected!r}, but got {actual!r}"
+
+
+def type_error(call, *arguments, **named):
+    """Returns the message of the TypeError that the call has to raise."""
+    try:
+        result = call(*arguments, **named)
+    except TypeError as error:
+        return str(error)
+    raise AssertionError(f"expected a TypeError for {arguments} and {named}, but got {result!r}")
