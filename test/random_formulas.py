@@ -63,6 +63,8 @@ class Exactly(ast.NodeTransformer):
         return self.generic_visit(node)
 
     def visit_Constant(self, node):
+        if node.value is None or isinstance(node.value, str):
+            return node
         return ast.parse(f"Fraction('{node.value}')", mode="eval").body
 
 
@@ -140,4 +142,5 @@ def main(count=300, first_seed=0):
             raise
 
 
-main(*map(int, sys.argv[1:]))
+if __name__ == "__main__":
+    main(*map(int, sys.argv[1:]))

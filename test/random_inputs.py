@@ -1,0 +1,155 @@
+#!/usr/bin/env python3
+"""Does as random_formulas.py does, with other inputs that may be numbers, text or None.
+
+The reverse has to raise TypeError just where some x makes the original raise it. That x may be a
+lone number, so this finds every way through the original, by watching what it compares x with.
+
+usage: random_inputs.py [COUNT [FIRST_SEED]]
+"""
+import operator
+import random
+import sys
+from fractions import Fraction
+
+from harness import load, run, type_error
+from random_formulas import Author, check, original
+
+
+class Word(str):
+    """Text that refuses arithmetic and ordering, some of which Python's own allows."""
+
+    def refuse(self, *_):
+        raise TypeError
+
+    __add__ = __mul__ = __rmul__ = __mod__ = __int__ = __lt__ = __le__ = __gt__ = __ge__ = refuse
+
+
+VALUES = [None, None, *map(Word, ["", "", "red", "blue", "None"]), *map(Fraction, [0, 0, 1, 2, -1, "1/2"])]
+
+
+class AnyInputAuthor(Author):
+    """Also uses the other inputs in the ways that text and None allow."""
+
+    def __init__(self, rng):
+        super().__init__(rng)
+        self.others = ["a", "b", "c"]
+
+    def choose(self, depth, *templates):
+        """As fill. In a template, I is an input or an expression that gives one, and E is == or !=."""
+        parts = {"I": lambda: self.rng.choice([*self.others * 4, "(a or b)", "(b and c)", "min([a])"]),
+                 "E": lambda: self.rng.choice(["==", "!="])}
+        words = self.rng.choice(templates).split(" ")
+        return self.fill(depth, " ".join(parts[word]() if word in parts else word for word in words))
+
+    def known(self, depth):
+        if self.rng.random() < 0.4:
+            return self.rng.choice(["0", "1", "2"])
+        if depth > 0 and self.rng.random() < 0.3:
+            return self.choose(depth, "( I or K)", "( I and K)", "(K if I is None else I )", "(+ I )", "abs( I )")
+        return super().known(depth)
+
+    def condition(self, depth):
+        if self.rng.random() < 0.3:
+            return super().condition(depth)
+        return self.choose(depth, "I", "not I", "I is None", "I is not None", "I E 'red'", "I E ''", "I E 0",
+                           "I E K", "I E I", "I E I", "I E V", "V E I", "I E I E I", "I in ('blue', 1, None)",
+                           "(C and C)", "(C or C)")
+
+    def script(self):
+        lines = [self.choose(self.rng.choice([1, 2, 2, 3]), "if C: return V", "if C: return K", "if C: return I",
+                             "if C: y = V", "if C: y = V\n    elif C: y = K", "if C: unused = V", "if C: c = I",
+                             "assert C", "if C: raise ValueError")
+                 for _ in range(1 + self.rng.randrange(4))]
+        lines = ["y = x", *lines, self.fill(self.rng.randrange(1, 4), "return V")]
+        start = "import math\nfrom fractions import Fraction\ndef f(x, a, b, c):\n"
+        return start + "".join(f"    {line}\n" for line in lines)
+
+
+class Watched:
+    """A value that depends on x. Each comparison of it adds the x at which the two sides meet to `turns`."""
+
+    def __init__(self, value, slope, x, turns):
+        self.value, self.slope, self.x, self.turns = value, slope, x, turns
+
+    def like(self, value, slope):
+        return Watched(value, slope, self.x, self.turns)
+
+    def __add__(self, other):
+        if isinstance(other, Watched):
+            return self.like(self.value + other.value, self.slope + other.slope)
+        return self.like(self.value + other, self.slope)
+
+    def __mul__(self, other):
+        return self.like(self.value * other, self.slope * other)
+
+    def __truediv__(self, other):
+        return self.like(self.value / other, self.slope / other)
+
+    def compare(self, relation, other):
+        if other is None or isinstance(other, str):
+            return relation(self.value, other)
+        difference = self - other
+        if difference.slope:
+            self.turns.add(self.x - difference.value / difference.slope)
+        return relation(difference.value, 0)
+
+    __radd__, __rmul__ = __add__, __mul__
+    def __neg__(self): return self * -1
+    def __sub__(self, other): return self + -other
+    def __rsub__(self, other): return -self + other
+    def __abs__(self): return -self if self < 0 else self
+    def __bool__(self): return self != 0
+    def __eq__(self, other): return self.compare(operator.eq, other)
+    def __lt__(self, other): return self.compare(operator.lt, other)
+    def __le__(self, other): return self.compare(operator.le, other)
+    def __gt__(self, other): return self.compare(operator.gt, other)
+    def __ge__(self, other): return self.compare(operator.ge, other)
+
+
+def has_type_error(forward, others):
+    """Tries x at, between and beyond the turns, until no new ones are found."""
+    turns, tried = {Fraction(0)}, set()
+    while True:
+        points = sorted(turns)
+        points += [(low + high) / 2 for low, high in zip(points, points[1:])] + [points[0] - 1, points[-1] + 1]
+        if tried.issuperset(points):
+            return False
+        for x in set(points) - tried:
+            try:
+                forward(Watched(x, Fraction(1), x, turns), others)
+            except TypeError:
+                return True
+            tried.add(x)
+
+
+def check_any(forward, back, report, others):
+    def number_or_none(x, others):
+        result = forward(x, others)
+        return None if isinstance(result, str) else result
+
+    if has_type_error(forward, others):
+        assert type_error(back.x_for, 1, **others).endswith("isn't a number")
+        assert type_error(back.unreachable_targets, **others).endswith("isn't a number")
+    else:
+        check(number_or_none, back, report, others)
+
+
+def main(count=200, first_seed=0):
+    for seed in range(first_seed, first_seed + count):
+        rng = random.Random(seed)
+        author = AnyInputAuthor(rng)
+        source, others = author.script(), None
+        try:
+            result = run(source, "f", "x")
+            assert result.returncode == 0, result.stderr
+            forward, back = original(source), load(result.stdout)
+            for _ in range(12):
+                others = {name: rng.choice(VALUES) for name in author.others}
+                check_any(forward, back, result.stderr, others)
+        except Exception:
+            print(f"seed {seed}, with {others}:\n{source}")
+            raise
+
+
+if __name__ == "__main__":
+    main(*map(int, sys.argv[1:]))
