@@ -12,7 +12,6 @@ pub table Rounding | mode: Round | python: Str {
 // A quantity that the algebra doesn't look inside.
 pub type Atom =
   | input(Text)
-  | matches(input: Text, literal: Text)  // 1 if the input is this text or None, and otherwise 0
   | rounded(Rounding, Known)
   | sum(Known)  // A sum that's a factor. Products are never multiplied out, so formulas stay small.
 

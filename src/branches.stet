@@ -4,7 +4,7 @@ import ./algebra { Atoms, Linear, Rounding }
 import ./arithmetic
 import ./fraction { Fraction }
 import ./numbers { Relation }
-import ./region { Region }
+import ./region { Question, Region }
 import ./syntax {
   Alternative, Arm, Assignment, Builtin, Expr, Function, Link, Parameter, Script, Site, Statement,
   Step,
@@ -188,6 +188,20 @@ fn Explorer.split(self, region: Region, value: Linear, relation: Relation) -> Sp
   split
 }
 
+// Divides a region by the answer to a question about another input.
+fn Explorer.ask(self, region: Region, question: Question) -> Split {
+  var split = Split {}
+  if region.assuming(question, true) is some(part) { split.yes.push(part) }
+  if region.assuming(question, false) is some(part) { split.no.push(part) }
+  split
+}
+
+fn Split.settled(take region: Region, is_yes: Bool) -> Split {
+  if is_yes { Split { yes: [region] } } else { Split { no: [region] } }
+}
+
+fn Split.swapped(take self) -> Split { Split { yes: take @no, no: take @yes } }
+
 fn Split.outcomes<T: Copy>(self, if_yes: T, if_no: T) -> List<Outcome<T>> {
   @yes.map(region => Outcome { region, value: if_yes })
     + @no.map(region => Outcome { region, value: if_no })
@@ -353,13 +367,15 @@ fn Explorer.comparison(
   for link in links {
     holding = holding.flat_map(
       left => @evaluate(link.operand, locals, left.region).flat_map(right => {
-        difference = if link.relation is :equal | :unequal {
-          @mismatch(left.value, right.value, right.region)
-        } else {
-          left.value.as_number(site).minus(right.value.as_number(site))
+        Split { yes, no } = match link.relation {
+          :equal => @equality(right.region, left.value, right.value)
+          :unequal => @equality(right.region, left.value, right.value).swapped()
+          else => {
+            difference = left.value.as_number(site).minus(right.value.as_number(site))
+            @split(right.region, difference, link.relation)
+          }
         }
 
-        Split { yes, no } = @split(right.region, difference, link.relation)
         broken.append(no)
         yes.map(part => Outcome { region: part, value: right.value })
       })
@@ -372,20 +388,15 @@ fn Explorer.comparison(
   )
 }
 
-// Returns a number that's zero where the values are equal.
-fn Explorer.mismatch(edit self, left: Value, right: Value, region: Region) -> Linear {
-  one = Linear.constant(Fraction(1))
+// Divides a region by whether the values are equal.
+fn Explorer.equality(self, region: Region, left: Value, right: Value) -> Split {
   match (left, right) {
-    (:number(a), :number(b)) => a.minus(b)
-    (:literal(a), :literal(b)) => Linear.constant(Fraction(if a == b { 0 } else { 1 }))
+    (:number(a), :number(b)) => @split(region, a.minus(b), :equal)
+    (:literal(a), :literal(b)) => Split.settled(region, a == b)
     (:number(number), :literal(text)) | (:literal(text), :number(number)) => {
       // Another input may be anything until it's used in arithmetic.
-      some(:input(name)) = @atoms.lone_atom(number) else return one
-      if region.literal_of(name, @atoms) is some(settled) {
-        return @mismatch(:literal(settled), :literal(text), region)
-      }
-
-      one.minus(Linear.flat(@atoms.known(:matches(name, text))))
+      some(:input(name)) = @atoms.lone_atom(number) else return Split.settled(region, false)
+      @ask(region, :matches(name, text))
     }
   }
 }

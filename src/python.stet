@@ -6,7 +6,7 @@ import big { Integer }
 import ./algebra { Atoms, Factor, Known, Linear, Term }
 import ./fraction { Fraction }
 import ./numbers { Bound, Range }
-import ./region { Condition, Region }
+import ./region { Condition, Fact, Region }
 import ./reverse { End, Limit, Span }
 
 // The names that a function's body uses, which an input mustn't hide.
@@ -51,7 +51,6 @@ pub fn Namespace.preparation(edit self) -> List<Text> {
     name = @named_atoms.get(atom) else continue
     value = match copy @atoms.all[atom] {
       :input(_) => "_exact({name})"
-      :matches(_, _) => panic("a match never gets a name")
       :rounded(rounding, value) =>
         @unless_undefined("Fraction({rounding.python}({@known(value)}))", value)
       :sum(sum) => @unless_undefined(@known(sum), sum)
@@ -84,7 +83,6 @@ fn Namespace.atom(edit self, atom: Size) -> Text {
   if @named_atoms.get(atom) is some(name) { return name }
   name = match @atoms.all[atom] {
     :input(input) => @input(input)
-    :matches(_, _) => panic("a match is only ever a whole condition")
     :sum(sum) if @is_simple(sum) => return "({@known(sum)})"
     :sum(_) | :rounded(_, _) => @fresh("part_{atom}")
   }
@@ -160,14 +158,17 @@ pub fn Namespace.known(edit self, known: Known) -> Text { @linear(Linear.flat(kn
 
 // Returns the tests that a target and the other inputs have to pass, in order.
 pub fn Namespace.tests(edit self, region: Region) -> List<Text> {
-  region.conditions.map(condition => @condition(condition))
+  region.facts.map(fact => @fact(fact)) + region.conditions.map(condition => @condition(condition))
+}
+
+fn Namespace.fact(self, fact: Fact) -> Text {
+  match fact.question {
+    :matches(input, literal) => "{@input(input)} {if fact.is_so { "==" } else { "!=" }} {literal}"
+  }
 }
 
 fn Namespace.condition(edit self, condition: Condition) -> Text {
   Condition { subject, allowed } = condition
-  if @atoms.lone_atom(subject) is some(:matches(input, literal)) {
-    return "{@input(input)} {if allowed.has(Fraction(1)) { "==" } else { "!=" }} {literal}"
-  }
 
   // `target <= cap` reads better than `target - cap <= 0`.
   moved = if subject.is_flat() { Known.zero() } else { subject.offset.negated() }

@@ -7,18 +7,23 @@ import ./numbers { NumberSet, Relation }
 // have the same subject, and become one condition.
 pub data Condition { subject: Linear, allowed: NumberSet }
 
+// What a script can ask about another input, whether that's a number, text or None.
+pub type Question = matches(input: Text, literal: Text)
+
+pub data Fact { question: Question, is_so: Bool }
+
 // The conditions stay in the order in which they arose. The reverse function tests them in that
 // order, so it knows that a divisor isn't zero before it divides.
 //
 // Conditions on different subjects may contradict each other unnoticed. Such a region costs the
 // reverse function a test that's never true.
-pub type Region { pub readonly conditions: List<Condition> }
+pub type Region { pub readonly conditions: List<Condition>, pub readonly facts: List<Fact> }
 
-pub fn Region.everywhere() -> Region { Region { conditions: [] } }
+pub fn Region.everywhere() -> Region { Region { conditions: [], facts: [] } }
 
 // Keeps the conditions that are only about the other inputs.
 pub fn Region.without_unknown(self) -> Region {
-  Region { conditions: @conditions.filter(condition => condition.subject.is_flat()) }
+  Region { ..self, conditions: @conditions.filter(condition => condition.subject.is_flat()) }
 }
 
 pub fn Region.conditions_on_unknown(self) -> List<Condition> {
@@ -26,13 +31,26 @@ pub fn Region.conditions_on_unknown(self) -> List<Condition> {
 }
 
 // Returns the text or None that an input is all through the region, if it's been found to be one.
-pub fn Region.literal_of(self, name: Str, atoms: Atoms) -> Text? {
-  for Condition { subject, allowed } in @conditions {
-    some(:matches(input, literal)) = atoms.lone_atom(subject) else continue
-    if input == name and not allowed.has(Fraction(0)) { return literal }
+fn Region.literal_of(self, name: Str) -> Text? {
+  for fact in @facts {
+    :matches(input, literal) = fact.question
+    if fact.is_so and input == name { return literal }
   }
 
   none
+}
+
+// Returns the part of the region where the question has this answer, or none if there's plainly no
+// such part.
+pub fn Region.assuming(take self, question: Question, is_so: Bool) -> Region? {
+  :matches(input, literal) = question
+  if @literal_of(input) is some(settled) {
+    return if (literal == settled) == is_so { self } else { none }
+  }
+
+  if @facts.has(Fact { question, is_so: not is_so }) { return none }
+  @facts.push_unique(Fact { question, is_so })
+  self
 }
 
 // subject * scale + shift
@@ -72,7 +90,7 @@ pub fn Region.restricted(self, value: Linear, allowed: NumberSet, atoms: Atoms) 
     conditions.push(condition)
   }
 
-  Region { conditions }.with_consequences(condition, atoms)
+  Region { conditions, facts: copy @facts }.with_consequences(condition, atoms)
 }
 
 // Two conditions with the same slope also limit the other inputs: `x > 10 * days` and
