@@ -34,6 +34,13 @@ Answers are in rising order. A `Range` works with `in`, and has `low`, `high`, `
 `includes_high`. The function's other inputs stay as parameters, unless you fix them, as in
 `--set load_watts=435`. When none is left, the command's own list of unreachable targets is complete.
 
+On any call, each other input may be a number, text or `None`, so an optional `cap=None` or a coupon
+code works as it does in the script. If some value of the chosen input would make the script do
+arithmetic on text or `None`, or put it in order, both functions raise TypeError:
+
+    >>> battery_wh_for(10, load_watts="400")
+    TypeError: '400' isn't a number
+
 A step that can't be reversed is named, and nothing is written:
 
     $ tmp/main examples/battery.py backup_hours load_watts
@@ -48,7 +55,8 @@ That exits with 1. A bad command line, invalid Python or trouble with a file exi
 - Assignments, `if`, `a if c else b`, comparisons, `and`, `or`, `not`, `return`, `raise` and `assert`.
 - The script's own constants and functions, and `float`, `Fraction` and `Decimal`.
 - On values that don't depend on the chosen input: `//`, `%`, whole powers, `round`, `int`, and
-  `math.floor`, `ceil` and `trunc`. Another input may also be compared with text or `None`.
+  `math.floor`, `ceil` and `trunc`.
+- Testing whether another input is true, or equals a number, text, `None` or another input.
 
 Each way through the function gets a case. A thousand tiers take about five seconds, but each
 independent yes-or-no input doubles the size of the output, so `--set` those that you know.
@@ -59,13 +67,15 @@ Proved, for every input:
 - Adding, multiplying, inverting and comparing fractions is exact. That a common divisor leaves no
   remainder is checked on every call.
 - Intersecting two sets of numbers, negating one, or carrying one through `x * scale + shift` neither
-  adds a number nor loses one, even at the end of a range. Every condition is such a set.
+  adds a number nor loses one, even at the end of a range. Every condition on a number is
+  such a set.
 - The gaps that are found among some sets of targets hold exactly the numbers that are in none.
 - No module is written unless the function was reversed. With `-o`, none is written until a check
   has said that two paths are different files. That these are the script and the output is tested.
 
 Only tested: reading Python, following its branches, the algebra that says which sets to combine,
-and the Python that's written. So the promises that every answer is exact, that none is missing and
-that the unreachable targets are right rest on tests. The main one, test/random_formulas.py,
-reverses 300 random functions. It runs each original in Python's own fractions, on a grid and at,
-beside and between the ends of every answer.
+all that concerns text and `None`, and the Python that's written. So the promises that every answer
+is exact, that none is missing, that the unreachable targets are right and that TypeError comes just
+when it should rest on tests. test/random_formulas.py reverses 300 random functions of numbers, and
+test/random_inputs.py 200 whose other inputs may be text or `None`. They run each original in
+Python's own fractions, on a grid and at, beside and between the ends of every answer.

@@ -11,7 +11,7 @@ pub table Rounding | mode: Round | python: Str {
 
 // A quantity that the algebra doesn't look inside.
 pub type Atom =
-  | input(Text)
+  | input(Text)  // The number that another input is. A region only uses it where there is one.
   | rounded(Rounding, Known)
   | sum(Known)  // A sum that's a factor. Products are never multiplied out, so formulas stay small.
 
@@ -91,12 +91,8 @@ fn Atoms.id(edit self, atom: Atom) -> Size {
 
 pub fn Atoms.known(edit self, atom: Atom) -> Known { Known.of_atom(@id(atom)) }
 
-// Returns the atom that the formula is, if it's no more than that.
-pub fn Atoms.lone_atom(self, formula: Linear) -> Atom? {
-  [Term { coefficient, factors: [Factor { atom, power: 1 }] }] =
-    formula.offset.terms else return none
-  if formula.is_flat() and coefficient == Fraction(1) { @all[atom] } else { none }
-}
+// The input has to have been given an atom.
+pub fn Atoms.input(self, name: Str) -> Linear { Linear.flat(Known.of_atom(@ids[:input(name)])) }
 
 // Returns the atom's value, in the form that conditions on it have.
 pub fn Atoms.content(self, atom: Size) -> Known {

@@ -13,10 +13,15 @@ import ./syntax {
 // In this region, the `return` at this site gives this formula.
 pub data Branch { site: Site, region: Region, formula: Linear }
 
+// In this region, the step at this site does arithmetic on text or None, or puts it in order.
+pub data Misuse { site: Site, region: Region, culprit: Culprit }
+pub type Culprit = input(Text) | literal(Text)
+
 // A step that can't be reversed.
 pub data Refusal { site: Site, reason: Text }
 
-type Value = number(Linear) | literal(Text)
+// Another input may be a number, text or None.
+type Value = number(Linear) | literal(Text) | input(Text)
 type Locals = Map<Text, Value>
 
 // A list of outcomes has regions that don't overlap. They leave out the points at which Python
@@ -31,9 +36,11 @@ type Explorer {
   unknown: Text,
   atoms: Atoms,
   entered: List<Text> = [],  // The script's definitions that are being worked out.
+  inputs: List<Text> = [],   // The other inputs that aren't fixed.
+  misuses: List<Misuse> = [],
 }
 
-pub data Explored { branches: List<Branch>, atoms: Atoms }
+pub data Explored { branches: List<Branch>, misuses: List<Misuse>, atoms: Atoms }
 
 pub type Constant = number(Fraction) | literal(Text)
 
@@ -52,6 +59,7 @@ pub fn constant_value(script: Script, expr: Expr) -> Constant? {
   match (try outcomes.first()).value {
     :number(number) => :number(try number.offset.as_constant())
     :literal(text) => :literal(text)
+    :input(_) => panic("there are no inputs outside a function")
   }
 }
 
@@ -69,7 +77,9 @@ pub fn explore(
     } else if name == unknown {
       :number(Linear.unknown())
     } else {
-      :number(Linear.flat(explorer.atoms.known(:input(name))))
+      _ = explorer.atoms.known(:input(name))
+      explorer.inputs.push(name)
+      :input(name)
     }
   }
 
@@ -78,24 +88,58 @@ pub fn explore(
 
   var branches = List<Branch>()
   for Outcome { region, value: Returned { site, value } } in take returns {
-    if value is :number(formula) { branches.push(Branch { site, region, formula }) }
+    match value {
+      :number(formula) => branches.push(Branch { site, region, formula })
+      :input(name) => if region.assuming(:is_number(name), true, explorer.atoms) is some(part) {
+        branches.push(Branch { site, region: part, formula: explorer.atoms.input(name) })
+      }
+      :literal(_) => {}
+    }
   }
 
-  Explored { branches, atoms: explorer.atoms }
+  Explored { branches, misuses: explorer.misuses, atoms: explorer.atoms }
 }
 
 fn only<T>(take region: Region, take value: T) -> List<Outcome<T>> { [Outcome { region, value }] }
 
-fn Value.as_number(self, site: Site) -> Linear fails Refusal {
-  :number(number) = self else fail Refusal { site, reason: "it uses text or None as a number" }
-  number
+// Returns the values as numbers, in the part of the region where they all are. The rest is misuse.
+fn Explorer.as_numbers(
+  edit self,
+  site: Site,
+  values: [Value],
+  take region: Region,
+) -> Outcome<List<Linear>>? fails Refusal {
+  var rest = region, operands = List<Linear>()
+  for value in values {
+    match value {
+      :number(number) => operands.push(number)
+      :input(name) => {
+        if (copy rest).assuming(:is_number(name), false, @atoms) is some(part) {
+          @misuses.push(Misuse { site, region: part, culprit: :input(name) })
+        }
+
+        rest = try rest.after_arithmetic(name, @atoms)
+        operands.push(@atoms.input(name))
+      }
+
+      // A function that works for every number is worth reversing.
+      :literal(text) if rest.needs_text_or_none(@inputs, @atoms) => {
+        @misuses.push(Misuse { site, region: rest, culprit: :literal(text) })
+        return none
+      }
+      :literal(_) => fail Refusal { site, reason: "it uses text or None as a number" }
+    }
+  }
+
+  Outcome { region: rest, value: operands }
 }
 
-// Returns a number that's zero where Python takes the value to be false.
-fn Value.truth(self) -> Linear {
-  match self {
-    :number(number) => number
-    :literal(text) => Linear.constant(Fraction(if text == "None" or text == "''" { 0 } else { 1 }))
+// Divides a region by whether Python takes the value to be true.
+fn Explorer.truth(self, region: Region, value: Value) -> Split {
+  match value {
+    :number(number) => @split(region, number, :unequal)
+    :literal(text) => Split.settled(region, text != "None" and text != "''")
+    :input(name) => @ask(region, :is_true(name))
   }
 }
 
@@ -170,7 +214,7 @@ fn Explorer.decide(edit self, condition: Expr, locals: Locals, regions: [Region]
   var split = Split {}
   for region in regions {
     for outcome in @evaluate(condition, locals, region) {
-      Split { yes, no } = @split(outcome.region, outcome.value.truth(), :unequal)
+      Split { yes, no } = @truth(outcome.region, outcome.value)
       split.yes.append(yes)
       split.no.append(no)
     }
@@ -191,8 +235,8 @@ fn Explorer.split(self, region: Region, value: Linear, relation: Relation) -> Sp
 // Divides a region by the answer to a question about another input.
 fn Explorer.ask(self, region: Region, question: Question) -> Split {
   var split = Split {}
-  if region.assuming(question, true) is some(part) { split.yes.push(part) }
-  if region.assuming(question, false) is some(part) { split.no.push(part) }
+  if region.assuming(question, true, @atoms) is some(part) { split.yes.push(part) }
+  if region.assuming(question, false, @atoms) is some(part) { split.no.push(part) }
   split
 }
 
@@ -220,15 +264,13 @@ fn Explorer.evaluate(
     // Python raises an error for a variable that has no value yet.
     :local(name) => if locals.get(name) is some(value) { only(region, value) } else { [] }
     :constant(name) => @constant(expr.site, name, region)
-    :negate(operand) => @evaluate(operand, locals, region).map(outcome => {
-      Outcome {
-        region: outcome.region,
-        value: Value.number(outcome.value.as_number(expr.site).negated()),
-      }
+    :negate(operand) => @evaluate_numbers(expr.site, [operand], locals, region).map(outcome => {
+      Outcome { region: outcome.region, value: Value.number(outcome.value[0].negated()) }
     })
-    :rounded(rounding, operand) => @evaluate(operand, locals, region).map(outcome => {
-      Outcome { region: outcome.region, value: @rounded(expr.site, rounding, outcome.value) }
-    })
+    :rounded(rounding, operand) => @evaluate_numbers(expr.site, [operand], locals, region)
+      .map(outcome => {
+        Outcome { region: outcome.region, value: @rounded(expr.site, rounding, outcome.value[0]) }
+      })
     :arithmetic(first, steps) => @arithmetic(first, steps, locals, region)
     :comparison(first, links) => @comparison(expr.site, first, links, locals, region)
     :invert(operand) =>
@@ -236,9 +278,8 @@ fn Explorer.evaluate(
     :conjunction(operands) => @first_that_is(false, operands, locals, region)
     :disjunction(operands) => @first_that_is(true, operands, locals, region)
     :choice(alternatives, otherwise) => @choice(alternatives, otherwise, locals, region)
-    :builtin(builtin, arguments) => @evaluate_all(arguments, locals, region).flat_map(outcome => {
-      @builtin(builtin, outcome.value.map(value => value.as_number(expr.site)), outcome.region)
-    })
+    :builtin(builtin, arguments) => @evaluate_all(arguments, locals, region)
+      .flat_map(outcome => { @builtin(expr.site, builtin, outcome.value, outcome.region) })
     :call(name, arguments) => @call(expr.site, name, arguments, locals, region)
     :unsupported(reason) => fail Refusal { site: expr.site, reason }
   }
@@ -258,6 +299,17 @@ fn Explorer.evaluate_all(
   }
 
   outcomes
+}
+
+fn Explorer.evaluate_numbers(
+  edit self,
+  site: Site,
+  exprs: [Expr],
+  locals: Locals,
+  take region: Region,
+) -> List<Outcome<List<Linear>>> fails Refusal {
+  @evaluate_all(exprs, locals, region)
+    .filter_map(each => @as_numbers(site, each.value, each.region))
 }
 
 fn Explorer.enter(edit self, site: Site, name: Str) fails Refusal {
@@ -318,14 +370,8 @@ fn Explorer.arithmetic(
   var outcomes = @evaluate(first, locals, region)
   for step in steps {
     outcomes = outcomes.flat_map(
-      left => @evaluate(step.operand, locals, left.region).flat_map(right => {
-        @operate(
-          step,
-          left.value.as_number(step.site),
-          right.value.as_number(step.site),
-          right.region,
-        )
-      })
+      left => @evaluate(step.operand, locals, left.region)
+        .flat_map(right => { @operate(step, left.value, right.value, right.region) })
     )
   }
 
@@ -335,20 +381,21 @@ fn Explorer.arithmetic(
 fn Explorer.operate(
   edit self,
   step: Step,
-  left: Linear,
-  right: Linear,
+  left: Value,
+  right: Value,
   take region: Region,
 ) -> List<Outcome<Value>> fails Refusal {
-  applied = arithmetic.apply(step.operator, left, right, region, edit @atoms) catch obstacle {
+  operands = @as_numbers(step.site, [left, right], region) else return []
+  (a, b) = (operands.value[0], operands.value[1])
+  applied = arithmetic.apply(step.operator, a, b, operands.region, edit @atoms) catch obstacle {
     fail Refusal { site: step.site, reason: obstacle.reason(@unknown) }
   }
 
   if applied is some((safe, value)) { only(safe, :number(value)) } else { [] }
 }
 
-fn Explorer.rounded(edit self, site: Site, rounding: Rounding, value: Value) -> Value
+fn Explorer.rounded(edit self, site: Site, rounding: Rounding, number: Linear) -> Value
     fails Refusal {
-  number = value.as_number(site)
   :number(arithmetic.rounded(number, rounding, edit @atoms) catch obstacle {
     fail Refusal { site, reason: obstacle.reason(@unknown) }
   })
@@ -367,15 +414,7 @@ fn Explorer.comparison(
   for link in links {
     holding = holding.flat_map(
       left => @evaluate(link.operand, locals, left.region).flat_map(right => {
-        Split { yes, no } = match link.relation {
-          :equal => @equality(right.region, left.value, right.value)
-          :unequal => @equality(right.region, left.value, right.value).swapped()
-          else => {
-            difference = left.value.as_number(site).minus(right.value.as_number(site))
-            @split(right.region, difference, link.relation)
-          }
-        }
-
+        Split { yes, no } = @compare(site, left.value, link.relation, right.value, right.region)
         broken.append(no)
         yes.map(part => Outcome { region: part, value: right.value })
       })
@@ -388,16 +427,33 @@ fn Explorer.comparison(
   )
 }
 
+// Divides a region by whether the values have this relation.
+fn Explorer.compare(
+  edit self,
+  site: Site,
+  left: Value,
+  relation: Relation,
+  right: Value,
+  region: Region,
+) -> Split fails Refusal {
+  if relation == :equal { return @equality(region, left, right) }
+  if relation == :unequal { return @equality(region, left, right).swapped() }
+  operands = @as_numbers(site, [left, right], region) else return Split {}
+  @split(operands.region, operands.value[0].minus(operands.value[1]), relation)
+}
+
 // Divides a region by whether the values are equal.
 fn Explorer.equality(self, region: Region, left: Value, right: Value) -> Split {
   match (left, right) {
     (:number(a), :number(b)) => @split(region, a.minus(b), :equal)
     (:literal(a), :literal(b)) => Split.settled(region, a == b)
-    (:number(number), :literal(text)) | (:literal(text), :number(number)) => {
-      // Another input may be anything until it's used in arithmetic.
-      some(:input(name)) = @atoms.lone_atom(number) else return Split.settled(region, false)
+    (:number(_), :literal(_)) | (:literal(_), :number(_)) => Split.settled(region, false)
+    (:input(a), :input(b)) if a == b => Split.settled(region, true)
+    (:input(a), :input(b)) => @ask(region, if a < b { :are_same(a, b) } else { :are_same(b, a) })
+    (:input(name), :number(number)) | (:number(number), :input(name)) =>
+      @ask(region, :equals(name, number))
+    (:input(name), :literal(text)) | (:literal(text), :input(name)) =>
       @ask(region, :matches(name, text))
-    }
   }
 }
 
@@ -415,8 +471,8 @@ fn Explorer.first_that_is(
     if at == operands.size - 1 { return outcomes + reached }
 
     undecided = reached.flat_map(outcome => {
-      Split { yes, no } =
-        @split(outcome.region, outcome.value.truth(), if wanted { :unequal } else { :equal })
+      split = @truth(outcome.region, outcome.value)
+      Split { yes, no } = if wanted { split } else { split.swapped() }
       outcomes.append(yes.map(part => Outcome { region: part, value: outcome.value }))
       no
     })
@@ -443,11 +499,16 @@ fn Explorer.choice(
 }
 
 fn Explorer.builtin(
-  self,
+  edit self,
+  site: Site,
   builtin: Builtin,
-  arguments: [Linear],
-  region: Region,
-) -> List<Outcome<Value>> {
+  values: [Value],
+  take whole: Region,
+) -> List<Outcome<Value>> fails Refusal {
+  // Python doesn't look at the only item in min([a]).
+  if builtin is :min | :max and values is [:input(name)] { return only(whole, :input(name)) }
+
+  Outcome { region, value: arguments } = @as_numbers(site, values, whole) else return []
   match builtin {
     :min => @extreme(arguments, :below, region)
     :max => @extreme(arguments, :above, region)

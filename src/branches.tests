@@ -153,6 +153,16 @@ test "an input is never two choices at once" {
   expect explore_source("{source}\n return x").branches.size == 31
 }
 
+test "a test of other inputs splits a branch in two, whatever they may be" {
+  condition = each("A", "A == B", "A == 2 * k", "x == A")
+  var source = "def f(x, k, a0, a1, a2, a3, a4, a5, b0, b1, b2, b3, b4, b5):"
+  for at in 0..6 {
+    source.add("\n if {condition.replace("A", "a{at}").replace("B", "b{at}")}: y = {at}")
+  }
+
+  expect explore_source("{source}\n return x").branches.size == 64
+}
+
 test "tiers that grow with another input don't multiply either" {
   var source = "def f(x, days): return 0"
   for tier in 0..30 { source.add(" + min(max(x - {tier} * days, 0), days)") }

@@ -1,7 +1,8 @@
 // Writes formulas and conditions as Python, for the body of one function.
 //
 // Python divides two ints as floats. So every name that's used in arithmetic holds a Fraction, and
-// a constant that isn't whole is written as one.
+// a constant that isn't whole is written as one. Another input may be text or None, so what the
+// caller gave is kept under a second name.
 import big { Integer }
 import ./algebra { Atoms, Factor, Known, Linear, Term }
 import ./fraction { Fraction }
@@ -11,7 +12,8 @@ import ./reverse { End, Limit, Span }
 
 // The names that a function's body uses, which an input mustn't hide.
 const reserved: List<Text> = [
-  "Fraction", "Range", "_common", "_exact", "_gaps", "_solve", "_tidy", "math", "round",
+  "Fraction", "Range", "_check_inputs", "_common", "_differing", "_exact", "_gaps", "_is_number",
+  "_not_a_number", "_number", "_same", "_solve", "_tidy", "math", "round",
 ]
 
 // Gives out names, and remembers which atoms have been written, so that they can be prepared.
@@ -20,6 +22,7 @@ pub type Namespace {
   pub readonly target: Text = "",
   taken: Set<Text>,
   inputs: Map<Text, Text> = Map(),
+  given_names: Map<Text, Text> = Map(),
   named_atoms: Map<Size, Text> = Map(),
 }
 
@@ -42,6 +45,14 @@ pub fn Namespace.fresh(edit self, wish: Str) -> Text {
 
 pub fn Namespace.input(self, name: Str) -> Text { @inputs[name] }
 
+// Returns the name of the input as the caller gave it.
+pub fn Namespace.given(edit self, input: Str) -> Text {
+  if @given_names.get(input) is some(name) { return name }
+  name = @fresh("given_{input}")
+  @given_names[input] = name
+  name
+}
+
 // Returns the statements that give a value to each name that's been written so far.
 pub fn Namespace.preparation(edit self) -> List<Text> {
   var lines = List<Text>()
@@ -50,7 +61,7 @@ pub fn Namespace.preparation(edit self) -> List<Text> {
   for atom in reverse 0..@atoms.all.size {
     name = @named_atoms.get(atom) else continue
     value = match copy @atoms.all[atom] {
-      :input(_) => "_exact({name})"
+      :input(_) => "_number({name})"
       :rounded(rounding, value) =>
         @unless_undefined("Fraction({rounding.python}({@known(value)}))", value)
       :sum(sum) => @unless_undefined(@known(sum), sum)
@@ -59,7 +70,7 @@ pub fn Namespace.preparation(edit self) -> List<Text> {
     lines.push("{name} = {value}")
   }
 
-  lines.reversed()
+  @given_names.map((input, name) => "{name} = {@input(input)}") + lines.reversed()
 }
 
 // A definition comes before the conditions, so it may divide by zero. No case that applies then
@@ -156,15 +167,25 @@ pub fn Namespace.linear(edit self, formula: Linear) -> Text {
 
 pub fn Namespace.known(edit self, known: Known) -> Text { @linear(Linear.flat(known)) }
 
-// Returns the tests that a target and the other inputs have to pass, in order.
+// Returns the tests that a target and the other inputs have to pass, in order. A fact with a
+// formula comes last, since the conditions guard its divisions.
 pub fn Namespace.tests(edit self, region: Region) -> List<Text> {
-  region.facts.map(fact => @fact(fact)) + region.conditions.map(condition => @condition(condition))
+  region.facts.filter(fact => fact.question is not :equals(_, _)).map(fact => @fact(fact))
+    + region.conditions.map(condition => @condition(condition))
+    + region.facts.filter(fact => fact.question is :equals(_, _)).map(fact => @fact(fact))
 }
 
-fn Namespace.fact(self, fact: Fact) -> Text {
-  match fact.question {
-    :matches(input, literal) => "{@input(input)} {if fact.is_so { "==" } else { "!=" }} {literal}"
+fn Namespace.fact(edit self, fact: Fact) -> Text {
+  test = match fact.question {
+    :is_number(input) => "_is_number({@given(input)})"
+    :is_true(input) => @given(input)
+    :matches(input, literal) =>
+      return "{@given(input)} {if fact.is_so { "==" } else { "!=" }} {literal}"
+    :are_same(first, second) => "_same({@given(first)}, {@given(second)})"
+    :equals(input, value) => "_same({@given(input)}, {@linear(value)})"
   }
+
+  if fact.is_so { test } else { "not {test}" }
 }
 
 fn Namespace.condition(edit self, condition: Condition) -> Text {
@@ -209,6 +230,8 @@ pub fn Namespace.ranges(edit self, limits: [Limit]) -> Text {
 fn Namespace.limit(edit self, limit: Limit) -> Text {
   match limit {
     :spans(spans) => @spans(spans)
+    :differs(input, value) =>
+      "_differing({@known(value.slope)}, {@known(value.offset)}, {@given(input)})"
     :unsolved(Condition { subject, allowed }) => {
       spans = allowed.ranges.map(range => Span {
         low: range.low.map(b => as_end(b)),

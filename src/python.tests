@@ -13,7 +13,7 @@ test "no int is divided by an int" {
   expect names.known(per_load.scaled(ratio(1, 3))) == "1 / (3 * load)"
   expect names.linear(Linear { slope: load.scaled(ratio(-10, 9)), offset: Known.one() })
     == "1 - 10 * target * load / 9"
-  expect names.preparation() == ["load = _exact(load)"]
+  expect names.preparation() == ["load = _number(load)"]
 }
 
 test "conditions read as comparisons" {
@@ -38,7 +38,7 @@ test "a nested sum is named, and is safe to work out whatever the inputs are" {
   var names = Namespace(atoms, ["a"])
   expect names.known(outer) == "1 / part_2"
   expect names.preparation()
-    == ["a = _exact(a)", "part_2 = 1 / (a + 1) + 1 if (a + 1) != 0 else Fraction(0)"]
+    == ["a = _number(a)", "part_2 = 1 / (a + 1) + 1 if (a + 1) != 0 else Fraction(0)"]
 }
 
 test "an input never hides a name that the function needs" {

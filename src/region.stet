@@ -8,7 +8,12 @@ import ./numbers { NumberSet, Relation }
 pub data Condition { subject: Linear, allowed: NumberSet }
 
 // What a script can ask about another input, whether that's a number, text or None.
-pub type Question = matches(input: Text, literal: Text)
+pub type Question =
+  | is_number(Text)
+  | is_true(Text)
+  | matches(input: Text, literal: Text)
+  | are_same(Text, Text)         // two inputs, in order of their names
+  | equals(input: Text, Linear)  // A region only has this as a fact that isn't so.
 
 pub data Fact { question: Question, is_so: Bool }
 
@@ -17,24 +22,48 @@ pub data Fact { question: Question, is_so: Bool }
 //
 // Conditions on different subjects may contradict each other unnoticed. Such a region costs the
 // reverse function a test that's never true.
-pub type Region { pub readonly conditions: List<Condition>, pub readonly facts: List<Fact> }
+pub type Region {
+  pub readonly conditions: List<Condition> = [],
+  pub readonly facts: List<Fact> = [],
+  numbers: List<Text> = [],  // The other inputs that are numbers all through the region.
+}
 
-pub fn Region.everywhere() -> Region { Region { conditions: [], facts: [] } }
+pub fn Region.everywhere() -> Region { Region {} }
 
-// Keeps the conditions that are only about the other inputs.
+// Keeps the conditions and facts that are only about the other inputs.
 pub fn Region.without_unknown(self) -> Region {
-  Region { ..self, conditions: @conditions.filter(condition => condition.subject.is_flat()) }
+  Region {
+    conditions: @conditions.filter(condition => condition.subject.is_flat()),
+    facts: @facts.filter(fact => not (fact.question is :equals(_, value) and not value.is_flat())),
+    numbers: @numbers,
+  }
 }
 
 pub fn Region.conditions_on_unknown(self) -> List<Condition> {
   @conditions.filter(condition => not condition.subject.is_flat())
 }
 
+// Returns each formula in the unknown that has to differ from an input, with that input.
+pub fn Region.exclusions(self) -> List<(Text, Linear)> {
+  @facts.filter_map(fact => {
+    :equals(input, value) = fact.question else return none
+    if value.is_flat() { none } else { (input, value) }
+  })
+}
+
+// Whether the question would become a condition, if this input were known to be a number.
+fn Question.awaits(self, name: Str) -> Bool {
+  match self {
+    :is_true(input) | :equals(input, _) => input == name
+    :are_same(first, second) => first == name or second == name
+    :is_number(_) | :matches(_, _) => false
+  }
+}
+
 // Returns the text or None that an input is all through the region, if it's been found to be one.
 fn Region.literal_of(self, name: Str) -> Text? {
   for fact in @facts {
-    :matches(input, literal) = fact.question
-    if fact.is_so and input == name { return literal }
+    if fact.is_so and fact.question is :matches(input, literal) and input == name { return literal }
   }
 
   none
@@ -42,15 +71,68 @@ fn Region.literal_of(self, name: Str) -> Text? {
 
 // Returns the part of the region where the question has this answer, or none if there's plainly no
 // such part.
-pub fn Region.assuming(take self, question: Question, is_so: Bool) -> Region? {
-  :matches(input, literal) = question
-  if @literal_of(input) is some(settled) {
-    return if (literal == settled) == is_so { self } else { none }
+pub fn Region.assuming(take self, question: Question, is_so: Bool, atoms: Atoms) -> Region? {
+  to_zero = (if is_so { Relation.equal } else { Relation.unequal }).to_zero()
+  match question {
+    :is_number(input) if @numbers.has(input) => if is_so { self } else { none }
+    :is_number(input) if is_so => (try @with_fact(question, true)).with_number(input, atoms)
+    :is_true(input) if @numbers.has(input) =>
+      @restricted(atoms.input(input), to_zero.complement(), atoms)
+    :matches(input, literal) if @literal_of(input) is some(settled) => if (literal == settled)
+        == is_so {
+      self
+    } else {
+      none
+    }
+    :are_same(known, other) if @numbers.has(known) =>
+      @assuming(:equals(other, atoms.input(known)), is_so, atoms)
+    :are_same(other, known) if @numbers.has(known) =>
+      @assuming(:equals(other, atoms.input(known)), is_so, atoms)
+    :equals(input, value) if is_so or @numbers.has(input) => {
+      narrowed = try @restricted(atoms.input(input).minus(value), to_zero, atoms)
+      narrowed.assuming(:is_number(input), true, atoms)
+    }
+    else => @with_fact(question, is_so)
   }
+}
 
+fn Region.with_fact(take self, question: Question, is_so: Bool) -> Region? {
   if @facts.has(Fact { question, is_so: not is_so }) { return none }
   @facts.push_unique(Fact { question, is_so })
   self
+}
+
+// Turns what's known of the input into conditions, now that it's a number.
+fn Region.with_number(take self, input: Str, atoms: Atoms) -> Region? {
+  waiting = @facts.filter(fact => fact.question.awaits(input))
+  @facts.retain(fact => not fact.question.awaits(input))
+  @numbers.push(input)
+
+  var region = self
+  for Fact { question, is_so } in waiting { region = try region.assuming(question, is_so, atoms) }
+  region
+}
+
+// Returns the part of the region that gets past arithmetic on the input. The caller has to see that
+// the rest of the region raises the type error. The reverse function then needn't test for a number
+// again, unless facts have become conditions, which only stand for them if it is one.
+pub fn Region.after_arithmetic(take self, input: Str, atoms: Atoms) -> Region? {
+  if @facts.any(fact => fact.question.awaits(input)) {
+    return @assuming(:is_number(input), true, atoms)
+  }
+
+  @numbers.push_unique(input)
+  self
+}
+
+// Whether the facts plainly rule out numbers for all of these inputs, as `a != 0 and not a` does.
+pub fn Region.needs_text_or_none(self, inputs: [Text], atoms: Atoms) -> Bool {
+  var region = copy self
+  for input in inputs {
+    region = region.assuming(:is_number(input), true, atoms) else return true
+  }
+
+  false
 }
 
 // subject * scale + shift
@@ -90,7 +172,9 @@ pub fn Region.restricted(self, value: Linear, allowed: NumberSet, atoms: Atoms) 
     conditions.push(condition)
   }
 
-  Region { conditions, facts: copy @facts }.with_consequences(condition, atoms)
+  Region { conditions, facts: copy @facts, numbers: copy @numbers }.with_consequences(
+    condition, atoms,
+  )
 }
 
 // Two conditions with the same slope also limit the other inputs: `x > 10 * days` and

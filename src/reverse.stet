@@ -1,8 +1,8 @@
 // Solves each branch for the chosen input, and turns its conditions into conditions on the target.
 import ./algebra { Atoms, Known, Linear }
-import ./branches { Branch }
+import ./branches { Branch, Culprit, Misuse }
 import ./numbers { Bound, NumberSet, Relation }
-import ./region { Condition, Region }
+import ./region { Condition, Question, Region }
 import ./syntax { Site }
 
 // One case of the reverse function. The unknown of its region, and of a `value`, is the target.
@@ -19,7 +19,12 @@ pub type Answer =
 
 pub type Limit =
   | spans(List<Span>)
-  | unsolved(Condition)  // The slope's sign isn't known until the other inputs are.
+  | unsolved(Condition)           // The slope's sign isn't known until the other inputs are.
+  | differs(input: Text, Linear)  // The input may be text or None, and then this always holds.
+
+// The reverse function raises the type error if the other inputs are in this region, and some value
+// of the chosen input is within all of these limits.
+pub data Check { site: Site, region: Region, limits: List<Limit>, culprit: Culprit }
 
 // A range whose ends may depend on the other inputs.
 pub data Span { low: End?, high: End? }
@@ -34,6 +39,11 @@ pub fn solve(branches: [Branch], edit atoms: Atoms) -> List<Case> {
   }
 
   cases
+}
+
+pub fn check_for(misuse: Misuse, edit atoms: Atoms) -> Check {
+  Misuse { site, region, culprit } = misuse
+  Check { site, region: region.without_unknown(), limits: limits(region, edit atoms), culprit }
 }
 
 // Returns targets that are out of reach whatever the other inputs are. If there are no others,
@@ -62,13 +72,22 @@ fn where_sloped(branch: Branch, edit atoms: Atoms) -> Case? {
   rise = Linear.unknown().minus(Linear.flat(branch.formula.offset))
   per_slope = atoms.reciprocal(branch.formula.slope)
   for Condition { subject, allowed } in branch.region.conditions_on_unknown() {
-    ratio = atoms.product(subject.slope, per_slope)
-    in_target = rise.times(ratio, edit atoms).plus(Linear.flat(subject.offset))
-    region = try region.restricted(in_target, allowed, atoms)
+    region = try region.restricted(in_target(subject, rise, per_slope, edit atoms), allowed, atoms)
+  }
+
+  for (input, value) in branch.region.exclusions() {
+    question = Question.equals(input, in_target(value, rise, per_slope, edit atoms))
+    region = try region.assuming(question, false, atoms)
   }
 
   answer = Answer.value(rise.times(per_slope, edit atoms))
   Case { site: branch.site, targets: limits(region, edit atoms), region, answer }
+}
+
+// Puts rise * per_slope in place of the formula's unknown.
+fn in_target(formula: Linear, rise: Linear, per_slope: Known, edit atoms: Atoms) -> Linear {
+  ratio = atoms.product(formula.slope, per_slope)
+  rise.times(ratio, edit atoms).plus(Linear.flat(formula.offset))
 }
 
 // If the target is the offset, every input that meets the branch's conditions gives it.
@@ -84,6 +103,7 @@ fn where_flat(branch: Branch, edit atoms: Atoms) -> Case? {
 // Returns what the region asks of its unknown, given that the other inputs meet their conditions.
 fn limits(region: Region, edit atoms: Atoms) -> List<Limit> {
   region.conditions_on_unknown().map(condition => limit(condition, region, edit atoms))
+    + region.exclusions().map(((input, value)) => Limit.differs(input, value))
 }
 
 fn limit(condition: Condition, region: Region, edit atoms: Atoms) -> Limit {

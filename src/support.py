@@ -40,7 +40,30 @@ def _exact(number):
         return Fraction(float.__repr__(number))
     if isinstance(number, (int, Fraction, Decimal)):
         return Fraction(number)
-    raise TypeError(f"{number!r} isn't a number")
+    raise _not_a_number(number)
+
+
+def _not_a_number(value):
+    return TypeError(f"{value!r} isn't a number")
+
+
+def _is_number(given):
+    """Tells a number from text and None. Anything else is an error."""
+    if isinstance(given, (int, float, Fraction, Decimal)):
+        return True
+    if given is None or isinstance(given, str):
+        return False
+    raise _not_a_number(given)
+
+
+def _number(given):
+    """Gives 0 for text or None, so that formulas can be worked out ahead. No case that applies reads it."""
+    return _exact(given) if _is_number(given) else Fraction(0)
+
+
+def _same(first, second):
+    first, second = (_exact(given) if _is_number(given) else given for given in (first, second))
+    return first == second
 
 
 def _ends(start, stop):
@@ -71,6 +94,13 @@ def _solve(slope, offset, allowed):
         return (end - offset) / slope, is_after == (slope > 0)
 
     return [part for each in allowed for part in _between(*sorted(back(*cut) for cut in each._cuts()))]
+
+
+def _differing(slope, offset, given):
+    """Returns each x for which slope * x + offset isn't the given number, text or None."""
+    if not _is_number(given):
+        return [Range()]
+    return _solve(slope, offset - _exact(given), [Range(below=0), Range(above=0)])
 
 
 def _joined(answers):

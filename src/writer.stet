@@ -3,7 +3,7 @@ import ./algebra { Atoms }
 import ./branches { Constant }
 import ./numbers { Range }
 import ./python { Namespace, or_equal }
-import ./reverse { Case }
+import ./reverse { Case, Check, Limit }
 
 // The code that every module has: its imports, Range, and the helpers that its functions call.
 const support: Str = embed "support.py"
@@ -18,6 +18,7 @@ pub data Reversal {
   fixed: Map<Text, Constant>,
   inputs: List<Input>,
   cases: List<Case>,
+  checks: List<Check>,
   atoms: Atoms,
 }
 
@@ -27,7 +28,10 @@ pub fn write_module(reversal: Reversal) -> Text {
     reversal.fixed.map((name, value) => "# This is only for {name} = {written(value)}.\n").join("")
   (imports, some(helpers)) = support.cut_text("\n\n\n") else panic("support.py begins with imports")
   header = "{quotes}{summary}\n\n{reach_report(reversal)}\n{quotes}\n{notes}{imports}\n"
-  [header, reverse_function(reversal), unreachable_function(reversal), helpers].join("\n\n")
+  var parts: List<Text> = [header, reverse_function(reversal), unreachable_function(reversal)]
+  if not reversal.checks.is_empty() { parts.push(check_function(reversal)) }
+  parts.push(helpers)
+  parts.join("\n\n")
 }
 
 // Lists the unreachable targets for a person to read.
@@ -80,7 +84,11 @@ fn reverse_function(reversal: Reversal) -> Text {
   ]
 
   arguments = [names.target] + parameters(reversal.inputs, names)
-  definition("{reversal.unknown}_for", arguments, documentation + names.preparation() + body)
+  definition(
+    "{reversal.unknown}_for",
+    arguments,
+    documentation + opening(reversal, edit names) + body,
+  )
 }
 
 fn unreachable_function(reversal: Reversal) -> Text {
@@ -91,9 +99,7 @@ fn unreachable_function(reversal: Reversal) -> Text {
     var tests = names.tests(case.region.without_unknown())
 
     // The other inputs may leave a stretch empty, and then it reaches nothing.
-    if case.answer is :stretch(limits) and not (limits is [] | [:spans(_)]) {
-      tests.push(names.ranges(limits))
-    }
+    if case.answer is :stretch(limits) { tests.append(tests_for_any(limits, edit names)) }
 
     body.append(guarded(tests, "{reached} += {names.ranges(case.targets)}"))
   }
@@ -103,8 +109,42 @@ fn unreachable_function(reversal: Reversal) -> Text {
   definition(
     "unreachable_targets",
     parameters(reversal.inputs, names),
+    [documentation] + opening(reversal, edit names) + body,
+  )
+}
+
+fn check_function(reversal: Reversal) -> Text {
+  inputs = reversal.inputs.map(input => input.name)
+  var names = Namespace(reversal.atoms, inputs), body = List<Text>()
+  for check in reversal.checks {
+    culprit = match check.culprit {
+      :input(name) => names.given(name)
+      :literal(text) => text
+    }
+
+    tests = names.tests(check.region) + tests_for_any(check.limits, edit names)
+    body.push("# line {check.site.line}: {check.site.excerpt}")
+    body.append(guarded(tests, "raise _not_a_number({culprit})"))
+  }
+
+  documentation = "{quotes}Raises TypeError if any {reversal.unknown} has {reversal.function}() use text or None as a number.{quotes}"
+  definition(
+    "_check_inputs",
+    inputs.map(input => names.input(input)),
     [documentation] + names.preparation() + body,
   )
+}
+
+// Returns the statements that come before a function's cases, once those have been written.
+fn opening(reversal: Reversal, edit names: Namespace) -> List<Text> {
+  if reversal.checks.is_empty() { return names.preparation() }
+  check = "_check_inputs({reversal.inputs.map(input => names.input(input.name)).join(", ")})"
+  [check] + names.preparation()
+}
+
+// Returns the tests that pass if any number is within all of the limits.
+fn tests_for_any(limits: [Limit], edit names: Namespace) -> List<Text> {
+  if limits is [] | [:spans(_)] { [] } else { [names.ranges(limits)] }
 }
 
 fn parameters(inputs: [Input], names: Namespace) -> List<Text> {

@@ -180,6 +180,41 @@ def f(x, is_boosted=False, boost=None):
     assert "it uses text or None as a number" in fixed.stderr
 
 
+def test_a_misuse_is_a_type_error_even_where_it_gives_no_result():
+    for step in "unused = a - a", "return -a * 0", "assert a > 0 and False", "return a / 0", "return 'a' if abs(a) else 0":
+        back = reverse(f"def f(x, a):\n if x == 1 / 3: {step}\n return x")
+        same(type_error(back.x_for, 5, "a"), "'a' isn't a number")
+        same(back.x_for(5, 1), [5])
+
+
+def test_a_misuse_that_no_value_of_the_chosen_input_reaches_is_no_error():
+    back = reverse("def f(x, low, high, a): return a + 1 if low < x < high and 1 / low else x")
+    same([back.x_for(5, low, high, None) for low, high in ((2, 1), (1, 1), (0, 1))], [[5], [5], [5]])
+    same(type_error(back.x_for, 5, 1, 2, None), "None isn't a number")
+
+
+def test_an_input_that_is_returned_is_only_a_result_if_it_is_a_number():
+    back = reverse("def f(x, a): return a if x < 0 else x")
+    same([back.x_for(0, a) for a in (0, None, "0")], [[back.Range(at_most=0)], [0], [0]])
+
+
+def test_the_chosen_input_never_equals_text_or_none():
+    back = reverse("def f(x, a): return 1 if x == a else 2")
+    same([back.x_for(1, a) for a in (0, None, "")], [[0], [], []])
+    same([back.x_for(2, a) for a in (0, None)], [[back.Range(below=0), back.Range(above=0)], [back.Range()]])
+
+
+def test_a_step_that_only_text_or_none_can_reach():
+    source = "def f(x, cap): return 0 if cap == 0 else min(x, cap or None)"
+    same(reverse(source).x_for(3, cap=5), [3])
+    same(type_error(reverse(source).x_for, 3, cap=""), "None isn't a number")
+    same(run("def f(x, cap): return x if cap == 0 or cap else x * x", "f", "x").returncode, 1)
+
+
+def test_a_value_that_is_no_number_or_text_or_none_is_not_taken_for_one():
+    same(type_error(reverse("def f(x, a): return x if a == 1 else 0").x_for, 5, 1 + 0j), "(1+0j) isn't a number")
+
+
 def test_the_battery_example():
     source = (pathlib.Path(__file__).parent / "../examples/battery.py").read_text()
     text = run(source, "backup_hours", "battery_wh").stdout
