@@ -23,7 +23,7 @@ pub fn derive(script: Script, request: Request) -> Reversal {
   fixed = fixed_inputs(script, request, names)
   var explored = branches.explore(script, function, request.unknown, fixed)
   cases = reverse.solve(explored.branches, edit explored.atoms)
-  checks = explored.misuses.map(misuse => reverse.check_for(misuse, edit explored.atoms))
+  checks = reverse.checks(explored.misuses, edit explored.atoms)
 
   var inputs = List<Input>()
   for parameter in function.parameters {

@@ -135,6 +135,18 @@ pub fn Region.needs_text_or_none(self, inputs: [Text], atoms: Atoms) -> Bool {
   false
 }
 
+// Returns the two regions as one, if they differ only in the answer to one question.
+pub fn Region.joined(self, other: Region) -> Region? {
+  if @facts.size != other.facts.size or @conditions != other.conditions { return none }
+  [odd] = @facts.filter(fact => not other.facts.has(fact)) else return none
+  if not other.facts.has(Fact { ..odd, is_so: not odd.is_so }) { return none }
+  Region {
+    conditions: @conditions,
+    facts: @facts.filter(fact => fact != odd),
+    numbers: @numbers.filter(input => other.numbers.has(input)),
+  }
+}
+
 // subject * scale + shift
 data Parts { subject: Linear, scale: Fraction, shift: Fraction }
 

@@ -41,9 +41,33 @@ pub fn solve(branches: [Branch], edit atoms: Atoms) -> List<Case> {
   cases
 }
 
-pub fn check_for(misuse: Misuse, edit atoms: Atoms) -> Check {
-  Misuse { site, region, culprit } = misuse
-  Check { site, region: region.without_unknown(), limits: limits(region, edit atoms), culprit }
+// Joins the regions of each step, or every yes-or-no input before it would double its checks.
+pub fn checks(misuses: [Misuse], edit atoms: Atoms) -> List<Check> {
+  var steps = Map<(Site, Culprit), List<Region>>()
+  for misuse in misuses {
+    edit regions = steps.get_or_insert((misuse.site, misuse.culprit), [])
+    var region = copy misuse.region
+    while regions.last() is some(last) and last.joined(region) is some(both) {
+      region = both
+      _ = regions.pop()
+    }
+
+    regions.push(region)
+  }
+
+  var found = List<Check>()
+  for (site, culprit), regions in steps {
+    for region in regions {
+      found.push(Check {
+        site,
+        region: region.without_unknown(),
+        limits: limits(region, edit atoms),
+        culprit,
+      })
+    }
+  }
+
+  found
 }
 
 // Returns targets that are out of reach whatever the other inputs are. If there are no others,

@@ -33,3 +33,18 @@ test "a limit is solved only if its slope's sign is known" {
   expect cases_of("if a < 0 and a * x > 1: return 0")[0].answer is :stretch([:spans([span])])
     and span.low is none
 }
+
+test "yes-or-no inputs that a step doesn't depend on don't multiply its checks" {
+  script = Syntax.parse("""
+    def f(x, a, b, c, load):
+      if a: x += 1
+      if b == c: x += 2
+      if c is None: return x
+      return x / load
+    """)
+
+  var explored = branches.explore(script, script.functions["f"], "x")
+  [check] = checks(explored.misuses, edit explored.atoms) else panic("there's one check")
+  expect check.region.facts.map(fact => (fact.question, fact.is_so))
+    == [(:matches("c", "None"), false), (:is_number("load"), false)]
+}
