@@ -215,6 +215,22 @@ def test_a_value_that_is_no_number_or_text_or_none_is_not_taken_for_one():
     same(type_error(reverse("def f(x, a): return x if a == 1 else 0").x_for, 5, 1 + 0j), "(1+0j) isn't a number")
 
 
+def test_text_that_the_script_converts_is_a_number():
+    back = reverse('from decimal import Decimal\ndef f(x, rate="0.1"): return x * Decimal(rate)')
+    same([back.x_for(1), back.x_for(1, " 1e-2 "), back.x_for(1, 2)], [[10], [100], [Fraction(1, 2)]])
+    for slip in "1/2", "high", "", None:
+        same(type_error(back.x_for, 1, slip), f"{slip!r} isn't a number")
+
+    back = reverse("def f(x, a): return x + int(a) if a else x - float(a or 1)")
+    same([back.x_for(5, a) for a in ("0", "3", 3.5, "", 0)], [[5], [2], [2], [6], [6]])
+    same(type_error(back.x_for, 5, "3.5"), "'3.5' isn't a number")
+
+
+def test_converting_text_leaves_the_input_as_it_was():
+    same(reverse("def f(x, a): return x + (float(a) == a)").x_for(5, "1"), [5])
+    same(type_error(reverse("def f(x, a): return x + float(a) + a").x_for, 5, "1"), "'1' isn't a number")
+
+
 def test_the_battery_example():
     source = (pathlib.Path(__file__).parent / "../examples/battery.py").read_text()
     text = run(source, "backup_hours", "battery_wh").stdout
