@@ -68,10 +68,11 @@ class Exactly(ast.NodeTransformer):
         return ast.parse(f"Fraction('{node.value}')", mode="eval").body
 
 
-def original(source):
+def original(source, replaced_names=()):
     """Returns the function in exact arithmetic. It gives None where it would raise an error."""
     names = {}
     exec(ast.unparse(Exactly().visit(ast.parse(source))), names)
+    names.update(replaced_names)
 
     def call(x, others):
         try:

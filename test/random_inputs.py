@@ -9,6 +9,7 @@ usage: random_inputs.py [COUNT [FIRST_SEED]]
 import operator
 import random
 import sys
+from decimal import Decimal
 from fractions import Fraction
 
 from harness import load, run, type_error
@@ -18,13 +19,29 @@ from random_formulas import Author, check, original
 class Word(str):
     """Text that refuses arithmetic and ordering, some of which Python's own allows."""
 
-    def refuse(self, *_):
+    def refuse(self, _):
         raise TypeError
 
-    __add__ = __mul__ = __rmul__ = __mod__ = __int__ = __lt__ = __le__ = __gt__ = __ge__ = refuse
+    __add__ = __mul__ = __rmul__ = __mod__ = __lt__ = __le__ = __gt__ = __ge__ = refuse
 
 
-VALUES = [None, None, *map(Word, ["", "", "red", "blue", "None"]), *map(Fraction, [0, 0, 1, 2, -1, "1/2"])]
+VALUES = [None, None, *map(Word, ["", "", "red", "blue", "None", "0", "1", "0.5", "1/2"]),
+          *map(Fraction, [0, 0, 1, 1, 2, -1, "1/2"])]
+
+
+def exactly(convert):
+    """Returns the conversion without its rounding, and with TypeError for text that it can't read."""
+    def call(value):
+        if isinstance(value, str):
+            try:
+                convert(value)
+            except (ValueError, ArithmeticError):
+                raise TypeError
+        return Fraction(int(value) if convert is int else value)
+    return call
+
+
+CONVERSIONS = {convert.__name__: exactly(convert) for convert in (float, int, Fraction, Decimal)}
 
 
 class AnyInputAuthor(Author):
@@ -45,7 +62,8 @@ class AnyInputAuthor(Author):
         if self.rng.random() < 0.4:
             return self.rng.choice(["0", "1", "2"])
         if depth > 0 and self.rng.random() < 0.3:
-            return self.choose(depth, "( I or K)", "( I and K)", "(K if I is None else I )", "(+ I )", "abs( I )")
+            return self.choose(depth, "( I or K)", "( I and K)", "(K if I is None else I )", "(+ I )", "abs( I )",
+                               "float( I )", "int( I )", "Fraction( I )", "Decimal( I )")
         return super().known(depth)
 
     def condition(self, depth):
@@ -61,7 +79,7 @@ class AnyInputAuthor(Author):
                              "assert C", "if C: raise ValueError")
                  for _ in range(1 + self.rng.randrange(4))]
         lines = ["y = x", *lines, self.fill(self.rng.randrange(1, 4), "return V")]
-        start = "import math\nfrom fractions import Fraction\ndef f(x, a, b, c):\n"
+        start = "import math\nfrom decimal import Decimal\nfrom fractions import Fraction\ndef f(x, a, b, c):\n"
         return start + "".join(f"    {line}\n" for line in lines)
 
 
@@ -142,7 +160,7 @@ def main(count=200, first_seed=0):
         try:
             result = run(source, "f", "x")
             assert result.returncode == 0, result.stderr
-            forward, back = original(source), load(result.stdout)
+            forward, back = original(source, CONVERSIONS), load(result.stdout)
             for _ in range(12):
                 others = {name: rng.choice(VALUES) for name in author.others}
                 check_any(forward, back, result.stderr, others)
