@@ -30,6 +30,8 @@
 - `None`, empty text and zero are false, and other text is true. Text equals only the same text, so
   `"1"` isn't 1, and `None` equals only `None`.
 - `True` and `False` are 1 and 0. `float(x)`, `Fraction(x)` and `Decimal(x)` don't round.
+- Text that the script converts with `float`, `int`, `Fraction` or `Decimal` is the number that it
+  spells. If the conversion can't read it as a finite number, the reverse raises TypeError.
 - The reverse function reads a float as it prints, so a target of `0.1` is a tenth.
 - A `--set` value that isn't a number, `True`, `False` or `None` is text.
 - A default that can't be worked out from the script becomes a required parameter.

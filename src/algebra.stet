@@ -11,7 +11,7 @@ pub table Rounding | mode: Round | python: Str {
 
 // A quantity that the algebra doesn't look inside.
 pub type Atom =
-  | input(Text)  // The number that another input is. A region only uses it where there is one.
+  | input(Text)  // The number that another input is, or that the script reads from its text.
   | rounded(Rounding, Known)
   | sum(Known)  // A sum that's a factor. Products are never multiplied out, so formulas stay small.
 

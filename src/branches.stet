@@ -6,8 +6,8 @@ import ./fraction { Fraction }
 import ./numbers { Relation }
 import ./region { Question, Region }
 import ./syntax {
-  Alternative, Arm, Assignment, Builtin, Expr, Function, Link, Parameter, Script, Site, Statement,
-  Step,
+  Alternative, Arm, Assignment, Builtin, Conversion, Expr, Function, Link, Parameter, Script, Site,
+  Statement, Step,
 }
 
 // In this region, the `return` at this site gives this formula.
@@ -508,13 +508,33 @@ fn Explorer.builtin(
   // Python doesn't look at the only item in min([a]).
   if builtin is :min | :max and values is [:input(name)] { return only(whole, :input(name)) }
 
-  Outcome { region, value: arguments } = @as_numbers(site, values, whole) else return []
+  operands = if builtin is :convert(conversion) and values is [:input(name)] {
+    @converted(site, name, conversion, whole)
+  } else {
+    @as_numbers(site, values, whole)
+  }
+
+  Outcome { region, value: arguments } = operands else return []
   match builtin {
     :min => @extreme(arguments, :below, region)
     :max => @extreme(arguments, :above, region)
     :abs => @extreme([arguments[0], arguments[0].negated()], :above, region)
-    :identity => only(region, :number(arguments[0]))
+    :convert(:int) => only(region, @rounded(site, :truncate, arguments[0]))
+    :convert(_) | :plus => only(region, :number(arguments[0]))
   }
+}
+
+// Does as `as_numbers` does for one input, but also accepts text that the conversion reads.
+fn Explorer.converted(
+  edit self,
+  site: Site,
+  name: Str,
+  conversion: Conversion,
+  region: Region,
+) -> Outcome<List<Linear>>? {
+  Split { yes, no } = @ask(region, :converts(name, conversion))
+  @misuses.append(no.map(part => Misuse { site, region: part, culprit: :input(name) }))
+  Outcome { region: try yes.first(), value: [@atoms.input(name)] }
 }
 
 // Finds the number that beats the others. A tie goes to the flat one, so that a cap's range is in

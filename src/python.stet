@@ -9,11 +9,12 @@ import ./fraction { Fraction }
 import ./numbers { Bound, Range }
 import ./region { Condition, Fact, Region }
 import ./reverse { End, Limit, Span }
+import ./syntax { Conversion }
 
 // The names that a function's body uses, which an input mustn't hide.
 const reserved: List<Text> = [
-  "Fraction", "Range", "_check_inputs", "_common", "_differing", "_exact", "_gaps", "_is_number",
-  "_not_a_number", "_number", "_same", "_solve", "_tidy", "math", "round",
+  "Fraction", "Range", "_check_inputs", "_common", "_converts", "_differing", "_exact", "_gaps",
+  "_is_number", "_not_a_number", "_number", "_same", "_solve", "_tidy", "math", "round",
 ]
 
 // Gives out names, and remembers which atoms have been written, so that they can be prepared.
@@ -23,6 +24,7 @@ pub type Namespace {
   taken: Set<Text>,
   inputs: Map<Text, Text> = Map(),
   given_names: Map<Text, Text> = Map(),
+  conversions: Set<(Text, Conversion)> = Set(),  // Those that have been tested for.
   named_atoms: Map<Size, Text> = Map(),
 }
 
@@ -61,7 +63,13 @@ pub fn Namespace.preparation(edit self) -> List<Text> {
   for atom in reverse 0..@atoms.all.size {
     name = @named_atoms.get(atom) else continue
     value = match copy @atoms.all[atom] {
-      :input(_) => "_number({name})"
+      :input(input) => {
+        tested = @conversions.filter_map(((each, conversion)) => {
+          if each == input { ", '{conversion.python}'" } else { none }
+        })
+
+        "_number({name}{tested.join("")})"
+      }
       :rounded(rounding, value) =>
         @unless_undefined("Fraction({rounding.python}({@known(value)}))", value)
       :sum(sum) => @unless_undefined(@known(sum), sum)
@@ -178,6 +186,10 @@ pub fn Namespace.tests(edit self, region: Region) -> List<Text> {
 fn Namespace.fact(edit self, fact: Fact) -> Text {
   test = match fact.question {
     :is_number(input) => "_is_number({@given(input)})"
+    :converts(input, conversion) => {
+      @conversions.add((input, conversion))
+      "_converts({@given(input)}, '{conversion.python}')"
+    }
     :is_true(input) => @given(input)
     :matches(input, literal) =>
       return "{@given(input)} {if fact.is_so { "==" } else { "!=" }} {literal}"

@@ -2,6 +2,7 @@
 import ./algebra { Atoms, Factor, Known, Linear, Term }
 import ./fraction { Fraction }
 import ./numbers { NumberSet, Relation }
+import ./syntax { Conversion }
 
 // The subject has no constant term and its first coefficient is 1. So `x > 2` and `7 - 3 * x > 0`
 // have the same subject, and become one condition.
@@ -10,6 +11,7 @@ pub data Condition { subject: Linear, allowed: NumberSet }
 // What a script can ask about another input, whether that's a number, text or None.
 pub type Question =
   | is_number(Text)
+  | converts(Text, Conversion)  // It's a number, or text that this reads as one.
   | is_true(Text)
   | matches(input: Text, literal: Text)
   | are_same(Text, Text)         // two inputs, in order of their names
@@ -51,10 +53,10 @@ pub fn Region.exclusions(self) -> List<(Text, Linear)> {
   })
 }
 
-// Whether the question would become a condition, if this input were known to be a number.
+// Whether the question would be settled, or become a condition, if this input were a number.
 fn Question.awaits(self, name: Str) -> Bool {
   match self {
-    :is_true(input) | :equals(input, _) => input == name
+    :converts(input, _) | :is_true(input) | :equals(input, _) => input == name
     :are_same(first, second) => first == name or second == name
     :is_number(_) | :matches(_, _) => false
   }
@@ -74,10 +76,23 @@ fn Region.literal_of(self, name: Str) -> Text? {
 pub fn Region.assuming(take self, question: Question, is_so: Bool, atoms: Atoms) -> Region? {
   to_zero = (if is_so { Relation.equal } else { Relation.unequal }).to_zero()
   match question {
-    :is_number(input) if @numbers.has(input) => if is_so { self } else { none }
+    :is_number(input) | :converts(input, _) if @numbers.has(input) => if is_so {
+      self
+    } else {
+      none
+    }
     :is_number(input) if is_so => (try @with_fact(question, true)).with_number(input, atoms)
     :is_true(input) if @numbers.has(input) =>
       @restricted(atoms.input(input), to_zero.complement(), atoms)
+    :is_true(input) | :converts(input, _) => {
+      // No conversion reads empty text or None.
+      region = try @with_fact(question, is_so)
+      is_zero = region.facts.has(Fact { question: :is_true(input), is_so: false })
+        and region.facts.any(
+          fact => fact.is_so and fact.question is :converts(name, _) and name == input
+        )
+      if is_zero { region.assuming(:is_number(input), true, atoms) } else { region }
+    }
     :matches(input, literal) if @literal_of(input) is some(settled) => if (literal == settled)
         == is_so {
       self

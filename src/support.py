@@ -56,9 +56,24 @@ def _is_number(given):
     raise _not_a_number(given)
 
 
-def _number(given):
-    """Gives 0 for text or None, so that formulas can be worked out ahead. No case that applies reads it."""
-    return _exact(given) if _is_number(given) else Fraction(0)
+def _read(text, conversion):
+    """Returns the number that the script's conversion reads, without rounding it, or None."""
+    try:
+        number = {"float": float, "Fraction": Fraction, "Decimal": Decimal, "int": int}[conversion](text)
+        return Fraction(Decimal(text) if conversion == "float" else number)
+    except (TypeError, ValueError, ArithmeticError):
+        return None
+
+
+def _converts(given, conversion):
+    return _is_number(given) or _read(given, conversion) is not None
+
+
+def _number(given, *conversions):
+    """Gives 0 if there's no number, so that formulas can be worked out ahead. No case that applies reads it."""
+    if _is_number(given):
+        return _exact(given)
+    return next((_read(given, each) for each in conversions if _converts(given, each)), Fraction(0))
 
 
 def _same(first, second):

@@ -11,8 +11,8 @@ import types
 import warnings
 from fractions import Fraction
 
-from stet import (Action, Alternative, Arm, Assignment, Builtin, Expr, Form, Function, InvalidPython,
-                  Link, Operator, Parameter, Relation, Rounding, Script, Site, Statement, Step)
+from stet import (Action, Alternative, Arm, Assignment, Builtin, Conversion, Expr, Form, Function,
+                  InvalidPython, Link, Operator, Parameter, Relation, Rounding, Script, Site, Statement, Step)
 
 MAX_DEPTH = 50  # A deeper tree may not be able to cross into Stet.
 MAX_EXCERPT = 80
@@ -22,10 +22,11 @@ OPERATORS = {ast.Add: Operator.add, ast.Sub: Operator.subtract, ast.Mult: Operat
              ast.Pow: Operator.power}
 RELATIONS = {ast.Lt: Relation.below, ast.LtE: Relation.at_most, ast.Eq: Relation.equal,
              ast.NotEq: Relation.unequal, ast.GtE: Relation.at_least, ast.Gt: Relation.above}
-BUILTINS = {"min": Builtin.min, "max": Builtin.max, "abs": Builtin.abs, "float": Builtin.identity,
-            "fractions.Fraction": Builtin.identity, "decimal.Decimal": Builtin.identity}
+BUILTINS = {"min": Builtin.min, "max": Builtin.max, "abs": Builtin.abs, "int": Builtin.convert(Conversion.int),
+            "float": Builtin.convert(Conversion.float), "fractions.Fraction": Builtin.convert(Conversion.fraction),
+            "decimal.Decimal": Builtin.convert(Conversion.decimal)}
 ROUNDINGS = {"math.floor": Rounding.floor, "math.ceil": Rounding.ceiling, "math.trunc": Rounding.truncate,
-             "int": Rounding.truncate, "round": Rounding.nearest}
+             "round": Rounding.nearest}
 DEFINITIONS = (ast.FunctionDef, ast.AsyncFunctionDef, ast.ClassDef)
 
 
@@ -240,7 +241,7 @@ class Scope:
             case ast.Name():
                 return self.name(node.id)
             case ast.UnaryOp(op=ast.UAdd()):
-                return Form.builtin(Builtin.identity, [inner(node.operand)])
+                return Form.builtin(Builtin.plus, [inner(node.operand)])
             case ast.UnaryOp(op=ast.USub()):
                 return Form.negate(inner(node.operand))
             case ast.UnaryOp(op=ast.Not()):
@@ -305,7 +306,7 @@ class Scope:
                 return Form.builtin(BUILTINS[name], [inner(argument) for argument in node.args])
             case "fractions.Fraction", [top, bottom]:
                 return Form.arithmetic(inner(top), [Step(self.module.site(node), Operator.divide, inner(bottom))])
-            case _, [ast.Constant(value=str(text))] if BUILTINS[name] == Builtin.identity:
+            case "float" | "fractions.Fraction" | "decimal.Decimal", [ast.Constant(value=str(text))]:
                 return written_number(text)
             case _, [argument] if name not in ("min", "max"):
                 return Form.builtin(BUILTINS[name], [inner(argument)])

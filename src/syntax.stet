@@ -31,9 +31,16 @@ pub type Form =
 
 pub type Operator = add | subtract | multiply | divide | floor_divide | modulo | power
 
-// `identity` is a conversion such as float(x) or Fraction(x), which changes nothing in exact
-// arithmetic.
-pub type Builtin = min | max | abs | identity
+// `plus` is the sign in `+a`.
+pub type Builtin = min | max | abs | plus | convert(Conversion)
+
+// Each of these reads text too. Only `int` changes a number, since arithmetic is exact.
+pub table Conversion | python: Str {
+  float              | "float"
+  fraction           | "Fraction"
+  decimal            | "Decimal"
+  int                | "int"
+}
 
 // The site covers the chain up to this operand.
 pub data Step { site: Site, operator: Operator, operand: Expr }
