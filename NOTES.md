@@ -2,7 +2,8 @@
 
 ## Open questions
 - **Should infinity count as a number?** It has no exact value, so `cap=math.inf` raises ValueError in
-  the reverse function, though a script may accept it. `None` can mean no cap.
+  the reverse function, though a script may accept it. As a default, it makes the parameter required.
+  `None` can mean no cap.
 
 ## Rules that must always hold
 1. Any answer that I put through the original formula gives exactly the result that I asked for.

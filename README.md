@@ -68,8 +68,8 @@ Proved, for every input:
 - Adding, multiplying, inverting and comparing fractions is exact. That a common divisor leaves no
   remainder is checked on every call.
 - Intersecting two sets of numbers, negating one, or carrying one through `x * scale + shift` neither
-  adds a number nor loses one, even at the end of a range. Every condition on a number is
-  such a set.
+  adds a number nor loses one, even at the end of a range. Every condition on a number
+  is such a set, except that a formula differs from an input that may be text or `None`.
 - The gaps that are found among some sets of targets hold exactly the numbers that are in none.
 - No module is written unless the function was reversed. With `-o`, none is written until a check
   has said that two paths are different files. That these are the script and the output is tested.

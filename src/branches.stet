@@ -77,7 +77,7 @@ pub fn explore(
     } else if name == unknown {
       :number(Linear.unknown())
     } else {
-      _ = explorer.atoms.known(:input(name))
+      _ = explorer.atoms.known(:input(name))  // Formulas list the inputs in this order.
       explorer.inputs.push(name)
       :input(name)
     }
@@ -122,7 +122,7 @@ fn Explorer.as_numbers(
         operands.push(@atoms.input(name))
       }
 
-      // A function that works for every number is worth reversing.
+      // If numbers alone never get here, the function is still worth reversing.
       :literal(text) if rest.needs_text_or_none(@inputs, @atoms) => {
         @misuses.push(Misuse { site, region: rest, culprit: :literal(text) })
         return none
@@ -279,7 +279,7 @@ fn Explorer.evaluate(
     :disjunction(operands) => @first_that_is(true, operands, locals, region)
     :choice(alternatives, otherwise) => @choice(alternatives, otherwise, locals, region)
     :builtin(builtin, arguments) => @evaluate_all(arguments, locals, region)
-      .flat_map(outcome => { @builtin(expr.site, builtin, outcome.value, outcome.region) })
+      .flat_map(outcome => @builtin(expr.site, builtin, outcome.value, outcome.region))
     :call(name, arguments) => @call(expr.site, name, arguments, locals, region)
     :unsupported(reason) => fail Refusal { site: expr.site, reason }
   }
@@ -371,7 +371,7 @@ fn Explorer.arithmetic(
   for step in steps {
     outcomes = outcomes.flat_map(
       left => @evaluate(step.operand, locals, left.region)
-        .flat_map(right => { @operate(step, left.value, right.value, right.region) })
+        .flat_map(right => @operate(step, left.value, right.value, right.region))
     )
   }
 

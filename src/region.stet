@@ -76,29 +76,16 @@ fn Region.literal_of(self, name: Str) -> Text? {
 pub fn Region.assuming(take self, question: Question, is_so: Bool, atoms: Atoms) -> Region? {
   to_zero = (if is_so { Relation.equal } else { Relation.unequal }).to_zero()
   match question {
-    :is_number(input) | :converts(input, _) if @numbers.has(input) => if is_so {
-      self
-    } else {
-      none
-    }
+    :is_number(input) | :converts(input, _) if @numbers.has(input) => @only_if(is_so)
     :is_number(input) if is_so => (try @with_fact(question, true)).with_number(input, atoms)
     :is_true(input) if @numbers.has(input) =>
       @restricted(atoms.input(input), to_zero.complement(), atoms)
     :is_true(input) | :converts(input, _) => {
-      // No conversion reads empty text or None.
       region = try @with_fact(question, is_so)
-      is_zero = region.facts.has(Fact { question: :is_true(input), is_so: false })
-        and region.facts.any(
-          fact => fact.is_so and fact.question is :converts(name, _) and name == input
-        )
-      if is_zero { region.assuming(:is_number(input), true, atoms) } else { region }
+      if region.is_zero(input) { region.assuming(:is_number(input), true, atoms) } else { region }
     }
-    :matches(input, literal) if @literal_of(input) is some(settled) => if (literal == settled)
-        == is_so {
-      self
-    } else {
-      none
-    }
+    :matches(input, literal) if @literal_of(input) is some(settled) =>
+      @only_if((literal == settled) == is_so)
     :are_same(known, other) if @numbers.has(known) =>
       @assuming(:equals(other, atoms.input(known)), is_so, atoms)
     :are_same(other, known) if @numbers.has(known) =>
@@ -109,6 +96,16 @@ pub fn Region.assuming(take self, question: Question, is_so: Bool, atoms: Atoms)
     }
     else => @with_fact(question, is_so)
   }
+}
+
+fn Region.only_if(take self, is_possible: Bool) -> Region? {
+  if is_possible { self } else { none }
+}
+
+// An input that's false and converts is zero, since no conversion reads empty text or None.
+fn Region.is_zero(self, input: Str) -> Bool {
+  @facts.has(Fact { question: :is_true(input), is_so: false })
+    and @facts.any(fact => fact.is_so and fact.question is :converts(name, _) and name == input)
 }
 
 fn Region.with_fact(take self, question: Question, is_so: Bool) -> Region? {
@@ -140,7 +137,7 @@ pub fn Region.after_arithmetic(take self, input: Str, atoms: Atoms) -> Region? {
   self
 }
 
-// Whether the facts plainly rule out numbers for all of these inputs, as `a != 0 and not a` does.
+// Whether these inputs plainly can't all be numbers, as where `a != 0 and not a`.
 pub fn Region.needs_text_or_none(self, inputs: [Text], atoms: Atoms) -> Bool {
   var region = copy self
   for input in inputs {
@@ -199,9 +196,8 @@ pub fn Region.restricted(self, value: Linear, allowed: NumberSet, atoms: Atoms) 
     conditions.push(condition)
   }
 
-  Region { conditions, facts: copy @facts, numbers: copy @numbers }.with_consequences(
-    condition, atoms,
-  )
+  region = Region { conditions, facts: copy @facts, numbers: copy @numbers }
+  region.with_consequences(condition, atoms)
 }
 
 // Two conditions with the same slope also limit the other inputs: `x > 10 * days` and

@@ -2,7 +2,7 @@
 """Reverses functions that are far longer than a person would write, and checks a few answers."""
 from fractions import Fraction
 
-from harness import reverse, same
+from harness import reverse, same, type_error
 
 
 def function(parameters, lines):
@@ -23,6 +23,11 @@ same(len(folds.x_for(Fraction(1, 3))), 2 ** 12)
 switches = reverse(function("x, " + ", ".join(f"on{n}" for n in range(10)),
                             ["load = 1", *(f"if on{n}: load += {2 ** n}" for n in range(10)), "return x / load"]))
 same(switches.x_for(3, *[True] * 10), [3 * 1024])
+
+pairs = reverse(function("x, load, " + ", ".join(f"a{n}, b{n}" for n in range(10)),
+                         [*(f"if a{n} == b{n}: x += {2 ** n}" for n in range(10)), "return x / load"]))
+same(pairs.x_for(1000, 2, *["north", "north"] * 9, None, 0), [2000 - 511])
+same(type_error(pairs.x_for, 1000, "2", *[None] * 20), "'2' isn't a number")
 
 savings = reverse(function("x, rate", ["x = x + x * rate"] * 120 + ["return x"]))
 same(savings.x_for(1, 0.01), [Fraction(100, 101) ** 120])
