@@ -14,7 +14,7 @@
 4. A step that can't be reversed is named with its line, and no reverse function is written.
 5. My script is only read. It's never run or overwritten.
 6. Whatever values my script accepts for its other inputs, defaults included, the reverse accepts too,
-   and its answers are exact and complete.
+   except as rule 7 says, and its answers are exact and complete.
 7. If some value of the chosen input would make the script do arithmetic on text or `None`, or put it
    in order, the reverse raises TypeError, whatever the target. That never looks like "no answer".
    It goes for `"a" + "b"` and `"a" < "b"` too, though Python allows them.
