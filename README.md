@@ -71,8 +71,8 @@ Proved, for every input:
   adds a number nor loses one, even at the end of a range. Every condition on a number
   is such a set, except that a formula differs from an input that may be text or `None`.
 - The gaps that are found among some sets of targets hold exactly the numbers that are in none.
-- No module is written unless the function was reversed. With `-o`, none is written until a check
-  has said that two paths are different files. That these are the script and the output is tested.
+- No module is written unless the function was reversed. The only file that's ever written is the
+  one that `-o` names, and not until the system has said that it isn't the script that was read.
 
 Only tested: reading Python, following its branches, the algebra that says which sets to combine,
 all that concerns text and `None`, and the Python that's written. So the promises that every answer

@@ -10,6 +10,9 @@ import ./derive { BadRequest, Request }
 import ./syntax { Assignment, InvalidPython, Syntax }
 import ./writer
 
+// No other function can get around the claims on `run`.
+claim never uses files except [run]
+
 type Setting = Text where it.has('='), "needs a name and a value, as in load=500"
 
 // Writes a Python function that finds each INPUT for which FUNCTION gives a target.
@@ -37,7 +40,16 @@ fn read_setting(setting: Setting) -> Assignment {
 fn run(options: Options) {
   // Nothing is written for a function that was refused, or over the script.
   claim before io.save_or_print(_, _) { derive.derive returned _ }
-  claim before io.save_or_print(_, _) { options.out is none or io.is_same_file returned false }
+  claim before io.read(source, _) { source == options.script.path() }
+  claim before io.save_or_print(out, _) { out == options.out?.path() }
+  claim before io.save_or_print(out, _) {
+    if out is some(written) {
+      any io.is_same_file(first, second) returned is_same {
+        first == options.script.path() and second == written and not is_same
+      }
+    }
+  }
+
   claim never uses files except [files.read, io.save_or_print]
 
   source = io.read(options.script.path())

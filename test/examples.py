@@ -249,6 +249,19 @@ def test_a_division_inside_a_nested_sum_is_guarded():
     same(back.x_for(1, a=0), [])
 
 
+def test_the_script_is_not_overwritten_through_a_link():
+    source = "def f(x): return x"
+    script = pathlib.Path("script.py")
+    script.touch()
+    pathlib.Path("soft.py").symlink_to(script)
+    pathlib.Path("hard.py").hardlink_to(script)
+    pathlib.Path("folder").symlink_to(".")
+    for out in "soft.py", "hard.py", "folder/script.py", str(script.resolve()):
+        result = run(source, "f", "x", "-o", out)
+        same((result.returncode, result.stderr), (2, "backward: --out would overwrite the script\n"))
+        same(script.read_text(), source)
+
+
 for name, test in list(globals().items()):
     if name.startswith("test_"):
         test()
