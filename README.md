@@ -77,6 +77,7 @@ Proved, for every input:
 Only tested: reading Python, following its branches, the algebra that says which sets to combine,
 all that concerns text and `None`, and the Python that's written. So the promises that every answer
 is exact, that none is missing, that the unreachable targets are right and that TypeError comes just
-when it should rest on tests. test/random_formulas.py reverses 300 random functions of numbers, and
-test/random_inputs.py 200 whose other inputs may be text or `None`. They run each original in
-Python's own fractions, on a grid and at, beside and between the ends of every answer.
+when it should rest on tests. test/random_formulas.py reverses 300 random functions of numbers,
+test/random_inputs.py 200 whose other inputs may be text or `None`, and test/random_scripts.py 300
+with constants, helper functions, defaults and `--set`. They run each original in Python's own
+fractions, on a grid and at, beside and between the ends of every answer.

@@ -506,7 +506,7 @@ fn Explorer.builtin(
   take whole: Region,
 ) -> List<Outcome<Value>> fails Refusal {
   // Python doesn't look at the only item in min([a]).
-  if builtin is :min | :max and values is [:input(name)] { return only(whole, :input(name)) }
+  if builtin is :min | :max and values is [item] { return only(whole, item) }
 
   operands = if builtin is :convert(conversion) and values is [:input(name)] {
     @converted(site, name, conversion, whole)

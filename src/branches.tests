@@ -147,6 +147,10 @@ test "text and None are compared as Python does" {
   expect refusal("return 'a' < 'b'") == "'a' < 'b': it uses text or None as a number"
 }
 
+test "the only item of a min or a max may be text or None" {
+  expect results("return max([None]) or min(['']) or max([x])") == "-2 -1 0 1 2 3 4"
+}
+
 test "an input is never two choices at once" {
   var source = "def f(x, kind):"
   for choice in 0..30 { source.add("\n if kind == 'k{choice}': x += {choice}") }

@@ -4,6 +4,7 @@
 usage: random_formulas.py [COUNT [FIRST_SEED]]
 """
 import ast
+import math
 import random
 import re
 import sys
@@ -15,6 +16,7 @@ NUMBERS = ["0", "1", "1", "2", "3", "-1", "-2", "0.5", "0.1", "1.5"]  # Few, so 
 RELATIONS = ["<", "<=", "==", "!=", ">=", ">"]
 GRID = [Fraction(n, 2) for n in range(-8, 9)] + [Fraction(-10 ** 6), Fraction(10 ** 6)]
 NEARBY = Fraction(1, 10 ** 9)
+NO_RESULT = (ZeroDivisionError, AssertionError, ValueError, UnboundLocalError)
 
 
 class Author:
@@ -55,7 +57,23 @@ class Author:
         return start + "".join(f"    {line}\n" for line in lines)
 
 
+class Word(str):
+    """Text that refuses arithmetic and ordering, some of which Python's own allows."""
+
+    def refuse(self, _):
+        raise TypeError
+
+    __add__ = __mul__ = __rmul__ = __mod__ = __lt__ = __le__ = __gt__ = __ge__ = refuse
+
+
 class Exactly(ast.NodeTransformer):
+    """Makes each number a Fraction and each text a Word, and keeps every step on its line."""
+
+    def visit_Import(self, node):
+        return None  # `original` gives these names their values.
+
+    visit_ImportFrom = visit_Import
+
     def visit_Call(self, node):
         if isinstance(node.func, ast.Name) and node.func.id == "round":
             node.args[0] = self.visit(node.args[0])  # The number of places has to stay an int.
@@ -63,21 +81,21 @@ class Exactly(ast.NodeTransformer):
         return self.generic_visit(node)
 
     def visit_Constant(self, node):
-        if node.value is None or isinstance(node.value, str):
+        if node.value is None:
             return node
-        return ast.parse(f"Fraction('{node.value}')", mode="eval").body
+        kind, text = ("Word", node.value) if isinstance(node.value, str) else ("Fraction", str(+node.value))
+        return ast.copy_location(ast.Call(ast.Name(kind, ast.Load()), [ast.Constant(text)], []), node)
 
 
 def original(source, replaced_names=()):
     """Returns the function in exact arithmetic. It gives None where it would raise an error."""
-    names = {}
-    exec(ast.unparse(Exactly().visit(ast.parse(source))), names)
-    names.update(replaced_names)
+    names = {"math": math, "Fraction": Fraction, "Word": Word, **dict(replaced_names)}
+    exec(compile(ast.fix_missing_locations(Exactly().visit(ast.parse(source))), "script.py", "exec"), names)
 
     def call(x, others):
         try:
-            return names["f"](x, **others)
-        except (ZeroDivisionError, AssertionError, ValueError):
+            return names["f"](x=x, **others)
+        except NO_RESULT:
             return None
     return call
 
@@ -111,7 +129,8 @@ def is_listed(report, target):
     return any(eval(test, {"Fraction": Fraction, "target": target}) for test in tests)
 
 
-def check(forward, back, report, others):
+def check(forward, back, report, others, is_complete):
+    """The command's report is complete if the reverse has no other inputs."""
     results = {x: forward(x, others) for x in GRID}
     unreachable = back.unreachable_targets(**others)
     check_apart(unreachable)
@@ -122,7 +141,7 @@ def check(forward, back, report, others):
         for x, result in [*results.items(), *((x, forward(x, others)) for x in probes(answers))]:
             assert has(answers, x) == (result == target), f"{where}, but {x} gives {result}"
         assert has(unreachable, target) == (not answers), f"{where}, but {unreachable} are unreachable"
-        if answers or not others:
+        if answers or is_complete:
             assert is_listed(report, target) == (not answers), f"{where}, but the command printed {report}"
 
 
@@ -137,7 +156,7 @@ def main(count=300, first_seed=0):
             forward, back = original(source), load(result.stdout)
             for _ in range(3 ** len(author.others)):
                 others = {name: Fraction(rng.choice(NUMBERS)) for name in author.others}
-                check(forward, back, result.stderr, others)
+                check(forward, back, result.stderr, others, is_complete=not others)
         except Exception:
             print(f"seed {seed}:\n{source}")
             raise

@@ -9,22 +9,14 @@ usage: random_inputs.py [COUNT [FIRST_SEED]]
 import operator
 import random
 import sys
+import traceback
 from decimal import Decimal
 from fractions import Fraction
 
 from harness import load, run, type_error
-from random_formulas import Author, check, original
+from random_formulas import Author, Word, check, original
 
-
-class Word(str):
-    """Text that refuses arithmetic and ordering, some of which Python's own allows."""
-
-    def refuse(self, _):
-        raise TypeError
-
-    __add__ = __mul__ = __rmul__ = __mod__ = __lt__ = __le__ = __gt__ = __ge__ = refuse
-
-
+IMPORTS = "import math\nfrom decimal import Decimal\nfrom fractions import Fraction\n"
 VALUES = [None, None, *map(Word, ["", "", "red", "blue", "None", "0", "1", "0.5", "1/2"]),
           *map(Fraction, [0, 0, 1, 1, 2, -1, "1/2"])]
 
@@ -73,14 +65,15 @@ class AnyInputAuthor(Author):
                            "I E K", "I E I", "I E I", "I E V", "V E I", "I E I E I", "I in ('blue', 1, None)",
                            "(C and C)", "(C or C)")
 
+    def statement(self, depth):
+        return self.choose(depth, "if C: return V", "if C: return K", "if C: return I",
+                           "if C: y = V", "if C: y = V\n    elif C: y = K", "if C: unused = V", "if C: c = I",
+                           "assert C", "if C: raise ValueError")
+
     def script(self):
-        lines = [self.choose(self.rng.choice([1, 2, 2, 3]), "if C: return V", "if C: return K", "if C: return I",
-                             "if C: y = V", "if C: y = V\n    elif C: y = K", "if C: unused = V", "if C: c = I",
-                             "assert C", "if C: raise ValueError")
-                 for _ in range(1 + self.rng.randrange(4))]
+        lines = [self.statement(self.rng.choice([1, 2, 2, 3])) for _ in range(1 + self.rng.randrange(4))]
         lines = ["y = x", *lines, self.fill(self.rng.randrange(1, 4), "return V")]
-        start = "import math\nfrom decimal import Decimal\nfrom fractions import Fraction\ndef f(x, a, b, c):\n"
-        return start + "".join(f"    {line}\n" for line in lines)
+        return IMPORTS + "def f(x, a, b, c):\n" + "".join(f"    {line}\n" for line in lines)
 
 
 class Watched:
@@ -124,32 +117,41 @@ class Watched:
     def __ge__(self, other): return self.compare(operator.ge, other)
 
 
-def has_type_error(forward, others):
-    """Tries x at, between and beyond the turns, until no new ones are found."""
+def every_way():
+    """Yields x at, between and beyond the turns, until running the original on them finds no new ones."""
     turns, tried = {Fraction(0)}, set()
     while True:
         points = sorted(turns)
         points += [(low + high) / 2 for low, high in zip(points, points[1:])] + [points[0] - 1, points[-1] + 1]
         if tried.issuperset(points):
-            return False
+            return
         for x in set(points) - tried:
-            try:
-                forward(Watched(x, Fraction(1), x, turns), others)
-            except TypeError:
-                return True
+            yield Watched(x, Fraction(1), x, turns)
             tried.add(x)
 
 
-def check_any(forward, back, report, others):
+def lines_that_raise(error_type, forward, others):
+    """Returns each line of the script at which some x causes this error."""
+    lines = set()
+    for x in every_way():
+        try:
+            forward(x, others)
+        except error_type as error:
+            frames = traceback.walk_tb(error.__traceback__)
+            lines.add([line for frame, line in frames if frame.f_code.co_filename == "script.py"][-1])
+    return lines
+
+
+def check_any(forward, back, report, others, is_complete=False):
     def number_or_none(x, others):
         result = forward(x, others)
         return None if isinstance(result, str) else result
 
-    if has_type_error(forward, others):
+    if lines_that_raise(TypeError, forward, others):
         assert type_error(back.x_for, 1, **others).endswith("isn't a number")
         assert type_error(back.unreachable_targets, **others).endswith("isn't a number")
     else:
-        check(number_or_none, back, report, others)
+        check(number_or_none, back, report, others, is_complete)
 
 
 def main(count=200, first_seed=0):

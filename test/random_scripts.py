@@ -1,0 +1,177 @@
+#!/usr/bin/env python3
+"""Does as random_inputs.py does, on scripts with constants, helper functions and defaults, and with --set.
+
+The constants and every function's parameters share a few names, so a name from the wrong scope changes an answer.
+
+usage: random_scripts.py [COUNT [FIRST_SEED]]
+"""
+import inspect
+import random
+import re
+import sys
+from fractions import Fraction
+
+from harness import load, run
+from random_formulas import NO_RESULT, NUMBERS, Word, original
+from random_inputs import CONVERSIONS, IMPORTS, VALUES, AnyInputAuthor, check_any, lines_that_raise
+
+SETTINGS = {**{text: Fraction(text) for text in [*NUMBERS, "2/3", "1e1"]},
+            "True": Fraction(1), "False": Fraction(0), "None": None, "red": Word("red"), "": Word("")}
+UNKNOWN_DEFAULT = "len('ab')"
+MISUSE = "it uses text or None as a number"
+
+
+class ScriptAuthor(AnyInputAuthor):
+    """Writes the constants a, b and c, and functions that each take some of those names as parameters."""
+
+    def __init__(self, rng):
+        super().__init__(rng)
+        self.constants = []  # Those that no parameter hides.
+        self.defaults = {}  # For each function, its parameters in order, each with its default or None.
+        self.positional = {}  # For each function, the parameters that come before its `*`.
+
+    def known(self, depth):
+        if self.constants and self.rng.random() < 0.1:
+            return self.rng.choice(self.constants)
+        if self.defaults and depth > 0 and self.rng.random() < 0.1:
+            return self.call("K")
+        return super().known(depth)
+
+    def value(self, depth):
+        if self.defaults and depth > 0 and self.rng.random() < 0.4:
+            return self.call("V")
+        return super().value(depth)
+
+    def call(self, kind):
+        """Calls a helper with a value of this kind for its x."""
+        helper = self.rng.choice(list(self.defaults))
+        arguments = {name: self.choose(self.rng.choice([1, 1, 2]), *([kind] if name == "x" else ["K", "I"]))
+                     for name in self.defaults[helper]}
+        by_position = self.positional[helper][:self.rng.randrange(4)]
+        by_keyword = [f"{name}={arguments[name]}" for name, default in self.defaults[helper].items()
+                      if name not in by_position and (default is None or self.rng.random() < 0.4)]
+        self.rng.shuffle(by_keyword)
+        return f"{helper}({', '.join([arguments[name] for name in by_position] + by_keyword)})"
+
+    def default(self, function):
+        if function == "f" and self.rng.random() < 0.4:
+            return self.rng.choice(["None", "''", "'red'", "True", UNKNOWN_DEFAULT])
+        return self.choose(2, *["K"] * 12, "None", "'red'")
+
+    def body(self, function):
+        lines = [self.statement(self.rng.choice([1, 2, 2])) for _ in range(self.rng.randrange(3))]
+        if function == "f":
+            return ["y = x", *lines, self.fill(3, "return V")]
+        return ["y = x", *lines[:1], self.fill(2, *["return V"] * 9, "if C: return V")]
+
+    def definition(self, function):
+        names = self.rng.sample(["a", "b", "c"], self.rng.randrange(4))
+        names.insert(self.rng.randrange(len(names) + 1), "x")
+        positional = names[:self.rng.randrange(1, 6)]
+        first_optional = self.rng.randrange(len(names) + 1)
+        defaults = {}
+        for at, name in enumerate(names):
+            is_optional = at >= first_optional if name in positional else self.rng.random() < 0.6
+            defaults[name] = self.default(function) if is_optional else None
+
+        parameters = [name if default is None else f"{name}={default}" for name, default in defaults.items()]
+        if positional != names:
+            parameters.insert(len(positional), "*")
+        body = "".join(f"    {line}\n" for line in self.body(function))
+        self.defaults[function], self.positional[function] = defaults, positional
+        return f"def {function}({', '.join(parameters)}):\n{body}"
+
+    def constant(self, name):
+        definition = self.fill(3, f"{name} = K\n", f"{name}: float = K\n", f"{name}, _{name} = K, K\n")
+        self.constants.append(name)
+        return definition
+
+    def script(self):
+        a, b, c = (self.rng.choice(NUMBERS) for _ in range(3))
+        return "".join([IMPORTS, f"a, b = {a}, {b}\nc = {c}\n", self.constant("LOW"), self.definition("g"),
+                        self.constant("HIGH"), self.definition("h"), self.definition("f")])
+
+
+def loadable(new_author, names=CONVERSIONS):
+    """Returns an author, its script and the original function. A script whose top level raises is drawn again."""
+    while True:
+        author = new_author()
+        source = author.script()
+        try:
+            return author, source, original(source, names)
+        except (*NO_RESULT, TypeError):
+            pass
+
+
+class Choices:
+    """What a user fixes by --set, and what's left to give on each call."""
+
+    def __init__(self, rng, defaults):
+        self.rng = rng
+        others = [name for name in defaults if name != "x"]
+        settings = {name: rng.choice(list(SETTINGS)) for name in others if rng.random() < 0.35}
+        self.options = [word for name, text in settings.items() for word in ("--set", f"{name}={text}")]
+        self.fixed = {name: SETTINGS[text] for name, text in settings.items()}
+        self.free = [name for name in others if name not in settings]
+        self.required = [name for name in self.free if defaults[name] in (None, UNKNOWN_DEFAULT)]
+
+    def calls(self):
+        """Returns the other inputs of a few calls, which often leave a default as it is."""
+        return [{name: self.rng.choice(VALUES if self.rng.random() < 0.5 else [*map(Fraction, NUMBERS)])
+                 for name in self.free if name in self.required or self.rng.random() < 0.6}
+                for _ in range(8 if self.free else 1)]
+
+    def applied(self, forward):
+        return lambda x, others: forward(x, self.fixed | others)
+
+
+def check_reversed(result, forward, choices):
+    assert result.returncode == 0, result.stderr
+    back = load(result.stdout)
+    for function, first in (back.x_for, ["target"]), (back.unreachable_targets, []):
+        parameters = inspect.signature(function).parameters
+        assert list(parameters) == first + choices.free
+        assert [name for name, each in parameters.items() if each.default is each.empty] == first + choices.required
+
+    for others in choices.calls():
+        check_any(forward, back, result.stderr, others, is_complete=not choices.free)
+        if all(isinstance(others.get(name), Fraction) for name in choices.free):
+            assert not lines_that_raise(TypeError, forward, others), f"a misuse with {others} wasn't refused"
+
+
+def refusal(result, source):
+    """Returns the line, the step and the reason that the command gave."""
+    assert (result.returncode, result.stdout) == (1, ""), result.stderr
+    line, step, reason = re.fullmatch(r"backward: script\.py:(\d+): can't reverse `(.*)`: (.*)\n", result.stderr).groups()
+    assert step.removesuffix(" ...") in source.split("\n")[int(line) - 1], f"{step} isn't on line {line}"
+    return int(line), step, reason
+
+
+def check_misuse(line, forward, choices):
+    """With other inputs left, a misuse may be refused on a path that can't really happen."""
+    assert choices.free or line in lines_that_raise(TypeError, forward, {}), f"line {line} misuses nothing"
+
+
+def main(count=300, first_seed=0):
+    refused = 0
+    for seed in range(first_seed, first_seed + count):
+        rng = random.Random(seed)
+        author, source, forward = loadable(lambda: ScriptAuthor(rng))
+        choices = Choices(rng, author.defaults["f"])
+        try:
+            result = run(source, "f", "x", *choices.options)
+            if result.returncode == 0:
+                check_reversed(result, choices.applied(forward), choices)
+            else:
+                line, _, reason = refusal(result, source)
+                assert reason == MISUSE, result.stderr
+                check_misuse(line, choices.applied(forward), choices)
+                refused += 1
+        except Exception:
+            print(f"seed {seed}, with {choices.options}:\n{source}")
+            raise
+    assert refused <= 1 + count / 10, f"{refused} of {count} were refused"
+
+
+if __name__ == "__main__":
+    main(*map(int, sys.argv[1:]))
