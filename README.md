@@ -81,3 +81,5 @@ when it should rest on tests. test/random_formulas.py reverses 300 random functi
 test/random_inputs.py 200 whose other inputs may be text or `None`, and test/random_scripts.py 300
 with constants, helper functions, defaults and `--set`. They run each original in Python's own
 fractions, on a grid and at, beside and between the ends of every answer.
+test/random_refusals.py plants a step that can't be reversed in each of 400 more. If the original
+reaches it, the command has to name it with its line, and leave the output file as it was.

@@ -130,7 +130,7 @@ def every_way():
             tried.add(x)
 
 
-def lines_that_raise(error_type, forward, others):
+def lines_that_raise(error_type, forward, others, tolerated=()):
     """Returns each line of the script at which some x causes this error."""
     lines = set()
     for x in every_way():
@@ -139,6 +139,8 @@ def lines_that_raise(error_type, forward, others):
         except error_type as error:
             frames = traceback.walk_tb(error.__traceback__)
             lines.add([line for frame, line in frames if frame.f_code.co_filename == "script.py"][-1])
+        except tolerated:
+            pass
     return lines
 
 

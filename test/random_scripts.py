@@ -142,14 +142,15 @@ def check_reversed(result, forward, choices):
 def refusal(result, source):
     """Returns the line, the step and the reason that the command gave."""
     assert (result.returncode, result.stdout) == (1, ""), result.stderr
-    line, step, reason = re.fullmatch(r"backward: script\.py:(\d+): can't reverse `(.*)`: (.*)\n", result.stderr).groups()
+    message = r"backward: script\.py:(\d+): can't reverse `(.*)`: (.*)\n"
+    line, step, reason = re.fullmatch(message, result.stderr).groups()
     assert step.removesuffix(" ...") in source.split("\n")[int(line) - 1], f"{step} isn't on line {line}"
     return int(line), step, reason
 
 
-def check_misuse(line, forward, choices):
+def check_misuse(line, forward, choices, tolerated=()):
     """With other inputs left, a misuse may be refused on a path that can't really happen."""
-    assert choices.free or line in lines_that_raise(TypeError, forward, {}), f"line {line} misuses nothing"
+    assert choices.free or line in lines_that_raise(TypeError, forward, {}, tolerated), f"line {line} misuses nothing"
 
 
 def main(count=300, first_seed=0):
