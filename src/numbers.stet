@@ -1,5 +1,6 @@
 // Sets of numbers, as unions of ranges. Every condition on an input or on a target is one of these.
-import ./fraction { Fraction, is_below, is_product, is_sum }
+import ./fraction { Fraction }
+import ./rational { Rational, is_below }
 
 pub data Bound { at: Fraction, is_included: Bool }
 
@@ -9,26 +10,26 @@ pub data Range { low: Bound?, high: Bound? }
 // The ranges are in rising order, and none is empty or touches the next.
 pub type NumberSet { pub readonly ranges: List<Range> }
 
-spec fn is_above_low(x: Fraction, low: Bound?) -> Bool {
+spec fn is_above_low(x: Rational, low: Bound?) -> Bool {
   bound = low else return true
-  if bound.is_included { not is_below(x, bound.at) } else { is_below(bound.at, x) }
+  if bound.is_included { not is_below(x, bound.at.value()) } else { is_below(bound.at.value(), x) }
 }
 
-spec fn is_under_high(x: Fraction, high: Bound?) -> Bool {
+spec fn is_under_high(x: Rational, high: Bound?) -> Bool {
   bound = high else return true
-  if bound.is_included { not is_below(bound.at, x) } else { is_below(x, bound.at) }
+  if bound.is_included { not is_below(bound.at.value(), x) } else { is_below(x, bound.at.value()) }
 }
 
-pub spec fn Range.holds(self, x: Fraction) -> Bool {
+pub spec fn Range.holds(self, x: Rational) -> Bool {
   is_above_low(x, @low) and is_under_high(x, @high)
 }
 
-pub spec fn NumberSet.holds(self, x: Fraction) -> Bool {
+pub spec fn NumberSet.holds(self, x: Rational) -> Bool {
   any range in @ranges { range.holds(x) }
 }
 
 fn Range.is_empty(self) -> Bool {
-  claim every x: Fraction {
+  claim every x: Rational {
     if result { not @holds(x) }
   }
 
@@ -44,7 +45,7 @@ pub fn Range.only_number(self) -> Fraction? {
 }
 
 fn higher_low(a: Bound?, b: Bound?) -> Bound? {
-  claim every x: Fraction {
+  claim every x: Rational {
     is_above_low(x, result) == (is_above_low(x, a) and is_above_low(x, b))
   }
 
@@ -55,7 +56,7 @@ fn higher_low(a: Bound?, b: Bound?) -> Bound? {
 }
 
 fn lower_high(a: Bound?, b: Bound?) -> Bound? {
-  claim every x: Fraction {
+  claim every x: Rational {
     is_under_high(x, result) == (is_under_high(x, a) and is_under_high(x, b))
   }
 
@@ -66,7 +67,7 @@ fn lower_high(a: Bound?, b: Bound?) -> Bound? {
 }
 
 fn Range.overlap(self, other: Range) -> Range {
-  claim every x: Fraction { result.holds(x) == (@holds(x) and other.holds(x)) }
+  claim every x: Rational { result.holds(x) == (@holds(x) and other.holds(x)) }
 
   Range { low: higher_low(@low, other.low), high: lower_high(@high, other.high) }
 }
@@ -74,7 +75,7 @@ fn Range.overlap(self, other: Range) -> Range {
 fn Bound.other_side(self) -> Bound { Bound { at: @at, is_included: not @is_included } }
 
 fn Range.outside(self) -> NumberSet {
-  claim every x: Fraction { result.holds(x) == not @holds(x) }
+  claim every x: Rational { result.holds(x) == not @holds(x) }
 
   var ranges = List<Range>()
   if @low is some(low) { ranges.push(Range { low: none, high: low.other_side() }) }
@@ -83,13 +84,13 @@ fn Range.outside(self) -> NumberSet {
 }
 
 pub fn NumberSet.nothing() -> NumberSet {
-  claim every x: Fraction { not result.holds(x) }
+  claim every x: Rational { not result.holds(x) }
 
   NumberSet { ranges: [] }
 }
 
 pub fn NumberSet.everything() -> NumberSet {
-  claim every x: Fraction { result.holds(x) }
+  claim every x: Rational { result.holds(x) }
 
   NumberSet { ranges: [Range { low: none, high: none }] }
 }
@@ -105,14 +106,14 @@ pub table Relation | symbol: Str {
 
 // Returns the numbers that have this relation to zero.
 pub fn Relation.to_zero(self) -> NumberSet {
-  claim every x: Fraction {
+  claim every x: Rational {
     result.holds(x) == match self {
-      :below => x.top() < 0
-      :at_most => x.top() <= 0
-      :equal => x.top() == 0
-      :unequal => x.top() != 0
-      :at_least => x.top() >= 0
-      :above => x.top() > 0
+      :below => x.sign() < 0
+      :at_most => x.sign() <= 0
+      :equal => x.sign() == 0
+      :unequal => x.sign() != 0
+      :at_least => x.sign() >= 0
+      :above => x.sign() > 0
     }
   }
 
@@ -131,7 +132,7 @@ pub fn Relation.to_zero(self) -> NumberSet {
 }
 
 pub fn NumberSet.is_empty(self) -> Bool {
-  claim every x: Fraction {
+  claim every x: Rational {
     if result { not @holds(x) }
   }
 
@@ -139,13 +140,13 @@ pub fn NumberSet.is_empty(self) -> Bool {
 }
 
 pub fn NumberSet.has(self, x: Fraction) -> Bool {
-  claim result == @holds(x)
+  claim result == @holds(x.value())
 
   @ranges.any(range => range.has(x))
 }
 
 fn Range.has(self, x: Fraction) -> Bool {
-  claim result == @holds(x)
+  claim result == @holds(x.value())
 
   point = Bound { at: x, is_included: true }
   not Range { low: @low, high: point }.is_empty()
@@ -153,7 +154,7 @@ fn Range.has(self, x: Fraction) -> Bool {
 }
 
 pub fn NumberSet.intersection(self, other: NumberSet) -> NumberSet {
-  claim every x: Fraction { result.holds(x) == (@holds(x) and other.holds(x)) }
+  claim every x: Rational { result.holds(x) == (@holds(x) and other.holds(x)) }
 
   var common = NumberSet.nothing()
   for range in @ranges { common.add_overlaps(range, other) }
@@ -162,7 +163,7 @@ pub fn NumberSet.intersection(self, other: NumberSet) -> NumberSet {
 }
 
 fn NumberSet.add_overlaps(edit self, range: Range, other: NumberSet) {
-  claim every x: Fraction {
+  claim every x: Rational {
     @holds(x) == ((old self).holds(x) or (range.holds(x) and other.holds(x)))
   }
 
@@ -173,13 +174,13 @@ fn NumberSet.add_overlaps(edit self, range: Range, other: NumberSet) {
 }
 
 pub fn NumberSet.complement(self) -> NumberSet {
-  claim every x: Fraction { result.holds(x) == not @holds(x) }
+  claim every x: Rational { result.holds(x) == not @holds(x) }
 
   NumberSet.everything().without(self)
 }
 
 pub fn NumberSet.without(self, other: NumberSet) -> NumberSet {
-  claim every x: Fraction { result.holds(x) == (@holds(x) and not other.holds(x)) }
+  claim every x: Rational { result.holds(x) == (@holds(x) and not other.holds(x)) }
 
   var rest = copy self
   for range in other.ranges { rest = rest.intersection(range.outside()) }
@@ -189,37 +190,25 @@ pub fn NumberSet.without(self, other: NumberSet) -> NumberSet {
 
 fn Bound.shifted(self, by: Fraction) -> Bound {
   claim result.is_included == @is_included
-  claim every x: Fraction, y: Fraction {
-    if is_sum(x, by, y) {
-      is_below(y, result.at) == is_below(x, @at) and is_below(result.at, y) == is_below(@at, x)
-    }
-  }
-
-  at = @at.plus(by)
-  prove every x: Fraction, y: Fraction {
-    if is_sum(x, by, y) {
-      is_below(y, at) == is_below(x, @at) and is_below(at, y) == is_below(@at, x)
-    }
+  claim every x: Rational {
+    is_below(x.plus(by.value()), result.at.value()) == is_below(x, @at.value())
+      and is_below(result.at.value(), x.plus(by.value())) == is_below(@at.value(), x)
   } by {
-    fraction.order_of_sums(x, @at, by, y, at)
+    rational.order_of_sums(x, @at.value(), by.value())
   }
 
-  Bound { at, is_included: @is_included }
+  Bound { at: @at.plus(by), is_included: @is_included }
 }
 
 fn Range.shifted(self, by: Fraction) -> Range {
-  claim every x: Fraction, y: Fraction {
-    if is_sum(x, by, y) { result.holds(y) == @holds(x) }
-  }
+  claim every x: Rational { result.holds(x.plus(by.value())) == @holds(x) }
 
   Range { low: @low.map(low => low.shifted(by)), high: @high.map(high => high.shifted(by)) }
 }
 
 // Adds `by` to each number of the set.
 pub fn NumberSet.shifted(self, by: Fraction) -> NumberSet {
-  claim every x: Fraction, y: Fraction {
-    if is_sum(x, by, y) { result.holds(y) == @holds(x) }
-  }
+  claim every x: Rational { result.holds(x.plus(by.value())) == @holds(x) }
 
   NumberSet { ranges: @ranges.map(range => range.shifted(by)) }
 }
@@ -227,33 +216,21 @@ pub fn NumberSet.shifted(self, by: Fraction) -> NumberSet {
 fn Bound.scaled(self, by: Fraction) -> Bound {
   require not by.is_zero()
   claim result.is_included == @is_included
-  claim every x: Fraction, y: Fraction {
-    if is_product(x, by, y) {
-      (below, above) = (is_below(y, result.at), is_below(result.at, y))
-      (is_below(x, @at), is_below(@at, x))
-        == if by.top() > 0 { (below, above) } else { (above, below) }
-    }
-  }
-
-  at = @at.times(by)
-  prove every x: Fraction, y: Fraction {
-    if is_product(x, by, y) {
-      (below, above) = (is_below(y, at), is_below(at, y))
-      (is_below(x, @at), is_below(@at, x))
-        == if by.top() > 0 { (below, above) } else { (above, below) }
-    }
+  claim every x: Rational {
+    (y, at) = (x.times(by.value()), result.at.value())
+    (below, above) = (is_below(y, at), is_below(at, y))
+    (is_below(x, @at.value()), is_below(@at.value(), x))
+      == if by.sign() > 0 { (below, above) } else { (above, below) }
   } by {
-    fraction.order_of_products(x, @at, by, y, at)
+    rational.order_of_products(x, @at.value(), by.value())
   }
 
-  Bound { at, is_included: @is_included }
+  Bound { at: @at.times(by), is_included: @is_included }
 }
 
 fn Range.scaled(self, by: Fraction) -> Range {
   require not by.is_zero()
-  claim every x: Fraction, y: Fraction {
-    if is_product(x, by, y) { result.holds(y) == @holds(x) }
-  }
+  claim every x: Rational { result.holds(x.times(by.value())) == @holds(x) }
 
   low = @low.map(bound => bound.scaled(by))
   high = @high.map(bound => bound.scaled(by))
@@ -263,9 +240,7 @@ fn Range.scaled(self, by: Fraction) -> Range {
 // Multiplies each number of the set by `by`.
 pub fn NumberSet.scaled(self, by: Fraction) -> NumberSet {
   require not by.is_zero()
-  claim every x: Fraction, y: Fraction {
-    if is_product(x, by, y) { result.holds(y) == @holds(x) }
-  }
+  claim every x: Rational { result.holds(x.times(by.value())) == @holds(x) }
 
   ranges = @ranges.map(range => range.scaled(by))
   NumberSet { ranges: if by.sign() > 0 { ranges } else { ranges.reversed() } }
@@ -274,21 +249,24 @@ pub fn NumberSet.scaled(self, by: Fraction) -> NumberSet {
 // Undoes linear arithmetic: returns each x for which x * scale + shift is in the set.
 pub fn NumberSet.before(self, scale: Fraction, shift: Fraction) -> NumberSet {
   require not scale.is_zero()
-  claim every x: Fraction, product: Fraction, y: Fraction {
-    if is_product(x, scale, product) and is_sum(product, shift, y) { result.holds(x) == @holds(y) }
+  claim every x: Rational {
+    result.holds(x) == @holds(x.times(scale.value()).plus(shift.value()))
   }
 
-  (back, inverse) = (shift.negated(), scale.reciprocal())
-
-  prove every x: Fraction, product: Fraction {
-    if is_product(x, scale, product) { is_product(product, inverse, x) }
+  moved = @shifted(shift.negated())
+  undone = moved.scaled(scale.reciprocal())
+  prove every x: Rational {
+    undone.holds(x) == @holds(x.times(scale.value()).plus(shift.value()))
+  } by {
+    rational.minus_undoes_plus(x.times(scale.value()), shift.value())
+    rational.times_associates(x, scale.value(), scale.value().reciprocal())
   }
 
-  @shifted(back).scaled(inverse)
+  undone
 }
 
 pub fn NumberSet.outside_all(sets: [NumberSet]) -> NumberSet {
-  claim every x: Fraction {
+  claim every x: Rational {
     result.holds(x) == not any set in sets { set.holds(x) }
   }
 
@@ -299,26 +277,22 @@ pub fn NumberSet.outside_all(sets: [NumberSet]) -> NumberSet {
 }
 
 fn add_bounds(a: Bound?, b: Bound?) -> Bound? {
-  claim every x: Fraction, y: Fraction, sum: Fraction {
-    if is_sum(x, y, sum) and is_above_low(x, a) and is_above_low(y, b) { is_above_low(sum, result) }
+  claim every x: Rational, y: Rational {
+    if is_above_low(x, a) and is_above_low(y, b) { is_above_low(x.plus(y), result) }
   }
 
-  claim every x: Fraction, y: Fraction, sum: Fraction {
-    if is_sum(x, y, sum) and is_under_high(x, a) and is_under_high(y, b) {
-      is_under_high(sum, result)
-    }
+  claim every x: Rational, y: Rational {
+    if is_under_high(x, a) and is_under_high(y, b) { is_under_high(x.plus(y), result) }
   }
 
   (first, second) = (try a, try b)
   at = first.at.plus(second.at)
-  prove every x: Fraction, y: Fraction, sum: Fraction {
-    if is_sum(x, y, sum) {
-      fraction.sums_are_ordered(x, y, sum, first.at, second.at, at)
-        and fraction.sums_are_ordered(first.at, second.at, at, x, y, sum)
-    }
+  prove every x: Rational, y: Rational {
+    rational.sums_are_ordered(x, y, first.at.value(), second.at.value())
+      and rational.sums_are_ordered(first.at.value(), second.at.value(), x, y)
   } by {
-    fraction.order_of_two_sums(x, y, sum, first.at, second.at, at)
-    fraction.order_of_two_sums(first.at, second.at, at, x, y, sum)
+    rational.order_of_two_sums(x, y, first.at.value(), second.at.value())
+    rational.order_of_two_sums(first.at.value(), second.at.value(), x, y)
   }
 
   Bound { at, is_included: first.is_included and second.is_included }
@@ -326,8 +300,8 @@ fn add_bounds(a: Bound?, b: Bound?) -> Bound? {
 
 // Returns the numbers that can be made by adding one from each range.
 pub fn Range.sums(self, other: Range) -> NumberSet {
-  claim every x: Fraction, y: Fraction, sum: Fraction {
-    if is_sum(x, y, sum) and @holds(x) and other.holds(y) { result.holds(sum) }
+  claim every x: Rational, y: Rational {
+    if @holds(x) and other.holds(y) { result.holds(x.plus(y)) }
   }
 
   NumberSet {
