@@ -1,6 +1,10 @@
 // Formulas that are linear in one unknown. Their coefficients may depend on the function's other
 // inputs, which only get their values when the reverse function is called.
+part proofs/algebra_lemmas
+
 import ./fraction { Fraction }
+import ./inputs { Inputs }
+import ./rational { Rational, whole }
 
 pub table Rounding | mode: Round | python: Str {
   floor            | :floor      | "math.floor"
@@ -17,45 +21,206 @@ pub type Atom =
 
 // Each atom is stored once, after those that it's made from, and is named by its position.
 pub type Atoms { pub readonly all: List<Atom> = [], ids: Map<Atom, Size> = Map() }
+  claim every atom, id in @ids { id < @all.size and @all[id] == atom }
 
-pub data Factor { atom: Size, power: Int }
+pub type Power = Int where it != 0
+pub data Factor { atom: Size, power: Power }
 
-// The factors are in order of their atoms. No power is zero, and nor is the coefficient.
+// The factors are in order of their atoms.
 pub data Term { coefficient: Fraction, factors: List<Factor> }
 
 // A quantity that doesn't depend on the unknown. Its terms are in order of their factors, so a
 // constant comes first, and no two have the same factors.
 pub type Known { pub readonly terms: List<Term> }
+  claim every term in @terms { term.coefficient.value().sign() != 0 }
 
 // slope * unknown + offset
 pub data Linear { slope: Known, offset: Known }
 
 Factor is Ordered
 
+// What a formula is worth on a call. One that divides by zero has a value too, but isn't defined.
+pub spec fn Factor.value(self, inputs: Inputs) -> Rational { inputs.value_of(@atom).power(@power) }
+
+pub spec fn product_of(factors: [Factor], inputs: Inputs) -> Rational {
+  opaque
+
+  claim if factors.size == 0 { result == whole(1) }
+
+  last = factors.last() else return whole(1)
+  product_of(factors[..factors.size - 1], inputs).times(last.value(inputs))
+}
+
+pub spec fn Term.value(self, inputs: Inputs) -> Rational {
+  @coefficient.value().times(product_of(@factors, inputs))
+}
+
+pub spec fn sum_of(terms: [Term], inputs: Inputs) -> Rational {
+  opaque
+
+  claim if terms.size == 0 { result == whole(0) }
+
+  last = terms.last() else return whole(0)
+  sum_of(terms[..terms.size - 1], inputs).plus(last.value(inputs))
+}
+
+pub spec fn Known.value(self, inputs: Inputs) -> Rational { sum_of(@terms, inputs) }
+
+pub spec fn Linear.value(self, inputs: Inputs, unknown: Rational) -> Rational {
+  unknown.times(@slope.value(inputs)).plus(@offset.value(inputs))
+}
+
+spec fn Factor.is_defined(self, inputs: Inputs) -> Bool {
+  not inputs.undefined.has(@atom) and (@power > 0 or inputs.value_of(@atom).sign() != 0)
+}
+
+spec fn are_defined(factors: [Factor], inputs: Inputs) -> Bool {
+  opaque
+  every factor in factors { factor.is_defined(inputs) }
+}
+
+pub spec fn Known.is_defined(self, inputs: Inputs) -> Bool {
+  every term in @terms { are_defined(term.factors, inputs) }
+}
+
+pub spec fn Linear.is_defined(self, inputs: Inputs) -> Bool {
+  @slope.is_defined(inputs) and @offset.is_defined(inputs)
+}
+
+// Whether each atom has the value that it should. The algebra holds whatever rounding gives, and
+// whatever is read from text.
+pub spec fn Atoms.agree_with(self, inputs: Inputs) -> Bool {
+  opaque
+  every id in 0..@all.size { @all[id].agrees_with(inputs, id) }
+}
+
+spec fn Atom.agrees_with(self, inputs: Inputs, id: Size) -> Bool {
+  match self {
+    :input(name) => not inputs.undefined.has(id)
+      and if inputs.given(name) is :number(number) { inputs.value_of(id) == number } else { true }
+    :rounded(_, _) => true
+    :sum(sum) => inputs.value_of(id) == sum.value(inputs)
+      and inputs.undefined.has(id) != sum.is_defined(inputs)
+  }
+}
+
 pub fn Known.zero() -> Known { Known { terms: [] } }
 pub fn Known.one() -> Known { Known.constant(Fraction(1)) }
 
 pub fn Known.constant(value: Fraction) -> Known {
-  Known.of_terms([Term { coefficient: value, factors: [] }])
-}
-
-pub fn Known.of_terms(take terms: List<Term>) -> Known {
-  terms.sort_with((a, b) => a.factors < b.factors)
-  var combined = List<Term>()
-  for term in take terms {
-    if edit combined.last() is some(last) and last.factors == term.factors {
-      last.coefficient = last.coefficient.plus(term.coefficient)
-    } else {
-      combined.push(term)
-    }
+  claim every inputs: Inputs {
+    result.value(inputs) == value.value() and result.is_defined(inputs)
   }
 
-  combined.retain(term => not term.coefficient.is_zero())
-  Known { terms: combined }
+  Known.of_term(Term { coefficient: value, factors: [] })
+}
+
+pub fn Known.of_term(take term: Term) -> Known {
+  claim every inputs: Inputs { result.value(inputs) == term.value(inputs) }
+  claim every inputs: Inputs {
+    if are_defined(term.factors, inputs) { result.is_defined(inputs) }
+  }
+
+  prove every inputs: Inputs { sum_of([term], inputs) == term.value(inputs) } by {
+    one_term([term], inputs)
+  }
+
+  Known { terms: if term.coefficient.is_zero() { [] } else { [term] } }
+}
+
+fn Known.of_terms(terms: [Term]) -> Known {
+  claim every inputs: Inputs { result.value(inputs) == sum_of(terms, inputs) }
+  claim every inputs: Inputs {
+    if every term in terms { are_defined(term.factors, inputs) } { result.is_defined(inputs) }
+  }
+
+  var ordered = copy terms
+  ordered.sort_with((a, b) => a.factors < b.factors)
+  prove every inputs: Inputs { sum_of(ordered, inputs) == sum_of(terms, inputs) } by {
+    order_is_ignored(ordered, terms, inputs)
+  }
+
+  var sum = Known.zero()
+  for at, term in ordered {
+    invariant every inputs: Inputs { sum.value(inputs) == sum_of(ordered[..at], inputs) }
+    invariant every inputs: Inputs {
+      if every each in ordered { are_defined(each.factors, inputs) } { sum.is_defined(inputs) }
+    }
+
+    prove every inputs: Inputs {
+      sum_of(ordered[..at + 1], inputs) == sum_of(ordered[..at], inputs).plus(term.value(inputs))
+    } by {
+      next_term(ordered, at, inputs)
+    }
+
+    sum.add_at_end(term)
+  }
+
+  sum
+}
+
+// No term that's already here may come after this one.
+fn Known.add_at_end(edit self, term: Term) {
+  claim every inputs: Inputs {
+    @value(inputs) == (old self).value(inputs).plus(term.value(inputs))
+  }
+
+  claim every inputs: Inputs {
+    if (old self).is_defined(inputs) and are_defined(term.factors, inputs) { @is_defined(inputs) }
+  }
+
+  var total = term
+  if @terms.last() is some(last) and last.factors == total.factors {
+    prove every inputs: Inputs {
+      @value(inputs).plus(term.value(inputs)) == sum_of(@terms[..@terms.size - 1], inputs).plus(
+        last.coefficient.value()
+          .plus(term.coefficient.value())
+          .times(product_of(term.factors, inputs))
+      )
+    } by {
+      like_terms(@terms, term, inputs)
+    }
+
+    total.coefficient = last.coefficient.plus(total.coefficient)
+    _ = @terms.pop()
+  }
+
+  prove every inputs: Inputs {
+    sum_of(@terms, inputs).plus(total.value(inputs))
+      == (old self).value(inputs).plus(term.value(inputs))
+  }
+
+  prove every inputs: Inputs {
+    sum_of(@terms + [total], inputs) == sum_of(@terms, inputs).plus(total.value(inputs))
+  } by {
+    unfold sum_of(@terms + [total], inputs)
+  }
+
+  if not total.coefficient.is_zero() { @terms.push(total) }
 }
 
 fn Known.of_atom(atom: Size) -> Known {
-  Known { terms: [Term { coefficient: Fraction(1), factors: [Factor { atom, power: 1 }] }] }
+  claim every inputs: Inputs { result.value(inputs) == inputs.value_of(atom) }
+  claim every inputs: Inputs {
+    if not inputs.undefined.has(atom) { result.is_defined(inputs) }
+  }
+
+  Known.of_term(Term.of_atom(Fraction(1), atom))
+}
+
+fn Term.of_atom(take coefficient: Fraction, atom: Size) -> Term {
+  claim result.coefficient == coefficient
+  claim every inputs: Inputs {
+    result.value(inputs) == coefficient.value().times(inputs.value_of(atom))
+  } by {
+    one_factor(result.factors, inputs)
+  }
+
+  claim every inputs: Inputs {
+    if not inputs.undefined.has(atom) { are_defined(result.factors, inputs) }
+  }
+
+  Term { coefficient, factors: [Factor { atom, power: 1 }] }
 }
 
 pub fn Known.is_zero(self) -> Bool { @terms.is_empty() }
@@ -69,19 +234,58 @@ pub fn Known.constant_part(self) -> Fraction {
 }
 
 pub fn Known.as_constant(self) -> Fraction? {
-  if @terms.all(term => term.factors.is_empty()) { @constant_part() } else { none }
+  claim if result is some(constant) {
+    every inputs: Inputs { @value(inputs) == constant.value() }
+  } by {
+    one_term(@terms, inputs)
+  }
+
+  if @terms.size <= 1 and @terms.all(term => term.factors.is_empty()) {
+    @constant_part()
+  } else {
+    none
+  }
 }
 
-pub fn Known.plus(self, other: Known) -> Known { Known.of_terms(@terms + other.terms) }
+pub fn Known.plus(self, other: Known) -> Known {
+  claim every inputs: Inputs {
+    result.value(inputs) == @value(inputs).plus(other.value(inputs))
+  } by {
+    sum_of_both(@terms, other.terms, inputs)
+  }
+
+  claim every inputs: Inputs {
+    if @is_defined(inputs) and other.is_defined(inputs) { result.is_defined(inputs) }
+  }
+
+  Known.of_terms(@terms + other.terms)
+}
+
 pub fn Known.negated(self) -> Known { @scaled(Fraction(-1)) }
 
 pub fn Known.scaled(self, by: Fraction) -> Known {
-  Known.of_terms(@terms.map(term => Term { ..term, coefficient: term.coefficient.times(by) }))
+  claim every inputs: Inputs { result.value(inputs) == @value(inputs).times(by.value()) }
+  claim every inputs: Inputs {
+    if @is_defined(inputs) { result.is_defined(inputs) }
+  }
+
+  terms = @terms.map(term => Term { ..term, coefficient: term.coefficient.times(by) })
+  prove every inputs: Inputs { sum_of(terms, inputs) == @value(inputs).times(by.value()) } by {
+    sum_scales(@terms, terms, by.value(), inputs)
+  }
+
+  Known.of_terms(terms)
 }
 
 pub fn Atoms.new() -> Atoms { Atoms {} }
 
 fn Atoms.id(edit self, atom: Atom) -> Size {
+  claim every inputs: Inputs {
+    if @agree_with(inputs) {
+      (old self).agree_with(inputs) and atom.agrees_with(inputs, result)
+    }
+  }
+
   if @ids.get(atom) is some(id) { return id }
   id = @all.size
   @ids[atom] = id
@@ -92,73 +296,294 @@ fn Atoms.id(edit self, atom: Atom) -> Size {
 pub fn Atoms.known(edit self, atom: Atom) -> Known { Known.of_atom(@id(atom)) }
 
 // The input has to have been given an atom.
-pub fn Atoms.input(self, name: Str) -> Linear { Linear.flat(Known.of_atom(@ids[:input(name)])) }
+pub fn Atoms.input(self, name: Str) -> Linear {
+  claim result.is_flat()
+  claim every inputs: Inputs, x: Rational {
+    if @agree_with(inputs) and inputs.given(name) is :number(number) {
+      result.value(inputs, x) == number
+    }
+  }
+
+  Linear.flat(Known.of_atom(@ids[:input(name)]))
+}
 
 // Returns the atom's value, in the form that conditions on it have.
 pub fn Atoms.content(self, atom: Size) -> Known {
+  claim every inputs: Inputs {
+    if @agree_with(inputs) { result.value(inputs) == inputs.value_of(atom) }
+  }
+
+  claim every inputs: Inputs {
+    if @agree_with(inputs) and not inputs.undefined.has(atom) { result.is_defined(inputs) }
+  }
+
   if @all[atom] is :sum(sum) { sum } else { Known.of_atom(atom) }
 }
 
 // Writes a quantity as one term. Multiples of one sum share an atom, so that they cancel.
 pub fn Atoms.as_term(edit self, known: Known) -> Term {
   require not known.is_zero()
+  claim result.coefficient.value().sign() != 0
+  claim every inputs: Inputs {
+    if @agree_with(inputs) {
+      (old self).agree_with(inputs) and result.value(inputs) == known.value(inputs)
+    }
+  }
 
-  if known.terms is [term] { return term }
+  claim every inputs: Inputs {
+    if @agree_with(inputs) and known.is_defined(inputs) { are_defined(result.factors, inputs) }
+  }
+
+  if known.terms is [term] {
+    prove every inputs: Inputs { known.value(inputs) == term.value(inputs) } by {
+      one_term(known.terms, inputs)
+    }
+
+    return term
+  }
+
   lead = known.terms.first_where(term => not term.factors.is_empty())
     else panic("only one term is constant")
   keeps_sign = lead.coefficient.sign() == known.terms[0].coefficient.sign()
   coefficient = if keeps_sign { lead.coefficient } else { lead.coefficient.negated() }
-  atom = @id(:sum(known.scaled(coefficient.reciprocal())))
-  Term { coefficient, factors: [Factor { atom, power: 1 }] }
+  sum = known.scaled(coefficient.reciprocal())
+  prove every inputs: Inputs {
+    coefficient.value().times(sum.value(inputs)) == known.value(inputs)
+  } by {
+    rational.division_undoes_times(known.value(inputs), coefficient.value())
+  }
+
+  Term.of_atom(coefficient, @id(:sum(sum)))
 }
 
 fn Atoms.from_term(self, term: Term) -> Known {
+  claim every inputs: Inputs {
+    if @agree_with(inputs) { result.value(inputs) == term.value(inputs) }
+  } by {
+    one_factor(term.factors, inputs)
+  }
+
+  claim every inputs: Inputs {
+    if @agree_with(inputs) and are_defined(term.factors, inputs) { result.is_defined(inputs) }
+  }
+
   if term.factors is [Factor { atom, power: 1 }] { return @content(atom).scaled(term.coefficient) }
-  Known { terms: [term] }
+  Known.of_term(term)
+}
+
+// Whether it's right to cancel a factor of one quantity against a divisor of the other.
+pub spec fn can_cancel(a: Known, b: Known, inputs: Inputs) -> Bool {
+  b.value(inputs).sign() != 0 or (a.is_defined(inputs) and b.is_defined(inputs))
 }
 
 pub fn Atoms.product(edit self, a: Known, b: Known) -> Known {
+  claim every inputs: Inputs {
+    if @agree_with(inputs) { (old self).agree_with(inputs) }
+  }
+
+  claim every inputs: Inputs {
+    if @agree_with(inputs) and can_cancel(a, b, inputs) {
+      result.value(inputs) == a.value(inputs).times(b.value(inputs))
+    }
+  }
+
+  claim every inputs: Inputs {
+    if @agree_with(inputs) and a.is_defined(inputs) and b.is_defined(inputs) {
+      result.is_defined(inputs)
+    }
+  }
+
   if a.as_constant() is some(constant) { return b.scaled(constant) }
   if b.as_constant() is some(constant) { return a.scaled(constant) }
 
   (left, right) = (@as_term(a), @as_term(b))
-  var powers = Map<Size, Int>()
-  for factor in left.factors + right.factors {
-    powers.get_or_insert(factor.atom, 0) += factor.power
+  @from_term(left.times(right))
+}
+
+fn Term.times(self, other: Term) -> Term {
+  claim every inputs: Inputs {
+    if other.value(inputs).sign() != 0
+        or (are_defined(@factors, inputs) and are_defined(other.factors, inputs)) {
+      result.value(inputs) == @value(inputs).times(other.value(inputs))
+    }
+  } by {
+    zero_product(other.factors, inputs)
+    rational.times_regroups(
+      @coefficient.value(),
+      other.coefficient.value(),
+      product_of(@factors, inputs),
+      product_of(other.factors, inputs),
+    )
   }
 
-  factors = powers.map((atom, power) => Factor { atom, power }).filter(factor => factor.power != 0)
-  @from_term(Term {
-    coefficient: left.coefficient.times(right.coefficient),
-    factors: factors.sorted(),
-  })
+  claim every inputs: Inputs {
+    if are_defined(@factors, inputs) and are_defined(other.factors, inputs) {
+      are_defined(result.factors, inputs)
+    }
+  }
+
+  Term {
+    coefficient: @coefficient.times(other.coefficient),
+    factors: merged(@factors, other.factors),
+  }
 }
 
-// The result only has a value where the quantity isn't zero, which is for the caller to see to.
+// Multiplies two lists of factors, and keeps them in order.
+fn merged(left: [Factor], right: [Factor]) -> List<Factor> {
+  decreases left.size + right.size
+  claim every inputs: Inputs {
+    if none_is_zero(right, inputs) or (are_defined(left, inputs) and are_defined(right, inputs)) {
+      product_of(result, inputs) == product_of(left, inputs).times(product_of(right, inputs))
+    }
+  }
+
+  claim every inputs: Inputs {
+    if are_defined(left, inputs) and are_defined(right, inputs) { are_defined(result, inputs) }
+  }
+
+  (some(a), some(b)) = (left.last(), right.last()) else return left + right
+  (before_a, before_b) = (left[..left.size - 1], right[..right.size - 1])
+  prove every inputs: Inputs { product_steps(left, right, inputs) } by {
+    last_factors(left, right, inputs)
+  }
+
+  if a.atom > b.atom { return followed_by(merged(before_a, right), a) }
+  if a.atom < b.atom { return followed_by(merged(left, before_b), b) }
+  power = Power.of(a.power + b.power) else return merged(before_a, before_b)
+  followed_by(merged(before_a, before_b), Factor { atom: a.atom, power })
+}
+
+fn followed_by(take factors: List<Factor>, last: Factor) -> List<Factor> {
+  claim every inputs: Inputs {
+    product_of(result, inputs) == product_of(factors, inputs).times(last.value(inputs))
+  } by {
+    unfold product_of(result, inputs)
+  }
+
+  claim every inputs: Inputs {
+    if are_defined(factors, inputs) and last.is_defined(inputs) { are_defined(result, inputs) }
+  }
+
+  factors.push(last)
+  factors
+}
+
+// The result is only defined where the quantity isn't zero, which is for the caller to see to.
 pub fn Atoms.reciprocal(edit self, known: Known) -> Known {
   require not known.is_zero()
+  claim every inputs: Inputs {
+    if @agree_with(inputs) {
+      (old self).agree_with(inputs) and result.value(inputs) == known.value(inputs).reciprocal()
+    }
+  }
+
+  claim every inputs: Inputs {
+    if @agree_with(inputs) and known.is_defined(inputs) and known.value(inputs).sign() != 0 {
+      result.is_defined(inputs)
+    }
+  }
 
   term = @as_term(known)
-  factors = term.factors.map(factor => Factor { ..factor, power: -factor.power })
-  @from_term(Term { coefficient: term.coefficient.reciprocal(), factors })
+  @from_term(term.reciprocal())
 }
 
-pub fn Linear.unknown() -> Linear { Linear { slope: Known.one(), offset: Known.zero() } }
+fn Term.reciprocal(self) -> Term {
+  claim every inputs: Inputs { result.value(inputs) == @value(inputs).reciprocal() } by {
+    product_inverts(@factors, result.factors, inputs)
+    rational.reciprocal_of_product(@coefficient.value(), product_of(@factors, inputs))
+  }
+
+  claim every inputs: Inputs {
+    if are_defined(@factors, inputs) and @value(inputs).sign() != 0 {
+      are_defined(result.factors, inputs)
+    }
+  } by {
+    zero_product(@factors, inputs)
+  }
+
+  factors = @factors.map(factor => Factor { ..factor, power: -factor.power })
+  Term { coefficient: @coefficient.reciprocal(), factors }
+}
+
+pub fn Linear.unknown() -> Linear {
+  claim every inputs: Inputs, x: Rational { result.value(inputs, x) == x }
+
+  Linear { slope: Known.one(), offset: Known.zero() }
+}
+
 pub fn Linear.flat(take offset: Known) -> Linear { Linear { slope: Known.zero(), offset } }
 pub fn Linear.constant(value: Fraction) -> Linear { Linear.flat(Known.constant(value)) }
 pub fn Linear.is_flat(self) -> Bool { @slope.is_zero() }
 
 pub fn Linear.plus(self, other: Linear) -> Linear {
+  claim every inputs: Inputs, x: Rational {
+    result.value(inputs, x) == @value(inputs, x).plus(other.value(inputs, x))
+  } by {
+    (a, b) = (@slope.value(inputs), other.slope.value(inputs))
+    rational.times_distributes(a, b, x)
+    rational.plus_regroups(
+      x.times(a),
+      x.times(b),
+      @offset.value(inputs),
+      other.offset.value(inputs),
+    )
+  }
+
+  claim every inputs: Inputs {
+    if @is_defined(inputs) and other.is_defined(inputs) { result.is_defined(inputs) }
+  }
+
   Linear { slope: @slope.plus(other.slope), offset: @offset.plus(other.offset) }
 }
 
-pub fn Linear.minus(self, other: Linear) -> Linear { @plus(other.negated()) }
+pub fn Linear.minus(self, other: Linear) -> Linear {
+  claim every inputs: Inputs, x: Rational {
+    result.value(inputs, x) == @value(inputs, x).minus(other.value(inputs, x))
+  }
+
+  claim every inputs: Inputs {
+    if @is_defined(inputs) and other.is_defined(inputs) { result.is_defined(inputs) }
+  }
+
+  @plus(other.negated())
+}
+
 pub fn Linear.negated(self) -> Linear { @scaled(Fraction(-1)) }
 
 pub fn Linear.scaled(self, by: Fraction) -> Linear {
+  claim every inputs: Inputs, x: Rational {
+    result.value(inputs, x) == @value(inputs, x).times(by.value())
+  } by {
+    line_scales(self, by.value(), inputs, x)
+  }
+
+  claim every inputs: Inputs {
+    if @is_defined(inputs) { result.is_defined(inputs) }
+  }
+
   Linear { slope: @slope.scaled(by), offset: @offset.scaled(by) }
 }
 
 pub fn Linear.times(self, by: Known, edit atoms: Atoms) -> Linear {
+  claim every inputs: Inputs {
+    if atoms.agree_with(inputs) { (old atoms).agree_with(inputs) }
+  }
+
+  claim every inputs: Inputs, x: Rational {
+    if atoms.agree_with(inputs)
+        and can_cancel(@slope, by, inputs)
+        and can_cancel(@offset, by, inputs) {
+      result.value(inputs, x) == @value(inputs, x).times(by.value(inputs))
+    }
+  } by {
+    line_scales(self, by.value(inputs), inputs, x)
+  }
+
+  claim every inputs: Inputs {
+    if atoms.agree_with(inputs) and @is_defined(inputs) and by.is_defined(inputs) {
+      result.is_defined(inputs)
+    }
+  }
+
   Linear { slope: atoms.product(@slope, by), offset: atoms.product(@offset, by) }
 }

@@ -25,3 +25,19 @@ test "repeated products stay small" {
   for _ in 0..100 { value = atoms.product(value, value).plus(Known.one()) }
   expect value.terms.size == 2 and atoms.all.size == 100
 }
+
+test "a product doesn't depend on the order of its factors" (picks: List<(Bool, Bool, Bool)>) {
+  var atoms = Atoms()
+  inputs = ["a", "b", "c", "d"].map(name => atoms.known(:input(name)))
+  factors = picks.map(((is_odd, is_late, divides)) => {
+    input = inputs[(if is_odd { 1 } else { 0 }) + if is_late { 2 } else { 0 }]
+    if divides { atoms.reciprocal(input) } else { input }
+  })
+
+  var forward = Known.one(), backward = Known.one()
+  for factor in factors { forward = atoms.product(forward, factor) }
+  for factor in factors.reversed() { backward = atoms.product(factor, backward) }
+  expect forward == backward
+  inverse = atoms.reciprocal(backward)
+  expect atoms.product(forward, inverse) == Known.one()
+}

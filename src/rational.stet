@@ -65,6 +65,19 @@ pub spec fn Rational.reciprocal(self) -> Rational {
   if @top == 0 { self } else { ratio(@bottom * @sign(), @top.abs()) }
 }
 
+pub spec fn Rational.power(self, exponent: Int) -> Rational {
+  opaque
+
+  decreases exponent.abs()
+
+  if exponent == 0 { return whole(1) }
+  if exponent > 0 {
+    @power(exponent - 1).times(self)
+  } else {
+    @power(exponent + 1).times(@reciprocal())
+  }
+}
+
 pub spec fn is_below(a: Rational, b: Rational) -> Bool {
   opaque
   a.top * b.bottom < b.top * a.bottom

@@ -268,9 +268,11 @@ fn Region.without_factor(self, condition: Condition, atoms: Atoms) -> Condition?
   for factor in term.factors {
     is_ignored = ignores_sign and @is_sure(factor.atom, :unequal, atoms)
     sign = (if is_ignored { 1 } else { @factor_sign(factor, atoms) }) else continue
-    rest = Known.of_terms([
-      Term { coefficient: Fraction(sign), factors: term.factors.filter(each => each != factor) },
-    ])
+    rest = Known.of_term(Term {
+      coefficient: Fraction(sign),
+      factors: term.factors.filter(each => each != factor),
+    })
+
     smaller = if subject.is_flat() {
       Linear.flat(rest)
     } else {

@@ -271,3 +271,112 @@ pub proof fn order_of_two_sums(a: Rational, b: Rational, c: Rational, d: Rationa
   order_of_sums(a, c, b)
   order_of_sums(b, d, c)
 }
+
+pub proof fn plus_regroups(a: Rational, b: Rational, c: Rational, d: Rational) {
+  claim a.plus(b).plus(c.plus(d)) == a.plus(c).plus(b.plus(d))
+
+  plus_associates(a, b, c.plus(d))
+  plus_associates(b, c, d)
+  plus_associates(c, b, d)
+  plus_associates(a, c, b.plus(d))
+}
+
+pub proof fn times_regroups(a: Rational, b: Rational, c: Rational, d: Rational) {
+  claim a.times(b).times(c.times(d)) == a.times(c).times(b.times(d))
+
+  times_associates(a, b, c.times(d))
+  times_associates(b, c, d)
+  times_associates(c, b, d)
+  times_associates(a, c, b.times(d))
+}
+
+pub proof fn plus_swaps(a: Rational, b: Rational, c: Rational) {
+  claim a.plus(b).plus(c) == a.plus(c).plus(b)
+
+  plus_associates(a, b, c)
+  plus_associates(a, c, b)
+}
+
+pub proof fn times_swaps(a: Rational, b: Rational, c: Rational) {
+  claim a.times(b).times(c) == a.times(c).times(b)
+
+  times_associates(a, b, c)
+  times_associates(a, c, b)
+}
+
+pub proof fn division_undoes_times(a: Rational, by: Rational) {
+  claim if by.sign() != 0 {
+    a.times(by).times(by.reciprocal()) == a and a.times(by.reciprocal()).times(by) == a
+  }
+
+  times_associates(a, by, by.reciprocal())
+  times_swaps(a, by, by.reciprocal())
+}
+
+pub proof fn reciprocal_of_product(a: Rational, b: Rational) {
+  claim a.times(b).reciprocal() == a.reciprocal().times(b.reciprocal())
+
+  times_regroups(a, b, a.reciprocal(), b.reciprocal())
+  division_undoes_times(a.reciprocal().times(b.reciprocal()), a.times(b))
+  prove if a.sign() == 0 or b.sign() == 0 { a.times(b).reciprocal().sign() == 0 }
+}
+
+pub proof fn power_laws(a: Rational, exponent: Int) {
+  about a.power(exponent)
+
+  decreases exponent.abs()
+
+  claim if exponent == 0 { a.power(exponent) == whole(1) }
+  claim if exponent == 1 { a.power(exponent) == a }
+  claim if exponent != 0 {
+    a.power(exponent).sign() == if exponent % 2 == 0 { a.sign().abs() } else { a.sign() }
+  }
+
+  unfold a.power(exponent)
+  if exponent != 0 { power_laws(a, exponent - exponent.sign()) }
+}
+
+// Dividing by zero doesn't cancel a factor of zero.
+pub proof fn product_of_powers(a: Rational, m: Int, n: Int) {
+  require a.sign() != 0 or (m >= 0 and n >= 0)
+  decreases n.abs()
+  claim a.power(m + n) == a.power(m).times(a.power(n))
+
+  if n > 0 {
+    product_of_powers(a, m, n - 1)
+    next_power(a, m + n)
+    next_power(a, n)
+    times_associates(a.power(m), a.power(n - 1), a)
+  }
+
+  if n < 0 {
+    product_of_powers(a, m, n + 1)
+    next_power(a, m + n + 1)
+    next_power(a, n + 1)
+    times_associates(a.power(m), a.power(n), a)
+    division_undoes_times(a.power(m + n), a)
+    division_undoes_times(a.power(m).times(a.power(n)), a)
+  }
+}
+
+proof fn next_power(a: Rational, exponent: Int) {
+  require a.sign() != 0 or exponent > 0
+  claim a.power(exponent) == a.power(exponent - 1).times(a)
+
+  unfold a.power(exponent)
+  unfold a.power(exponent - 1)
+  division_undoes_times(a.power(exponent), a)
+}
+
+pub proof fn reciprocal_of_power(a: Rational, exponent: Int) {
+  claim a.power(exponent).reciprocal() == a.power(-exponent)
+
+  if a.sign() != 0 {
+    product_of_powers(a, -exponent, exponent)
+    division_undoes_times(a.power(-exponent), a.power(exponent))
+  }
+
+  prove if a.sign() == 0 and exponent != 0 {
+    a.power(exponent).reciprocal().sign() == 0 and a.power(-exponent).sign() == 0
+  }
+}

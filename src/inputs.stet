@@ -1,0 +1,24 @@
+// One call of the reverse function, as claims see it. None of this is built.
+import ./rational { Rational, whole }
+import ./syntax { Conversion }
+
+// Text and None are written as Python, as the script's own are.
+pub spec type Given = number(Rational) | literal(Text)
+
+// What the other inputs are, and what that makes of each atom. `Atoms.agree_with` ties the two.
+pub spec data Inputs {
+  by_name: SpecMap<Text, Given>,
+  readable: SpecSet<(Text, Conversion)>,  // The inputs whose text each conversion reads.
+  values: SpecMap<Size, Rational>,
+  undefined: SpecSet<Size>,  // The atoms that divide by zero.
+}
+
+pub spec fn Inputs.given(self, name: Text) -> Given {
+  opaque
+  @by_name.get(name) else :literal("None")
+}
+
+pub spec fn Inputs.value_of(self, atom: Size) -> Rational {
+  opaque
+  @values.get(atom) else whole(0)
+}
