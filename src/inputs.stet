@@ -22,3 +22,17 @@ pub spec fn Inputs.value_of(self, atom: Size) -> Rational {
   opaque
   @values.get(atom) else whole(0)
 }
+
+pub spec fn Given.is_true(self) -> Bool {
+  match self {
+    :number(number) => number.sign() != 0
+    :literal(text) => text != "None" and text != "''"
+  }
+}
+
+pub spec fn Inputs.is_number(self, name: Text) -> Bool { @given(name) is :number(_) }
+
+// No conversion reads empty text or None.
+pub spec fn Inputs.converts(self, name: Text, conversion: Conversion) -> Bool {
+  @is_number(name) or (@given(name).is_true() and @readable.has((name, conversion)))
+}

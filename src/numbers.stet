@@ -1,6 +1,6 @@
 // Sets of numbers, as unions of ranges. Every condition on an input or on a target is one of these.
 import ./fraction { Fraction }
-import ./rational { Rational, is_below }
+import ./rational { Rational, is_below, whole }
 
 pub data Bound { at: Fraction, is_included: Bool }
 
@@ -95,6 +95,13 @@ pub fn NumberSet.everything() -> NumberSet {
   NumberSet { ranges: [Range { low: none, high: none }] }
 }
 
+pub fn NumberSet.only(number: Fraction) -> NumberSet {
+  claim every x: Rational { result.holds(x) == (x == number.value()) }
+
+  bound = Bound { at: number, is_included: true }
+  NumberSet { ranges: [Range { low: bound, high: bound }] }
+}
+
 pub table Relation | symbol: Str {
   below            | "<"
   at_most          | "<="
@@ -104,18 +111,21 @@ pub table Relation | symbol: Str {
   above            | ">"
 }
 
+// Whether a number with this sign has this relation to zero.
+pub spec fn Relation.has_sign(self, sign: Int) -> Bool {
+  match self {
+    :below => sign < 0
+    :at_most => sign <= 0
+    :equal => sign == 0
+    :unequal => sign != 0
+    :at_least => sign >= 0
+    :above => sign > 0
+  }
+}
+
 // Returns the numbers that have this relation to zero.
 pub fn Relation.to_zero(self) -> NumberSet {
-  claim every x: Rational {
-    result.holds(x) == match self {
-      :below => x.sign() < 0
-      :at_most => x.sign() <= 0
-      :equal => x.sign() == 0
-      :unequal => x.sign() != 0
-      :at_least => x.sign() >= 0
-      :above => x.sign() > 0
-    }
-  }
+  claim every x: Rational { result.holds(x) == @has_sign(x.sign()) }
 
   open = Bound { at: Fraction(0), is_included: false }
   closed = open.other_side()
@@ -151,6 +161,23 @@ fn Range.has(self, x: Fraction) -> Bool {
   point = Bound { at: x, is_included: true }
   not Range { low: @low, high: point }.is_empty()
     and not Range { low: point, high: @high }.is_empty()
+}
+
+// Whether a number's sign is all that decides if it's in the set.
+pub fn NumberSet.goes_by_sign(self) -> Bool {
+  claim if result {
+    every x: Rational { @holds(x) == @holds(whole(x.sign())) }
+  }
+
+  @ranges.all(range => range.goes_by_sign())
+}
+
+fn Range.goes_by_sign(self) -> Bool {
+  claim if result {
+    every x: Rational { @holds(x) == @holds(whole(x.sign())) }
+  }
+
+  (@low?.at.is_zero() else true) and (@high?.at.is_zero() else true)
 }
 
 pub fn NumberSet.intersection(self, other: NumberSet) -> NumberSet {

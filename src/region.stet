@@ -1,7 +1,9 @@
 // The conditions under which one branch of a function is taken.
 import ./algebra { Atoms, Factor, Known, Linear, Term }
 import ./fraction { Fraction }
+import ./inputs { Inputs }
 import ./numbers { NumberSet, Relation }
+import ./rational { Rational, whole }
 import ./syntax { Conversion }
 
 // The subject has no constant term and its first coefficient is 1. So `x > 2` and `7 - 3 * x > 0`
@@ -30,7 +32,58 @@ pub type Region {
   numbers: List<Text> = [],  // The other inputs that are numbers all through the region.
 }
 
-pub fn Region.everywhere() -> Region { Region {} }
+pub spec fn Condition.holds(self, inputs: Inputs, x: Rational) -> Bool {
+  @allowed.holds(@subject.value(inputs, x))
+}
+
+pub spec fn Question.answer(self, inputs: Inputs, x: Rational) -> Bool {
+  match self {
+    :is_number(input) => inputs.is_number(input)
+    :converts(input, conversion) => inputs.converts(input, conversion)
+    :is_true(input) => inputs.given(input).is_true()
+    :matches(input, literal) => inputs.given(input) is :literal(text) and text == literal
+    :are_same(first, second) => inputs.given(first) == inputs.given(second)
+    :equals(input, value) => inputs.given(input) == :number(value.value(inputs, x))
+  }
+}
+
+pub spec fn Fact.holds(self, inputs: Inputs, x: Rational) -> Bool {
+  opaque
+  @question.answer(inputs, x) == @is_so
+}
+
+pub spec fn all_met(conditions: [Condition], inputs: Inputs, x: Rational) -> Bool {
+  opaque
+  every condition in conditions { condition.holds(inputs, x) }
+}
+
+spec fn all_so(facts: [Fact], inputs: Inputs, x: Rational) -> Bool {
+  every fact in facts { fact.holds(inputs, x) }
+}
+
+// Whether these inputs, with x for the unknown, pass the tests that the reverse function makes.
+pub spec fn Region.passes(self, inputs: Inputs, x: Rational) -> Bool {
+  all_met(@conditions, inputs, x) and all_so(@facts, inputs, x)
+}
+
+pub spec fn Region.has_its_numbers(self, inputs: Inputs) -> Bool {
+  every input in @numbers { inputs.is_number(input) }
+}
+
+// Whether they're in the region.
+pub spec fn Region.holds(self, inputs: Inputs, x: Rational) -> Bool {
+  @passes(inputs, x) and @has_its_numbers(inputs)
+}
+
+pub spec fn is_in(part: Region?, inputs: Inputs, x: Rational) -> Bool {
+  part is some(region) and region.holds(inputs, x)
+}
+
+pub fn Region.everywhere() -> Region {
+  claim every inputs: Inputs, x: Rational { result.holds(inputs, x) }
+
+  Region {}
+}
 
 // Keeps the conditions and facts that are only about the other inputs.
 pub fn Region.without_unknown(self) -> Region {
@@ -164,15 +217,43 @@ data Parts { subject: Linear, scale: Fraction, shift: Fraction }
 
 // Returns none for a constant.
 fn take_apart(value: Linear) -> Parts? {
+  claim every inputs: Inputs, x: Rational {
+    value.value(inputs, x)
+      == if result is some(parts) {
+        parts.subject.value(inputs, x).times(parts.scale.value()).plus(parts.shift.value())
+      } else {
+        value.offset.constant_part().value()
+      }
+  }
+
   shift = value.offset.constant_part()
   varying = value.minus(Linear.constant(shift))
+  prove every inputs: Inputs, x: Rational {
+    varying.value(inputs, x).plus(shift.value()) == value.value(inputs, x)
+  } by {
+    rational.minus_undoes_plus(value.value(inputs, x), shift.value())
+  }
+
   lead = try (varying.slope.terms.first() else varying.offset.terms.first())
-  Parts { subject: varying.scaled(lead.coefficient.reciprocal()), scale: lead.coefficient, shift }
+  subject = varying.scaled(lead.coefficient.reciprocal())
+  prove every inputs: Inputs, x: Rational {
+    subject.value(inputs, x).times(lead.coefficient.value()) == varying.value(inputs, x)
+  } by {
+    rational.division_undoes_times(varying.value(inputs, x), lead.coefficient.value())
+  }
+
+  Parts { subject, scale: lead.coefficient, shift }
 }
 
 // Returns the part of the region where the value is one of those allowed, or none if there's
 // plainly no such part.
 pub fn Region.restricted(self, value: Linear, allowed: NumberSet, atoms: Atoms) -> Region? {
+  claim every inputs: Inputs, x: Rational {
+    if atoms.agree_with(inputs) {
+      is_in(result, inputs, x) == (@holds(inputs, x) and allowed.holds(value.value(inputs, x)))
+    }
+  }
+
   parts = take_apart(value) else {
     return if allowed.has(value.offset.constant_part()) { copy self } else { none }
   }
@@ -182,48 +263,106 @@ pub fn Region.restricted(self, value: Linear, allowed: NumberSet, atoms: Atoms) 
     allowed: allowed.before(parts.scale, parts.shift),
   }
 
+  prove every inputs: Inputs, x: Rational {
+    condition.holds(inputs, x) == allowed.holds(value.value(inputs, x))
+  }
+
   if @without_factor(condition, atoms) is some(simpler) {
     return @restricted(simpler.subject, simpler.allowed, atoms)
+  }
+
+  (try @with_condition(condition)).with_consequences(condition, atoms)
+}
+
+// Adds the condition, or joins it to an earlier one on the same subject.
+fn Region.with_condition(self, condition: Condition) -> Region? {
+  claim every inputs: Inputs, x: Rational {
+    is_in(result, inputs, x) == (@holds(inputs, x) and condition.holds(inputs, x))
   }
 
   narrowed = @allowed_for(condition.subject).intersection(condition.allowed)
   if narrowed.is_empty() { return none }
 
   var conditions = copy @conditions
-  if edit conditions.first_where(each => each.subject == condition.subject) is some(earlier) {
-    earlier.allowed = narrowed
+  if conditions.find_where(each => each.subject == condition.subject) is some(earlier) {
+    conditions[earlier].allowed = narrowed
+    prove every inputs: Inputs, x: Rational {
+      conditions[earlier].holds(inputs, x)
+        == (@conditions[earlier].holds(inputs, x) and condition.holds(inputs, x))
+    }
   } else {
     conditions.push(condition)
   }
 
-  region = Region { conditions, facts: copy @facts, numbers: copy @numbers }
-  region.with_consequences(condition, atoms)
+  prove every inputs: Inputs, x: Rational {
+    all_met(conditions, inputs, x)
+      == (all_met(@conditions, inputs, x) and condition.holds(inputs, x))
+  }
+
+  Region { conditions, facts: copy @facts, numbers: copy @numbers }
 }
 
 // Two conditions with the same slope also limit the other inputs: `x > 10 * days` and
 // `x < 20 * days` need days above zero. Without this, tiers that grow with another input would
 // give a branch for nearly every combination of them.
 fn Region.with_consequences(take self, added: Condition, atoms: Atoms) -> Region? {
+  proved require every inputs: Inputs, x: Rational {
+    if @holds(inputs, x) { added.holds(inputs, x) }
+  }
+
+  claim every inputs: Inputs, x: Rational {
+    if atoms.agree_with(inputs) { is_in(result, inputs, x) == @holds(inputs, x) }
+  }
+
   if added.subject.is_flat() { return self }
-  [range] = added.allowed.ranges else return self
 
   var region = self
-  for other in @conditions_on_unknown() {
-    difference = added.subject.minus(other.subject)
-    if not difference.is_flat() or difference.offset.is_zero() { continue }
-    [negated] = other.allowed.scaled(Fraction(-1)).ranges else continue
-    implied = range.sums(negated)
-    if implied == NumberSet.everything() { continue }
-    narrowed = try region.restricted(difference, implied, atoms)
+  for other in @conditions {
+    invariant every inputs: Inputs, x: Rational {
+      if atoms.agree_with(inputs) { region.holds(inputs, x) == @holds(inputs, x) }
+    }
+
+    implied = added.consequence(other) else continue
+    prove every inputs: Inputs, x: Rational {
+      if @holds(inputs, x) { implied.holds(inputs, x) }
+    }
+
+    narrowed = try region.restricted(implied.subject, implied.allowed, atoms)
 
     // It follows from the others, so it's only kept if it's short enough to be worth reading.
-    if difference.offset.terms.size == 1 { region = narrowed }
+    if implied.subject.offset.terms.size == 1 { region = narrowed }
   }
 
   region
 }
 
+// Returns what two conditions with the same slope ask of the other inputs, if that's anything.
+fn Condition.consequence(self, other: Condition) -> Condition? {
+  claim every inputs: Inputs, x: Rational {
+    if result is some(implied) and @holds(inputs, x) and other.holds(inputs, x) {
+      implied.holds(inputs, x)
+    }
+  }
+
+  if other.subject.is_flat() { return none }
+  [range] = @allowed.ranges else return none
+  difference = @subject.minus(other.subject)
+  if not difference.is_flat() or difference.offset.is_zero() { return none }
+  opposite = other.allowed.scaled(Fraction(-1))
+  [negated] = opposite.ranges else return none
+  prove every inputs: Inputs, x: Rational {
+    if other.holds(inputs, x) { opposite.holds(other.subject.value(inputs, x).negated()) }
+  }
+
+  allowed = range.sums(negated)
+  if allowed == NumberSet.everything() { none } else { Condition { subject: difference, allowed } }
+}
+
 fn Region.allowed_for(self, subject: Linear) -> NumberSet {
+  claim every inputs: Inputs, x: Rational {
+    if @passes(inputs, x) { result.holds(subject.value(inputs, x)) }
+  }
+
   condition =
     @conditions.first_where(each => each.subject == subject) else return NumberSet.everything()
   condition.allowed
@@ -231,17 +370,40 @@ fn Region.allowed_for(self, subject: Linear) -> NumberSet {
 
 // Returns a set that has every number that the value takes in the region, and perhaps more.
 pub fn Region.bounds(self, value: Linear) -> NumberSet {
-  parts =
-    take_apart(value) else return Relation.equal.to_zero().shifted(value.offset.constant_part())
-  @allowed_for(parts.subject).scaled(parts.scale).shifted(parts.shift)
+  claim every inputs: Inputs, x: Rational {
+    if @passes(inputs, x) { result.holds(value.value(inputs, x)) }
+  }
+
+  parts = take_apart(value) else return NumberSet.only(value.offset.constant_part())
+  scaled = @allowed_for(parts.subject).scaled(parts.scale)
+  prove every inputs: Inputs, x: Rational {
+    if @passes(inputs, x) {
+      scaled.holds(parts.subject.value(inputs, x).times(parts.scale.value()))
+    }
+  }
+
+  scaled.shifted(parts.shift)
 }
 
 fn Region.is_sure(self, atom: Size, relation: Relation, atoms: Atoms) -> Bool {
+  claim every inputs: Inputs, x: Rational {
+    if result and atoms.agree_with(inputs) and @passes(inputs, x) {
+      relation.has_sign(inputs.value_of(atom).sign())
+    }
+  }
+
   @bounds(Linear.flat(atoms.content(atom))).without(relation.to_zero()).is_empty()
 }
 
 // Returns 1 or -1, if the factor plainly has that sign all through the region.
 fn Region.factor_sign(self, factor: Factor, atoms: Atoms) -> Int? {
+  claim if result is some(sign) { sign == 1 or sign == -1 }
+  claim every inputs: Inputs, x: Rational {
+    if result is some(sign) and atoms.agree_with(inputs) and @passes(inputs, x) {
+      factor.value(inputs).sign() == sign
+    }
+  }
+
   if factor.power % 2 == 0 {
     return if @is_sure(factor.atom, :unequal, atoms) { 1 } else { none }
   }
@@ -252,31 +414,58 @@ fn Region.factor_sign(self, factor: Factor, atoms: Atoms) -> Int? {
 
 // Returns 1 or -1, if the term plainly has that sign all through the region.
 pub fn Region.sign(self, term: Term, atoms: Atoms) -> Int? {
-  var sign = term.coefficient.sign()
-  for factor in term.factors { sign *= try @factor_sign(factor, atoms) }
-  sign
+  claim if result is some(sign) { (sign == 0) == (term.coefficient.value().sign() == 0) }
+  claim every inputs: Inputs, x: Rational {
+    if result is some(sign) and atoms.agree_with(inputs) and @passes(inputs, x) {
+      term.value(inputs).sign() == sign
+    }
+  }
+
+  var sign = 1
+  for at, factor in term.factors {
+    invariant sign == 1 or sign == -1
+    invariant every inputs: Inputs, x: Rational {
+      if atoms.agree_with(inputs) and @passes(inputs, x) {
+        algebra.product_of(term.factors[..at], inputs).sign() == sign
+      }
+    }
+
+    prove every inputs: Inputs {
+      algebra.product_of(term.factors[..at + 1], inputs)
+        == algebra.product_of(term.factors[..at], inputs).times(factor.value(inputs))
+    } by {
+      algebra.next_factor(term.factors, at, inputs)
+    }
+
+    if try @factor_sign(factor, atoms) < 0 { sign = -sign }
+  }
+
+  sign * term.coefficient.sign()
 }
 
 // If a condition is only about the sign of a product, removes one factor that can't change the
 // outcome. Where load is above zero, `x / load >= 0` becomes `x >= 0`.
 fn Region.without_factor(self, condition: Condition, atoms: Atoms) -> Condition? {
+  claim every inputs: Inputs, x: Rational {
+    if result is some(simpler) and atoms.agree_with(inputs) and @passes(inputs, x) {
+      simpler.holds(inputs, x) == condition.holds(inputs, x)
+    }
+  }
+
   Condition { subject, allowed } = condition
   [term] = (subject.slope.terms + subject.offset.terms) else return none
-  if term.factors.is_empty() or allowed.scaled(Fraction(2)) != allowed { return none }
+  if term.factors.is_empty() or not allowed.goes_by_sign() { return none }
 
-  ignores_sign = allowed.scaled(Fraction(-1)) == allowed
-  for factor in term.factors {
+  ignores_sign = allowed.has(Fraction(1)) == allowed.has(Fraction(-1))
+  for at, factor in term.factors {
     is_ignored = ignores_sign and @is_sure(factor.atom, :unequal, atoms)
     sign = (if is_ignored { 1 } else { @factor_sign(factor, atoms) }) else continue
-    rest = Known.of_term(Term {
-      coefficient: Fraction(sign),
-      factors: term.factors.filter(each => each != factor),
-    })
-
-    smaller = if subject.is_flat() {
-      Linear.flat(rest)
-    } else {
-      Linear { slope: rest, offset: Known.zero() }
+    smaller = without_factor_at(subject, term, at).scaled(Fraction(sign))
+    prove every inputs: Inputs, x: Rational {
+      if atoms.agree_with(inputs) and @passes(inputs, x) {
+        subject.value(inputs, x).sign() == smaller.value(inputs, x).sign()
+          or (ignores_sign and subject.value(inputs, x).sign() == -smaller.value(inputs, x).sign())
+      }
     }
 
     return Condition { subject: smaller, allowed }
@@ -285,12 +474,65 @@ fn Region.without_factor(self, condition: Condition, atoms: Atoms) -> Condition?
   none
 }
 
+fn without_factor_at(subject: Linear, term: Term, at: Size) -> Linear {
+  proved require subject.slope.terms + subject.offset.terms == [term] and at < term.factors.size
+  claim every inputs: Inputs, x: Rational {
+    subject.value(inputs, x) == result.value(inputs, x).times(term.factors[at].value(inputs))
+  } by {
+    algebra.one_term(subject.slope.terms, inputs)
+    algebra.one_term(subject.offset.terms, inputs)
+    algebra.without_factor(term.factors, at, inputs)
+    others = algebra.product_of(term.factors.without(at), inputs)
+    rational.times_associates(term.coefficient.value(), others, term.factors[at].value(inputs))
+    rational.times_associates(
+      x,
+      term.coefficient.value().times(others),
+      term.factors[at].value(inputs),
+    )
+  }
+
+  var rest = copy term
+  _ = rest.factors.remove(at)
+  prove rest.factors == term.factors.without(at)
+  if subject.is_flat() {
+    Linear.flat(Known.of_term(rest))
+  } else {
+    Linear { slope: Known.of_term(rest), offset: Known.zero() }
+  }
+}
+
 // Returns the part of the region where it's safe to divide by this.
 pub fn Region.where_nonzero(self, divisor: Known, edit atoms: Atoms) -> Region? {
+  claim every inputs: Inputs {
+    if atoms.agree_with(inputs) { (old atoms).agree_with(inputs) }
+  }
+
+  claim every inputs: Inputs, x: Rational {
+    if atoms.agree_with(inputs) {
+      is_in(result, inputs, x) == (@holds(inputs, x) and divisor.value(inputs).sign() != 0)
+    }
+  }
+
   if divisor.is_zero() { return none }
 
+  factors = atoms.as_term(divisor).factors
+  prove every inputs: Inputs {
+    if atoms.agree_with(inputs) {
+      (divisor.value(inputs).sign() != 0) == algebra.none_is_zero(factors, inputs)
+    }
+  } by {
+    algebra.zero_product(factors, inputs)
+  }
+
   var region = self
-  for factor in atoms.as_term(divisor).factors {
+  for at, factor in factors {
+    invariant every inputs: Inputs, x: Rational {
+      if atoms.agree_with(inputs) {
+        region.holds(inputs, x)
+          == (@holds(inputs, x) and algebra.none_is_zero(factors[..at], inputs))
+      }
+    }
+
     region = try region.restricted(
       Linear.flat(atoms.content(factor.atom)),
       Relation.unequal.to_zero(),

@@ -45,3 +45,13 @@ test "nothing is left where a divisor is zero" {
   expect region.where_nonzero(sum, edit atoms) is none
   expect region.where_nonzero(Known.zero(), edit atoms) is none
 }
+
+test "two conditions with the same slope limit the other inputs" {
+  var atoms = Atoms()
+  days = Linear.flat(atoms.known(:input("days")))
+  x = Linear.unknown()
+  (past_ten, past_twenty) = (x.minus(days.scaled(Fraction(10))), x.minus(days.scaled(Fraction(20))))
+  between =
+    Region.everywhere().given(past_ten, :above, 0, atoms)?.given(past_twenty, :below, 0, atoms)
+  expect between?.bounds(days) == Relation.above.to_zero()
+}

@@ -198,3 +198,40 @@ proof fn last_factors(left: [Factor], right: [Factor], inputs: Inputs) {
     }
   }
 }
+
+proof fn product_of_both(first: [Factor], second: [Factor], inputs: Inputs) {
+  decreases second.size
+  claim product_of(first + second, inputs)
+    == product_of(first, inputs).times(product_of(second, inputs))
+
+  if second.last() is some(last) {
+    rest = second[..second.size - 1]
+    product_of_both(first, rest, inputs)
+    unfold product_of(first + second, inputs)
+    unfold product_of(second, inputs)
+    prove (first + second)[..first.size + second.size - 1] == first + rest
+    rational.times_associates(
+      product_of(first, inputs),
+      product_of(rest, inputs),
+      last.value(inputs),
+    )
+  }
+}
+
+pub proof fn without_factor(factors: [Factor], at: Int, inputs: Inputs) {
+  require 0 <= at < factors.size
+  claim product_of(factors, inputs)
+    == product_of(factors.without(at), inputs).times(factors[at].value(inputs))
+
+  (before, after) = (factors[..at], factors[at + 1..])
+  prove factors == factors[..at + 1] + after
+  prove factors.without(at) == before + after
+  next_factor(factors, at, inputs)
+  product_of_both(factors[..at + 1], after, inputs)
+  product_of_both(before, after, inputs)
+  rational.times_swaps(
+    product_of(before, inputs),
+    factors[at].value(inputs),
+    product_of(after, inputs),
+  )
+}

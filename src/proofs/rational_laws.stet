@@ -380,3 +380,10 @@ pub proof fn reciprocal_of_power(a: Rational, exponent: Int) {
     a.power(exponent).reciprocal().sign() == 0 and a.power(-exponent).sign() == 0
   }
 }
+
+pub proof fn sign_of_difference(a: Rational, b: Rational) {
+  claim a.minus(b).sign() == if is_below(a, b) { -1 } else if a == b { 0 } else { 1 }
+
+  minus_undoes_plus(a, b)
+  order_of_sums(a.minus(b), whole(0), b)
+}
