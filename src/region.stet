@@ -31,6 +31,7 @@ pub type Region {
   pub readonly facts: List<Fact> = [],
   numbers: List<Text> = [],  // The other inputs that are numbers all through the region.
 }
+  claim every fact in @facts { not (fact.is_so and fact.question is :equals(_, _)) }
 
 pub spec fn Condition.holds(self, inputs: Inputs, x: Rational) -> Bool {
   @allowed.holds(@subject.value(inputs, x))
@@ -117,6 +118,10 @@ fn Question.awaits(self, name: Str) -> Bool {
 
 // Returns the text or None that an input is all through the region, if it's been found to be one.
 fn Region.literal_of(self, name: Str) -> Text? {
+  claim every inputs: Inputs, x: Rational {
+    if result is some(literal) and @passes(inputs, x) { inputs.given(name) == :literal(literal) }
+  }
+
   for fact in @facts {
     if fact.is_so and fact.question is :matches(input, literal) and input == name { return literal }
   }
@@ -127,6 +132,12 @@ fn Region.literal_of(self, name: Str) -> Text? {
 // Returns the part of the region where the question has this answer, or none if there's plainly no
 // such part.
 pub fn Region.assuming(take self, question: Question, is_so: Bool, atoms: Atoms) -> Region? {
+  claim every inputs: Inputs, x: Rational {
+    if atoms.agree_with(inputs) {
+      is_in(result, inputs, x) == (@holds(inputs, x) and question.answer(inputs, x) == is_so)
+    }
+  }
+
   to_zero = (if is_so { Relation.equal } else { Relation.unequal }).to_zero()
   match question {
     :is_number(input) | :converts(input, _) if @numbers.has(input) => @only_if(is_so)
@@ -144,7 +155,15 @@ pub fn Region.assuming(take self, question: Question, is_so: Bool, atoms: Atoms)
     :are_same(other, known) if @numbers.has(known) =>
       @assuming(:equals(other, atoms.input(known)), is_so, atoms)
     :equals(input, value) if is_so or @numbers.has(input) => {
-      narrowed = try @restricted(atoms.input(input).minus(value), to_zero, atoms)
+      number = atoms.input(input)
+      prove every inputs: Inputs, x: Rational {
+        (number.value(inputs, x).minus(value.value(inputs, x)).sign() == 0)
+          == (number.value(inputs, x) == value.value(inputs, x))
+      } by {
+        rational.sign_of_difference(number.value(inputs, x), value.value(inputs, x))
+      }
+
+      narrowed = try @restricted(number.minus(value), to_zero, atoms)
       narrowed.assuming(:is_number(input), true, atoms)
     }
     else => @with_fact(question, is_so)
@@ -157,11 +176,20 @@ fn Region.only_if(take self, is_possible: Bool) -> Region? {
 
 // An input that's false and converts is zero, since no conversion reads empty text or None.
 fn Region.is_zero(self, input: Str) -> Bool {
+  claim every inputs: Inputs, x: Rational {
+    if result and @passes(inputs, x) { inputs.is_number(input) }
+  }
+
   @facts.has(Fact { question: :is_true(input), is_so: false })
     and @facts.any(fact => fact.is_so and fact.question is :converts(name, _) and name == input)
 }
 
 fn Region.with_fact(take self, question: Question, is_so: Bool) -> Region? {
+  proved require not (is_so and question is :equals(_, _))
+  claim every inputs: Inputs, x: Rational {
+    is_in(result, inputs, x) == (@holds(inputs, x) and question.answer(inputs, x) == is_so)
+  }
+
   if @facts.has(Fact { question, is_so: not is_so }) { return none }
   @facts.push_unique(Fact { question, is_so })
   self
@@ -169,12 +197,29 @@ fn Region.with_fact(take self, question: Question, is_so: Bool) -> Region? {
 
 // Turns what's known of the input into conditions, now that it's a number.
 fn Region.with_number(take self, input: Str, atoms: Atoms) -> Region? {
+  claim every inputs: Inputs, x: Rational {
+    if atoms.agree_with(inputs) {
+      is_in(result, inputs, x) == (@holds(inputs, x) and inputs.is_number(input))
+    }
+  }
+
+  spec before = self
   waiting = @facts.filter(fact => fact.question.awaits(input))
   @facts.retain(fact => not fact.question.awaits(input))
   @numbers.push(input)
 
   var region = self
-  for Fact { question, is_so } in waiting { region = try region.assuming(question, is_so, atoms) }
+  for at, fact in waiting {
+    invariant every inputs: Inputs, x: Rational {
+      if atoms.agree_with(inputs) {
+        (region.holds(inputs, x) and all_so(waiting[at..], inputs, x))
+          == (before.holds(inputs, x) and inputs.is_number(input))
+      }
+    }
+
+    region = try region.assuming(fact.question, fact.is_so, atoms)
+  }
+
   region
 }
 
@@ -182,6 +227,12 @@ fn Region.with_number(take self, input: Str, atoms: Atoms) -> Region? {
 // the rest of the region raises the type error. The reverse function then needn't test for a number
 // again, unless facts have become conditions, which only stand for them if it is one.
 pub fn Region.after_arithmetic(take self, input: Str, atoms: Atoms) -> Region? {
+  claim every inputs: Inputs, x: Rational {
+    if atoms.agree_with(inputs) {
+      is_in(result, inputs, x) == (@holds(inputs, x) and inputs.is_number(input))
+    }
+  }
+
   if @facts.any(fact => fact.question.awaits(input)) {
     return @assuming(:is_number(input), true, atoms)
   }
@@ -191,10 +242,24 @@ pub fn Region.after_arithmetic(take self, input: Str, atoms: Atoms) -> Region? {
 }
 
 // Whether these inputs plainly can't all be numbers, as where `a != 0 and not a`.
-pub fn Region.needs_text_or_none(self, inputs: [Text], atoms: Atoms) -> Bool {
+pub fn Region.needs_text_or_none(self, names: [Text], atoms: Atoms) -> Bool {
+  claim every inputs: Inputs, x: Rational {
+    if result and atoms.agree_with(inputs) and @holds(inputs, x) {
+      any name in names { not inputs.is_number(name) }
+    }
+  }
+
   var region = copy self
-  for input in inputs {
-    region = region.assuming(:is_number(input), true, atoms) else return true
+  for name in names {
+    invariant every inputs: Inputs, x: Rational {
+      if atoms.agree_with(inputs)
+          and @holds(inputs, x)
+          and every each in names { inputs.is_number(each) } {
+        region.holds(inputs, x)
+      }
+    }
+
+    region = region.assuming(:is_number(name), true, atoms) else return true
   }
 
   false
@@ -202,12 +267,26 @@ pub fn Region.needs_text_or_none(self, inputs: [Text], atoms: Atoms) -> Bool {
 
 // Returns the two regions as one, if they differ only in the answer to one question.
 pub fn Region.joined(self, other: Region) -> Region? {
+  claim every inputs: Inputs, x: Rational {
+    if result is some(both) {
+      both.passes(inputs, x) == (@passes(inputs, x) or other.passes(inputs, x))
+    }
+  }
+
+  claim every inputs: Inputs, x: Rational {
+    if result is some(both) and (@holds(inputs, x) or other.holds(inputs, x)) {
+      both.holds(inputs, x)
+    }
+  }
+
   if @facts.size != other.facts.size or @conditions != other.conditions { return none }
   [odd] = @facts.filter(fact => not other.facts.has(fact)) else return none
-  if not other.facts.has(Fact { ..odd, is_so: not odd.is_so }) { return none }
+  opposite = Fact { ..odd, is_so: not odd.is_so }
+  prove every inputs: Inputs, x: Rational { odd.holds(inputs, x) != opposite.holds(inputs, x) }
+  if other.facts.filter(fact => not @facts.has(fact)) != [opposite] { return none }
   Region {
     conditions: @conditions,
-    facts: @facts.filter(fact => fact != odd),
+    facts: @facts.filter(fact => other.facts.has(fact)),
     numbers: @numbers.filter(input => other.numbers.has(input)),
   }
 }

@@ -55,3 +55,16 @@ test "two conditions with the same slope limit the other inputs" {
     Region.everywhere().given(past_ten, :above, 0, atoms)?.given(past_twenty, :below, 0, atoms)
   expect between?.bounds(days) == Relation.above.to_zero()
 }
+
+fn Region.told(self, question: Question, is_so: Bool) -> Region {
+  (copy self).assuming(question, is_so, Atoms()) else panic("it has points")
+}
+
+test "regions are joined only if one answer is all that differs" {
+  (a, b) = (Question.is_true("a"), Question.is_true("b"))
+  with_a = Region.everywhere().told(a, true)
+  expect with_a.told(b, true).joined(with_a.told(b, false)) == with_a
+  expect with_a.told(b, true).joined(with_a.told(:is_true("c"), false)) is none
+  expect with_a.told(b, true).joined(Region.everywhere().told(a, false).told(b, false)) is none
+  expect with_a.joined(with_a) is none
+}
