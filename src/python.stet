@@ -7,7 +7,7 @@ import big { Integer }
 import ./algebra { Atoms, Factor, Known, Linear, Term }
 import ./fraction { Fraction }
 import ./numbers { Bound, Range }
-import ./region { Condition, Fact, Region }
+import ./region { Condition, Exclusion, Fact, Region }
 import ./reverse { End, Limit, Span }
 import ./syntax { Conversion }
 
@@ -242,7 +242,7 @@ pub fn Namespace.ranges(edit self, limits: [Limit]) -> Text {
 fn Namespace.limit(edit self, limit: Limit) -> Text {
   match limit {
     :spans(spans) => @spans(spans)
-    :differs(input, value) =>
+    :differs(Exclusion { input, value }) =>
       "_differing({@known(value.slope)}, {@known(value.offset)}, {@given(input)})"
     :unsolved(Condition { subject, allowed }) => {
       spans = allowed.ranges.map(range => Span {

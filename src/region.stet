@@ -86,25 +86,93 @@ pub fn Region.everywhere() -> Region {
   Region {}
 }
 
+// Whether the other inputs pass the tests that don't involve the unknown.
+pub spec fn Region.admits(self, inputs: Inputs) -> Bool {
+  opaque
+  (every condition in @conditions {
+    if condition.subject.is_flat() { condition.holds(inputs, whole(0)) }
+  })
+    and every fact in @facts {
+      if not fact.involves_unknown() { fact.holds(inputs, whole(0)) }
+    }
+}
+
+fn Fact.involves_unknown(self) -> Bool { @question is :equals(_, value) and not value.is_flat() }
+
 // Keeps the conditions and facts that are only about the other inputs.
 pub fn Region.without_unknown(self) -> Region {
+  claim every inputs: Inputs, x: Rational { result.passes(inputs, x) == @admits(inputs) } by {
+    flat_tests_ignore_unknown(self, inputs, x)
+  }
+
+  claim every inputs: Inputs { result.has_its_numbers(inputs) == @has_its_numbers(inputs) }
+
   Region {
     conditions: @conditions.filter(condition => condition.subject.is_flat()),
-    facts: @facts.filter(fact => not (fact.question is :equals(_, value) and not value.is_flat())),
+    facts: @facts.filter(fact => not fact.involves_unknown()),
     numbers: @numbers,
   }
 }
 
-pub fn Region.conditions_on_unknown(self) -> List<Condition> {
-  @conditions.filter(condition => not condition.subject.is_flat())
+proof fn flat_tests_ignore_unknown(region: Region, inputs: Inputs, x: Rational) {
+  claim every condition in region.conditions {
+    if condition.subject.is_flat() {
+      condition.holds(inputs, x) == condition.holds(inputs, whole(0))
+    }
+  }
+
+  claim every fact in region.facts {
+    if not fact.involves_unknown() { fact.holds(inputs, x) == fact.holds(inputs, whole(0)) }
+  }
 }
 
-// Returns each formula in the unknown that has to differ from an input, with that input.
-pub fn Region.exclusions(self) -> List<(Text, Linear)> {
-  @facts.filter_map(fact => {
-    :equals(input, value) = fact.question else return none
-    if value.is_flat() { none } else { (input, value) }
-  })
+// A formula in the unknown that has to differ from an input.
+pub data Exclusion { input: Text, value: Linear }
+
+pub spec fn Exclusion.holds(self, inputs: Inputs, x: Rational) -> Bool {
+  inputs.given(@input) != :number(@value.value(inputs, x))
+}
+
+// All that a region asks of its unknown.
+pub data Demands { conditions: List<Condition>, exclusions: List<Exclusion> }
+
+pub spec fn Demands.are_met(self, inputs: Inputs, x: Rational) -> Bool {
+  (every condition in @conditions { condition.holds(inputs, x) })
+    and every exclusion in @exclusions { exclusion.holds(inputs, x) }
+}
+
+// Returns what `without_unknown` leaves out.
+pub fn Region.demands(self) -> Demands {
+  claim every inputs: Inputs, x: Rational {
+    @passes(inputs, x) == (@admits(inputs) and result.are_met(inputs, x))
+  } by {
+    flat_tests_ignore_unknown(self, inputs, x)
+  }
+
+  claim every inputs: Inputs {
+    if @is_defined(inputs) { result.is_defined(inputs) }
+  }
+
+  Demands {
+    conditions: @conditions.filter(condition => not condition.subject.is_flat()),
+    exclusions: @facts.filter_map(fact => {
+      :equals(input, value) = fact.question else return none
+      if value.is_flat() { none } else { Exclusion { input, value } }
+    }),
+  }
+}
+
+// Whether none of the region's formulas divides by zero.
+pub spec fn Region.is_defined(self, inputs: Inputs) -> Bool {
+  (every condition in @conditions { condition.subject.is_defined(inputs) })
+    and every fact in @facts {
+      if fact.question is :equals(_, value) { value.is_defined(inputs) }
+    }
+}
+
+pub spec fn Demands.is_defined(self, inputs: Inputs) -> Bool {
+  (every condition in @conditions { condition.subject.is_defined(inputs) })
+    and every exclusion in @exclusions { exclusion.value.is_defined(inputs) }
 }
 
 // Whether the question would be settled, or become a condition, if this input were a number.

@@ -387,3 +387,15 @@ pub proof fn sign_of_difference(a: Rational, b: Rational) {
   minus_undoes_plus(a, b)
   order_of_sums(a.minus(b), whole(0), b)
 }
+
+// `(y - offset) / slope` undoes `x * slope + offset`.
+pub proof fn line_is_undone(slope: Rational, offset: Rational, x: Rational) {
+  spec per_slope = slope.reciprocal()
+  claim if slope.sign() != 0 {
+    x.times(slope).plus(offset).times(per_slope).plus(offset.negated().times(per_slope)) == x
+  }
+
+  times_distributes(x.times(slope).plus(offset), offset.negated(), per_slope)
+  minus_undoes_plus(x.times(slope), offset)
+  division_undoes_times(x, slope)
+}
