@@ -3,7 +3,9 @@
 import ./algebra { Atoms, Linear, Rounding }
 import ./arithmetic
 import ./fraction { Fraction }
+import ./inputs { Inputs }
 import ./numbers { Relation }
+import ./rational { Rational }
 import ./region { Question, Region }
 import ./syntax {
   Alternative, Arm, Assignment, Builtin, Conversion, Expr, Function, Link, Parameter, Script, Site,
@@ -12,6 +14,16 @@ import ./syntax {
 
 // In this region, the `return` at this site gives this formula.
 pub data Branch { site: Site, region: Region, formula: Linear }
+
+pub spec fn Branch.gives(self, inputs: Inputs, x: Rational, target: Rational) -> Bool {
+  @region.holds(inputs, x) and @formula.value(inputs, x) == target
+}
+
+// Whether the branch's conditions on the other inputs keep it from dividing by zero.
+pub spec fn Branch.is_guarded(self, inputs: Inputs) -> Bool {
+  not (@region.admits(inputs) and @region.has_its_numbers(inputs))
+    or (@region.is_defined(inputs) and @formula.is_defined(inputs))
+}
 
 // In this region, the step at this site does arithmetic on text or None, or puts it in order.
 pub data Misuse { site: Site, region: Region, culprit: Culprit }

@@ -4,7 +4,7 @@ import ./branches { Branch, Culprit, Misuse }
 import ./inputs { Inputs }
 import ./numbers { Bound, NumberSet, Range, Relation }
 import ./rational { Rational, is_below }
-import ./region { Condition, Exclusion, Question, Region }
+import ./region { Condition, Demands, Exclusion, Question, Region, is_in }
 import ./syntax { Site }
 
 // One case of the reverse function. The unknown of its region, and of a `value`, is the target.
@@ -58,10 +58,66 @@ spec fn is_within(limits: [Limit], inputs: Inputs, x: Rational) -> Bool {
   every limit in limits { limit.holds(inputs, x) }
 }
 
+spec fn Answer.has(self, inputs: Inputs, target: Rational, x: Rational) -> Bool {
+  match self {
+    :value(formula) => formula.value(inputs, target) == x
+    :stretch(limits) => is_within(limits, inputs, x)
+  }
+}
+
+// Whether the reverse function lists x for this target, by this case.
+spec fn Case.lists(self, inputs: Inputs, target: Rational, x: Rational) -> Bool {
+  @region.holds(inputs, target) and @answer.has(inputs, target, x)
+}
+
+spec fn is_listed_by(case: Case?, inputs: Inputs, target: Rational, x: Rational) -> Bool {
+  case is some(found) and found.lists(inputs, target, x)
+}
+
+// Whether `unreachable_targets`, which reads `targets`, agrees with the reverse function.
+spec fn Case.has_its_targets(self, inputs: Inputs, target: Rational) -> Bool {
+  @region.passes(inputs, target) == (@region.admits(inputs) and is_within(@targets, inputs, target))
+}
+
 // A branch whose slope depends on the other inputs may give both kinds of case.
 pub fn solve(branches: [Branch], edit atoms: Atoms) -> List<Case> {
+  claim every inputs: Inputs {
+    if atoms.agree_with(inputs) { (old atoms).agree_with(inputs) }
+  }
+
+  // Every answer gives exactly the target, and no answer is lost.
+  claim every inputs: Inputs, target: Rational, x: Rational {
+    if atoms.agree_with(inputs) and every branch in branches { branch.is_guarded(inputs) } {
+      (any case in result { case.lists(inputs, target, x) })
+        == any branch in branches { branch.gives(inputs, x, target) }
+    }
+  }
+
+  claim every inputs: Inputs, target: Rational {
+    if atoms.agree_with(inputs) {
+      every case in result { case.has_its_targets(inputs, target) }
+    }
+  }
+
   var cases = List<Case>()
-  for branch in branches {
+  for at, branch in branches {
+    invariant every inputs: Inputs {
+      if atoms.agree_with(inputs) { (old atoms).agree_with(inputs) }
+    }
+
+    invariant every inputs: Inputs, target: Rational, x: Rational {
+      if atoms.agree_with(inputs) and every each in branches { each.is_guarded(inputs) } {
+        (any case in cases { case.lists(inputs, target, x) })
+          == any done in branches[..at] { done.gives(inputs, x, target) }
+      }
+    }
+
+    invariant every inputs: Inputs, target: Rational {
+      if atoms.agree_with(inputs) {
+        every case in cases { case.has_its_targets(inputs, target) }
+      }
+    }
+
     if where_sloped(branch, edit atoms) is some(sloped) { cases.push(sloped) }
     if where_flat(branch, edit atoms) is some(flat) { cases.push(flat) }
   }
@@ -101,15 +157,31 @@ pub fn checks(misuses: [Misuse], edit atoms: Atoms) -> List<Check> {
 // Returns targets that are out of reach whatever the other inputs are. If there are no others,
 // these are all of the unreachable targets.
 pub fn never_reached(cases: [Case]) -> NumberSet {
+  claim every inputs: Inputs, target: Rational {
+    if result.holds(target) {
+      every case in cases {
+        if case.has_its_targets(inputs, target) { not case.region.passes(inputs, target) }
+      }
+    }
+  }
+
   NumberSet.outside_all(cases.map(case => case.reach()))
 }
 
 // Returns a set that has every target that the case can reach.
 fn Case.reach(self) -> NumberSet {
+  claim every inputs: Inputs, target: Rational {
+    if @has_its_targets(inputs, target) and @region.passes(inputs, target) { result.holds(target) }
+  }
+
   var reach = @region.bounds(Linear.unknown())
 
   // If the target has to equal another input, such as a cap, it has that input's bounds.
   for limit in @targets {
+    invariant every inputs: Inputs, target: Rational {
+      if @has_its_targets(inputs, target) and @region.passes(inputs, target) { reach.holds(target) }
+    }
+
     if limit is :spans([Span { low: some(low), high: some(high) }]) and low == high {
       reach = reach.intersection(@region.bounds(Linear.flat(low.at)))
     }
@@ -120,36 +192,169 @@ fn Case.reach(self) -> NumberSet {
 
 // The input is (target - offset) / slope, if that meets the branch's conditions.
 fn where_sloped(branch: Branch, edit atoms: Atoms) -> Case? {
-  var region = try branch.region.without_unknown().where_nonzero(branch.formula.slope, edit atoms)
-  rise = Linear.unknown().minus(Linear.flat(branch.formula.offset))
-  per_slope = atoms.reciprocal(branch.formula.slope)
+  claim every inputs: Inputs {
+    if atoms.agree_with(inputs) { (old atoms).agree_with(inputs) }
+  }
+
+  claim every inputs: Inputs, target: Rational, x: Rational {
+    if atoms.agree_with(inputs) and branch.is_guarded(inputs) {
+      is_listed_by(result, inputs, target, x)
+        == (branch.formula.slope.value(inputs).sign() != 0 and branch.gives(inputs, x, target))
+    }
+  }
+
+  claim every inputs: Inputs, target: Rational {
+    if atoms.agree_with(inputs) and result is some(case) { case.has_its_targets(inputs, target) }
+  }
+
+  Linear { slope, offset } = branch.formula
   demands = branch.region.demands()
-  for Condition { subject, allowed } in demands.conditions {
-    region = try region.restricted(in_target(subject, rise, per_slope, edit atoms), allowed, atoms)
+  sloped = try branch.region.without_unknown().where_nonzero(slope, edit atoms)
+  inverse = Inverse {
+    rise: Linear.unknown().minus(Linear.flat(offset)),
+    per_slope: atoms.reciprocal(slope),
   }
 
-  for Exclusion { input, value } in demands.exclusions {
-    question = Question.equals(input, in_target(value, rise, per_slope, edit atoms))
-    region = try region.assuming(question, false, atoms)
+  prove every inputs: Inputs, target: Rational, x: Rational {
+    if atoms.agree_with(inputs) and slope.value(inputs).sign() != 0 {
+      (inverse.value(inputs, target) == x) == (branch.formula.value(inputs, x) == target)
+    }
+  } by {
+    rational.line_is_solved(slope.value(inputs), offset.value(inputs), x, target)
   }
 
-  answer = Answer.value(rise.times(per_slope, edit atoms))
+  region = try inverse.carried_over(demands, sloped, edit atoms)
+  answer = Answer.value(inverse.rise.times(inverse.per_slope, edit atoms))
   Case { site: branch.site, targets: limits(region, edit atoms), region, answer }
 }
 
-// Puts rise * per_slope in place of the formula's unknown.
-fn in_target(formula: Linear, rise: Linear, per_slope: Known, edit atoms: Atoms) -> Linear {
-  ratio = atoms.product(formula.slope, per_slope)
-  rise.times(ratio, edit atoms).plus(Linear.flat(formula.offset))
+// The chosen input in terms of the target, as rise * per_slope. The two are kept apart, so that
+// `per_slope` can cancel against a condition's slope.
+data Inverse { rise: Linear, per_slope: Known }
+
+spec fn Inverse.value(self, inputs: Inputs, target: Rational) -> Rational {
+  @rise.value(inputs, target).times(@per_slope.value(inputs))
+}
+
+spec fn Inverse.is_defined(self, inputs: Inputs) -> Bool {
+  @rise.is_defined(inputs) and @per_slope.is_defined(inputs)
+}
+
+// Turns demands on the chosen input into conditions on the target, and adds them to the region.
+fn Inverse.carried_over(self, demands: Demands, start: Region, edit atoms: Atoms) -> Region? {
+  claim every inputs: Inputs {
+    if atoms.agree_with(inputs) { (old atoms).agree_with(inputs) }
+  }
+
+  claim every inputs: Inputs, target: Rational {
+    if atoms.agree_with(inputs)
+        and (not start.holds(inputs, target)
+          or (@is_defined(inputs) and demands.is_defined(inputs))) {
+      is_in(result, inputs, target)
+        == (start.holds(inputs, target) and demands.are_met(inputs, @value(inputs, target)))
+    }
+  }
+
+  var region = copy start
+  for at, condition in demands.conditions {
+    invariant every inputs: Inputs {
+      if atoms.agree_with(inputs) { (old atoms).agree_with(inputs) }
+    }
+
+    invariant every inputs: Inputs, target: Rational {
+      if atoms.agree_with(inputs)
+          and (not start.holds(inputs, target)
+            or (@is_defined(inputs) and demands.is_defined(inputs))) {
+        region.holds(inputs, target)
+          == (start.holds(inputs, target) and every done in demands.conditions[..at] {
+            done.holds(inputs, @value(inputs, target))
+          })
+      }
+    }
+
+    region = try region.restricted(@put_in(condition.subject, edit atoms), condition.allowed, atoms)
+  }
+
+  for at, exclusion in demands.exclusions {
+    invariant every inputs: Inputs {
+      if atoms.agree_with(inputs) { (old atoms).agree_with(inputs) }
+    }
+
+    invariant every inputs: Inputs, target: Rational {
+      if atoms.agree_with(inputs)
+          and (not start.holds(inputs, target)
+            or (@is_defined(inputs) and demands.is_defined(inputs))) {
+        region.holds(inputs, target)
+          == (start.holds(inputs, target)
+            and (every done in demands.conditions { done.holds(inputs, @value(inputs, target)) })
+            and every done in demands.exclusions[..at] {
+              done.holds(inputs, @value(inputs, target))
+            })
+      }
+    }
+
+    question = Question.equals(exclusion.input, @put_in(exclusion.value, edit atoms))
+    region = try region.assuming(question, false, atoms)
+  }
+
+  region
+}
+
+// Puts this in place of the formula's unknown.
+fn Inverse.put_in(self, formula: Linear, edit atoms: Atoms) -> Linear {
+  claim every inputs: Inputs {
+    if atoms.agree_with(inputs) { (old atoms).agree_with(inputs) }
+  }
+
+  claim every inputs: Inputs, target: Rational {
+    if atoms.agree_with(inputs) and @is_defined(inputs) and formula.is_defined(inputs) {
+      result.value(inputs, target) == formula.value(inputs, @value(inputs, target))
+    }
+  } by {
+    rational.times_associates(
+      @rise.value(inputs, target),
+      @per_slope.value(inputs),
+      formula.slope.value(inputs),
+    )
+  }
+
+  ratio = atoms.product(formula.slope, @per_slope)
+  @rise.times(ratio, edit atoms).plus(Linear.flat(formula.offset))
 }
 
 // If the target is the offset, every input that meets the branch's conditions gives it.
 fn where_flat(branch: Branch, edit atoms: Atoms) -> Case? {
+  claim every inputs: Inputs {
+    if atoms.agree_with(inputs) { (old atoms).agree_with(inputs) }
+  }
+
+  claim every inputs: Inputs, target: Rational, x: Rational {
+    if atoms.agree_with(inputs) {
+      is_listed_by(result, inputs, target, x)
+        == (branch.formula.slope.value(inputs).sign() == 0 and branch.gives(inputs, x, target))
+    }
+  }
+
+  claim every inputs: Inputs, target: Rational {
+    if atoms.agree_with(inputs) and result is some(case) { case.has_its_targets(inputs, target) }
+  }
+
   zero = Relation.equal.to_zero()
-  inputs = try branch.region.restricted(Linear.flat(branch.formula.slope), zero, atoms)
+  stretch = try branch.region.restricted(Linear.flat(branch.formula.slope), zero, atoms)
   rise = Linear.unknown().minus(Linear.flat(branch.formula.offset))
-  region = try inputs.without_unknown().restricted(rise, zero, atoms)
-  answer = Answer.stretch(limits(inputs, edit atoms))
+  prove every inputs: Inputs, target: Rational {
+    zero.holds(rise.value(inputs, target)) == (target == branch.formula.offset.value(inputs))
+  } by {
+    rational.sign_of_difference(target, branch.formula.offset.value(inputs))
+  }
+
+  others = stretch.without_unknown()
+  prove every inputs: Inputs, x: Rational {
+    if stretch.passes(inputs, x) { stretch.admits(inputs) }
+  }
+
+  region = try others.restricted(rise, zero, atoms)
+  answer = Answer.stretch(limits(stretch, edit atoms))
   Case { site: branch.site, targets: limits(region, edit atoms), region, answer }
 }
 

@@ -399,3 +399,14 @@ pub proof fn line_is_undone(slope: Rational, offset: Rational, x: Rational) {
   minus_undoes_plus(x.times(slope), offset)
   division_undoes_times(x, slope)
 }
+
+pub proof fn line_is_solved(slope: Rational, offset: Rational, x: Rational, y: Rational) {
+  claim if slope.sign() != 0 {
+    (y.minus(offset).times(slope.reciprocal()) == x) == (x.times(slope).plus(offset) == y)
+  }
+
+  minus_undoes_plus(x.times(slope), offset)
+  minus_undoes_plus(y, offset)
+  division_undoes_times(x, slope)
+  division_undoes_times(y.minus(offset), slope)
+}
