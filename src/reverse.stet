@@ -125,33 +125,107 @@ pub fn solve(branches: [Branch], edit atoms: Atoms) -> List<Case> {
   cases
 }
 
-// Joins the regions of each step, or every yes-or-no input before it would double its checks.
-pub fn checks(misuses: [Misuse], edit atoms: Atoms) -> List<Check> {
-  var steps = Map<(Site, Culprit), List<Region>>()
-  for misuse in misuses {
-    edit regions = steps.get_or_insert((misuse.site, misuse.culprit), [])
-    var region = copy misuse.region
-    while regions.last() is some(last) and last.joined(region) is some(both) {
-      region = both
-      _ = regions.pop()
-    }
+// Whether x is a value of the chosen input for which the check raises the type error.
+spec fn Check.blames(self, culprit: Culprit, inputs: Inputs, x: Rational) -> Bool {
+  @culprit == culprit and @region.passes(inputs, x) and is_within(@limits, inputs, x)
+}
 
-    regions.push(region)
+spec fn any_passes(regions: [Region], inputs: Inputs, x: Rational) -> Bool {
+  any region in regions { region.passes(inputs, x) }
+}
+
+spec fn any_blames(misuses: [Misuse], culprit: Culprit, inputs: Inputs, x: Rational) -> Bool {
+  any misuse in misuses {
+    misuse.culprit == culprit and misuse.region.passes(inputs, x)
+  }
+}
+
+pub fn checks(misuses: [Misuse], edit atoms: Atoms) -> List<Check> {
+  claim every inputs: Inputs {
+    if atoms.agree_with(inputs) { (old atoms).agree_with(inputs) }
   }
 
-  var found = List<Check>()
-  for (site, culprit), regions in steps {
-    for region in regions {
-      found.push(Check {
-        site,
-        region: region.without_unknown(),
-        limits: limits(region, edit atoms),
-        culprit,
-      })
+  // No misuse loses its type error, and no type error is added.
+  claim every culprit: Culprit, inputs: Inputs, x: Rational {
+    if atoms.agree_with(inputs) {
+      (any check in result { check.blames(culprit, inputs, x) })
+        == any_blames(misuses, culprit, inputs, x)
     }
+  }
+
+  joined = joined_by_step(misuses)
+  var found = List<Check>()
+  for at, misuse in joined {
+    invariant every inputs: Inputs {
+      if atoms.agree_with(inputs) { (old atoms).agree_with(inputs) }
+    }
+
+    invariant every culprit: Culprit, inputs: Inputs, x: Rational {
+      if atoms.agree_with(inputs) {
+        (any check in found { check.blames(culprit, inputs, x) })
+          == any_blames(joined[..at], culprit, inputs, x)
+      }
+    }
+
+    found.push(Check {
+      site: misuse.site,
+      region: misuse.region.without_unknown(),
+      limits: limits(misuse.region, edit atoms),
+      culprit: misuse.culprit,
+    })
   }
 
   found
+}
+
+// Joins the regions of each step, or every yes-or-no input before it would double its checks.
+fn joined_by_step(misuses: [Misuse]) -> List<Misuse> {
+  claim every culprit: Culprit, inputs: Inputs, x: Rational {
+    any_blames(result, culprit, inputs, x) == any_blames(misuses, culprit, inputs, x)
+  }
+
+  var steps = Map<(Site, Culprit), List<Region>>()
+  for at, misuse in misuses {
+    invariant every culprit: Culprit, inputs: Inputs, x: Rational {
+      (any step, regions in steps { step.1 == culprit and any_passes(regions, inputs, x) })
+        == any_blames(misuses[..at], culprit, inputs, x)
+    }
+
+    add_joining(edit steps.get_or_insert((misuse.site, misuse.culprit), []), misuse.region)
+  }
+
+  var joined = List<Misuse>()
+  for step, regions in steps {
+    invariant every culprit: Culprit, inputs: Inputs, x: Rational {
+      any_blames(joined, culprit, inputs, x) == any done, parts in steps {
+        not _rest.has(done) and done.1 == culprit and any_passes(parts, inputs, x)
+      }
+    }
+
+    joined.append(regions.map(region => Misuse { site: step.0, region, culprit: step.1 }))
+  }
+
+  joined
+}
+
+fn add_joining(edit regions: List<Region>, added: Region) {
+  claim every inputs: Inputs, x: Rational {
+    any_passes(regions, inputs, x)
+      == (any_passes(old regions, inputs, x) or added.passes(inputs, x))
+  }
+
+  var region = copy added
+  while regions.last() is some(last) and last.joined(region) is some(both) {
+    invariant every inputs: Inputs, x: Rational {
+      (any_passes(regions, inputs, x) or region.passes(inputs, x))
+        == (any_passes(old regions, inputs, x) or added.passes(inputs, x))
+    }
+
+    region = both
+    _ = regions.pop()
+  }
+
+  regions.push(region)
 }
 
 // Returns targets that are out of reach whatever the other inputs are. If there are no others,
