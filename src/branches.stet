@@ -3,7 +3,7 @@
 import ./algebra { Atoms, Linear, Rounding }
 import ./arithmetic
 import ./fraction { Fraction }
-import ./inputs { Inputs }
+import ./inputs { Given, Inputs }
 import ./numbers { Relation }
 import ./rational { Rational }
 import ./region { Question, Region }
@@ -42,6 +42,21 @@ data Outcome<T> { region: Region, value: T }
 
 data Returned { site: Site, value: Value }
 data Split { yes: List<Region> = [], no: List<Region> = [] }
+
+// What Python has for this value, when the chosen input is x.
+spec fn Value.given(self, inputs: Inputs, x: Rational) -> Given {
+  match self {
+    :number(formula) => :number(formula.value(inputs, x))
+    :literal(text) => :literal(text)
+    :input(name) => inputs.given(name)
+  }
+}
+
+// Whether a point of the region is on just the side that it should be, and no other is on either.
+spec fn Split.divides(self, region: Region, inputs: Inputs, x: Rational, is_yes: Bool) -> Bool {
+  (any part in @yes { part.holds(inputs, x) }) == (region.holds(inputs, x) and is_yes)
+    and (any part in @no { part.holds(inputs, x) }) == (region.holds(inputs, x) and not is_yes)
+}
 
 type Explorer {
   script: read Script,
@@ -100,19 +115,41 @@ pub fn explore(
 
   var branches = List<Branch>()
   for Outcome { region, value: Returned { site, value } } in take returns {
-    match value {
-      :number(formula) => branches.push(Branch { site, region, formula })
-      :input(name) => if region.assuming(:is_number(name), true, explorer.atoms) is some(part) {
-        branches.push(Branch { site, region: part, formula: explorer.atoms.input(name) })
-      }
-      :literal(_) => {}
-    }
+    if explorer.as_branch(site, value, region) is some(branch) { branches.push(branch) }
   }
 
   Explored { branches, misuses: explorer.misuses, atoms: explorer.atoms }
 }
 
+// Only a number is a result.
+fn Explorer.as_branch(self, site: Site, value: Value, take region: Region) -> Branch? {
+  claim every inputs: Inputs, x: Rational, target: Rational {
+    if @atoms.agree_with(inputs) {
+      (result is some(branch) and branch.gives(inputs, x, target))
+        == (region.holds(inputs, x) and value.given(inputs, x) == :number(target))
+    }
+  }
+
+  match value {
+    :number(formula) => Branch { site, region, formula }
+    :input(name) => Branch {
+      site,
+      region: try region.assuming(:is_number(name), true, @atoms),
+      formula: @atoms.input(name),
+    }
+    :literal(_) => none
+  }
+}
+
 fn only<T>(take region: Region, take value: T) -> List<Outcome<T>> { [Outcome { region, value }] }
+
+spec fn Explorer.has_misuse(self, inputs: Inputs, x: Rational) -> Bool {
+  any misuse in @misuses { misuse.region.holds(inputs, x) }
+}
+
+spec fn are_numbers(values: [Value], inputs: Inputs, x: Rational) -> Bool {
+  every value in values { value.given(inputs, x) is :number(_) }
+}
 
 // Returns the values as numbers, in the part of the region where they all are. The rest is misuse.
 fn Explorer.as_numbers(
@@ -121,8 +158,52 @@ fn Explorer.as_numbers(
   values: [Value],
   take region: Region,
 ) -> Outcome<List<Linear>>? fails Refusal {
+  claim identical(@atoms, old @atoms)
+  claim every inputs: Inputs, x: Rational {
+    if succeeds and @atoms.agree_with(inputs) {
+      @has_misuse(inputs, x)
+        == ((old self).has_misuse(inputs, x)
+          or (region.holds(inputs, x) and not are_numbers(values, inputs, x)))
+    }
+  }
+
+  claim every inputs: Inputs, x: Rational {
+    if succeeds and @atoms.agree_with(inputs) {
+      (result is some(rest) and rest.region.holds(inputs, x))
+        == (region.holds(inputs, x) and are_numbers(values, inputs, x))
+    }
+  }
+
+  claim if succeeds and result is some(rest) {
+    rest.value.size == values.size and every inputs: Inputs, x: Rational {
+      if @atoms.agree_with(inputs) and are_numbers(values, inputs, x) {
+        every at, value in values {
+          value.given(inputs, x) == :number(rest.value[at].value(inputs, x))
+        }
+      }
+    }
+  }
+
   var rest = region, operands = List<Linear>()
-  for value in values {
+  for at, value in values {
+    invariant every inputs: Inputs, x: Rational {
+      if @atoms.agree_with(inputs) {
+        rest.holds(inputs, x)
+            == ((old region).holds(inputs, x) and are_numbers(values[..at], inputs, x))
+          and @has_misuse(inputs, x)
+            == ((old self).has_misuse(inputs, x)
+              or ((old region).holds(inputs, x) and not rest.holds(inputs, x)))
+      }
+    }
+
+    invariant operands.size == at and every inputs: Inputs, x: Rational {
+      if @atoms.agree_with(inputs) and are_numbers(values, inputs, x) {
+        every done, operand in operands {
+          values[done].given(inputs, x) == :number(operand.value(inputs, x))
+        }
+      }
+    }
+
     match value {
       :number(number) => operands.push(number)
       :input(name) => {
@@ -148,6 +229,12 @@ fn Explorer.as_numbers(
 
 // Divides a region by whether Python takes the value to be true.
 fn Explorer.truth(self, region: Region, value: Value) -> Split {
+  claim every inputs: Inputs, x: Rational {
+    if @atoms.agree_with(inputs) {
+      result.divides(region, inputs, x, value.given(inputs, x).is_true())
+    }
+  }
+
   match value {
     :number(number) => @split(region, number, :unequal)
     :literal(text) => Split.settled(region, text != "None" and text != "''")
@@ -237,6 +324,12 @@ fn Explorer.decide(edit self, condition: Expr, locals: Locals, regions: [Region]
 
 // Divides a region by whether the value has this relation to zero.
 fn Explorer.split(self, region: Region, value: Linear, relation: Relation) -> Split {
+  claim every inputs: Inputs, x: Rational {
+    if @atoms.agree_with(inputs) {
+      result.divides(region, inputs, x, relation.has_sign(value.value(inputs, x).sign()))
+    }
+  }
+
   var split = Split {}
   allowed = relation.to_zero()
   if region.restricted(value, allowed, @atoms) is some(part) { split.yes.push(part) }
@@ -246,6 +339,13 @@ fn Explorer.split(self, region: Region, value: Linear, relation: Relation) -> Sp
 
 // Divides a region by the answer to a question about another input.
 fn Explorer.ask(self, region: Region, question: Question) -> Split {
+  claim result.yes.size <= 1
+  claim every inputs: Inputs, x: Rational {
+    if @atoms.agree_with(inputs) {
+      result.divides(region, inputs, x, question.answer(inputs, x))
+    }
+  }
+
   var split = Split {}
   if region.assuming(question, true, @atoms) is some(part) { split.yes.push(part) }
   if region.assuming(question, false, @atoms) is some(part) { split.no.push(part) }
@@ -439,6 +539,13 @@ fn Explorer.comparison(
   )
 }
 
+// What Python's comparison gives, or none for a type error.
+spec fn compared(left: Given, relation: Relation, right: Given) -> Bool? {
+  if relation is :equal | :unequal { return (left == right) == (relation is :equal) }
+  (:number(a), :number(b)) = (left, right) else return none
+  relation.relates(a, b)
+}
+
 // Divides a region by whether the values have this relation.
 fn Explorer.compare(
   edit self,
@@ -448,16 +555,57 @@ fn Explorer.compare(
   right: Value,
   region: Region,
 ) -> Split fails Refusal {
+  claim every inputs: Inputs, x: Rational {
+    if succeeds and @atoms.agree_with(inputs) {
+      match compared(left.given(inputs, x), relation, right.given(inputs, x)) {
+        some(is_so) => result.divides(region, inputs, x, is_so)
+          and @has_misuse(inputs, x) == (old self).has_misuse(inputs, x)
+        none => (every part in result.yes + result.no { not part.holds(inputs, x) })
+          and @has_misuse(inputs, x)
+            == ((old self).has_misuse(inputs, x) or region.holds(inputs, x))
+      }
+    }
+  }
+
   if relation == :equal { return @equality(region, left, right) }
   if relation == :unequal { return @equality(region, left, right).swapped() }
   operands = @as_numbers(site, [left, right], region) else return Split {}
-  @split(operands.region, operands.value[0].minus(operands.value[1]), relation)
+  @compare_numbers(operands.region, operands.value[0], relation, operands.value[1])
+}
+
+fn Explorer.compare_numbers(
+  self,
+  region: Region,
+  left: Linear,
+  relation: Relation,
+  right: Linear,
+) -> Split {
+  claim every inputs: Inputs, x: Rational {
+    if @atoms.agree_with(inputs) {
+      result.divides(
+        region,
+        inputs,
+        x,
+        relation.relates(left.value(inputs, x), right.value(inputs, x)),
+      )
+    }
+  } by {
+    rational.sign_of_difference(left.value(inputs, x), right.value(inputs, x))
+  }
+
+  @split(region, left.minus(right), relation)
 }
 
 // Divides a region by whether the values are equal.
 fn Explorer.equality(self, region: Region, left: Value, right: Value) -> Split {
+  claim every inputs: Inputs, x: Rational {
+    if @atoms.agree_with(inputs) {
+      result.divides(region, inputs, x, left.given(inputs, x) == right.given(inputs, x))
+    }
+  }
+
   match (left, right) {
-    (:number(a), :number(b)) => @split(region, a.minus(b), :equal)
+    (:number(a), :number(b)) => @compare_numbers(region, a, :equal, b)
     (:literal(a), :literal(b)) => Split.settled(region, a == b)
     (:number(_), :literal(_)) | (:literal(_), :number(_)) => Split.settled(region, false)
     (:input(a), :input(b)) if a == b => Split.settled(region, true)
@@ -544,6 +692,16 @@ fn Explorer.converted(
   conversion: Conversion,
   region: Region,
 ) -> Outcome<List<Linear>>? {
+  claim every inputs: Inputs, x: Rational {
+    if @atoms.agree_with(inputs) {
+      is_read = inputs.converts(name, conversion)
+      (result is some(rest) and rest.region.holds(inputs, x))
+          == (region.holds(inputs, x) and is_read)
+        and @has_misuse(inputs, x)
+          == ((old self).has_misuse(inputs, x) or (region.holds(inputs, x) and not is_read))
+    }
+  }
+
   Split { yes, no } = @ask(region, :converts(name, conversion))
   @misuses.append(no.map(part => Misuse { site, region: part, culprit: :input(name) }))
   Outcome { region: try yes.first(), value: [@atoms.input(name)] }
@@ -561,7 +719,7 @@ fn Explorer.extreme(
   for number in numbers[1..] {
     outcomes = outcomes.flat_map(best => {
       (rival, favorite) = if number.is_flat() { (best.value, number) } else { (number, best.value) }
-      @split(best.region, rival.minus(favorite), beats).outcomes(rival, favorite)
+      @compare_numbers(best.region, rival, beats, favorite).outcomes(rival, favorite)
     })
   }
 

@@ -123,6 +123,10 @@ pub spec fn Relation.has_sign(self, sign: Int) -> Bool {
   }
 }
 
+pub spec fn Relation.relates(self, a: Rational, b: Rational) -> Bool {
+  @has_sign(if is_below(a, b) { -1 } else if a == b { 0 } else { 1 })
+}
+
 // Returns the numbers that have this relation to zero.
 pub fn Relation.to_zero(self) -> NumberSet {
   claim every x: Rational { result.holds(x) == @has_sign(x.sign()) }
