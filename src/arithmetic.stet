@@ -2,6 +2,8 @@
 // undone, so it may also round or take a power.
 import ./algebra { Atoms, Known, Linear, Rounding }
 import ./fraction { Fraction }
+import ./inputs { Inputs }
+import ./rational { Rational }
 import ./region { Region }
 import ./syntax { Operator }
 
@@ -20,6 +22,17 @@ pub fn Obstacle.reason(self, unknown: Str) -> Text {
   }
 }
 
+// What Python's +, -, * or / gives in exact arithmetic, or none for a division by zero.
+spec fn exact_result(operator: Operator, a: Rational, b: Rational) -> Rational? {
+  match operator {
+    :add => a.plus(b)
+    :subtract => a.minus(b)
+    :multiply => a.times(b)
+    :divide if b.sign() != 0 => a.times(b.reciprocal())
+    else => none
+  }
+}
+
 // Returns the result, and the part of the region where the step doesn't divide by zero.
 pub fn apply(
   operator: Operator,
@@ -28,6 +41,28 @@ pub fn apply(
   take region: Region,
   edit atoms: Atoms,
 ) -> (Region, Linear)? fails Obstacle {
+  spec is_basic = operator is :add | :subtract | :multiply | :divide
+  claim every inputs: Inputs, x: Rational {
+    if succeeds and is_basic and atoms.agree_with(inputs) {
+      if not region.holds(inputs, x) {
+        not (result is some((safe, _)) and safe.holds(inputs, x))
+      } else if left.is_defined(inputs) and right.is_defined(inputs) {
+        match exact_result(operator, left.value(inputs, x), right.value(inputs, x)) {
+          some(number) => result is some((safe, formula))
+            and safe.holds(inputs, x)
+            and formula.is_defined(inputs)
+            and formula.value(inputs, x) == number
+          none => not (result is some((safe, _)) and safe.holds(inputs, x))
+        }
+      }
+    }
+  }
+
+  // A step that's linear is never refused.
+  claim if operator is :add | :subtract { succeeds }
+  claim if operator is :multiply { fails == not (left.is_flat() or right.is_flat()) }
+  claim if operator is :divide { fails == not right.is_flat() }
+
   match operator {
     :add => (region, left.plus(right))
     :subtract => (region, left.minus(right))

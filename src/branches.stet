@@ -676,12 +676,16 @@ fn Explorer.builtin(
 
   Outcome { region, value: arguments } = operands else return []
   match builtin {
-    :min => @extreme(arguments, :below, region)
-    :max => @extreme(arguments, :above, region)
-    :abs => @extreme([arguments[0], arguments[0].negated()], :above, region)
+    :min => as_values(@extreme(arguments, :below, region))
+    :max => as_values(@extreme(arguments, :above, region))
+    :abs => as_values(@extreme([arguments[0], arguments[0].negated()], :above, region))
     :convert(:int) => only(region, @rounded(site, :truncate, arguments[0]))
     :convert(_) | :plus => only(region, :number(arguments[0]))
   }
+}
+
+fn as_values(outcomes: [Outcome<Linear>]) -> List<Outcome<Value>> {
+  outcomes.map(outcome => Outcome { region: outcome.region, value: Value.number(outcome.value) })
 }
 
 // Does as `as_numbers` does for one input, but also accepts text that the conversion reads.
@@ -707,21 +711,107 @@ fn Explorer.converted(
   Outcome { region: try yes.first(), value: [@atoms.input(name)] }
 }
 
-// Finds the number that beats the others. A tie goes to the flat one, so that a cap's range is in
-// one piece in the reverse function.
+// Whether the best is one of the numbers, and none of them beats it.
+spec fn wins(
+  best: Linear,
+  numbers: [Linear],
+  beats: Relation,
+  inputs: Inputs,
+  x: Rational,
+) -> Bool {
+  opaque
+  numbers.has(best) and every number in numbers {
+    not beats.relates(number.value(inputs, x), best.value(inputs, x))
+  }
+}
+
+spec fn covers(outcomes: [Outcome<Linear>], inputs: Inputs, x: Rational) -> Bool {
+  any outcome in outcomes { outcome.region.holds(inputs, x) }
+}
+
+spec fn all_win(
+  outcomes: [Outcome<Linear>],
+  numbers: [Linear],
+  beats: Relation,
+  inputs: Inputs,
+  x: Rational,
+) -> Bool {
+  every outcome in outcomes {
+    if outcome.region.holds(inputs, x) { wins(outcome.value, numbers, beats, inputs, x) }
+  }
+}
+
+// Finds the number that beats the others.
 fn Explorer.extreme(
   self,
   numbers: [Linear],
   beats: Relation,
   region: Region,
-) -> List<Outcome<Value>> {
-  var outcomes = only(region, numbers[0])
-  for number in numbers[1..] {
-    outcomes = outcomes.flat_map(best => {
-      (rival, favorite) = if number.is_flat() { (best.value, number) } else { (number, best.value) }
-      @compare_numbers(best.region, rival, beats, favorite).outcomes(rival, favorite)
-    })
+) -> List<Outcome<Linear>> {
+  proved require beats is :below | :above
+  claim every inputs: Inputs, x: Rational {
+    if @atoms.agree_with(inputs) {
+      covers(result, inputs, x) == region.holds(inputs, x)
+        and all_win(result, numbers, beats, inputs, x)
+    }
   }
 
-  outcomes.map(outcome => Outcome { region: outcome.region, value: Value.number(outcome.value) })
+  var outcomes = only(region, numbers[0])
+  for at in 1..numbers.size {
+    invariant every inputs: Inputs, x: Rational {
+      if @atoms.agree_with(inputs) {
+        covers(outcomes, inputs, x) == region.holds(inputs, x)
+          and all_win(outcomes, numbers[..at], beats, inputs, x)
+      }
+    }
+
+    outcomes = @contest(outcomes, numbers[..at + 1], beats)
+  }
+
+  outcomes
+}
+
+// Sets the last of the numbers against the best of the others. A tie goes to the flat one, so that
+// a cap's range is in one piece in the reverse function.
+fn Explorer.contest(
+  self,
+  leaders: [Outcome<Linear>],
+  numbers: [Linear],
+  beats: Relation,
+) -> List<Outcome<Linear>> {
+  proved require numbers.size > 0 and beats is :below | :above
+  claim every inputs: Inputs, x: Rational {
+    if @atoms.agree_with(inputs)
+        and all_win(leaders, numbers[..numbers.size - 1], beats, inputs, x) {
+      covers(result, inputs, x) == covers(leaders, inputs, x)
+        and all_win(result, numbers, beats, inputs, x)
+    }
+  }
+
+  number = numbers[numbers.size - 1]
+  var outcomes = List<Outcome<Linear>>()
+  for at, best in leaders {
+    invariant every inputs: Inputs, x: Rational {
+      if @atoms.agree_with(inputs)
+          and all_win(leaders, numbers[..numbers.size - 1], beats, inputs, x) {
+        covers(outcomes, inputs, x) == covers(leaders[..at], inputs, x)
+          and all_win(outcomes, numbers, beats, inputs, x)
+      }
+    }
+
+    (rival, favorite) = if number.is_flat() { (best.value, number) } else { (number, best.value) }
+    prove every inputs: Inputs, x: Rational {
+      if wins(best.value, numbers[..numbers.size - 1], beats, inputs, x) {
+        if beats.relates(rival.value(inputs, x), favorite.value(inputs, x)) {
+          wins(rival, numbers, beats, inputs, x)
+        } else {
+          wins(favorite, numbers, beats, inputs, x)
+        }
+      }
+    }
+
+    outcomes.append(@compare_numbers(best.region, rival, beats, favorite).outcomes(rival, favorite))
+  }
+
+  outcomes
 }
