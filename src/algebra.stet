@@ -1,6 +1,6 @@
 // Formulas that are linear in one unknown. Their coefficients may depend on the function's other
 // inputs, which only get their values when the reverse function is called.
-part proofs/algebra_lemmas
+part proofs/algebra_lemmas, proofs/atom_values
 
 import ./fraction { Fraction }
 import ./inputs { Inputs }
@@ -22,6 +22,9 @@ pub type Atom =
 // Each atom is stored once, after those that it's made from, and is named by its position.
 pub type Atoms { pub readonly all: List<Atom> = [], ids: Map<Atom, Size> = Map() }
   claim every atom, id in @ids { id < @all.size and @all[id] == atom }
+  claim every id, atom in @all {
+    if atom is :sum(sum) { sum.has_atoms_below(id) }
+  }
 
 pub type Power = Int where it != 0
 pub data Factor { atom: Size, power: Power }
@@ -225,6 +228,10 @@ fn Term.of_atom(take coefficient: Fraction, atom: Size) -> Term {
 
 pub fn Known.is_zero(self) -> Bool { @terms.is_empty() }
 
+fn Known.has_atoms_below(self, limit: Size) -> Bool {
+  @terms.all(term => term.factors.all(factor => factor.atom < limit))
+}
+
 pub fn Known.constant_part(self) -> Fraction {
   if @terms.first() is some(term) and term.factors.is_empty() {
     term.coefficient
@@ -288,6 +295,7 @@ fn Atoms.id(edit self, atom: Atom) -> Size {
 
   if @ids.get(atom) is some(id) { return id }
   id = @all.size
+  if atom is :sum(sum) and not sum.has_atoms_below(id) { panic("a sum is made from earlier atoms") }
   @ids[atom] = id
   @all.push(atom)
   id

@@ -1,5 +1,7 @@
 // From a script and the user's choices to the cases of the reverse function.
 import ./branches { Constant }
+import ./inputs { Inputs }
+import ./rational { Rational }
 import ./reverse
 import ./syntax { Assignment, Script }
 import ./writer { Input, Reversal }
@@ -10,6 +12,16 @@ pub data Request { function: Text, unknown: Text, settings: List<Assignment> }
 pub data BadRequest { message: Text }
 
 pub fn derive(script: Script, request: Request) -> Reversal {
+  // No target that the command lists as unreachable has an answer.
+  claim every call: Inputs, target: Rational {
+    if succeeds
+        and result.atoms.agree_with(call)
+        and reverse.never_reached(result.cases) returns listed
+        and listed.holds(target) {
+      every case in result.cases { not case.region.passes(call, target) }
+    }
+  }
+
   function = script.functions.get(request.function) else fail not_among(
     "the script has no function named {request.function}",
     script.functions.keys(),
