@@ -124,10 +124,6 @@ pub fn Known.of_term(take term: Term) -> Known {
     if are_defined(term.factors, inputs) { result.is_defined(inputs) }
   }
 
-  prove every inputs: Inputs { sum_of([term], inputs) == term.value(inputs) } by {
-    one_term([term], inputs)
-  }
-
   Known { terms: if term.coefficient.is_zero() { [] } else { [term] } }
 }
 
@@ -146,15 +142,6 @@ fn Known.of_terms(terms: [Term]) -> Known {
   var sum = Known.zero()
   for at, term in ordered {
     invariant every inputs: Inputs { sum.value(inputs) == sum_of(ordered[..at], inputs) }
-    invariant every inputs: Inputs {
-      if every each in ordered { are_defined(each.factors, inputs) } { sum.is_defined(inputs) }
-    }
-
-    prove every inputs: Inputs {
-      sum_of(ordered[..at + 1], inputs) == sum_of(ordered[..at], inputs).plus(term.value(inputs))
-    } by {
-      next_term(ordered, at, inputs)
-    }
 
     sum.add_at_end(term)
   }
@@ -195,8 +182,6 @@ fn Known.add_at_end(edit self, term: Term) {
 
   prove every inputs: Inputs {
     sum_of(@terms + [total], inputs) == sum_of(@terms, inputs).plus(total.value(inputs))
-  } by {
-    unfold sum_of(@terms + [total], inputs)
   }
 
   if not total.coefficient.is_zero() { @terms.push(total) }
@@ -215,8 +200,6 @@ fn Term.of_atom(take coefficient: Fraction, atom: Size) -> Term {
   claim result.coefficient == coefficient
   claim every inputs: Inputs {
     result.value(inputs) == coefficient.value().times(inputs.value_of(atom))
-  } by {
-    one_factor(result.factors, inputs)
   }
 
   claim every inputs: Inputs {
@@ -342,13 +325,7 @@ pub fn Atoms.as_term(edit self, known: Known) -> Term {
     if @agree_with(inputs) and known.is_defined(inputs) { are_defined(result.factors, inputs) }
   }
 
-  if known.terms is [term] {
-    prove every inputs: Inputs { known.value(inputs) == term.value(inputs) } by {
-      one_term(known.terms, inputs)
-    }
-
-    return term
-  }
+  if known.terms is [term] { return term }
 
   lead = known.terms.first_where(term => not term.factors.is_empty())
     else panic("only one term is constant")
@@ -367,8 +344,6 @@ pub fn Atoms.as_term(edit self, known: Known) -> Term {
 fn Atoms.from_term(self, term: Term) -> Known {
   claim every inputs: Inputs {
     if @agree_with(inputs) { result.value(inputs) == term.value(inputs) }
-  } by {
-    one_factor(term.factors, inputs)
   }
 
   claim every inputs: Inputs {
@@ -464,8 +439,6 @@ fn merged(left: [Factor], right: [Factor]) -> List<Factor> {
 fn followed_by(take factors: List<Factor>, last: Factor) -> List<Factor> {
   claim every inputs: Inputs {
     product_of(result, inputs) == product_of(factors, inputs).times(last.value(inputs))
-  } by {
-    unfold product_of(result, inputs)
   }
 
   claim every inputs: Inputs {

@@ -757,16 +757,7 @@ fn Explorer.extreme(
   }
 
   var outcomes = only(region, numbers[0])
-  for at in 1..numbers.size {
-    invariant every inputs: Inputs, x: Rational {
-      if @atoms.agree_with(inputs) {
-        covers(outcomes, inputs, x) == region.holds(inputs, x)
-          and all_win(outcomes, numbers[..at], beats, inputs, x)
-      }
-    }
-
-    outcomes = @contest(outcomes, numbers[..at + 1], beats)
-  }
+  for at in 1..numbers.size { outcomes = @contest(outcomes, numbers[..at + 1], beats) }
 
   outcomes
 }

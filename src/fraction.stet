@@ -66,7 +66,6 @@ pub fn Fraction.compare(self, other: Fraction) -> Int {
   claim result == if is_below(a, b) { -1 } else if is_below(b, a) { 1 } else { 0 }
 
   proof rational.order_of_ratios(@top(), @bottom(), other.top(), other.bottom())
-  proof rational.order_of_ratios(other.top(), other.bottom(), @top(), @bottom())
   @numerator.mul(other.denominator).compare(other.numerator.mul(@denominator))
 }
 

@@ -323,7 +323,6 @@ fn add_bounds(a: Bound?, b: Bound?) -> Bound? {
       and rational.sums_are_ordered(first.at.value(), second.at.value(), x, y)
   } by {
     rational.order_of_two_sums(x, y, first.at.value(), second.at.value())
-    rational.order_of_two_sums(first.at.value(), second.at.value(), x, y)
   }
 
   Bound { at, is_included: first.is_included and second.is_included }

@@ -350,7 +350,6 @@ pub fn Region.joined(self, other: Region) -> Region? {
   if @facts.size != other.facts.size or @conditions != other.conditions { return none }
   [odd] = @facts.filter(fact => not other.facts.has(fact)) else return none
   opposite = Fact { ..odd, is_so: not odd.is_so }
-  prove every inputs: Inputs, x: Rational { odd.holds(inputs, x) != opposite.holds(inputs, x) }
   if other.facts.filter(fact => not @facts.has(fact)) != [opposite] { return none }
   Region {
     conditions: @conditions,
@@ -410,10 +409,6 @@ pub fn Region.restricted(self, value: Linear, allowed: NumberSet, atoms: Atoms) 
     allowed: allowed.before(parts.scale, parts.shift),
   }
 
-  prove every inputs: Inputs, x: Rational {
-    condition.holds(inputs, x) == allowed.holds(value.value(inputs, x))
-  }
-
   if @without_factor(condition, atoms) is some(simpler) {
     return @restricted(simpler.subject, simpler.allowed, atoms)
   }
@@ -433,10 +428,6 @@ fn Region.with_condition(self, condition: Condition) -> Region? {
   var conditions = copy @conditions
   if conditions.find_where(each => each.subject == condition.subject) is some(earlier) {
     conditions[earlier].allowed = narrowed
-    prove every inputs: Inputs, x: Rational {
-      conditions[earlier].holds(inputs, x)
-        == (@conditions[earlier].holds(inputs, x) and condition.holds(inputs, x))
-    }
   } else {
     conditions.push(condition)
   }
@@ -523,11 +514,6 @@ pub fn Region.bounds(self, value: Linear) -> NumberSet {
 
   parts = take_apart(value) else return NumberSet.only(value.offset.constant_part())
   scaled = @allowed_for(parts.subject).scaled(parts.scale)
-  prove every inputs: Inputs, x: Rational {
-    if @passes(inputs, x) {
-      scaled.holds(parts.subject.value(inputs, x).times(parts.scale.value()))
-    }
-  }
 
   scaled.shifted(parts.shift)
 }
@@ -570,18 +556,10 @@ pub fn Region.sign(self, term: Term, atoms: Atoms) -> Int? {
 
   var sign = 1
   for at, factor in term.factors {
-    invariant sign == 1 or sign == -1
     invariant every inputs: Inputs, x: Rational {
       if atoms.agree_with(inputs) and @passes(inputs, x) {
         algebra.product_of(term.factors[..at], inputs).sign() == sign
       }
-    }
-
-    prove every inputs: Inputs {
-      algebra.product_of(term.factors[..at + 1], inputs)
-        == algebra.product_of(term.factors[..at], inputs).times(factor.value(inputs))
-    } by {
-      algebra.next_factor(term.factors, at, inputs)
     }
 
     if try @factor_sign(factor, atoms) < 0 { sign = -sign }

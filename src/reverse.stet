@@ -100,24 +100,7 @@ pub fn solve(branches: [Branch], edit atoms: Atoms) -> List<Case> {
   }
 
   var cases = List<Case>()
-  for at, branch in branches {
-    invariant every inputs: Inputs {
-      if atoms.agree_with(inputs) { (old atoms).agree_with(inputs) }
-    }
-
-    invariant every inputs: Inputs, target: Rational, x: Rational {
-      if atoms.agree_with(inputs) and every each in branches { each.is_guarded(inputs) } {
-        (any case in cases { case.lists(inputs, target, x) })
-          == any done in branches[..at] { done.gives(inputs, x, target) }
-      }
-    }
-
-    invariant every inputs: Inputs, target: Rational {
-      if atoms.agree_with(inputs) {
-        every case in cases { case.has_its_targets(inputs, target) }
-      }
-    }
-
+  for branch in branches {
     if where_sloped(branch, edit atoms) is some(sloped) { cases.push(sloped) }
     if where_flat(branch, edit atoms) is some(flat) { cases.push(flat) }
   }
@@ -156,10 +139,6 @@ pub fn checks(misuses: [Misuse], edit atoms: Atoms) -> List<Check> {
   joined = joined_by_step(misuses)
   var found = List<Check>()
   for at, misuse in joined {
-    invariant every inputs: Inputs {
-      if atoms.agree_with(inputs) { (old atoms).agree_with(inputs) }
-    }
-
     invariant every culprit: Culprit, inputs: Inputs, x: Rational {
       if atoms.agree_with(inputs) {
         (any check in found { check.blames(culprit, inputs, x) })
@@ -216,6 +195,7 @@ fn add_joining(edit regions: List<Region>, added: Region) {
 
   var region = copy added
   while regions.last() is some(last) and last.joined(region) is some(both) {
+    // What's popped has become part of `region`.
     invariant every inputs: Inputs, x: Rational {
       (any_passes(regions, inputs, x) or region.passes(inputs, x))
         == (any_passes(old regions, inputs, x) or added.passes(inputs, x))
@@ -252,10 +232,6 @@ fn Case.reach(self) -> NumberSet {
 
   // If the target has to equal another input, such as a cap, it has that input's bounds.
   for limit in @targets {
-    invariant every inputs: Inputs, target: Rational {
-      if @has_its_targets(inputs, target) and @region.passes(inputs, target) { reach.holds(target) }
-    }
-
     if limit is :spans([Span { low: some(low), high: some(high) }]) and low == high {
       reach = reach.intersection(@region.bounds(Linear.flat(low.at)))
     }
@@ -331,10 +307,6 @@ fn Inverse.carried_over(self, demands: Demands, start: Region, edit atoms: Atoms
 
   var region = copy start
   for at, condition in demands.conditions {
-    invariant every inputs: Inputs {
-      if atoms.agree_with(inputs) { (old atoms).agree_with(inputs) }
-    }
-
     invariant every inputs: Inputs, target: Rational {
       if atoms.agree_with(inputs)
           and (not start.holds(inputs, target)
@@ -350,10 +322,6 @@ fn Inverse.carried_over(self, demands: Demands, start: Region, edit atoms: Atoms
   }
 
   for at, exclusion in demands.exclusions {
-    invariant every inputs: Inputs {
-      if atoms.agree_with(inputs) { (old atoms).agree_with(inputs) }
-    }
-
     invariant every inputs: Inputs, target: Rational {
       if atoms.agree_with(inputs)
           and (not start.holds(inputs, target)
@@ -447,10 +415,6 @@ fn limits(region: Region, edit atoms: Atoms) -> List<Limit> {
   (others, demands) = (region.without_unknown(), region.demands())
   var solved = List<Limit>()
   for at, condition in demands.conditions {
-    invariant every inputs: Inputs {
-      if atoms.agree_with(inputs) { (old atoms).agree_with(inputs) }
-    }
-
     invariant every inputs: Inputs, x: Rational {
       if atoms.agree_with(inputs) and others.passes(inputs, x) {
         is_within(solved, inputs, x)

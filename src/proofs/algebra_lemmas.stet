@@ -3,29 +3,12 @@ part of algebra
 
 pub proof fn one_term(terms: [Term], inputs: Inputs) {
   claim if terms.size == 1 { sum_of(terms, inputs) == terms[0].value(inputs) }
-
-  unfold sum_of(terms, inputs)
-}
-
-proof fn one_factor(factors: [Factor], inputs: Inputs) {
-  claim if factors.size == 1 { product_of(factors, inputs) == factors[0].value(inputs) }
-
-  unfold product_of(factors, inputs)
-}
-
-proof fn next_term(terms: [Term], at: Int, inputs: Inputs) {
-  require 0 <= at < terms.size
-  claim sum_of(terms[..at + 1], inputs) == sum_of(terms[..at], inputs).plus(terms[at].value(inputs))
-
-  unfold sum_of(terms[..at + 1], inputs)
 }
 
 pub proof fn next_factor(factors: [Factor], at: Int, inputs: Inputs) {
   require 0 <= at < factors.size
   claim product_of(factors[..at + 1], inputs)
     == product_of(factors[..at], inputs).times(factors[at].value(inputs))
-
-  unfold product_of(factors[..at + 1], inputs)
 }
 
 proof fn like_terms(terms: [Term], term: Term, inputs: Inputs) {
@@ -37,7 +20,6 @@ proof fn like_terms(terms: [Term], term: Term, inputs: Inputs) {
       .plus(coefficient.times(product_of(term.factors, inputs)))
 
   last = terms[terms.size - 1]
-  unfold sum_of(terms, inputs)
   rational.plus_associates(
     sum_of(terms[..terms.size - 1], inputs),
     last.value(inputs),
@@ -57,9 +39,6 @@ proof fn sum_of_both(first: [Term], second: [Term], inputs: Inputs) {
   if second.last() is some(last) {
     rest = second[..second.size - 1]
     sum_of_both(first, rest, inputs)
-    unfold sum_of(first + second, inputs)
-    unfold sum_of(second, inputs)
-    prove (first + second)[..first.size + second.size - 1] == first + rest
     rational.plus_associates(sum_of(first, inputs), sum_of(rest, inputs), last.value(inputs))
   }
 }
@@ -68,12 +47,7 @@ proof fn without_term(terms: [Term], at: Int, inputs: Inputs) {
   require 0 <= at < terms.size
   claim sum_of(terms, inputs) == sum_of(terms.without(at), inputs).plus(terms[at].value(inputs))
 
-  prove terms == terms[..at + 1] + terms[at + 1..]
-  prove terms.without(at) == terms[..at] + terms[at + 1..]
-
-  next_term(terms, at, inputs)
   sum_of_both(terms[..at + 1], terms[at + 1..], inputs)
-  sum_of_both(terms[..at], terms[at + 1..], inputs)
   rational.plus_swaps(
     sum_of(terms[..at], inputs),
     terms[at].value(inputs),
@@ -86,13 +60,9 @@ proof fn order_is_ignored(a: [Term], b: [Term], inputs: Inputs) {
   decreases a.size
   claim sum_of(a, inputs) == sum_of(b, inputs)
 
-  permutation_size(a, b)
   if a.last() is some(last) {
-    permutation_has_same_items(a, b)
-    prove b.has(last)
     at = b.find(last) else 0
     without_term(b, at, inputs)
-    unfold sum_of(a, inputs)
     order_is_ignored(a[..a.size - 1], b.without(at), inputs)
   }
 }
@@ -110,8 +80,6 @@ proof fn sum_scales(terms: [Term], scaled: [Term], by: Rational, inputs: Inputs)
   if terms.last() is some(last) {
     end = terms.size - 1
     sum_scales(terms[..end], scaled[..end], by, inputs)
-    unfold sum_of(terms, inputs)
-    unfold sum_of(scaled, inputs)
     rational.times_distributes(sum_of(terms[..end], inputs), last.value(inputs), by)
     rational.times_swaps(last.coefficient.value(), by, product_of(last.factors, inputs))
   }
@@ -125,10 +93,7 @@ pub proof fn zero_product(factors: [Factor], inputs: Inputs) {
   decreases factors.size
   claim (product_of(factors, inputs).sign() != 0) == none_is_zero(factors, inputs)
 
-  if factors.size > 0 {
-    zero_product(factors[..factors.size - 1], inputs)
-    unfold product_of(factors, inputs)
-  }
+  if factors.size > 0 { zero_product(factors[..factors.size - 1], inputs) }
 }
 
 proof fn product_inverts(factors: [Factor], inverted: [Factor], inputs: Inputs) {
@@ -143,8 +108,6 @@ proof fn product_inverts(factors: [Factor], inverted: [Factor], inputs: Inputs) 
   if factors.last() is some(last) {
     end = factors.size - 1
     product_inverts(factors[..end], inverted[..end], inputs)
-    unfold product_of(factors, inputs)
-    unfold product_of(inverted, inputs)
     rational.reciprocal_of_product(product_of(factors[..end], inputs), last.value(inputs))
     rational.reciprocal_of_power(inputs.value_of(last.atom), last.power)
   }
@@ -186,10 +149,6 @@ proof fn last_factors(left: [Factor], right: [Factor], inputs: Inputs) {
   if left.last() is some(a) and right.last() is some(b) {
     before_a = product_of(left[..left.size - 1], inputs)
     before_b = product_of(right[..right.size - 1], inputs)
-    unfold product_of(left, inputs)
-    unfold product_of(right, inputs)
-    unfold are_defined(left, inputs)
-    unfold are_defined(right, inputs)
     rational.times_swaps(before_a, a.value(inputs), product_of(right, inputs))
     rational.times_associates(product_of(left, inputs), before_b, b.value(inputs))
     rational.times_regroups(before_a, a.value(inputs), before_b, b.value(inputs))
@@ -207,9 +166,6 @@ proof fn product_of_both(first: [Factor], second: [Factor], inputs: Inputs) {
   if second.last() is some(last) {
     rest = second[..second.size - 1]
     product_of_both(first, rest, inputs)
-    unfold product_of(first + second, inputs)
-    unfold product_of(second, inputs)
-    prove (first + second)[..first.size + second.size - 1] == first + rest
     rational.times_associates(
       product_of(first, inputs),
       product_of(rest, inputs),
@@ -224,11 +180,7 @@ pub proof fn without_factor(factors: [Factor], at: Int, inputs: Inputs) {
     == product_of(factors.without(at), inputs).times(factors[at].value(inputs))
 
   (before, after) = (factors[..at], factors[at + 1..])
-  prove factors == factors[..at + 1] + after
-  prove factors.without(at) == before + after
-  next_factor(factors, at, inputs)
   product_of_both(factors[..at + 1], after, inputs)
-  product_of_both(before, after, inputs)
   rational.times_swaps(
     product_of(before, inputs),
     factors[at].value(inputs),

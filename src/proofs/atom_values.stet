@@ -60,8 +60,6 @@ proof fn first_atoms_agree(atoms: Atoms, count: Int, call: Inputs) {
   if count > 0 {
     first_atoms_agree(atoms, count - 1, call)
     (before, after) = (worked_out(atoms, count - 1, call), worked_out(atoms, count, call))
-    unfold worked_out(atoms, count, call)
-    prove match_below(before, after, count - 1)
     prove every id in 0..count { atoms.all[id].agrees_with(after, id) } by {
       if atoms.all[id] is :sum(sum) { same_sums(sum.terms, before, after, count - 1) }
     }
@@ -81,8 +79,6 @@ proof fn same_sums(terms: [Term], a: Inputs, b: Inputs, limit: Size) {
   if terms.last() is some(last) {
     same_sums(terms[..terms.size - 1], a, b, limit)
     same_products(last.factors, a, b, limit)
-    unfold sum_of(terms, a)
-    unfold sum_of(terms, b)
   }
 }
 
@@ -93,9 +89,5 @@ proof fn same_products(factors: [Factor], a: Inputs, b: Inputs, limit: Size) {
   claim product_of(factors, a) == product_of(factors, b)
   claim are_defined(factors, a) == are_defined(factors, b)
 
-  if factors.size > 0 {
-    same_products(factors[..factors.size - 1], a, b, limit)
-    unfold product_of(factors, a)
-    unfold product_of(factors, b)
-  }
+  if factors.size > 0 { same_products(factors[..factors.size - 1], a, b, limit) }
 }

@@ -8,8 +8,6 @@ proof fn lowest_terms_agree(a: Int, b: Int, c: Int, d: Int) {
 
   prove a.floor_mod(b) * d == c.floor_mod(d) * b
 
-  unfold lowest_terms(a, b)
-  unfold lowest_terms(c, d)
   if a.floor_mod(b) != 0 { lowest_terms_agree(b, a.floor_mod(b), d, c.floor_mod(d)) }
 }
 
@@ -18,15 +16,9 @@ pub proof fn equal_ratios(a: Int, b: Int, c: Int, d: Int) {
   claim ratio(a, b) == ratio(c, d)
 
   lowest_terms_agree(a, b, c, d)
-  unfold ratio(a, b)
-  unfold ratio(c, d)
 }
 
-proof fn own_ratio(a: Rational) {
-  claim ratio(a.top, a.bottom) == a
-
-  unfold ratio(a.top, a.bottom)
-}
+proof fn own_ratio(a: Rational) { claim ratio(a.top, a.bottom) == a }
 
 proof fn same_sign(a: Int, a_factor: Int, b: Int, b_factor: Int) {
   require a_factor > 0, b_factor > 0, a * a_factor == b * b_factor
@@ -38,7 +30,6 @@ pub proof fn sum_of_ratios(a: Int, b: Int, c: Int, d: Int) {
   claim ratio(a, b).plus(ratio(c, d)) == ratio(a * d + c * b, b * d)
 
   (x, y) = (ratio(a, b), ratio(c, d))
-  unfold x.plus(y)
   equal_ratios(x.top * y.bottom + y.top * x.bottom, x.bottom * y.bottom, a * d + c * b, b * d)
 }
 
@@ -47,7 +38,6 @@ pub proof fn product_of_ratios(a: Int, b: Int, c: Int, d: Int) {
   claim ratio(a, b).times(ratio(c, d)) == ratio(a * c, b * d)
 
   (x, y) = (ratio(a, b), ratio(c, d))
-  unfold x.times(y)
   equal_ratios(x.top * y.top, x.bottom * y.bottom, a * c, b * d)
 }
 
@@ -56,18 +46,12 @@ pub proof fn reciprocal_of_ratio(a: Int, b: Int) {
   claim ratio(a, b).reciprocal() == ratio(b * a.sign(), a.abs())
 
   x = ratio(a, b)
-  same_sign(x.top, b, a, x.bottom)
-  unfold x.reciprocal()
   equal_ratios(x.bottom * x.sign(), x.top.abs(), b * a.sign(), a.abs())
 }
 
 pub proof fn order_of_ratios(a: Int, b: Int, c: Int, d: Int) {
   require b > 0, d > 0
   claim is_below(ratio(a, b), ratio(c, d)) == (a * d < c * b)
-
-  (x, y) = (ratio(a, b), ratio(c, d))
-  unfold is_below(x, y)
-  same_sign(y.top * x.bottom - x.top * y.bottom, b * d, c * b - a * d, x.bottom * y.bottom)
 }
 
 // The prover tries each law that has an `about` by itself.
@@ -76,18 +60,6 @@ pub proof fn sum_laws(a: Rational, b: Rational) {
   claim a.plus(b) == b.plus(a)
   claim if a.sign() == 0 { a.plus(b) == b }
   claim if b.sign() == 0 { a.plus(b) == a }
-
-  unfold a.plus(b)
-  unfold b.plus(a)
-  own_ratio(a)
-  own_ratio(b)
-  if a.sign() == 0 {
-    equal_ratios(b.top * a.bottom, a.bottom * b.bottom, b.top, b.bottom)
-  }
-
-  if b.sign() == 0 {
-    equal_ratios(a.top * b.bottom, a.bottom * b.bottom, a.top, a.bottom)
-  }
 }
 
 pub proof fn product_laws(a: Rational, b: Rational) {
@@ -98,20 +70,12 @@ pub proof fn product_laws(a: Rational, b: Rational) {
   claim (a.times(b).sign() == 0) == (a.sign() == 0 or b.sign() == 0)
   claim if a.sign() != 0 and b.sign() != 0 { (a.times(b).sign() > 0) == (a.sign() == b.sign()) }
 
-  unfold a.times(b)
-  unfold b.times(a)
-  own_ratio(a)
-  own_ratio(b)
   same_sign(a.times(b).top, a.bottom * b.bottom, a.top * b.top, a.times(b).bottom)
 }
 
 pub proof fn one_zero(a: Rational) {
   about a.sign()
   claim if a.sign() == 0 { a == whole(0) }
-
-  own_ratio(a)
-  own_ratio(whole(0))
-  if a.sign() == 0 { equal_ratios(a.top, a.bottom, 0, 1) }
 }
 
 pub proof fn reciprocal_laws(a: Rational) {
@@ -119,10 +83,8 @@ pub proof fn reciprocal_laws(a: Rational) {
   claim a.reciprocal().sign() == a.sign()
   claim if a.sign() != 0 { a.times(a.reciprocal()) == whole(1) }
 
-  unfold a.reciprocal()
   if a.sign() != 0 {
     own_ratio(a)
-    own_ratio(whole(1))
     product_of_ratios(a.top, a.bottom, a.bottom * a.sign(), a.top.abs())
     equal_ratios(a.top * (a.bottom * a.sign()), a.bottom * a.top.abs(), 1, 1)
   }
@@ -132,10 +94,7 @@ pub proof fn plus_associates(a: Rational, b: Rational, c: Rational) {
   claim a.plus(b).plus(c) == a.plus(b.plus(c))
 
   own_ratio(a)
-  own_ratio(b)
   own_ratio(c)
-  sum_of_ratios(a.top, a.bottom, b.top, b.bottom)
-  sum_of_ratios(b.top, b.bottom, c.top, c.bottom)
   sum_of_ratios(a.top * b.bottom + b.top * a.bottom, a.bottom * b.bottom, c.top, c.bottom)
   sum_of_ratios(a.top, a.bottom, b.top * c.bottom + c.top * b.bottom, b.bottom * c.bottom)
 }
@@ -144,10 +103,6 @@ pub proof fn times_associates(a: Rational, b: Rational, c: Rational) {
   claim a.times(b).times(c) == a.times(b.times(c))
 
   own_ratio(a)
-  own_ratio(b)
-  own_ratio(c)
-  product_of_ratios(a.top, a.bottom, b.top, b.bottom)
-  product_of_ratios(b.top, b.bottom, c.top, c.bottom)
   product_of_ratios(a.top * b.top, a.bottom * b.bottom, c.top, c.bottom)
   product_of_ratios(a.top, a.bottom, b.top * c.top, b.bottom * c.bottom)
 }
@@ -157,13 +112,8 @@ pub proof fn times_distributes(a: Rational, b: Rational, by: Rational) {
 
   (top, bottom) = (a.top * b.bottom + b.top * a.bottom, a.bottom * b.bottom)
   (left, right) = (a.bottom * by.bottom, b.bottom * by.bottom)
-  own_ratio(a)
-  own_ratio(b)
   own_ratio(by)
-  sum_of_ratios(a.top, a.bottom, b.top, b.bottom)
   product_of_ratios(top, bottom, by.top, by.bottom)
-  product_of_ratios(a.top, a.bottom, by.top, by.bottom)
-  product_of_ratios(b.top, b.bottom, by.top, by.bottom)
   sum_of_ratios(a.top * by.top, left, b.top * by.top, right)
   equal_ratios(
     top * by.top,
@@ -176,13 +126,7 @@ pub proof fn times_distributes(a: Rational, b: Rational, by: Rational) {
 pub proof fn minus_undoes_plus(a: Rational, b: Rational) {
   claim a.plus(b).minus(b) == a and a.minus(b).plus(b) == a
 
-  own_ratio(whole(1))
-  own_ratio(whole(-1))
-  own_ratio(whole(0))
-  sum_of_ratios(1, 1, -1, 1)
   times_distributes(whole(1), whole(-1), b)
-  prove b.plus(b.negated()).sign() == 0
-  plus_associates(a, b, b.negated())
   plus_associates(a, b.negated(), b)
 }
 
@@ -193,20 +137,12 @@ pub proof fn order_laws(a: Rational, b: Rational) {
   claim if b.sign() == 0 { is_below(a, b) == (a.sign() < 0) }
   claim if a.sign() == 0 { is_below(a, b) == (b.sign() > 0) }
 
-  unfold is_below(a, b)
-  unfold is_below(b, a)
-  own_ratio(a)
-  own_ratio(b)
   if a.top * b.bottom == b.top * a.bottom { equal_ratios(a.top, a.bottom, b.top, b.bottom) }
 }
 
 pub proof fn order_is_transitive(a: Rational, b: Rational, c: Rational) {
   about is_below(a, b), is_below(b, c)
   claim if is_below(a, b) and is_below(b, c) { is_below(a, c) }
-
-  unfold is_below(a, b)
-  unfold is_below(b, c)
-  unfold is_below(a, c)
 }
 
 pub proof fn order_of_sums(a: Rational, b: Rational, by: Rational) {
@@ -214,7 +150,6 @@ pub proof fn order_of_sums(a: Rational, b: Rational, by: Rational) {
   claim is_below(b.plus(by), a.plus(by)) == is_below(b, a)
 
   sum_is_below(a, b, by)
-  sum_is_below(b, a, by)
 }
 
 proof fn sum_is_below(a: Rational, b: Rational, by: Rational) {
@@ -225,12 +160,6 @@ proof fn sum_is_below(a: Rational, b: Rational, by: Rational) {
   unfold is_below(a, b)
   (left, right) = (a.top * by.bottom + by.top * a.bottom, b.top * by.bottom + by.top * b.bottom)
   order_of_ratios(left, a.bottom * by.bottom, right, b.bottom * by.bottom)
-  same_sign(
-    right * (a.bottom * by.bottom) - left * (b.bottom * by.bottom),
-    1,
-    b.top * a.bottom - a.top * b.bottom,
-    by.bottom * by.bottom,
-  )
 }
 
 pub proof fn order_of_products(a: Rational, b: Rational, by: Rational) {
@@ -246,10 +175,6 @@ proof fn product_is_below(a: Rational, b: Rational, by: Rational) {
   claim if by.sign() > 0 { is_below(a.times(by), b.times(by)) == is_below(a, b) }
   claim if by.sign() < 0 { is_below(a.times(by), b.times(by)) == is_below(b, a) }
 
-  unfold a.times(by)
-  unfold b.times(by)
-  unfold is_below(a, b)
-  unfold is_below(b, a)
   order_of_ratios(a.top * by.top, a.bottom * by.bottom, b.top * by.top, b.bottom * by.bottom)
   gap = b.top * a.bottom - a.top * b.bottom
   new_gap = b.top * by.top * (a.bottom * by.bottom) - a.top * by.top * (b.bottom * by.bottom)
@@ -268,40 +193,32 @@ pub spec fn sums_are_ordered(a: Rational, b: Rational, c: Rational, d: Rational)
 pub proof fn order_of_two_sums(a: Rational, b: Rational, c: Rational, d: Rational) {
   claim sums_are_ordered(a, b, c, d)
 
-  order_of_sums(a, c, b)
   order_of_sums(b, d, c)
 }
 
 pub proof fn plus_regroups(a: Rational, b: Rational, c: Rational, d: Rational) {
   claim a.plus(b).plus(c.plus(d)) == a.plus(c).plus(b.plus(d))
 
-  plus_associates(a, b, c.plus(d))
   plus_associates(b, c, d)
   plus_associates(c, b, d)
-  plus_associates(a, c, b.plus(d))
 }
 
 pub proof fn times_regroups(a: Rational, b: Rational, c: Rational, d: Rational) {
   claim a.times(b).times(c.times(d)) == a.times(c).times(b.times(d))
 
-  times_associates(a, b, c.times(d))
-  times_associates(b, c, d)
   times_associates(c, b, d)
-  times_associates(a, c, b.times(d))
 }
 
 pub proof fn plus_swaps(a: Rational, b: Rational, c: Rational) {
   claim a.plus(b).plus(c) == a.plus(c).plus(b)
 
   plus_associates(a, b, c)
-  plus_associates(a, c, b)
 }
 
 pub proof fn times_swaps(a: Rational, b: Rational, c: Rational) {
   claim a.times(b).times(c) == a.times(c).times(b)
 
   times_associates(a, b, c)
-  times_associates(a, c, b)
 }
 
 pub proof fn division_undoes_times(a: Rational, by: Rational) {
@@ -310,7 +227,6 @@ pub proof fn division_undoes_times(a: Rational, by: Rational) {
   }
 
   times_associates(a, by, by.reciprocal())
-  times_swaps(a, by, by.reciprocal())
 }
 
 pub proof fn reciprocal_of_product(a: Rational, b: Rational) {
@@ -318,7 +234,6 @@ pub proof fn reciprocal_of_product(a: Rational, b: Rational) {
 
   times_regroups(a, b, a.reciprocal(), b.reciprocal())
   division_undoes_times(a.reciprocal().times(b.reciprocal()), a.times(b))
-  prove if a.sign() == 0 or b.sign() == 0 { a.times(b).reciprocal().sign() == 0 }
 }
 
 pub proof fn power_laws(a: Rational, exponent: Int) {
@@ -332,7 +247,6 @@ pub proof fn power_laws(a: Rational, exponent: Int) {
     a.power(exponent).sign() == if exponent % 2 == 0 { a.sign().abs() } else { a.sign() }
   }
 
-  unfold a.power(exponent)
   if exponent != 0 { power_laws(a, exponent - exponent.sign()) }
 }
 
@@ -345,14 +259,11 @@ pub proof fn product_of_powers(a: Rational, m: Int, n: Int) {
   if n > 0 {
     product_of_powers(a, m, n - 1)
     next_power(a, m + n)
-    next_power(a, n)
     times_associates(a.power(m), a.power(n - 1), a)
   }
 
   if n < 0 {
     product_of_powers(a, m, n + 1)
-    next_power(a, m + n + 1)
-    next_power(a, n + 1)
     times_associates(a.power(m), a.power(n), a)
     division_undoes_times(a.power(m + n), a)
     division_undoes_times(a.power(m).times(a.power(n)), a)
@@ -363,8 +274,6 @@ proof fn next_power(a: Rational, exponent: Int) {
   require a.sign() != 0 or exponent > 0
   claim a.power(exponent) == a.power(exponent - 1).times(a)
 
-  unfold a.power(exponent)
-  unfold a.power(exponent - 1)
   division_undoes_times(a.power(exponent), a)
 }
 
@@ -374,10 +283,6 @@ pub proof fn reciprocal_of_power(a: Rational, exponent: Int) {
   if a.sign() != 0 {
     product_of_powers(a, -exponent, exponent)
     division_undoes_times(a.power(-exponent), a.power(exponent))
-  }
-
-  prove if a.sign() == 0 and exponent != 0 {
-    a.power(exponent).reciprocal().sign() == 0 and a.power(-exponent).sign() == 0
   }
 }
 
@@ -406,7 +311,6 @@ pub proof fn line_is_solved(slope: Rational, offset: Rational, x: Rational, y: R
   }
 
   minus_undoes_plus(x.times(slope), offset)
-  minus_undoes_plus(y, offset)
   division_undoes_times(x, slope)
   division_undoes_times(y.minus(offset), slope)
 }
