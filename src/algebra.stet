@@ -127,20 +127,21 @@ pub fn Known.of_term(take term: Term) -> Known {
   Known { terms: if term.coefficient.is_zero() { [] } else { [term] } }
 }
 
-fn Known.of_terms(terms: [Term]) -> Known {
+fn Known.of_terms(take terms: List<Term>) -> Known {
   claim every inputs: Inputs { result.value(inputs) == sum_of(terms, inputs) }
   claim every inputs: Inputs {
     if every term in terms { are_defined(term.factors, inputs) } { result.is_defined(inputs) }
   }
 
-  var ordered = copy terms
-  ordered.sort_with((a, b) => a.factors < b.factors)
-  prove every inputs: Inputs { sum_of(ordered, inputs) == sum_of(terms, inputs) } by {
-    order_is_ignored(ordered, terms, inputs)
+  spec given = terms
+  terms.sort_with((a, b) => a.factors < b.factors)
+  prove every inputs: Inputs { sum_of(terms, inputs) == sum_of(given, inputs) } by {
+    order_is_ignored(terms, given, inputs)
   }
 
+  spec ordered = terms
   var sum = Known.zero()
-  for at, term in ordered {
+  for at, term in take terms {
     invariant every inputs: Inputs { sum.value(inputs) == sum_of(ordered[..at], inputs) }
 
     sum.add_at_end(term)
@@ -150,7 +151,7 @@ fn Known.of_terms(terms: [Term]) -> Known {
 }
 
 // No term that's already here may come after this one.
-fn Known.add_at_end(edit self, term: Term) {
+fn Known.add_at_end(edit self, take term: Term) {
   claim every inputs: Inputs {
     @value(inputs) == (old self).value(inputs).plus(term.value(inputs))
   }
@@ -159,8 +160,8 @@ fn Known.add_at_end(edit self, term: Term) {
     if (old self).is_defined(inputs) and are_defined(term.factors, inputs) { @is_defined(inputs) }
   }
 
-  var total = term
-  if @terms.last() is some(last) and last.factors == total.factors {
+  spec added = term
+  if @terms.last() is some(last) and last.factors == term.factors {
     prove every inputs: Inputs {
       @value(inputs).plus(term.value(inputs)) == sum_of(@terms[..@terms.size - 1], inputs).plus(
         last.coefficient.value()
@@ -171,20 +172,20 @@ fn Known.add_at_end(edit self, term: Term) {
       like_terms(@terms, term, inputs)
     }
 
-    total.coefficient = last.coefficient.plus(total.coefficient)
+    term.coefficient = last.coefficient.plus(term.coefficient)
     _ = @terms.pop()
   }
 
   prove every inputs: Inputs {
-    sum_of(@terms, inputs).plus(total.value(inputs))
-      == (old self).value(inputs).plus(term.value(inputs))
+    sum_of(@terms, inputs).plus(term.value(inputs))
+      == (old self).value(inputs).plus(added.value(inputs))
   }
 
   prove every inputs: Inputs {
-    sum_of(@terms + [total], inputs) == sum_of(@terms, inputs).plus(total.value(inputs))
+    sum_of(@terms + [term], inputs) == sum_of(@terms, inputs).plus(term.value(inputs))
   }
 
-  if not total.coefficient.is_zero() { @terms.push(total) }
+  if not term.coefficient.is_zero() { @terms.push(term) }
 }
 
 fn Known.of_atom(atom: Size) -> Known {
