@@ -32,7 +32,8 @@
   `"1"` isn't 1, and `None` equals only `None`.
 - `True` and `False` are 1 and 0. `float(x)`, `Fraction(x)` and `Decimal(x)` don't round.
 - Text that the script converts with `float`, `int`, `Fraction` or `Decimal` is the number that it
-  spells. If the conversion can't read it as a finite number, the reverse raises TypeError.
+  spells. If the conversion can't read it as a finite number, the reverse raises TypeError, or if
+  the text comes from the script or from `--set`, the step is refused.
 - The reverse function reads a float as it prints, so a target of `0.1` is a tenth.
 - A `--set` value that isn't a number, `True`, `False` or `None` is text.
 - A default that can't be worked out from the script becomes a required parameter.

@@ -54,7 +54,7 @@ That exits with 1. A bad command line, invalid Python or trouble with a file exi
 - `+`, `-`, `*` and `/` that are linear in the chosen input, and `min`, `max` and `abs`.
 - Assignments, `if`, `a if c else b`, comparisons, `and`, `or`, `not`, `return`, `raise` and `assert`.
 - The script's own constants and functions, and `float`, `Fraction` and `Decimal`, which may read
-  another input's text.
+  text.
 - On values that don't depend on the chosen input: `//`, `%`, whole powers, `round`, `int`, and
   `math.floor`, `ceil` and `trunc`.
 - Testing whether another input is true, or equals a number, text, `None` or another input.

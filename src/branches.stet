@@ -668,6 +668,12 @@ fn Explorer.builtin(
   // Python doesn't look at the only item in min([a]).
   if builtin is :min | :max and values is [item] { return only(whole, item) }
 
+  if builtin is :convert(conversion)
+      and values is [:literal(text)]
+      and @script.number_in(text, conversion) is some(number) {
+    return @evaluate(number, Map(), whole)
+  }
+
   operands = if builtin is :convert(conversion) and values is [:input(name)] {
     @converted(site, name, conversion, whole)
   } else {

@@ -179,3 +179,15 @@ test "a script's own max is followed, unless the built-in one may have been used
   expect refusal("return min(x, CAP)", "CAP = max(2, 3)\n{own}")
     == "max(2, 3): the script sets max in more than one place"
 }
+
+test "the script's own text is the number that a conversion reads from it" {
+  before = "from decimal import Decimal\nRATE = '0.5'\ndef g(count=' 3'): return int(count)"
+  expect results("return x * Decimal(RATE) + g() + int('1')", before) == "3 7/2 4 9/2 5 11/2 6"
+  expect refusal("return int(RATE)", before) == "int(RATE): it uses text or None as a number"
+}
+
+test "text isn't read by a conversion that Python would refuse it for" {
+  call = each("float('1/2')", "Decimal('1/2')")
+  expect refusal("return {call}", "from decimal import Decimal")
+    == "{call}: it can't be read as a finite number"
+}

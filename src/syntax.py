@@ -9,10 +9,11 @@ import re
 import symtable
 import types
 import warnings
+from decimal import Decimal
 from fractions import Fraction
 
 from stet import (Action, Alternative, Arm, Assignment, Builtin, Conversion, Expr, Form, Function,
-                  InvalidPython, Link, Operator, Parameter, Relation, Rounding, Script, Site, Statement, Step)
+                  InvalidPython, Link, Operator, Parameter, Reading, Relation, Rounding, Script, Site, Statement, Step)
 
 MAX_DEPTH = 50  # A deeper tree may not be able to cross into Stet.
 MAX_EXCERPT = 80
@@ -22,9 +23,10 @@ OPERATORS = {ast.Add: Operator.add, ast.Sub: Operator.subtract, ast.Mult: Operat
              ast.Pow: Operator.power}
 RELATIONS = {ast.Lt: Relation.below, ast.LtE: Relation.at_most, ast.Eq: Relation.equal,
              ast.NotEq: Relation.unequal, ast.GtE: Relation.at_least, ast.Gt: Relation.above}
-BUILTINS = {"min": Builtin.min, "max": Builtin.max, "abs": Builtin.abs, "int": Builtin.convert(Conversion.int),
-            "float": Builtin.convert(Conversion.float), "fractions.Fraction": Builtin.convert(Conversion.fraction),
-            "decimal.Decimal": Builtin.convert(Conversion.decimal)}
+CONVERSIONS = {"int": (Conversion.int, int), "float": (Conversion.float, float),
+               "fractions.Fraction": (Conversion.fraction, Fraction), "decimal.Decimal": (Conversion.decimal, Decimal)}
+BUILTINS = {"min": Builtin.min, "max": Builtin.max, "abs": Builtin.abs,
+            **{name: Builtin.convert(conversion) for name, (conversion, _) in CONVERSIONS.items()}}
 ROUNDINGS = {"math.floor": Rounding.floor, "math.ceil": Rounding.ceiling, "math.trunc": Rounding.truncate,
              "round": Rounding.nearest}
 DEFINITIONS = (ast.FunctionDef, ast.AsyncFunctionDef, ast.ClassDef)
@@ -108,6 +110,22 @@ def written_number(text):
         raise Unsupported("it can't be read as a finite number")
 
 
+def converted_text(text, name):
+    """Returns the number that the named conversion reads from the text, without rounding it."""
+    number = written_number(text)
+    try:
+        CONVERSIONS[name][1](text)
+    except (ValueError, ArithmeticError):
+        raise Unsupported("it can't be read as a finite number")
+    return number
+
+
+def readings(text):
+    for name, (conversion, _) in CONVERSIONS.items():
+        with contextlib.suppress(Unsupported):
+            yield Reading(conversion, Expr(Site(0, text), converted_text(text, name)))
+
+
 class Module:
     def __init__(self, text):
         self.tree = ast.parse(text)
@@ -131,7 +149,9 @@ class Module:
 
     def script(self):
         return Script({name: self.function(node) for name, node in self.functions.items()},
-                      {name: self.top_level(node) for name, node in self.constants.items()})
+                      {name: self.top_level(node) for name, node in self.constants.items()},
+                      {ascii(node.value): list(readings(node.value)) for node in ast.walk(self.tree)
+                       if isinstance(node, ast.Constant) and isinstance(node.value, str)})
 
     def top_level(self, node):
         return Scope(self, set()).expression(node, 0)
@@ -307,7 +327,7 @@ class Scope:
             case "fractions.Fraction", [top, bottom]:
                 return Form.arithmetic(inner(top), [Step(self.module.site(node), Operator.divide, inner(bottom))])
             case "float" | "fractions.Fraction" | "decimal.Decimal", [ast.Constant(value=str(text))]:
-                return written_number(text)
+                return converted_text(text, name)
             case _, [argument] if name not in ("min", "max"):
                 return Form.builtin(BUILTINS[name], [inner(argument)])
         raise Unsupported(f"{name} can't be reversed with these arguments")

@@ -61,7 +61,19 @@ pub data Arm { condition: Expr, body: List<Statement> }
 
 pub data Parameter { name: Text, default_value: Expr? }
 pub data Function { parameters: List<Parameter>, body: List<Statement> }
-pub data Script { functions: Map<Text, Function>, constants: Map<Text, Expr> }
+
+// The number that a conversion reads from some text in the script.
+pub data Reading { conversion: Conversion, number: Expr }
+
+pub data Script {
+  functions: Map<Text, Function>,
+  constants: Map<Text, Expr>,
+  readings: Map<Text, List<Reading>>,  // by the text, written as Python
+}
+
+pub fn Script.number_in(self, literal: Str, conversion: Conversion) -> Expr? {
+  (try @readings.get(literal)).first_where(reading => reading.conversion == conversion)?.number
+}
 
 pub data InvalidPython { message: Text }
 

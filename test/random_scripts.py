@@ -33,6 +33,8 @@ class ScriptAuthor(AnyInputAuthor):
     def known(self, depth):
         if self.constants and self.rng.random() < 0.1:
             return self.rng.choice(self.constants)
+        if self.rng.random() < 0.02:
+            return f"{self.rng.choice(list(CONVERSIONS))}(TEXT)"
         if self.defaults and depth > 0 and self.rng.random() < 0.1:
             return self.call("K")
         return super().known(depth)
@@ -56,7 +58,7 @@ class ScriptAuthor(AnyInputAuthor):
     def default(self, function):
         if function == "f" and self.rng.random() < 0.4:
             return self.rng.choice(["None", "''", "'red'", "True", UNKNOWN_DEFAULT])
-        return self.choose(2, *["K"] * 12, "None", "'red'")
+        return self.choose(2, *["K"] * 12, "None", "'red'", "'2'", "'1/2'")
 
     def body(self, function):
         lines = [self.statement(self.rng.choice([1, 2, 2])) for _ in range(self.rng.randrange(3))]
@@ -88,8 +90,10 @@ class ScriptAuthor(AnyInputAuthor):
 
     def script(self):
         a, b, c = (self.rng.choice(NUMBERS) for _ in range(3))
-        return "".join([IMPORTS, f"a, b = {a}, {b}\nc = {c}\n", self.constant("LOW"), self.definition("g"),
-                        self.constant("HIGH"), self.definition("h"), self.definition("f")])
+        text = self.rng.choice(["2", "2", "-3", " 1_0 ", "0.5", "1/2"])
+        start = f"{IMPORTS}a, b = {a}, {b}\nc = {c}\nTEXT = {text!r}\n"
+        return "".join([start, self.constant("LOW"), self.definition("g"), self.constant("HIGH"),
+                        self.definition("h"), self.definition("f")])
 
 
 def loadable(new_author, names=CONVERSIONS):
