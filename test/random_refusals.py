@@ -25,6 +25,7 @@ ROUNDS = "it rounds a value that depends on x"
 EXPRESSIONS = {
     "w * w": "both factors depend on x",
     "(w + 1) * (2 - w)": "both factors depend on x",
+    "w * (1 +\nw)": "both factors depend on x",
     "1 / w": "the divisor depends on x",
     "w / (w + 3)": "the divisor depends on x",
     "7 // w": "the divisor depends on x",
@@ -40,6 +41,7 @@ EXPRESSIONS = {
     "1e100000": "its exponent is too large",
     "float('nan')": "it can't be read as a finite number",
     "math.sqrt(w)": UNKNOWN_CALL,
+    "math.sqrt(\n\nw)": UNKNOWN_CALL,
     "len('größe')": UNKNOWN_CALL,
     "max(w, 1, key=abs)": "max can't be reversed with keyword arguments",
     "w & 1": NOT_LINEAR,
@@ -51,6 +53,7 @@ EXPRESSIONS = {
 }
 STATEMENTS = {
     "for _ in (1, 2): y += 1": "it's a loop",
+    "for _ in (1,\n2): y += 1": "it's a loop",
     "while y > 9: y -= 1": "it's a loop",
     "print(y)": NOT_A_STATEMENT,
     "import os": NOT_A_STATEMENT,
@@ -109,7 +112,9 @@ def check(rng):
     line = template.partition("STEP")[0].count("\n") + 1
     source = template.replace("STEP", step)
     choices = Choices(rng, author.defaults["f"])
-    forward = choices.applied(original(template.replace("STEP", "reached()"), {**CONVERSIONS, "reached": reached}))
+    marked = template.replace("STEP", "reached(" + "\n" * step.count("\n") + ")")
+    forward = choices.applied(original(marked, {**CONVERSIONS, "reached": reached}))
+    excerpt = step.partition("\n")[0] + (" ..." if "\n" in step else "")
 
     line_end = rng.choice(["\n", "\n", "\r\n", "\r"])
     out = pathlib.Path("out.py")
@@ -127,7 +132,7 @@ def check(rng):
             check_misuse(named[0], forward, choices, tolerated=Reached)
             return "misused"
 
-        assert named == (line, step, reason), f"line {line} has {step}, but the command said {result.stderr}"
+        assert named == (line, excerpt, reason), f"line {line} has {step}, but the command said {result.stderr}"
         assert choices.free or lines_that_raise(Reached, forward, {}, tolerated=TypeError), f"no x reaches line {line}"
         return "refused"
     except Exception:
