@@ -1,5 +1,6 @@
 #!/usr/bin/env python3
 """Calls reverse functions whose answers were worked out by hand."""
+import ast
 import pathlib
 from decimal import Decimal
 from fractions import Fraction
@@ -51,6 +52,28 @@ def test_another_input_may_flip_or_flatten_the_slope():
 def test_inputs_may_have_any_names():
     back = reverse("def f(x, target, answers, Range, _exact): return max(x + target, answers * Range * _exact)")
     same(back.x_for(24, 1, 2, 3, 4), [back.Range(at_most=23)])
+
+
+def test_an_input_may_be_named_like_anything_in_the_module():
+    source = """
+def read(v): return float(v)
+def nearest(v): return round(v)
+def f(x, NAME, a, b):
+    if x == a or a == b or not NAME: return 7
+    if x * NAME > 1 and x < 9: return nearest(NAME) + NAME // 2
+    return x / (read(b) + 1 / (NAME + 1))
+"""
+    def outcomes(back):
+        lists = [back.x_for(target, 3, 5, "2") for target in (0, 5, 7)] + [back.unreachable_targets(3, 5, "2")]
+        return repr(lists), type_error(back.x_for, 0, "3", 5, 2)
+
+    text = run(source, "f", "x").stdout
+    expected = outcomes(load(text))
+    written_part = ast.parse(text.partition("class Range")[0])
+    names = {node.id for node in ast.walk(written_part) if isinstance(node, ast.Name)}
+    assert {"math", "round", "_solve", "_differing", "_converts", "_same", "_not_a_number", "given_a"} <= names
+    for name in names - {"a", "b"}:
+        same(outcomes(reverse(source.replace("NAME", name))), expected)
 
 
 def test_unreachable_targets_are_listed():
