@@ -28,6 +28,7 @@
   never an answer. An `assert` counts. What's in the message of a `raise` or an `assert` is ignored.
 - Arithmetic on text or `None` that comes from the script or from `--set` is refused. If it plainly
   takes text or `None` in another input to get there, the reverse raises TypeError instead.
+- `min([a])` and `max([a])` give `a` as it is, even if it's text or `None`.
 - `None`, empty text and zero are false, and other text is true. Text equals only the same text, so
   `"1"` isn't 1, and `None` equals only `None`.
 - `True` and `False` are 1 and 0. `float(x)`, `Fraction(x)` and `Decimal(x)` don't round.

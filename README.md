@@ -64,22 +64,48 @@ independent yes-or-no input doubles the size of the output, so `--set` those tha
 
 ## What's proved, and what's tested
 
-Proved, for every input:
-- Adding, multiplying, inverting and comparing fractions is exact. That a common divisor leaves no
-  remainder is checked on every call.
-- Intersecting two sets of numbers, negating one, or carrying one through `x * scale + shift` neither
-  adds a number nor loses one, even at the end of a range. Every condition on a number
-  is such a set, except that a formula differs from an input that may be text or `None`.
-- The gaps that are found among some sets of targets hold exactly the numbers that are in none.
+The command reads the script, follows its branches, solves each one, and writes Python. Solving is
+proved, and so are the main steps of following. The rest is tested, so no promise is proved all the
+way from the script to the module.
+
+Proved, whether each other input is a number, text or `None`:
+- **Solving gives every answer, and no wrong one.** The cases of the reverse list a value for a
+  target just when some branch gives that target for it, even at the end of a flat stretch. This
+  supposes that a branch's conditions keep it from dividing by zero.
+- **No case reaches a target that the command finds unreachable.** The ranges that are worked out
+  for `unreachable_targets()` hold just the targets that pass each case's tests.
+- **A branch's conditions stay exact.** Adding one, joining it to another, simplifying it or
+  dropping it neither adds a value nor loses one. Nor does learning that an input is a number, is
+  true, can be converted, or equals something.
+- **One step does as Python does,** given the right operands. That's proved of `+`, `-`, `*` and `/`,
+  of a comparison, of a test for truth, and of picking the least or greatest number.
+- **One step notes a type error just where it should:** where an operand that has to be a number
+  isn't one, or a conversion can't read another input. Joining those notes into checks neither adds
+  an error nor loses one.
+- Arithmetic on fractions, sets of numbers and formulas is exact. That a common divisor leaves no
+  remainder, and that no formula is made from itself, is checked on every call.
 - No module is written unless the function was reversed. The only file that's ever written is the
   one that `-o` names, and not until the system has said that it isn't the script that was read.
 
-Only tested: reading Python, following its branches, the algebra that says which sets to combine,
-all that concerns text and `None`, and the Python that's written. So the promises that every answer
-is exact, that none is missing, that the unreachable targets are right and that TypeError comes just
-when it should rest on tests. test/random_formulas.py reverses 300 random functions of numbers,
-test/random_inputs.py 200 whose other inputs may be text or `None`, and test/random_scripts.py 300
-with constants, helper functions, defaults and `--set`. They run each original in Python's own
-fractions, on a grid and at, beside and between the ends of every answer.
-test/random_refusals.py plants a step that can't be reversed in each of 400 more. If the original
-reaches it, the command has to name it with its line, and leave the output file as it was.
+The proofs don't rule out a crash. These are only tested:
+- Reading the script without running it, and what each name means.
+- Taking the steps in order, with the right operands: variables, `if`, `and`, `or`, helper
+  functions, constants, defaults and `--set`.
+- Rounding, `//`, `%`, powers, and the number that's read from text.
+- That a step which can't be reversed is refused, and named with its line.
+- That a branch rules out a zero divisor before it divides. Also that a case or a check which takes
+  an input for a number, without testing it, only applies after a check that does test it.
+- That the command's list has every unreachable target when no other input is left.
+- The Python that's written, with its helpers, which sort the answers and join ranges that touch.
+
+Four scripts in test/ reverse random functions. They run each original in Python's own fractions,
+on a grid and at, beside and between the ends of every answer.
+
+| Script | Functions | What they have |
+|-|-:|-|
+| random_formulas.py | 300 | numbers only |
+| random_inputs.py | 200 | other inputs that may be text or `None` |
+| random_scripts.py | 300 | constants, helper functions, defaults and `--set` |
+| random_refusals.py | 400 | one step that can't be reversed, which has to be named if it's reached |
+
+src/inputs.stet and src/rational.stet have the terms that the claims use, and src/proofs/ the lemmas.

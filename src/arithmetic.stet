@@ -58,7 +58,7 @@ pub fn apply(
     }
   }
 
-  // A step that's linear is never refused.
+  // A step is refused just when it isn't linear.
   claim if operator is :add | :subtract { succeeds }
   claim if operator is :multiply { fails == not (left.is_flat() or right.is_flat()) }
   claim if operator is :divide { fails == not right.is_flat() }
