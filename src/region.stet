@@ -432,11 +432,6 @@ fn Region.with_condition(self, condition: Condition) -> Region? {
     conditions.push(condition)
   }
 
-  prove every inputs: Inputs, x: Rational {
-    all_met(conditions, inputs, x)
-      == (all_met(@conditions, inputs, x) and condition.holds(inputs, x))
-  }
-
   Region { conditions, facts: copy @facts, numbers: copy @numbers }
 }
 
@@ -605,7 +600,6 @@ fn without_factor_at(subject: Linear, term: Term, at: Size) -> Linear {
     subject.value(inputs, x) == result.value(inputs, x).times(term.factors[at].value(inputs))
   } by {
     algebra.one_term(subject.slope.terms, inputs)
-    algebra.one_term(subject.offset.terms, inputs)
     algebra.without_factor(term.factors, at, inputs)
     others = algebra.product_of(term.factors.without(at), inputs)
     rational.times_associates(term.coefficient.value(), others, term.factors[at].value(inputs))

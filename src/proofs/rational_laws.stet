@@ -94,7 +94,6 @@ pub proof fn plus_associates(a: Rational, b: Rational, c: Rational) {
   claim a.plus(b).plus(c) == a.plus(b.plus(c))
 
   own_ratio(a)
-  own_ratio(c)
   sum_of_ratios(a.top * b.bottom + b.top * a.bottom, a.bottom * b.bottom, c.top, c.bottom)
   sum_of_ratios(a.top, a.bottom, b.top * c.bottom + c.top * b.bottom, b.bottom * c.bottom)
 }
@@ -155,9 +154,6 @@ pub proof fn order_of_sums(a: Rational, b: Rational, by: Rational) {
 proof fn sum_is_below(a: Rational, b: Rational, by: Rational) {
   claim is_below(a.plus(by), b.plus(by)) == is_below(a, b)
 
-  unfold a.plus(by)
-  unfold b.plus(by)
-  unfold is_below(a, b)
   (left, right) = (a.top * by.bottom + by.top * a.bottom, b.top * by.bottom + by.top * b.bottom)
   order_of_ratios(left, a.bottom * by.bottom, right, b.bottom * by.bottom)
 }
