@@ -234,6 +234,25 @@ def test_a_step_that_only_text_or_none_can_reach():
     same(run("def f(x, cap): return x if cap == 0 or cap else x * x", "f", "x").returncode, 1)
 
 
+def test_a_way_that_needs_none_to_be_true_is_not_followed():
+    back = reverse("""
+def f(x, cap=None):
+    limit = None if cap is None else cap * 2
+    if cap:
+        return min(x, limit)
+    return x
+""")
+    same([back.x_for(8, cap) for cap in (None, 0, 4, 3)], [[8], [8], [back.Range(at_least=8)], []])
+    same(reverse("def f(x, a): return x * x if float(a) > 0 and a is None else x").x_for(8, "1"), [8])
+
+
+def test_a_misuse_behind_a_choice_of_text_is_a_type_error():
+    source = "def f(x, kind, rate): return x * rate if kind == 'custom' else x"
+    back = reverse(source, "--set", "rate=None")
+    same(back.x_for(8, "standard"), [8])
+    same(type_error(back.x_for, 8, "custom"), "None isn't a number")
+
+
 def test_a_value_that_is_no_number_or_text_or_none_is_not_taken_for_one():
     same(type_error(reverse("def f(x, a): return x if a == 1 else 0").x_for, 5, 1 + 0j), "(1+0j) isn't a number")
 
