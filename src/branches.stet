@@ -6,7 +6,7 @@ import ./fraction { Fraction }
 import ./inputs { Given, Inputs }
 import ./numbers { Relation }
 import ./rational { Rational }
-import ./region { Question, Region }
+import ./region { Question, Region, is_true_literal }
 import ./syntax {
   Alternative, Arm, Assignment, Builtin, Conversion, Expr, Function, Link, Parameter, Script, Site,
   Statement, Step,
@@ -237,7 +237,7 @@ fn Explorer.truth(self, region: Region, value: Value) -> Split {
 
   match value {
     :number(number) => @split(region, number, :unequal)
-    :literal(text) => Split.settled(region, text != "None" and text != "''")
+    :literal(text) => Split.settled(region, is_true_literal(text))
     :input(name) => @ask(region, :is_true(name))
   }
 }

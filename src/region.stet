@@ -184,17 +184,51 @@ fn Question.awaits(self, name: Str) -> Bool {
   }
 }
 
-// Returns the text or None that an input is all through the region, if it's been found to be one.
-fn Region.literal_of(self, name: Str) -> Text? {
+// Whether Python takes this text or None to be true.
+pub fn is_true_literal(literal: Str) -> Bool { literal != "None" and literal != "''" }
+
+// Returns the answer, if it's settled by this input being this text or None.
+fn Question.answer_for(self, name: Str, literal: Str) -> Bool? {
   claim every inputs: Inputs, x: Rational {
-    if result is some(literal) and @passes(inputs, x) { inputs.given(name) == :literal(literal) }
+    if result is some(is_so) and inputs.given(name) == :literal(literal) {
+      @answer(inputs, x) == is_so
+    }
+  }
+
+  match self {
+    :is_number(input) | :equals(input, _) if input == name => false
+    :converts(input, _) if input == name and not is_true_literal(literal) => false
+    :is_true(input) if input == name => is_true_literal(literal)
+    :matches(input, other) if input == name => other == literal
+    else => none
+  }
+}
+
+// Returns the answer, if it's settled by an input that's been found to be some text or None.
+fn Region.answer_to(self, question: Question) -> Bool? {
+  claim every inputs: Inputs, x: Rational {
+    if result is some(is_so) and @passes(inputs, x) { question.answer(inputs, x) == is_so }
   }
 
   for fact in @facts {
-    if fact.is_so and fact.question is :matches(input, literal) and input == name { return literal }
+    if fact.is_so
+        and fact.question is :matches(input, literal)
+        and question.answer_for(input, literal) is some(is_so) {
+      return is_so
+    }
   }
 
   none
+}
+
+// Whether the input plainly isn't this text or None.
+fn Region.rules_out(self, input: Str, literal: Str) -> Bool {
+  claim every inputs: Inputs, x: Rational {
+    if result and @holds(inputs, x) { inputs.given(input) != :literal(literal) }
+  }
+
+  @numbers.has(input)
+    or @facts.any(fact => fact.question.answer_for(input, literal) == not fact.is_so)
 }
 
 // Returns the part of the region where the question has this answer, or none if there's plainly no
@@ -206,18 +240,19 @@ pub fn Region.assuming(take self, question: Question, is_so: Bool, atoms: Atoms)
     }
   }
 
+  if @answer_to(question) is some(answer) { return @only_if(answer == is_so) }
+
   to_zero = (if is_so { Relation.equal } else { Relation.unequal }).to_zero()
   match question {
     :is_number(input) | :converts(input, _) if @numbers.has(input) => @only_if(is_so)
     :is_number(input) if is_so => (try @with_fact(question, true)).with_number(input, atoms)
     :is_true(input) if @numbers.has(input) =>
       @restricted(atoms.input(input), to_zero.complement(), atoms)
-    :is_true(input) | :converts(input, _) => {
+    :matches(input, literal) if @rules_out(input, literal) => @only_if(not is_so)
+    :is_true(input) | :converts(input, _) | :matches(input, _) => {
       region = try @with_fact(question, is_so)
       if region.is_zero(input) { region.assuming(:is_number(input), true, atoms) } else { region }
     }
-    :matches(input, literal) if @literal_of(input) is some(settled) =>
-      @only_if((literal == settled) == is_so)
     :are_same(known, other) if @numbers.has(known) =>
       @assuming(:equals(other, atoms.input(known)), is_so, atoms)
     :are_same(other, known) if @numbers.has(known) =>
@@ -242,14 +277,15 @@ fn Region.only_if(take self, is_possible: Bool) -> Region? {
   if is_possible { self } else { none }
 }
 
-// An input that's false and converts is zero, since no conversion reads empty text or None.
+// An input that's false is zero, unless it's empty text or None.
 fn Region.is_zero(self, input: Str) -> Bool {
   claim every inputs: Inputs, x: Rational {
-    if result and @passes(inputs, x) { inputs.is_number(input) }
+    if result and @holds(inputs, x) { inputs.is_number(input) }
   }
 
   @facts.has(Fact { question: :is_true(input), is_so: false })
-    and @facts.any(fact => fact.is_so and fact.question is :converts(name, _) and name == input)
+    and @rules_out(input, "None")
+    and @rules_out(input, "''")
 }
 
 fn Region.with_fact(take self, question: Question, is_so: Bool) -> Region? {
@@ -301,6 +337,7 @@ pub fn Region.after_arithmetic(take self, input: Str, atoms: Atoms) -> Region? {
     }
   }
 
+  if @answer_to(:is_number(input)) == false { return none }
   if @facts.any(fact => fact.question.awaits(input)) {
     return @assuming(:is_number(input), true, atoms)
   }
