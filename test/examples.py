@@ -273,6 +273,12 @@ def test_converting_text_leaves_the_input_as_it_was():
     same(type_error(reverse("def f(x, a): return x + float(a) + a").x_for, 5, "1"), "'1' isn't a number")
 
 
+def test_a_decimal_quotient_is_rounded_toward_zero():
+    back = reverse("from decimal import Decimal\ndef f(x, balance): return x + Decimal(balance) % 5")
+    same([back.x_for(0, balance) for balance in ("7", "-7")], [[-2], [2]])
+    same(reverse("from decimal import Decimal\ndef f(x): return x + -7 // Decimal('2')").x_for(0), [3])
+
+
 def test_the_battery_example():
     source = (pathlib.Path(__file__).parent / "../examples/battery.py").read_text()
     text = run(source, "backup_hours", "battery_wh").stdout
