@@ -4,6 +4,10 @@
 - **Should infinity count as a number?** It has no exact value, so `cap=math.inf` raises ValueError in
   the reverse function, though a script may accept it. As a default, it makes the parameter required.
   `None` can mean no cap.
+- **Should an input that's a Decimal be rounded as one?** Each input is taken as a fraction, even a
+  default. So for `a // 2` with `a=Decimal(-7)`, the reverse uses -4 where the script gets -3, with no
+  warning. It only matters for a negative quotient. Writing `Decimal(a) // 2` gets it right. The other
+  way is for the reverse to test each input's type, which doubles the cases that have `//` or `%`.
 
 ## Rules that must always hold
 1. Any answer that I put through the original formula gives exactly the result that I asked for.
@@ -32,6 +36,8 @@
 - `None`, empty text and zero are false, and other text is true. Text equals only the same text, so
   `"1"` isn't 1, and `None` equals only `None`.
 - `True` and `False` are 1 and 0. `float(x)`, `Fraction(x)` and `Decimal(x)` don't round.
+- `//` and `%` round toward zero on a Decimal that the script makes, as Python does, and otherwise
+  down. If `min` or `max` may pick either kind, a quotient that may be negative is refused.
 - Text that the script converts with `float`, `int`, `Fraction` or `Decimal` is the number that it
   spells. If the conversion can't read it as a finite number, the reverse raises TypeError, or if
   the text comes from the script or from `--set`, the step is refused.

@@ -3,11 +3,21 @@
 import ./algebra { Atoms, Known, Linear, Rounding }
 import ./fraction { Fraction }
 import ./inputs { Inputs }
+import ./numbers { Relation }
 import ./rational { Rational }
 import ./region { Region }
 import ./syntax { Operator }
 
-pub type Obstacle = product | divisor | rounding | power | exponent | free_exponent
+pub type Obstacle = product | divisor | rounding | power | exponent | free_exponent | either_kind
+
+// Whether Python holds a number as a Decimal, for which // and % round toward zero, and not down.
+// It may be either after min or max, if a Decimal can tie with a plain number.
+pub type Kind = plain | decimal | either
+
+// Returns the kind that arithmetic on the two gives.
+pub fn Kind.combined(self, other: Kind) -> Kind {
+  if self == :plain or other == :decimal { other } else { self }
+}
 
 const max_exponent = 10_000
 
@@ -19,6 +29,7 @@ pub fn Obstacle.reason(self, unknown: Str) -> Text {
     :power => "a power isn't linear in {unknown}"
     :exponent => "the exponent isn't a whole number between -{max_exponent} and {max_exponent}"
     :free_exponent => "the exponent depends on another input, which --set can fix"
+    :either_kind => "the quotient may be negative, and an operand may or may not be a Decimal"
   }
 }
 
@@ -36,6 +47,7 @@ spec fn exact_result(operator: Operator, a: Rational, b: Rational) -> Rational? 
 // Returns the result, and the part of the region where the step doesn't divide by zero.
 pub fn apply(
   operator: Operator,
+  kind: Kind,
   left: Linear,
   right: Linear,
   take region: Region,
@@ -72,7 +84,11 @@ pub fn apply(
     :divide => divide(left, right, region, edit atoms)
     :floor_divide | :modulo => {
       (safe, ratio) = try divide(left, right, region, edit atoms)
-      quotient = rounded(ratio, :floor, edit atoms)
+      quotient = rounded(ratio, if kind == :decimal { :truncate } else { :floor }, edit atoms)
+      if kind == :either and safe.restricted(ratio, Relation.below.to_zero(), atoms) is not none {
+        fail Obstacle.either_kind
+      }
+
       if operator == :floor_divide { return (safe, quotient) }
       (safe, left.minus(quotient.times(right.offset, edit atoms)))
     }

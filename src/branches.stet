@@ -1,7 +1,7 @@
 // Follows every way through a function with its chosen input unknown. Each if, cap and minimum
 // splits the region in two, until the result is one linear formula in each part.
 import ./algebra { Atoms, Linear, Rounding }
-import ./arithmetic
+import ./arithmetic { Kind }
 import ./fraction { Fraction }
 import ./inputs { Given, Inputs }
 import ./numbers { Relation }
@@ -33,7 +33,7 @@ pub type Culprit = input(Text) | literal(Text)
 pub data Refusal { site: Site, reason: Text }
 
 // Another input may be a number, text or None.
-type Value = number(Linear) | literal(Text) | input(Text)
+type Value = number(Linear, Kind) | literal(Text) | input(Text)
 type Locals = Map<Text, Value>
 
 // A list of outcomes has regions that don't overlap. They leave out the points at which Python
@@ -46,10 +46,15 @@ data Split { yes: List<Region> = [], no: List<Region> = [] }
 // What Python has for this value, when the chosen input is x.
 spec fn Value.given(self, inputs: Inputs, x: Rational) -> Given {
   match self {
-    :number(formula) => :number(formula.value(inputs, x))
+    :number(formula, _) => :number(formula.value(inputs, x))
     :literal(text) => :literal(text)
     :input(name) => inputs.given(name)
   }
+}
+
+// Another input is taken as a fraction, whatever the caller gives.
+fn Value.kind(self) -> Kind {
+  if self is :number(_, kind) { kind } else { :plain }
 }
 
 // Whether a point of the region is on just the side that it should be, and no other is on either.
@@ -73,7 +78,7 @@ pub type Constant = number(Fraction) | literal(Text)
 
 fn Constant.as_value(self) -> Value {
   match self {
-    :number(number) => :number(Linear.constant(number))
+    :number(number) => :number(Linear.constant(number), :plain)
     :literal(text) => :literal(text)
   }
 }
@@ -84,7 +89,7 @@ pub fn constant_value(script: Script, expr: Expr) -> Constant? {
   var explorer = Explorer { script, unknown: "", atoms: Atoms() }
   outcomes = explorer.evaluate(expr, Map(), Region.everywhere()) catch _ { return none }
   match (try outcomes.first()).value {
-    :number(number) => :number(try number.offset.as_constant())
+    :number(number, _) => :number(try number.offset.as_constant())
     :literal(text) => :literal(text)
     :input(_) => panic("there are no inputs outside a function")
   }
@@ -102,7 +107,7 @@ pub fn explore(
     locals[name] = if fixed.get(name) is some(constant) {
       constant.as_value()
     } else if name == unknown {
-      :number(Linear.unknown())
+      :number(Linear.unknown(), :plain)
     } else {
       _ = explorer.atoms.known(:input(name))  // Formulas list the inputs in this order.
       explorer.inputs.push(name)
@@ -131,7 +136,7 @@ fn Explorer.as_branch(self, site: Site, value: Value, take region: Region) -> Br
   }
 
   match value {
-    :number(formula) => Branch { site, region, formula }
+    :number(formula, _) => Branch { site, region, formula }
     :input(name) => Branch {
       site,
       region: try region.assuming(:is_number(name), true, @atoms),
@@ -205,7 +210,7 @@ fn Explorer.as_numbers(
     }
 
     match value {
-      :number(number) => operands.push(number)
+      :number(number, _) => operands.push(number)
       :input(name) => {
         if (copy rest).assuming(:is_number(name), false, @atoms) is some(part) {
           @misuses.push(Misuse { site, region: part, culprit: :input(name) })
@@ -236,14 +241,14 @@ fn Explorer.truth(self, region: Region, value: Value) -> Split {
   }
 
   match value {
-    :number(number) => @split(region, number, :unequal)
+    :number(number, _) => @split(region, number, :unequal)
     :literal(text) => Split.settled(region, is_true_literal(text))
     :input(name) => @ask(region, :is_true(name))
   }
 }
 
 fn truth_value(is_true: Bool) -> Value {
-  :number(Linear.constant(Fraction(if is_true { 1 } else { 0 })))
+  :number(Linear.constant(Fraction(if is_true { 1 } else { 0 })), :plain)
 }
 
 // Runs a block from each of these states, and returns the states that reach its end.
@@ -370,18 +375,21 @@ fn Explorer.evaluate(
   take region: Region,
 ) -> List<Outcome<Value>> fails Refusal {
   match expr.form {
-    :number(top, bottom) => only(region, :number(Linear.constant(Fraction.ratio(top, bottom))))
+    :number(top, bottom) =>
+      only(region, :number(Linear.constant(Fraction.ratio(top, bottom)), :plain))
     :literal(text) => only(region, :literal(text))
 
     // Python raises an error for a variable that has no value yet.
     :local(name) => if locals.get(name) is some(value) { only(region, value) } else { [] }
     :constant(name) => @constant(expr.site, name, region)
-    :negate(operand) => @evaluate_numbers(expr.site, [operand], locals, region).map(outcome => {
-      Outcome { region: outcome.region, value: Value.number(outcome.value[0].negated()) }
+    :negate(operand) => @evaluate_number(expr.site, operand, locals, region).map(outcome => {
+      (number, kind) = outcome.value
+      Outcome { region: outcome.region, value: Value.number(number.negated(), kind) }
     })
-    :rounded(rounding, operand) => @evaluate_numbers(expr.site, [operand], locals, region)
+    :rounded(rounding, operand) => @evaluate_number(expr.site, operand, locals, region)
       .map(outcome => {
-        Outcome { region: outcome.region, value: @rounded(expr.site, rounding, outcome.value[0]) }
+        whole = @rounded(expr.site, rounding, outcome.value.0)
+        Outcome { region: outcome.region, value: Value.number(whole, :plain) }
       })
     :arithmetic(first, steps) => @arithmetic(first, steps, locals, region)
     :comparison(first, links) => @comparison(expr.site, first, links, locals, region)
@@ -413,15 +421,17 @@ fn Explorer.evaluate_all(
   outcomes
 }
 
-fn Explorer.evaluate_numbers(
+fn Explorer.evaluate_number(
   edit self,
   site: Site,
-  exprs: [Expr],
+  expr: Expr,
   locals: Locals,
   take region: Region,
-) -> List<Outcome<List<Linear>>> fails Refusal {
-  @evaluate_all(exprs, locals, region)
-    .filter_map(each => @as_numbers(site, each.value, each.region))
+) -> List<Outcome<(Linear, Kind)>> fails Refusal {
+  @evaluate(expr, locals, region).filter_map(each => {
+    operands = try @as_numbers(site, [each.value], each.region)
+    Outcome { region: operands.region, value: (operands.value[0], each.value.kind()) }
+  })
 }
 
 fn Explorer.enter(edit self, site: Site, name: Str) fails Refusal {
@@ -499,18 +509,26 @@ fn Explorer.operate(
 ) -> List<Outcome<Value>> fails Refusal {
   operands = @as_numbers(step.site, [left, right], region) else return []
   (a, b) = (operands.value[0], operands.value[1])
-  applied = arithmetic.apply(step.operator, a, b, operands.region, edit @atoms) catch obstacle {
+  kind = left.kind().combined(right.kind())
+  applied = arithmetic.apply(
+    step.operator,
+    kind,
+    a,
+    b,
+    operands.region,
+    edit @atoms,
+  ) catch obstacle {
     fail Refusal { site: step.site, reason: obstacle.reason(@unknown) }
   }
 
-  if applied is some((safe, value)) { only(safe, :number(value)) } else { [] }
+  if applied is some((safe, value)) { only(safe, :number(value, kind)) } else { [] }
 }
 
-fn Explorer.rounded(edit self, site: Site, rounding: Rounding, number: Linear) -> Value
+fn Explorer.rounded(edit self, site: Site, rounding: Rounding, number: Linear) -> Linear
     fails Refusal {
-  :number(arithmetic.rounded(number, rounding, edit @atoms) catch obstacle {
+  arithmetic.rounded(number, rounding, edit @atoms) catch obstacle {
     fail Refusal { site, reason: obstacle.reason(@unknown) }
-  })
+  }
 }
 
 // A chain such as `0 < x < 10` stops at its first false link.
@@ -605,12 +623,12 @@ fn Explorer.equality(self, region: Region, left: Value, right: Value) -> Split {
   }
 
   match (left, right) {
-    (:number(a), :number(b)) => @compare_numbers(region, a, :equal, b)
+    (:number(a, _), :number(b, _)) => @compare_numbers(region, a, :equal, b)
     (:literal(a), :literal(b)) => Split.settled(region, a == b)
-    (:number(_), :literal(_)) | (:literal(_), :number(_)) => Split.settled(region, false)
+    (:number(_, _), :literal(_)) | (:literal(_), :number(_, _)) => Split.settled(region, false)
     (:input(a), :input(b)) if a == b => Split.settled(region, true)
     (:input(a), :input(b)) => @ask(region, if a < b { :are_same(a, b) } else { :are_same(b, a) })
-    (:input(name), :number(number)) | (:number(number), :input(name)) =>
+    (:input(name), :number(number, _)) | (:number(number, _), :input(name)) =>
       @ask(region, :equals(name, number))
     (:input(name), :literal(text)) | (:literal(text), :input(name)) =>
       @ask(region, :matches(name, text))
@@ -681,17 +699,39 @@ fn Explorer.builtin(
   }
 
   Outcome { region, value: arguments } = operands else return []
+  (first, kind) = (arguments[0], values[0].kind())
   match builtin {
-    :min => as_values(@extreme(arguments, :below, region))
-    :max => as_values(@extreme(arguments, :above, region))
-    :abs => as_values(@extreme([arguments[0], arguments[0].negated()], :above, region))
-    :convert(:int) => only(region, @rounded(site, :truncate, arguments[0]))
-    :convert(_) | :plus => only(region, :number(arguments[0]))
+    :min => @as_picked(@extreme(arguments, :below, region), values, arguments)
+    :max => @as_picked(@extreme(arguments, :above, region), values, arguments)
+    :abs => @extreme([first, first.negated()], :above, region)
+      .map(each => Outcome { region: each.region, value: Value.number(each.value, kind) })
+    :plus => only(region, :number(first, kind))
+    :round_to_units => only(region, :number(@rounded(site, :nearest, first), kind))
+    :convert(:int) => only(region, :number(@rounded(site, :truncate, first), :plain))
+    :convert(:decimal) => only(region, :number(first, :decimal))
+    :convert(:float | :fraction) => only(region, :number(first, :plain))
   }
 }
 
-fn as_values(outcomes: [Outcome<Linear>]) -> List<Outcome<Value>> {
-  outcomes.map(outcome => Outcome { region: outcome.region, value: Value.number(outcome.value) })
+// Gives each winner of a min or a max the kind of the values that it may be.
+fn Explorer.as_picked(
+  self,
+  winners: [Outcome<Linear>],
+  values: [Value],
+  numbers: [Linear],
+) -> List<Outcome<Value>> {
+  is_mixed = values.any(value => value.kind() != values[0].kind())
+  winners.map(winner => {
+    var possible = List<Kind>()
+    for at, number in numbers {
+      is_beaten =
+        is_mixed and @compare_numbers(winner.region, number, :equal, winner.value).yes.is_empty()
+      if not is_beaten { possible.push_unique(values[at].kind()) }
+    }
+
+    kind = if possible is [sure] { sure } else { Kind.either }
+    Outcome { region: winner.region, value: Value.number(winner.value, kind) }
+  })
 }
 
 // Does as `as_numbers` does for one input, but also accepts text that the conversion reads.

@@ -111,13 +111,13 @@ def written_number(text):
 
 
 def converted_text(text, name):
-    """Returns the number that the named conversion reads from the text, without rounding it."""
+    """Returns the named conversion of the number that it reads from the text, without rounding."""
     number = written_number(text)
     try:
         CONVERSIONS[name][1](text)
     except (ValueError, ArithmeticError):
         raise Unsupported("it can't be read as a finite number")
-    return number
+    return Form.builtin(BUILTINS[name], [Expr(Site(0, text), number)])
 
 
 def readings(text):
@@ -344,12 +344,12 @@ class Scope:
 
 
 def rounded_to_places(site, value, places):
-    """Returns round(value * 10 ** places) / 10 ** places."""
+    """Returns round(value * 10 ** places, 0) / 10 ** places."""
     def combine(left, operator, right):
         return Expr(site, Form.arithmetic(left, [Step(site, operator, right)]))
 
     scale = combine(Expr(site, Form.number(10, 1)), Operator.power, places)
-    whole = Expr(site, Form.rounded(Rounding.nearest, combine(value, Operator.multiply, scale)))
+    whole = Expr(site, Form.builtin(Builtin.round_to_units, [combine(value, Operator.multiply, scale)]))
     return combine(whole, Operator.divide, scale).form
 
 

@@ -31,8 +31,8 @@ pub type Form =
 
 pub type Operator = add | subtract | multiply | divide | floor_divide | modulo | power
 
-// `plus` is the sign in `+a`.
-pub type Builtin = min | max | abs | plus | convert(Conversion)
+// `plus` is the sign in `+a`. `round_to_units` is `round(a, 0)`, which leaves a Decimal a Decimal.
+pub type Builtin = min | max | abs | plus | round_to_units | convert(Conversion)
 
 // Each of these reads text too. Only `int` changes a number, since arithmetic is exact.
 pub table Conversion | python: Str {

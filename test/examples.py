@@ -279,6 +279,15 @@ def test_a_decimal_quotient_is_rounded_toward_zero():
     same(reverse("from decimal import Decimal\ndef f(x): return x + -7 // Decimal('2')").x_for(0), [3])
 
 
+def test_a_quotient_is_refused_if_a_tie_decides_how_it_is_rounded():
+    source = "from decimal import Decimal\ndef f(x, a): return x + min(Decimal(a), CAP) // 2"
+    back = reverse(source.replace("CAP", "7"))
+    same([back.x_for(0, a) for a in (-7, 7, 9)], [[3], [-3], [-3]])
+    same(run(source.replace("CAP", "-7"), "f", "x").stderr,
+         "backward: script.py:2: can't reverse `min(Decimal(a), -7) // 2`: "
+         "the quotient may be negative, and an operand may or may not be a Decimal\n")
+
+
 def test_the_battery_example():
     source = (pathlib.Path(__file__).parent / "../examples/battery.py").read_text()
     text = run(source, "backup_hours", "battery_wh").stdout
