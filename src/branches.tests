@@ -180,6 +180,17 @@ test "a script's own max is followed, unless the built-in one may have been used
     == "max(2, 3): the script sets max in more than one place"
 }
 
+test "a name is refused if Python may find another meaning for it, or none" {
+  expect refusal("return A", "A = round(2.7)\nfrom math import floor as round")
+    == "round(2.7): the script sets round in more than one place"
+  expect refusal("return math.floor(2.7)")
+    == "math.floor(2.7): it calls a function whose reverse isn't known"
+  expect refusal("return B", "A, B, C = *(), 1, *(2, 3)")
+    == "B: it isn't an input, a variable or a constant of this script"
+  expect refusal("return x\nfrom overrides import *")
+    == "def f(x): ...: an `import *` may have replaced f"
+}
+
 test "the script's own text is the number that a conversion reads from it" {
   before = "from decimal import Decimal\nRATE = '0.5'\ndef g(count=' 3'): return int(count)"
   expect results("return x * Decimal(RATE) + g() + int('1')", before) == "3 7/2 4 9/2 5 11/2 6"
