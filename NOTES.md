@@ -46,8 +46,9 @@
 - A default that can't be worked out from the script becomes a required parameter.
 - An input named like something that the module needs, such as `Range` or `math`, gains an underscore.
 - A name from outside the function has to be set just once, by a plain top-level assignment, `def`
-  or import. After an `import *`, no such name is trusted. Changes made at run time, as through
-  `globals()` or by another module, aren't seen.
+  or import. If the script has an `import *`, no such name is trusted, and nor is a function above
+  it. Changes made at run time, as through `globals()`, an attribute or another module, aren't seen.
+  Nor is an error that would stop the script from loading.
 - Loops, recursion, decorators and calls such as `print` are refused. A step is refused even if its
   value is never used, but not if it plainly can't be reached. One that only text or `None` in
   another input can reach is refused too.

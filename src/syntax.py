@@ -82,13 +82,27 @@ def names_bound(tree):
             pending.extend(ast.iter_child_nodes(node))
 
 
+def position(node):
+    return node.lineno, node.col_offset
+
+
 def builtins_replaced_late(tree):
-    """Yields each built-in name that's used above the script's own definition, where it may mean either."""
+    """Yields each built-in name that's used above the script's own definition or import, where it may mean either."""
     for node in tree.body:
-        if isinstance(node, DEFINITIONS) and hasattr(builtins, node.name):
-            uses = (inner for inner in ast.walk(tree) if isinstance(inner, ast.Name) and inner.id == node.name)
-            if any(use.lineno < node.lineno for use in uses):
-                yield node.name
+        if isinstance(node, DEFINITIONS):
+            names = [node.name]
+        elif isinstance(node, (ast.Import, ast.ImportFrom)):
+            names = names_bound(node)
+        else:
+            continue
+        for name in filter(is_builtin, names):
+            uses = (inner for inner in ast.walk(tree) if isinstance(inner, ast.Name) and inner.id == name)
+            if any(position(use) < position(node) for use in uses):
+                yield name
+
+
+def is_builtin(name):
+    return hasattr(builtins, name)
 
 
 def imported_names(tree):
@@ -134,6 +148,7 @@ class Module:
         self.tables = {(table.get_name(), table.get_lineno()): table
                        for table in symtable.symtable(text, "script", "exec").get_children()}
         self.imports = dict(imported_names(self.tree))
+        self.stars = [node for node in ast.walk(self.tree) if isinstance(node, ast.alias) and node.name == "*"]
         self.functions = {node.name: node for node in self.tree.body
                           if isinstance(node, (ast.FunctionDef, ast.AsyncFunctionDef))}
         self.constants = {}
@@ -170,7 +185,7 @@ class Module:
         """Refuses a name from outside the function, unless it can only mean one thing."""
         if self.binding_counts[name] > 1:
             raise Unsupported(f"the script sets {name} in more than one place")
-        if self.binding_counts["*"]:
+        if self.stars:
             raise Unsupported(f"an `import *` may have replaced {name}")
 
     def function(self, node):
@@ -186,6 +201,8 @@ class Module:
     def check_plain(self, node):
         if self.binding_counts[node.name] > 1:
             raise Unsupported(f"the script sets {node.name} in more than one place")
+        if any(position(star) > position(node) for star in self.stars):
+            raise Unsupported(f"an `import *` may have replaced {node.name}")
         if node.decorator_list:
             raise Unsupported("a decorator may change what it returns")
         if isinstance(node, ast.AsyncFunctionDef) or node.name in self.generators:
@@ -339,7 +356,10 @@ class Scope:
             return module and f"{module}.{node.attr}"
         if isinstance(node, ast.Name) and node.id not in self.local_names:
             self.module.check_stable(node.id)
-            return self.module.imports.get(node.id) if self.module.binding_counts[node.id] else node.id
+            if self.module.binding_counts[node.id]:
+                return self.module.imports.get(node.id)
+            if is_builtin(node.id):
+                return node.id
         return None
 
 
@@ -395,7 +415,8 @@ def assignments(node):
     pairs = []
     for target in node.targets if isinstance(node, ast.Assign) else [node.target]:
         is_parallel = (isinstance(target, ast.Tuple) and isinstance(node.value, ast.Tuple)
-                       and len(target.elts) == len(node.value.elts))
+                       and len(target.elts) == len(node.value.elts)
+                       and not any(isinstance(item, ast.Starred) for item in node.value.elts))
         pairs += zip(target.elts, node.value.elts) if is_parallel else [(target, node.value)]
     if not all(isinstance(target, ast.Name) for target, _ in pairs):
         raise Unsupported("it doesn't give each name a value of its own")
