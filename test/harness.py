@@ -4,10 +4,13 @@ import pathlib
 import subprocess
 import types
 
+TIME_LIMIT = 90  # seconds
+
 
 def run(source, *arguments):
     pathlib.Path("script.py").write_text(source)
-    return subprocess.run([os.environ["PROGRAM"], "script.py", *arguments], capture_output=True, text=True)
+    command = [os.environ["PROGRAM"], "script.py", *arguments]
+    return subprocess.run(command, capture_output=True, text=True, timeout=TIME_LIMIT)
 
 
 def load(text):

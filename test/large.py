@@ -34,3 +34,6 @@ same(savings.x_for(1, 0.01), [Fraction(100, 101) ** 120])
 
 digits = reverse(function("x", ["return x * 1.0001 ** 10000"]))
 same(digits.x_for(1), [Fraction(10000, 10001) ** 10000])
+
+years = "YEAR_0 = 100\n" + "".join(f"YEAR_{n + 1} = YEAR_{n} + YEAR_{n} * 0.05\n" for n in range(40))
+same(reverse(years + function("x", ["return x / YEAR_40"])).x_for(1), [100 * Fraction(21, 20) ** 40])
