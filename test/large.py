@@ -1,8 +1,9 @@
 #!/usr/bin/env python3
 """Reverses functions that are far longer than a person would write, and checks a few answers."""
+import random
 from fractions import Fraction
 
-from harness import reverse, same, type_error
+from harness import load, reverse, same, type_error
 
 
 def function(parameters, lines):
@@ -37,3 +38,12 @@ same(digits.x_for(1), [Fraction(10000, 10001) ** 10000])
 
 years = "YEAR_0 = 100\n" + "".join(f"YEAR_{n + 1} = YEAR_{n} + YEAR_{n} * 0.05\n" for n in range(40))
 same(reverse(years + function("x", ["return x / YEAR_40"])).x_for(1), [100 * Fraction(21, 20) ** 40])
+
+# Python works out each constant once, however the later ones use it.
+for seed in range(10):
+    rng, constants = random.Random(seed), "def mean(a, b): return (a + b) // 2\nC0, C1, C2 = 1, 2, 3\n"
+    for n in range(3, 300):
+        step = rng.choice(["{} + {}", "max({}, {} + 1)", "mean({}, {})", "{} % 7 + 1 if {} else 5", "{} and {}"])
+        constants += f"C{n} = {step.format(*(f'C{n - rng.randint(1, 3)}' for _ in range(2)))}\n"
+    source = constants + function("x, a=C298", ["return C299 + a - x"])
+    same(reverse(source).x_for(0), [load(source).f(0)])
