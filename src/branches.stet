@@ -70,6 +70,7 @@ type Explorer {
   entered: List<Text> = [],  // The script's definitions that are being worked out.
   inputs: List<Text> = [],   // The other inputs that aren't fixed.
   misuses: List<Misuse> = [],
+  constants: Map<Text, Value> = Map(),  // Those that have been worked out.
 }
 
 pub data Explored { branches: List<Branch>, misuses: List<Misuse>, atoms: Atoms }
@@ -444,10 +445,15 @@ fn Explorer.enter(edit self, site: Site, name: Str) fails Refusal {
 
 fn Explorer.constant(edit self, site: Site, name: Str, take region: Region) -> List<Outcome<Value>>
     fails Refusal {
+  if @constants.get(name) is some(value) { return only(region, value) }
+
   @enter(site, name)
   script = @script
   outcomes = @evaluate(script.constants[name], Map(), region)
   _ = @entered.pop()
+
+  // It sees no inputs, so it has this value in every region.
+  if outcomes is [outcome] { @constants[name] = outcome.value }
   outcomes
 }
 
