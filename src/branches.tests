@@ -202,3 +202,11 @@ test "text isn't read by a conversion that Python would refuse it for" {
   expect refusal("return {call}", "from decimal import Decimal")
     == "{call}: it can't be read as a finite number"
 }
+
+test "a power that's built up in steps is refused, and doesn't overflow" {
+  steps = each("\n a = a ** 10000".repeat(5), "\n a *= a".repeat(70))
+  expect explore_source("def f(x, a):{steps}\n return x * a") fails Refusal {
+    reason: "it takes another input to a power beyond 10000",
+    ..,
+  }
+}
