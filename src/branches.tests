@@ -210,3 +210,27 @@ test "a power that's built up in steps is refused, and doesn't overflow" {
     ..,
   }
 }
+
+type Exponent = Int where -120 <= it <= 120 and it != 0
+type Growth = raise(Exponent) | square | times_first | over_first
+
+test "a power is refused at the step that takes it past the limit" (steps: List<Growth>) {
+  base = each("a", "a + 1", "round(a)")
+  var source = "def f(x, a):\n first = y = {base}", power = 1, line: Int? = none
+  for at, step in steps {
+    (text, next) = match step {
+      :raise(exponent) => ("y **= {exponent}", power * exponent)
+      :square => ("y *= y", power * 2)
+      :times_first => ("y *= first", power + 1)
+      :over_first => ("y /= first", power - 1)
+    }
+
+    source.add("\n {text}")
+    if line is none { power = next }
+    if line is none and power.abs() > 10_000 { line = at + 3 }
+  }
+
+  var refused: Int? = none
+  _ = explore_source("{source}\n return x * y") catch Refusal(e) { refused = e.site.line }
+  expect refused == line
+}
