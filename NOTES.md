@@ -52,5 +52,6 @@
 - Loops, recursion, decorators and calls such as `print` are refused. A step is refused even if its
   value is never used, but not if it plainly can't be reached. One that only text or `None` in
   another input can reach is refused too.
-- Also refused: nesting more than 50 levels deep, an exponent beyond 10,000 either way, and a number
-  written with an exponent of six digits or more.
+- Also refused: nesting more than 50 levels deep, an exponent beyond 10,000 either way, steps that
+  build up such a power of another input, and a number written with an exponent of six digits or
+  more.

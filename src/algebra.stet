@@ -216,6 +216,10 @@ fn Known.has_atoms_below(self, limit: Size) -> Bool {
   @terms.all(term => term.factors.all(factor => factor.atom < limit))
 }
 
+fn Known.has_power_beyond(self, limit: Int) -> Bool {
+  @terms.any(term => term.factors.any(factor => factor.power.abs() > limit))
+}
+
 pub fn Known.constant_part(self) -> Fraction {
   if @terms.first() is some(term) and term.factors.is_empty() {
     term.coefficient
@@ -496,6 +500,10 @@ pub fn Linear.unknown() -> Linear {
 pub fn Linear.flat(take offset: Known) -> Linear { Linear { slope: Known.zero(), offset } }
 pub fn Linear.constant(value: Fraction) -> Linear { Linear.flat(Known.constant(value)) }
 pub fn Linear.is_flat(self) -> Bool { @slope.is_zero() }
+
+pub fn Linear.has_power_beyond(self, limit: Int) -> Bool {
+  @slope.has_power_beyond(limit) or @offset.has_power_beyond(limit)
+}
 
 pub fn Linear.plus(self, other: Linear) -> Linear {
   claim every inputs: Inputs, x: Rational {

@@ -19,7 +19,7 @@ pub fn Kind.combined(self, other: Kind) -> Kind {
   if self == :plain or other == :decimal { other } else { self }
 }
 
-const max_exponent = 10_000
+pub const max_exponent = 10_000
 
 pub fn Obstacle.reason(self, unknown: Str) -> Text {
   match self {

@@ -1,7 +1,7 @@
 // Follows every way through a function with its chosen input unknown. Each if, cap and minimum
 // splits the region in two, until the result is one linear formula in each part.
 import ./algebra { Atoms, Linear, Rounding }
-import ./arithmetic { Kind }
+import ./arithmetic { Kind, max_exponent }
 import ./fraction { Fraction }
 import ./inputs { Given, Inputs }
 import ./numbers { Relation }
@@ -527,7 +527,17 @@ fn Explorer.operate(
     fail Refusal { site: step.site, reason: obstacle.reason(@unknown) }
   }
 
-  if applied is some((safe, value)) { only(safe, :number(value, kind)) } else { [] }
+  (safe, value) = applied else return []
+
+  // Step by step, a power could otherwise outgrow an Int.
+  if value.has_power_beyond(max_exponent) {
+    fail Refusal {
+      site: step.site,
+      reason: "it takes another input to a power beyond {max_exponent}",
+    }
+  }
+
+  only(safe, :number(value, kind))
 }
 
 fn Explorer.rounded(edit self, site: Site, rounding: Rounding, number: Linear) -> Linear
