@@ -288,6 +288,14 @@ def test_a_quotient_is_refused_if_a_tie_decides_how_it_is_rounded():
          "the quotient may be negative, and an operand may or may not be a Decimal\n")
 
 
+def test_a_name_may_be_spelled_as_it_is_in_the_script():
+    micro = "\N{MICRO SIGN}"  # Python reads this as a Greek mu.
+    source = f"def {micro}f({micro}x, {micro}): return {micro}x * {micro}"
+    result = run(source, f"{micro}f", f"{micro}x", "--set", f"{micro}=2")
+    same(result.stderr, "Every target can be reached.\n")
+    same(eval(f"{micro}x_for(6)", vars(load(result.stdout))), [3])
+
+
 def test_the_battery_example():
     source = (pathlib.Path(__file__).parent / "../examples/battery.py").read_text()
     text = run(source, "backup_hours", "battery_wh").stdout
