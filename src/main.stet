@@ -5,6 +5,7 @@
 import cli
 import io
 import system
+import unicode
 import ./branches { Refusal }
 import ./derive { BadRequest, Request }
 import ./syntax { Assignment, InvalidPython, Syntax }
@@ -32,9 +33,12 @@ Options is cli.Cli {
   out as "-o --out FILE"
 }
 
+// Python reads names in this form, so that a micro sign and a Greek mu are the same letter.
+fn read_name(name: Str) -> Text { unicode.nfkc(name) }
+
 fn read_setting(setting: Setting) -> Assignment {
   (name, some(value)) = setting.cut('=') else panic("a Setting has an equals sign")
-  Assignment { name, value: Syntax.parse_value(value) }
+  Assignment { name: read_name(name), value: Syntax.parse_value(value) }
 }
 
 fn run(options: Options) {
@@ -58,8 +62,8 @@ fn run(options: Options) {
   }
 
   reversal = derive.derive(Syntax.parse(source), Request {
-    function: options.function,
-    unknown: options.unknown,
+    function: read_name(options.function),
+    unknown: read_name(options.unknown),
     settings: options.settings.map(setting => read_setting(setting)),
   })
 
