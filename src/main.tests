@@ -80,6 +80,8 @@ test "a mistake in --set is explained" with scenarios {
     expect run_command("{set} price=1 --set price=2") == failure(2, "price is set twice")
     expect run_command("{set} price=5O")
       == failure(1, "s.py:8: can't reverse `units * price`: it uses text or None as a number")
+    expect run_command("{set} price=1e100000")
+      == failure(2, "price can't be set to 1e100000: its exponent is too large")
     expect run_command("{set} price").stderr.contains("needs a name and a value")
   })
 }
