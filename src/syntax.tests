@@ -70,3 +70,11 @@ test "what isn't Python is reported" {
   expect Syntax.parse("x\0") fails InvalidPython { .. }
   expect Syntax.parse("# coding: hex\nx") fails InvalidPython { .. }
 }
+
+test "a value from the command line is text just if it isn't written as a number" {
+  digits = each("", "-", " +") + each("0", "1_0", "2.", ".5", "2.5")
+  exponent = each("", "e5", "E-99999", "e000000007", "e100000", "E-100_000", "e+12345678 ")
+  expect Syntax.parse_value(digits + exponent).form is not :literal(_)
+  expect Syntax.parse_value("code" + digits + exponent).form is :literal(_)
+  expect Syntax.parse_value(digits + exponent + "th").form is :literal(_)
+}
