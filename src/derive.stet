@@ -72,6 +72,10 @@ fn fixed_inputs(script: Script, request: Request, names: [Text]) -> Map<Text, Co
     }
 
     if fixed.has(name) { fail BadRequest { message: "{name} is set twice" } }
+    if value.form is :unsupported(reason) {
+      fail BadRequest { message: "{name} can't be set to {value.site.excerpt}: {reason}" }
+    }
+
     fixed[name] =
       branches.constant_value(script, value) else panic("a setting is a number or a literal")
   }

@@ -36,6 +36,10 @@ class Unsupported(Exception):
     """Holds the reason, which goes into the tree in place of the node."""
 
 
+class TooLarge(Unsupported):
+    """The text is a number, but it would take too long to work out."""
+
+
 def parse(source):
     try:
         with warnings.catch_warnings(action="ignore"):
@@ -53,6 +57,8 @@ def parse(source):
 def parse_value(text):
     try:
         form = written_number({"True": "1", "False": "0"}.get(text, text))
+    except TooLarge as reason:
+        form = Form.unsupported(str(reason))
     except Unsupported:
         form = Form.literal(text if text == "None" else ascii(text))
     return Expr(Site(0, text), form)
@@ -116,8 +122,8 @@ def imported_names(tree):
 
 def written_number(text):
     """Returns a number's value as it's written, so that 0.1 is a tenth."""
-    if re.search(r"[eE][-+]?0*[1-9]\d{5}", text.replace("_", "")):
-        raise Unsupported("its exponent is too large")
+    if re.fullmatch(r"[-+]?(\d+(\.\d*)?|\.\d+)[eE][-+]?0*[1-9]\d{5,}", text.replace("_", "").strip()):
+        raise TooLarge("its exponent is too large")
     try:
         return Form.number(*Fraction(text).as_integer_ratio())
     except (ValueError, ZeroDivisionError):

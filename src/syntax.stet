@@ -81,5 +81,6 @@ pub port Syntax {
   parse(source: [u8]) readonly -> Script fails InvalidPython
 
   // Reads a value from the command line: a number such as 0.9 or 2/3, True, False, None or text.
+  // A number that's too large is `unsupported`.
   parse_value(text: Str) readonly -> Expr
 }
