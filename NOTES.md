@@ -2,12 +2,16 @@
 
 ## Open questions
 - **Should infinity count as a number?** It has no exact value, so `cap=math.inf` raises ValueError in
-  the reverse function, though a script may accept it. As a default, it makes the parameter required.
-  `None` can mean no cap.
+  the reverse function, though a script may accept it. That's an exception to rule 6. As a default, it
+  makes the parameter required, in a step it's refused, and `--set cap=inf` is text. `None` can mean no
+  cap. The other way is to allow it in comparisons, `min` and `max`, which adds cases for each cap.
 - **Should an input that's a Decimal be rounded as one?** Each input is taken as a fraction, even a
   default. So for `a // 2` with `a=Decimal(-7)`, the reverse uses -4 where the script gets -3, with no
   warning. It only matters for a negative quotient. Writing `Decimal(a) // 2` gets it right. The other
   way is for the reverse to test each input's type, which doubles the cases that have `//` or `%`.
+- **Should `--set` have a way to give text that looks like a number?** `--set volts=12` is the number,
+  so a script's `volts == "12"` is false, with no warning. For now, leave that input as a parameter.
+  The other way is to read quotes, as in `--set volts='"12"'`.
 
 ## Rules that must always hold
 1. Any answer that I put through the original formula gives exactly the result that I asked for.

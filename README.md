@@ -59,8 +59,9 @@ That exits with 1. A bad command line, invalid Python or trouble with a file exi
   `math.floor`, `ceil` and `trunc`.
 - Testing whether another input is true, or equals a number, text, `None` or another input.
 
-Each way through the function gets a case. A thousand tiers take about five seconds, but each
-independent yes-or-no input doubles the size of the output, so `--set` those that you know.
+Each way through the function gets a case. A thousand tiers at fixed points take a few seconds. If
+the points move with another input, so do eighty, and two hundred take minutes. Each independent
+yes-or-no input doubles the size of the output. So `--set` the inputs that you know.
 
 ## What's proved, and what's tested
 
@@ -91,15 +92,17 @@ The proofs don't rule out a crash. These are only tested:
 - Reading the script without running it, and what each name means.
 - Taking the steps in order, with the right operands: variables, `if`, `and`, `or`, helper
   functions, constants, defaults and `--set`.
-- Rounding, `//`, `%`, powers, and the number that's read from text.
-- That a step which can't be reversed is refused, and named with its line.
+- Rounding, `//`, `%`, powers, which numbers are Decimals, and the number that's read from text.
+- That a step which can't be reversed is refused, and named with its line. Also that a function
+  isn't refused needlessly, as for a step that no input reaches.
 - That a branch rules out a zero divisor before it divides. Also that a case or a check which takes
   an input for a number, without testing it, only applies after a check that does test it.
 - That the command's list has every unreachable target when no other input is left.
 - The Python that's written, with its helpers, which sort the answers and join ranges that touch.
 
-Four scripts in test/ reverse random functions. They run each original in Python's own fractions,
-on a grid and at, beside and between the ends of every answer.
+Seven scripts in test/ reverse random functions. The first five run each original in Python's own
+fractions, on a grid and at, beside and between the ends of every answer. The last two run it as
+it's written.
 
 | Script | Functions | What they have |
 |-|-:|-|
@@ -107,5 +110,8 @@ on a grid and at, beside and between the ends of every answer.
 | random_inputs.py | 200 | other inputs that may be text or `None` |
 | random_scripts.py | 300 | constants, helper functions, defaults and `--set` |
 | random_refusals.py | 400 | one step that can't be reversed, which has to be named if it's reached |
+| random_conditions.py | 300 | a step behind tests of other inputs, which is refused only if it's reached |
+| random_decimals.py | 300 | `//` and `%` on a mix of ints and Decimals |
+| random_names.py | 600 | names that are set and imported in any order |
 
 src/inputs.stet and src/rational.stet have the terms that the claims use, and src/proofs/ the lemmas.
