@@ -288,6 +288,44 @@ def test_a_quotient_is_refused_if_a_tie_decides_how_it_is_rounded():
          "the quotient may be negative, and an operand may or may not be a Decimal\n")
 
 
+def test_an_input_that_is_a_decimal_is_rounded_as_one():
+    source = """
+from decimal import Decimal
+
+def bill(hours, balance=Decimal("-7"), credit=0):
+    return hours * 10 + (balance - credit) // 2
+"""
+    result = run(source, "bill", "hours")
+    assert "depending on balance" in result.stderr
+    back = load(result.stdout)
+    same(back.hours_for(97), [10])
+    same(back.hours_for(97, Decimal(7)), [Fraction(47, 5)])
+    same(back.hours_for(97, -7, Decimal(6)), [Fraction(103, 10)])
+    same(back.hours_for(97, -7, 6), [Fraction(52, 5)])
+    for plain in -7, -7.0, Fraction(-7):
+        same(back.hours_for(97, plain), [Fraction(101, 10)])
+    same(load(run(source, "bill", "hours", "--set", "balance=-7").stdout).hours_for(97), [Fraction(101, 10)])
+
+
+def test_a_default_that_is_a_decimal_stays_exact():
+    for default, total in ("Decimal(-22) / 3", Fraction(-31, 3)), ("min(Decimal(-7), -7)", -10), ("min(-7, Decimal(-7))", -11):
+        same(reverse(f"from decimal import Decimal\ndef f(x, a={default}): return a + a // 2 - x").x_for(0), [total])
+
+
+def test_a_tie_gives_the_first_input_whether_or_not_it_is_a_decimal():
+    back = reverse("def f(x, a, b): return min(a, b) // 2 - x")
+    same([back.x_for(0, Decimal(-7), b) for b in (-9, -7, 0)], [[-5], [-3], [-3]])
+    same([back.x_for(0, -7, Decimal(b)) for b in (-9, -7, 0)], [[-4], [-4], [-4]])
+
+    back = reverse("def f(x, a): return min(x, a) // 2 if x >= a else 0")
+    same([back.x_for(target, Decimal(-7)) for target in (-4, -3)], [[-7], [back.Range(above=-7)]])
+
+
+def test_a_quotient_of_constants_may_still_be_an_exponent():
+    back = reverse("def f(x, a): return 2 ** (max(a, -5) // 2) - x if a <= -5 else x")
+    same([back.x_for(0, a) for a in (-5, Decimal(-5), Decimal(-6))], [[Fraction(1, 8)], [Fraction(1, 4)], [Fraction(1, 8)]])
+
+
 def test_a_name_may_be_spelled_as_it_is_in_the_script():
     micro = "\N{MICRO SIGN}"  # Python reads this as a Greek mu.
     source = f"def {micro}f({micro}x, {micro}): return {micro}x * {micro}"
