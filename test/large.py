@@ -1,6 +1,7 @@
 #!/usr/bin/env python3
 """Reverses functions that are far longer than a person would write, and checks a few answers."""
 import random
+from decimal import Decimal
 from fractions import Fraction
 
 from harness import load, reverse, same, type_error
@@ -29,6 +30,10 @@ pairs = reverse(function("x, load, " + ", ".join(f"a{n}, b{n}" for n in range(10
                          [*(f"if a{n} == b{n}: x += {2 ** n}" for n in range(10)), "return x / load"]))
 same(pairs.x_for(1000, 2, *["north", "north"] * 9, None, 0), [2000 - 511])
 same(type_error(pairs.x_for, 1000, "2", *[None] * 20), "'2' isn't a number")
+
+halves = reverse(function("x, " + ", ".join(f"a{n}" for n in range(40)),
+                          [*(f"x += a{n} // 2" for n in range(40)), "return x"]))
+same(halves.x_for(0, *[-7, Decimal(-7)] * 20), [20 * (4 + 3)])
 
 savings = reverse(function("x, rate", ["x = x + x * rate"] * 120 + ["return x"]))
 same(savings.x_for(1, 0.01), [Fraction(100, 101) ** 120])

@@ -9,6 +9,7 @@ import itertools
 import random
 import re
 import sys
+from decimal import Decimal
 from fractions import Fraction
 
 from harness import load, run, same
@@ -18,7 +19,7 @@ OPERANDS = ["a", "b", "2", "3", "-7", "Decimal(a)", "Decimal(b)", "Decimal('2')"
 STEPS = [*["(K // K)", "(K % K)"] * 3, "(K + K)", "(K - K)", "(K * K)", "(K / Decimal(4))", "(K ** 1)", "(-K)", "(+K)",
          "abs(K)", "min(K, K)", "max(K, K)", "(K or K)", "(K if a < b else K)", "(K < K)", "keep(K)", "Decimal(K)",
          "int(K)", "round(K)", "round(K, 1)", "math.floor(K)"]
-VALUES = [-7, -2, 0, 2, 3]
+VALUES = [-7, -2, 0, 2, 3, Decimal(-7), Decimal(2)]
 
 
 def expression(rng, depth):
