@@ -5,10 +5,6 @@
   the reverse function, though a script may accept it. That's an exception to rule 6. As a default, it
   makes the parameter required, in a step it's refused, and `--set cap=inf` is text. `None` can mean no
   cap. The other way is to allow it in comparisons, `min` and `max`, which adds cases for each cap.
-- **Should an input that's a Decimal be rounded as one?** Each input is taken as a fraction, even a
-  default. So for `a // 2` with `a=Decimal(-7)`, the reverse uses -4 where the script gets -3, with no
-  warning. It only matters for a negative quotient. Writing `Decimal(a) // 2` gets it right. The other
-  way is for the reverse to test each input's type, which doubles the cases that have `//` or `%`.
 - **Should `--set` have a way to give text that looks like a number?** `--set volts=12` is the number,
   so a script's `volts == "12"` is false, with no warning. For now, leave that input as a parameter.
   The other way is to read quotes, as in `--set volts='"12"'`.
@@ -40,8 +36,12 @@
 - `None`, empty text and zero are false, and other text is true. Text equals only the same text, so
   `"1"` isn't 1, and `None` equals only `None`.
 - `True` and `False` are 1 and 0. `float(x)`, `Fraction(x)` and `Decimal(x)` don't round.
-- `//` and `%` round toward zero on a Decimal that the script makes, as Python does, and otherwise
-  down. If `min` or `max` may pick either kind, a quotient that may be negative is refused.
+- `//` and `%` round toward zero on a Decimal, as Python does, and otherwise down. The Decimal may
+  come from the script, a default or the call, and whatever is worked out from it is one too, even
+  with a float or a Fraction, which Python wouldn't allow. The chosen input and a `--set` number are
+  never Decimals.
+- Of equal numbers, `min` and `max` give the first. But if a Decimal that the script makes can tie
+  with a number that may not be one, a quotient that may be negative is refused.
 - Text that the script converts with `float`, `int`, `Fraction` or `Decimal` is the number that it
   spells. If the conversion can't read it as a finite number, the reverse raises TypeError, or if
   the text comes from the script or from `--set`, the step is refused.

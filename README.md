@@ -41,6 +41,9 @@ arithmetic on text or `None`, or put it in order, both functions raise TypeError
     >>> battery_wh_for(10, load_watts="400")
     TypeError: '400' isn't a number
 
+If an input is a Decimal, as a default or on a call, `//` and `%` round it toward zero, as the script
+does.
+
 A step that can't be reversed is named, and nothing is written:
 
     $ tmp/main examples/battery.py backup_hours load_watts
@@ -100,8 +103,8 @@ The proofs don't rule out a crash. These are only tested:
 - That the command's list has every unreachable target when no other input is left.
 - The Python that's written, with its helpers, which sort the answers and join ranges that touch.
 
-Seven scripts in test/ reverse random functions. The first five run each original in Python's own
-fractions, on a grid and at, beside and between the ends of every answer. The last two run it as
+Eight scripts in test/ reverse random functions. The first five run each original in Python's own
+fractions, on a grid and at, beside and between the ends of every answer. The last three run it as
 it's written.
 
 | Script | Functions | What they have |
@@ -112,6 +115,7 @@ it's written.
 | random_refusals.py | 400 | one step that can't be reversed, which has to be named if it's reached |
 | random_conditions.py | 300 | a step behind tests of other inputs, which is refused only if it's reached |
 | random_decimals.py | 300 | `//` and `%` on a mix of ints and Decimals |
+| random_decimal_inputs.py | 200 | the same on inputs and defaults, with ties in `min` and `max` |
 | random_names.py | 600 | names that are set and imported in any order |
 
 src/inputs.stet and src/rational.stet have the terms that the claims use, and src/proofs/ the lemmas.

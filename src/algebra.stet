@@ -4,6 +4,7 @@ part proofs/algebra_lemmas, proofs/atom_values
 
 import ./fraction { Fraction }
 import ./inputs { Inputs }
+import ./kind { Sources }
 import ./rational { Rational, whole }
 
 pub table Rounding | mode: Round | python: Str {
@@ -17,6 +18,7 @@ pub table Rounding | mode: Round | python: Str {
 pub type Atom =
   | input(Text)  // The number that another input is, or that the script reads from its text.
   | rounded(Rounding, Known)
+  | quotient(Known, Sources)  // A ratio that's rounded toward zero for a Decimal, or else down.
   | sum(Known)  // A sum that's a factor. Products are never multiplied out, so formulas stay small.
 
 // Each atom is stored once, after those that it's made from, and is named by its position.
@@ -101,7 +103,7 @@ spec fn Atom.agrees_with(self, inputs: Inputs, id: Size) -> Bool {
   match self {
     :input(name) => not inputs.undefined.has(id)
       and if inputs.given(name) is :number(number) { inputs.value_of(id) == number } else { true }
-    :rounded(_, _) => true
+    :rounded(_, _) | :quotient(_, _) => true
     :sum(sum) => inputs.value_of(id) == sum.value(inputs)
       and inputs.undefined.has(id) != sum.is_defined(inputs)
   }

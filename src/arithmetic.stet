@@ -3,21 +3,13 @@
 import ./algebra { Atoms, Known, Linear, Rounding }
 import ./fraction { Fraction }
 import ./inputs { Inputs }
+import ./kind { Kind, Sources }
 import ./numbers { Relation }
 import ./rational { Rational }
 import ./region { Region }
 import ./syntax { Operator }
 
 pub type Obstacle = product | divisor | rounding | power | exponent | free_exponent | either_kind
-
-// Whether Python holds a number as a Decimal, for which // and % round toward zero, and not down.
-// It may be either after min or max, if a Decimal can tie with a plain number.
-pub type Kind = plain | decimal | either
-
-// Returns the kind that arithmetic on the two gives.
-pub fn Kind.combined(self, other: Kind) -> Kind {
-  if self == :plain or other == :decimal { other } else { self }
-}
 
 pub const max_exponent = 10_000
 
@@ -44,7 +36,10 @@ spec fn exact_result(operator: Operator, a: Rational, b: Rational) -> Rational? 
   }
 }
 
-// Returns the result, and the part of the region where the step doesn't divide by zero.
+// What a step gives in one part of a region.
+pub data Piece { region: Region, formula: Linear }
+
+// The pieces cover the part of the region where the step doesn't divide by zero.
 pub fn apply(
   operator: Operator,
   kind: Kind,
@@ -52,19 +47,19 @@ pub fn apply(
   right: Linear,
   take region: Region,
   edit atoms: Atoms,
-) -> (Region, Linear)? fails Obstacle {
+) -> List<Piece> fails Obstacle {
   spec is_basic = operator is :add | :subtract | :multiply | :divide
   claim every inputs: Inputs, x: Rational {
     if succeeds and is_basic and atoms.agree_with(inputs) {
       if not region.holds(inputs, x) {
-        not (result is some((safe, _)) and safe.holds(inputs, x))
+        every piece in result { not piece.region.holds(inputs, x) }
       } else if left.is_defined(inputs) and right.is_defined(inputs) {
         match exact_result(operator, left.value(inputs, x), right.value(inputs, x)) {
-          some(number) => result is some((safe, formula))
-            and safe.holds(inputs, x)
-            and formula.is_defined(inputs)
-            and formula.value(inputs, x) == number
-          none => not (result is some((safe, _)) and safe.holds(inputs, x))
+          some(number) => result is [piece]
+            and piece.region.holds(inputs, x)
+            and piece.formula.is_defined(inputs)
+            and piece.formula.value(inputs, x) == number
+          none => every piece in result { not piece.region.holds(inputs, x) }
         }
       }
     }
@@ -75,25 +70,71 @@ pub fn apply(
   claim if operator is :multiply { fails == not (left.is_flat() or right.is_flat()) }
   claim if operator is :divide { fails == not right.is_flat() }
 
-  match operator {
+  (safe, formula) = match operator {
     :add => (region, left.plus(right))
     :subtract => (region, left.minus(right))
     :multiply if right.is_flat() => (region, left.times(right.offset, edit atoms))
     :multiply if left.is_flat() => (region, right.times(left.offset, edit atoms))
     :multiply => fail Obstacle.product
-    :divide => divide(left, right, region, edit atoms)
+    :divide => divide(left, right, region, edit atoms) else return []
     :floor_divide | :modulo => {
-      (safe, ratio) = try divide(left, right, region, edit atoms)
-      quotient = rounded(ratio, if kind == :decimal { :truncate } else { :floor }, edit atoms)
-      if kind == :either and safe.restricted(ratio, Relation.below.to_zero(), atoms) is not none {
-        fail Obstacle.either_kind
-      }
-
-      if operator == :floor_divide { return (safe, quotient) }
-      (safe, left.minus(quotient.times(right.offset, edit atoms)))
+      (nonzero, ratio) = divide(left, right, region, edit atoms) else return []
+      pieces = quotients(ratio, kind, nonzero, edit atoms)
+      if operator == :floor_divide { return pieces }
+      return pieces.map(piece => {
+        Piece { ..piece, formula: left.minus(piece.formula.times(right.offset, edit atoms)) }
+      })
     }
-    :power => power(left, right, region, edit atoms)
+    :power => power(left, right, region, edit atoms) else return []
   }
+
+  [Piece { region: safe, formula }]
+}
+
+// Rounds a ratio as // does for this kind of number.
+fn quotients(ratio: Linear, kind: Kind, region: Region, edit atoms: Atoms) -> List<Piece>
+    fails Obstacle {
+  formula = rounded(ratio, if kind is :decimal { :truncate } else { :floor }, edit atoms)
+  match kind {
+    :either(_) if region.restricted(ratio, Relation.below.to_zero(), atoms) is not none =>
+      fail Obstacle.either_kind
+    :follows(sources) if not sources.is_empty() =>
+      quotients_by_call(ratio, sources, region, edit atoms)
+    else => [Piece { region, formula }]
+  }
+}
+
+// Leaves the way of rounding to the reverse function, so that each // doesn't double its cases.
+fn quotients_by_call(
+  ratio: Linear,
+  sources: Sources,
+  region: Region,
+  edit atoms: Atoms,
+) -> List<Piece> fails Obstacle {
+  (down, toward_zero) = (rounded(ratio, :floor, edit atoms), rounded(ratio, :truncate, edit atoms))
+  if down == toward_zero { return [Piece { region, formula: down }] }
+
+  // An atom can't depend on the unknown, so a tie that does is settled here.
+  if sources.gaps().first_where(gap => not gap.is_flat()) is some(gap) {
+    return by_zero(gap, region, atoms).flat_map(((part, is_tied)) => {
+      quotients(ratio, :follows(sources.settled(gap, is_tied)), part, edit atoms)
+    })
+  }
+
+  quotient = Linear.flat(atoms.known(:quotient(ratio.offset, sources)))
+  if ratio.offset.as_constant() is none { return [Piece { region, formula: quotient }] }
+
+  // A constant stays one, since a later step may need that, as an exponent does.
+  by_zero(quotient.minus(down), region, atoms).map(((part, is_down)) => {
+    Piece { region: part, formula: if is_down { down } else { toward_zero } }
+  })
+}
+
+// Divides a region by whether the value is zero.
+fn by_zero(value: Linear, region: Region, atoms: Atoms) -> List<(Region, Bool)> {
+  [Relation.equal, Relation.unequal].filter_map(relation => {
+    (try region.restricted(value, relation.to_zero(), atoms), relation == :equal)
+  })
 }
 
 fn divide(left: Linear, right: Linear, region: Region, edit atoms: Atoms) -> (Region, Linear)?

@@ -1,9 +1,10 @@
 // Follows every way through a function with its chosen input unknown. Each if, cap and minimum
 // splits the region in two, until the result is one linear formula in each part.
 import ./algebra { Atoms, Linear, Rounding }
-import ./arithmetic { Kind, max_exponent }
+import ./arithmetic { max_exponent }
 import ./fraction { Fraction }
 import ./inputs { Given, Inputs }
+import ./kind { Kind }
 import ./numbers { Relation }
 import ./rational { Rational }
 import ./region { Question, Region, is_true_literal }
@@ -52,9 +53,12 @@ spec fn Value.given(self, inputs: Inputs, x: Rational) -> Given {
   }
 }
 
-// Another input is taken as a fraction, whatever the caller gives.
 fn Value.kind(self) -> Kind {
-  if self is :number(_, kind) { kind } else { :plain }
+  match self {
+    :number(_, kind) => kind
+    :input(name) => Kind.of_input(name)
+    :literal(_) => Kind.plain()
+  }
 }
 
 // Whether a point of the region is on just the side that it should be, and no other is on either.
@@ -75,11 +79,12 @@ type Explorer {
 
 pub data Explored { branches: List<Branch>, misuses: List<Misuse>, atoms: Atoms }
 
-pub type Constant = number(Fraction) | literal(Text)
+pub type Constant = number(Fraction) | decimal(Fraction) | literal(Text)
 
 fn Constant.as_value(self) -> Value {
   match self {
-    :number(number) => :number(Linear.constant(number), :plain)
+    :number(number) => :number(Linear.constant(number), Kind.plain())
+    :decimal(number) => :number(Linear.constant(number), :decimal)
     :literal(text) => :literal(text)
   }
 }
@@ -90,6 +95,7 @@ pub fn constant_value(script: Script, expr: Expr) -> Constant? {
   var explorer = Explorer { script, unknown: "", atoms: Atoms() }
   outcomes = explorer.evaluate(expr, Map(), Region.everywhere()) catch _ { return none }
   match (try outcomes.first()).value {
+    :number(number, kind) if kind.is_decimal() => :decimal(try number.offset.as_constant())
     :number(number, _) => :number(try number.offset.as_constant())
     :literal(text) => :literal(text)
     :input(_) => panic("there are no inputs outside a function")
@@ -108,7 +114,7 @@ pub fn explore(
     locals[name] = if fixed.get(name) is some(constant) {
       constant.as_value()
     } else if name == unknown {
-      :number(Linear.unknown(), :plain)
+      :number(Linear.unknown(), Kind.plain())
     } else {
       _ = explorer.atoms.known(:input(name))  // Formulas list the inputs in this order.
       explorer.inputs.push(name)
@@ -249,7 +255,7 @@ fn Explorer.truth(self, region: Region, value: Value) -> Split {
 }
 
 fn truth_value(is_true: Bool) -> Value {
-  :number(Linear.constant(Fraction(if is_true { 1 } else { 0 })), :plain)
+  :number(Linear.constant(Fraction(if is_true { 1 } else { 0 })), Kind.plain())
 }
 
 // Runs a block from each of these states, and returns the states that reach its end.
@@ -377,7 +383,7 @@ fn Explorer.evaluate(
 ) -> List<Outcome<Value>> fails Refusal {
   match expr.form {
     :number(top, bottom) =>
-      only(region, :number(Linear.constant(Fraction.ratio(top, bottom)), :plain))
+      only(region, :number(Linear.constant(Fraction.ratio(top, bottom)), Kind.plain()))
     :literal(text) => only(region, :literal(text))
 
     // Python raises an error for a variable that has no value yet.
@@ -390,7 +396,7 @@ fn Explorer.evaluate(
     :rounded(rounding, operand) => @evaluate_number(expr.site, operand, locals, region)
       .map(outcome => {
         whole = @rounded(expr.site, rounding, outcome.value.0)
-        Outcome { region: outcome.region, value: Value.number(whole, :plain) }
+        Outcome { region: outcome.region, value: Value.number(whole, Kind.plain()) }
       })
     :arithmetic(first, steps) => @arithmetic(first, steps, locals, region)
     :comparison(first, links) => @comparison(expr.site, first, links, locals, region)
@@ -516,7 +522,7 @@ fn Explorer.operate(
   operands = @as_numbers(step.site, [left, right], region) else return []
   (a, b) = (operands.value[0], operands.value[1])
   kind = left.kind().combined(right.kind())
-  applied = arithmetic.apply(
+  pieces = arithmetic.apply(
     step.operator,
     kind,
     a,
@@ -527,17 +533,15 @@ fn Explorer.operate(
     fail Refusal { site: step.site, reason: obstacle.reason(@unknown) }
   }
 
-  (safe, value) = applied else return []
-
   // Step by step, a power could otherwise outgrow an Int.
-  if value.has_power_beyond(max_exponent) {
+  if pieces.any(piece => piece.formula.has_power_beyond(max_exponent)) {
     fail Refusal {
       site: step.site,
       reason: "it takes another input to a power beyond {max_exponent}",
     }
   }
 
-  only(safe, :number(value, kind))
+  pieces.map(piece => Outcome { region: piece.region, value: Value.number(piece.formula, kind) })
 }
 
 fn Explorer.rounded(edit self, site: Site, rounding: Rounding, number: Linear) -> Linear
@@ -723,9 +727,9 @@ fn Explorer.builtin(
       .map(each => Outcome { region: each.region, value: Value.number(each.value, kind) })
     :plus => only(region, :number(first, kind))
     :round_to_units => only(region, :number(@rounded(site, :nearest, first), kind))
-    :convert(:int) => only(region, :number(@rounded(site, :truncate, first), :plain))
+    :convert(:int) => only(region, :number(@rounded(site, :truncate, first), Kind.plain()))
     :convert(:decimal) => only(region, :number(first, :decimal))
-    :convert(:float | :fraction) => only(region, :number(first, :plain))
+    :convert(:float | :fraction) => only(region, :number(first, Kind.plain()))
   }
 }
 
@@ -736,16 +740,9 @@ fn Explorer.as_picked(
   values: [Value],
   numbers: [Linear],
 ) -> List<Outcome<Value>> {
-  is_mixed = values.any(value => value.kind() != values[0].kind())
+  kinds = values.map(value => value.kind())
   winners.map(winner => {
-    var possible = List<Kind>()
-    for at, number in numbers {
-      is_beaten =
-        is_mixed and @compare_numbers(winner.region, number, :equal, winner.value).yes.is_empty()
-      if not is_beaten { possible.push_unique(values[at].kind()) }
-    }
-
-    kind = if possible is [sure] { sure } else { Kind.either }
+    kind = Kind.picked(kinds, numbers, winner.value, winner.region, @atoms)
     Outcome { region: winner.region, value: Value.number(winner.value, kind) }
   })
 }

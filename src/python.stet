@@ -6,6 +6,7 @@
 import big { Integer }
 import ./algebra { Atoms, Factor, Known, Linear, Term }
 import ./fraction { Fraction }
+import ./kind { Sources }
 import ./numbers { Bound, Range }
 import ./region { Condition, Exclusion, Fact, Region }
 import ./reverse { End, Limit, Span }
@@ -13,8 +14,9 @@ import ./syntax { Conversion }
 
 // The names that a function's body uses, which an input mustn't hide.
 const reserved: List<Text> = [
-  "Fraction", "Range", "_check_inputs", "_common", "_converts", "_differing", "_exact", "_gaps",
-  "_is_number", "_not_a_number", "_number", "_same", "_solve", "_tidy", "math", "round",
+  "Fraction", "Range", "_any_decimal", "_check_inputs", "_common", "_converts", "_differing",
+  "_exact", "_gaps", "_is_number", "_not_a_number", "_number", "_quotient", "_same", "_solve",
+  "_tidy", "math", "round",
 ]
 
 // Gives out names, and remembers which atoms have been written, so that they can be prepared.
@@ -71,8 +73,12 @@ pub fn Namespace.preparation(edit self) -> List<Text> {
         "_number({name}{tested.join("")})"
       }
       :rounded(rounding, value) =>
-        @unless_undefined("Fraction({rounding.python}({@known(value)}))", value)
-      :sum(sum) => @unless_undefined(@known(sum), sum)
+        @unless_undefined("Fraction({rounding.python}({@known(value)}))", [value])
+      :quotient(ratio, sources) => @unless_undefined(
+        "_quotient({@known(ratio)}, {@decimal_test(sources)})",
+        [ratio] + sources.gaps().map(gap => gap.offset),
+      )
+      :sum(sum) => @unless_undefined(@known(sum), [sum])
     }
 
     lines.push("{name} = {value}")
@@ -81,10 +87,21 @@ pub fn Namespace.preparation(edit self) -> List<Text> {
   @given_names.map((input, name) => "{name} = {@input(input)}") + lines.reversed()
 }
 
+fn Namespace.decimal_test(edit self, sources: Sources) -> Text {
+  var tests = sources.ties.map(tie => {
+    "({@decimal_test(tie.if_tied)} if {@linear(tie.gap)} == 0 else {@decimal_test(tie.otherwise)})"
+  })
+
+  given = sources.inputs.map(input => @given(input))
+  if not given.is_empty() { tests.insert(0, "_any_decimal({given.join(", ")})") }
+  if tests.is_empty() { "False" } else { tests.join(" or ") }
+}
+
 // A definition comes before the conditions, so it may divide by zero. No case that applies then
 // reads it, but it mustn't raise an error.
-fn Namespace.unless_undefined(edit self, value: Str, part: Known) -> Text {
-  divisors = Set.of(factors_in(part).filter(factor => factor.power < 0).map(factor => factor.atom))
+fn Namespace.unless_undefined(edit self, value: Str, parts: [Known]) -> Text {
+  factors = parts.flat_map(part => factors_in(part))
+  divisors = Set.of(factors.filter(factor => factor.power < 0).map(factor => factor.atom))
   if divisors.is_empty() { return value }
   "{value} if {divisors.map(atom => "{@atom(atom)} != 0").join(" and ")} else Fraction(0)"
 }
@@ -103,7 +120,7 @@ fn Namespace.atom(edit self, atom: Size) -> Text {
   name = match @atoms.all[atom] {
     :input(input) => @input(input)
     :sum(sum) if @is_simple(sum) => return "({@known(sum)})"
-    :sum(_) | :rounded(_, _) => @fresh("part_{atom}")
+    :sum(_) | :rounded(_, _) | :quotient(_, _) => @fresh("part_{atom}")
   }
 
   @named_atoms[atom] = name
@@ -119,6 +136,11 @@ fn integer(value: Integer) -> Text {
 pub fn constant(value: Fraction) -> Text {
   if value.is_whole() { return integer(value.numerator) }
   "Fraction({integer(value.numerator)}, {integer(value.denominator)})"
+}
+
+pub fn decimal(value: Fraction) -> Text {
+  if value.is_whole() { return "Decimal({integer(value.numerator)})" }
+  "_DecimalDefault({integer(value.numerator)}, {integer(value.denominator)})"
 }
 
 data Addend { is_negative: Bool, text: Text }

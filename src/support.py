@@ -3,6 +3,13 @@ from decimal import Decimal
 from fractions import Fraction
 
 
+class _DecimalDefault(Fraction):
+    """A default that's a Decimal in the script. Unlike a real one, it can be exactly a third."""
+
+
+# The functions go here.
+
+
 class Range:
     """Every number between two ends, as in Range(above=0, at_most=5). A missing end is infinite."""
 
@@ -74,6 +81,15 @@ def _number(given, *conversions):
     if _is_number(given):
         return _exact(given)
     return next((_read(given, each) for each in conversions if _converts(given, each)), Fraction(0))
+
+
+def _any_decimal(*given):
+    return any(isinstance(each, (Decimal, _DecimalDefault)) for each in given)
+
+
+def _quotient(ratio, is_decimal):
+    """Rounds as // does: toward zero for a Decimal, and otherwise down."""
+    return Fraction(math.trunc(ratio) if is_decimal else math.floor(ratio))
 
 
 def _same(first, second):

@@ -26,8 +26,9 @@ pub fn write_module(reversal: Reversal) -> Text {
   summary = "The reverse of {reversal.function}() for {reversal.unknown}, written by backward."
   notes =
     reversal.fixed.map((name, value) => "# This is only for {name} = {written(value)}.\n").join("")
-  (imports, some(helpers)) = support.cut_text("\n\n\n") else panic("support.py begins with imports")
-  header = "{quotes}{summary}\n\n{reach_report(reversal)}\n{quotes}\n{notes}{imports}\n"
+  (prelude, some(helpers)) = support.cut_text("\n\n\n# The functions go here.\n\n\n")
+    else panic("support.py has a place for the functions")
+  header = "{quotes}{summary}\n\n{reach_report(reversal)}\n{quotes}\n{notes}{prelude}\n"
   var parts: List<Text> = [header, reverse_function(reversal), unreachable_function(reversal)]
   if not reversal.checks.is_empty() { parts.push(check_function(reversal)) }
   parts.push(helpers)
@@ -167,6 +168,7 @@ fn parameters(inputs: [Input], names: Namespace) -> List<Text> {
 fn written(value: Constant) -> Text {
   match value {
     :number(number) => python.constant(number)
+    :decimal(number) => python.decimal(number)
     :literal(text) => text
   }
 }

@@ -56,8 +56,9 @@ def test_inputs_may_have_any_names():
 
 def test_an_input_may_be_named_like_anything_in_the_module():
     source = """
+import math
 def read(v): return float(v)
-def nearest(v): return round(v)
+def nearest(v): return round(v) + math.floor(v)
 def f(x, NAME, a, b):
     if x == a or a == b or not NAME: return 7
     if x * NAME > 1 and x < 9: return nearest(NAME) + NAME // 2
@@ -71,7 +72,7 @@ def f(x, NAME, a, b):
     expected = outcomes(load(text))
     written_part = ast.parse(text.partition("class Range")[0])
     names = {node.id for node in ast.walk(written_part) if isinstance(node, ast.Name)}
-    assert {"math", "round", "_solve", "_differing", "_converts", "_same", "_not_a_number", "given_a"} <= names
+    assert {"math", "round", "_solve", "_differing", "_converts", "_quotient", "_same", "_not_a_number", "given_a"} <= names
     for name in names - {"a", "b"}:
         same(outcomes(reverse(source.replace("NAME", name))), expected)
 
