@@ -1,11 +1,12 @@
 #!/usr/bin/env python3
 """Calls reverse functions whose answers were worked out by hand."""
 import ast
+import math
 import pathlib
 from decimal import Decimal
 from fractions import Fraction
 
-from harness import load, reverse, run, same, type_error
+from harness import load, raised, reverse, run, same, type_error
 
 
 def test_answers_are_exact():
@@ -325,6 +326,57 @@ def test_a_tie_gives_the_first_input_whether_or_not_it_is_a_decimal():
 def test_a_quotient_of_constants_may_still_be_an_exponent():
     back = reverse("def f(x, a): return 2 ** (max(a, -5) // 2) - x if a <= -5 else x")
     same([back.x_for(0, a) for a in (-5, Decimal(-5), Decimal(-6))], [[Fraction(1, 8)], [Fraction(1, 4)], [Fraction(1, 8)]])
+
+
+def test_a_cap_may_be_infinite():
+    back = reverse("def f(x, cap): return min(x / 100, cap)")
+    for cap in math.inf, Decimal("Infinity"):
+        same((back.x_for(10, cap), back.unreachable_targets(cap)), ([1000], []))
+        same((back.x_for(10, -cap), back.unreachable_targets(-cap)), ([], [back.Range()]))
+
+
+def test_infinity_is_true_and_equals_only_infinity_of_the_same_sign():
+    back = reverse("def f(x, a, b): return x + (a == b) + 2 * (a >= b) + 4 * (not a) + 8 * (-a == abs(b))")
+    pairs = (math.inf, Decimal("Infinity")), (math.inf, -math.inf), (-math.inf, math.inf), (math.inf, 10 ** 400)
+    same([back.x_for(8, *pair) for pair in pairs], [[5], [6], [0], [6]])
+    same(reverse("def f(x, a, b): return x + (a == b)").x_for(8, math.inf, "inf"), [8])
+
+
+def test_arithmetic_on_an_infinite_input_is_a_type_error():
+    source = """
+def hours(wh, cap, used):
+    if used:
+        cap = cap - used
+    return min(wh / 100, cap)
+"""
+    result = run(source, "hours", "wh")
+    assert "depending on cap" in result.stderr
+    back = load(result.stdout)
+    same(back.wh_for(8, 10, 2), [back.Range(at_least=800)])
+    same(back.wh_for(8, math.inf, 0), [800])
+    same(type_error(back.wh_for, 8, math.inf, 2), "can't do arithmetic on infinity")
+    same(type_error(back.unreachable_targets, math.inf, 2), "can't do arithmetic on infinity")
+
+    for step in "a * 0", "a / 0", "a ** 1", "1 / -a", "abs(a) + 1", "max(a, 1) // 2", "round(a)", "float(a)", "int(+a)":
+        back = reverse(f"def f(x, a):\n if x == 1 / 3: unused = {step}\n return x")
+        same(type_error(back.x_for, 5, math.inf), "can't do arithmetic on infinity")
+
+
+def test_arithmetic_that_only_an_infinite_chosen_input_would_reach_is_no_error():
+    back = reverse("def f(x, free, fee): return (x - free) * 2 + fee if x > free else 0")
+    for fee in 1, math.inf, None:
+        same([back.x_for(target, math.inf, fee) for target in (0, 5)], [[back.Range()], []])
+        same(back.unreachable_targets(math.inf, fee), [back.Range(below=0), back.Range(above=0)])
+    same(type_error(back.x_for, 0, -math.inf, 1), "can't do arithmetic on infinity")
+
+
+def test_an_infinite_target_and_nan_are_value_errors():
+    back = reverse("def f(x, cap): return min(x, cap)")
+    for kind in float, Decimal:
+        for target in "inf", "-inf", "nan":
+            raised(ValueError, back.x_for, kind(target), math.inf)
+        raised(ValueError, back.x_for, 1, kind("nan"))
+        raised(ValueError, back.unreachable_targets, kind("nan"))
 
 
 def test_a_name_may_be_spelled_as_it_is_in_the_script():

@@ -1,4 +1,5 @@
 """Runs the built program on a script, and loads the module that it writes."""
+import functools
 import os
 import pathlib
 import subprocess
@@ -30,10 +31,13 @@ def same(actual, expected):
     assert actual == expected, f"expected {expected!r}, but got {actual!r}"
 
 
-def type_error(call, *arguments, **named):
-    """Returns the message of the TypeError that the call has to raise."""
+def raised(error_type, call, /, *arguments, **named):
+    """Returns the message of the error that the call has to raise."""
     try:
         result = call(*arguments, **named)
-    except TypeError as error:
+    except error_type as error:
         return str(error)
-    raise AssertionError(f"expected a TypeError for {arguments} and {named}, but got {result!r}")
+    raise AssertionError(f"expected a {error_type.__name__} for {arguments} and {named}, but got {result!r}")
+
+
+type_error = functools.partial(raised, TypeError)
