@@ -1,5 +1,6 @@
 #!/usr/bin/env python3
 """Reverses functions that are far longer than a person would write, and checks a few answers."""
+import math
 import random
 from decimal import Decimal
 from fractions import Fraction
@@ -30,6 +31,10 @@ pairs = reverse(function("x, load, " + ", ".join(f"a{n}, b{n}" for n in range(10
                          [*(f"if a{n} == b{n}: x += {2 ** n}" for n in range(10)), "return x / load"]))
 same(pairs.x_for(1000, 2, *["north", "north"] * 9, None, 0), [2000 - 511])
 same(type_error(pairs.x_for, 1000, "2", *[None] * 20), "'2' isn't a number")
+
+limits = reverse(function("x, " + ", ".join(f"top{n}" for n in range(60)),
+                          [*(f"if x < top{n}: return x + {n}" for n in range(60))]))
+same(limits.x_for(100, *[-math.inf] * 30, *[math.inf] * 30), [70])
 
 halves = reverse(function("x, " + ", ".join(f"a{n}" for n in range(40)),
                           [*(f"x += a{n} // 2" for n in range(40)), "return x"]))

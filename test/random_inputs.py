@@ -97,7 +97,7 @@ class Watched:
         return self.like(self.value / other, self.slope / other)
 
     def compare(self, relation, other):
-        if other is None or isinstance(other, str):
+        if not isinstance(other, (int, Fraction, Watched)):
             return relation(self.value, other)
         difference = self - other
         if difference.slope:
