@@ -1,35 +1,35 @@
 # Notes
 
 ## Open questions
-- **Should infinity count as a number?** It has no exact value, so `cap=math.inf` raises ValueError in
-  the reverse function, though a script may accept it. That's an exception to rule 6. As a default, it
-  makes the parameter required, in a step it's refused, and `--set cap=inf` is text. `None` can mean no
-  cap. The other way is to allow it in comparisons, `min` and `max`, which adds cases for each cap.
 - **Should `--set` have a way to give text that looks like a number?** `--set volts=12` is the number,
   so a script's `volts == "12"` is false, with no warning. For now, leave that input as a parameter.
   The other way is to read quotes, as in `--set volts='"12"'`.
 
 ## Rules that must always hold
-1. Any answer that I put through the original formula gives exactly the result that I asked for.
+1. Any answer that I put through the original formula gives exactly the result that I asked for,
+   whatever kind of number each other input is.
 2. No answer is lost: a flat stretch comes back as one whole range, with the right ends, and
    separate solutions are all kept.
 3. A target is never called unreachable if some input reaches it, and every unreachable target can
-   be listed. What the command prints holds when the other inputs are text or `None` too.
+   be listed. What the command prints holds when the other inputs are infinite, text or `None` too.
 4. A step that can't be reversed is named with its line, and no reverse function is written.
 5. My script is only read. It's never run or overwritten.
 6. Whatever values my script accepts for its other inputs, defaults included, the reverse accepts too,
-   except as rule 7 says, and its answers are exact and complete.
+   except NaN and as rules 7 and 8 say, and its answers are exact and complete.
 7. If some value of the chosen input would make the script do arithmetic on text or `None`, or put it
    in order, the reverse raises TypeError, whatever the target. That never looks like "no answer".
    It goes for `"a" + "b"` and `"a" < "b"` too, though Python allows them.
+8. Arithmetic on infinity never looks like "no answer" either. It follows the rule for text, and the
+   message says that infinity is the trouble. Rounding and conversions count as arithmetic.
 
 ## Other rules
 - A decimal in the script means what is written, so `0.1` is a tenth, and not the nearest float.
-- The chosen input may be any fraction that the script accepts, even a negative one. An annotation
-  such as `int` is ignored.
+- The chosen input may be any fraction that the script accepts, even a negative one, but never
+  infinity. An annotation such as `int` is ignored.
 - Dividing by the chosen input is refused.
-- Where the original raises an error, or returns text or `None`, it has no result, so that input is
-  never an answer. An `assert` counts. What's in the message of a `raise` or an `assert` is ignored.
+- Where the original raises an error, or returns infinity, text or `None`, it has no result, so that
+  input is never an answer. An `assert` counts. What's in the message of a `raise` or an `assert` is
+  ignored.
 - Arithmetic on text or `None` that comes from the script or from `--set` is refused. If it plainly
   takes text or `None` in another input to get there, the reverse raises TypeError instead.
 - `min([a])` and `max([a])` give `a` as it is, even if it's text or `None`.
@@ -46,6 +46,10 @@
   spells. If the conversion can't read it as a finite number, the reverse raises TypeError, or if
   the text comes from the script or from `--set`, the step is refused.
 - The reverse function reads a float as it prints, so a target of `0.1` is a tenth.
+- An infinite target raises ValueError. So does NaN, as a target or an input, unless that input is
+  only tested for truth, or against text or `None`.
+- Infinity is true, and equals only infinity of the same sign. `+a` counts as a change of sign, but
+  `a * -1` is arithmetic.
 - A `--set` value that isn't a number, `True`, `False` or `None` is text.
 - A default that can't be worked out from the script becomes a required parameter.
 - An input named like something that the module needs, such as `Range` or `math`, gains an underscore.

@@ -41,6 +41,11 @@ arithmetic on text or `None`, or put it in order, both functions raise TypeError
     >>> battery_wh_for(10, load_watts="400")
     TypeError: '400' isn't a number
 
+Another input may also be infinite, as a float or a Decimal, so `cap=math.inf` means no cap. Infinity
+can be compared, tested for truth, changed in sign, and given to `min`, `max` and `abs`. **There's no
+other arithmetic, rounding or conversion on it,** even where Python has one, as in `cap - used`. If
+some value of the chosen input gets to such a step, both functions raise TypeError.
+
 If an input is a Decimal, as a default or on a call, `//` and `%` round it toward zero, as the script
 does.
 
@@ -103,7 +108,7 @@ The proofs don't rule out a crash. These are only tested:
 - That the command's list has every unreachable target when no other input is left.
 - The Python that's written, with its helpers, which sort the answers and join ranges that touch.
 
-Eight scripts in test/ reverse random functions. The first five run each original in Python's own
+Nine scripts in test/ reverse random functions. The first six run each original in Python's own
 fractions, on a grid and at, beside and between the ends of every answer. The last three run it as
 it's written.
 
@@ -111,6 +116,7 @@ it's written.
 |-|-:|-|
 | random_formulas.py | 300 | numbers only |
 | random_inputs.py | 200 | other inputs that may be text or `None` |
+| random_infinities.py | 200 | caps and limits that may be infinite |
 | random_scripts.py | 300 | constants, helper functions, defaults and `--set` |
 | random_refusals.py | 400 | one step that can't be reversed, which has to be named if it's reached |
 | random_conditions.py | 300 | a step behind tests of other inputs, which is refused only if it's reached |

@@ -7,7 +7,7 @@ import ./inputs { Given, Inputs }
 import ./kind { Kind }
 import ./numbers { Relation }
 import ./rational { Rational }
-import ./region { Question, Region, is_true_literal }
+import ./region { Need, Question, Region, is_true_literal }
 import ./syntax {
   Alternative, Arm, Assignment, Builtin, Conversion, Expr, Function, Link, Parameter, Script, Site,
   Statement, Step,
@@ -26,7 +26,8 @@ pub spec fn Branch.is_guarded(self, inputs: Inputs) -> Bool {
     or (@region.is_defined(inputs) and @formula.is_defined(inputs))
 }
 
-// In this region, the step at this site does arithmetic on text or None, or puts it in order.
+// In this region, the step at this site does arithmetic on infinity, text or None, or puts text or
+// None in order.
 pub data Misuse { site: Site, region: Region, culprit: Culprit }
 pub type Culprit = input(Text) | literal(Text)
 
@@ -34,8 +35,12 @@ pub type Culprit = input(Text) | literal(Text)
 pub data Refusal { site: Site, reason: Text }
 
 // Another input may be a number, text or None.
-type Value = number(Linear, Kind) | literal(Text) | input(Text)
+type Value = number(Number) | literal(Text) | input(Text)
 type Locals = Map<Text, Value>
+
+// A number is finite, unless it's another input that has at most been picked or changed in sign.
+// Then that input is its origin.
+data Number { formula: Linear, kind: Kind = Kind.plain(), origin: Text? = none }
 
 // A list of outcomes has regions that don't overlap. They leave out the points at which Python
 // would raise an error, since the function has no result there.
@@ -47,19 +52,28 @@ data Split { yes: List<Region> = [], no: List<Region> = [] }
 // What Python has for this value, when the chosen input is x.
 spec fn Value.given(self, inputs: Inputs, x: Rational) -> Given {
   match self {
-    :number(formula, _) => :number(formula.value(inputs, x))
+    :number(number) => :number(number.formula.value(inputs, x))
     :literal(text) => :literal(text)
     :input(name) => inputs.given(name)
   }
 }
 
-fn Value.kind(self) -> Kind {
+spec fn Value.meets(self, need: Need, inputs: Inputs) -> Bool {
   match self {
-    :number(_, kind) => kind
-    :input(name) => Kind.of_input(name)
-    :literal(_) => Kind.plain()
+    :number(Number { origin: some(name), .. }) if need == :finite => inputs.is_finite(name)
+    :number(_) => true
+    :literal(_) => false
+    :input(name) => if need == :finite { inputs.is_finite(name) } else { inputs.is_number(name) }
   }
 }
+
+fn Number.constant(value: Fraction) -> Number { Number { formula: Linear.constant(value) } }
+
+fn Number.of_input(name: Str, atoms: Atoms) -> Number {
+  Number { formula: atoms.input(name), kind: Kind.of_input(name), origin: name }
+}
+
+fn Number.negated(self) -> Number { Number { ..self, formula: @formula.negated() } }
 
 // Whether a point of the region is on just the side that it should be, and no other is on either.
 spec fn Split.divides(self, region: Region, inputs: Inputs, x: Rational, is_yes: Bool) -> Bool {
@@ -83,8 +97,8 @@ pub type Constant = number(Fraction) | decimal(Fraction) | literal(Text)
 
 fn Constant.as_value(self) -> Value {
   match self {
-    :number(number) => :number(Linear.constant(number), Kind.plain())
-    :decimal(number) => :number(Linear.constant(number), :decimal)
+    :number(number) => :number(Number.constant(number))
+    :decimal(number) => :number(Number { formula: Linear.constant(number), kind: :decimal })
     :literal(text) => :literal(text)
   }
 }
@@ -95,8 +109,10 @@ pub fn constant_value(script: Script, expr: Expr) -> Constant? {
   var explorer = Explorer { script, unknown: "", atoms: Atoms() }
   outcomes = explorer.evaluate(expr, Map(), Region.everywhere()) catch _ { return none }
   match (try outcomes.first()).value {
-    :number(number, kind) if kind.is_decimal() => :decimal(try number.offset.as_constant())
-    :number(number, _) => :number(try number.offset.as_constant())
+    :number(Number { formula, kind, .. }) => {
+      constant = try formula.offset.as_constant()
+      if kind.is_decimal() { :decimal(constant) } else { :number(constant) }
+    }
     :literal(text) => :literal(text)
     :input(_) => panic("there are no inputs outside a function")
   }
@@ -114,7 +130,7 @@ pub fn explore(
     locals[name] = if fixed.get(name) is some(constant) {
       constant.as_value()
     } else if name == unknown {
-      :number(Linear.unknown(), Kind.plain())
+      :number(Number { formula: Linear.unknown() })
     } else {
       _ = explorer.atoms.known(:input(name))  // Formulas list the inputs in this order.
       explorer.inputs.push(name)
@@ -133,7 +149,7 @@ pub fn explore(
   Explored { branches, misuses: explorer.misuses, atoms: explorer.atoms }
 }
 
-// Only a number is a result.
+// Only a number is a result. An input that's infinite is then no target's equal.
 fn Explorer.as_branch(self, site: Site, value: Value, take region: Region) -> Branch? {
   claim every inputs: Inputs, x: Rational, target: Rational {
     if @atoms.agree_with(inputs) {
@@ -143,7 +159,7 @@ fn Explorer.as_branch(self, site: Site, value: Value, take region: Region) -> Br
   }
 
   match value {
-    :number(formula, _) => Branch { site, region, formula }
+    :number(number) => Branch { site, region, formula: number.formula }
     :input(name) => Branch {
       site,
       region: try region.assuming(:is_number(name), true, @atoms),
@@ -159,49 +175,51 @@ spec fn Explorer.has_misuse(self, inputs: Inputs, x: Rational) -> Bool {
   any misuse in @misuses { misuse.region.holds(inputs, x) }
 }
 
-spec fn are_numbers(values: [Value], inputs: Inputs, x: Rational) -> Bool {
-  every value in values { value.given(inputs, x) is :number(_) }
+spec fn all_meet(values: [Value], need: Need, inputs: Inputs) -> Bool {
+  every value in values { value.meets(need, inputs) }
 }
 
-// Returns the values as numbers, in the part of the region where they all are. The rest is misuse.
+// Returns the values as numbers, in the part of the region where they all are what the step needs.
+// The rest is misuse.
 fn Explorer.as_numbers(
   edit self,
   site: Site,
   values: [Value],
+  need: Need,
   take region: Region,
-) -> Outcome<List<Linear>>? fails Refusal {
+) -> Outcome<List<Number>>? fails Refusal {
   claim identical(@atoms, old @atoms)
   claim every inputs: Inputs, x: Rational {
     if succeeds and @atoms.agree_with(inputs) {
       @has_misuse(inputs, x)
         == ((old self).has_misuse(inputs, x)
-          or (region.holds(inputs, x) and not are_numbers(values, inputs, x)))
+          or (region.holds(inputs, x) and not all_meet(values, need, inputs)))
     }
   }
 
   claim every inputs: Inputs, x: Rational {
     if succeeds and @atoms.agree_with(inputs) {
       (result is some(rest) and rest.region.holds(inputs, x))
-        == (region.holds(inputs, x) and are_numbers(values, inputs, x))
+        == (region.holds(inputs, x) and all_meet(values, need, inputs))
     }
   }
 
   claim if succeeds and result is some(rest) {
     rest.value.size == values.size and every inputs: Inputs, x: Rational {
-      if @atoms.agree_with(inputs) and are_numbers(values, inputs, x) {
+      if @atoms.agree_with(inputs) and all_meet(values, need, inputs) {
         every at, value in values {
-          value.given(inputs, x) == :number(rest.value[at].value(inputs, x))
+          value.given(inputs, x) == :number(rest.value[at].formula.value(inputs, x))
         }
       }
     }
   }
 
-  var rest = region, operands = List<Linear>()
+  var rest = region, operands = List<Number>()
   for at, value in values {
     invariant every inputs: Inputs, x: Rational {
       if @atoms.agree_with(inputs) {
         rest.holds(inputs, x)
-            == ((old region).holds(inputs, x) and are_numbers(values[..at], inputs, x))
+            == ((old region).holds(inputs, x) and all_meet(values[..at], need, inputs))
           and @has_misuse(inputs, x)
             == ((old self).has_misuse(inputs, x)
               or ((old region).holds(inputs, x) and not rest.holds(inputs, x)))
@@ -209,26 +227,28 @@ fn Explorer.as_numbers(
     }
 
     invariant operands.size == at and every inputs: Inputs, x: Rational {
-      if @atoms.agree_with(inputs) and are_numbers(values, inputs, x) {
+      if @atoms.agree_with(inputs) and all_meet(values, need, inputs) {
         every done, operand in operands {
-          values[done].given(inputs, x) == :number(operand.value(inputs, x))
+          values[done].given(inputs, x) == :number(operand.formula.value(inputs, x))
         }
       }
     }
 
     match value {
-      :number(number, _) => operands.push(number)
-      :input(name) => {
-        if (copy rest).assuming(:is_number(name), false, @atoms) is some(part) {
-          @misuses.push(Misuse { site, region: part, culprit: :input(name) })
+      :number(number) => {
+        if need == :finite and number.origin is some(name) {
+          rest = try @checked(site, name, need, rest)
         }
 
-        rest = try rest.after_arithmetic(name, @atoms)
-        operands.push(@atoms.input(name))
+        operands.push(number)
+      }
+      :input(name) => {
+        rest = try @checked(site, name, need, rest)
+        operands.push(Number.of_input(name, @atoms))
       }
 
-      // If numbers alone never get here, the function is still worth reversing.
-      :literal(text) if rest.needs_text_or_none(@inputs, @atoms) => {
+      // If finite numbers alone never get here, the function is still worth reversing.
+      :literal(text) if rest.rules_out_finite(@inputs, @atoms) => {
         @misuses.push(Misuse { site, region: rest, culprit: :literal(text) })
         return none
       }
@@ -237,6 +257,15 @@ fn Explorer.as_numbers(
   }
 
   Outcome { region: rest, value: operands }
+}
+
+// Returns the part of the region where the input is what the step needs. The rest is misuse.
+fn Explorer.checked(edit self, site: Site, name: Str, need: Need, take region: Region) -> Region? {
+  if (copy region).assuming(need.question(name), false, @atoms) is some(part) {
+    @misuses.push(Misuse { site, region: part, culprit: :input(name) })
+  }
+
+  region.after_step(name, need, @atoms)
 }
 
 // Divides a region by whether Python takes the value to be true.
@@ -248,14 +277,14 @@ fn Explorer.truth(self, region: Region, value: Value) -> Split {
   }
 
   match value {
-    :number(number, _) => @split(region, number, :unequal)
+    :number(number) => @split(region, number.formula, :unequal)
     :literal(text) => Split.settled(region, is_true_literal(text))
     :input(name) => @ask(region, :is_true(name))
   }
 }
 
 fn truth_value(is_true: Bool) -> Value {
-  :number(Linear.constant(Fraction(if is_true { 1 } else { 0 })), Kind.plain())
+  :number(Number.constant(Fraction(if is_true { 1 } else { 0 })))
 }
 
 // Runs a block from each of these states, and returns the states that reach its end.
@@ -382,21 +411,21 @@ fn Explorer.evaluate(
   take region: Region,
 ) -> List<Outcome<Value>> fails Refusal {
   match expr.form {
-    :number(top, bottom) =>
-      only(region, :number(Linear.constant(Fraction.ratio(top, bottom)), Kind.plain()))
+    :number(top, bottom) => only(region, :number(Number.constant(Fraction.ratio(top, bottom))))
     :literal(text) => only(region, :literal(text))
 
     // Python raises an error for a variable that has no value yet.
     :local(name) => if locals.get(name) is some(value) { only(region, value) } else { [] }
     :constant(name) => @constant(expr.site, name, region)
-    :negate(operand) => @evaluate_number(expr.site, operand, locals, region).map(outcome => {
-      (number, kind) = outcome.value
-      Outcome { region: outcome.region, value: Value.number(number.negated(), kind) }
-    })
-    :rounded(rounding, operand) => @evaluate_number(expr.site, operand, locals, region)
+    :negate(operand) => @evaluate_number(expr.site, operand, :number, locals, region)
+      .map(outcome => Outcome {
+        region: outcome.region,
+        value: Value.number(outcome.value.negated()),
+      })
+    :rounded(rounding, operand) => @evaluate_number(expr.site, operand, :finite, locals, region)
       .map(outcome => {
-        whole = @rounded(expr.site, rounding, outcome.value.0)
-        Outcome { region: outcome.region, value: Value.number(whole, Kind.plain()) }
+        whole = @rounded(expr.site, rounding, outcome.value)
+        Outcome { region: outcome.region, value: Value.number(whole) }
       })
     :arithmetic(first, steps) => @arithmetic(first, steps, locals, region)
     :comparison(first, links) => @comparison(expr.site, first, links, locals, region)
@@ -432,12 +461,13 @@ fn Explorer.evaluate_number(
   edit self,
   site: Site,
   expr: Expr,
+  need: Need,
   locals: Locals,
   take region: Region,
-) -> List<Outcome<(Linear, Kind)>> fails Refusal {
+) -> List<Outcome<Number>> fails Refusal {
   @evaluate(expr, locals, region).filter_map(each => {
-    operands = try @as_numbers(site, [each.value], each.region)
-    Outcome { region: operands.region, value: (operands.value[0], each.value.kind()) }
+    operands = try @as_numbers(site, [each.value], need, each.region)
+    Outcome { region: operands.region, value: operands.value[0] }
   })
 }
 
@@ -519,14 +549,14 @@ fn Explorer.operate(
   right: Value,
   take region: Region,
 ) -> List<Outcome<Value>> fails Refusal {
-  operands = @as_numbers(step.site, [left, right], region) else return []
+  operands = @as_numbers(step.site, [left, right], :finite, region) else return []
   (a, b) = (operands.value[0], operands.value[1])
-  kind = left.kind().combined(right.kind())
+  kind = a.kind.combined(b.kind)
   pieces = arithmetic.apply(
     step.operator,
     kind,
-    a,
-    b,
+    a.formula,
+    b.formula,
     operands.region,
     edit @atoms,
   ) catch obstacle {
@@ -541,14 +571,19 @@ fn Explorer.operate(
     }
   }
 
-  pieces.map(piece => Outcome { region: piece.region, value: Value.number(piece.formula, kind) })
+  pieces.map(piece => Outcome {
+    region: piece.region,
+    value: Value.number(Number { formula: piece.formula, kind }),
+  })
 }
 
-fn Explorer.rounded(edit self, site: Site, rounding: Rounding, number: Linear) -> Linear
+fn Explorer.rounded(edit self, site: Site, rounding: Rounding, number: Number) -> Number
     fails Refusal {
-  arithmetic.rounded(number, rounding, edit @atoms) catch obstacle {
+  formula = arithmetic.rounded(number.formula, rounding, edit @atoms) catch obstacle {
     fail Refusal { site, reason: obstacle.reason(@unknown) }
   }
+
+  Number { formula }
 }
 
 // A chain such as `0 < x < 10` stops at its first false link.
@@ -607,8 +642,8 @@ fn Explorer.compare(
 
   if relation == :equal { return @equality(region, left, right) }
   if relation == :unequal { return @equality(region, left, right).swapped() }
-  operands = @as_numbers(site, [left, right], region) else return Split {}
-  @compare_numbers(operands.region, operands.value[0], relation, operands.value[1])
+  operands = @as_numbers(site, [left, right], :number, region) else return Split {}
+  @compare_numbers(operands.region, operands.value[0].formula, relation, operands.value[1].formula)
 }
 
 fn Explorer.compare_numbers(
@@ -643,13 +678,13 @@ fn Explorer.equality(self, region: Region, left: Value, right: Value) -> Split {
   }
 
   match (left, right) {
-    (:number(a, _), :number(b, _)) => @compare_numbers(region, a, :equal, b)
+    (:number(a), :number(b)) => @compare_numbers(region, a.formula, :equal, b.formula)
     (:literal(a), :literal(b)) => Split.settled(region, a == b)
-    (:number(_, _), :literal(_)) | (:literal(_), :number(_, _)) => Split.settled(region, false)
+    (:number(_), :literal(_)) | (:literal(_), :number(_)) => Split.settled(region, false)
     (:input(a), :input(b)) if a == b => Split.settled(region, true)
     (:input(a), :input(b)) => @ask(region, if a < b { :are_same(a, b) } else { :are_same(b, a) })
-    (:input(name), :number(number, _)) | (:number(number, _), :input(name)) =>
-      @ask(region, :equals(name, number))
+    (:input(name), :number(number)) | (:number(number), :input(name)) =>
+      @ask(region, :equals(name, number.formula))
     (:input(name), :literal(text)) | (:literal(text), :input(name)) =>
       @ask(region, :matches(name, text))
   }
@@ -712,38 +747,39 @@ fn Explorer.builtin(
     return @evaluate(number, Map(), whole)
   }
 
+  need: Need = if builtin is :min | :max | :abs | :plus { :number } else { :finite }
   operands = if builtin is :convert(conversion) and values is [:input(name)] {
     @converted(site, name, conversion, whole)
   } else {
-    @as_numbers(site, values, whole)
+    @as_numbers(site, values, need, whole)
   }
 
-  Outcome { region, value: arguments } = operands else return []
-  (first, kind) = (arguments[0], values[0].kind())
-  match builtin {
-    :min => @as_picked(@extreme(arguments, :below, region), values, arguments)
-    :max => @as_picked(@extreme(arguments, :above, region), values, arguments)
-    :abs => @extreme([first, first.negated()], :above, region)
-      .map(each => Outcome { region: each.region, value: Value.number(each.value, kind) })
-    :plus => only(region, :number(first, kind))
-    :round_to_units => only(region, :number(@rounded(site, :nearest, first), kind))
-    :convert(:int) => only(region, :number(@rounded(site, :truncate, first), Kind.plain()))
-    :convert(:decimal) => only(region, :number(first, :decimal))
-    :convert(:float | :fraction) => only(region, :number(first, Kind.plain()))
+  Outcome { region, value: numbers } = operands else return []
+  first = numbers[0]
+  number = match builtin {
+    :min => return @pick(numbers, :below, region)
+    :max => return @pick(numbers, :above, region)
+    :abs => return @pick([first, first.negated()], :above, region)
+    :plus => first
+    :round_to_units => Number { ..@rounded(site, :nearest, first), kind: first.kind }
+    :convert(:int) => @rounded(site, :truncate, first)
+    :convert(:decimal) => Number { formula: first.formula, kind: :decimal }
+    :convert(:float | :fraction) => Number { formula: first.formula }
   }
+
+  only(region, :number(number))
 }
 
-// Gives each winner of a min or a max the kind of the values that it may be.
-fn Explorer.as_picked(
-  self,
-  winners: [Outcome<Linear>],
-  values: [Value],
-  numbers: [Linear],
-) -> List<Outcome<Value>> {
-  kinds = values.map(value => value.kind())
-  winners.map(winner => {
-    kind = Kind.picked(kinds, numbers, winner.value, winner.region, @atoms)
-    Outcome { region: winner.region, value: Value.number(winner.value, kind) }
+// Finds the number that beats the others, with the kind that Python gives it.
+fn Explorer.pick(self, numbers: [Number], beats: Relation, region: Region) -> List<Outcome<Value>> {
+  proved require beats is :below | :above
+
+  (formulas, kinds) = (numbers.map(each => each.formula), numbers.map(each => each.kind))
+  @extreme(formulas, beats, region).map(winner => {
+    number =
+      numbers.first_where(each => each.formula == winner.value) else panic("it's one of them")
+    kind = Kind.picked(kinds, formulas, winner.value, winner.region, @atoms)
+    Outcome { region: winner.region, value: Value.number(Number { ..number, kind }) }
   })
 }
 
@@ -754,7 +790,7 @@ fn Explorer.converted(
   name: Str,
   conversion: Conversion,
   region: Region,
-) -> Outcome<List<Linear>>? {
+) -> Outcome<List<Number>>? {
   claim every inputs: Inputs, x: Rational {
     if @atoms.agree_with(inputs) {
       is_read = inputs.converts(name, conversion)
@@ -767,7 +803,7 @@ fn Explorer.converted(
 
   Split { yes, no } = @ask(region, :converts(name, conversion))
   @misuses.append(no.map(part => Misuse { site, region: part, culprit: :input(name) }))
-  Outcome { region: try yes.first(), value: [@atoms.input(name)] }
+  Outcome { region: try yes.first(), value: [Number { formula: @atoms.input(name) }] }
 }
 
 // Whether the best is one of the numbers, and none of them beats it.

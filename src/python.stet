@@ -3,6 +3,9 @@
 // Python divides two ints as floats. So every name that's used in arithmetic holds a Fraction, and
 // a constant that isn't whole is written as one. Another input may be text or None, so what the
 // caller gave is kept under a second name.
+//
+// An input that's compared may be infinite. Its name then holds a number beyond all others, which
+// the cases that have done arithmetic on it have to rule out.
 import big { Integer }
 import ./algebra { Atoms, Factor, Known, Linear, Term }
 import ./fraction { Fraction }
@@ -15,8 +18,8 @@ import ./syntax { Conversion }
 // The names that a function's body uses, which an input mustn't hide.
 const reserved: List<Text> = [
   "Fraction", "Range", "_any_decimal", "_check_inputs", "_common", "_converts", "_differing",
-  "_exact", "_gaps", "_is_number", "_not_a_number", "_number", "_quotient", "_same", "_solve",
-  "_tidy", "math", "round",
+  "_exact", "_extended", "_gaps", "_is_finite", "_is_number", "_not_a_number", "_number",
+  "_quotient", "_same", "_solve", "_tidy", "math", "round",
 ]
 
 // Gives out names, and remembers which atoms have been written, so that they can be prepared.
@@ -25,13 +28,14 @@ pub type Namespace {
   pub readonly target: Text = "",
   taken: Set<Text>,
   inputs: Map<Text, Text> = Map(),
+  unbounded: Set<Text>,  // The inputs that some formula may have as infinity.
   given_names: Map<Text, Text> = Map(),
   conversions: Set<(Text, Conversion)> = Set(),  // Those that have been tested for.
   named_atoms: Map<Size, Text> = Map(),
 }
 
-pub fn Namespace.new(take atoms: Atoms, inputs: [Text]) -> Namespace {
-  var names = Namespace { atoms, taken: Set.of(reserved + inputs) }
+pub fn Namespace.new(take atoms: Atoms, inputs: [Text], unbounded: [Text] = []) -> Namespace {
+  var names = Namespace { atoms, taken: Set.of(reserved + inputs), unbounded: Set.of(unbounded) }
   for input in inputs {
     names.inputs[input] = if reserved.has(input) { names.fresh(input) } else { input }
   }
@@ -70,7 +74,8 @@ pub fn Namespace.preparation(edit self) -> List<Text> {
           if each == input { ", '{conversion.python}'" } else { none }
         })
 
-        "_number({name}{tested.join("")})"
+        reader = if @unbounded.has(input) { "_extended" } else { "_number" }
+        "{reader}({name}{tested.join("")})"
       }
       :rounded(rounding, value) =>
         @unless_undefined("Fraction({rounding.python}({@known(value)}))", [value])
@@ -200,7 +205,14 @@ pub fn Namespace.known(edit self, known: Known) -> Text { @linear(Linear.flat(kn
 // Returns the tests that a target and the other inputs have to pass, in order. A fact with a
 // formula comes last, since the conditions guard its divisions.
 pub fn Namespace.tests(edit self, region: Region) -> List<Text> {
-  region.facts.filter(fact => fact.question is not :equals(_, _)).map(fact => @fact(fact))
+  var facts = region.facts.filter(fact => fact.question is not :equals(_, _))
+  for input in region.finite {
+    if @unbounded.has(input) {
+      facts.push_unique(Fact { question: :is_finite(input), is_so: true })
+    }
+  }
+
+  facts.map(fact => @fact(fact))
     + region.conditions.map(condition => @condition(condition))
     + region.facts.filter(fact => fact.question is :equals(_, _)).map(fact => @fact(fact))
 }
@@ -208,6 +220,7 @@ pub fn Namespace.tests(edit self, region: Region) -> List<Text> {
 fn Namespace.fact(edit self, fact: Fact) -> Text {
   test = match fact.question {
     :is_number(input) => "_is_number({@given(input)})"
+    :is_finite(input) => "_is_finite({@given(input)})"
     :converts(input, conversion) => {
       @conversions.add((input, conversion))
       "_converts({@given(input)}, '{conversion.python}')"

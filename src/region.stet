@@ -12,12 +12,20 @@ pub data Condition { subject: Linear, allowed: NumberSet }
 
 // What a script can ask about another input, whether that's a number, text or None.
 pub type Question =
-  | is_number(Text)
-  | converts(Text, Conversion)  // It's a number, or text that this reads as one.
+  | is_number(Text)  // Infinity is one.
+  | is_finite(Text)
+  | converts(Text, Conversion)  // It's a finite number, or text that this reads as one.
   | is_true(Text)
   | matches(input: Text, literal: Text)
   | are_same(Text, Text)         // two inputs, in order of their names
   | equals(input: Text, Linear)  // A region only has this as a fact that isn't so.
+
+// What a step needs its operands to be. Infinity can be put in order, but has no arithmetic.
+pub type Need = number | finite
+
+pub fn Need.question(self, input: Str) -> Question {
+  if self == :finite { :is_finite(input) } else { :is_number(input) }
+}
 
 pub data Fact { question: Question, is_so: Bool }
 
@@ -30,6 +38,7 @@ pub type Region {
   pub readonly conditions: List<Condition> = [],
   pub readonly facts: List<Fact> = [],
   numbers: List<Text> = [],  // The other inputs that are numbers all through the region.
+  pub readonly finite: List<Text> = [],  // Those of them that can't be infinite.
 }
   claim every fact in @facts { not (fact.is_so and fact.question is :equals(_, _)) }
 
@@ -40,6 +49,7 @@ pub spec fn Condition.holds(self, inputs: Inputs, x: Rational) -> Bool {
 pub spec fn Question.answer(self, inputs: Inputs, x: Rational) -> Bool {
   match self {
     :is_number(input) => inputs.is_number(input)
+    :is_finite(input) => inputs.is_finite(input)
     :converts(input, conversion) => inputs.converts(input, conversion)
     :is_true(input) => inputs.given(input).is_true()
     :matches(input, literal) => inputs.given(input) is :literal(text) and text == literal
@@ -68,7 +78,8 @@ pub spec fn Region.passes(self, inputs: Inputs, x: Rational) -> Bool {
 }
 
 pub spec fn Region.has_its_numbers(self, inputs: Inputs) -> Bool {
-  every input in @numbers { inputs.is_number(input) }
+  (every input in @numbers { inputs.is_number(input) })
+    and every input in @finite { inputs.is_finite(input) }
 }
 
 // Whether they're in the region.
@@ -85,6 +96,9 @@ pub fn Region.everywhere() -> Region {
 
   Region {}
 }
+
+// Returns the other inputs that the region's formulas may have as infinity.
+pub fn Region.unbounded(self) -> List<Text> { @numbers.filter(input => not @finite.has(input)) }
 
 // Whether the other inputs pass the tests that don't involve the unknown.
 pub spec fn Region.admits(self, inputs: Inputs) -> Bool {
@@ -111,6 +125,7 @@ pub fn Region.without_unknown(self) -> Region {
     conditions: @conditions.filter(condition => condition.subject.is_flat()),
     facts: @facts.filter(fact => not fact.involves_unknown()),
     numbers: @numbers,
+    finite: @finite,
   }
 }
 
@@ -180,7 +195,7 @@ fn Question.awaits(self, name: Str) -> Bool {
   match self {
     :converts(input, _) | :is_true(input) | :equals(input, _) => input == name
     :are_same(first, second) => first == name or second == name
-    :is_number(_) | :matches(_, _) => false
+    :is_number(_) | :is_finite(_) | :matches(_, _) => false
   }
 }
 
@@ -196,7 +211,7 @@ fn Question.answer_for(self, name: Str, literal: Str) -> Bool? {
   }
 
   match self {
-    :is_number(input) | :equals(input, _) if input == name => false
+    :is_number(input) | :is_finite(input) | :equals(input, _) if input == name => false
     :converts(input, _) if input == name and not is_true_literal(literal) => false
     :is_true(input) if input == name => is_true_literal(literal)
     :matches(input, other) if input == name => other == literal
@@ -244,8 +259,11 @@ pub fn Region.assuming(take self, question: Question, is_so: Bool, atoms: Atoms)
 
   to_zero = (if is_so { Relation.equal } else { Relation.unequal }).to_zero()
   match question {
-    :is_number(input) | :converts(input, _) if @numbers.has(input) => @only_if(is_so)
+    :is_number(input) if @numbers.has(input) => @only_if(is_so)
     :is_number(input) if is_so => (try @with_fact(question, true)).with_number(input, atoms)
+    :is_finite(input) if @finite.has(input) => @only_if(is_so)
+    :is_finite(input) if is_so => (try @with_fact(question, true)).with_finite(input, atoms)
+    :converts(input, _) if @numbers.has(input) => @assuming(:is_finite(input), is_so, atoms)
     :is_true(input) if @numbers.has(input) =>
       @restricted(atoms.input(input), to_zero.complement(), atoms)
     :matches(input, literal) if @rules_out(input, literal) => @only_if(not is_so)
@@ -310,7 +328,7 @@ fn Region.with_number(take self, input: Str, atoms: Atoms) -> Region? {
   spec before = self
   waiting = @facts.filter(fact => fact.question.awaits(input))
   @facts.retain(fact => not fact.question.awaits(input))
-  @numbers.push(input)
+  @numbers.push_unique(input)
 
   var region = self
   for at, fact in waiting {
@@ -327,30 +345,42 @@ fn Region.with_number(take self, input: Str, atoms: Atoms) -> Region? {
   region
 }
 
-// Returns the part of the region that gets past arithmetic on the input. The caller has to see that
-// the rest of the region raises the type error. The reverse function then needn't test for a number
-// again, unless facts have become conditions, which only stand for them if it is one.
-pub fn Region.after_arithmetic(take self, input: Str, atoms: Atoms) -> Region? {
+fn Region.with_finite(take self, input: Str, atoms: Atoms) -> Region? {
   claim every inputs: Inputs, x: Rational {
     if atoms.agree_with(inputs) {
-      is_in(result, inputs, x) == (@holds(inputs, x) and inputs.is_number(input))
+      is_in(result, inputs, x) == (@holds(inputs, x) and inputs.is_finite(input))
     }
   }
 
-  if @answer_to(:is_number(input)) == false { return none }
-  if @facts.any(fact => fact.question.awaits(input)) {
-    return @assuming(:is_number(input), true, atoms)
+  @finite.push_unique(input)
+  @with_number(input, atoms)
+}
+
+// Returns the part of the region that gets past a step which needs this of the input. The caller
+// has to see that the rest of the region raises the type error. The reverse function then needn't
+// test for a number again, unless facts have become conditions, which only stand for them if it is
+// one.
+pub fn Region.after_step(take self, input: Str, need: Need, atoms: Atoms) -> Region? {
+  claim every inputs: Inputs, x: Rational {
+    if atoms.agree_with(inputs) {
+      is_in(result, inputs, x) == (@holds(inputs, x) and need.question(input).answer(inputs, x))
+    }
   }
 
+  question = need.question(input)
+  if @answer_to(question) == false { return none }
+  if @facts.any(fact => fact.question.awaits(input)) { return @assuming(question, true, atoms) }
+
   @numbers.push_unique(input)
+  if need == :finite { @finite.push_unique(input) }
   self
 }
 
-// Whether these inputs plainly can't all be numbers, as where `a != 0 and not a`.
-pub fn Region.needs_text_or_none(self, names: [Text], atoms: Atoms) -> Bool {
+// Whether these inputs plainly can't all be finite numbers, as where `a != 0 and not a`.
+pub fn Region.rules_out_finite(self, names: [Text], atoms: Atoms) -> Bool {
   claim every inputs: Inputs, x: Rational {
     if result and atoms.agree_with(inputs) and @holds(inputs, x) {
-      any name in names { not inputs.is_number(name) }
+      any name in names { not inputs.is_finite(name) }
     }
   }
 
@@ -359,12 +389,12 @@ pub fn Region.needs_text_or_none(self, names: [Text], atoms: Atoms) -> Bool {
     invariant every inputs: Inputs, x: Rational {
       if atoms.agree_with(inputs)
           and @holds(inputs, x)
-          and every each in names { inputs.is_number(each) } {
+          and every each in names { inputs.is_finite(each) } {
         region.holds(inputs, x)
       }
     }
 
-    region = region.assuming(:is_number(name), true, atoms) else return true
+    region = region.assuming(:is_finite(name), true, atoms) else return true
   }
 
   false
@@ -392,6 +422,7 @@ pub fn Region.joined(self, other: Region) -> Region? {
     conditions: @conditions,
     facts: @facts.filter(fact => other.facts.has(fact)),
     numbers: @numbers.filter(input => other.numbers.has(input)),
+    finite: @finite.filter(input => other.finite.has(input)),
   }
 }
 
@@ -469,7 +500,7 @@ fn Region.with_condition(self, condition: Condition) -> Region? {
     conditions.push(condition)
   }
 
-  Region { conditions, facts: copy @facts, numbers: copy @numbers }
+  Region { conditions, facts: copy @facts, numbers: copy @numbers, finite: copy @finite }
 }
 
 // Two conditions with the same slope also limit the other inputs: `x > 10 * days` and

@@ -16,10 +16,10 @@ class Range:
     def __init__(self, *, above=None, at_least=None, below=None, at_most=None):
         low = above if at_least is None else at_least
         high = below if at_most is None else at_most
-        self.low = -math.inf if low is None else _exact(low)
-        self.high = math.inf if high is None else _exact(high)
-        self.includes_low = at_least is not None
-        self.includes_high = at_most is not None
+        self.low = -math.inf if low is None else _end(low)
+        self.high = math.inf if high is None else _end(high)
+        self.includes_low = at_least is not None and not _is_infinite(self.low)
+        self.includes_high = at_most is not None and not _is_infinite(self.high)
 
     # A cut is a place just before a number, (n, False), or just after it, (n, True).
     def _cuts(self):
@@ -41,8 +41,60 @@ class Range:
         return f"Range({', '.join(ends)})"
 
 
+class _Huge:
+    """size * H + rest, where H is beyond every number. An input that's infinite is H or -H.
+
+    Unlike a float, it's exact, and H - H is 0, so two sides can be compared by their difference.
+    """
+
+    def __init__(self, size, rest=Fraction(0)):
+        self.size, self.rest = size, rest
+
+    def __add__(self, other):
+        size, rest = _parts(other)
+        return _from_parts(self.size + size, self.rest + rest)
+
+    def __mul__(self, other):
+        return self if isinstance(other, _Huge) else _from_parts(self.size * other, self.rest * other)
+
+    __radd__, __rmul__ = __add__, __mul__
+    def __neg__(self): return self * -1
+    def __sub__(self, other): return self + -other
+    def __rsub__(self, other): return -self + other
+    def __truediv__(self, other): return self * (Fraction(1) / other)
+    def __eq__(self, other): return _parts(self) == _parts(other)
+    def __lt__(self, other): return _parts(self) < _parts(other)
+    def __le__(self, other): return _parts(self) <= _parts(other)
+    def __gt__(self, other): return _parts(self) > _parts(other)
+    def __ge__(self, other): return _parts(self) >= _parts(other)
+
+    # These, and H * H, only let formulas be worked out ahead. No case that applies reads them.
+    def _unread(self, *_): return Fraction(1)
+    __rtruediv__ = __pow__ = __floor__ = __ceil__ = __trunc__ = __round__ = _unread
+
+
+def _parts(number):
+    return (number.size, number.rest) if isinstance(number, _Huge) else (0, number)
+
+
+def _from_parts(size, rest):
+    return _Huge(size, rest) if size else rest
+
+
+def _end(number):
+    if isinstance(number, _Huge):
+        return math.inf if number > 0 else -math.inf
+    return _exact(number)
+
+
+def _is_infinite(given):
+    return isinstance(given, (float, Decimal)) and given in (math.inf, -math.inf)
+
+
 def _exact(number):
     """Reads a float as it prints, so that 0.1 is a tenth."""
+    if _is_infinite(number):
+        raise ValueError(f"{number!r} isn't finite")
     if isinstance(number, float):
         return Fraction(float.__repr__(number))
     if isinstance(number, (int, Fraction, Decimal)):
@@ -51,16 +103,24 @@ def _exact(number):
 
 
 def _not_a_number(value):
+    if _is_infinite(value):
+        return TypeError("can't do arithmetic on infinity")
     return TypeError(f"{value!r} isn't a number")
 
 
 def _is_number(given):
     """Tells a number from text and None. Anything else is an error."""
+    if isinstance(given, (float, Decimal)) and math.isnan(given):
+        raise ValueError(f"{given!r} isn't a number")
     if isinstance(given, (int, float, Fraction, Decimal)):
         return True
     if given is None or isinstance(given, str):
         return False
     raise _not_a_number(given)
+
+
+def _is_finite(given):
+    return _is_number(given) and not _is_infinite(given)
 
 
 def _read(text, conversion):
@@ -73,14 +133,21 @@ def _read(text, conversion):
 
 
 def _converts(given, conversion):
-    return _is_number(given) or _read(given, conversion) is not None
+    return _is_finite(given) or _read(given, conversion) is not None
 
 
 def _number(given, *conversions):
-    """Gives 0 if there's no number, so that formulas can be worked out ahead. No case that applies reads it."""
-    if _is_number(given):
+    """Gives 0 if there's no finite number, so that formulas can be worked out ahead. No case that applies reads it."""
+    if _is_finite(given):
         return _exact(given)
     return next((_read(given, each) for each in conversions if _converts(given, each)), Fraction(0))
+
+
+def _extended(given, *conversions):
+    """Does as _number does, but keeps infinity."""
+    if _is_number(given) and _is_infinite(given):
+        return _Huge(1 if given > 0 else -1)
+    return _number(given, *conversions)
 
 
 def _any_decimal(*given):
@@ -93,7 +160,8 @@ def _quotient(ratio, is_decimal):
 
 
 def _same(first, second):
-    first, second = (_exact(given) if _is_number(given) else given for given in (first, second))
+    first, second = (given if isinstance(given, _Huge) or not _is_number(given) else _extended(given)
+                     for given in (first, second))
     return first == second
 
 
@@ -116,6 +184,8 @@ def _common(first, *others):
 
 def _solve(slope, offset, allowed):
     """Returns each x for which slope * x + offset is in one of the allowed ranges."""
+    if isinstance(offset, _Huge):
+        return [Range()] if any(_end(offset) in (part.low, part.high) for part in allowed) else []
     if slope == 0:
         return [Range()] if any(offset in part for part in allowed) else []
 
@@ -129,16 +199,18 @@ def _solve(slope, offset, allowed):
 
 def _differing(slope, offset, given):
     """Returns each x for which slope * x + offset isn't the given number, text or None."""
-    if not _is_number(given):
+    if not _is_finite(given):
         return [Range()]
     return _solve(slope, offset - _exact(given), [Range(below=0), Range(above=0)])
 
 
 def _joined(answers):
-    """Sorts numbers and ranges into pairs of cuts, joining those that touch."""
+    """Sorts numbers and ranges into pairs of cuts, joining those that touch. Empty ranges are left out."""
     joined = []
     for start, stop in sorted(answer._cuts() if isinstance(answer, Range) else ((answer, False), (answer, True))
                               for answer in answers):
+        if start >= stop:
+            continue
         if joined and start <= joined[-1][1]:
             joined[-1] = joined[-1][0], max(stop, joined[-1][1])
         else:

@@ -3,6 +3,7 @@ import ./algebra { Atoms }
 import ./branches { Constant }
 import ./numbers { Range }
 import ./python { Namespace, or_equal }
+import ./region { Region }
 import ./reverse { Case, Check, Limit }
 
 // The code that every module has: its imports, Range, and the helpers that its functions call.
@@ -62,8 +63,14 @@ fn describe(range: Range) -> Text {
   }
 }
 
+fn Reversal.namespace(self) -> Namespace {
+  unbounded = @cases.flat_map(case => case.region.unbounded())
+    + @checks.flat_map(check => check.region.unbounded())
+  Namespace(@atoms, @inputs.map(input => input.name), unbounded)
+}
+
 fn reverse_function(reversal: Reversal) -> Text {
-  var names = Namespace(reversal.atoms, reversal.inputs.map(input => input.name))
+  var names = reversal.namespace()
   answers = names.fresh("answers")
   var body: List<Text> = ["{names.target} = _exact({names.target})", "{answers} = []"]
   for case in reversal.cases {
@@ -93,14 +100,16 @@ fn reverse_function(reversal: Reversal) -> Text {
 }
 
 fn unreachable_function(reversal: Reversal) -> Text {
-  var names = Namespace(reversal.atoms, reversal.inputs.map(input => input.name))
+  var names = reversal.namespace()
   reached = names.fresh("reached")
   var body: List<Text> = ["{reached} = []"]
   for case in reversal.cases {
     var tests = names.tests(case.region.without_unknown())
 
     // The other inputs may leave a stretch empty, and then it reaches nothing.
-    if case.answer is :stretch(limits) { tests.append(tests_for_any(limits, edit names)) }
+    if case.answer is :stretch(limits) {
+      tests.append(tests_for_any(limits, case.region, edit names))
+    }
 
     body.append(guarded(tests, "{reached} += {names.ranges(case.targets)}"))
   }
@@ -116,19 +125,19 @@ fn unreachable_function(reversal: Reversal) -> Text {
 
 fn check_function(reversal: Reversal) -> Text {
   inputs = reversal.inputs.map(input => input.name)
-  var names = Namespace(reversal.atoms, inputs), body = List<Text>()
+  var names = reversal.namespace(), body = List<Text>()
   for check in reversal.checks {
     culprit = match check.culprit {
       :input(name) => names.given(name)
       :literal(text) => text
     }
 
-    tests = names.tests(check.region) + tests_for_any(check.limits, edit names)
+    tests = names.tests(check.region) + tests_for_any(check.limits, check.region, edit names)
     body.push("# line {check.site.line}: {check.site.excerpt}")
     body.append(guarded(tests, "raise _not_a_number({culprit})"))
   }
 
-  documentation = "{quotes}Raises TypeError if any {reversal.unknown} has {reversal.function}() use text or None as a number.{quotes}"
+  documentation = "{quotes}Raises TypeError if any {reversal.unknown} has {reversal.function}() misuse text, None or infinity.{quotes}"
   definition(
     "_check_inputs",
     inputs.map(input => names.input(input)),
@@ -144,8 +153,13 @@ fn opening(reversal: Reversal, edit names: Namespace) -> List<Text> {
 }
 
 // Returns the tests that pass if any number is within all of the limits.
-fn tests_for_any(limits: [Limit], edit names: Namespace) -> List<Text> {
-  if limits is [] | [:spans(_)] { [] } else { [names.ranges(limits)] }
+fn tests_for_any(limits: [Limit], region: Region, edit names: Namespace) -> List<Text> {
+  match limits {
+    [] => []
+    [:spans(_)] if region.unbounded().is_empty() => []
+    [:spans(_)] => ["_tidy({names.ranges(limits)})"]  // Nothing is beyond infinity.
+    else => [names.ranges(limits)]
+  }
 }
 
 fn parameters(inputs: [Input], names: Namespace) -> List<Text> {

@@ -73,7 +73,7 @@ def f(x, NAME, a, b):
     expected = outcomes(load(text))
     written_part = ast.parse(text.partition("class Range")[0])
     names = {node.id for node in ast.walk(written_part) if isinstance(node, ast.Name)}
-    assert {"math", "round", "_solve", "_differing", "_converts", "_quotient", "_same", "_not_a_number", "given_a"} <= names
+    assert {"math", "round", "_solve", "_differing", "_converts", "_extended", "_quotient", "_same", "_not_a_number", "given_a"} <= names
     for name in names - {"a", "b"}:
         same(outcomes(reverse(source.replace("NAME", name))), expected)
 

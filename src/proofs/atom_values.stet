@@ -11,7 +11,9 @@ pub proof fn every_call_is_covered(atoms: Atoms, call: Inputs) {
 }
 
 spec fn is_same_call(a: Inputs, b: Inputs) -> Bool {
-  identical(a.by_name, b.by_name) and identical(a.readable, b.readable)
+  identical(a.by_name, b.by_name)
+    and identical(a.infinite, b.infinite)
+    and identical(a.readable, b.readable)
 }
 
 // Gives the first few atoms their values, in order.
