@@ -370,6 +370,65 @@ def test_arithmetic_that_only_an_infinite_chosen_input_would_reach_is_no_error()
     same(type_error(back.x_for, 0, -math.inf, 1), "can't do arithmetic on infinity")
 
 
+def test_a_default_may_be_infinite():
+    result = run("import math\n\ndef hours(wh, cap=math.inf):\n    return min(wh / 100, cap)\n", "hours", "wh")
+    assert "depending on cap" in result.stderr
+    back = load(result.stdout)
+    same((back.wh_for(10), back.unreachable_targets()), ([1000], []))
+    same(back.wh_for(8, cap=8), [back.Range(at_least=800)])
+
+    source = 'def power(demand, limit=float("inf")):\n    return max(-limit, min(demand / 2, limit))\n'
+    result = run(source, "power", "demand")
+    assert "depending on limit" in result.stderr
+    back = load(result.stdout)
+    same((back.demand_for(-40), back.demand_for(-30, limit=30)), ([-80], [back.Range(at_most=-60)]))
+
+
+def test_a_script_may_start_from_infinity():
+    result = run("""
+from math import inf
+
+def hours(wh, day=0, night=0):
+    worst = inf
+    if day:
+        worst = min(worst, wh / day)
+    if night:
+        worst = min(worst, wh / night)
+    return worst
+""", "hours", "wh")
+    assert "depending on day" in result.stderr
+    back = load(result.stdout)
+    same(back.wh_for(10, day=100, night=250), [2500])
+    same((back.wh_for(10), back.unreachable_targets()), ([], [back.Range()]))
+
+
+def test_an_input_may_be_tested_against_infinity():
+    back = reverse("import math\ndef f(x, cap): return x if cap in (None, math.inf) else min(x, cap * 2)")
+    same([back.x_for(9, cap) for cap in (None, math.inf, Decimal("Infinity"), 4)], [[9], [9], [9], []])
+    same(type_error(back.x_for, 9, -math.inf), "can't do arithmetic on infinity")
+    raised(ValueError, reverse("import math\ndef f(x, cap): return x + (cap <= math.inf)").x_for, 9, math.nan)
+
+
+def test_an_input_can_be_fixed_at_infinity():
+    source = "def hours(wh, cap):\n    return min(wh / 100, cap)\n"
+    result = run(source, "hours", "wh", "--set", "cap=inf")
+    same((result.stderr, load(result.stdout).wh_for(500)), ("Every target can be reached.\n", [50000]))
+    same(run(source, "hours", "wh", "--set", "cap=-inf").stderr, "No value of wh gives:\n  any target\n")
+
+
+def test_arithmetic_on_an_infinity_from_the_script_or_a_setting_is_refused():
+    source = "def hours(wh, cap, used):\n    if used:\n        cap = cap - used\n    return min(wh / 100, cap)\n"
+    result = run(source, "hours", "wh", "--set", "cap=inf", "--set", "used=2", "-o", "reverse.py")
+    same((result.returncode, result.stderr),
+         (1, "backward: script.py:3: can't reverse `cap - used`: it does arithmetic on infinity\n"))
+    assert not pathlib.Path("reverse.py").exists()
+
+    # It takes None or infinity in another input to get to these steps.
+    for size, cap in ("math.inf if cap is None else cap", None), ("min(math.inf, cap)", math.inf):
+        back = reverse(f"import math\ndef f(x, cap): return x / ({size})")
+        same((back.x_for(3, 2), type_error(back.x_for, 3, cap)), ([6], "can't do arithmetic on infinity"))
+
+
 def test_an_infinite_target_and_nan_are_value_errors():
     back = reverse("def f(x, cap): return min(x, cap)")
     for kind in float, Decimal:
