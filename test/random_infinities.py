@@ -1,6 +1,8 @@
 #!/usr/bin/env python3
 """Does as random_inputs.py does, with caps and limits that may be infinite.
 
+Every other script also has infinity in its own steps, constants and defaults, or gets it from --set.
+
 usage: random_infinities.py [COUNT [FIRST_SEED]]
 """
 import collections
@@ -13,9 +15,10 @@ import types
 from decimal import Decimal
 from fractions import Fraction
 
-from harness import load, run, type_error
+from harness import load, run, same, type_error
 from random_formulas import Word, check, original
 from random_inputs import CONVERSIONS, AnyInputAuthor, Watched, lines_that_raise
+from random_scripts import refusal
 
 
 class Infinite:
@@ -40,6 +43,9 @@ class Infinite:
 
 INFINITY = Infinite(math.inf)
 VALUES = [*[INFINITY] * 5, *[-INFINITY] * 3, *map(Fraction, [0, 0, 1, 2, -1, "1/2"]), None, Word("1")]
+SETTINGS = {"inf": INFINITY, "-inf": -INFINITY, "0": Fraction(0), "2": Fraction(2)}
+SPELLINGS = ["math.inf", "-math.inf", "inf", "float('inf')", "float('-inf')", "NO_CAP", "FLOOR"]
+START = "from math import inf\nNO_CAP = math.inf\nFLOOR = min(0, -NO_CAP)\n"
 
 
 class LimitAuthor(AnyInputAuthor):
@@ -69,6 +75,21 @@ class LimitAuthor(AnyInputAuthor):
         return self.fill(depth + 1, "V R L", "V R L", "L R L", "L R K", "L R V R L", "L")
 
 
+class InfinityAuthor(LimitAuthor):
+    def limit(self, depth):
+        return self.rng.choice(SPELLINGS) if self.rng.random() < 0.3 else super().limit(depth)
+
+    def script(self):
+        header = f"{START}def f(x, a, b, c={self.rng.choice(SPELLINGS)})"
+        return super().script().replace("def f(x, a, b, c)", header)
+
+
+def with_infinite(source):
+    """Returns the original function, with an Infinite wherever the script writes infinity."""
+    plain = re.sub(r"math\.inf|float\('(-?)inf'\)", lambda found: f"({found[1] or ''}inf)", source)
+    return original(plain, {**CONVERSIONS, "inf": INFINITY})
+
+
 def with_real_infinities(rng, back):
     """Returns the reverse's functions, which get a float or a Decimal for each Infinite."""
     def real(others):
@@ -79,16 +100,16 @@ def with_real_infinities(rng, back):
                                  unreachable_targets=lambda **others: back.unreachable_targets(**real(others)))
 
 
-def check_call(forward, back, report, others):
+def check_call(forward, back, report, others, is_complete, has_own_infinity):
     """Returns how the call ended."""
     def finite_result(x, others):
         result = forward(x, others)
         return None if isinstance(result, (str, Infinite)) else result
 
-    has_infinity = any(isinstance(given, Infinite) for given in others.values())
+    has_infinity = has_own_infinity or any(isinstance(given, Infinite) for given in others.values())
     has_text = any(given is None or isinstance(given, str) for given in others.values())
     if not lines_that_raise(TypeError, forward, others):
-        check(finite_result, back, report, others, is_complete=False)
+        check(finite_result, back, report, others, is_complete)
         return "answered" if has_infinity else "finite"
 
     for message in type_error(back.x_for, 1, **others), type_error(back.unreachable_targets, **others):
@@ -96,23 +117,46 @@ def check_call(forward, back, report, others):
     return "raised"
 
 
-def main(count=200, first_seed=0):
+def check_script(rng, source, settings):
+    """Yields how each call ended, or that the script was refused."""
+    fixed = {name: SETTINGS[text] for name, text in settings.items()}
+    free = [name for name in "abc" if name not in fixed]
+    unfixed = with_infinite(source)
+
+    def forward(x, others):
+        return unfixed(x, fixed | others)
+
+    result = run(source, "f", "x", *(word for name, text in settings.items() for word in ("--set", f"{name}={text}")))
+    if START in source and result.returncode == 1:
+        line, _, reason = refusal(result, source)
+        same(reason, "it does arithmetic on infinity")
+        assert free or line in lines_that_raise(TypeError, forward, {}), f"line {line} misuses nothing"
+        yield "refused"
+        return
+
+    assert result.returncode == 0, result.stderr
+    back = with_real_infinities(rng, load(result.stdout))
+    for _ in range(12 if free else 1):
+        others = {name: rng.choice(VALUES) for name in free if name != "c" or START not in source or rng.random() < 0.7}
+        ending = check_call(forward, back, result.stderr, others, is_complete=not free, has_own_infinity=START in source)
+        is_finite = all(isinstance(others.get(name), Fraction) for name in free)
+        assert not (is_finite and ending == "raised"), f"a misuse with {others} wasn't refused"
+        yield ending
+
+
+def main(count=400, first_seed=0):
     endings = collections.Counter()
     for seed in range(first_seed, first_seed + count):
         rng = random.Random(seed)
-        author = LimitAuthor(rng)
-        source, others = author.script(), None
+        source = (InfinityAuthor if seed % 2 else LimitAuthor)(rng).script()
+        settings = {name: rng.choice(list(SETTINGS)) for name in rng.sample("abc", rng.randrange(4)) if seed % 2}
         try:
-            result = run(source, "f", "x")
-            assert result.returncode == 0, result.stderr
-            forward, back = original(source, CONVERSIONS), with_real_infinities(rng, load(result.stdout))
-            for _ in range(12):
-                others = {name: rng.choice(VALUES) for name in author.others}
-                endings[check_call(forward, back, result.stderr, others)] += 1
+            endings.update(check_script(rng, source, settings))
         except Exception:
-            print(f"seed {seed}, with {others}:\n{source}")
+            print(f"seed {seed}, with {settings}:\n{source}")
             raise
-    assert endings["answered"] >= 3 * count and endings["raised"] >= count, endings
+    assert endings["answered"] >= 2 * count and endings["raised"] >= count, endings
+    assert count / 50 <= endings["refused"] <= count / 4, endings
 
 
 if __name__ == "__main__":
