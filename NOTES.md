@@ -30,8 +30,9 @@
 - Where the original raises an error, or returns infinity, text or `None`, it has no result, so that
   input is never an answer. An `assert` counts. What's in the message of a `raise` or an `assert` is
   ignored.
-- Arithmetic on text or `None` that comes from the script or from `--set` is refused. If it plainly
-  takes text or `None` in another input to get there, the reverse raises TypeError instead.
+- Arithmetic on infinity, text or `None` that comes from the script or from `--set` is refused. If it
+  plainly takes one of those in another input to get there, the reverse raises TypeError instead. A
+  default of the reversed function counts as coming from the call.
 - `min([a])` and `max([a])` give `a` as it is, even if it's text or `None`.
 - `None`, empty text and zero are false, and other text is true. Text equals only the same text, so
   `"1"` isn't 1, and `None` equals only `None`.
@@ -50,7 +51,7 @@
   only tested for truth, or against text or `None`.
 - Infinity is true, and equals only infinity of the same sign. `+a` counts as a change of sign, but
   `a * -1` is arithmetic.
-- A `--set` value that isn't a number, `True`, `False` or `None` is text.
+- A `--set` value that isn't a number, `inf`, `-inf`, `True`, `False` or `None` is text.
 - A default that can't be worked out from the script becomes a required parameter.
 - An input named like something that the module needs, such as `Range` or `math`, gains an underscore.
 - A name from outside the function has to be set just once, by a plain top-level assignment, `def`

@@ -44,7 +44,8 @@ arithmetic on text or `None`, or put it in order, both functions raise TypeError
 Another input may also be infinite, as a float or a Decimal, so `cap=math.inf` means no cap. Infinity
 can be compared, tested for truth, changed in sign, and given to `min`, `max` and `abs`. **There's no
 other arithmetic, rounding or conversion on it,** even where Python has one, as in `cap - used`. If
-some value of the chosen input gets to such a step, both functions raise TypeError.
+some value of the chosen input gets to such a step, both functions raise TypeError. If the infinity
+comes from the script or from `--set cap=inf`, the step is refused.
 
 If an input is a Decimal, as a default or on a call, `//` and `%` round it toward zero, as the script
 does.
@@ -63,6 +64,7 @@ That exits with 1. A bad command line, invalid Python or trouble with a file exi
 - Assignments, `if`, `a if c else b`, comparisons, `and`, `or`, `not`, `return`, `raise` and `assert`.
 - The script's own constants and functions, and `float`, `Fraction` and `Decimal`, which may read
   text.
+- Infinity, written as `math.inf`, as `inf` from `math`, or as `float("inf")` or `float("-inf")`.
 - On values that don't depend on the chosen input: `//`, `%`, whole powers, `round`, `int`, and
   `math.floor`, `ceil` and `trunc`.
 - Testing whether another input is true, or equals a number, text, `None` or another input.
@@ -116,7 +118,7 @@ it's written.
 |-|-:|-|
 | random_formulas.py | 300 | numbers only |
 | random_inputs.py | 200 | other inputs that may be text or `None` |
-| random_infinities.py | 200 | caps and limits that may be infinite |
+| random_infinities.py | 400 | infinity in other inputs, steps, constants, defaults and `--set` |
 | random_scripts.py | 300 | constants, helper functions, defaults and `--set` |
 | random_refusals.py | 400 | one step that can't be reversed, which has to be named if it's reached |
 | random_conditions.py | 300 | a step behind tests of other inputs, which is refused only if it's reached |

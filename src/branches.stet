@@ -5,7 +5,7 @@ import ./arithmetic { max_exponent }
 import ./fraction { Fraction }
 import ./inputs { Given, Inputs }
 import ./kind { Kind }
-import ./numbers { Relation }
+import ./numbers { Relation, Sign }
 import ./rational { Rational }
 import ./region { Need, Question, Region, is_true_literal }
 import ./syntax {
@@ -29,7 +29,7 @@ pub spec fn Branch.is_guarded(self, inputs: Inputs) -> Bool {
 // In this region, the step at this site does arithmetic on infinity, text or None, or puts text or
 // None in order.
 pub data Misuse { site: Site, region: Region, culprit: Culprit }
-pub type Culprit = input(Text) | literal(Text)
+pub type Culprit = input(Text) | literal(Text) | infinity
 
 // A step that can't be reversed.
 pub data Refusal { site: Site, reason: Text }
@@ -38,9 +38,12 @@ pub data Refusal { site: Site, reason: Text }
 type Value = number(Number) | literal(Text) | input(Text)
 type Locals = Map<Text, Value>
 
-// A number is finite, unless it's another input that has at most been picked or changed in sign.
-// Then that input is its origin.
-data Number { formula: Linear, kind: Kind = Kind.plain(), origin: Text? = none }
+data Number { formula: Linear, kind: Kind = Kind.plain(), extent: Extent = :finite }
+
+type Extent =
+  | finite
+  | input(Text, Sign)  // It's this input, times the sign, and so is infinite if that is.
+  | infinity(Sign)     // It's from the script or --set. Its formula is just the sign.
 
 // A list of outcomes has regions that don't overlap. They leave out the points at which Python
 // would raise an error, since the function has no result there.
@@ -58,9 +61,25 @@ spec fn Value.given(self, inputs: Inputs, x: Rational) -> Given {
   }
 }
 
+// Returns 1 or -1 for a value that's infinite, and 0 for any other.
+spec fn Value.infinity(self, inputs: Inputs) -> Int {
+  match self {
+    :number(Number { extent: :infinity(sign), .. }) => sign
+    :number(Number { extent: :input(name, sign), .. }) => sign * inputs.infinity(name)
+    :input(name) => inputs.infinity(name)
+    else => 0
+  }
+}
+
+// Returns the sign, for an infinity from the script or --set.
+fn Value.own_infinity(self) -> Sign? {
+  if self is :number(Number { extent: :infinity(sign), .. }) { sign } else { none }
+}
+
 spec fn Value.meets(self, need: Need, inputs: Inputs) -> Bool {
   match self {
-    :number(Number { origin: some(name), .. }) if need == :finite => inputs.is_finite(name)
+    :number(Number { extent: :input(name, _), .. }) if need == :finite => inputs.is_finite(name)
+    :number(Number { extent: :infinity(_), .. }) => need == :number
     :number(_) => true
     :literal(_) => false
     :input(name) => if need == :finite { inputs.is_finite(name) } else { inputs.is_number(name) }
@@ -70,10 +89,22 @@ spec fn Value.meets(self, need: Need, inputs: Inputs) -> Bool {
 fn Number.constant(value: Fraction) -> Number { Number { formula: Linear.constant(value) } }
 
 fn Number.of_input(name: Str, atoms: Atoms) -> Number {
-  Number { formula: atoms.input(name), kind: Kind.of_input(name), origin: name }
+  Number { formula: atoms.input(name), kind: Kind.of_input(name), extent: :input(name, 1) }
 }
 
-fn Number.negated(self) -> Number { Number { ..self, formula: @formula.negated() } }
+fn Number.infinity(sign: Sign) -> Number {
+  Number { formula: Linear.constant(Fraction(sign)), extent: :infinity(sign) }
+}
+
+fn Number.negated(self) -> Number {
+  extent: Extent = match @extent {
+    :finite => :finite
+    :input(name, sign) => :input(name, -sign)
+    :infinity(sign) => :infinity(-sign)
+  }
+
+  Number { formula: @formula.negated(), kind: @kind, extent }
+}
 
 // Whether a point of the region is on just the side that it should be, and no other is on either.
 spec fn Split.divides(self, region: Region, inputs: Inputs, x: Rational, is_yes: Bool) -> Bool {
@@ -93,12 +124,13 @@ type Explorer {
 
 pub data Explored { branches: List<Branch>, misuses: List<Misuse>, atoms: Atoms }
 
-pub type Constant = number(Fraction) | decimal(Fraction) | literal(Text)
+pub type Constant = number(Fraction) | decimal(Fraction) | infinity(Sign) | literal(Text)
 
 fn Constant.as_value(self) -> Value {
   match self {
     :number(number) => :number(Number.constant(number))
     :decimal(number) => :number(Number { formula: Linear.constant(number), kind: :decimal })
+    :infinity(sign) => :number(Number.infinity(sign))
     :literal(text) => :literal(text)
   }
 }
@@ -109,6 +141,7 @@ pub fn constant_value(script: Script, expr: Expr) -> Constant? {
   var explorer = Explorer { script, unknown: "", atoms: Atoms() }
   outcomes = explorer.evaluate(expr, Map(), Region.everywhere()) catch _ { return none }
   match (try outcomes.first()).value {
+    :number(Number { extent: :infinity(sign), .. }) => :infinity(sign)
     :number(Number { formula, kind, .. }) => {
       constant = try formula.offset.as_constant()
       if kind.is_decimal() { :decimal(constant) } else { :number(constant) }
@@ -149,16 +182,19 @@ pub fn explore(
   Explored { branches, misuses: explorer.misuses, atoms: explorer.atoms }
 }
 
-// Only a number is a result. An input that's infinite is then no target's equal.
+// Only a finite number is a result. An input may yet be infinite, and then it equals no target.
 fn Explorer.as_branch(self, site: Site, value: Value, take region: Region) -> Branch? {
   claim every inputs: Inputs, x: Rational, target: Rational {
     if @atoms.agree_with(inputs) {
       (result is some(branch) and branch.gives(inputs, x, target))
-        == (region.holds(inputs, x) and value.given(inputs, x) == :number(target))
+        == (region.holds(inputs, x)
+          and value.own_infinity() is none
+          and value.given(inputs, x) == :number(target))
     }
   }
 
   match value {
+    :number(Number { extent: :infinity(_), .. }) => none
     :number(number) => Branch { site, region, formula: number.formula }
     :input(name) => Branch {
       site,
@@ -235,8 +271,12 @@ fn Explorer.as_numbers(
     }
 
     match value {
+      :number(Number { extent: :infinity(_), .. }) if need == :finite => {
+        @misused(site, :infinity, rest, "it does arithmetic on infinity")
+        return none
+      }
       :number(number) => {
-        if need == :finite and number.origin is some(name) {
+        if need == :finite and number.extent is :input(name, _) {
           rest = try @checked(site, name, need, rest)
         }
 
@@ -246,17 +286,22 @@ fn Explorer.as_numbers(
         rest = try @checked(site, name, need, rest)
         operands.push(Number.of_input(name, @atoms))
       }
-
-      // If finite numbers alone never get here, the function is still worth reversing.
-      :literal(text) if rest.rules_out_finite(@inputs, @atoms) => {
-        @misuses.push(Misuse { site, region: rest, culprit: :literal(text) })
+      :literal(text) => {
+        @misused(site, :literal(text), rest, "it uses text or None as a number")
         return none
       }
-      :literal(_) => fail Refusal { site, reason: "it uses text or None as a number" }
     }
   }
 
   Outcome { region: rest, value: operands }
+}
+
+// Refuses a step that misuses a value from the script or --set. But if finite numbers alone never
+// get there, the function is still worth reversing.
+fn Explorer.misused(edit self, site: Site, culprit: Culprit, take region: Region, reason: Str)
+    fails Refusal {
+  if not region.rules_out_finite(@inputs, @atoms) { fail Refusal { site, reason } }
+  @misuses.push(Misuse { site, region, culprit })
 }
 
 // Returns the part of the region where the input is what the step needs. The rest is misuse.
@@ -412,6 +457,7 @@ fn Explorer.evaluate(
 ) -> List<Outcome<Value>> fails Refusal {
   match expr.form {
     :number(top, bottom) => only(region, :number(Number.constant(Fraction.ratio(top, bottom))))
+    :infinity => only(region, :number(Number.infinity(1)))
     :literal(text) => only(region, :literal(text))
 
     // Python raises an error for a variable that has no value yet.
@@ -612,6 +658,17 @@ fn Explorer.comparison(
   )
 }
 
+// What stands for the value when it's compared with the other. Beside the script's own infinity,
+// all that matters of a number is whether it's infinite too.
+spec fn Value.beside(self, other: Value, inputs: Inputs, x: Rational) -> Given {
+  has_infinity = @own_infinity() is not none or other.own_infinity() is not none
+  if has_infinity and @given(inputs, x) is :number(_) {
+    return :number(rational.whole(@infinity(inputs)))
+  }
+
+  @given(inputs, x)
+}
+
 // What Python's comparison gives, or none for a type error.
 spec fn compared(left: Given, relation: Relation, right: Given) -> Bool? {
   if relation is :equal | :unequal { return (left == right) == (relation is :equal) }
@@ -630,7 +687,7 @@ fn Explorer.compare(
 ) -> Split fails Refusal {
   claim every inputs: Inputs, x: Rational {
     if succeeds and @atoms.agree_with(inputs) {
-      match compared(left.given(inputs, x), relation, right.given(inputs, x)) {
+      match compared(left.beside(right, inputs, x), relation, right.beside(left, inputs, x)) {
         some(is_so) => result.divides(region, inputs, x, is_so)
           and @has_misuse(inputs, x) == (old self).has_misuse(inputs, x)
         none => (every part in result.yes + result.no { not part.holds(inputs, x) })
@@ -643,7 +700,31 @@ fn Explorer.compare(
   if relation == :equal { return @equality(region, left, right) }
   if relation == :unequal { return @equality(region, left, right).swapped() }
   operands = @as_numbers(site, [left, right], :number, region) else return Split {}
+  if left.own_infinity() is some(sign) {
+    return @ordered(operands.region, left, relation, right, sign)
+  }
+
+  if right.own_infinity() is some(sign) {
+    return @ordered(operands.region, left, relation, right, -sign)
+  }
+
   @compare_numbers(operands.region, operands.value[0].formula, relation, operands.value[1].formula)
+}
+
+// Compares two numbers whose difference has this sign, unless they're equal.
+fn Explorer.ordered(
+  self,
+  region: Region,
+  left: Value,
+  relation: Relation,
+  right: Value,
+  sign: Sign,
+) -> Split {
+  allowed = relation.to_zero()
+  (if_equal, otherwise) = (allowed.has(Fraction(0)), allowed.has(Fraction(sign)))
+  if if_equal == otherwise { return Split.settled(region, if_equal) }
+  equal = @equality(region, left, right)
+  if if_equal { equal } else { equal.swapped() }
 }
 
 fn Explorer.compare_numbers(
@@ -673,10 +754,17 @@ fn Explorer.compare_numbers(
 fn Explorer.equality(self, region: Region, left: Value, right: Value) -> Split {
   claim every inputs: Inputs, x: Rational {
     if @atoms.agree_with(inputs) {
-      result.divides(region, inputs, x, left.given(inputs, x) == right.given(inputs, x))
+      result.divides(
+        region,
+        inputs,
+        x,
+        left.beside(right, inputs, x) == right.beside(left, inputs, x),
+      )
     }
   }
 
+  if left.own_infinity() is some(sign) { return @where_infinite(region, right, sign) }
+  if right.own_infinity() is some(sign) { return @where_infinite(region, left, sign) }
   match (left, right) {
     (:number(a), :number(b)) => @compare_numbers(region, a.formula, :equal, b.formula)
     (:literal(a), :literal(b)) => Split.settled(region, a == b)
@@ -687,6 +775,22 @@ fn Explorer.equality(self, region: Region, left: Value, right: Value) -> Split {
       @ask(region, :equals(name, number.formula))
     (:input(name), :literal(text)) | (:literal(text), :input(name)) =>
       @ask(region, :matches(name, text))
+  }
+}
+
+// Divides a region by whether the value is the infinity of this sign.
+fn Explorer.where_infinite(self, region: Region, value: Value, sign: Sign) -> Split {
+  claim every inputs: Inputs, x: Rational {
+    if @atoms.agree_with(inputs) {
+      result.divides(region, inputs, x, value.infinity(inputs) == sign)
+    }
+  }
+
+  match value {
+    :input(name) => @ask(region, :is_infinity(name, sign))
+    :number(Number { extent: :input(name, flip), .. }) =>
+      @ask(region, :is_infinity(name, sign * flip))
+    else => Split.settled(region, value.own_infinity() == sign)
   }
 }
 
@@ -771,8 +875,14 @@ fn Explorer.builtin(
 }
 
 // Finds the number that beats the others, with the kind that Python gives it.
-fn Explorer.pick(self, numbers: [Number], beats: Relation, region: Region) -> List<Outcome<Value>> {
+fn Explorer.pick(self, given: [Number], beats: Relation, region: Region) -> List<Outcome<Value>> {
   proved require beats is :below | :above
+
+  // The script's own infinity beats everything or nothing.
+  best = Number.infinity(if beats == :above { 1 } else { -1 })
+  if given.any(each => each.extent == best.extent) { return only(region, :number(best)) }
+  numbers = given.filter(each => each.extent is not :infinity(_))
+  if numbers.is_empty() { return only(region, :number(given[0])) }
 
   (formulas, kinds) = (numbers.map(each => each.formula), numbers.map(each => each.kind))
   @extreme(formulas, beats, region).map(winner => {

@@ -86,7 +86,30 @@ test "conversions to exact numbers are followed" {
   imports = "import decimal\nfrom fractions import Fraction as F"
   expect results("return F(x, 2) + F('1/4') + decimal.Decimal('.25') + float(1)", imports)
     == "1/2 1 3/2 2 5/2 3 7/2"
-  expect refusal("return float('inf')") == "float('inf'): it can't be read as a finite number"
+  expect refusal("return float('nan')") == "float('nan'): it can't be read as a finite number"
+}
+
+test "infinity is compared and picked as Python does, and is no result" {
+  before = "import math as m\nfrom math import inf as TOP"
+  top = each("m.inf", "TOP", "float('inf')", "-float('-inf')", "abs(-TOP)", "+TOP")
+  expect results("return max(min(x, {top}), -{top}) if {top} else 9", before) == "-2 -1 0 1 2 3 4"
+  expect results("return x if x > 0 else max(x, {top})", before) == "- - - 1 2 3 4"
+  expect results("return -TOP < x < {top} == TOP != 1", before) == "1 1 1 1 1 1 1"
+  expect refusal("return 0 * {top}", before) == "0 * {top}: it does arithmetic on infinity"
+}
+
+test "what only looks like infinity is refused" {
+  (step, before) = each(
+    ("math.inf", ""),
+    ("math.inf", "import numpy as math"),
+    ("inf", "from math import *"),
+    ("inf", "from math import inf\ninf = 5"),
+    ("float('inf')", "from numpy import float"),
+    ("Decimal('inf')", "from decimal import Decimal"),
+  )
+
+  expect refusal("return x < {step}", before).starts_with("{step}: ")
+  expect results("inf = 1\n return min(x, inf)", "from math import inf") == "-2 -1 0 1 1 1 1"
 }
 
 test "the script's other functions are followed" {

@@ -76,8 +76,8 @@ fn fixed_inputs(script: Script, request: Request, names: [Text]) -> Map<Text, Co
       fail BadRequest { message: "{name} can't be set to {value.site.excerpt}: {reason}" }
     }
 
-    fixed[name] =
-      branches.constant_value(script, value) else panic("a setting is a number or a literal")
+    fixed[name] = branches.constant_value(script, value)
+      else panic("a setting is a number, infinity or a literal")
   }
 
   fixed

@@ -102,6 +102,8 @@ pub fn NumberSet.only(number: Fraction) -> NumberSet {
   NumberSet { ranges: [Range { low: bound, high: bound }] }
 }
 
+pub type Sign = Int where it == 1 or it == -1
+
 pub table Relation | symbol: Str {
   below            | "<"
   at_most          | "<="

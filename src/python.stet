@@ -10,7 +10,7 @@ import big { Integer }
 import ./algebra { Atoms, Factor, Known, Linear, Term }
 import ./fraction { Fraction }
 import ./kind { Sources }
-import ./numbers { Bound, Range }
+import ./numbers { Bound, Range, Sign }
 import ./region { Condition, Exclusion, Fact, Region }
 import ./reverse { End, Limit, Span }
 import ./syntax { Conversion }
@@ -148,6 +148,10 @@ pub fn decimal(value: Fraction) -> Text {
   "_DecimalDefault({integer(value.numerator)}, {integer(value.denominator)})"
 }
 
+pub fn infinity(sign: Sign) -> Text {
+  if sign > 0 { "math.inf" } else { "-math.inf" }
+}
+
 data Addend { is_negative: Bool, text: Text }
 
 // `extra` has any factors that aren't atoms.
@@ -221,6 +225,7 @@ fn Namespace.fact(edit self, fact: Fact) -> Text {
   test = match fact.question {
     :is_number(input) => "_is_number({@given(input)})"
     :is_finite(input) => "_is_finite({@given(input)})"
+    :is_infinity(input, sign) => "_same({@given(input)}, {infinity(sign)})"
     :converts(input, conversion) => {
       @conversions.add((input, conversion))
       "_converts({@given(input)}, '{conversion.python}')"

@@ -2,7 +2,7 @@
 import ./algebra { Atoms, Factor, Known, Linear, Term }
 import ./fraction { Fraction }
 import ./inputs { Inputs }
-import ./numbers { NumberSet, Relation }
+import ./numbers { NumberSet, Relation, Sign }
 import ./rational { Rational, whole }
 import ./syntax { Conversion }
 
@@ -14,6 +14,7 @@ pub data Condition { subject: Linear, allowed: NumberSet }
 pub type Question =
   | is_number(Text)  // Infinity is one.
   | is_finite(Text)
+  | is_infinity(Text, Sign)
   | converts(Text, Conversion)  // It's a finite number, or text that this reads as one.
   | is_true(Text)
   | matches(input: Text, literal: Text)
@@ -50,6 +51,7 @@ pub spec fn Question.answer(self, inputs: Inputs, x: Rational) -> Bool {
   match self {
     :is_number(input) => inputs.is_number(input)
     :is_finite(input) => inputs.is_finite(input)
+    :is_infinity(input, sign) => inputs.infinity(input) == sign
     :converts(input, conversion) => inputs.converts(input, conversion)
     :is_true(input) => inputs.given(input).is_true()
     :matches(input, literal) => inputs.given(input) is :literal(text) and text == literal
@@ -195,7 +197,7 @@ fn Question.awaits(self, name: Str) -> Bool {
   match self {
     :converts(input, _) | :is_true(input) | :equals(input, _) => input == name
     :are_same(first, second) => first == name or second == name
-    :is_number(_) | :is_finite(_) | :matches(_, _) => false
+    :is_number(_) | :is_finite(_) | :is_infinity(_, _) | :matches(_, _) => false
   }
 }
 
@@ -211,7 +213,8 @@ fn Question.answer_for(self, name: Str, literal: Str) -> Bool? {
   }
 
   match self {
-    :is_number(input) | :is_finite(input) | :equals(input, _) if input == name => false
+    :is_number(input) | :is_finite(input) | :is_infinity(input, _) | :equals(input, _)
+      if input == name => false
     :converts(input, _) if input == name and not is_true_literal(literal) => false
     :is_true(input) if input == name => is_true_literal(literal)
     :matches(input, other) if input == name => other == literal
@@ -219,7 +222,8 @@ fn Question.answer_for(self, name: Str, literal: Str) -> Bool? {
   }
 }
 
-// Returns the answer, if it's settled by an input that's been found to be some text or None.
+// Returns the answer, if it's settled by an input that's been found to be infinite, or some text or
+// None.
 fn Region.answer_to(self, question: Question) -> Bool? {
   claim every inputs: Inputs, x: Rational {
     if result is some(is_so) and @passes(inputs, x) { question.answer(inputs, x) == is_so }
@@ -230,6 +234,10 @@ fn Region.answer_to(self, question: Question) -> Bool? {
         and fact.question is :matches(input, literal)
         and question.answer_for(input, literal) is some(is_so) {
       return is_so
+    }
+
+    if fact.is_so and fact.question is :is_infinity(input, _) and question == :is_finite(input) {
+      return false
     }
   }
 
@@ -263,6 +271,12 @@ pub fn Region.assuming(take self, question: Question, is_so: Bool, atoms: Atoms)
     :is_number(input) if is_so => (try @with_fact(question, true)).with_number(input, atoms)
     :is_finite(input) if @finite.has(input) => @only_if(is_so)
     :is_finite(input) if is_so => (try @with_fact(question, true)).with_finite(input, atoms)
+    :is_infinity(input, _) if @finite.has(input) => @only_if(not is_so)
+    :is_infinity(input, sign) if is_so => {
+      number = try (try @with_fact(question, true)).with_number(input, atoms)
+      side = if sign > 0 { Relation.above } else { Relation.below }
+      number.restricted(atoms.input(input), side.to_zero(), atoms)
+    }
     :converts(input, _) if @numbers.has(input) => @assuming(:is_finite(input), is_so, atoms)
     :is_true(input) if @numbers.has(input) =>
       @restricted(atoms.input(input), to_zero.complement(), atoms)

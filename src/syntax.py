@@ -29,6 +29,7 @@ BUILTINS = {"min": Builtin.min, "max": Builtin.max, "abs": Builtin.abs,
             **{name: Builtin.convert(conversion) for name, (conversion, _) in CONVERSIONS.items()}}
 ROUNDINGS = {"math.floor": Rounding.floor, "math.ceil": Rounding.ceiling, "math.trunc": Rounding.truncate,
              "round": Rounding.nearest}
+INFINITIES = {"inf": Form.infinity, "-inf": Form.negate(Expr(Site(0, "inf"), Form.infinity))}
 DEFINITIONS = (ast.FunctionDef, ast.AsyncFunctionDef, ast.ClassDef)
 
 
@@ -56,7 +57,7 @@ def parse(source):
 
 def parse_value(text):
     try:
-        form = written_number({"True": "1", "False": "0"}.get(text, text))
+        form = INFINITIES[text] if text in INFINITIES else written_number({"True": "1", "False": "0"}.get(text, text))
     except TooLarge as reason:
         form = Form.unsupported(str(reason))
     except Unsupported:
@@ -281,6 +282,8 @@ class Scope:
                 return written_number(self.module.text(node))
             case ast.Constant(value=str() | None):
                 return Form.literal(ascii(node.value))
+            case ast.Name() | ast.Attribute() | ast.Call() if (infinity := self.infinity(node)) is not None:
+                return infinity
             case ast.Name():
                 return self.name(node.id)
             case ast.UnaryOp(op=ast.UAdd()):
@@ -301,7 +304,7 @@ class Scope:
             case ast.Compare(ops=[ast.Is() | ast.IsNot() as op], comparators=[ast.Constant(value=None) as none]):
                 relation = Relation.equal if isinstance(op, ast.Is) else Relation.unequal
                 return Form.comparison(inner(node.left), [Link(relation, inner(none))])
-            case ast.Compare(ops=[ast.In() | ast.NotIn() as op], comparators=[items]) if lists_literals(items):
+            case ast.Compare(ops=[ast.In() | ast.NotIn() as op], comparators=[items]) if self.lists_literals(items):
                 site, left = self.module.site(node), inner(node.left, added_levels=2)
                 found = Form.disjunction([Expr(site, Form.comparison(left, [Link(Relation.equal, inner(item, 2))]))
                                           for item in items.elts])
@@ -330,6 +333,22 @@ class Scope:
         if name in self.module.constants:
             return Form.constant(name)
         raise Unsupported("it isn't an input, a variable or a constant of this script")
+
+    def infinity(self, node):
+        """Returns the infinity that the node spells, or None."""
+        match node:
+            case ast.Name() | ast.Attribute(attr="inf") if self.library_name(node) == "math.inf":
+                return Form.infinity
+            case ast.Call(args=[ast.Constant(value=text)], keywords=[]) if text in INFINITIES:
+                return INFINITIES[text] if self.library_name(node.func) == "float" else None
+        return None
+
+    def lists_literals(self, node):
+        def is_literal(item):
+            signed = item.operand if isinstance(item, ast.UnaryOp) and isinstance(item.op, ast.USub) else item
+            return isinstance(item, ast.Constant) or self.infinity(signed) is not None
+
+        return isinstance(node, (ast.Tuple, ast.List, ast.Set)) and len(node.elts) > 0 and all(map(is_literal, node.elts))
 
     def library_call(self, node, inner):
         name = self.library_name(node.func)
@@ -382,11 +401,6 @@ def rounded_to_places(site, value, places):
 def check_depth(depth):
     if depth > MAX_DEPTH:
         raise Unsupported(f"it's nested more than {MAX_DEPTH} levels deep")
-
-
-def lists_literals(node):
-    return (isinstance(node, (ast.Tuple, ast.List, ast.Set)) and len(node.elts) > 0
-            and all(isinstance(item, ast.Constant) for item in node.elts))
 
 
 def does_nothing(node):

@@ -14,6 +14,7 @@ pub data Expr { site: Site, form: Form }
 
 pub type Form =
   | number(numerator: Integer, denominator: Integer)
+  | infinity
   | literal(Text)  // a string or None, written as Python
   | local(Text)
   | constant(Text)
@@ -80,7 +81,7 @@ pub data InvalidPython { message: Text }
 pub port Syntax {
   parse(source: [u8]) readonly -> Script fails InvalidPython
 
-  // Reads a value from the command line: a number such as 0.9 or 2/3, True, False, None or text.
-  // A number that's too large is `unsupported`.
+  // Reads a value from the command line: a number such as 0.9 or 2/3, inf, -inf, True, False, None
+  // or text. A number that's too large is `unsupported`.
   parse_value(text: Str) readonly -> Expr
 }

@@ -130,6 +130,7 @@ fn check_function(reversal: Reversal) -> Text {
     culprit = match check.culprit {
       :input(name) => names.given(name)
       :literal(text) => text
+      :infinity => "math.inf"
     }
 
     tests = names.tests(check.region) + tests_for_any(check.limits, check.region, edit names)
@@ -183,6 +184,7 @@ fn written(value: Constant) -> Text {
   match value {
     :number(number) => python.constant(number)
     :decimal(number) => python.decimal(number)
+    :infinity(sign) => python.infinity(sign)
     :literal(text) => text
   }
 }
