@@ -438,6 +438,29 @@ def test_an_infinite_target_and_nan_are_value_errors():
         raised(ValueError, back.unreachable_targets, kind("nan"))
 
 
+def test_a_setting_in_quotes_is_text():
+    source = """
+def postage(kg, zone):
+    if zone == "1":
+        return min(5 + kg, 20)
+    return 5 + 2 * kg
+"""
+    for setting in 'zone="1"', "zone='1'":
+        result = run(source, "postage", "kg", "--set", setting)
+        same(result.stderr, "No value of kg gives:\n  target > 20\n")
+        back = load(result.stdout)
+        same((back.kg_for(15), back.kg_for(20)), ([10], [back.Range(at_least=15)]))
+    same(load(run(source, "postage", "kg", "--set", "zone=1").stdout).kg_for(15), [5])
+    assert """zone='"1"'""" in run(source, "--help").stdout
+
+
+def test_a_setting_in_quotes_is_read_by_a_conversion():
+    source = "def f(x, zone): return x + int(zone)"
+    same(reverse(source, "--set", 'zone="02134"').x_for(0), [-2134])
+    same(run(source, "f", "x", "--set", 'zone="1.5"').stderr,
+         "backward: script.py:1: can't reverse `int(zone)`: it uses text or None as a number\n")
+
+
 def test_a_name_may_be_spelled_as_it_is_in_the_script():
     micro = "\N{MICRO SIGN}"  # Python reads this as a Greek mu.
     source = f"def {micro}f({micro}x, {micro}): return {micro}x * {micro}"
