@@ -78,3 +78,16 @@ test "a value from the command line is text just if it isn't written as a number
   expect Syntax.parse_value("code" + digits + exponent).form is :literal(_)
   expect Syntax.parse_value(digits + exponent + "th").form is :literal(_)
 }
+
+test "a value from the command line keeps a quote mark that has no partner" {
+  (value, text) = each(
+    (`"`, `'"'`),
+    (`'`, `"'"`),
+    (`"1`, `'"1'`),
+    (`1'`, `"1'"`),
+    (`"1'`, `'"1\''`),
+    (` "1"`, `' "1"'`),
+  )
+
+  expect Syntax.parse_value(value).form == :literal(text)
+}
