@@ -1,9 +1,7 @@
 # Notes
 
 ## Open questions
-- **Should `--set` have a way to give text that looks like a number?** `--set volts=12` is the number,
-  so a script's `volts == "12"` is false, with no warning. For now, leave that input as a parameter.
-  The other way is to read quotes, as in `--set volts='"12"'`.
+None.
 
 ## Rules that must always hold
 1. Any answer that I put through the original formula gives exactly the result that I asked for,
@@ -51,7 +49,8 @@
   only tested for truth, or against text or `None`.
 - Infinity is true, and equals only infinity of the same sign. `+a` counts as a change of sign, but
   `a * -1` is arithmetic.
-- A `--set` value that isn't a number, `inf`, `-inf`, `True`, `False` or `None` is text.
+- A `--set` value that isn't a number, `inf`, `-inf`, `True`, `False` or `None` is text. So is
+  whatever is between two of the same quote mark, just as it stands, with no escapes.
 - A default that can't be worked out from the script becomes a required parameter.
 - An input named like something that the module needs, such as `Range` or `math`, gains an underscore.
 - A name from outside the function has to be set just once, by a plain top-level assignment, `def`

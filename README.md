@@ -34,6 +34,10 @@ Answers are in rising order. A `Range` works with `in`, and has `low`, `high`, `
 `includes_high`. The function's other inputs stay as parameters, unless you fix them, as in
 `--set load_watts=435`. When none is left, the command's own list of unreachable targets is complete.
 
+To fix an input at text that looks like something else, put it in quotes, and keep the shell from
+removing them: `--set zone='"1"'` is the text `1`, and `--set zone=1` is the number. The same goes for
+`'"None"'` and `'"inf"'`.
+
 On any call, each other input may be a number, text or `None`, so an optional `cap=None` or a coupon
 code works as it does in the script. If some value of the chosen input would make the script do
 arithmetic on text or `None`, or put it in order, both functions raise TypeError:
@@ -110,9 +114,9 @@ The proofs don't rule out a crash. These are only tested:
 - That the command's list has every unreachable target when no other input is left.
 - The Python that's written, with its helpers, which sort the answers and join ranges that touch.
 
-Nine scripts in test/ reverse random functions. The first six run each original in Python's own
-fractions, on a grid and at, beside and between the ends of every answer. The last three run it as
-it's written.
+Ten scripts in test/ reverse random functions. The first seven run each original in Python's own
+fractions, mostly on a grid and at, beside and between the ends of every answer. The last three run
+it as it's written.
 
 | Script | Functions | What they have |
 |-|-:|-|
@@ -122,6 +126,7 @@ it's written.
 | random_scripts.py | 300 | constants, helper functions, defaults and `--set` |
 | random_refusals.py | 400 | one step that can't be reversed, which has to be named if it's reached |
 | random_conditions.py | 300 | a step behind tests of other inputs, which is refused only if it's reached |
+| random_settings.py | 100 | an input that's fixed at any text, in quotes |
 | random_decimals.py | 300 | `//` and `%` on a mix of ints and Decimals |
 | random_decimal_inputs.py | 200 | the same on inputs and defaults, with ties in `min` and `max` |
 | random_names.py | 600 | names that are set and imported in any order |

@@ -21,7 +21,7 @@ data Options {
   script: cli.File,
   function: Text,
   unknown: Text,
-  settings: List<Setting>,  // give another input a fixed value
+  settings: List<Setting>,  // fix another input, as in load=500, or at text, as in zone='"1"'
   out: cli.File?,           // where to write it, in place of standard output
 }
 
@@ -61,10 +61,16 @@ fn run(options: Options) {
     fail BadRequest { message: "--out would overwrite the script" }
   }
 
-  reversal = derive.derive(Syntax.parse(source), Request {
+  var script = Syntax.parse(source)
+  settings = options.settings.map(setting => read_setting(setting))
+  for setting in settings {
+    if setting.value.form is :literal(text) { script.readings[text] = Syntax.read_numbers(text) }
+  }
+
+  reversal = derive.derive(script, Request {
     function: read_name(options.function),
     unknown: read_name(options.unknown),
-    settings: options.settings.map(setting => read_setting(setting)),
+    settings,
   })
 
   module = writer.write_module(reversal)

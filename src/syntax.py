@@ -56,13 +56,25 @@ def parse(source):
 
 
 def parse_value(text):
+    return Expr(Site(0, text), value_form(text))
+
+
+def value_form(text):
+    if len(text) >= 2 and text[0] == text[-1] and text[0] in "'\"":
+        return Form.literal(ascii(text[1:-1]))
+    if text in INFINITIES:
+        return INFINITIES[text]
     try:
-        form = INFINITIES[text] if text in INFINITIES else written_number({"True": "1", "False": "0"}.get(text, text))
+        return written_number({"True": "1", "False": "0"}.get(text, text))
     except TooLarge as reason:
-        form = Form.unsupported(str(reason))
+        return Form.unsupported(str(reason))
     except Unsupported:
-        form = Form.literal(text if text == "None" else ascii(text))
-    return Expr(Site(0, text), form)
+        return Form.literal(text if text == "None" else ascii(text))
+
+
+def read_numbers(literal):
+    text = ast.literal_eval(literal)
+    return [] if text is None else list(readings(text))
 
 
 def names_bound(tree):

@@ -63,7 +63,7 @@ pub data Arm { condition: Expr, body: List<Statement> }
 pub data Parameter { name: Text, default_value: Expr? }
 pub data Function { parameters: List<Parameter>, body: List<Statement> }
 
-// The number that a conversion reads from some text in the script.
+// The number that a conversion reads from some text in the script or from --set.
 pub data Reading { conversion: Conversion, number: Expr }
 
 pub data Script {
@@ -82,6 +82,9 @@ pub port Syntax {
   parse(source: [u8]) readonly -> Script fails InvalidPython
 
   // Reads a value from the command line: a number such as 0.9 or 2/3, inf, -inf, True, False, None
-  // or text. A number that's too large is `unsupported`.
+  // or text, which may be in quotes. A number that's too large is `unsupported`.
   parse_value(text: Str) readonly -> Expr
+
+  // Returns what each conversion reads from text or None that's written as Python.
+  read_numbers(literal: Str) readonly -> List<Reading>
 }

@@ -6,6 +6,7 @@ The original says what the text equals, whether it's true, and what number a con
 usage: random_settings.py [COUNT [FIRST_SEED]]
 """
 import random
+import re
 import sys
 
 from harness import load, reverse, run, same
@@ -29,7 +30,7 @@ def check(rng):
         number = original(source, CONVERSIONS)(0, {"a": Word(text)})
     except TypeError:
         number = None
-    if number is None:
+    if number is None or re.search(r"e\d{6}", text):  # NOTES.md refuses such an exponent.
         same(refusal(result, source)[2], MISUSE)
     else:
         same(load(result.stdout).x_for(0), [number])
