@@ -1,7 +1,10 @@
 # Notes
 
 ## Open questions
-None.
+- **Should a step that can't be reversed be refused if only a Decimal input may reach it?** It is, by
+  rule 4, though you asked that Decimals cause no new refusal. It takes a script that rounds one
+  quotient in two ways, such as `x * x` behind `a // 2 != math.floor(a / 2)`, which is never true for
+  an int. The other way is to write the reverse, and have it raise an error on those calls.
 
 ## Rules that must always hold
 1. Any answer that I put through the original formula gives exactly the result that I asked for,
@@ -29,8 +32,9 @@ None.
   input is never an answer. An `assert` counts. What's in the message of a `raise` or an `assert` is
   ignored.
 - Arithmetic on infinity, text or `None` that comes from the script or from `--set` is refused. If it
-  plainly takes one of those in another input to get there, the reverse raises TypeError instead. A
-  default of the reversed function counts as coming from the call.
+  plainly takes one of those in another input to get there, the reverse raises TypeError instead. So it
+  does if a Decimal input's rounding is all that leads there. A default of the reversed function
+  counts as coming from the call.
 - `min([a])` and `max([a])` give `a` as it is, even if it's text or `None`.
 - `None`, empty text and zero are false, and other text is true. Text equals only the same text, so
   `"1"` isn't 1, and `None` equals only `None`.

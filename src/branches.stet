@@ -34,7 +34,7 @@ pub type Culprit = input(Text) | literal(Text) | infinity
 // A step that can't be reversed.
 pub data Refusal { site: Site, reason: Text }
 
-// Another input may be a number, text or None.
+// Another input may be a number, even an infinite one, text or None.
 type Value = number(Number) | literal(Text) | input(Text)
 type Locals = Map<Text, Value>
 
@@ -112,10 +112,13 @@ spec fn Split.divides(self, region: Region, inputs: Inputs, x: Rational, is_yes:
     and (any part in @no { part.holds(inputs, x) }) == (region.holds(inputs, x) and not is_yes)
 }
 
+type Pass = first | without_decimal_inputs | allowing_misuse
+
 type Explorer {
   script: read Script,
   unknown: Text,
   atoms: Atoms,
+  pass: Pass = :first,
   entered: List<Text> = [],  // The script's definitions that are being worked out.
   inputs: List<Text> = [],   // The other inputs that aren't fixed.
   misuses: List<Misuse> = [],
@@ -158,28 +161,43 @@ pub fn explore(
   unknown: Str,
   fixed: Map<Text, Constant> = Map(),
 ) -> Explored fails Refusal {
-  var explorer = Explorer { script, unknown, atoms: Atoms() }, locals: Locals = Map()
+  var explorer = Explorer { script, unknown, atoms: Atoms() }
+  explorer.explore(function, fixed) catch refusal {
+    if not explorer.atoms.all.any(atom => atom is :quotient(_, _)) { fail refusal }
+
+    // If the function is only refused for what a Decimal input might do, a misuse can wait for a
+    // call.
+    explorer = Explorer { script, unknown, atoms: Atoms(), pass: :without_decimal_inputs }
+    _ = explorer.explore(function, fixed)
+    explorer = Explorer { script, unknown, atoms: Atoms(), pass: :allowing_misuse }
+    explorer.explore(function, fixed)
+  }
+}
+
+fn Explorer.explore(edit self, function: Function, fixed: Map<Text, Constant>) -> Explored
+    fails Refusal {
+  var locals: Locals = Map()
   for Parameter { name, .. } in function.parameters {
     locals[name] = if fixed.get(name) is some(constant) {
       constant.as_value()
-    } else if name == unknown {
+    } else if name == @unknown {
       :number(Number { formula: Linear.unknown() })
     } else {
-      _ = explorer.atoms.known(:input(name))  // Formulas list the inputs in this order.
-      explorer.inputs.push(name)
+      _ = @atoms.known(:input(name))  // Formulas list the inputs in this order.
+      @inputs.push(name)
       :input(name)
     }
   }
 
   var returns = List<Outcome<Returned>>()
-  _ = explorer.run(function.body, only(Region.everywhere(), locals), edit returns)
+  _ = @run(function.body, only(Region.everywhere(), locals), edit returns)
 
   var branches = List<Branch>()
   for Outcome { region, value: Returned { site, value } } in take returns {
-    if explorer.as_branch(site, value, region) is some(branch) { branches.push(branch) }
+    if @as_branch(site, value, region) is some(branch) { branches.push(branch) }
   }
 
-  Explored { branches, misuses: explorer.misuses, atoms: explorer.atoms }
+  Explored { branches, misuses: replace(edit @misuses, []), atoms: @atoms }
 }
 
 // Only a finite number is a result. An input may yet be infinite, and then it equals no target.
@@ -300,7 +318,10 @@ fn Explorer.as_numbers(
 // get there, the function is still worth reversing.
 fn Explorer.misused(edit self, site: Site, culprit: Culprit, take region: Region, reason: Str)
     fails Refusal {
-  if not region.rules_out_finite(@inputs, @atoms) { fail Refusal { site, reason } }
+  if @pass != :allowing_misuse and not region.rules_out_finite(@inputs, @atoms) {
+    fail Refusal { site, reason }
+  }
+
   @misuses.push(Misuse { site, region, culprit })
 }
 
@@ -597,7 +618,8 @@ fn Explorer.operate(
 ) -> List<Outcome<Value>> fails Refusal {
   operands = @as_numbers(step.site, [left, right], :finite, region) else return []
   (a, b) = (operands.value[0], operands.value[1])
-  kind = a.kind.combined(b.kind)
+  var kind = a.kind.combined(b.kind)
+  if @pass == :without_decimal_inputs and kind is :follows(_) { kind = Kind.plain() }
   pieces = arithmetic.apply(
     step.operator,
     kind,

@@ -328,6 +328,22 @@ def test_a_quotient_of_constants_may_still_be_an_exponent():
     same([back.x_for(0, a) for a in (-5, Decimal(-5), Decimal(-6))], [[Fraction(1, 8)], [Fraction(1, 4)], [Fraction(1, 8)]])
 
 
+def test_a_misuse_that_only_a_decimal_input_reaches_is_a_type_error():
+    source = """
+import math
+def f(x, months):
+    bonus = 5 if math.floor(months / 12) >= 0 else None
+    return STEP if months // 12 >= 0 else x
+"""
+    back = reverse(source.replace("STEP", "x + bonus"))
+    same([back.x_for(9, months) for months in (6, -6, Decimal(6), Decimal(-12))], [[4], [9], [4], [9]])
+    same(type_error(back.x_for, 9, Decimal(-6)), "None isn't a number")
+
+    for step, reason in ("x + None", "it uses text or None as a number"), ("bonus or x * x", "both factors depend on x"):
+        result = run(source.replace("STEP", f"({step})"), "f", "x")
+        assert result.returncode == 1 and reason in result.stderr, result.stderr
+
+
 def test_a_cap_may_be_infinite():
     back = reverse("def f(x, cap): return min(x / 100, cap)")
     for cap in math.inf, Decimal("Infinity"):
