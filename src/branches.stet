@@ -631,18 +631,23 @@ fn Explorer.operate(
     fail Refusal { site: step.site, reason: obstacle.reason(@unknown) }
   }
 
-  // Step by step, a power could otherwise outgrow an Int.
-  if pieces.any(piece => piece.formula.has_power_beyond(max_exponent)) {
-    fail Refusal {
-      site: step.site,
-      reason: "it takes another input to a power beyond {max_exponent}",
+  var outcomes = List<Outcome<Value>>()
+  for piece in take pieces {
+    // Step by step, a power could otherwise outgrow an Int.
+    if piece.formula.has_power_beyond(max_exponent) {
+      fail Refusal {
+        site: step.site,
+        reason: "it takes another input to a power beyond {max_exponent}",
+      }
     }
+
+    outcomes.push(Outcome {
+      region: piece.region,
+      value: :number(Number { formula: piece.formula, kind }),
+    })
   }
 
-  pieces.map(piece => Outcome {
-    region: piece.region,
-    value: Value.number(Number { formula: piece.formula, kind }),
-  })
+  outcomes
 }
 
 fn Explorer.rounded(edit self, site: Site, rounding: Rounding, number: Number) -> Number

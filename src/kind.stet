@@ -1,5 +1,5 @@
 // Whether Python holds a number as a Decimal, for which // and % round toward zero, and not down.
-import ./algebra { Atoms, Linear }
+import ./algebra { Atoms, Known, Linear }
 import ./fraction { Fraction }
 import ./numbers { Relation }
 import ./region { Region }
@@ -13,7 +13,7 @@ pub type Kind =
   | either(is_decimal_first: Bool)
 
 // A number is a Decimal if any of these is one. The inputs are in order of their names.
-pub data Sources { inputs: List<Text> = [], ties: List<Tie> = [] }
+pub data Sources { inputs: List<Text> = [], ties: List<Frozen<Tie>> = [] }
 
 // Of two equal numbers, min and max give the first. They're equal where the gap is zero.
 pub data Tie { gap: Linear, if_tied: Sources, otherwise: Sources }
@@ -46,6 +46,11 @@ pub fn Kind.picked(
   has_own = kinds.any(kind => kind is not :follows(_))
   var rivals = List<(Linear, Kind)>()
   for at, number in numbers {
+    if number == winner {
+      rivals.push((Linear.flat(Known.zero()), kinds[at]))
+      if has_own { continue } else { break }
+    }
+
     gap = number.minus(winner)
 
     // The slower test is worth it where a tie may be refused.
@@ -80,7 +85,7 @@ fn Kind.first_of(rivals: [(Linear, Kind)]) -> Kind {
 fn Sources.of_tie(gap: Linear, if_tied: Sources, otherwise: Sources) -> Sources {
   if if_tied == otherwise { return otherwise }
   tie = Tie { gap, if_tied: if_tied.without(otherwise), otherwise: otherwise.without(if_tied) }
-  otherwise.without(tie.otherwise).union(Sources { ties: [tie] })
+  otherwise.without(tie.otherwise).union(Sources { ties: [Frozen.of(tie)] })
 }
 
 pub fn Sources.is_empty(self) -> Bool { @inputs.is_empty() and @ties.is_empty() }
