@@ -318,6 +318,7 @@ def test_a_tie_gives_the_first_input_whether_or_not_it_is_a_decimal():
     back = reverse("def f(x, a, b): return min(a, b) // 2 - x")
     same([back.x_for(0, Decimal(-7), b) for b in (-9, -7, 0)], [[-5], [-3], [-3]])
     same([back.x_for(0, -7, Decimal(b)) for b in (-9, -7, 0)], [[-4], [-4], [-4]])
+    same([back.x_for(0, math.inf, Decimal(-7)), back.x_for(0, Decimal("Infinity"), -7)], [[-3], [-4]])
 
     back = reverse("def f(x, a): return min(x, a) // 2 if x >= a else 0")
     same([back.x_for(target, Decimal(-7)) for target in (-4, -3)], [[-7], [back.Range(above=-7)]])
