@@ -31,10 +31,9 @@
 - Where the original raises an error, or returns infinity, text or `None`, it has no result, so that
   input is never an answer. An `assert` counts. What's in the message of a `raise` or an `assert` is
   ignored.
-- Arithmetic on infinity, text or `None` that comes from the script or from `--set` is refused. If it
-  plainly takes one of those in another input to get there, the reverse raises TypeError instead. So it
-  does if a Decimal input's rounding is all that leads there. A default of the reversed function
-  counts as coming from the call.
+- Arithmetic on infinity, text or `None` that comes from the script or from `--set` is refused. But
+  if it plainly takes one of those in another input to get there, or a Decimal input's rounding, the
+  reverse raises TypeError instead. A default of the reversed function counts as part of the call.
 - `min([a])` and `max([a])` give `a` as it is, even if it's text or `None`.
 - `None`, empty text and zero are false, and other text is true. Text equals only the same text, so
   `"1"` isn't 1, and `None` equals only `None`.
@@ -50,9 +49,11 @@
   the text comes from the script or from `--set`, the step is refused.
 - The reverse function reads a float as it prints, so a target of `0.1` is a tenth.
 - An infinite target raises ValueError. So does NaN, as a target or an input, unless that input is
-  only tested for truth, or against text or `None`.
+  at most tested for truth, or against text or `None`.
 - Infinity is true, and equals only infinity of the same sign. `+a` counts as a change of sign, but
   `a * -1` is arithmetic.
+- Only the spellings in README.md are infinity in a script. Another, such as `Decimal("Infinity")`,
+  is refused in a step, and makes a default a required parameter.
 - A `--set` value that isn't a number, `inf`, `-inf`, `True`, `False` or `None` is text. So is
   whatever is between two of the same quote mark, just as it stands, with no escapes.
 - A default that can't be worked out from the script becomes a required parameter.
@@ -62,8 +63,8 @@
   it. Changes made at run time, as through `globals()`, an attribute or another module, aren't seen.
   Nor is an error that would stop the script from loading.
 - Loops, recursion, decorators and calls such as `print` are refused. A step is refused even if its
-  value is never used, but not if it plainly can't be reached. One that only text or `None` in
-  another input can reach is refused too.
+  value is never used, but not if it plainly can't be reached. One that only infinity, text or
+  `None` in another input can reach is refused too.
 - Also refused: nesting more than 50 levels deep, an exponent beyond 10,000 either way, steps that
   build up such a power of another input, and a number written with an exponent of six digits or
   more.

@@ -83,7 +83,8 @@ The command reads the script, follows its branches, solves each one, and writes 
 proved, and so are the main steps of following. The rest is tested, so no promise is proved all the
 way from the script to the module.
 
-Proved, whether each other input is a number, text or `None`:
+Proved, whether each other input is a number, text or `None`. The proofs take an infinite input as a
+number of its sign, however large.
 - **Solving gives every answer, and no wrong one.** The cases of the reverse list a value for a
   target just when some branch gives that target for it, even at the end of a flat stretch. This
   supposes that a branch's conditions keep it from dividing by zero.
@@ -91,12 +92,12 @@ Proved, whether each other input is a number, text or `None`:
   for `unreachable_targets()` hold just the targets that pass each case's tests.
 - **A branch's conditions stay exact.** Adding one, joining it to another, simplifying it or
   dropping it neither adds a value nor loses one. Nor does learning that an input is a number, is
-  true, can be converted, or equals something.
+  finite or infinite, is true, can be converted, or equals something.
 - **One step does as Python does,** given the right operands. That's proved of `+`, `-`, `*` and `/`,
-  of a comparison, of a test for truth, and of picking the least or greatest number.
+  of a comparison, of a test for truth, and of picking the least or greatest finite number.
 - **One step notes a type error just where it should:** where an operand that has to be a number
-  isn't one, or a conversion can't read another input. Joining those notes into checks neither adds
-  an error nor loses one.
+  isn't one, where one that has to be finite is infinite, or where a conversion can't read another
+  input. Joining those notes into checks neither adds an error nor loses one.
 - Arithmetic on fractions, sets of numbers and formulas is exact. That a common divisor leaves no
   remainder, and that no formula is made from itself, is checked on every call.
 - No module is written unless the function was reversed. The only file that's ever written is the
@@ -107,10 +108,13 @@ The proofs don't rule out a crash. These are only tested:
 - Taking the steps in order, with the right operands: variables, `if`, `and`, `or`, helper
   functions, constants, defaults and `--set`.
 - Rounding, `//`, `%`, powers, which numbers are Decimals, and the number that's read from text.
+- Which numbers may be infinite, which steps need finite ones, and `min`, `max`, `abs` and a change
+  of sign on infinity. Also that the module's stand-in for an infinite input gives Python's answers.
 - That a step which can't be reversed is refused, and named with its line. Also that a function
   isn't refused needlessly, as for a step that no input reaches.
 - That a branch rules out a zero divisor before it divides. Also that a case or a check which takes
-  an input for a number, without testing it, only applies after a check that does test it.
+  an input for a number, or a finite one, without testing it, only applies after a check that does
+  test it.
 - That the command's list has every unreachable target when no other input is left.
 - The Python that's written, with its helpers, which sort the answers and join ranges that touch.
 
