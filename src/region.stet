@@ -390,7 +390,8 @@ pub fn Region.after_step(take self, input: Str, need: Need, atoms: Atoms) -> Reg
   self
 }
 
-// Whether these inputs plainly can't all be finite numbers, as where `a != 0 and not a`.
+// Whether these inputs plainly can't all be finite numbers, as where `a != 0 and not a`, or where
+// `a == math.inf`.
 pub fn Region.rules_out_finite(self, names: [Text], atoms: Atoms) -> Bool {
   claim every inputs: Inputs, x: Rational {
     if result and atoms.agree_with(inputs) and @holds(inputs, x) {

@@ -360,7 +360,8 @@ class Scope:
             signed = item.operand if isinstance(item, ast.UnaryOp) and isinstance(item.op, ast.USub) else item
             return isinstance(item, ast.Constant) or self.infinity(signed) is not None
 
-        return isinstance(node, (ast.Tuple, ast.List, ast.Set)) and len(node.elts) > 0 and all(map(is_literal, node.elts))
+        return (isinstance(node, (ast.Tuple, ast.List, ast.Set)) and len(node.elts) > 0
+                and all(map(is_literal, node.elts)))
 
     def library_call(self, node, inner):
         name = self.library_name(node.func)

@@ -73,7 +73,8 @@ def f(x, NAME, a, b):
     expected = outcomes(load(text))
     written_part = ast.parse(text.partition("class Range")[0])
     names = {node.id for node in ast.walk(written_part) if isinstance(node, ast.Name)}
-    assert {"math", "round", "_solve", "_differing", "_converts", "_extended", "_quotient", "_same", "_not_a_number", "given_a"} <= names
+    assert {"math", "round", "_solve", "_differing", "_converts", "_extended", "_quotient", "_same",
+            "_not_a_number", "given_a"} <= names
     for name in names - {"a", "b"}:
         same(outcomes(reverse(source.replace("NAME", name))), expected)
 
@@ -310,7 +311,8 @@ def bill(hours, balance=Decimal("-7"), credit=0):
 
 
 def test_a_default_that_is_a_decimal_stays_exact():
-    for default, total in ("Decimal(-22) / 3", Fraction(-31, 3)), ("min(Decimal(-7), -7)", -10), ("min(-7, Decimal(-7))", -11):
+    totals = {"Decimal(-22) / 3": Fraction(-31, 3), "min(Decimal(-7), -7)": -10, "min(-7, Decimal(-7))": -11}
+    for default, total in totals.items():
         same(reverse(f"from decimal import Decimal\ndef f(x, a={default}): return a + a // 2 - x").x_for(0), [total])
 
 
@@ -326,7 +328,8 @@ def test_a_tie_gives_the_first_input_whether_or_not_it_is_a_decimal():
 
 def test_a_quotient_of_constants_may_still_be_an_exponent():
     back = reverse("def f(x, a): return 2 ** (max(a, -5) // 2) - x if a <= -5 else x")
-    same([back.x_for(0, a) for a in (-5, Decimal(-5), Decimal(-6))], [[Fraction(1, 8)], [Fraction(1, 4)], [Fraction(1, 8)]])
+    same([back.x_for(0, a) for a in (-5, Decimal(-5), Decimal(-6))],
+         [[Fraction(1, 8)], [Fraction(1, 4)], [Fraction(1, 8)]])
 
 
 def test_a_misuse_that_only_a_decimal_input_reaches_is_a_type_error():
@@ -340,7 +343,8 @@ def f(x, months):
     same([back.x_for(9, months) for months in (6, -6, Decimal(6), Decimal(-12))], [[4], [9], [4], [9]])
     same(type_error(back.x_for, 9, Decimal(-6)), "None isn't a number")
 
-    for step, reason in ("x + None", "it uses text or None as a number"), ("bonus or x * x", "both factors depend on x"):
+    reasons = {"x + None": "it uses text or None as a number", "bonus or x * x": "both factors depend on x"}
+    for step, reason in reasons.items():
         result = run(source.replace("STEP", f"({step})"), "f", "x")
         assert result.returncode == 1 and reason in result.stderr, result.stderr
 

@@ -57,7 +57,8 @@ class LimitAuthor(AnyInputAuthor):
     def limit(self, depth):
         if depth <= 0 or self.rng.random() < 0.5:
             return self.rng.choice(self.others)
-        return self.choose(depth, "(-L)", "(-L)", "abs(L)", "(+L)", "min(L, L)", "max(L, K)", "min(K, L, L)", "(L or L)")
+        return self.choose(depth, "(-L)", "(-L)", "abs(L)", "(+L)", "min(L, L)", "max(L, K)",
+                           "min(K, L, L)", "(L or L)")
 
     def known(self, depth):
         if self.rng.random() < 0.6:
@@ -138,7 +139,8 @@ def check_script(rng, source, settings):
     back = with_real_infinities(rng, load(result.stdout))
     for _ in range(12 if free else 1):
         others = {name: rng.choice(VALUES) for name in free if name != "c" or START not in source or rng.random() < 0.7}
-        ending = check_call(forward, back, result.stderr, others, is_complete=not free, has_own_infinity=START in source)
+        ending = check_call(forward, back, result.stderr, others, is_complete=not free,
+                            has_own_infinity=START in source)
         is_finite = all(isinstance(others.get(name), Fraction) for name in free)
         assert not (is_finite and ending == "raised"), f"a misuse with {others} wasn't refused"
         yield ending

@@ -14,7 +14,8 @@ from random_formulas import Word, original
 from random_inputs import CONVERSIONS, IMPORTS
 from random_scripts import MISUSE, refusal
 
-PIECES = ["1", "0", "02134", "-", ".5", "/2", "e3", "inf", "None", "True", "red", "'", '"', "\\", "\\n", "\n", " ", "=", "ö"]
+PIECES = ["1", "0", "02134", "-", ".5", "/2", "e3", "inf", "None", "True", "red",
+          "'", '"', "\\", "\\n", "\n", " ", "=", "ö"]
 
 
 def check(rng):
