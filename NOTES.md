@@ -1,10 +1,7 @@
 # Notes
 
 ## Open questions
-- **Should a step that can't be reversed be refused if only a Decimal input may reach it?** It is, by
-  rule 4, though you asked that Decimals cause no new refusal. It takes a script that rounds one
-  quotient in two ways, such as `x * x` behind `a // 2 != math.floor(a / 2)`, which is never true for
-  an int. The other way is to write the reverse, and have it raise an error on those calls.
+None.
 
 ## Rules that must always hold
 1. Any answer that I put through the original formula gives exactly the result that I asked for,
@@ -22,12 +19,27 @@
    It goes for `"a" + "b"` and `"a" < "b"` too, though Python allows them.
 8. Arithmetic on infinity never looks like "no answer" either. It follows the rule for text, and the
    message says that infinity is the trouble. Rounding and conversions count as arithmetic.
+9. For a range of targets, an input comes back if its result is in that range, and never otherwise.
+10. A list of unreachable targets from the module is exact and whole, or it's an error. It's never
+    cut short.
+11. The ends of a step are exact: an end is included just when my formula gives that step's result
+    there.
 
 ## Other rules
 - A decimal in the script means what is written, so `0.1` is a tenth, and not the nearest float.
 - The chosen input may be any fraction that the script accepts, even a negative one, but never
   infinity. An annotation such as `int` is ignored.
 - Dividing by the chosen input is refused.
+- Two values are the same rounded value if they round the same formula in the same way. So `x // 2`
+  is `math.floor(x / 2)`, and `int(x)` is `math.trunc(x)`. But `math.floor(x + 1)` isn't worked out
+  from `math.floor(x)`, and `x // size` isn't `math.floor(x / size)` while `size` may be a Decimal.
+- Whether a value depends on the chosen input is judged on each way through the function. So
+  `max(x, 0) + round(min(x, 0))` is reversed, since one of the two is always 0.
+- The digits of `round` can't depend on another input either, unless `--set` fixes it.
+- The limit of 10,000 entries holds if any way through the function rounds the chosen input, even
+  just to test it. Other functions' lists may be of any length.
+- The command says that targets between steps may be out of reach whenever some result goes up or
+  down in steps, even if other branches fill the gaps.
 - Where the original raises an error, or returns infinity, text or `None`, it has no result, so that
   input is never an answer. An `assert` counts. What's in the message of a `raise` or an `assert` is
   ignored.
@@ -48,8 +60,10 @@
   spells. If the conversion can't read it as a finite number, the reverse raises TypeError, or if
   the text comes from the script or from `--set`, the step is refused.
 - The reverse function reads a float as it prints, so a target of `0.1` is a tenth.
-- An infinite target raises ValueError. So does NaN, as a target or an input, unless that input is
-  at most tested for truth, or against text or `None`.
+- An infinite target raises ValueError, and so does an infinite end of a `Range`: leave that end out.
+  So does NaN, as a target or an input, unless that input is at most tested for truth, or against
+  text or `None`.
+- A `Range` that's given as a target has to be that module's own.
 - Infinity is true, and equals only infinity of the same sign. `+a` counts as a change of sign, but
   `a * -1` is arithmetic.
 - Only the spellings in README.md are infinity in a script. Another, such as `Decimal("Infinity")`,
@@ -64,7 +78,8 @@
   Nor is an error that would stop the script from loading.
 - Loops, recursion, decorators and calls such as `print` are refused. A step is refused even if its
   value is never used, but not if it plainly can't be reached. One that only infinity, text or
-  `None` in another input can reach is refused too.
+  `None` in another input can reach is refused too, and so is one that only a Decimal input's
+  rounding can reach, such as `x * x` behind `a // 2 != math.floor(a / 2)`.
 - Also refused: nesting more than 50 levels deep, an exponent beyond 10,000 either way, steps that
   build up such a power of another input, and a number written with an exponent of six digits or
   more.
