@@ -17,9 +17,10 @@ import ./syntax { Conversion }
 
 // The names that a function's body uses, which an input mustn't hide.
 const reserved: List<Text> = [
-  "Fraction", "Range", "_any_decimal", "_check_inputs", "_common", "_converts", "_differing",
-  "_exact", "_extended", "_gaps", "_is_finite", "_is_number", "_not_a_number", "_number",
-  "_quotient", "_same", "_solve", "_tidy", "math", "round",
+  "Fraction", "Range", "_Flat", "_Sloped", "_answers_in", "_any_decimal", "_cases", "_check_inputs",
+  "_common", "_converts", "_differing", "_exact", "_extended", "_is_finite", "_is_number",
+  "_is_range", "_not_a_number", "_number", "_quotient", "_same", "_solve", "_tidy", "_unreachable",
+  "math", "round",
 ]
 
 // Gives out names, and remembers which atoms have been written, so that they can be prepared.

@@ -73,6 +73,27 @@ class _Huge:
     __rtruediv__ = __pow__ = __floor__ = __ceil__ = __trunc__ = __round__ = _unread
 
 
+class _Sloped:
+    """A case in which each of these targets has the one answer slope * target + offset."""
+
+    def __init__(self, targets, slope, offset):
+        self.targets, self.slope, self.offset = targets, slope, offset
+
+    def answers_in(self, target):
+        return _image(self.slope, self.offset, _common([target], self.targets))
+
+
+class _Flat:
+    """A case in which every input in the stretch gives the one target, if it has any."""
+
+    def __init__(self, targets, stretch):
+        # The other inputs may leave the stretch empty, and then it reaches nothing.
+        self.targets, self.stretch = targets if _joined(stretch) else [], stretch
+
+    def answers_in(self, target):
+        return self.stretch if _common([target], self.targets) else []
+
+
 def _parts(number):
     return (number.size, number.rest) if isinstance(number, _Huge) else (0, number)
 
@@ -117,6 +138,10 @@ def _is_number(given):
     if given is None or isinstance(given, str):
         return False
     raise _not_a_number(given)
+
+
+def _is_range(target):
+    return isinstance(target, Range)
 
 
 def _is_finite(given):
@@ -197,6 +222,11 @@ def _solve(slope, offset, allowed):
     return [part for each in allowed for part in _between(*sorted(back(*cut) for cut in each._cuts()))]
 
 
+def _image(slope, offset, ranges):
+    """Returns slope * x + offset for each x in the ranges. The slope isn't zero."""
+    return _solve(1 / Fraction(slope), -offset / Fraction(slope), ranges)
+
+
 def _differing(slope, offset, given):
     """Returns each x for which slope * x + offset isn't the given number, text or None."""
     if not _is_finite(given):
@@ -227,3 +257,11 @@ def _gaps(ranges):
     """Lists the numbers that are in none of the ranges, as _tidy does."""
     cuts = [(-math.inf, True), *(cut for pair in _joined(ranges) for cut in pair), (math.inf, False)]
     return _tidy(gap for start, stop in zip(cuts[::2], cuts[1::2]) for gap in _between(start, stop))
+
+
+def _answers_in(target, cases):
+    return _tidy(answer for case in cases for answer in case.answers_in(target))
+
+
+def _unreachable(cases):
+    return _gaps(part for case in cases for part in case.targets)

@@ -1,5 +1,5 @@
 // Writes the reverse function as a Python module, which needs only Python's standard library.
-import ./algebra { Atoms }
+import ./algebra { Atoms, Linear }
 import ./branches { Constant }
 import ./numbers { Range }
 import ./python { Namespace, or_equal }
@@ -30,7 +30,13 @@ pub fn write_module(reversal: Reversal) -> Text {
   (prelude, some(helpers)) = support.cut_text("\n\n\n# The functions go here.\n\n\n")
     else panic("support.py has a place for the functions")
   header = "{quotes}{summary}\n\n{reach_report(reversal)}\n{quotes}\n{notes}{prelude}\n"
-  var parts: List<Text> = [header, reverse_function(reversal), unreachable_function(reversal)]
+  var parts: List<Text> = [
+    header,
+    reverse_function(reversal),
+    unreachable_function(reversal),
+    cases_function(reversal),
+  ]
+
   if not reversal.checks.is_empty() { parts.push(check_function(reversal)) }
   parts.push(helpers)
   parts.join("\n\n")
@@ -87,38 +93,54 @@ fn reverse_function(reversal: Reversal) -> Text {
   documentation: List<Text> = [
     "{quotes}Returns every {reversal.unknown} for which {reversal.function}() gives exactly {names.target}.",
     "",
+    "The target may be a Range, and then any result in it will do.",
     "The list is in rising order, with a Fraction for a lone value and a Range for a stretch.",
     quotes,
   ]
+
+  for_range = guarded(
+    ["_is_range({names.target})"],
+    "return _answers_in({names.target}, {passing_inputs("_cases", reversal, names)})",
+  )
 
   arguments = [names.target] + parameters(reversal.inputs, names)
   definition(
     "{reversal.unknown}_for",
     arguments,
-    documentation + opening(reversal, edit names) + body,
+    documentation + for_range + opening(reversal, edit names) + body,
   )
 }
 
 fn unreachable_function(reversal: Reversal) -> Text {
-  var names = reversal.namespace()
-  reached = names.fresh("reached")
-  var body: List<Text> = ["{reached} = []"]
-  for case in reversal.cases {
-    var tests = names.tests(case.region.without_unknown())
+  names = reversal.namespace()
+  definition("unreachable_targets", parameters(reversal.inputs, names), [
+    "{quotes}Returns every target that no value of {reversal.unknown} gives.{quotes}",
+    "return _unreachable({passing_inputs("_cases", reversal, names)})",
+  ])
+}
 
-    // The other inputs may leave a stretch empty, and then it reaches nothing.
-    if case.answer is :stretch(limits) {
-      tests.append(tests_for_any(limits, case.region, edit names))
+// Lists the cases as values, for the questions that are about more than one target.
+fn cases_function(reversal: Reversal) -> Text {
+  var names = reversal.namespace()
+  cases = names.fresh("cases")
+  var body: List<Text> = ["{cases} = []"]
+  for case in reversal.cases {
+    tests = names.tests(case.region.without_unknown())
+    listed = match case.answer {
+      :value(Linear { slope, offset }) =>
+        "_Sloped({names.ranges(case.targets)}, {names.known(slope)}, {names.known(offset)})"
+      :stretch(limits) => "_Flat({names.ranges(case.targets)}, {names.ranges(limits)})"
     }
 
-    body.append(guarded(tests, "{reached} += {names.ranges(case.targets)}"))
+    body.append(guarded(tests, "{cases}.append({listed})"))
   }
 
-  body.push("return _gaps({reached})")
-  documentation = "{quotes}Returns every target that no value of {reversal.unknown} gives.{quotes}"
+  body.push("return {cases}")
+  documentation =
+    "{quotes}Returns the cases of {reversal.unknown}_for() that the other inputs allow.{quotes}"
   definition(
-    "unreachable_targets",
-    parameters(reversal.inputs, names),
+    "_cases",
+    reversal.inputs.map(input => names.input(input.name)),
     [documentation] + opening(reversal, edit names) + body,
   )
 }
@@ -149,8 +171,12 @@ fn check_function(reversal: Reversal) -> Text {
 // Returns the statements that come before a function's cases, once those have been written.
 fn opening(reversal: Reversal, edit names: Namespace) -> List<Text> {
   if reversal.checks.is_empty() { return names.preparation() }
-  check = "_check_inputs({reversal.inputs.map(input => names.input(input.name)).join(", ")})"
-  [check] + names.preparation()
+  [passing_inputs("_check_inputs", reversal, names)] + names.preparation()
+}
+
+// Writes a call that passes on the other inputs.
+fn passing_inputs(function: Str, reversal: Reversal, names: Namespace) -> Text {
+  "{function}({reversal.inputs.map(input => names.input(input.name)).join(", ")})"
 }
 
 // Returns the tests that pass if any number is within all of the limits.

@@ -482,6 +482,43 @@ def test_a_setting_in_quotes_is_read_by_a_conversion():
          "backward: script.py:1: can't reverse `int(zone)`: it uses text or None as a number\n")
 
 
+def test_a_range_may_be_the_target():
+    result = run("""
+import math
+
+def hours(wh, cap=math.inf):
+    if wh < 5000:
+        return max(wh, 0) / 500
+    return min(wh / 400, cap)
+""", "hours", "wh")
+    assert "depending on cap" in result.stderr
+    back = load(result.stdout)
+    Range = back.Range
+    same(back.wh_for(11), [])
+    same(back.wh_for(Range(at_least=11)), [Range(at_least=5000)])
+    same(back.wh_for(Range(at_least=10, at_most=12.5)), [5000])
+    same(back.wh_for(Range(at_least=9), cap=8), [Range(at_least=4500, below=5000)])
+    same(back.wh_for(Range(at_most=20)), [Range(at_most=8000)])
+    same(back.wh_for(Range(), cap=-math.inf), [Range(below=5000)])
+
+
+def test_an_input_with_no_result_is_in_no_range():
+    back = reverse("def f(x, a):\n assert x != 1\n return a if x < 0 else 'high' if x > 2 else -x / (a != 0)")
+    Range = back.Range
+    same(back.x_for(Range(), 7), [Range(below=1), Range(above=1, at_most=2)])
+    for a in None, "7", math.inf:
+        same(back.x_for(Range(), a), [Range(at_least=0, below=1), Range(above=1, at_most=2)])
+    same(back.x_for(Range(), 0), [Range(below=0)])
+
+
+def test_an_empty_range_has_no_answers_but_hides_no_error():
+    back = reverse("def f(x, cap): return min(x, cap)")
+    for empty in back.Range(above=3, at_most=3), back.Range(at_least=4, at_most=2):
+        same(back.x_for(empty, 3), [])
+        same(type_error(back.x_for, empty, None), "None isn't a number")
+        raised(ValueError, back.x_for, empty, math.nan)
+
+
 def test_a_name_may_be_spelled_as_it_is_in_the_script():
     micro = "\N{MICRO SIGN}"  # Python reads this as a Greek mu.
     source = f"def {micro}f({micro}x, {micro}): return {micro}x * {micro}"

@@ -129,6 +129,22 @@ def is_listed(report, target):
     return any(eval(test, {"Fraction": Fraction, "target": target}) for test in tests)
 
 
+def ranges_between(back, numbers):
+    """Returns a few Ranges whose ends are among these numbers. They may be empty, a lone number or endless."""
+    numbers = sorted(numbers)
+    rng = random.Random(str(numbers))
+    sides = [("above", "at_least", None), ("below", "at_most", None)]
+    return [back.Range(**{name: rng.choice(numbers) for name in map(rng.choice, sides) if name}) for _ in range(3)]
+
+
+def check_range(forward, back, others, results, target):
+    answers = back.x_for(target, **others)
+    check_apart(answers)
+    for x, result in [*results.items(), *((x, forward(x, others)) for x in probes(answers))]:
+        assert has(answers, x) == (result is not None and result in target), \
+            f"for {target} with {others}, the answers are {answers}, but {x} gives {result}"
+
+
 def check(forward, back, report, others, is_complete):
     """The command's report is complete if the reverse has no other inputs."""
     results = {x: forward(x, others) for x in GRID}
@@ -143,6 +159,8 @@ def check(forward, back, report, others, is_complete):
         assert has(unreachable, target) == (not answers), f"{where}, but {unreachable} are unreachable"
         if answers or is_complete:
             assert is_listed(report, target) == (not answers), f"{where}, but the command printed {report}"
+    for target in ranges_between(back, {0, *results.values(), *probes(unreachable)} - {None}):
+        check_range(forward, back, others, results, target)
 
 
 def main(count=300, first_seed=0):

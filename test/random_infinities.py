@@ -97,7 +97,8 @@ def with_real_infinities(rng, back):
         return {name: rng.choice([float, Decimal])(given.value) if isinstance(given, Infinite) else given
                 for name, given in others.items()}
 
-    return types.SimpleNamespace(x_for=lambda target, **others: back.x_for(target, **real(others)),
+    return types.SimpleNamespace(Range=back.Range,
+                                 x_for=lambda target, **others: back.x_for(target, **real(others)),
                                  unreachable_targets=lambda **others: back.unreachable_targets(**real(others)))
 
 

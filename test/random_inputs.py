@@ -151,6 +151,7 @@ def check_any(forward, back, report, others, is_complete=False):
 
     if lines_that_raise(TypeError, forward, others):
         assert type_error(back.x_for, 1, **others).endswith("isn't a number")
+        assert type_error(back.x_for, back.Range(), **others).endswith("isn't a number")
         assert type_error(back.unreachable_targets, **others).endswith("isn't a number")
     else:
         check(number_or_none, back, report, others, is_complete)
