@@ -263,5 +263,7 @@ def _answers_in(target, cases):
     return _tidy(answer for case in cases for answer in case.answers_in(target))
 
 
-def _unreachable(cases):
-    return _gaps(part for case in cases for part in case.targets)
+def _unreachable(target, cases):
+    if not _is_range(target):
+        raise TypeError(f"{target!r} isn't a Range")
+    return _gaps(_gaps([target]) + [part for case in cases for part in case.targets])

@@ -33,7 +33,7 @@ pub fn write_module(reversal: Reversal) -> Text {
   var parts: List<Text> = [
     header,
     reverse_function(reversal),
-    unreachable_function(reversal),
+    unreachable_functions(reversal),
     cases_function(reversal),
   ]
 
@@ -111,12 +111,20 @@ fn reverse_function(reversal: Reversal) -> Text {
   )
 }
 
-fn unreachable_function(reversal: Reversal) -> Text {
+fn unreachable_functions(reversal: Reversal) -> Text {
   names = reversal.namespace()
-  definition("unreachable_targets", parameters(reversal.inputs, names), [
+  (others, cases) = (parameters(reversal.inputs, names), passing_inputs("_cases", reversal, names))
+  everywhere = definition("unreachable_targets", others, [
     "{quotes}Returns every target that no value of {reversal.unknown} gives.{quotes}",
-    "return _unreachable({passing_inputs("_cases", reversal, names)})",
+    "return _unreachable(Range(), {cases})",
   ])
+
+  within = definition("unreachable_in", [names.target] + others, [
+    "{quotes}Returns the part of unreachable_targets() that's within this Range.{quotes}",
+    "return _unreachable({names.target}, {cases})",
+  ])
+
+  "{everywhere}\n\n{within}"
 }
 
 // Lists the cases as values, for the questions that are about more than one target.

@@ -67,6 +67,7 @@ def f(x, NAME, a, b):
 """
     def outcomes(back):
         lists = [back.x_for(target, 3, 5, "2") for target in (0, 5, 7)] + [back.unreachable_targets(3, 5, "2")]
+        lists += [back.x_for(back.Range(above=5), 3, 5, "2"), back.unreachable_in(back.Range(above=5), 3, 5, "2")]
         return repr(lists), type_error(back.x_for, 0, "3", 5, 2)
 
     text = run(source, "f", "x").stdout
@@ -517,6 +518,19 @@ def test_an_empty_range_has_no_answers_but_hides_no_error():
         same(back.x_for(empty, 3), [])
         same(type_error(back.x_for, empty, None), "None isn't a number")
         raised(ValueError, back.x_for, empty, math.nan)
+
+
+def test_unreachable_targets_are_cut_to_a_range():
+    back = reverse("def f(x, target=5): return min(x, target) if x > 1 else -abs(x) if x else 1 / 2")
+    Range = back.Range
+    same(back.unreachable_in(Range()), back.unreachable_targets())
+    same(back.unreachable_in(Range(above=0.25, at_most=6)),
+         [Range(above=0.25, below=0.5), Range(above=0.5, at_most=1), Range(above=5, at_most=6)])
+    same(back.unreachable_in(Range(at_least=1, below=6), target=6), [1])
+    same(back.unreachable_in(Range(above=7, below=7)), [])
+    for other in 7, None, "7", (0, 7), range(7), [Range()], math.inf:
+        same(type_error(back.unreachable_in, other), f"{other!r} isn't a Range")
+    same(type_error(back.unreachable_in, Range(above=7, below=7), None), "None isn't a number")
 
 
 def test_a_name_may_be_spelled_as_it_is_in_the_script():

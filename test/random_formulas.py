@@ -145,6 +145,13 @@ def check_range(forward, back, others, results, target):
             f"for {target} with {others}, the answers are {answers}, but {x} gives {result}"
 
 
+def check_cut(unreachable, target, part):
+    check_apart(part)
+    for number in {0, *probes(unreachable), *probes([target]), *probes(part)}:
+        assert has(part, number) == (number in target and has(unreachable, number)), \
+            f"{unreachable} are unreachable, but in {target} the list is {part}"
+
+
 def check(forward, back, report, others, is_complete):
     """The command's report is complete if the reverse has no other inputs."""
     results = {x: forward(x, others) for x in GRID}
@@ -161,6 +168,7 @@ def check(forward, back, report, others, is_complete):
             assert is_listed(report, target) == (not answers), f"{where}, but the command printed {report}"
     for target in ranges_between(back, {0, *results.values(), *probes(unreachable)} - {None}):
         check_range(forward, back, others, results, target)
+        check_cut(unreachable, target, back.unreachable_in(target, **others))
 
 
 def main(count=300, first_seed=0):

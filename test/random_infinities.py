@@ -97,9 +97,11 @@ def with_real_infinities(rng, back):
         return {name: rng.choice([float, Decimal])(given.value) if isinstance(given, Infinite) else given
                 for name, given in others.items()}
 
-    return types.SimpleNamespace(Range=back.Range,
-                                 x_for=lambda target, **others: back.x_for(target, **real(others)),
-                                 unreachable_targets=lambda **others: back.unreachable_targets(**real(others)))
+    def calling(function):
+        return lambda *target, **others: function(*target, **real(others))
+
+    return types.SimpleNamespace(Range=back.Range, x_for=calling(back.x_for), unreachable_in=calling(back.unreachable_in),
+                                 unreachable_targets=calling(back.unreachable_targets))
 
 
 def check_call(forward, back, report, others, is_complete, has_own_infinity):

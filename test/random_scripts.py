@@ -132,7 +132,7 @@ class Choices:
 def check_reversed(result, forward, choices):
     assert result.returncode == 0, result.stderr
     back = load(result.stdout)
-    for function, first in (back.x_for, ["target"]), (back.unreachable_targets, []):
+    for function, first in (back.x_for, ["target"]), (back.unreachable_in, ["target"]), (back.unreachable_targets, []):
         parameters = inspect.signature(function).parameters
         assert list(parameters) == first + choices.free
         assert [name for name, each in parameters.items() if each.default is each.empty] == first + choices.required
