@@ -6,13 +6,7 @@ import ./fraction { Fraction }
 import ./inputs { Inputs }
 import ./kind { Sources }
 import ./rational { Rational, whole }
-
-pub table Rounding | mode: Round | python: Str {
-  floor            | :floor      | "math.floor"
-  ceiling          | :ceiling    | "math.ceil"
-  truncate         | :down       | "math.trunc"
-  nearest          | :half_even  | "round"
-}
+import ./rounding { Rounding }
 
 // A quantity that the algebra doesn't look inside.
 pub type Atom =

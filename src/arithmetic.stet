@@ -1,12 +1,13 @@
 // Python's arithmetic on linear formulas. A step that doesn't depend on the unknown needn't be
 // undone, so it may also round or take a power.
-import ./algebra { Atoms, Known, Linear, Rounding }
+import ./algebra { Atoms, Known, Linear }
 import ./fraction { Fraction }
 import ./inputs { Inputs }
 import ./kind { Kind, Sources }
 import ./numbers { Relation }
 import ./rational { Rational }
 import ./region { Region }
+import ./rounding { Rounding }
 import ./syntax { Operator }
 
 pub type Obstacle = product | divisor | rounding | power | exponent | free_exponent | either_kind

@@ -1,6 +1,6 @@
 // Follows every way through a function with its chosen input unknown. Each if, cap and minimum
 // splits the region in two, until the result is one linear formula in each part.
-import ./algebra { Atoms, Linear, Rounding }
+import ./algebra { Atoms, Linear }
 import ./arithmetic { max_exponent }
 import ./fraction { Fraction }
 import ./inputs { Given, Inputs }
@@ -8,6 +8,7 @@ import ./kind { Kind }
 import ./numbers { Relation, Sign }
 import ./rational { Rational }
 import ./region { Need, Question, Region, is_true_literal }
+import ./rounding { Rounding }
 import ./syntax {
   Alternative, Arm, Assignment, Builtin, Conversion, Expr, Function, Link, Parameter, Script, Site,
   Statement, Step,

@@ -59,6 +59,16 @@ pub fn Fraction.sign(self) -> Int {
 pub fn Fraction.is_zero(self) -> Bool { @sign() == 0 }
 pub fn Fraction.is_whole(self) -> Bool { @denominator == Integer.from_int(1) }
 
+pub fn Fraction.floor(self) -> Integer {
+  claim not is_below(@value(), whole(result.value()))
+  claim is_below(@value(), whole(result.value() + 1))
+
+  division = @numerator.div_rem_floor(@denominator) else panic("a denominator isn't zero")
+  proof rational.order_of_ratios(@top(), @bottom(), division.quotient.value(), 1)
+  proof rational.order_of_ratios(@top(), @bottom(), division.quotient.value() + 1, 1)
+  division.quotient
+}
+
 // Returns -1, 0 or 1, as this fraction is below, equal to or above the other.
 pub fn Fraction.compare(self, other: Fraction) -> Int {
   spec a = @value()

@@ -10,12 +10,12 @@ pub data Range { low: Bound?, high: Bound? }
 // The ranges are in rising order, and none is empty or touches the next.
 pub type NumberSet { pub readonly ranges: List<Range> }
 
-spec fn is_above_low(x: Rational, low: Bound?) -> Bool {
+pub spec fn is_above_low(x: Rational, low: Bound?) -> Bool {
   bound = low else return true
   if bound.is_included { not is_below(x, bound.at.value()) } else { is_below(bound.at.value(), x) }
 }
 
-spec fn is_under_high(x: Rational, high: Bound?) -> Bool {
+pub spec fn is_under_high(x: Rational, high: Bound?) -> Bool {
   bound = high else return true
   if bound.is_included { not is_below(bound.at.value(), x) } else { is_below(x, bound.at.value()) }
 }
@@ -28,7 +28,7 @@ pub spec fn NumberSet.holds(self, x: Rational) -> Bool {
   any range in @ranges { range.holds(x) }
 }
 
-fn Range.is_empty(self) -> Bool {
+pub fn Range.is_empty(self) -> Bool {
   claim every x: Rational {
     if result { not @holds(x) }
   }
@@ -72,7 +72,7 @@ fn Range.overlap(self, other: Range) -> Range {
   Range { low: higher_low(@low, other.low), high: lower_high(@high, other.high) }
 }
 
-fn Bound.other_side(self) -> Bound { Bound { at: @at, is_included: not @is_included } }
+pub fn Bound.other_side(self) -> Bound { Bound { at: @at, is_included: not @is_included } }
 
 fn Range.outside(self) -> NumberSet {
   claim every x: Rational { result.holds(x) == not @holds(x) }
@@ -100,6 +100,16 @@ pub fn NumberSet.only(number: Fraction) -> NumberSet {
 
   bound = Bound { at: number, is_included: true }
   NumberSet { ranges: [Range { low: bound, high: bound }] }
+}
+
+// The ranges may be empty, overlap or be out of order.
+pub fn NumberSet.of(ranges: [Range]) -> NumberSet {
+  claim every x: Rational {
+    result.holds(x) == any range in ranges { range.holds(x) }
+  }
+
+  untidy = NumberSet { ranges: ranges.filter(range => not range.is_empty()) }
+  untidy.complement().complement()
 }
 
 pub type Sign = Int where it == 1 or it == -1

@@ -4,8 +4,8 @@
 //
 // Chains such as `a + b + c` and `elif` are lists here, since a tree from Python can't be deep.
 import big { Integer }
-import ./algebra { Rounding }
 import ./numbers { Relation }
+import ./rounding { Rounding }
 
 // Where a step is, and the start of its text.
 pub data Site { line: Int, excerpt: Text }
