@@ -1,5 +1,6 @@
-// Formulas that are linear in one unknown. Their coefficients may depend on the function's other
-// inputs, which only get their values when the reverse function is called.
+// Formulas that are linear in one unknown, or in one rounded value that depends on it. Their
+// coefficients may depend on the function's other inputs, which only get their values when the
+// reverse function is called.
 part proofs/algebra_lemmas, proofs/atom_values
 
 import ./fraction { Fraction }
@@ -33,8 +34,12 @@ pub data Term { coefficient: Fraction, factors: List<Factor> }
 pub type Known { pub readonly terms: List<Term> }
   claim every term in @terms { term.coefficient.value().sign() != 0 }
 
-// slope * unknown + offset
-pub data Linear { slope: Known, offset: Known }
+// slope * unknown + offset. If there are stairs, they take the unknown's place. A flat formula has
+// none.
+pub data Linear { slope: Known, offset: Known, stairs: Frozen<Stairs>? = none }
+
+// A formula in the unknown that's been rounded, so that it rises or falls in steps.
+pub data Stairs { rounding: Rounding, of: Linear }
 
 Factor is Ordered
 
@@ -66,7 +71,18 @@ pub spec fn sum_of(terms: [Term], inputs: Inputs) -> Rational {
 pub spec fn Known.value(self, inputs: Inputs) -> Rational { sum_of(@terms, inputs) }
 
 pub spec fn Linear.value(self, inputs: Inputs, unknown: Rational) -> Rational {
-  unknown.times(@slope.value(inputs)).plus(@offset.value(inputs))
+  climbed(@stairs, inputs, unknown).times(@slope.value(inputs)).plus(@offset.value(inputs))
+}
+
+// What a formula's slope multiplies.
+pub spec fn climbed(stairs: Frozen<Stairs>?, inputs: Inputs, unknown: Rational) -> Rational {
+  opaque
+
+  claim if stairs is none { result == unknown }
+
+  Stairs { rounding, of } = stairs else return unknown
+  below = climbed(of.stairs, inputs, unknown)
+  whole(rounding.of(below.times(of.slope.value(inputs)).plus(of.offset.value(inputs))))
 }
 
 spec fn Factor.is_defined(self, inputs: Inputs) -> Bool {
@@ -497,19 +513,47 @@ pub fn Linear.flat(take offset: Known) -> Linear { Linear { slope: Known.zero(),
 pub fn Linear.constant(value: Fraction) -> Linear { Linear.flat(Known.constant(value)) }
 pub fn Linear.is_flat(self) -> Bool { @slope.is_zero() }
 
+pub fn Linear.of_stairs(take stairs: Stairs) -> Linear {
+  Linear { ..Linear.unknown(), stairs: Frozen.of(stairs) }
+}
+
+// Returns the stairs, if they're the whole formula.
+pub fn Linear.as_stairs(self) -> Frozen<Stairs>? {
+  claim every inputs: Inputs, x: Rational {
+    if result is some(stairs) {
+      @value(inputs, x) == whole(stairs.rounding.of(stairs.of.value(inputs, x)))
+    }
+  }
+
+  stairs = try @stairs
+  if @offset.is_zero() and @slope == Known.one() { stairs } else { none }
+}
+
+// Returns a formula in the same unknown, or on the same stairs.
+pub fn Linear.with_parts(self, take slope: Known, take offset: Known) -> Linear {
+  if slope.is_zero() { Linear.flat(offset) } else { Linear { slope, offset, stairs: @stairs } }
+}
+
+// Whether their sum is one formula. That of `x` and `round(x)` isn't.
+pub fn Linear.mixes_with(self, other: Linear) -> Bool {
+  @is_flat() or other.is_flat() or @stairs == other.stairs
+}
+
 pub fn Linear.has_power_beyond(self, limit: Int) -> Bool {
   @slope.has_power_beyond(limit) or @offset.has_power_beyond(limit)
 }
 
 pub fn Linear.plus(self, other: Linear) -> Linear {
+  require @mixes_with(other)
   claim every inputs: Inputs, x: Rational {
     result.value(inputs, x) == @value(inputs, x).plus(other.value(inputs, x))
   } by {
     (a, b) = (@slope.value(inputs), other.slope.value(inputs))
-    rational.times_distributes(a, b, x)
+    y = climbed(if @is_flat() { other.stairs } else { @stairs }, inputs, x)
+    rational.times_distributes(a, b, y)
     rational.plus_regroups(
-      x.times(a),
-      x.times(b),
+      y.times(a),
+      y.times(b),
       @offset.value(inputs),
       other.offset.value(inputs),
     )
@@ -519,7 +563,8 @@ pub fn Linear.plus(self, other: Linear) -> Linear {
     if @is_defined(inputs) and other.is_defined(inputs) { result.is_defined(inputs) }
   }
 
-  Linear { slope: @slope.plus(other.slope), offset: @offset.plus(other.offset) }
+  (slope, offset) = (@slope.plus(other.slope), @offset.plus(other.offset))
+  if @is_flat() { other.with_parts(slope, offset) } else { @with_parts(slope, offset) }
 }
 
 pub fn Linear.minus(self, other: Linear) -> Linear {
@@ -547,7 +592,7 @@ pub fn Linear.scaled(self, by: Fraction) -> Linear {
     if @is_defined(inputs) { result.is_defined(inputs) }
   }
 
-  Linear { slope: @slope.scaled(by), offset: @offset.scaled(by) }
+  @with_parts(@slope.scaled(by), @offset.scaled(by))
 }
 
 pub fn Linear.times(self, by: Known, edit atoms: Atoms) -> Linear {
@@ -571,5 +616,5 @@ pub fn Linear.times(self, by: Known, edit atoms: Atoms) -> Linear {
     }
   }
 
-  Linear { slope: atoms.product(@slope, by), offset: atoms.product(@offset, by) }
+  @with_parts(atoms.product(@slope, by), atoms.product(@offset, by))
 }

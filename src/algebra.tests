@@ -41,3 +41,18 @@ test "a product doesn't depend on the order of its factors" (picks: List<(Bool, 
   inverse = atoms.reciprocal(backward)
   expect atoms.product(forward, inverse) == Known.one()
 }
+
+test "a rounded value mixes only with itself, and with what's flat" {
+  x = Linear.unknown()
+  down = Linear.of_stairs(Stairs { rounding: :floor, of: x })
+  other = each(
+    x,
+    Linear.of_stairs(Stairs { rounding: :ceiling, of: x }),
+    Linear.of_stairs(Stairs { rounding: :floor, of: x.scaled(Fraction(2)) }),
+    Linear.of_stairs(Stairs { rounding: :floor, of: down }),
+  )
+
+  expect not down.mixes_with(other) and down.minus(down).plus(other) == other
+  expect down.plus(Linear.of_stairs(Stairs { rounding: :floor, of: x })) == down.scaled(Fraction(2))
+  expect down.scaled(Fraction(0)) == Linear.constant(Fraction(0))
+}

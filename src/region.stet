@@ -492,11 +492,27 @@ pub fn Region.restricted(self, value: Linear, allowed: NumberSet, atoms: Atoms) 
     allowed: allowed.before(parts.scale, parts.shift),
   }
 
+  if condition.unrounded() is some(inner) {
+    if inner.allowed == NumberSet.everything() { return copy self }
+    return @restricted(inner.subject, inner.allowed, atoms)
+  }
+
   if @without_factor(condition, atoms) is some(simpler) {
     return @restricted(simpler.subject, simpler.allowed, atoms)
   }
 
   (try @with_condition(condition)).with_consequences(condition, atoms)
+}
+
+// Turns `floor(x) > 2` into `x >= 3`, so that it's joined to the conditions on x, and a region that
+// lies between two steps is plainly empty.
+fn Condition.unrounded(self) -> Condition? {
+  claim every inputs: Inputs, x: Rational {
+    if result is some(inner) { inner.holds(inputs, x) == @holds(inputs, x) }
+  }
+
+  stairs = try @subject.as_stairs()
+  Condition { subject: stairs.of, allowed: stairs.rounding.before(@allowed) }
 }
 
 // Adds the condition, or joins it to an earlier one on the same subject.
@@ -560,7 +576,7 @@ fn Condition.consequence(self, other: Condition) -> Condition? {
     }
   }
 
-  if other.subject.is_flat() { return none }
+  if other.subject.is_flat() or not @subject.mixes_with(other.subject) { return none }
   [range] = @allowed.ranges else return none
   difference = @subject.minus(other.subject)
   if not difference.is_flat() or difference.offset.is_zero() { return none }
@@ -591,9 +607,13 @@ pub fn Region.bounds(self, value: Linear) -> NumberSet {
   }
 
   parts = take_apart(value) else return NumberSet.only(value.offset.constant_part())
-  scaled = @allowed_for(parts.subject).scaled(parts.scale)
+  allowed = if parts.subject.as_stairs() is some(stairs) {
+    stairs.rounding.after(@bounds(stairs.of))
+  } else {
+    @allowed_for(parts.subject)
+  }
 
-  scaled.shifted(parts.shift)
+  allowed.scaled(parts.scale).shifted(parts.shift)
 }
 
 fn Region.is_sure(self, atom: Size, relation: Relation, atoms: Atoms) -> Bool {
@@ -687,7 +707,7 @@ fn without_factor_at(subject: Linear, term: Term, at: Size) -> Linear {
     others = algebra.product_of(term.factors.without(at), inputs)
     rational.times_associates(term.coefficient.value(), others, term.factors[at].value(inputs))
     rational.times_associates(
-      x,
+      algebra.climbed(subject.stairs, inputs, x),
       term.coefficient.value().times(others),
       term.factors[at].value(inputs),
     )
@@ -699,7 +719,7 @@ fn without_factor_at(subject: Linear, term: Term, at: Size) -> Linear {
   if subject.is_flat() {
     Linear.flat(Known.of_term(rest))
   } else {
-    Linear { slope: Known.of_term(rest), offset: Known.zero() }
+    subject.with_parts(Known.of_term(rest), Known.zero())
   }
 }
 

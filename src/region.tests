@@ -1,3 +1,5 @@
+import ./algebra { Stairs }
+
 // The region where value - limit has this relation to zero.
 fn Region.given(
   self,
@@ -67,4 +69,20 @@ test "regions are joined only if one answer is all that differs" {
   expect with_a.told(b, true).joined(with_a.told(:is_true("c"), false)) is none
   expect with_a.told(b, true).joined(Region.everywhere().told(a, false).told(b, false)) is none
   expect with_a.joined(with_a) is none
+}
+
+test "a condition on a rounded value becomes one on the unknown" {
+  (all, x) = (Region.everywhere(), Linear.unknown())
+  down = Linear.of_stairs(Stairs { rounding: :floor, of: x })
+  expect all.given(down, :above, 2) == all.given(x, :at_least, 3)
+  expect all.given(down, :above, 2)?.given(down, :below, 3) is none
+  expect all.given(down.scaled(Fraction(2)), :unequal, 5) == all
+}
+
+test "a rounded value is bounded by its lowest and highest steps" {
+  x = Linear.unknown()
+  up = Linear.of_stairs(Stairs { rounding: :ceiling, of: x })
+  again = Linear.of_stairs(Stairs { rounding: :truncate, of: up.scaled(Fraction(-3)) })
+  expect Region.everywhere().given(x, :above, 0)?.bounds(again)
+    == Relation.at_most.to_zero().shifted(Fraction(-3))
 }

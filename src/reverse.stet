@@ -257,7 +257,7 @@ fn where_sloped(branch: Branch, edit atoms: Atoms) -> Case? {
     if atoms.agree_with(inputs) and result is some(case) { case.has_its_targets(inputs, target) }
   }
 
-  Linear { slope, offset } = branch.formula
+  Linear { slope, offset, stairs: _ } = branch.formula
   demands = branch.region.demands()
   sloped = try branch.region.without_unknown().where_nonzero(slope, edit atoms)
   inverse = Inverse {

@@ -135,7 +135,7 @@ fn cases_function(reversal: Reversal) -> Text {
   for case in reversal.cases {
     tests = names.tests(case.region.without_unknown())
     listed = match case.answer {
-      :value(Linear { slope, offset }) =>
+      :value(Linear { slope, offset, stairs: _ }) =>
         "_Sloped({names.ranges(case.targets)}, {names.known(slope)}, {names.known(offset)})"
       :stretch(limits) => "_Flat({names.ranges(case.targets)}, {names.ranges(limits)})"
     }

@@ -116,10 +116,11 @@ proof fn product_inverts(factors: [Factor], inverted: [Factor], inputs: Inputs) 
 proof fn line_scales(line: Linear, by: Rational, inputs: Inputs, x: Rational) {
   spec slope = line.slope.value(inputs)
   spec offset = line.offset.value(inputs)
-  claim x.times(slope.times(by)).plus(offset.times(by)) == line.value(inputs, x).times(by)
+  spec y = climbed(line.stairs, inputs, x)
+  claim y.times(slope.times(by)).plus(offset.times(by)) == line.value(inputs, x).times(by)
 
-  rational.times_associates(x, slope, by)
-  rational.times_distributes(x.times(slope), offset, by)
+  rational.times_associates(y, slope, by)
+  rational.times_distributes(y.times(slope), offset, by)
 }
 
 // The ways to take the last factor out of a product of two lists.
