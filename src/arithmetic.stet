@@ -1,6 +1,6 @@
-// Python's arithmetic on linear formulas. A step that doesn't depend on the unknown needn't be
-// undone, so it may also round or take a power.
-import ./algebra { Atoms, Known, Linear }
+// Python's arithmetic and rounding on linear formulas. A step that doesn't depend on the unknown
+// needn't be undone, so it may also take a remainder or a power.
+import ./algebra { Atoms, Known, Linear, Stairs }
 import ./fraction { Fraction }
 import ./inputs { Inputs }
 import ./kind { Kind, Sources }
@@ -10,7 +10,15 @@ import ./region { Region }
 import ./rounding { Rounding }
 import ./syntax { Operator }
 
-pub type Obstacle = product | divisor | rounding | power | exponent | free_exponent | either_kind
+pub type Obstacle =
+  | product
+  | divisor
+  | remainder
+  | unmixed
+  | power
+  | exponent
+  | free_exponent
+  | either_kind
 
 pub const max_exponent = 10_000
 
@@ -18,7 +26,8 @@ pub fn Obstacle.reason(self, unknown: Str) -> Text {
   match self {
     :product => "both factors depend on {unknown}"
     :divisor => "the divisor depends on {unknown}"
-    :rounding => "it rounds a value that depends on {unknown}"
+    :remainder => "it rounds a value that depends on {unknown} to find a remainder"
+    :unmixed => "two of its values depend on {unknown}, but not through the same rounded value"
     :power => "a power isn't linear in {unknown}"
     :exponent => "the exponent isn't a whole number between -{max_exponent} and {max_exponent}"
     :free_exponent => "the exponent depends on another input, which --set can fix"
@@ -66,12 +75,16 @@ pub fn apply(
     }
   }
 
-  // A step is refused just when it isn't linear.
-  claim if operator is :add | :subtract { succeeds }
+  // A step is refused just when it isn't linear in the unknown, or in one rounded value.
+  claim if operator is :add | :subtract {
+    succeeds == (left.is_flat() or right.is_flat() or left.stairs == right.stairs)
+  }
+
   claim if operator is :multiply { fails == not (left.is_flat() or right.is_flat()) }
   claim if operator is :divide { fails == not right.is_flat() }
 
   (safe, formula) = match operator {
+    :add | :subtract if not left.mixes_with(right) => fail Obstacle.unmixed
     :add => (region, left.plus(right))
     :subtract => (region, left.minus(right))
     :multiply if right.is_flat() => (region, left.times(right.offset, edit atoms))
@@ -80,6 +93,7 @@ pub fn apply(
     :divide => divide(left, right, region, edit atoms) else return []
     :floor_divide | :modulo => {
       (nonzero, ratio) = divide(left, right, region, edit atoms) else return []
+      if operator == :modulo and not ratio.is_flat() { fail Obstacle.remainder }
       pieces = quotients(ratio, kind, nonzero, edit atoms)
       if operator == :floor_divide { return pieces }
       return pieces.map(piece => {
@@ -112,6 +126,7 @@ fn quotients_by_call(
   region: Region,
   edit atoms: Atoms,
 ) -> List<Piece> fails Obstacle {
+  if not ratio.is_flat() { fail Obstacle.either_kind }
   (down, toward_zero) = (rounded(ratio, :floor, edit atoms), rounded(ratio, :truncate, edit atoms))
   if down == toward_zero { return [Piece { region, formula: down }] }
 
@@ -174,8 +189,8 @@ fn repeated_product(base: Known, count: Int, edit atoms: Atoms) -> Known {
   if count % 2 == 0 { square } else { atoms.product(square, base) }
 }
 
-pub fn rounded(value: Linear, rounding: Rounding, edit atoms: Atoms) -> Linear fails Obstacle {
-  if not value.is_flat() { fail Obstacle.rounding }
+pub fn rounded(value: Linear, rounding: Rounding, edit atoms: Atoms) -> Linear {
+  if not value.is_flat() { return Linear.of_stairs(Stairs { rounding, of: value }) }
   constant = value.offset.as_constant()
     else return Linear.flat(atoms.known(:rounded(rounding, value.offset)))
   whole = constant.numerator.div_rounded(constant.denominator, rounding.mode)

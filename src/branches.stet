@@ -1,7 +1,7 @@
 // Follows every way through a function with its chosen input unknown. Each if, cap and minimum
 // splits the region in two, until the result is one linear formula in each part.
 import ./algebra { Atoms, Linear }
-import ./arithmetic { max_exponent }
+import ./arithmetic { Obstacle, max_exponent }
 import ./fraction { Fraction }
 import ./inputs { Given, Inputs }
 import ./kind { Kind }
@@ -19,6 +19,11 @@ pub data Branch { site: Site, region: Region, formula: Linear }
 
 pub spec fn Branch.gives(self, inputs: Inputs, x: Rational, target: Rational) -> Bool {
   @region.holds(inputs, x) and @formula.value(inputs, x) == target
+}
+
+// Whether the formula varies, and it or a condition has a rounded value in it.
+pub fn Branch.is_stepped(self) -> Bool {
+  not @formula.is_flat() and (@formula.stairs is not none or @region.has_stairs())
 }
 
 // Whether the branch's conditions on the other inputs keep it from dividing by zero.
@@ -492,7 +497,7 @@ fn Explorer.evaluate(
       })
     :rounded(rounding, operand) => @evaluate_number(expr.site, operand, :finite, locals, region)
       .map(outcome => {
-        whole = @rounded(expr.site, rounding, outcome.value)
+        whole = @rounded(rounding, outcome.value)
         Outcome { region: outcome.region, value: Value.number(whole) }
       })
     :arithmetic(first, steps) => @arithmetic(first, steps, locals, region)
@@ -651,13 +656,22 @@ fn Explorer.operate(
   outcomes
 }
 
-fn Explorer.rounded(edit self, site: Site, rounding: Rounding, number: Number) -> Number
-    fails Refusal {
-  formula = arithmetic.rounded(number.formula, rounding, edit @atoms) catch obstacle {
-    fail Refusal { site, reason: obstacle.reason(@unknown) }
-  }
+fn Explorer.rounded(edit self, rounding: Rounding, number: Number) -> Number {
+  Number { formula: arithmetic.rounded(number.formula, rounding, edit @atoms) }
+}
 
-  Number { formula }
+// Refuses a step that sets two of these numbers against each other, unless their difference is one
+// formula.
+fn Explorer.check_mixing(self, site: Site, values: [Value]) fails Refusal {
+  var varying: read Linear? = none
+  for value in values {
+    :number(Number { formula, .. }) = value else continue
+    if varying is some(earlier) and not earlier.mixes_with(formula) {
+      fail Refusal { site, reason: Obstacle.unmixed.reason(@unknown) }
+    }
+
+    if not formula.is_flat() { varying = formula }
+  }
 }
 
 // A chain such as `0 < x < 10` stops at its first false link.
@@ -725,6 +739,7 @@ fn Explorer.compare(
     }
   }
 
+  @check_mixing(site, [left, right])
   if relation == :equal { return @equality(region, left, right) }
   if relation == :unequal { return @equality(region, left, right).swapped() }
   operands = @as_numbers(site, [left, right], :number, region) else return Split {}
@@ -887,14 +902,15 @@ fn Explorer.builtin(
   }
 
   Outcome { region, value: numbers } = operands else return []
+  @check_mixing(site, values)
   first = numbers[0]
   number = match builtin {
     :min => return @pick(numbers, :below, region)
     :max => return @pick(numbers, :above, region)
     :abs => return @pick([first, first.negated()], :above, region)
     :plus => first
-    :round_to_units => Number { ..@rounded(site, :nearest, first), kind: first.kind }
-    :convert(:int) => @rounded(site, :truncate, first)
+    :round_to_units => Number { ..@rounded(:nearest, first), kind: first.kind }
+    :convert(:int) => @rounded(:truncate, first)
     :convert(:decimal) => Number { formula: first.formula, kind: :decimal }
     :convert(:float | :fraction) => Number { formula: first.formula }
   }

@@ -153,9 +153,46 @@ test "a step that doesn't depend on the chosen input may round or take a power" 
   expect results("return {step}", "import math").starts_with("{expected} ")
 }
 
-test "rounding or a power of the chosen input is refused" {
-  step = each("x // 2", "x % 2", "int(x)", "round(x, 2)")
-  expect refusal("return 1 + {step}") == "{step}: it rounds a value that depends on x"
+test "a rounded value is tested as Python does" {
+  expect results("return int(x / 2) == 0") == "0 1 1 1 0 0 0"
+  expect results("return round(x / 2) == 0 or round(x / 2) == 2") == "0 1 1 1 0 1 1"
+  expect results("return x if x // -3 < 0 else 9") == "9 9 9 1 2 3 4"
+  expect results("return x if 0 < round(x // 2 * 0.45, 1) <= 0.4 else 9") == "9 9 9 9 2 3 9"
+}
+
+test "a step that only a value between two steps could reach isn't refused" {
+  condition = each("0 < int(x) < 1", "int(x) > 30 and x < 31", "round(x // 1 * 2.5) == 1")
+  expect refusal("if {condition}: return x * x + None") == "not refused"
+}
+
+test "values that aren't from the same rounded value are refused together" {
+  (a, b) = each(
+    ("x", "int(x)"),
+    ("int(x)", "int(x + 1)"),
+    ("x // 1", "int(x)"),
+    ("int(x)", "round(int(x))"),
+  )
+
+  step = each("A + B", "B - A", "A < B", "A == B", "0 <= A != B", "min(A, 1, B)", "max([B, A])")
+    .replace("A", a)
+    .replace("B", b)
+  expect refusal("return {step}")
+    == "{step}: two of its values depend on x, but not through the same rounded value"
+}
+
+test "a rounded value may be written twice" {
+  step =
+    each("int(x) + 2 * int(x)", "max(x // 2, 9 - math.floor(x / 2))", "round(x) < -round(x, 0)")
+  expect refusal("return {step}", "import math") == "not refused"
+}
+
+test "a remainder or a power of the chosen input is refused" {
+  step = each("x % 2", "int(x) % 2")
+  expect refusal("return 1 + {step}")
+    == "{step}: it rounds a value that depends on x to find a remainder"
+  expect refusal("return int(x) * int(x)") == "int(x) * int(x): both factors depend on x"
+  expect refusal("return 7 // int(x)") == "7 // int(x): the divisor depends on x"
+  expect refusal("return round(7, int(x))") == "round(7, int(x)): a power isn't linear in x"
   expect refusal("return x ** 2") == "x ** 2: a power isn't linear in x"
   expect refusal("return 2 ** x") == "2 ** x: a power isn't linear in x"
   expect refusal("return x * 2 ** 0.5")

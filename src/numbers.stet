@@ -165,6 +165,14 @@ pub fn NumberSet.is_empty(self) -> Bool {
   @ranges.is_empty()
 }
 
+pub fn NumberSet.is_everything(self) -> Bool {
+  claim every x: Rational {
+    if result { @holds(x) }
+  }
+
+  @ranges is [Range { low: none, high: none }]
+}
+
 pub fn NumberSet.has(self, x: Fraction) -> Bool {
   claim result == @holds(x.value())
 

@@ -17,10 +17,10 @@ import ./syntax { Conversion }
 
 // The names that a function's body uses, which an input mustn't hide.
 const reserved: List<Text> = [
-  "Fraction", "Range", "_Flat", "_Sloped", "_answers_in", "_any_decimal", "_cases", "_check_inputs",
-  "_common", "_converts", "_differing", "_exact", "_extended", "_is_finite", "_is_number",
-  "_is_range", "_not_a_number", "_number", "_quotient", "_same", "_solve", "_tidy", "_unreachable",
-  "math", "round",
+  "Fraction", "Range", "_Flat", "_Sloped", "_Stepped", "_answers_in", "_any_decimal", "_cases",
+  "_check_inputs", "_common", "_converts", "_differing", "_exact", "_extended", "_is_finite",
+  "_is_number", "_is_range", "_not_a_number", "_number", "_quotient", "_same", "_solve", "_tidy",
+  "_unreachable", "_unrounded", "math", "round",
 ]
 
 // Gives out names, and remembers which atoms have been written, so that they can be prepared.
@@ -197,6 +197,8 @@ fn sum_of(addends: [Addend]) -> Text {
 
 // The unknown is written as the target.
 pub fn Namespace.linear(edit self, formula: Linear) -> Text {
+  require formula.stairs is none
+
   target = @target
   sloped = formula.slope.terms.map(term => @addend(term, [target]))
   sum_of(
@@ -284,16 +286,37 @@ fn Namespace.limit(edit self, limit: Limit) -> Text {
   match limit {
     :spans(spans) => @spans(spans)
     :differs(Exclusion { input, value }) =>
-      "_differing({@known(value.slope)}, {@known(value.offset)}, {@given(input)})"
+      @unrounded(value, "_differing({@line(value)}, {@given(input)})")
     :unsolved(Condition { subject, allowed }) => {
       spans = allowed.ranges.map(range => Span {
         low: range.low.map(b => as_end(b)),
         high: range.high.map(b => as_end(b)),
       })
 
-      "_solve({@known(subject.slope)}, {@known(subject.offset)}, {@spans(spans)})"
+      @unrounded(subject, "_solve({@line(subject)}, {@spans(spans)})")
     }
   }
+}
+
+// Writes the slope and the offset as two arguments.
+pub fn Namespace.line(edit self, formula: Linear) -> Text {
+  "{@known(formula.slope)}, {@known(formula.offset)}"
+}
+
+// Lists the roundings that a formula is linear in, from the first that's done to the last.
+pub fn Namespace.stairs(edit self, formula: Linear) -> Text {
+  var roundings = List<Text>(), rest = formula.stairs
+  while rest is some(stairs) {
+    roundings.push("({stairs.rounding.python}, {@line(stairs.of)})")
+    rest = stairs.of.stairs
+  }
+
+  "[{roundings.reversed().join(", ")}]"
+}
+
+// Turns ranges of what the formula's slope multiplies into ranges of the unknown.
+fn Namespace.unrounded(edit self, formula: Linear, take ranges: Text) -> Text {
+  if formula.stairs is none { ranges } else { "_unrounded({@stairs(formula)}, {ranges})" }
 }
 
 fn as_end(bound: Bound) -> End {

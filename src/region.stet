@@ -179,6 +179,12 @@ pub fn Region.demands(self) -> Demands {
   }
 }
 
+// Whether a test of a rounded value has been left for the reverse function to undo.
+pub fn Region.has_stairs(self) -> Bool {
+  @conditions.any(condition => condition.subject.stairs is not none)
+    or @facts.any(fact => fact.question is :equals(_, value) and value.stairs is not none)
+}
+
 // Whether none of the region's formulas divides by zero.
 pub spec fn Region.is_defined(self, inputs: Inputs) -> Bool {
   (every condition in @conditions { condition.subject.is_defined(inputs) })
@@ -483,6 +489,7 @@ pub fn Region.restricted(self, value: Linear, allowed: NumberSet, atoms: Atoms) 
     }
   }
 
+  if allowed.is_everything() { return copy self }
   parts = take_apart(value) else {
     return if allowed.has(value.offset.constant_part()) { copy self } else { none }
   }
@@ -493,7 +500,6 @@ pub fn Region.restricted(self, value: Linear, allowed: NumberSet, atoms: Atoms) 
   }
 
   if condition.unrounded() is some(inner) {
-    if inner.allowed == NumberSet.everything() { return copy self }
     return @restricted(inner.subject, inner.allowed, atoms)
   }
 
@@ -587,7 +593,7 @@ fn Condition.consequence(self, other: Condition) -> Condition? {
   }
 
   allowed = range.sums(negated)
-  if allowed == NumberSet.everything() { none } else { Condition { subject: difference, allowed } }
+  if allowed.is_everything() { none } else { Condition { subject: difference, allowed } }
 }
 
 fn Region.allowed_for(self, subject: Linear) -> NumberSet {

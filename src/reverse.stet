@@ -19,9 +19,13 @@ pub type Answer =
   | value(Linear)
   | stretch(List<Limit>)  // Every input that's within all of these limits.
 
+  // Every input within these limits for which the branch's formula gives the target. The reverse
+  // function undoes the rounding, and the case's region may have targets that are between steps.
+  | stepped(Linear, List<Limit>)
+
 pub type Limit =
   | spans(List<Span>)
-  | unsolved(Condition)  // The slope's sign isn't known until the other inputs are.
+  | unsolved(Condition)  // It has stairs, or the slope's sign depends on the other inputs.
   | differs(Exclusion)   // The input may be text or None, and then this always holds.
 
 // The reverse function raises the type error if the other inputs are in this region, and some value
@@ -62,6 +66,7 @@ spec fn Answer.has(self, inputs: Inputs, target: Rational, x: Rational) -> Bool 
   match self {
     :value(formula) => formula.value(inputs, target) == x
     :stretch(limits) => is_within(limits, inputs, x)
+    :stepped(formula, limits) => is_within(limits, inputs, x) and formula.value(inputs, x) == target
   }
 }
 
@@ -101,6 +106,11 @@ pub fn solve(branches: [Branch], edit atoms: Atoms) -> List<Case> {
 
   var cases = List<Case>()
   for branch in branches {
+    if branch.is_stepped() {
+      if where_stepped(branch, edit atoms) is some(stepped) { cases.push(stepped) }
+      continue
+    }
+
     if where_sloped(branch, edit atoms) is some(sloped) { cases.push(sloped) }
     if where_flat(branch, edit atoms) is some(flat) { cases.push(flat) }
   }
@@ -222,6 +232,13 @@ pub fn never_reached(cases: [Case]) -> NumberSet {
   NumberSet.outside_all(cases.map(case => case.reach()))
 }
 
+// Whether the case may miss some of the targets in its region, which are between two steps.
+pub fn Case.has_gaps(self) -> Bool {
+  @answer is :stepped(formula, _)
+    and formula.stairs is not none
+    and @reach().ranges.any(range => range.only_number() is none)
+}
+
 // Returns a set that has every target that the case can reach.
 fn Case.reach(self) -> NumberSet {
   claim every inputs: Inputs, target: Rational {
@@ -240,8 +257,31 @@ fn Case.reach(self) -> NumberSet {
   reach
 }
 
+// Leaves the solving to the reverse function. The target has to be within the formula's bounds.
+fn where_stepped(branch: Branch, edit atoms: Atoms) -> Case? {
+  claim every inputs: Inputs {
+    if atoms.agree_with(inputs) { (old atoms).agree_with(inputs) }
+  }
+
+  claim every inputs: Inputs, target: Rational, x: Rational {
+    if atoms.agree_with(inputs) {
+      is_listed_by(result, inputs, target, x) == branch.gives(inputs, x, target)
+    }
+  }
+
+  claim every inputs: Inputs, target: Rational {
+    if atoms.agree_with(inputs) and result is some(case) { case.has_its_targets(inputs, target) }
+  }
+
+  bounds = branch.region.bounds(branch.formula)
+  region = try branch.region.without_unknown().restricted(Linear.unknown(), bounds, atoms)
+  answer = Answer.stepped(branch.formula, limits(branch.region, edit atoms))
+  Case { site: branch.site, targets: limits(region, edit atoms), region, answer }
+}
+
 // The input is (target - offset) / slope, if that meets the branch's conditions.
 fn where_sloped(branch: Branch, edit atoms: Atoms) -> Case? {
+  proved require not branch.is_stepped()
   claim every inputs: Inputs {
     if atoms.agree_with(inputs) { (old atoms).agree_with(inputs) }
   }
@@ -440,6 +480,7 @@ fn limit(condition: Condition, region: Region, edit atoms: Atoms) -> Limit {
   }
 
   Condition { subject, allowed } = condition
+  if subject.stairs is not none { return :unsolved(condition) }
   slope = atoms.as_term(subject.slope)
   sign = region.sign(slope, atoms) else return :unsolved(condition)
   per_slope = atoms.reciprocal(subject.slope)

@@ -94,6 +94,23 @@ class _Flat:
         return self.stretch if _common([target], self.targets) else []
 
 
+class _Stepped:
+    """A case in which each of these inputs climbs the stairs to n, and gives slope * n + offset.
+
+    Each of the stairs is a (rounding, slope, offset), and takes n to rounding(slope * n + offset).
+    """
+
+    def __init__(self, inputs, stairs, slope, offset):
+        self.inputs, self.stairs, self.slope, self.offset = inputs, stairs, slope, offset
+
+    def answers_in(self, target):
+        return _common(self.inputs, _unrounded(self.stairs, _solve(self.slope, self.offset, [target])))
+
+    @property
+    def targets(self):
+        raise ValueError("the gaps between steps can't be listed")
+
+
 def _parts(number):
     return (number.size, number.rest) if isinstance(number, _Huge) else (0, number)
 
@@ -232,6 +249,33 @@ def _differing(slope, offset, given):
     if not _is_finite(given):
         return [Range()]
     return _solve(slope, offset - _exact(given), [Range(below=0), Range(above=0)])
+
+
+def _step_start(rounding, step):
+    """Returns the cut after which numbers round to this step or higher. Its number is doubled, to keep it whole."""
+    if rounding is round:
+        return 2 * step - 1, step % 2 == 1
+    if rounding is math.ceil or (rounding is math.trunc and step <= 0):
+        return 2 * step - 2, True
+    return 2 * step, False
+
+
+def _first_whole(number, is_after):
+    return math.floor(number) + 1 if is_after else math.ceil(number)
+
+
+def _unrounded(stairs, ranges):
+    """Returns each x that climbs the stairs to a number in one of the ranges."""
+    def back(rounding, cut):
+        if abs(cut[0]) == math.inf:
+            return cut
+        doubled, is_after = _step_start(rounding, _first_whole(*cut))
+        return Fraction(doubled, 2), is_after
+
+    for rounding, slope, offset in reversed(stairs):
+        pairs = [[back(rounding, cut) for cut in each._cuts()] for each in ranges]
+        ranges = _solve(slope, offset, [part for pair in pairs for part in _between(*pair)])
+    return ranges
 
 
 def _joined(answers):

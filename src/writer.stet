@@ -48,12 +48,21 @@ pub fn reach_report(reversal: Reversal) -> Text {
   var lines = gaps.map(range => "  {describe(range)}")
   if not gaps.is_empty() { lines.insert(0, "No value of {reversal.unknown} gives:") }
 
+  has_steps = reversal.cases.any(case => case.has_gaps())
+  if has_steps { lines.push("Targets between steps may be out of reach.") }
+
   if not reversal.inputs.is_empty() {
     others = reversal.inputs.map(input => input.name).join(", ")
     lines.push(
-      "{if gaps.is_empty() { "Some" } else { "Other" }} targets may be out of reach, depending on {others}."
+      "{if lines.is_empty() { "Some" } else { "Other" }} targets may be out of reach, depending on {others}."
     )
-    lines.push("unreachable_targets() lists them all.")
+    lines.push(
+      if has_steps {
+        "unreachable_in() lists all of those within a range."
+      } else {
+        "unreachable_targets() lists them all."
+      }
+    )
   }
 
   if lines.is_empty() { "Every target can be reached." } else { lines.join("\n") }
@@ -83,6 +92,10 @@ fn reverse_function(reversal: Reversal) -> Text {
     action = match case.answer {
       :value(formula) => "{answers}.append({names.linear(formula)})"
       :stretch(limits) => "{answers} += {names.ranges(limits)}"
+      :stepped(formula, limits) => {
+        only = "Range(at_least={names.target}, at_most={names.target})"
+        "{answers} += {stepped(formula, limits, edit names)}.answers_in({only})"
+      }
     }
 
     body.push("# line {case.site.line}: {case.site.excerpt}")
@@ -135,9 +148,9 @@ fn cases_function(reversal: Reversal) -> Text {
   for case in reversal.cases {
     tests = names.tests(case.region.without_unknown())
     listed = match case.answer {
-      :value(Linear { slope, offset, stairs: _ }) =>
-        "_Sloped({names.ranges(case.targets)}, {names.known(slope)}, {names.known(offset)})"
+      :value(formula) => "_Sloped({names.ranges(case.targets)}, {names.line(formula)})"
       :stretch(limits) => "_Flat({names.ranges(case.targets)}, {names.ranges(limits)})"
+      :stepped(formula, limits) => stepped(formula, limits, edit names)
     }
 
     body.append(guarded(tests, "{cases}.append({listed})"))
@@ -151,6 +164,10 @@ fn cases_function(reversal: Reversal) -> Text {
     reversal.inputs.map(input => names.input(input.name)),
     [documentation] + opening(reversal, edit names) + body,
   )
+}
+
+fn stepped(formula: Linear, limits: [Limit], edit names: Namespace) -> Text {
+  "_Stepped({names.ranges(limits)}, {names.stairs(formula)}, {names.line(formula)})"
 }
 
 fn check_function(reversal: Reversal) -> Text {

@@ -19,7 +19,8 @@ from random_scripts import MISUSE, Choices, ScriptAuthor, check_misuse, check_re
 NOT_LINEAR = "it isn't linear arithmetic, a comparison, a cap or a minimum"
 NOT_A_STATEMENT = "it isn't an assignment, if, return, raise or assert"
 UNKNOWN_CALL = "it calls a function whose reverse isn't known"
-ROUNDS = "it rounds a value that depends on x"
+REMAINDER = "it rounds a value that depends on x to find a remainder"
+UNMIXED = "two of its values depend on x, but not through the same rounded value"
 
 # In these, w is the chosen input, as f was given it.
 EXPRESSIONS = {
@@ -29,11 +30,11 @@ EXPRESSIONS = {
     "1 / w": "the divisor depends on x",
     "w / (w + 3)": "the divisor depends on x",
     "7 // w": "the divisor depends on x",
-    "w // 2": ROUNDS,
-    "w % 2": ROUNDS,
-    "int(w)": ROUNDS,
-    "round(w, 2)": ROUNDS,
-    "math.floor(w)": ROUNDS,
+    "w // 2 + w // 3": UNMIXED,
+    "w % 2": REMAINDER,
+    "w == int(w)": UNMIXED,
+    "w - round(w, 2)": UNMIXED,
+    "min(w, math.floor(w))": UNMIXED,
     "w ** 2": "a power isn't linear in x",
     "2 ** w": "a power isn't linear in x",
     "2 ** 0.5": "the exponent isn't a whole number between -10000 and 10000",

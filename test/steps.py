@@ -1,0 +1,109 @@
+#!/usr/bin/env python3
+"""Calls the reverses of functions that round the chosen input, whose answers were worked out by hand."""
+import math
+import pathlib
+from fractions import Fraction
+
+from harness import load, reverse, run, same, type_error
+
+BETWEEN_STEPS = "Targets between steps may be out of reach.\n"
+
+HOURS = "def hours(wh, load):\n    return round(min(max(wh, 0) / load, 72), 1)\n"
+PRICE = """
+import math
+
+def price(wh, pack=4800):
+    assert wh > 0
+    packs = math.ceil(wh / pack)
+    total = 1500 + packs * 2200
+    if packs >= 5:
+        total -= packs * 500
+    return total
+"""
+POSTAGE = "import math\n\ndef postage(kg):\n    assert kg > 0\n    return round(math.ceil(kg * 2) * 1.25)\n"
+
+
+def test_hours_are_rounded_to_a_tenth():
+    result = run(HOURS, "hours", "wh", "--set", "load=400")
+    same(result.stderr, f"No value of wh gives:\n  target < 0\n  target > 72\n{BETWEEN_STEPS}")
+    back = load(result.stdout)
+    Range = back.Range
+    same(back.wh_for(10), [Range(at_least=3980, at_most=4020)])
+    same(back.wh_for(10.1), [Range(above=4020, below=4060)])
+    same(back.wh_for(10.05), [])
+    same(back.wh_for(72), [Range(at_least=28780)])
+    same(back.wh_for(Range(at_least=10)), [Range(at_least=3980)])
+
+
+def test_packs_are_whole():
+    result = run(PRICE, "price", "wh")
+    same(result.stderr, f"{BETWEEN_STEPS}Other targets may be out of reach, depending on pack.\n"
+                        "unreachable_in() lists all of those within a range.\n")
+    back = load(result.stdout)
+    Range = back.Range
+    same(back.wh_for(8100), [Range(above=9600, at_most=14400)])
+    same(back.wh_for(1700000001500), [Range(above=4799999995200, at_most=4800000000000)])
+    same(back.wh_for(Range(at_most=10000)), [Range(above=0, at_most=14400), Range(above=19200, at_most=24000)])
+
+
+def test_a_rounded_value_is_rounded_again():
+    result = run(POSTAGE, "postage", "kg")
+    same(result.stderr, f"No value of kg gives:\n  target < 1\n{BETWEEN_STEPS}")
+    back = load(result.stdout)
+    same((back.kg_for(2), back.kg_for(3)), ([back.Range(above=Fraction(1, 2), at_most=1)], []))
+
+
+def test_a_rounded_value_decides_what_is_done_with_the_input():
+    source = "def fee(minutes, rate=None):\n    if int(minutes) > 30:\n        return minutes * rate\n    return 5\n"
+    result = run(source, "fee", "minutes")
+    assert "depending on rate" in result.stderr and BETWEEN_STEPS not in result.stderr
+    back = load(result.stdout)
+    same(back.minutes_for(5, rate=0.1), [back.Range(below=31), 50])
+    same(type_error(back.minutes_for, 5), "None isn't a number")
+
+
+def test_a_line_between_two_steps_is_no_type_error():
+    back = reverse("def f(x, low, high, rate=None): return x * rate if low < round(x) < high else 5")
+    same(back.x_for(5, 1, 2), [back.Range()])
+    same(type_error(back.x_for, 5, 1, 2.5), "None isn't a number")
+
+
+def test_a_rounded_value_meets_infinity_and_text():
+    back = reverse("def f(x, cap, skip=None): return -1 if int(x) == skip else min(int(x), cap)")
+    Range = back.Range
+    same(back.x_for(Range(at_least=3), math.inf, "3"), [Range(at_least=3)])
+    same(back.x_for(Range(at_least=3), math.inf, 4), [Range(at_least=3, below=4), Range(at_least=5)])
+    same(back.x_for(2.5, 2.5), [Range(at_least=3)])
+    same(back.x_for(Range(), -math.inf), [])
+    same(type_error(reverse("def f(x, a): return round(x / a)").x_for, 1, math.inf), "can't do arithmetic on infinity")
+
+
+def test_the_command_gives_the_lowest_and_highest_steps():
+    source = "def f(x):\n assert -2.5 < x < 3.5\n return 10 - 2 * round(x)"
+    same(run(source, "f", "x").stderr, f"No value of x gives:\n  target < 4\n  target > 14\n{BETWEEN_STEPS}")
+    same(run("def f(x): return int(x) if 3 <= x < 4 else None", "f", "x").stderr,
+         "No value of x gives:\n  target < 3\n  target > 3\n")
+    same(run("def f(x): return int(x)", "f", "x").stderr, BETWEEN_STEPS)
+
+
+def test_values_from_different_roundings_are_refused():
+    net = "def net(gross):\n    tax = round(gross * 0.2, 2)\n    return gross - tax\n"
+    parts = """import math
+
+def parts(wh):
+    packs = math.ceil(wh / 4800)
+    inverters = math.ceil(wh / 15000)
+    return packs + inverters
+"""
+    for source, function, unknown, line, step in ((net, "net", "gross", 3, "gross - tax"),
+                                                  (parts, "parts", "wh", 6, "packs + inverters")):
+        result = run(source, function, unknown, "-o", "reverse.py")
+        same((result.returncode, result.stderr),
+             (1, f"backward: script.py:{line}: can't reverse `{step}`: "
+                 f"two of its values depend on {unknown}, but not through the same rounded value\n"))
+        assert not pathlib.Path("reverse.py").exists()
+
+
+for name, test in list(globals().items()):
+    if name.startswith("test_"):
+        test()
