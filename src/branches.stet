@@ -129,9 +129,15 @@ type Explorer {
   inputs: List<Text> = [],   // The other inputs that aren't fixed.
   misuses: List<Misuse> = [],
   constants: Map<Text, Value> = Map(),  // Those that have been worked out.
+  rounds_unknown: Bool = false,
 }
 
-pub data Explored { branches: List<Branch>, misuses: List<Misuse>, atoms: Atoms }
+pub data Explored {
+  branches: List<Branch>,
+  misuses: List<Misuse>,
+  atoms: Atoms,
+  rounds_unknown: Bool,  // Some step does, even if no branch shows it.
+}
 
 pub type Constant = number(Fraction) | decimal(Fraction) | infinity(Sign) | literal(Text)
 
@@ -203,7 +209,12 @@ fn Explorer.explore(edit self, function: Function, fixed: Map<Text, Constant>) -
     if @as_branch(site, value, region) is some(branch) { branches.push(branch) }
   }
 
-  Explored { branches, misuses: replace(edit @misuses, []), atoms: @atoms }
+  Explored {
+    branches,
+    misuses: replace(edit @misuses, []),
+    atoms: @atoms,
+    rounds_unknown: @rounds_unknown,
+  }
 }
 
 // Only a finite number is a result. An input may yet be infinite, and then it equals no target.
@@ -647,6 +658,7 @@ fn Explorer.operate(
       }
     }
 
+    if piece.formula.stairs is not none { @rounds_unknown = true }
     outcomes.push(Outcome {
       region: piece.region,
       value: :number(Number { formula: piece.formula, kind }),
@@ -657,6 +669,7 @@ fn Explorer.operate(
 }
 
 fn Explorer.rounded(edit self, rounding: Rounding, number: Number) -> Number {
+  if not number.formula.is_flat() { @rounds_unknown = true }
   Number { formula: arithmetic.rounded(number.formula, rounding, edit @atoms) }
 }
 

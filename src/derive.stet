@@ -57,6 +57,7 @@ pub fn derive(script: Script, request: Request) -> Reversal {
     cases,
     checks,
     atoms: explored.atoms,
+    rounds_unknown: explored.rounds_unknown,
   }
 }
 

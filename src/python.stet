@@ -20,7 +20,7 @@ const reserved: List<Text> = [
   "Fraction", "Range", "_Flat", "_Sloped", "_Stepped", "_answers_in", "_any_decimal", "_cases",
   "_check_inputs", "_common", "_converts", "_differing", "_exact", "_extended", "_is_finite",
   "_is_number", "_is_range", "_not_a_number", "_number", "_quotient", "_same", "_solve", "_tidy",
-  "_unreachable", "_unrounded", "math", "round",
+  "_unreachable", "_unreachable_by_steps", "_unrounded", "math", "round",
 ]
 
 // Gives out names, and remembers which atoms have been written, so that they can be prepared.

@@ -1,6 +1,9 @@
+import bisect
 import math
 from decimal import Decimal
 from fractions import Fraction
+
+_MAX_GAPS = 10_000  # The most unreachable targets that are listed for a function that rounds.
 
 
 class _DecimalDefault(Fraction):
@@ -106,9 +109,80 @@ class _Stepped:
     def answers_in(self, target):
         return _common(self.inputs, _unrounded(self.stairs, _solve(self.slope, self.offset, [target])))
 
+    def is_flat(self):
+        return self.slope == 0 or any(slope == 0 for _, slope, _ in self.stairs)
+
     @property
     def targets(self):
-        raise ValueError("the gaps between steps can't be listed")
+        """The targets that it reaches, unless those come in steps."""
+        if not self.is_flat():
+            return [] if self.stairs else _image(self.slope, self.offset, self.inputs)
+        step = 0
+        for rounding, slope, offset in self.stairs:
+            step = rounding(slope * step + offset)
+        return [self.slope * step + self.offset] if _joined(self.inputs) else []
+
+    def runs(self):
+        """Yields its steps as pairs: the stairs for a _Staircase, and a Range of whole numbers that climb it."""
+        if self.is_flat() or not self.stairs:
+            return
+
+        # Each slope is made positive, by negating the number that it multiplies.
+        rising, sign = [], 1
+        for rounding, slope, offset in reversed([*self.stairs, (None, self.slope, self.offset)]):
+            if sign < 0:
+                rounding = {math.floor: math.ceil, math.ceil: math.floor}.get(rounding, rounding)
+            rising.append((rounding, abs(Fraction(slope)), sign * Fraction(offset)))
+            sign *= 1 if slope > 0 else -1
+
+        # Whole steps are moved out of the next offset, so that cases which share their steps share a staircase.
+        (first_rounding, first_slope, first_offset), (rounding, slope, offset), *later = reversed(rising)
+        shift, rest = divmod(offset, slope)
+        parts = _rounded(first_rounding, _image(sign * first_slope, first_offset, self.inputs))
+        for run in _image(1, shift, parts):
+            yield ((rounding, slope, rest), *later), run
+
+
+class _Staircase:
+    """Takes a whole number up stairs whose slopes are positive. The last of them doesn't round.
+
+    The others are worked out in ints, which are far quicker than Fractions.
+    """
+
+    def __init__(self, stairs):
+        *lower, (_, self.slope, self.offset) = stairs
+        self.stairs = tuple((rounding, a.numerator * b.denominator, b.numerator * a.denominator,
+                             a.denominator * b.denominator) for rounding, a, b in lower)
+
+    def results(self, first, last, cuts):
+        """Yields what the whole numbers from first to last give, but only in the gaps that the cuts start and stop."""
+        if first == cuts[0][0] == -math.inf or last == cuts[-1][0] == math.inf:
+            raise _too_many()
+        step = max(first, self.first_past(cuts[0]))
+        while step <= last:
+            result = self.result(int(step))
+            at = bisect.bisect(cuts, (result, False))
+            if at == len(cuts):
+                return
+            if at % 2:
+                yield result
+            step = self.first_past((result, True) if at % 2 else cuts[at])
+
+    def result(self, step):
+        for rounding, slope, offset, divisor in self.stairs:
+            top = slope * step + offset
+            step = top // divisor
+            step += top >= _least_top(rounding, step + 1, divisor)
+        return self.slope * step + self.offset
+
+    def first_past(self, cut):
+        """Returns the least whole number whose result is past the cut."""
+        if cut[0] == -math.inf:
+            return -math.inf
+        step = _first_whole((cut[0] - self.offset) / self.slope, cut[1])
+        for rounding, slope, offset, divisor in reversed(self.stairs):
+            step = -((offset - _least_top(rounding, step, divisor)) // slope)
+        return step
 
 
 def _parts(number):
@@ -264,6 +338,26 @@ def _first_whole(number, is_after):
     return math.floor(number) + 1 if is_after else math.ceil(number)
 
 
+def _least_top(rounding, step, divisor):
+    """Returns the least whole number that rounds to this step or higher, once it's divided."""
+    doubled, is_after = _step_start(rounding, step)
+    return (doubled * divisor + is_after + 1) // 2
+
+
+def _rounded(rounding, ranges):
+    """Returns, for each range, the one from its lowest step to its highest."""
+    def lowest(number, is_after):
+        step = math.floor(number)
+        return step + (_step_start(rounding, step + 1) <= (2 * number, is_after))
+
+    def highest(number, is_after):
+        step = math.ceil(number)
+        return step - (_step_start(rounding, step) >= (2 * number, is_after))
+
+    return [Range(at_least=None if start[0] == -math.inf else lowest(*start),
+                  at_most=None if stop[0] == math.inf else highest(*stop)) for start, stop in _joined(ranges)]
+
+
 def _unrounded(stairs, ranges):
     """Returns each x that climbs the stairs to a number in one of the ranges."""
     def back(rounding, cut):
@@ -311,3 +405,37 @@ def _unreachable(target, cases):
     if not _is_range(target):
         raise TypeError(f"{target!r} isn't a Range")
     return _gaps(_gaps([target]) + [part for case in cases for part in case.targets])
+
+
+def _unreachable_by_steps(target, cases):
+    """Finds the gaps that the other cases leave, and then the steps that fall in them."""
+    gaps = _unreachable(target, cases)
+    steps = {}  # A set that keeps its order, which makes it quicker to sort.
+    for step in _steps_in(gaps, [case for case in cases if isinstance(case, _Stepped)]):
+        steps[step] = None
+        if len(steps) - len(gaps) > _MAX_GAPS:  # There's an entry between every two steps in one gap.
+            raise _too_many()
+
+    gaps = _gaps([*_gaps(gaps), *steps])
+    if len(gaps) > _MAX_GAPS:
+        raise _too_many()
+    return gaps
+
+
+def _steps_in(gaps, cases):
+    if not gaps:
+        return
+    cuts = [cut for pair in _joined(gaps) for cut in pair]
+    runs = {}
+    for case in cases:
+        for stairs, run in case.runs():
+            runs.setdefault(stairs, []).append(run)
+    for stairs, parts in runs.items():
+        staircase = _Staircase(stairs)
+        for (first, _), (last, _) in _joined(parts):
+            yield from staircase.results(first, last, cuts)
+
+
+def _too_many():
+    return ValueError(f"the list of unreachable targets is endless, or has more than {_MAX_GAPS:,} entries, "
+                      "so ask unreachable_in() about a narrower range")

@@ -21,6 +21,7 @@ pub data Reversal {
   cases: List<Case>,
   checks: List<Check>,
   atoms: Atoms,
+  rounds_unknown: Bool,
 }
 
 pub fn write_module(reversal: Reversal) -> Text {
@@ -127,14 +128,15 @@ fn reverse_function(reversal: Reversal) -> Text {
 fn unreachable_functions(reversal: Reversal) -> Text {
   names = reversal.namespace()
   (others, cases) = (parameters(reversal.inputs, names), passing_inputs("_cases", reversal, names))
+  lister = if reversal.rounds_unknown { "_unreachable_by_steps" } else { "_unreachable" }
   everywhere = definition("unreachable_targets", others, [
     "{quotes}Returns every target that no value of {reversal.unknown} gives.{quotes}",
-    "return _unreachable(Range(), {cases})",
+    "return {lister}(Range(), {cases})",
   ])
 
   within = definition("unreachable_in", [names.target] + others, [
     "{quotes}Returns the part of unreachable_targets() that's within this Range.{quotes}",
-    "return _unreachable({names.target}, {cases})",
+    "return {lister}({names.target}, {cases})",
   ])
 
   "{everywhere}\n\n{within}"

@@ -4,7 +4,7 @@ import math
 import pathlib
 from fractions import Fraction
 
-from harness import load, reverse, run, same, type_error
+from harness import load, raised, reverse, run, same, type_error
 
 BETWEEN_STEPS = "Targets between steps may be out of reach.\n"
 
@@ -23,6 +23,10 @@ def price(wh, pack=4800):
 POSTAGE = "import math\n\ndef postage(kg):\n    assert kg > 0\n    return round(math.ceil(kg * 2) * 1.25)\n"
 
 
+def too_many(call, *arguments):
+    assert "narrower range" in raised(ValueError, call, *arguments)
+
+
 def test_hours_are_rounded_to_a_tenth():
     result = run(HOURS, "hours", "wh", "--set", "load=400")
     same(result.stderr, f"No value of wh gives:\n  target < 0\n  target > 72\n{BETWEEN_STEPS}")
@@ -33,6 +37,8 @@ def test_hours_are_rounded_to_a_tenth():
     same(back.wh_for(10.05), [])
     same(back.wh_for(72), [Range(at_least=28780)])
     same(back.wh_for(Range(at_least=10)), [Range(at_least=3980)])
+    between = [Range(above=Fraction(n, 10), below=Fraction(n + 1, 10)) for n in range(720)]
+    same(back.unreachable_targets(), [Range(below=0), *between, Range(above=72)])
 
 
 def test_packs_are_whole():
@@ -44,6 +50,10 @@ def test_packs_are_whole():
     same(back.wh_for(8100), [Range(above=9600, at_most=14400)])
     same(back.wh_for(1700000001500), [Range(above=4799999995200, at_most=4800000000000)])
     same(back.wh_for(Range(at_most=10000)), [Range(above=0, at_most=14400), Range(above=19200, at_most=24000)])
+    same(back.unreachable_in(Range(at_least=8000, at_most=10300)),
+         [Range(at_least=8000, below=8100), Range(above=8100, below=10000), Range(above=10000, below=10300)])
+    too_many(back.unreachable_targets)
+    same(back.unreachable_targets(pack=0), [Range()])
 
 
 def test_a_rounded_value_is_rounded_again():
@@ -51,6 +61,8 @@ def test_a_rounded_value_is_rounded_again():
     same(result.stderr, f"No value of kg gives:\n  target < 1\n{BETWEEN_STEPS}")
     back = load(result.stdout)
     same((back.kg_for(2), back.kg_for(3)), ([back.Range(above=Fraction(1, 2), at_most=1)], []))
+    same(back.unreachable_in(back.Range(at_least=1, at_most=5)),
+         [back.Range(above=low, below=high) for low, high in ((1, 2), (2, 4), (4, 5))])
 
 
 def test_a_rounded_value_decides_what_is_done_with_the_input():
@@ -84,6 +96,41 @@ def test_the_command_gives_the_lowest_and_highest_steps():
     same(run("def f(x): return int(x) if 3 <= x < 4 else None", "f", "x").stderr,
          "No value of x gives:\n  target < 3\n  target > 3\n")
     same(run("def f(x): return int(x)", "f", "x").stderr, BETWEEN_STEPS)
+
+
+def test_a_list_may_have_ten_thousand_entries_and_no_more():
+    back = reverse("def f(x): return -int(x)")
+    Range = back.Range
+    same(len(back.unreachable_in(Range(at_least=0, at_most=10_000))), 10_000)
+    same(len(back.unreachable_in(Range(above=-0.5, below=9_999))), 10_000)
+    for target in Range(at_least=0, at_most=10_000.5), Range(at_least=0, at_most=10 ** 400), Range(below=0):
+        too_many(back.unreachable_in, target)
+
+
+def test_endless_steps_leave_no_gaps_where_another_branch_fills_them():
+    back = reverse("def f(x): return int(x) if x > 0 else 2.5 - x")
+    Range = back.Range
+    same(back.unreachable_targets(),
+         [Range(below=0), Range(above=0, below=1), Range(above=1, below=2), Range(above=2, below=2.5)])
+
+
+def test_steps_from_two_branches_are_listed_together():
+    back = reverse("def f(x): return 2 * int(x) if x > 0 else 3 * int(-x)")
+    same([(gap.low, gap.high) for gap in back.unreachable_in(back.Range(at_least=0, at_most=8))],
+         [(0, 2), (2, 3), (3, 4), (4, 6), (6, 8)])
+
+
+def test_halves_to_even_skip_every_other_step():
+    back = reverse("def f(x): return round(x // 1 + 0.5)")
+    same([(gap.low, gap.high) for gap in back.unreachable_in(back.Range(at_least=-2, at_most=4))],
+         [(-2, 0), (0, 2), (2, 4)])
+
+
+def test_another_input_may_flatten_the_steps():
+    back = reverse("def f(x, a, b): return round(x * a + 1.5) * b + 1")
+    for others, only in ((0, 3), 7), ((3, 0), 1):
+        same(back.x_for(only, *others), [back.Range()])
+        same(back.unreachable_targets(*others), [back.Range(below=only), back.Range(above=only)])
 
 
 def test_values_from_different_roundings_are_refused():
