@@ -39,7 +39,12 @@ pub type Known { pub readonly terms: List<Term> }
 pub data Linear { slope: Known, offset: Known, stairs: Frozen<Stairs>? = none }
 
 // A formula in the unknown that's been rounded, so that it rises or falls in steps.
-pub data Stairs { rounding: Rounding, of: Linear }
+pub data Stairs {
+  rounding: Rounding,
+  of: Linear,
+  // If one of these inputs is a Decimal, it's rounded toward zero instead.
+  sources: List<Text> = [],
+}
 
 Factor is Ordered
 
@@ -80,9 +85,14 @@ pub spec fn climbed(stairs: Frozen<Stairs>?, inputs: Inputs, unknown: Rational) 
 
   claim if stairs is none { result == unknown }
 
-  Stairs { rounding, of } = stairs else return unknown
-  below = climbed(of.stairs, inputs, unknown)
-  whole(rounding.of(below.times(of.slope.value(inputs)).plus(of.offset.value(inputs))))
+  top = stairs else return unknown
+  below = climbed(top.of.stairs, inputs, unknown)
+  ratio = below.times(top.of.slope.value(inputs)).plus(top.of.offset.value(inputs))
+  whole(top.rounding_on(inputs).of(ratio))
+}
+
+pub spec fn Stairs.rounding_on(self, inputs: Inputs) -> Rounding {
+  if any source in @sources { inputs.decimals.has(source) } { :truncate } else { @rounding }
 }
 
 spec fn Factor.is_defined(self, inputs: Inputs) -> Bool {
@@ -521,7 +531,7 @@ pub fn Linear.of_stairs(take stairs: Stairs) -> Linear {
 pub fn Linear.as_stairs(self) -> Frozen<Stairs>? {
   claim every inputs: Inputs, x: Rational {
     if result is some(stairs) {
-      @value(inputs, x) == whole(stairs.rounding.of(stairs.of.value(inputs, x)))
+      @value(inputs, x) == whole(stairs.rounding_on(inputs).of(stairs.of.value(inputs, x)))
     }
   }
 

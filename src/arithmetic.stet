@@ -126,15 +126,20 @@ fn quotients_by_call(
   region: Region,
   edit atoms: Atoms,
 ) -> List<Piece> fails Obstacle {
-  if not ratio.is_flat() { fail Obstacle.either_kind }
   (down, toward_zero) = (rounded(ratio, :floor, edit atoms), rounded(ratio, :truncate, edit atoms))
   if down == toward_zero { return [Piece { region, formula: down }] }
 
-  // An atom can't depend on the unknown, so a tie that does is settled here.
-  if sources.gaps().first_where(gap => not gap.is_flat()) is some(gap) {
+  // An atom can't depend on the unknown, so a tie that does is settled here. Stairs have no ties at
+  // all, or the same quotient could look different once a later test has settled one.
+  if sources.gaps().first_where(gap => not (gap.is_flat() and ratio.is_flat())) is some(gap) {
     return by_zero(gap, region, atoms).flat_map(((part, is_tied)) => {
       quotients(ratio, :follows(sources.settled(gap, is_tied)), part, edit atoms)
     })
+  }
+
+  if not ratio.is_flat() {
+    stairs = Stairs { rounding: :floor, of: ratio, sources: sources.inputs }
+    return [Piece { region, formula: Linear.of_stairs(stairs) }]
   }
 
   quotient = Linear.flat(atoms.known(:quotient(ratio.offset, sources)))

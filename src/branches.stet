@@ -175,7 +175,8 @@ pub fn explore(
 ) -> Explored fails Refusal {
   var explorer = Explorer { script, unknown, atoms: Atoms() }
   explorer.explore(function, fixed) catch refusal {
-    if not explorer.atoms.all.any(atom => atom is :quotient(_, _)) { fail refusal }
+    has_quotient = explorer.atoms.all.any(atom => atom is :quotient(_, _))
+    if not (has_quotient or explorer.rounds_unknown) { fail refusal }
 
     // If the function is only refused for what a Decimal input might do, a misuse can wait for a
     // call.

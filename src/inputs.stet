@@ -10,6 +10,7 @@ pub spec type Given = number(Rational) | literal(Text)
 pub spec data Inputs {
   by_name: SpecMap<Text, Given>,
   infinite: SpecSet<Text>,                // The inputs whose number stands in for infinity.
+  decimals: SpecSet<Text>,                // The inputs that are Decimals.
   readable: SpecSet<(Text, Conversion)>,  // The inputs whose text each conversion reads.
   values: SpecMap<Size, Rational>,
   undefined: SpecSet<Size>,  // The atoms that divide by zero.

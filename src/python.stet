@@ -307,7 +307,13 @@ pub fn Namespace.line(edit self, formula: Linear) -> Text {
 pub fn Namespace.stairs(edit self, formula: Linear) -> Text {
   var roundings = List<Text>(), rest = formula.stairs
   while rest is some(stairs) {
-    roundings.push("({stairs.rounding.python}, {@line(stairs.of)})")
+    var rounding: Text = stairs.rounding.python
+    if not stairs.sources.is_empty() {
+      rounding =
+        "math.trunc if {@decimal_test(Sources { inputs: copy stairs.sources })} else {rounding}"
+    }
+
+    roundings.push("({rounding}, {@line(stairs.of)})")
     rest = stairs.of.stairs
   }
 

@@ -1,9 +1,10 @@
 // The conditions under which one branch of a function is taken.
-import ./algebra { Atoms, Factor, Known, Linear, Term }
+import ./algebra { Atoms, Factor, Known, Linear, Stairs, Term }
 import ./fraction { Fraction }
 import ./inputs { Inputs }
 import ./numbers { NumberSet, Relation, Sign }
 import ./rational { Rational, whole }
+import ./rounding { Rounding }
 import ./syntax { Conversion }
 
 // The subject has no constant term and its first coefficient is 1. So `x > 2` and `7 - 3 * x > 0`
@@ -518,7 +519,13 @@ fn Condition.unrounded(self) -> Condition? {
   }
 
   stairs = try @subject.as_stairs()
-  Condition { subject: stairs.of, allowed: stairs.rounding.before(@allowed) }
+  if stairs.sources.is_empty() {
+    return Condition { subject: stairs.of, allowed: stairs.rounding.before(@allowed) }
+  }
+
+  // Only the call says how this is rounded. But it's whole, so `n > 2` can still become `n >= 3`.
+  allowed = Rounding.floor.before(@allowed)
+  if allowed == @allowed { none } else { Condition { subject: @subject, allowed } }
 }
 
 // Adds the condition, or joins it to an earlier one on the same subject.
@@ -613,13 +620,23 @@ pub fn Region.bounds(self, value: Linear) -> NumberSet {
   }
 
   parts = take_apart(value) else return NumberSet.only(value.offset.constant_part())
-  allowed = if parts.subject.as_stairs() is some(stairs) {
-    stairs.rounding.after(@bounds(stairs.of))
-  } else {
-    @allowed_for(parts.subject)
+  var allowed = @allowed_for(parts.subject)
+  if parts.subject.as_stairs() is some(stairs) {
+    allowed = allowed.intersection(steps_from(stairs, @bounds(stairs.of)))
   }
 
   allowed.scaled(parts.scale).shifted(parts.shift)
+}
+
+// Returns a set that has each step that these numbers are rounded to, on any call.
+fn steps_from(stairs: Stairs, given: NumberSet) -> NumberSet {
+  claim every inputs: Inputs, x: Rational {
+    if given.holds(x) { result.holds(whole(stairs.rounding_on(inputs).of(x))) }
+  }
+
+  steps = stairs.rounding.after(given)
+  if stairs.sources.is_empty() { return steps }
+  NumberSet.of(steps.ranges + Rounding.truncate.after(given).ranges)
 }
 
 fn Region.is_sure(self, atom: Size, relation: Relation, atoms: Atoms) -> Bool {

@@ -1,5 +1,3 @@
-import ./algebra { Stairs }
-
 // The region where value - limit has this relation to zero.
 fn Region.given(
   self,

@@ -2,6 +2,7 @@
 """Calls the reverses of functions that round the chosen input, whose answers were worked out by hand."""
 import math
 import pathlib
+from decimal import Decimal
 from fractions import Fraction
 
 from harness import load, raised, reverse, run, same, type_error
@@ -54,6 +55,42 @@ def test_packs_are_whole():
          [Range(at_least=8000, below=8100), Range(above=8100, below=10000), Range(above=10000, below=10300)])
     too_many(back.unreachable_targets)
     same(back.unreachable_targets(pack=0), [Range()])
+
+
+def test_a_quotient_is_rounded_as_the_call_says():
+    result = run("def blocks(kwh, size=10):\n    return kwh // size\n", "blocks", "kwh")
+    assert BETWEEN_STEPS in result.stderr
+    back = load(result.stdout)
+    Range = back.Range
+    same(back.kwh_for(0), [Range(at_least=0, below=10)])
+    same(back.kwh_for(0, size=Decimal(10)), [Range(above=-10, below=10)])
+    same(back.kwh_for(0, size=-10), [Range(above=-10, at_most=0)])
+    same(back.kwh_for(Range(), size=0), [])
+
+
+def test_a_quotient_is_rounded_toward_zero_if_the_script_makes_a_decimal():
+    for source in "def f(x): return Decimal(x) // 10", "def f(x, size=Decimal(10)): return x // size":
+        back = reverse(f"from decimal import Decimal\n{source}")
+        same(back.x_for(-1), [back.Range(above=-20, at_most=-10)])
+
+
+def test_a_quotient_by_a_tie_may_be_written_twice():
+    back = reverse("def f(x, a, b):\n n = x // min(a, b)\n return n + x // min(a, b) if a != b else n")
+    same(back.x_for(0, Decimal(2), 2), [back.Range(above=-2, below=2)])
+    same(back.x_for(-2, Decimal(3), 2), [back.Range(at_least=-2, below=0)])
+
+
+def test_a_quotient_is_whole_however_it_is_rounded():
+    back = reverse("def f(x, size): return x * x + None if -1 < x // size < 0 else 5")
+    same(back.x_for(5, Decimal(2)), [back.Range()])
+    report = run("def f(x, free): return min(max(x - free, 0) // 10, 7)", "f", "x").stderr
+    assert report.startswith("No value of x gives:\n  target < 0\n  target > 7\n"), report
+
+
+def test_a_misuse_that_only_a_decimal_quotient_reaches_is_a_type_error():
+    back = reverse("def f(x, a): return (None if x + a < 0 else 1) + 1 if (x + a) // 2 >= 0 else 0")
+    same(back.x_for(2, 3), [back.Range(at_least=-3)])
+    same(type_error(back.x_for, 2, Decimal(3)), "None isn't a number")
 
 
 def test_a_rounded_value_is_rounded_again():

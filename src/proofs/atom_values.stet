@@ -13,6 +13,7 @@ pub proof fn every_call_is_covered(atoms: Atoms, call: Inputs) {
 spec fn is_same_call(a: Inputs, b: Inputs) -> Bool {
   identical(a.by_name, b.by_name)
     and identical(a.infinite, b.infinite)
+    and identical(a.decimals, b.decimals)
     and identical(a.readable, b.readable)
 }
 
