@@ -310,7 +310,8 @@ def _solve(slope, offset, allowed):
             return (end if slope > 0 else -end), is_after == (slope > 0)
         return (end - offset) / slope, is_after == (slope > 0)
 
-    return [part for each in allowed for part in _between(*sorted(back(*cut) for cut in each._cuts()))]
+    pairs = [each._cuts() if slope > 0 else each._cuts()[::-1] for each in allowed]
+    return [part for start, stop in pairs for part in _between(back(*start), back(*stop))]
 
 
 def _image(slope, offset, ranges):

@@ -127,6 +127,12 @@ def test_a_rounded_value_meets_infinity_and_text():
     same(type_error(reverse("def f(x, a): return round(x / a)").x_for, 1, math.inf), "can't do arithmetic on infinity")
 
 
+def test_an_empty_range_stays_empty_as_the_steps_are_undone():
+    back = reverse("def f(x, free): return -int(x) if x > free else None")
+    same(back.x_for(back.Range(at_least=3, at_most=-6), -9), [])
+    same((back.x_for(back.Range(), math.inf), back.unreachable_targets(math.inf)), ([], [back.Range()]))
+
+
 def test_the_command_gives_the_lowest_and_highest_steps():
     source = "def f(x):\n assert -2.5 < x < 3.5\n return 10 - 2 * round(x)"
     same(run(source, "f", "x").stderr, f"No value of x gives:\n  target < 4\n  target > 14\n{BETWEEN_STEPS}")
