@@ -1,7 +1,8 @@
 #!/usr/bin/env python3
 """Does as random_decimals.py does, where only the other inputs and their defaults are Decimals.
 
-None of these functions may be refused, whichever input wins a min or a max, and even in a tie with x.
+None of these functions may be refused, whichever input wins a min or a max, and even in a tie with x. For each
+seed, a second function does `//` and other rounding on x itself.
 
 usage: random_decimal_inputs.py [COUNT [FIRST_SEED]]
 """
@@ -26,6 +27,8 @@ STEPS = [*["(K // K)", "(K % K)", "min(K, K)", "max(K, K)"] * 2, "min(K, K, K)",
 HOLDS = ["held = a", "held = min(x, a)\n    assert x >= a", "held = max(b, x, a)\n    assert x <= a",
          "held = min(max(x, b), a)\n    assert x >= a", "held = max(x - a, 0) + b\n    assert x <= a"]
 VALUES = [kind(number) for kind in (int, Decimal) for number in (-7, -3, 0, 2)]
+STEPS_ON_X = [*["(V // K)"] * 4, "(V + K)", "(K - V)", "(V * K)", "min(V, K)", "max(K, V)", "abs(V)", "keep(V)", "int(V)",
+              "round(V, -1)", "(V if x // K < K else K)"]
 GRID = [-8, -7, -5, -3, 0, 2, 3]
 
 
@@ -38,6 +41,15 @@ def expression(rng, depth):
 def script(rng):
     formula = f"{expression(rng, 2)} {rng.choice(['//', '%'])} {expression(rng, 1)}"
     return f"{START}def f(x, a, b, c={rng.choice(DEFAULTS)}):\n    {rng.choice(HOLDS)}\n    return {formula}\n"
+
+
+def stepped_script(rng):
+    formula = "V"
+    for step in rng.choices(STEPS_ON_X, k=rng.randrange(3)) + ["(V // K)", rng.choice(STEPS_ON_X)]:
+        formula = formula.replace("V", step)
+    formula = re.sub(r"\bK\b", lambda _: expression(rng, rng.choice([0, 0, 1])), formula).replace("V", "x")
+    lines = ["assert -8 <= x <= 3", "held = a", f"return {formula}"]
+    return f"{START}def f(x, a, b, c={rng.choice(DEFAULTS)}):\n" + "".join(f"    {line}\n" for line in lines)
 
 
 def result(forward, x, others):
@@ -61,12 +73,12 @@ def check(source):
 
 def main(count=200, first_seed=0):
     for seed in range(first_seed, first_seed + count):
-        source = script(random.Random(seed))
-        try:
-            check(source)
-        except Exception:
-            print(f"seed {seed}:\n{source}")
-            raise
+        for source in script(random.Random(seed)), stepped_script(random.Random(seed)):
+            try:
+                check(source)
+            except Exception:
+                print(f"seed {seed}:\n{source}")
+                raise
 
 
 if __name__ == "__main__":

@@ -6,6 +6,8 @@ lone number, so this finds every way through the original, by watching what it c
 
 usage: random_inputs.py [COUNT [FIRST_SEED]]
 """
+import functools
+import math
 import operator
 import random
 import sys
@@ -19,6 +21,7 @@ from random_formulas import Author, Word, check, original
 IMPORTS = "import math\nfrom decimal import Decimal\nfrom fractions import Fraction\n"
 VALUES = [None, None, *map(Word, ["", "", "red", "blue", "None", "0", "1", "0.5", "1/2"]),
           *map(Fraction, [0, 0, 1, 1, 2, -1, "1/2"])]
+REACH = 3  # The steps of a rounded value are only found for an x within this of zero.
 
 
 def exactly(convert):
@@ -76,6 +79,13 @@ class AnyInputAuthor(Author):
         return IMPORTS + "def f(x, a, b, c):\n" + "".join(f"    {line}\n" for line in lines)
 
 
+@functools.cache
+def halves(slope, offset):
+    """Returns each x at which slope * x + offset is a whole number or a half. Between those, no rounding of it varies."""
+    low, high = sorted(slope * x + offset for x in (-REACH, REACH))
+    return {(Fraction(n, 2) - offset) / slope for n in range(math.ceil(2 * low), math.floor(2 * high) + 1) if slope}
+
+
 class Watched:
     """A value that depends on x. Each comparison of it adds the x at which the two sides meet to `turns`."""
 
@@ -104,7 +114,20 @@ class Watched:
             self.turns.add(self.x - difference.value / difference.slope)
         return relation(difference.value, 0)
 
+    def rounded(self, rounding):
+        self.turns.update(halves(self.slope, self.value - self.slope * self.x))
+        return rounding(self.value)
+
+    def __round__(self, digits=0):
+        scale = Fraction(10) ** digits
+        return (self * scale).rounded(round) / scale
+
     __radd__, __rmul__ = __add__, __mul__
+    def __floor__(self): return self.rounded(math.floor)
+    def __ceil__(self): return self.rounded(math.ceil)
+    def __trunc__(self): return self.rounded(math.trunc)
+    def __int__(self): return self.rounded(int)
+    def __floordiv__(self, other): return math.floor(self / other)
     def __neg__(self): return self * -1
     def __sub__(self, other): return self + -other
     def __rsub__(self, other): return -self + other
