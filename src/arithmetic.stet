@@ -195,6 +195,12 @@ fn repeated_product(base: Known, count: Int, edit atoms: Atoms) -> Known {
 }
 
 pub fn rounded(value: Linear, rounding: Rounding, edit atoms: Atoms) -> Linear {
+  claim every inputs: Inputs, x: Rational {
+    if not value.is_flat() {
+      result.value(inputs, x) == rational.whole(rounding.of(value.value(inputs, x)))
+    }
+  }
+
   if not value.is_flat() { return Linear.of_stairs(Stairs { rounding, of: value }) }
   constant = value.offset.as_constant()
     else return Linear.flat(atoms.known(:rounded(rounding, value.offset)))

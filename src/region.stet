@@ -159,6 +159,11 @@ pub spec fn Demands.are_met(self, inputs: Inputs, x: Rational) -> Bool {
     and every exclusion in @exclusions { exclusion.holds(inputs, x) }
 }
 
+pub spec fn Demands.has_no_stairs(self) -> Bool {
+  (every condition in @conditions { condition.subject.stairs is none })
+    and every exclusion in @exclusions { exclusion.value.stairs is none }
+}
+
 // Returns what `without_unknown` leaves out.
 pub fn Region.demands(self) -> Demands {
   claim every inputs: Inputs, x: Rational {
@@ -170,6 +175,8 @@ pub fn Region.demands(self) -> Demands {
   claim every inputs: Inputs {
     if @is_defined(inputs) { result.is_defined(inputs) }
   }
+
+  claim @has_stairs() or result.has_no_stairs()
 
   Demands {
     conditions: @conditions.filter(condition => not condition.subject.is_flat()),
@@ -525,6 +532,13 @@ fn Condition.unrounded(self) -> Condition? {
 
   // Only the call says how this is rounded. But it's whole, so `n > 2` can still become `n >= 3`.
   allowed = Rounding.floor.before(@allowed)
+  prove every inputs: Inputs, x: Rational {
+    allowed.holds(@subject.value(inputs, x)) == @holds(inputs, x)
+  } by {
+    step = stairs.rounding_on(inputs).of(stairs.of.value(inputs, x))
+    rounding.stays_beside(:floor, whole(step), step)
+  }
+
   if allowed == @allowed { none } else { Condition { subject: @subject, allowed } }
 }
 

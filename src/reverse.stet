@@ -332,6 +332,7 @@ spec fn Inverse.is_defined(self, inputs: Inputs) -> Bool {
 
 // Turns demands on the chosen input into conditions on the target, and adds them to the region.
 fn Inverse.carried_over(self, demands: Demands, start: Region, edit atoms: Atoms) -> Region? {
+  proved require demands.has_no_stairs()
   claim every inputs: Inputs {
     if atoms.agree_with(inputs) { (old atoms).agree_with(inputs) }
   }
@@ -384,6 +385,7 @@ fn Inverse.carried_over(self, demands: Demands, start: Region, edit atoms: Atoms
 
 // Puts this in place of the formula's unknown.
 fn Inverse.put_in(self, formula: Linear, edit atoms: Atoms) -> Linear {
+  proved require formula.stairs is none
   claim every inputs: Inputs {
     if atoms.agree_with(inputs) { (old atoms).agree_with(inputs) }
   }
@@ -501,6 +503,7 @@ fn limit(condition: Condition, region: Region, edit atoms: Atoms) -> Limit {
 
 // Returns the values that the formula takes as its unknown goes through the range.
 fn image(range: Range, formula: Linear, is_rising: Bool) -> Span {
+  proved require formula.stairs is none
   claim every inputs: Inputs, y: Rational {
     if formula.slope.value(inputs).sign() == (if is_rising { 1 } else { -1 }) {
       result.holds(inputs, formula.value(inputs, y)) == range.holds(y)
@@ -513,6 +516,7 @@ fn image(range: Range, formula: Linear, is_rising: Bool) -> Span {
 }
 
 fn end_at(bound: Bound, formula: Linear) -> End {
+  proved require formula.stairs is none
   claim result.is_included == bound.is_included
   claim every inputs: Inputs, y: Rational {
     (x, at) = (formula.value(inputs, y), result.at.value(inputs))

@@ -3,7 +3,7 @@
 import big { Integer }
 import ./fraction { Fraction }
 import ./numbers { Bound, NumberSet, Range, is_above_low, is_under_high }
-import ./rational { Rational, whole }
+import ./rational { Rational, is_below, whole }
 
 pub table Rounding | mode: Round | python: Str {
   floor            | :floor      | "math.floor"
@@ -27,9 +27,35 @@ pub spec fn Rounding.of(self, x: Rational) -> Int {
   if goes_up { down + 1 } else { down }
 }
 
+// No rounding goes past a whole number.
+pub proof fn stays_beside(rounding: Rounding, x: Rational, n: Int) {
+  claim if not is_below(x, whole(n)) { rounding.of(x) >= n }
+  claim if not is_below(whole(n), x) { rounding.of(x) <= n }
+
+  compared_by_parts(x, n)
+}
+
+// How a number stands to n and to n - 1/2, given its whole part and the rest.
+proof fn compared_by_parts(x: Rational, n: Int) {
+  spec down = x.top.floor_div(x.bottom)
+  spec rest = x.top.floor_mod(x.bottom)
+  spec half = rational.ratio(2 * n - 1, 2)
+  claim is_below(x, whole(n)) == (down < n)
+  claim is_below(whole(n), x) == (down > n or (down == n and rest > 0))
+  claim is_below(x, half) == (down < n - 1 or (down == n - 1 and 2 * rest < x.bottom))
+  claim is_below(half, x) == (down >= n or (down == n - 1 and 2 * rest > x.bottom))
+
+  prove x == rational.ratio(x.top, x.bottom)
+  rational.order_of_ratios(x.top, x.bottom, 2 * n - 1, 2)
+  rational.order_of_ratios(2 * n - 1, 2, x.top, x.bottom)
+}
+
 // Returns the low end of the step that rounds to this number.
 fn Rounding.start(self, step: Integer) -> Bound {
-  claim every x: Rational { is_above_low(x, result) == (@of(x) >= step.value()) }
+  claim every x: Rational { is_above_low(x, result) == (@of(x) >= step.value()) } by {
+    compared_by_parts(x, step.value())
+    compared_by_parts(x, step.value() - 1)
+  }
 
   if self == :nearest {
     two = Integer.from_int(2)
@@ -98,6 +124,12 @@ fn Rounding.lowest(self, low: Bound) -> Integer {
   }
 
   down = low.at.floor()
+  prove every x: Rational {
+    if is_above_low(x, low) { @of(x) >= down.value() }
+  } by {
+    stays_beside(self, x, down.value())
+  }
+
   below_next = Range { low, high: @start(down.add_int(1)).other_side() }
   if below_next.is_empty() { down.add_int(1) } else { down }
 }
@@ -108,5 +140,11 @@ fn Rounding.highest(self, high: Bound) -> Integer {
   }
 
   up = first_whole(Bound { at: high.at, is_included: true })
+  prove every x: Rational {
+    if is_under_high(x, high) { @of(x) <= up.value() }
+  } by {
+    stays_beside(self, x, up.value())
+  }
+
   if Range { low: @start(up), high }.is_empty() { up.sub_int(1) } else { up }
 }
