@@ -31,8 +31,6 @@ pub spec fn Rounding.of(self, x: Rational) -> Int {
 pub proof fn stays_beside(rounding: Rounding, x: Rational, n: Int) {
   claim if not is_below(x, whole(n)) { rounding.of(x) >= n }
   claim if not is_below(whole(n), x) { rounding.of(x) <= n }
-
-  compared_by_parts(x, n)
 }
 
 // How a number stands to n and to n - 1/2, given its whole part and the rest.
@@ -45,8 +43,6 @@ proof fn compared_by_parts(x: Rational, n: Int) {
   claim is_below(x, half) == (down < n - 1 or (down == n - 1 and 2 * rest < x.bottom))
   claim is_below(half, x) == (down >= n or (down == n - 1 and 2 * rest > x.bottom))
 
-  prove x == rational.ratio(x.top, x.bottom)
-  rational.order_of_ratios(x.top, x.bottom, 2 * n - 1, 2)
   rational.order_of_ratios(2 * n - 1, 2, x.top, x.bottom)
 }
 
