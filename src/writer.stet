@@ -55,7 +55,7 @@ pub fn reach_report(reversal: Reversal) -> Text {
   if not reversal.inputs.is_empty() {
     others = reversal.inputs.map(input => input.name).join(", ")
     lines.push(
-      "{if lines.is_empty() { "Some" } else { "Other" }} targets may be out of reach, depending on {others}."
+      "{if gaps.is_empty() { "Some" } else { "Other" }} targets may be out of reach, depending on {others}."
     )
     lines.push(
       if has_steps {

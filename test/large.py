@@ -5,7 +5,7 @@ import random
 from decimal import Decimal
 from fractions import Fraction
 
-from harness import load, reverse, same, type_error
+from harness import load, raised, reverse, same, type_error
 
 
 def function(parameters, lines):
@@ -48,6 +48,30 @@ same(digits.x_for(1), [Fraction(10000, 10001) ** 10000])
 
 years = "YEAR_0 = 100\n" + "".join(f"YEAR_{n + 1} = YEAR_{n} + YEAR_{n} * 0.05\n" for n in range(40))
 same(reverse(years + function("x", ["return x / YEAR_40"])).x_for(1), [100 * Fraction(21, 20) ** 40])
+
+packs = reverse(function("x, days", ["n = round(x)", "y = 0",
+                                     *(f"y += min(max(n - {n} * days, 0), days) * {n}" for n in range(30)), "return y"]))
+same(packs.x_for(10 * sum(range(20)), 10), [packs.Range(at_least=199.5, at_most=200.5)])
+
+interest = reverse(function("x", ["x = round(x * 1.005, 2)"] * 120 + ["return x"]))
+balance = Fraction(10 ** 9)
+for _ in range(120):
+    balance = round(balance * Fraction("1.005"), 2)
+assert 10 ** 9 in interest.x_for(balance)[0]
+raised(ValueError, interest.unreachable_in, interest.Range(at_least=0, at_most=10 ** 9))
+
+# Billions of steps lie behind each one of the result.
+coarse = reverse(function("x", ["return round(int(x * 1e12) * 1.25) // 1e15"]))
+same(len(coarse.unreachable_in(coarse.Range(at_least=0, at_most=10_000))), 10_000)
+
+# Each of 512 branches has the same 9,001 steps.
+teeth = reverse(function("x", ["assert 0 <= x <= 9000 * 2 ** 9", "x = int(x)",
+                               *(f"x = abs(x - {9000 * 2 ** n})" for n in reversed(range(9))), "return x"]))
+same(len(teeth.unreachable_targets()), 9002)
+
+sizes = reverse(function("x, " + ", ".join(f"size{n}" for n in range(40)),
+                         [f"if x // size{n} >= 0: return {n}" for n in range(40)]))
+same(sizes.x_for(39, *[1] * 39, Decimal(2)), [sizes.Range(above=-2, below=0)])
 
 # Python works out each constant once, however the later ones use it.
 for seed in range(10):

@@ -10,17 +10,7 @@ from harness import load, raised, reverse, run, same, type_error
 BETWEEN_STEPS = "Targets between steps may be out of reach.\n"
 
 HOURS = "def hours(wh, load):\n    return round(min(max(wh, 0) / load, 72), 1)\n"
-PRICE = """
-import math
-
-def price(wh, pack=4800):
-    assert wh > 0
-    packs = math.ceil(wh / pack)
-    total = 1500 + packs * 2200
-    if packs >= 5:
-        total -= packs * 500
-    return total
-"""
+PRICE = (pathlib.Path(__file__).parent / "../examples/packs.py").read_text()
 POSTAGE = "import math\n\ndef postage(kg):\n    assert kg > 0\n    return round(math.ceil(kg * 2) * 1.25)\n"
 
 
@@ -44,7 +34,7 @@ def test_hours_are_rounded_to_a_tenth():
 
 def test_packs_are_whole():
     result = run(PRICE, "price", "wh")
-    same(result.stderr, f"{BETWEEN_STEPS}Other targets may be out of reach, depending on pack.\n"
+    same(result.stderr, f"{BETWEEN_STEPS}Some targets may be out of reach, depending on pack.\n"
                         "unreachable_in() lists all of those within a range.\n")
     back = load(result.stdout)
     Range = back.Range
@@ -174,6 +164,13 @@ def test_another_input_may_flatten_the_steps():
     for others, only in ((0, 3), 7), ((3, 0), 1):
         same(back.x_for(only, *others), [back.Range()])
         same(back.unreachable_targets(*others), [back.Range(below=only), back.Range(above=only)])
+
+
+def test_an_input_may_be_named_like_what_undoes_the_steps():
+    for name in "_Stepped", "_unrounded", "_unreachable_by_steps", "_any_decimal", "math", "round", "bisect":
+        back = reverse(f"def f(x, {name}): return x // {name} if int(x) < {name} else 7")
+        same(back.x_for(0, 2), [back.Range(at_least=0, below=2)])
+        same(back.unreachable_in(back.Range(at_least=0, at_most=7), 2), [back.Range(above=0, below=7)])
 
 
 def test_values_from_different_roundings_are_refused():
