@@ -32,7 +32,18 @@ The module that it writes needs only Python's standard library. In tmp/:
 
 Answers are in rising order. A `Range` works with `in`, and has `low`, `high`, `includes_low` and
 `includes_high`. The function's other inputs stay as parameters, unless you fix them, as in
-`--set load_watts=435`. When none is left, the command's own list of unreachable targets is complete.
+`--set load_watts=435`. When none is left, the command's own list of unreachable targets is complete,
+apart from any gaps between steps.
+
+The target may be a `Range` too, with any of `above`, `at_least`, `below` and `at_most`. That gives
+every input whose result is in the range, so `Range()` gives every input that has a result. And
+`unreachable_in` lists just the unreachable targets within a range:
+
+    >>> from sizing import Range, unreachable_in
+    >>> battery_wh_for(Range(at_least=10), load_watts=435)
+    [Range(at_least=5200)]
+    >>> unreachable_in(Range(at_least=48, at_most=96), load_watts=435)
+    [Range(above=72, at_most=96)]
 
 To fix an input at text that looks like something else, put it in quotes, and keep the shell from
 removing them: `--set zone='"1"'` is the text `1`, and `--set zone=1` is the number. The same goes for
@@ -40,7 +51,7 @@ removing them: `--set zone='"1"'` is the text `1`, and `--set zone=1` is the num
 
 On any call, each other input may be a number, text or `None`, so an optional `cap=None` or a coupon
 code works as it does in the script. If some value of the chosen input would make the script do
-arithmetic on text or `None`, or put it in order, both functions raise TypeError:
+arithmetic on text or `None`, or put it in order, all three functions raise TypeError:
 
     >>> battery_wh_for(10, load_watts="400")
     TypeError: '400' isn't a number
@@ -48,7 +59,7 @@ arithmetic on text or `None`, or put it in order, both functions raise TypeError
 Another input may also be infinite, as a float or a Decimal, so `cap=math.inf` means no cap. Infinity
 can be compared, tested for truth, changed in sign, and given to `min`, `max` and `abs`. **There's no
 other arithmetic, rounding or conversion on it,** even where Python has one, as in `cap - used`. If
-some value of the chosen input gets to such a step, both functions raise TypeError. If the infinity
+some value of the chosen input gets to such a step, they all raise TypeError. If the infinity
 comes from the script or from `--set cap=inf`, the step is refused.
 
 If an input is a Decimal, as a default or on a call, `//` and `%` round it toward zero, as the script
@@ -62,6 +73,46 @@ A step that can't be reversed is named, and nothing is written:
 That exits with 1. A bad command line, invalid Python or trouble with a file exits with 2. Without
 `-o`, the module goes to standard output. The list of targets always goes to standard error.
 
+## Rounding, and whole packs
+
+examples/packs.py sells whole packs, with a discount from the fifth:
+
+    def price(wh, pack=4800):
+        assert wh > 0
+        packs = math.ceil(wh / pack)
+        total = 1500 + packs * 2200
+        if packs >= 5:
+            total -= packs * 500
+        return total
+
+    $ tmp/main examples/packs.py price wh -o tmp/budget.py
+    Targets between steps may be out of reach.
+    Some targets may be out of reach, depending on pack.
+    unreachable_in() lists all of those within a range.
+
+A budget of 10,000 buys up to three packs, or five. Each step comes back as one range, and a price
+between two steps has no answer:
+
+    >>> from budget import Range, unreachable_in, wh_for
+    >>> wh_for(Range(at_most=10000))
+    [Range(above=0, at_most=14400), Range(above=19200, at_most=24000)]
+    >>> wh_for(8100)
+    [Range(above=9600, at_most=14400)]
+    >>> wh_for(9000)
+    []
+    >>> unreachable_in(Range(at_least=8000, at_most=10300))
+    [Range(at_least=8000, below=8100), Range(above=8100, below=10000), Range(above=10000, below=10300)]
+
+The command's own list may leave out the gaps between steps, and then it says so. The module's lists
+have them all. Where the script rounds the chosen input, a list that would be endless, or have more
+than 10,000 entries, raises ValueError. So here `unreachable_targets()` does.
+
+**There's one limit.** Two values that both depend on the chosen input may be added, subtracted,
+compared, or given to `min` or `max` only if neither has been rounded, or both are worked out from
+the same rounded value, with no further rounding. It may be written twice. So `total - packs * 500`
+is reversed, but `gross - round(gross * 0.2, 2)` is named and refused, and so is
+`math.ceil(wh / 4800) + math.ceil(wh / 15000)`. So is `%` on a value that depends on the chosen input.
+
 ## What it can reverse
 
 - `+`, `-`, `*` and `/` that are linear in the chosen input, and `min`, `max` and `abs`.
@@ -69,8 +120,10 @@ That exits with 1. A bad command line, invalid Python or trouble with a file exi
 - The script's own constants and functions, and `float`, `Fraction` and `Decimal`, which may read
   text.
 - Infinity, written as `math.inf`, as `inf` from `math`, or as `float("inf")` or `float("-inf")`.
-- On values that don't depend on the chosen input: `//`, `%`, whole powers, `round`, `int`, and
-  `math.floor`, `ceil` and `trunc`.
+- `round`, `int`, `//`, and `math.floor`, `ceil` and `trunc`, even on a value that's already rounded.
+  They're exact, and a half goes to the even side. The divisor can't depend on the chosen input, and
+  the digits have to be constant.
+- On values that don't depend on the chosen input: `%` and whole powers.
 - Testing whether another input is true, or equals a number, text, `None` or another input.
 
 Each way through the function gets a case. A thousand tiers at fixed points take a few seconds. If
@@ -79,22 +132,31 @@ yes-or-no input doubles the size of the output. So `--set` the inputs that you k
 
 ## What's proved, and what's tested
 
-The command reads the script, follows its branches, solves each one, and writes Python. Solving is
-proved, and so are the main steps of following. The rest is tested, so no promise is proved all the
-way from the script to the module.
+The command reads the script, follows its branches, solves each one, and writes Python. Its own
+solving is proved, and so are the main steps of following. The rest is tested, so no promise is
+proved all the way from the script to the module.
 
 Proved, whether each other input is a number, text or `None`. The proofs take an infinite input as a
 number of its sign, however large.
 - **Solving gives every answer, and no wrong one.** The cases of the reverse list a value for a
   target just when some branch gives that target for it, even at the end of a flat stretch. This
-  supposes that a branch's conditions keep it from dividing by zero.
-- **No case reaches a target that the command finds unreachable.** The ranges that are worked out
-  for `unreachable_targets()` hold just the targets that pass each case's tests.
+  supposes that a branch's conditions keep it from dividing by zero. If a branch's result is rounded,
+  or a test of a rounded value has to wait for the call, the module finishes the solving. Then all
+  that's proved is that the case hands it the right formula and conditions, and rules out no target
+  that the branch gives.
+- **No case reaches a target that the command finds unreachable,** with or without steps. For a case
+  that the command solves, the ranges that are worked out for `unreachable_targets()` hold just the
+  targets that pass its tests.
+- **Where the command undoes a rounding, a step's ends are exact.** It does that when a rounded value
+  is compared with a constant, unless the call decides how it's rounded. The new condition holds just
+  where the rounded value passes the test, halves included. The ends that the module works out are
+  only tested.
 - **A branch's conditions stay exact.** Adding one, joining it to another, simplifying it or
   dropping it neither adds a value nor loses one. Nor does learning that an input is a number, is
   finite or infinite, is true, can be converted, or equals something.
 - **One step does as Python does,** given the right operands. That's proved of `+`, `-`, `*` and `/`,
-  of a comparison, of a test for truth, and of picking the least or greatest finite number.
+  of rounding a value that depends on the chosen input, of a comparison, of a test for truth, and of
+  picking the least or greatest finite number.
 - **One step notes a type error just where it should:** where an operand that has to be a number
   isn't one, where one that has to be finite is infinite, or where a conversion can't read another
   input. Joining those notes into checks neither adds an error nor loses one.
@@ -107,7 +169,8 @@ The proofs don't rule out a crash. These are only tested:
 - Reading the script without running it, and what each name means.
 - Taking the steps in order, with the right operands: variables, `if`, `and`, `or`, helper
   functions, constants, defaults and `--set`.
-- Rounding, `//`, `%`, powers, which numbers are Decimals, and the number that's read from text.
+- Rounding other values, `round`'s digits, `//`, `%`, powers, which numbers are Decimals, and the
+  number that's read from text.
 - Which numbers may be infinite, which steps need finite ones, and `min`, `max`, `abs` and a change
   of sign on infinity. Also that the module's stand-in for an infinite input gives Python's answers.
 - That a step which can't be reversed is refused, and named with its line. Also that a function
@@ -115,10 +178,13 @@ The proofs don't rule out a crash. These are only tested:
 - That a branch rules out a zero divisor before it divides. Also that a case or a check which takes
   an input for a number, or a finite one, without testing it, only applies after a check that does
   test it.
-- That the command's list has every unreachable target when no other input is left.
+- That the command's list has every unreachable target when no other input is left, or else that it
+  misses only gaps between steps, and says so.
 - The Python that's written, with its helpers, which sort the answers and join ranges that touch.
+  They also answer for a range of targets, find the ends of a result's steps, and list the gaps
+  between them.
 
-Ten scripts in test/ reverse random functions. The first seven run each original in Python's own
+Eleven scripts in test/ reverse random functions. The first eight run each original in Python's own
 fractions, mostly on a grid and at, beside and between the ends of every answer. The last three run
 it as it's written.
 
@@ -130,9 +196,11 @@ it as it's written.
 | random_scripts.py | 300 | constants, helper functions, defaults and `--set` |
 | random_refusals.py | 400 | one step that can't be reversed, which has to be named if it's reached |
 | random_conditions.py | 300 | a step behind tests of other inputs, which is refused only if it's reached |
+| random_steps.py | 300 | rounding of the chosen input, run at the ends of every step near zero |
 | random_settings.py | 100 | an input that's fixed at any text, in quotes |
 | random_decimals.py | 300 | `//` and `%` on a mix of ints and Decimals |
-| random_decimal_inputs.py | 200 | the same on inputs and defaults, with ties in `min` and `max` |
+| random_decimal_inputs.py | 400 | the same on inputs and defaults, with ties in `min` and `max`, and `//` on the chosen input |
 | random_names.py | 600 | names that are set and imported in any order |
 
-src/inputs.stet and src/rational.stet have the terms that the claims use, and src/proofs/ the lemmas.
+src/inputs.stet, src/rational.stet and src/rounding.stet have the terms that the claims use, and
+src/proofs/ most of the lemmas.
