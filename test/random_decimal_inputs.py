@@ -27,8 +27,8 @@ STEPS = [*["(K // K)", "(K % K)", "min(K, K)", "max(K, K)"] * 2, "min(K, K, K)",
 HOLDS = ["held = a", "held = min(x, a)\n    assert x >= a", "held = max(b, x, a)\n    assert x <= a",
          "held = min(max(x, b), a)\n    assert x >= a", "held = max(x - a, 0) + b\n    assert x <= a"]
 VALUES = [kind(number) for kind in (int, Decimal) for number in (-7, -3, 0, 2)]
-STEPS_ON_X = [*["(V // K)"] * 4, "(V + K)", "(K - V)", "(V * K)", "min(V, K)", "max(K, V)", "abs(V)", "keep(V)", "int(V)",
-              "round(V, -1)", "(V if x // K < K else K)"]
+STEPS_ON_X = [*["(V // K)"] * 4, "(V + K)", "(K - V)", "(V * K)", "min(V, K)", "max(K, V)", "abs(V)", "keep(V)",
+              "int(V)", "round(V, -1)", "(V if x // K < K else K)"]
 GRID = [-8, -7, -5, -3, 0, 2, 3]
 
 

@@ -100,7 +100,8 @@ def with_real_infinities(rng, back):
     def calling(function):
         return lambda *target, **others: function(*target, **real(others))
 
-    return types.SimpleNamespace(Range=back.Range, x_for=calling(back.x_for), unreachable_in=calling(back.unreachable_in),
+    return types.SimpleNamespace(Range=back.Range, x_for=calling(back.x_for),
+                                 unreachable_in=calling(back.unreachable_in),
                                  unreachable_targets=calling(back.unreachable_targets))
 
 

@@ -81,7 +81,7 @@ class AnyInputAuthor(Author):
 
 @functools.cache
 def halves(slope, offset):
-    """Returns each x at which slope * x + offset is a whole number or a half. Between those, no rounding of it varies."""
+    """Returns each x at which slope * x + offset is a whole number or a half. No rounding varies between those."""
     low, high = sorted(slope * x + offset for x in (-REACH, REACH))
     return {(Fraction(n, 2) - offset) / slope for n in range(math.ceil(2 * low), math.floor(2 * high) + 1) if slope}
 

@@ -12,8 +12,8 @@ import sys
 from fractions import Fraction
 
 from harness import load, run, type_error
-from random_formulas import (GRID, NUMBERS, Author, check_apart, check_cut, check_range, has, is_listed, original, probes,
-                             ranges_between)
+from random_formulas import (GRID, NUMBERS, Author, check_apart, check_cut, check_range, has, is_listed, original,
+                             probes, ranges_between)
 from random_infinities import VALUES, Infinite, LimitAuthor, with_real_infinities
 from random_inputs import CONVERSIONS, IMPORTS, REACH, AnyInputAuthor, every_way, lines_that_raise
 from random_refusals import Reached, reached
@@ -55,7 +55,9 @@ class Stepping:
     def script(self, is_bounded):
         lines = [self.line(f"n{at}") for at in range(1 + self.rng.randrange(5))]
         self.family = self.rng.choice([*self.families, *self.families[-1:] * 2])
-        lines = [*[f"assert -{REACH} <= x < {REACH}"] * is_bounded, *lines, self.fill(self.rng.randint(1, 3), "return V")]
+        lines.append(self.fill(self.rng.randint(1, 3), "return V"))
+        if is_bounded:
+            lines.insert(0, f"assert -{REACH} <= x < {REACH}")
         return f"{IMPORTS}def f({', '.join(['x', *self.others])}):\n" + "".join(f"    {line}\n" for line in lines)
 
 
@@ -96,7 +98,8 @@ def check(rng, forward, back, report, others, is_bounded):
         answers = back.x_for(target, **others)
         where = f"for {target}, the answers are {answers}"
         check_apart(answers)
-        assert all(has(answers, x) for x, result in results.items() if result == target), f"{where}, but f gives {results}"
+        for x in (x for x, result in results.items() if result == target):
+            assert has(answers, x), f"{where}, but {x} gives it too"
         for x in probes(answers):
             assert has(answers, x) == (forward(x, others) == target), f"{where}, but {x} gives {forward(x, others)}"
         assert has(unreachable, target) == (target in window and not answers), f"{where}, but the list is {unreachable}"
@@ -141,7 +144,8 @@ def check_refusal(rng):
     author.others = []
     start = author.script(is_bounded=True).rpartition("    return")[0]
     template = start + author.fill(2, "    if C and C: return STEP\n")
-    is_reached = bool(lines_that_raise(Reached, original(template.replace("STEP", "reached()"), {"reached": reached}), {}))
+    marked = original(template.replace("STEP", "reached()"), {"reached": reached})
+    is_reached = bool(lines_that_raise(Reached, marked, {}))
     result = run(template.replace("STEP", "x * x"), "f", "x")
     assert (result.returncode, "x * x" in result.stderr) == (is_reached, is_reached), f"{template}{result.stderr}"
     return "refused" if is_reached else "unreached"
