@@ -49,8 +49,8 @@ same(digits.x_for(1), [Fraction(10000, 10001) ** 10000])
 years = "YEAR_0 = 100\n" + "".join(f"YEAR_{n + 1} = YEAR_{n} + YEAR_{n} * 0.05\n" for n in range(40))
 same(reverse(years + function("x", ["return x / YEAR_40"])).x_for(1), [100 * Fraction(21, 20) ** 40])
 
-packs = reverse(function("x, days", ["n = round(x)", "y = 0",
-                                     *(f"y += min(max(n - {n} * days, 0), days) * {n}" for n in range(30)), "return y"]))
+bands = [f"y += min(max(n - {n} * days, 0), days) * {n}" for n in range(30)]
+packs = reverse(function("x, days", ["n = round(x)", "y = 0", *bands, "return y"]))
 same(packs.x_for(10 * sum(range(20)), 10), [packs.Range(at_least=199.5, at_most=200.5)])
 
 interest = reverse(function("x", ["x = round(x * 1.005, 2)"] * 120 + ["return x"]))
