@@ -1,7 +1,9 @@
 # Notes
 
 ## Open questions
-None.
+- **Should the digits of `round` be allowed to come from another input?** `round(hours, digits)` is
+  refused unless `--set` fixes `digits`. You asked only that the digits don't depend on the chosen
+  input, but this was already refused for other values, and you asked that other refusals stay.
 
 ## Rules that must always hold
 1. Any answer that I put through the original formula gives exactly the result that I asked for,
@@ -35,7 +37,6 @@ None.
   from `math.floor(x)`, and `x // size` isn't `math.floor(x / size)` while `size` may be a Decimal.
 - Whether a value depends on the chosen input is judged on each way through the function. So
   `max(x, 0) + round(min(x, 0))` is reversed, since one of the two is always 0.
-- The digits of `round` can't depend on another input either, unless `--set` fixes it.
 - The limit of 10,000 entries holds if any way through the function rounds the chosen input, even
   just to test it. Other functions' lists may be of any length.
 - The command says that targets between steps may be out of reach whenever some result goes up or
