@@ -1,9 +1,9 @@
 # Notes
 
 ## Open questions
-- **Should the digits of `round` be allowed to come from another input?** `round(hours, digits)` is
-  refused unless `--set` fixes `digits`. You asked only that the digits don't depend on the chosen
-  input, but this was already refused for other values, and you asked that other refusals stay.
+- **Should a table be trusted if the script hands it to other code?** After `show(DOD)` or
+  `choices=DOD`, anywhere in the script, `DOD[chem]` is refused, since that code could change the
+  table and make the answers wrong. Handing over `dict(DOD)` or `list(DOD)` is fine.
 
 ## Rules that must always hold
 1. Any answer that I put through the original formula gives exactly the result that I asked for,
@@ -26,12 +26,14 @@
     cut short.
 11. The ends of a step are exact: an end is included just when my formula gives that step's result
     there.
+12. A key that's missing from a table never gets another key's value.
 
 ## Other rules
 - A decimal in the script means what is written, so `0.1` is a tenth, and not the nearest float.
 - The chosen input may be any fraction that the script accepts, even a negative one, but never
   infinity. An annotation such as `int` is ignored.
 - Dividing by the chosen input is refused.
+- So are digits of `round` that depend on another input. The message says that `--set` can fix it.
 - Two values are the same rounded value if they round the same formula in the same way. So `x // 2`
   is `math.floor(x / 2)`, and `int(x)` is `math.trunc(x)`. But `math.floor(x + 1)` isn't worked out
   from `math.floor(x)`, and `x // size` isn't `math.floor(x / size)` while `size` may be a Decimal.
@@ -77,6 +79,15 @@
   or import. If the script has an `import *`, no such name is trusted, and nor is a function above
   it. Changes made at run time, as through `globals()`, an attribute or another module, aren't seen.
   Nor is an error that would stop the script from loading.
+- Of equal keys in a table, the last one's value counts, as in Python.
+- The fallback of `get` is worked out even if the key is there, as in Python.
+- What's looked up comes from the script, and so does the `None` that `get` gives. So
+  `x * RATES.get(plan)` is refused, unless `--set` or an earlier test keeps `plan` in the table.
+- If one key or value of a table can't be worked out, every lookup in that table is refused. So is a
+  lookup in a table that's written with `**`.
+- A lookup is refused if any line of the script may change the table, even one that never runs. That
+  is a line that sets or deletes a key, calls a method such as `update`, or hands the table on. It may
+  be printed, compared, copied, looped over, or given a second name at the top level.
 - Loops, recursion, decorators and calls such as `print` are refused. A step is refused even if its
   value is never used, but not if it plainly can't be reached. One that only infinity, text or
   `None` in another input can reach is refused too, and so is one that only a Decimal input's
