@@ -18,6 +18,7 @@ pub type Obstacle =
   | power
   | exponent
   | free_exponent
+  | free_digits
   | either_kind
 
 pub const max_exponent = 10_000
@@ -31,6 +32,7 @@ pub fn Obstacle.reason(self, unknown: Str) -> Text {
     :power => "a power isn't linear in {unknown}"
     :exponent => "the exponent isn't a whole number between -{max_exponent} and {max_exponent}"
     :free_exponent => "the exponent depends on another input, which --set can fix"
+    :free_digits => "the digits depend on another input, which --set can fix"
     :either_kind => "the quotient may be negative, and an operand may or may not be a Decimal"
   }
 }
@@ -100,7 +102,9 @@ pub fn apply(
         Piece { ..piece, formula: left.minus(piece.formula.times(right.offset, edit atoms)) }
       })
     }
-    :power => power(left, right, region, edit atoms) else return []
+    :to_digits if right.is_flat() and right.offset.as_constant() is none =>
+      fail Obstacle.free_digits
+    :power | :to_digits => power(left, right, region, edit atoms) else return []
   }
 
   [Piece { region: safe, formula }]

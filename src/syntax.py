@@ -406,7 +406,7 @@ def rounded_to_places(site, value, places):
     def combine(left, operator, right):
         return Expr(site, Form.arithmetic(left, [Step(site, operator, right)]))
 
-    scale = combine(Expr(site, Form.number(10, 1)), Operator.power, places)
+    scale = combine(Expr(site, Form.number(10, 1)), Operator.to_digits, places)
     whole = Expr(site, Form.builtin(Builtin.round_to_units, [combine(value, Operator.multiply, scale)]))
     return combine(whole, Operator.divide, scale).form
 

@@ -30,7 +30,8 @@ pub type Form =
   | call(Text, List<Assignment>)  // of the script's own function, with the arguments that are given
   | unsupported(reason: Text)
 
-pub type Operator = add | subtract | multiply | divide | floor_divide | modulo | power
+// `to_digits` is the power of ten that `round(a, digits)` scales by.
+pub type Operator = add | subtract | multiply | divide | floor_divide | modulo | power | to_digits
 
 // `plus` is the sign in `+a`. `round_to_units` is `round(a, 0)`, which leaves a Decimal a Decimal.
 pub type Builtin = min | max | abs | plus | round_to_units | convert(Conversion)

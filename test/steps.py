@@ -191,6 +191,18 @@ def parts(wh):
         assert not pathlib.Path("reverse.py").exists()
 
 
+def test_digits_from_another_input_are_refused_until_it_is_set():
+    source = "def hours(wh, places):\n    return round(wh / 400, places)\n"
+    result = run(source, "hours", "wh", "-o", "reverse.py")
+    same((result.returncode, result.stderr),
+         (1, "backward: script.py:2: can't reverse `round(wh / 400, places)`: "
+             "the digits depend on another input, which --set can fix\n"))
+    assert not pathlib.Path("reverse.py").exists()
+    back = load(run(source, "hours", "wh", "--set", "places=1").stdout)
+    same(back.wh_for(10), [back.Range(at_least=3980, at_most=4020)])
+    assert "`2 ** a`: the exponent depends on another input" in run("def f(x, a): return round(x, 2 ** a)", "f", "x").stderr
+
+
 for name, test in list(globals().items()):
     if name.startswith("test_"):
         test()
