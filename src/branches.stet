@@ -55,6 +55,7 @@ type Extent =
 // would raise an error, since the function has no result there.
 data Outcome<T> { region: Region, value: T }
 
+data Entry { key: Value, value: Value }
 data Returned { site: Site, value: Value }
 data Split { yes: List<Region> = [], no: List<Region> = [] }
 
@@ -129,6 +130,7 @@ type Explorer {
   inputs: List<Text> = [],   // The other inputs that aren't fixed.
   misuses: List<Misuse> = [],
   constants: Map<Text, Value> = Map(),  // Those that have been worked out.
+  tables: Map<Text, List<Entry>> = Map(),
   rounds_unknown: Bool = false,
 }
 
@@ -522,6 +524,10 @@ fn Explorer.evaluate(
     :builtin(builtin, arguments) => @evaluate_all(arguments, locals, region)
       .flat_map(outcome => @builtin(expr.site, builtin, outcome.value, outcome.region))
     :call(name, arguments) => @call(expr.site, name, arguments, locals, region)
+    :lookup(name, key) => @evaluate(key, locals, region).flat_map(each => {
+      entries = @entries(expr.site, name, each.region) else return []
+      @found(entries, each.value, each.region)
+    })
     :unsupported(reason) => fail Refusal { site: expr.site, reason }
   }
 }
@@ -575,6 +581,54 @@ fn Explorer.constant(edit self, site: Site, name: Str, take region: Region) -> L
 
   // It sees no inputs, so it has this value in every region.
   if outcomes is [outcome] { @constants[name] = outcome.value }
+  outcomes
+}
+
+// Works out a whole table, as Python does before any lookup. Returns none if that raises an error.
+fn Explorer.entries(edit self, site: Site, name: Str, region: Region) -> List<Entry>?
+    fails Refusal {
+  if @tables.get(name) is some(entries) { return entries }
+
+  @enter(site, name)
+  script = @script
+  var by_key = Map<Value, Value>()
+  for row in script.tables[name] {
+    outcomes = @evaluate_all([row.key, row.value], Map(), region) catch e {
+      reason = "{name} has `{e.site.excerpt}` on line {e.site.line}, and {e.reason}"
+      fail Refusal { site, reason }
+    }
+
+    outcome = outcomes.first() else {
+      _ = @entered.pop()
+      return none
+    }
+
+    // Of equal keys the last one's value counts, even if only one of them is a Decimal.
+    key = outcome.value[0]
+    plain: Value = if key is :number(number) {
+      :number(Number { ..number, kind: Kind.plain() })
+    } else {
+      key
+    }
+
+    by_key[plain] = outcome.value[1]
+  }
+
+  _ = @entered.pop()
+  entries = by_key.map((key, value) => Entry { key, value })
+  @tables[name] = entries
+  entries
+}
+
+// Returns each entry's value, where the key equals its own. No two entries have equal keys, so a
+// region needn't rule out the earlier ones, as it does after a run of `if` lines.
+fn Explorer.found(self, entries: [Entry], key: Value, region: Region) -> List<Outcome<Value>> {
+  var outcomes = List<Outcome<Value>>()
+  for entry in entries {
+    parts = @equality(region, key, entry.key).yes
+    outcomes.append(parts.map(part => Outcome { region: part, value: entry.value }))
+  }
+
   outcomes
 }
 

@@ -294,3 +294,90 @@ test "a power is refused at the step that takes it past the limit" (steps: List<
   _ = explore_source("{source}\n return x * y") catch Refusal(e) { refused = e.site.line }
   expect refused == line
 }
+
+const table_t = `T = {-1: 5, 1.0: 6, '2': 7, None: 8, 1 + 2: 9}`
+
+expect results("return T[x]", table_t) == "- 5 - 6 - 9 -"
+expect results("return T[x // 2]", table_t) == "5 5 - - 6 6 -"
+expect results("return T['2' if x < 0 else None if x < 2 else 2]", table_t) == "7 7 8 8 - - -"
+expect results("return T[x]", `T = {}`) == "- - - - - - -"
+
+test "a table may be made from constants, helpers and other tables" {
+  before = `A = 2; S, T = {'a': 3}, {A: half(8), S['a']: -A}; B = T[2]`
+  expect results(
+    "return T[x] + g()",
+    "def half(v): return v / 2\n{before}\ndef g(b=T[3]): return b + B",
+  ) == "- - - - 6 0 -"
+}
+
+test "of equal keys, the last one's value counts" {
+  (first, last) = each(
+    ("1", "1"),
+    ("1", "True"),
+    ("1.0", "Decimal(1)"),
+    ("Decimal('1.0')", "Fraction(2, 2)"),
+    ("None", "None"),
+    ("'é'", `"\xe9"`),
+    ("math.inf", "-float('-inf')"),
+  )
+
+  imports = "import math\nfrom decimal import Decimal\nfrom fractions import Fraction"
+  expect results("return T[{first}]", "{imports}\nT = \{{first}: 5, {last}: 6, -math.inf: 7}")
+    == "6 6 6 6 6 6 6"
+}
+
+test "a table with a row that can't be worked out is refused whole" {
+  not_linear = "it isn't linear arithmetic, a comparison, a cap or a minimum"
+  (row, step, reason) = each(
+    ("2: [3]", "[3]", not_linear),
+    (`2: {3: 4}`, `{3: 4}`, not_linear),
+    ("(2, 3): 4", "(2, 3)", not_linear),
+    ("2: S", "S", "a table can only have a key looked up in it"),
+    ("**S", "S", "`**` doesn't write its keys out"),
+    ("2: input()", "input()", "it calls a function whose reverse isn't known"),
+    ("2: T[1]", "T[1]", "T is defined in terms of itself"),
+  )
+
+  expect refusal("return T[1]", "S = \{}\nT = \{1: 1, {row}}")
+    == "T[1]: T has `{step}` on line 2, and {reason}"
+}
+
+test "only a table at the top level is looked up in" {
+  (body, before) = each(
+    ("return T[0]", "T = [1]"),
+    ("return T[0]", "T = dict(a=1)"),
+    ("return T[0]", `T = {n: 1 for n in (0, 1)}`),
+    ("T = 1\n return T[0]", `T = {0: 1}`),
+  )
+
+  expect refusal(body, before).starts_with("T[0]: it isn't linear arithmetic")
+}
+
+test "a table that the script may change is refused" {
+  change = each(
+    "T[1] = 2",
+    "T[1] *= 2",
+    "del T[1]",
+    "T.update(a=2)",
+    "if debug: T.clear()",
+    "def g(): T[1] = 2",
+    "def g(T=T): T[1] = 2",
+    "def g(): return T",
+    "class C: t = T",
+    "load_overrides(T)",
+    "for t in [T]: t[1] = 2",
+    "(T or 0)[1] = 2",
+    "registry[T]",
+  )
+
+  expect refusal("return T[1]", "T = \{1: 1}\n{change}")
+    == "T[1]: line 2 may change T, or hands it to code that may"
+}
+
+test "a table that's set twice is refused" {
+  change = each(`T = {1: 2}`, `T |= {1: 2}`, "T = 5", "def g():\n global T")
+  expect refusal("return T[1]", "T = \{1: 1}\n{change}")
+    == "T[1]: the script sets T in more than one place"
+}
+
+expect results("return T[x]", "T = \{1: 1}\ndef g(T): T[1] = 2") == "- - - 1 - - -"

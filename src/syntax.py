@@ -13,7 +13,8 @@ from decimal import Decimal
 from fractions import Fraction
 
 from stet import (Action, Alternative, Arm, Assignment, Builtin, Conversion, Expr, Form, Function,
-                  InvalidPython, Link, Operator, Parameter, Reading, Relation, Rounding, Script, Site, Statement, Step)
+                  InvalidPython, Link, Operator, Parameter, Reading, Relation, Rounding, Row, Script, Site,
+                  Statement, Step)
 
 MAX_DEPTH = 50  # A deeper tree may not be able to cross into Stet.
 MAX_EXCERPT = 80
@@ -164,31 +165,65 @@ class Module:
         self.tree = ast.parse(text)
         self.lines = text.encode().split(b"\n")  # The tree's columns count bytes.
         self.binding_counts = collections.Counter([*names_bound(self.tree), *builtins_replaced_late(self.tree)])
-        self.tables = {(table.get_name(), table.get_lineno()): table
-                       for table in symtable.symtable(text, "script", "exec").get_children()}
+        self.symbols = {(table.get_name(), table.get_lineno()): table
+                        for table in symtable.symtable(text, "script", "exec").get_children()}
         self.imports = dict(imported_names(self.tree))
         self.stars = [node for node in ast.walk(self.tree) if isinstance(node, ast.alias) and node.name == "*"]
         self.functions = {node.name: node for node in self.tree.body
                           if isinstance(node, (ast.FunctionDef, ast.AsyncFunctionDef))}
         self.constants = {}
+        self.tables = {}
         for node in self.tree.body:
             if isinstance(node, (ast.Assign, ast.AnnAssign)) and node.value:
                 with contextlib.suppress(Unsupported):  # Its names are refused where they're read.
-                    self.constants.update(assignments(node))
+                    self.define(node)
+        self.changes = dict(self.table_changes()) if self.tables else {}
 
         # Compiling finds the errors that parsing misses, and says which functions are generators.
         code = compile(text, "script", "exec")
         self.generators = {inner.co_name for inner in code.co_consts
                            if isinstance(inner, types.CodeType) and inspect.CO_GENERATOR & inner.co_flags}
 
+    def define(self, assignment):
+        pairs = assignments(assignment)
+        for name, value in pairs:
+            if isinstance(value, ast.Dict) and len(getattr(assignment, "targets", ())) <= 1:
+                self.tables[name] = value
+            else:
+                self.constants[name] = value
+
+    def table_changes(self):
+        """Yields a table's name and a line, wherever the script may change it or hands it to code that may."""
+        pending = [(self.tree, Scope(self, set()))]
+        while pending:
+            parent, outer = pending.pop()
+            is_function = isinstance(parent, ast.FunctionDef) and self.functions.get(parent.name) is parent
+            inner = self.inside(parent) if is_function else outer
+            for node in ast.iter_child_nodes(parent):
+                scope = inner if isinstance(node, ast.stmt) else outer  # Defaults don't see a function's locals.
+                if scope.is_table(node) and not scope.only_reads(parent, node):
+                    yield node.id, node.lineno
+                pending.append((node, scope))
+
     def script(self):
         return Script({name: self.function(node) for name, node in self.functions.items()},
                       {name: self.top_level(node) for name, node in self.constants.items()},
+                      {name: self.rows(node) for name, node in self.tables.items()},
                       {ascii(node.value): list(readings(node.value)) for node in ast.walk(self.tree)
                        if isinstance(node, ast.Constant) and isinstance(node.value, str)})
 
     def top_level(self, node):
         return Scope(self, set()).expression(node, 0)
+
+    def inside(self, function):
+        return Scope(self, set(self.symbols[function.name, function.lineno].get_locals()))
+
+    def rows(self, table):
+        return [Row(self.top_level(key) if key else self.spread(value), self.top_level(value))
+                for key, value in zip(table.keys, table.values)]
+
+    def spread(self, node):
+        return Expr(self.site(node), Form.unsupported("`**` doesn't write its keys out"))
 
     def text(self, node):
         """Returns the part of the node that's on its first line."""
@@ -214,8 +249,7 @@ class Module:
         except Unsupported as reason:
             return Function(parameters, [Statement(self.site(node), Action.unsupported(str(reason)))])
 
-        inside = Scope(self, set(self.tables[node.name, node.lineno].get_locals()))
-        return Function(parameters, inside.block(node.body, 0))
+        return Function(parameters, self.inside(node).block(node.body, 0))
 
     def check_plain(self, node):
         if self.binding_counts[node.name] > 1:
@@ -321,6 +355,10 @@ class Scope:
                 found = Form.disjunction([Expr(site, Form.comparison(left, [Link(Relation.equal, inner(item, 2))]))
                                           for item in items.elts])
                 return found if isinstance(op, ast.In) else Form.invert(Expr(site, found))
+            case ast.Subscript(value=table) if self.is_table(table):
+                return Form.lookup(self.table(table.id), inner(node.slice))
+            case ast.Subscript(value=ast.Subscript()):
+                raise Unsupported("it looks in a list or a table that's inside another")
             case ast.BoolOp():
                 join = Form.conjunction if isinstance(node.op, ast.And) else Form.disjunction
                 return join([inner(value) for value in node.values])
@@ -344,7 +382,23 @@ class Scope:
         self.module.check_stable(name)
         if name in self.module.constants:
             return Form.constant(name)
+        if name in self.module.tables:
+            raise Unsupported("a table can only have a key looked up in it")
         raise Unsupported("it isn't an input, a variable or a constant of this script")
+
+    def is_table(self, node):
+        return (isinstance(node, ast.Name) and isinstance(node.ctx, ast.Load)
+                and node.id in self.module.tables and node.id not in self.local_names)
+
+    def table(self, name):
+        """Returns a table's name, if it's sure to have just the rows that are written in it."""
+        self.module.check_stable(name)
+        if name in self.module.changes:
+            raise Unsupported(f"line {self.module.changes[name]} may change {name}, or hands it to code that may")
+        return name
+
+    def only_reads(self, parent, table):
+        return isinstance(parent, ast.Subscript) and isinstance(parent.ctx, ast.Load) and parent.value is table
 
     def infinity(self, node):
         """Returns the infinity that the node spells, or None."""

@@ -28,6 +28,7 @@ pub type Form =
   | rounded(Rounding, Expr)
   | builtin(Builtin, List<Expr>)
   | call(Text, List<Assignment>)  // of the script's own function, with the arguments that are given
+  | lookup(table: Text, key: Expr)
   | unsupported(reason: Text)
 
 // `to_digits` is the power of ten that `round(a, digits)` scales by.
@@ -64,12 +65,16 @@ pub data Arm { condition: Expr, body: List<Statement> }
 pub data Parameter { name: Text, default_value: Expr? }
 pub data Function { parameters: List<Parameter>, body: List<Statement> }
 
+// One `key: value` of a table.
+pub data Row { key: Expr, value: Expr }
+
 // The number that a conversion reads from some text in the script or from --set.
 pub data Reading { conversion: Conversion, number: Expr }
 
 pub data Script {
   functions: Map<Text, Function>,
   constants: Map<Text, Expr>,
+  tables: Map<Text, List<Row>>,
   readings: Map<Text, List<Reading>>,  // by the text, written as Python
 }
 

@@ -33,8 +33,9 @@ test "a tree that's as deep as Python allows still crosses" {
     ("round(", ", 1)"),
     ("round(1, ", ")"),
     ("(", " not in (1,))"),
+    ("T[", "]"),
   )
-  expect returned_form(open.repeat(150) + "x" + close.repeat(150)) is not :unsupported(_)
+  expect returned_form(open.repeat(150) + "x" + close.repeat(150), `T = {}`) is not :unsupported(_)
 }
 
 test "min isn't trusted if the script may have replaced it" {

@@ -1,0 +1,97 @@
+#!/usr/bin/env python3
+"""Calls the reverses of functions that look things up in tables, whose answers were worked out by hand."""
+import math
+import pathlib
+from decimal import Decimal
+
+from harness import load, reverse, run, same, type_error
+
+HOURS = """DOD = {"lfp": 0.9, "lead": 0.5}
+MAX_HOURS = {"lfp": 72, "lead": 24}
+
+def hours(wh, chem="lfp", load=400):
+    return min(max(wh, 0) * DOD[chem] / load, MAX_HOURS[chem])
+"""
+
+
+def refusal(source, *arguments):
+    result = run(source, *arguments, "-o", "reverse.py")
+    assert result.returncode == 1 and not pathlib.Path("reverse.py").exists(), result.stderr
+    return result.stderr.removeprefix("backward: script.py:").rstrip()
+
+
+def test_a_key_may_be_set():
+    result = run(HOURS, "hours", "wh", "--set", "chem=lead", "--set", "load=400")
+    same(result.stderr, "No value of wh gives:\n  target < 0\n  target > 24\n")
+    same(load(result.stdout).wh_for(9), [7200])
+    same(run(HOURS, "hours", "wh", "--set", "chem=nicd", "--set", "load=400").stderr,
+         "No value of wh gives:\n  any target\n")
+
+
+def test_a_key_stays_a_parameter():
+    result = run(HOURS, "hours", "wh")
+    assert "depending on chem" in result.stderr
+    back = load(result.stdout)
+    same(back.wh_for(9), [4000])
+    same(back.wh_for(24, chem="lead"), [back.Range(at_least=19200)])
+    for missing in "nicd", None, "", 0, math.inf:
+        same(back.wh_for(0, chem=missing), [])
+        same(back.unreachable_targets(chem=missing), [back.Range()])
+
+
+def test_a_key_may_come_from_the_chosen_input():
+    source = "import math\n\nKITS = {1: 2500, 2: 4600, 3: 6500}\n\ndef price(wh):\n    return KITS[math.ceil(wh / 4800)]\n"
+    result = run(source, "price", "wh")
+    same(result.stderr, "No value of wh gives:\n  target < 2500\n  2500 < target < 4600\n"
+                        "  4600 < target < 6500\n  target > 6500\n")
+    back = load(result.stdout)
+    same(back.wh_for(4600), [back.Range(above=4800, at_most=9600)])
+    same(back.wh_for(back.Range()), [back.Range(above=0, at_most=14400)])
+
+
+def test_a_default_may_be_looked_up():
+    back = reverse("T = {'a': 4, 'b': 'a'}\ndef f(x, rate=T['a'], key=T['b']): return x * rate + T[key] * (key == 'a')")
+    same(back.x_for(12), [2])
+
+
+def test_a_key_may_be_infinite():
+    back = reverse("import math\nT = {0: 1, math.inf: 2, -math.inf: 3, 1: 4}\ndef f(x, a): return x * T[a]")
+    same([back.x_for(12, a) for a in (0, math.inf, Decimal("-inf"), True, "inf")], [[12], [6], [4], [3], []])
+
+
+def test_what_is_looked_up_may_be_a_decimal_text_or_none():
+    start = "from decimal import Decimal\nT = {'a': Decimal(2), 'b': 2, 'c': '2.5', 'd': None}\n"
+    back = reverse(start + "def f(x, k): return x + -7 // T[k]")
+    same((back.x_for(0, "a"), back.x_for(0, "b")), ([3], [4]))
+    same(type_error(back.x_for, 0, "c"), "'2.5' isn't a number")
+    same(type_error(back.x_for, 0, "d"), "None isn't a number")
+    same(reverse(start + "def f(x, k): return x * float(T[k])").x_for(5, "c"), [2])
+    same(refusal(start + "def f(x, k): return x * T[k]", "f", "x", "--set", "k=d"),
+         "3: can't reverse `x * T[k]`: it uses text or None as a number")
+
+
+def test_a_missing_key_stops_the_script_before_a_later_misuse():
+    back = load(run(HOURS, "hours", "wh").stdout)
+    same(type_error(back.wh_for, 9, "lfp", "400"), "'400' isn't a number")
+    same(back.wh_for(9, "nicd", "400"), [])
+
+
+def test_digits_may_be_looked_up():
+    back = reverse("DIGITS = {'JPY': 0, 'EUR': 2}\ndef f(x, money): return round(x, DIGITS[money])")
+    same(back.x_for(2, "JPY"), [back.Range(at_least=1.5, at_most=2.5)])
+    same(back.x_for(2, "EUR"), [back.Range(at_least=1.995, at_most=2.005)])
+
+
+def test_a_table_inside_a_table_is_refused():
+    source = """RATES = {"north": {"day": 0.3, "night": 0.1}}
+
+def bill(kwh, zone, period):
+    return kwh * RATES[zone][period]
+"""
+    same(refusal(source, "bill", "kwh"),
+         "4: can't reverse `RATES[zone][period]`: it looks in a list or a table that's inside another")
+
+
+for name, test in list(globals().items()):
+    if name.startswith("test_"):
+        test()
