@@ -10,8 +10,8 @@ import ./rational { Rational }
 import ./region { Need, Question, Region, is_true_literal }
 import ./rounding { Rounding }
 import ./syntax {
-  Alternative, Arm, Assignment, Builtin, Conversion, Expr, Function, Link, Parameter, Script, Site,
-  Statement, Step,
+  Alternative, Arm, Assignment, Builtin, Conversion, Expr, Function, Link, Lookup, Parameter,
+  Script, Site, Statement, Step,
 }
 
 // In this region, the `return` at this site gives this formula.
@@ -524,9 +524,9 @@ fn Explorer.evaluate(
     :builtin(builtin, arguments) => @evaluate_all(arguments, locals, region)
       .flat_map(outcome => @builtin(expr.site, builtin, outcome.value, outcome.region))
     :call(name, arguments) => @call(expr.site, name, arguments, locals, region)
-    :lookup(name, key) => @evaluate(key, locals, region).flat_map(each => {
+    :lookup(name, lookup, arguments) => @evaluate_all(arguments, locals, region).flat_map(each => {
       entries = @entries(expr.site, name, each.region) else return []
-      @found(entries, each.value, each.region)
+      @look_up(entries, lookup, each.value, each.region)
     })
     :unsupported(reason) => fail Refusal { site: expr.site, reason }
   }
@@ -620,6 +620,28 @@ fn Explorer.entries(edit self, site: Site, name: Str, region: Region) -> List<En
   entries
 }
 
+// The arguments are the key, and any fallback.
+fn Explorer.look_up(
+  self,
+  entries: [Entry],
+  lookup: Lookup,
+  arguments: [Value],
+  region: Region,
+) -> List<Outcome<Value>> {
+  key = arguments[0]
+  outcomes = @found(entries, key, region)
+  if lookup == :index { return outcomes }  // Python raises an error for a missing key.
+
+  missing = @missing(entries, key, region)
+  if lookup == :contains {
+    split = Split { yes: outcomes.map(each => each.region), no: missing }
+    return split.outcomes(truth_value(true), truth_value(false))
+  }
+
+  fallback: Value = if arguments is [_, given] { given } else { :literal("None") }
+  outcomes + missing.map(part => Outcome { region: part, value: fallback })
+}
+
 // Returns each entry's value, where the key equals its own. No two entries have equal keys, so a
 // region needn't rule out the earlier ones, as it does after a run of `if` lines.
 fn Explorer.found(self, entries: [Entry], key: Value, region: Region) -> List<Outcome<Value>> {
@@ -630,6 +652,16 @@ fn Explorer.found(self, entries: [Entry], key: Value, region: Region) -> List<Ou
   }
 
   outcomes
+}
+
+// Returns the part of the region where the key equals none of the entries' keys.
+fn Explorer.missing(self, entries: [Entry], key: Value, region: Region) -> List<Region> {
+  var parts: List<Region> = [region]
+  for entry in entries {
+    parts = parts.flat_map(part => @equality(part, key, entry.key).no)
+  }
+
+  parts
 }
 
 fn Explorer.call(

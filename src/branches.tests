@@ -302,6 +302,27 @@ expect results("return T[x // 2]", table_t) == "5 5 - - 6 6 -"
 expect results("return T['2' if x < 0 else None if x < 2 else 2]", table_t) == "7 7 8 8 - - -"
 expect results("return T[x]", `T = {}`) == "- - - - - - -"
 
+expect results("return T.get(x)", table_t) == "- 5 - 6 - 9 -"
+expect results("return T.get(x) is None", table_t) == "1 0 1 0 1 0 1"
+expect results("return T.get(x, 2 * x)", table_t) == "-4 5 0 6 4 9 8"
+expect results("return (x in T) + 2 * (x + 2 not in T)", table_t) == "2 1 2 1 2 3 2"
+expect results("return T.get(x, 3) + (x in T)", `T = {}`) == "3 3 3 3 3 3 3"
+
+// The fallback is worked out even if it isn't needed.
+expect results("return T.get(1, T[x])", table_t) == "- 6 - 6 - 6 -"
+expect refusal("return T.get(1, x * x)", table_t) == "x * x: both factors depend on x"
+
+test "get takes a key and a fallback, by position" {
+  call = each("T.get()", "T.get(1, 2, 3)", "T.get(1, default=2)")
+  expect refusal("return {call}", table_t) == "{call}: get can't be reversed with these arguments"
+}
+
+test "a key that has been found is never missing, or another key" {
+  key = each("k", "x", "int(k)", "round(x)")
+  source = "{table_t}\ndef f(x, k):\n if {key} in T: return T.get({key}) + T[{key}]"
+  expect explore_source(source).branches.size == if key == "k" { 5 } else { 3 }
+}
+
 test "a table may be made from constants, helpers and other tables" {
   before = `A = 2; S, T = {'a': 3}, {A: half(8), S['a']: -A}; B = T[2]`
   expect results(

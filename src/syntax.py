@@ -13,8 +13,8 @@ from decimal import Decimal
 from fractions import Fraction
 
 from stet import (Action, Alternative, Arm, Assignment, Builtin, Conversion, Expr, Form, Function,
-                  InvalidPython, Link, Operator, Parameter, Reading, Relation, Rounding, Row, Script, Site,
-                  Statement, Step)
+                  InvalidPython, Link, Lookup, Operator, Parameter, Reading, Relation, Rounding, Row, Script,
+                  Site, Statement, Step)
 
 MAX_DEPTH = 50  # A deeper tree may not be able to cross into Stet.
 MAX_EXCERPT = 80
@@ -356,7 +356,14 @@ class Scope:
                                           for item in items.elts])
                 return found if isinstance(op, ast.In) else Form.invert(Expr(site, found))
             case ast.Subscript(value=table) if self.is_table(table):
-                return Form.lookup(self.table(table.id), inner(node.slice))
+                return self.lookup(table.id, Lookup.index, [inner(node.slice)])
+            case ast.Call(func=ast.Attribute(value=table, attr="get")) if self.is_table(table):
+                if node.keywords or len(node.args) not in (1, 2):
+                    raise Unsupported("get can't be reversed with these arguments")
+                return self.lookup(table.id, Lookup.get, [inner(argument) for argument in node.args])
+            case ast.Compare(ops=[ast.In() | ast.NotIn() as op], comparators=[table]) if self.is_table(table):
+                found = self.lookup(table.id, Lookup.contains, [inner(node.left, added_levels=1)])
+                return found if isinstance(op, ast.In) else Form.invert(Expr(self.module.site(node), found))
             case ast.Subscript(value=ast.Subscript()):
                 raise Unsupported("it looks in a list or a table that's inside another")
             case ast.BoolOp():
@@ -390,15 +397,18 @@ class Scope:
         return (isinstance(node, ast.Name) and isinstance(node.ctx, ast.Load)
                 and node.id in self.module.tables and node.id not in self.local_names)
 
-    def table(self, name):
-        """Returns a table's name, if it's sure to have just the rows that are written in it."""
+    def lookup(self, name, kind, arguments):
+        """Refuses a table unless it's sure to have just the rows that are written in it."""
         self.module.check_stable(name)
         if name in self.module.changes:
             raise Unsupported(f"line {self.module.changes[name]} may change {name}, or hands it to code that may")
-        return name
+        return Form.lookup(name, kind, arguments)
 
     def only_reads(self, parent, table):
-        return isinstance(parent, ast.Subscript) and isinstance(parent.ctx, ast.Load) and parent.value is table
+        match parent:
+            case ast.Subscript(ctx=ast.Load()) | ast.Attribute(attr="get"):
+                return parent.value is table
+        return isinstance(parent, ast.Compare)
 
     def infinity(self, node):
         """Returns the infinity that the node spells, or None."""

@@ -28,11 +28,14 @@ pub type Form =
   | rounded(Rounding, Expr)
   | builtin(Builtin, List<Expr>)
   | call(Text, List<Assignment>)  // of the script's own function, with the arguments that are given
-  | lookup(table: Text, key: Expr)
+  | lookup(table: Text, Lookup, List<Expr>)  // The key comes first, and then any fallback.
   | unsupported(reason: Text)
 
 // `to_digits` is the power of ten that `round(a, digits)` scales by.
 pub type Operator = add | subtract | multiply | divide | floor_divide | modulo | power | to_digits
+
+// `T[key]`, `T.get(key)` and `key in T`
+pub type Lookup = index | get | contains
 
 // `plus` is the sign in `+a`. `round_to_units` is `round(a, 0)`, which leaves a Decimal a Decimal.
 pub type Builtin = min | max | abs | plus | round_to_units | convert(Conversion)

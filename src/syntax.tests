@@ -34,6 +34,8 @@ test "a tree that's as deep as Python allows still crosses" {
     ("round(1, ", ")"),
     ("(", " not in (1,))"),
     ("T[", "]"),
+    ("T.get(1, ", ")"),
+    ("(", " not in T)"),
   )
   expect returned_form(open.repeat(150) + "x" + close.repeat(150), `T = {}`) is not :unsupported(_)
 }

@@ -39,6 +39,60 @@ def test_a_key_stays_a_parameter():
         same(back.unreachable_targets(chem=missing), [back.Range()])
 
 
+def test_a_missing_key_gets_the_fallback():
+    result = run("""TRADE = 0.25
+COUPONS = {"SPRING": 0.1, "TRADE": TRADE, "STAFF": 2 * TRADE}
+
+def discount(coupon):
+    return COUPONS.get(coupon, 0)
+
+def price(kwh, coupon=None):
+    return kwh * 400 * (1 - discount(coupon))
+""", "price", "kwh")
+    assert "depending on coupon" in result.stderr
+    back = load(result.stdout)
+    same([back.kwh_for(1200), back.kwh_for(1200, "spring"), back.kwh_for(1200, "STAFF")], [[3], [3], [6]])
+
+
+def test_keys_match_as_equal_values_do():
+    result = run("""MAX_AMPS = {12: 100, 24: 60, 48: 40}
+
+def watts(amps, volts):
+    if volts not in MAX_AMPS:
+        return 0
+    return volts * min(amps, MAX_AMPS[volts])
+""", "watts", "amps")
+    assert "depending on volts" in result.stderr
+    back = load(result.stdout)
+    same([back.amps_for(960, volts) for volts in (48, 48.0, Decimal(48), 36, "48")], [[20], [20], [20], [], []])
+    same(back.amps_for(1920, 48), [back.Range(at_least=40)])
+    for missing in "48", 36, None, math.inf:
+        same(back.amps_for(0, missing), [back.Range()])
+
+
+def test_a_cap_may_be_infinite_or_missing():
+    result = run("""import math
+
+CAPS = {"basic": 50, "pro": math.inf}
+
+def credit(kwh, plan="basic"):
+    cap = CAPS.get(plan)
+    if cap is None:
+        return kwh * 0.02
+    return min(kwh * 0.08, cap)
+""", "credit", "kwh")
+    assert "depending on plan" in result.stderr
+    back = load(result.stdout)
+    same(back.kwh_for(50), [back.Range(at_least=625)])
+    same((back.kwh_for(50, "pro"), back.kwh_for(50, "trial")), ([625], [2500]))
+
+
+def test_arithmetic_on_a_missing_key_is_refused():
+    source = "RATES = {'day': 3}\ndef f(x, plan): return x * RATES.get(plan)"
+    same(refusal(source, "f", "x"), "2: can't reverse `x * RATES.get(plan)`: it uses text or None as a number")
+    same(reverse(source, "--set", "plan=day").x_for(6), [2])
+
+
 def test_a_key_may_come_from_the_chosen_input():
     source = "import math\n\nKITS = {1: 2500, 2: 4600, 3: 6500}\n\ndef price(wh):\n    return KITS[math.ceil(wh / 4800)]\n"
     result = run(source, "price", "wh")
