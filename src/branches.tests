@@ -389,6 +389,15 @@ test "a table that the script may change is refused" {
     "for t in [T]: t[1] = 2",
     "(T or 0)[1] = 2",
     "registry[T]",
+    "dict.update(T, a=2)",
+    "dict(t=T)['t'][1] = 2",
+    `ALL = {'t': T}`,
+    "max(T, S, key=len)[1] = 2",
+    "from settings import print; print(T)",
+    "def g(print): print(T)",
+    "U = T; U[1] = 2",
+    "if debug: U = T",
+    "U, V = both = T, 1",
   )
 
   expect refusal("return T[1]", "T = \{1: 1}\n{change}")
@@ -401,4 +410,29 @@ test "a table that's set twice is refused" {
     == "T[1]: the script sets T in more than one place"
 }
 
-expect results("return T[x]", "T = \{1: 1}\ndef g(T): T[1] = 2") == "- - - 1 - - -"
+test "the rest of the script may read a table" {
+  use = each(
+    "print('rates', T, len(T), sorted(T), ', '.join(T), *T)",
+    "for key, value in T.items(): pass",
+    `best = [f'{T} {key}' for key in T if T != {}] + [max(T, key=T.get)]`,
+    `S = {**T, 1: 2}; S[1] = 3; show(dict(T), T.copy(), T | S, **T)`,
+    "import json; json.dumps(T)",
+    "def g(T): T[1] = 2",
+    "@cache\ndef g(T): T[1] = 2",
+  )
+
+  expect results("return T[x]", "T = \{1: 1}\n{use}") == "- - - 1 - - -"
+}
+
+test "a table may have two names, and is changed through either" {
+  names = each(`T = U = {1: 1}`, `U = {1: 1}; T = U`, `T = {1: 1}; V = T; U = V`)
+  expect results("return T[x] + U[x]", names) == "- - - 2 - - -"
+  expect refusal("return T[1]", "{names}\nU[1] = 2")
+    == "T[1]: line 2 may change T, or hands it to code that may"
+
+  rebinding = each(`U |= {1: 2}`, "U[1] = 2; U = 0", `U[1] = 2; U = {}`)
+  expect refusal("return T[1]", "{names}\n{rebinding}")
+    == "T[1]: the script sets U in more than one place"
+}
+
+expect refusal("return T[1]", `T, U = both = {1: 1}, {}`).starts_with("T[1]: it isn't linear")

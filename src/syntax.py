@@ -33,6 +33,13 @@ ROUNDINGS = {"math.floor": Rounding.floor, "math.ceil": Rounding.ceiling, "math.
 INFINITIES = {"inf": Form.infinity, "-inf": Form.negate(Expr(Site(0, "inf"), Form.infinity))}
 DEFINITIONS = (ast.FunctionDef, ast.AsyncFunctionDef, ast.ClassDef)
 
+# None of these changes a table that it's given, or keeps hold of it.
+READING_METHODS = {"get", "keys", "values", "items", "copy"}
+READING_FUNCTIONS = {"print", "len", "str", "repr", "dict", "list", "tuple", "set", "frozenset", "sorted", "reversed",
+                     "enumerate", "zip", "iter", "json.dump", "json.dumps", "pprint.pprint"}
+READING_SYNTAX = (ast.Compare, ast.BinOp, ast.UnaryOp, ast.If, ast.Assert, ast.For, ast.comprehension, ast.Starred,
+                  ast.FormattedValue)
+
 
 class Unsupported(Exception):
     """Holds the reason, which goes into the tree in place of the node."""
@@ -173,6 +180,8 @@ class Module:
                           if isinstance(node, (ast.FunctionDef, ast.AsyncFunctionDef))}
         self.constants = {}
         self.tables = {}
+        self.table_names = collections.defaultdict(list)  # Every name that a table has had.
+        self.namings = set()  # The nodes that are assigned to those names.
         for node in self.tree.body:
             if isinstance(node, (ast.Assign, ast.AnnAssign)) and node.value:
                 with contextlib.suppress(Unsupported):  # Its names are refused where they're read.
@@ -186,9 +195,14 @@ class Module:
 
     def define(self, assignment):
         pairs = assignments(assignment)
+        # After `A, B = both = {}, {}`, a table could be changed through `both`.
+        is_held = any(value is assignment.value and isinstance(value, ast.Tuple) for _, value in pairs)
         for name, value in pairs:
-            if isinstance(value, ast.Dict) and len(getattr(assignment, "targets", ())) <= 1:
-                self.tables[name] = value
+            table = self.tables.get(value.id) if isinstance(value, ast.Name) else value
+            if isinstance(table, ast.Dict) and not is_held:
+                self.tables[name] = table
+                self.table_names[table].append(name)
+                self.namings.add(value)
             else:
                 self.constants[name] = value
 
@@ -241,6 +255,13 @@ class Module:
             raise Unsupported(f"the script sets {name} in more than one place")
         if self.stars:
             raise Unsupported(f"an `import *` may have replaced {name}")
+
+    def check_unchanged(self, name):
+        """Refuses a table, unless it's sure to have just the rows that are written in it."""
+        for each in self.table_names[self.tables[name]]:
+            self.check_stable(each)
+            if each in self.changes:
+                raise Unsupported(f"line {self.changes[each]} may change {name}, or hands it to code that may")
 
     def function(self, node):
         parameters = [Parameter(name, default and self.top_level(default)) for name, default in defaults(node).items()]
@@ -398,17 +419,27 @@ class Scope:
                 and node.id in self.module.tables and node.id not in self.local_names)
 
     def lookup(self, name, kind, arguments):
-        """Refuses a table unless it's sure to have just the rows that are written in it."""
-        self.module.check_stable(name)
-        if name in self.module.changes:
-            raise Unsupported(f"line {self.module.changes[name]} may change {name}, or hands it to code that may")
+        self.module.check_unchanged(name)
         return Form.lookup(name, kind, arguments)
 
     def only_reads(self, parent, table):
+        """Whether the parent plainly can't change the table that this child of it names."""
         match parent:
-            case ast.Subscript(ctx=ast.Load()) | ast.Attribute(attr="get"):
+            case ast.Subscript(ctx=ast.Load()):
                 return parent.value is table
-        return isinstance(parent, ast.Compare)
+            case ast.Attribute():
+                return parent.attr in READING_METHODS
+            case ast.keyword():
+                return parent.arg is None  # **table
+            case ast.Dict():
+                return (None, table) in zip(parent.keys, parent.values)
+            case ast.Call(func=ast.Attribute(value=ast.Constant(value=str()))):  # ", ".join(table)
+                return True
+            case ast.Call():
+                with contextlib.suppress(Unsupported):
+                    name = self.library_name(parent.func)
+                    return name in READING_FUNCTIONS or (name in ("min", "max") and len(parent.args) == 1)
+        return isinstance(parent, READING_SYNTAX) or table in self.module.namings
 
     def infinity(self, node):
         """Returns the infinity that the node spells, or None."""
