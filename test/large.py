@@ -73,6 +73,18 @@ sizes = reverse(function("x, " + ", ".join(f"size{n}" for n in range(40)),
                          [f"if x // size{n} >= 0: return {n}" for n in range(40)]))
 same(sizes.x_for(39, *[1] * 39, Decimal(2)), [sizes.Range(above=-2, below=0)])
 
+for spell in repr, lambda n: repr(f"zone {n}"):
+    rates = "RATES = {" + ", ".join(f"{spell(n)}: {n + 1}" for n in range(1000)) + "}\n"
+    zones = reverse(rates + function("x, zone, load", ["if zone not in RATES: return RATES.get(zone, -1)",
+                                                       "return min(x * RATES[zone] / load, 72)"]))
+    same(zones.x_for(50, eval(spell(999)), 20), [1])
+    same(zones.unreachable_targets(eval(spell(1000)), 20), [zones.Range(below=-1), zones.Range(above=-1)])
+
+kits = reverse("KITS = {" + ", ".join(f"{n}: {n * n}" for n in range(1000)) + "}\n"
+               + function("x", ["return KITS.get(x // 10, -1)"]))
+same(kits.x_for(999 ** 2), [kits.Range(at_least=9990, below=10_000)])
+same(kits.x_for(-1), [kits.Range(below=0), kits.Range(at_least=10_000)])
+
 # Python works out each constant once, however the later ones use it.
 for seed in range(10):
     rng, constants = random.Random(seed), "def mean(a, b): return (a + b) // 2\nC0, C1, C2 = 1, 2, 3\n"

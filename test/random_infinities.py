@@ -85,10 +85,10 @@ class InfinityAuthor(LimitAuthor):
         return super().script().replace("def f(x, a, b, c)", header)
 
 
-def with_infinite(source):
+def with_infinite(source, **names):
     """Returns the original function, with an Infinite wherever the script writes infinity."""
     plain = re.sub(r"math\.inf|float\('(-?)inf'\)", lambda found: f"({found[1] or ''}inf)", source)
-    return original(plain, {**CONVERSIONS, "inf": INFINITY})
+    return original(plain, {**CONVERSIONS, "inf": INFINITY, **names})
 
 
 def with_real_infinities(rng, back):
@@ -105,14 +105,14 @@ def with_real_infinities(rng, back):
                                  unreachable_targets=calling(back.unreachable_targets))
 
 
-def check_call(forward, back, report, others, is_complete, has_own_infinity):
+def check_call(forward, back, report, others, is_complete, has_own_infinity, has_own_text=False):
     """Returns how the call ended."""
     def finite_result(x, others):
         result = forward(x, others)
         return None if isinstance(result, (str, Infinite)) else result
 
     has_infinity = has_own_infinity or any(isinstance(given, Infinite) for given in others.values())
-    has_text = any(given is None or isinstance(given, str) for given in others.values())
+    has_text = has_own_text or any(given is None or isinstance(given, str) for given in others.values())
     if not lines_that_raise(TypeError, forward, others):
         check(finite_result, back, report, others, is_complete)
         return "answered" if has_infinity else "finite"
