@@ -129,8 +129,8 @@ type Explorer {
   entered: List<Text> = [],  // The script's definitions that are being worked out.
   inputs: List<Text> = [],   // The other inputs that aren't fixed.
   misuses: List<Misuse> = [],
-  constants: Map<Text, Value> = Map(),  // Those that have been worked out.
-  tables: Map<Text, List<Entry>> = Map(),
+  constants: Map<Text, Value> = Map(),     // Those that have been worked out.
+  tables: Map<Text, List<Entry>> = Map(),  // The same.
   rounds_unknown: Bool = false,
 }
 
@@ -584,6 +584,12 @@ fn Explorer.constant(edit self, site: Site, name: Str, take region: Region) -> L
   outcomes
 }
 
+// Equal constants are the same key, even if only one of them is a Decimal.
+fn Value.as_key(self) -> Value {
+  :number(number) = self else return self
+  :number(Number { ..number, kind: Kind.plain() })
+}
+
 // Works out a whole table, as Python does before any lookup. Returns none if that raises an error.
 fn Explorer.entries(edit self, site: Site, name: Str, region: Region) -> List<Entry>?
     fails Refusal {
@@ -603,21 +609,30 @@ fn Explorer.entries(edit self, site: Site, name: Str, region: Region) -> List<En
       return none
     }
 
-    // Of equal keys the last one's value counts, even if only one of them is a Decimal.
-    key = outcome.value[0]
-    plain: Value = if key is :number(number) {
-      :number(Number { ..number, kind: Kind.plain() })
-    } else {
-      key
-    }
-
-    by_key[plain] = outcome.value[1]
+    by_key[outcome.value[0].as_key()] = outcome.value[1]  // Of equal keys, the last one counts.
   }
 
   _ = @entered.pop()
   entries = by_key.map((key, value) => Entry { key, value })
   @tables[name] = entries
   entries
+}
+
+// Whether Python's == holds between the key and this entry's.
+spec fn Entry.is_for(self, key: Value, inputs: Inputs, x: Rational) -> Bool {
+  key.beside(@key, inputs, x) == @key.beside(key, inputs, x)
+}
+
+spec fn has_key(entries: [Entry], key: Value, inputs: Inputs, x: Rational) -> Bool {
+  any entry in entries { entry.is_for(key, inputs, x) }
+}
+
+spec fn has_entry(entries: [Entry], key: Value, value: Value, inputs: Inputs, x: Rational) -> Bool {
+  any entry in entries { entry.is_for(key, inputs, x) and entry.value == value }
+}
+
+spec fn gives(outcomes: [Outcome<Value>], value: Value, inputs: Inputs, x: Rational) -> Bool {
+  any outcome in outcomes { outcome.region.holds(inputs, x) and outcome.value == value }
 }
 
 // The arguments are the key, and any fallback.
@@ -628,6 +643,35 @@ fn Explorer.look_up(
   arguments: [Value],
   region: Region,
 ) -> List<Outcome<Value>> {
+  claim every inputs: Inputs, x: Rational, value: Value {
+    if @atoms.agree_with(inputs) {
+      is_there = has_key(entries, arguments[0], inputs, x)
+      is_right = if lookup == :contains {
+        value == if is_there { truth_value(true) } else { truth_value(false) }
+      } else if is_there {
+        has_entry(entries, arguments[0], value, inputs, x)
+      } else {
+        lookup == :get and value == (arguments.get(1) else :literal("None"))
+      }
+
+      gives(result, value, inputs, x) == (region.holds(inputs, x) and is_right)
+    }
+  }
+
+  // A key that's missing never gets another key's value.
+  claim every inputs: Inputs, x: Rational {
+    if @atoms.agree_with(inputs)
+        and lookup != :contains
+        and not has_key(entries, arguments[0], inputs, x) {
+      every outcome in result {
+        if outcome.region.holds(inputs, x) {
+          lookup == :get
+            and (arguments[1..].has(outcome.value) or outcome.value == :literal("None"))
+        }
+      }
+    }
+  }
+
   key = arguments[0]
   outcomes = @found(entries, key, region)
   if lookup == :index { return outcomes }  // Python raises an error for a missing key.
@@ -635,18 +679,55 @@ fn Explorer.look_up(
   missing = @missing(entries, key, region)
   if lookup == :contains {
     split = Split { yes: outcomes.map(each => each.region), no: missing }
+    prove every inputs: Inputs, x: Rational {
+      if @atoms.agree_with(inputs) {
+        (every outcome in outcomes {
+          if outcome.region.holds(inputs, x) {
+            gives(outcomes, outcome.value, inputs, x)
+              and has_entry(entries, key, outcome.value, inputs, x)
+              and region.holds(inputs, x)
+          }
+        })
+          and every entry in entries {
+            if region.holds(inputs, x) and entry.is_for(key, inputs, x) {
+              gives(outcomes, entry.value, inputs, x)
+            }
+          }
+      }
+    }
+
+    prove every inputs: Inputs, x: Rational {
+      if @atoms.agree_with(inputs) {
+        split.divides(region, inputs, x, has_key(entries, key, inputs, x))
+      }
+    }
+
     return split.outcomes(truth_value(true), truth_value(false))
   }
 
-  fallback: Value = if arguments is [_, given] { given } else { :literal("None") }
+  fallback: Value = if arguments is [_, given, ..] { given } else { :literal("None") }
   outcomes + missing.map(part => Outcome { region: part, value: fallback })
 }
 
 // Returns each entry's value, where the key equals its own. No two entries have equal keys, so a
 // region needn't rule out the earlier ones, as it does after a run of `if` lines.
 fn Explorer.found(self, entries: [Entry], key: Value, region: Region) -> List<Outcome<Value>> {
+  claim every inputs: Inputs, x: Rational, value: Value {
+    if @atoms.agree_with(inputs) {
+      gives(result, value, inputs, x)
+        == (region.holds(inputs, x) and has_entry(entries, key, value, inputs, x))
+    }
+  }
+
   var outcomes = List<Outcome<Value>>()
-  for entry in entries {
+  for at, entry in entries {
+    invariant every inputs: Inputs, x: Rational, value: Value {
+      if @atoms.agree_with(inputs) {
+        gives(outcomes, value, inputs, x)
+          == (region.holds(inputs, x) and has_entry(entries[..at], key, value, inputs, x))
+      }
+    }
+
     parts = @equality(region, key, entry.key).yes
     outcomes.append(parts.map(part => Outcome { region: part, value: entry.value }))
   }
@@ -656,8 +737,22 @@ fn Explorer.found(self, entries: [Entry], key: Value, region: Region) -> List<Ou
 
 // Returns the part of the region where the key equals none of the entries' keys.
 fn Explorer.missing(self, entries: [Entry], key: Value, region: Region) -> List<Region> {
+  claim every inputs: Inputs, x: Rational {
+    if @atoms.agree_with(inputs) {
+      (any part in result { part.holds(inputs, x) })
+        == (region.holds(inputs, x) and not has_key(entries, key, inputs, x))
+    }
+  }
+
   var parts: List<Region> = [region]
-  for entry in entries {
+  for at, entry in entries {
+    invariant every inputs: Inputs, x: Rational {
+      if @atoms.agree_with(inputs) {
+        (any part in parts { part.holds(inputs, x) })
+          == (region.holds(inputs, x) and not has_key(entries[..at], key, inputs, x))
+      }
+    }
+
     parts = parts.flat_map(part => @equality(part, key, entry.key).no)
   }
 
