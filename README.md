@@ -113,12 +113,47 @@ the same rounded value, with no further rounding. It may be written twice. So `t
 is reversed, but `gross - round(gross * 0.2, 2)` is named and refused, and so is
 `math.ceil(wh / 4800) + math.ceil(wh / 15000)`. So is `%` on a value that depends on the chosen input.
 
+## Rates in a table
+
+examples/chemistry.py keeps its rates at the top:
+
+    DOD = {"lfp": 0.9, "lead": 0.5}
+    MAX_HOURS = {"lfp": 72, "lead": 24}
+
+    def hours(wh, chem="lfp", load=400):
+        return min(max(wh, 0) * DOD[chem] / load, MAX_HOURS[chem])
+
+    $ tmp/main examples/chemistry.py hours wh -o tmp/by_chem.py
+    No value of wh gives:
+      target > 72
+    Other targets may be out of reach, depending on chem, load.
+    unreachable_targets() lists them all.
+
+The key stays a parameter, unless you fix it with `--set chem=lead`. For a key that's missing, the
+script raises an error, so there's no answer:
+
+    >>> from by_chem import wh_for
+    >>> wh_for(9)
+    [Fraction(4000, 1)]
+    >>> wh_for(24, chem="lead")
+    [Range(at_least=19200)]
+    >>> wh_for(9, chem="nicd")
+    []
+
+A table is written out in braces and named at the top level, and its keys and values may be whatever
+a constant may be. `DOD[key]`, `DOD.get(key)`, `DOD.get(key, fallback)`, `key in DOD` and
+`key not in DOD` all work. The key may come from any input, even the chosen one, as in
+`KITS[math.ceil(wh / 4800)]`. Keys match as `==` does, so 48.0 finds 48, and `"48"` doesn't.
+
+Lists, and tables inside tables, are refused. So is a table that the script may change, or that it
+hands to other code.
+
 ## What it can reverse
 
 - `+`, `-`, `*` and `/` that are linear in the chosen input, and `min`, `max` and `abs`.
 - Assignments, `if`, `a if c else b`, comparisons, `and`, `or`, `not`, `return`, `raise` and `assert`.
-- The script's own constants and functions, and `float`, `Fraction` and `Decimal`, which may read
-  text.
+- The script's own constants, tables and functions, and `float`, `Fraction` and `Decimal`, which may
+  read text.
 - Infinity, written as `math.inf`, as `inf` from `math`, or as `float("inf")` or `float("-inf")`.
 - `round`, `int`, `//`, and `math.floor`, `ceil` and `trunc`, even on a value that's already rounded.
   They're exact, and a half goes to the even side. The divisor can't depend on the chosen input, and
@@ -128,7 +163,9 @@ is reversed, but `gross - round(gross * 0.2, 2)` is named and refused, and so is
 
 Each way through the function gets a case. A thousand tiers at fixed points take a few seconds. If
 the points move with another input, so do eighty, and two hundred take minutes. Each independent
-yes-or-no input doubles the size of the output. So `--set` the inputs that you know.
+yes-or-no input doubles the size of the output, and each one that's a key multiplies it by the size
+of its table. A table of a thousand keys takes under a second, or about ten if they're numbers and
+it's looked up again. So `--set` the inputs that you know.
 
 ## What's proved, and what's tested
 
@@ -157,6 +194,9 @@ number of its sign, however large.
 - **One step does as Python does,** given the right operands. That's proved of `+`, `-`, `*` and `/`,
   of rounding a value that depends on the chosen input, of a comparison, of a test for truth, and of
   picking the least or greatest finite number.
+- **A lookup gives its own key's value,** once the table and the key have been worked out. A key
+  that's missing never gets another key's value: `get` gives the fallback or `None`, and `TABLE[key]`
+  gives nothing. `in` is true just where the key is there.
 - **One step notes a type error just where it should:** where an operand that has to be a number
   isn't one, where one that has to be finite is infinite, or where a conversion can't read another
   input. Joining those notes into checks neither adds an error nor loses one.
@@ -169,6 +209,8 @@ The proofs don't rule out a crash. These are only tested:
 - Reading the script without running it, and what each name means.
 - Taking the steps in order, with the right operands: variables, `if`, `and`, `or`, helper
   functions, constants, defaults and `--set`.
+- Working out a table's keys and values, that the last of equal keys counts, and that a table which
+  the script may change is refused.
 - Rounding other values, `round`'s digits, `//`, `%`, powers, which numbers are Decimals, and the
   number that's read from text.
 - Which numbers may be infinite, which steps need finite ones, and `min`, `max`, `abs` and a change
@@ -184,7 +226,7 @@ The proofs don't rule out a crash. These are only tested:
   They also answer for a range of targets, find the ends of a result's steps, and list the gaps
   between them.
 
-Eleven scripts in test/ reverse random functions. The first eight run each original in Python's own
+Twelve scripts in test/ reverse random functions. The first nine run each original in Python's own
 fractions, mostly on a grid and at, beside and between the ends of every answer. The last three run
 it as it's written.
 
@@ -197,6 +239,7 @@ it as it's written.
 | random_refusals.py | 400 | one step that can't be reversed, which has to be named if it's reached |
 | random_conditions.py | 300 | a step behind tests of other inputs, which is refused only if it's reached |
 | random_steps.py | 300 | rounding of the chosen input, run at the ends of every step near zero |
+| random_tables.py | 300 | tables, with keys from constants, other inputs and the chosen input |
 | random_settings.py | 100 | an input that's fixed at any text, in quotes |
 | random_decimals.py | 300 | `//` and `%` on a mix of ints and Decimals |
 | random_decimal_inputs.py | 400 | the same on inputs and defaults, with ties in `min` and `max`, and `//` on the chosen input |

@@ -200,7 +200,8 @@ def test_digits_from_another_input_are_refused_until_it_is_set():
     assert not pathlib.Path("reverse.py").exists()
     back = load(run(source, "hours", "wh", "--set", "places=1").stdout)
     same(back.wh_for(10), [back.Range(at_least=3980, at_most=4020)])
-    assert "`2 ** a`: the exponent depends on another input" in run("def f(x, a): return round(x, 2 ** a)", "f", "x").stderr
+    power = run("def f(x, a): return round(x, 2 ** a)", "f", "x")
+    assert "`2 ** a`: the exponent depends on another input" in power.stderr
 
 
 for name, test in list(globals().items()):

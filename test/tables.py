@@ -6,12 +6,7 @@ from decimal import Decimal
 
 from harness import load, reverse, run, same, type_error
 
-HOURS = """DOD = {"lfp": 0.9, "lead": 0.5}
-MAX_HOURS = {"lfp": 72, "lead": 24}
-
-def hours(wh, chem="lfp", load=400):
-    return min(max(wh, 0) * DOD[chem] / load, MAX_HOURS[chem])
-"""
+HOURS = (pathlib.Path(__file__).parent / "../examples/chemistry.py").read_text()
 
 
 def refusal(source, *arguments):
@@ -30,7 +25,9 @@ def test_a_key_may_be_set():
 
 def test_a_key_stays_a_parameter():
     result = run(HOURS, "hours", "wh")
-    assert "depending on chem" in result.stderr
+    same(result.stderr, "No value of wh gives:\n  target > 72\n"
+                        "Other targets may be out of reach, depending on chem, load.\n"
+                        "unreachable_targets() lists them all.\n")
     back = load(result.stdout)
     same(back.wh_for(9), [4000])
     same(back.wh_for(24, chem="lead"), [back.Range(at_least=19200)])
@@ -94,13 +91,24 @@ def test_arithmetic_on_a_missing_key_is_refused():
 
 
 def test_a_key_may_come_from_the_chosen_input():
-    source = "import math\n\nKITS = {1: 2500, 2: 4600, 3: 6500}\n\ndef price(wh):\n    return KITS[math.ceil(wh / 4800)]\n"
-    result = run(source, "price", "wh")
+    result = run("""import math
+
+KITS = {1: 2500, 2: 4600, 3: 6500}
+
+def price(wh):
+    return KITS[math.ceil(wh / 4800)]
+""", "price", "wh")
     same(result.stderr, "No value of wh gives:\n  target < 2500\n  2500 < target < 4600\n"
                         "  4600 < target < 6500\n  target > 6500\n")
     back = load(result.stdout)
     same(back.wh_for(4600), [back.Range(above=4800, at_most=9600)])
     same(back.wh_for(back.Range()), [back.Range(above=0, at_most=14400)])
+
+
+def test_a_key_is_rounded_as_the_call_says():
+    back = reverse("T = {-1: 5, 0: 6}\ndef f(x, size): return T[x // size]")
+    same(back.x_for(6, 10), [back.Range(at_least=0, below=10)])
+    same(back.x_for(6, Decimal(10)), [back.Range(above=-10, below=10)])
 
 
 def test_a_default_may_be_looked_up():
