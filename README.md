@@ -169,62 +169,63 @@ it's looked up again. So `--set` the inputs that you know.
 
 ## What's proved, and what's tested
 
-The command reads the script, follows its branches, solves each one, and writes Python. Its own
-solving is proved, and so are the main steps of following. The rest is tested, so no promise is
-proved all the way from the script to the module.
+The command reads the script, follows each way through the function (a branch), solves each branch
+to make a case of the reverse, and writes the cases as Python. Its own solving is proved, and so are
+the main steps of following. Reading the script and the written Python are only tested, so **no
+promise is proved all the way from the script to the module.**
 
-Proved, whether each other input is a number, text or `None`. The proofs take an infinite input as a
-number of its sign, however large.
-- **Solving gives every answer, and no wrong one.** The cases of the reverse list a value for a
-  target just when some branch gives that target for it, even at the end of a flat stretch. This
-  supposes that a branch's conditions keep it from dividing by zero. If a branch's result is rounded,
-  or a test of a rounded value has to wait for the call, the module finishes the solving. Then all
-  that's proved is that the case hands it the right formula and conditions, and rules out no target
-  that the branch gives.
-- **No case reaches a target that the command finds unreachable,** with or without steps. For a case
-  that the command solves, the ranges that are worked out for `unreachable_targets()` hold just the
-  targets that pass its tests.
-- **Where the command undoes a rounding, a step's ends are exact.** It does that when a rounded value
-  is compared with a constant, unless the call decides how it's rounded. The new condition holds just
-  where the rounded value passes the test, halves included. The ends that the module works out are
-  only tested.
-- **A branch's conditions stay exact.** Adding one, joining it to another, simplifying it or
-  dropping it neither adds a value nor loses one. Nor does learning that an input is a number, is
-  finite or infinite, is true, can be converted, or equals something.
-- **One step does as Python does,** given the right operands. That's proved of `+`, `-`, `*` and `/`,
-  of rounding a value that depends on the chosen input, of a comparison, of a test for truth, and of
-  picking the least or greatest finite number.
+These are proved, whether each other input is a number, text or `None`. The proofs take an infinite
+input as a number of its sign, however large.
+- **Solving gives every answer, and no wrong one,** even at the end of a flat stretch, so long as the
+  branch has ruled out dividing by zero. The ranges that the command works out for
+  `unreachable_targets()` agree with those answers.
+- **A target that the command finds unreachable has no answer in any case,** with or without steps.
+  This leaves out calls on which the reverse raises TypeError. The script itself may reach such a
+  target on one of those, by arithmetic on infinity.
+- **Where the command undoes a rounding, a step's ends are exact,** halves included. It does that
+  when a rounded value is compared with a constant, unless a Decimal input could change the rounding.
+- **A branch's conditions stay exact.** Adding, joining, simplifying or dropping one neither adds a
+  value nor loses one. Nor does learning that an input is a number, is finite or infinite, is true,
+  can be converted, or equals something.
+- **One step does as Python would in exact fractions,** given the right operands. That's proved of
+  `+`, `-`, `*` and `/`, of rounding to a whole number a value that depends on the chosen input, of
+  where a comparison or a test for truth holds, and of picking the least or greatest finite number.
 - **A lookup gives its own key's value,** once the table and the key have been worked out. A key
   that's missing never gets another key's value: `get` gives the fallback or `None`, and `TABLE[key]`
-  gives nothing. `in` is true just where the key is there.
+  gives nothing. `in` tells a key that's there from one that isn't.
 - **One step notes a type error just where it should:** where an operand that has to be a number
   isn't one, where one that has to be finite is infinite, or where a conversion can't read another
-  input. Joining those notes into checks neither adds an error nor loses one.
+  input. Turning those notes into the reverse's checks neither adds an error nor loses one.
 - Arithmetic on fractions, sets of numbers and formulas is exact. That a common divisor leaves no
   remainder, and that no formula is made from itself, is checked on every call.
 - No module is written unless the function was reversed. The only file that's ever written is the
   one that `-o` names, and not until the system has said that it isn't the script that was read.
 
-The proofs don't rule out a crash. These are only tested:
+Some solving has to wait for the call, and the module does it. There, it's proved that the module is
+handed the right formula and conditions, and what it does with them is only tested. That goes for:
+- A rounded result, and any test of a rounded value that the command doesn't undo.
+- The end of a flat stretch, or of the unreachable targets, when another input's sign decides which
+  side it's on. In examples/chemistry.py, `load` might be negative, so the module finds the 19200.
+- Every answer for a `Range` as the target, and the gaps between steps.
+
+The proofs don't rule out a crash, or a run that takes too long. These are only tested too:
 - Reading the script without running it, and what each name means.
-- Taking the steps in order, with the right operands: variables, `if`, `and`, `or`, helper
-  functions, constants, defaults and `--set`.
+- Taking the steps in order, with the right operands: variables, `if`, `and`, `or`, `not`, helper
+  functions, constants, defaults and `--set`. Also turning a comparison, `in` or `not in` into `True`
+  or `False`.
 - Working out a table's keys and values, that the last of equal keys counts, and that a table which
   the script may change is refused.
 - Rounding other values, `round`'s digits, `//`, `%`, powers, which numbers are Decimals, and the
   number that's read from text.
-- Which numbers may be infinite, which steps need finite ones, and `min`, `max`, `abs` and a change
-  of sign on infinity. Also that the module's stand-in for an infinite input gives Python's answers.
+- Which values and keys are infinite, which steps need finite ones, and `min`, `max`, `abs` and a
+  change of sign on infinity. Also that the module gives Python's answers for an infinite input.
 - That a step which can't be reversed is refused, and named with its line. Also that a function
   isn't refused needlessly, as for a step that no input reaches.
-- That a branch rules out a zero divisor before it divides. Also that a case or a check which takes
-  an input for a number, or a finite one, without testing it, only applies after a check that does
-  test it.
-- That the command's list has every unreachable target when no other input is left, or else that it
-  misses only gaps between steps, and says so.
+- That a branch rules out a zero divisor before it divides. Also that the reverse checks that an
+  input is a number, or a finite one, before it uses it as one.
+- Printing the command's list of unreachable targets. Also that the list is complete when no other
+  input is left, or else misses only gaps between steps, and says so.
 - The Python that's written, with its helpers, which sort the answers and join ranges that touch.
-  They also answer for a range of targets, find the ends of a result's steps, and list the gaps
-  between them.
 
 Twelve scripts in test/ reverse random functions. The first nine run each original in Python's own
 fractions, mostly on a grid and at, beside and between the ends of every answer. The last three run
