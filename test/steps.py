@@ -12,6 +12,7 @@ BETWEEN_STEPS = "Targets between steps may be out of reach.\n"
 HOURS = "def hours(wh, load):\n    return round(min(max(wh, 0) / load, 72), 1)\n"
 PRICE = (pathlib.Path(__file__).parent / "../examples/packs.py").read_text()
 POSTAGE = "import math\n\ndef postage(kg):\n    assert kg > 0\n    return round(math.ceil(kg * 2) * 1.25)\n"
+HALF_UP = "from decimal import Decimal, getcontext, ROUND_HALF_UP\n\ngetcontext().rounding = ROUND_HALF_UP\n\n"
 
 
 def too_many(call, *arguments):
@@ -202,6 +203,23 @@ def test_digits_from_another_input_are_refused_until_it_is_set():
     same(back.wh_for(10), [back.Range(at_least=3980, at_most=4020)])
     power = run("def f(x, a): return round(x, 2 ** a)", "f", "x")
     assert "`2 ** a`: the exponent depends on another input" in power.stderr
+
+
+def test_a_decimal_is_not_rounded_to_digits_if_the_script_sets_how():
+    source = HALF_UP + 'def bill(kwh):\n    return round(Decimal(kwh) * Decimal("0.125"), 2)\n'
+    result = run(source, "bill", "kwh", "-o", "reverse.py")
+    same((result.returncode, result.stderr),
+         (1, """backward: script.py:6: can't reverse `round(Decimal(kwh) * Decimal("0.125"), 2)`: """
+             "the value may be a Decimal, and line 3 may set Decimal's rounding\n"))
+    assert not pathlib.Path("reverse.py").exists()
+
+
+def test_other_steps_are_reversed_if_the_script_sets_the_rounding():
+    source = f'import math\n{HALF_UP}def bill(kwh):\n    return min(math.ceil(Decimal(kwh) * Decimal("0.125")), 50)\n'
+    result = run(source, "bill", "kwh")
+    assert "target > 50" in result.stderr
+    back = load(result.stdout)
+    same(back.kwh_for(2), [back.Range(above=8, at_most=16)])
 
 
 for name, test in list(globals().items()):
