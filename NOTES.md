@@ -27,6 +27,7 @@
 11. The ends of a step are exact: an end is included just when my formula gives that step's result
     there.
 12. A key that's missing from a table never gets another key's value.
+13. In a script that sets Decimal's rounding, I get answers that agree with it, or a refusal.
 
 ## Other rules
 - A decimal in the script means what is written, so `0.1` is a tenth, and not the nearest float.
@@ -57,6 +58,9 @@
   come from the script, a default or the call, and whatever is worked out from it is one too, even
   with a float or a Fraction, which Python wouldn't allow. The chosen input and a `--set` number are
   never Decimals.
+- Setting Decimal's rounding counts even if it's to the default, `ROUND_HALF_EVEN`. A `rounding=` that's
+  given to `quantize`, or to a `Context` that's never set, doesn't. If the `round` that would be refused
+  is in a default of the reversed function, that input becomes a required parameter.
 - Of equal numbers, `min` and `max` give the first. But if a Decimal that the script makes can tie
   with a number that may not be one, a quotient that may be negative is refused.
 - Text that the script converts with `float`, `int`, `Fraction` or `Decimal` is the number that it
@@ -77,8 +81,9 @@
 - An input named like something that the module needs, such as `Range` or `math`, gains an underscore.
 - A name from outside the function has to be set just once, by a plain top-level assignment, `def`
   or import. If the script has an `import *`, no such name is trusted, and nor is a function above
-  it. Changes made at run time, as through `globals()`, an attribute or another module, aren't seen.
-  Nor is an error that would stop the script from loading.
+  it. Changes made at run time, as through `globals()`, an attribute or another module, aren't seen,
+  apart from those to Decimal's rounding that README.md lists. Nor is an error that would stop the
+  script from loading.
 - Of equal keys in a table, the last one's value counts, as in Python.
 - The fallback of `get` is worked out even if the key is there, as in Python.
 - What's looked up comes from the script, and so does the `None` that `get` gives. So

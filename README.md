@@ -65,6 +65,18 @@ comes from the script or from `--set cap=inf`, the step is refused.
 If an input is a Decimal, as a default or on a call, `//` and `%` round it toward zero, as the script
 does.
 
+**If any line of the script may set Decimal's rounding,** even one that never runs, `round(value, digits)`
+is refused wherever the value may be a Decimal. That includes a value that's worked out from another
+input, unless you `--set` it. Other steps are reversed as usual, and setting only the precision changes
+nothing. These ways of setting it are seen:
+- Assigning to `.rounding` on anything, as in `getcontext().rounding = ROUND_HALF_UP`. So is a `setattr`
+  that may do that. Neither counts in a script that names none of decimal's contexts or their functions,
+  and imports only from Python's standard library.
+- `localcontext(rounding=...)`, or giving `setcontext` or `localcontext` a context that may have its own
+  rounding, such as `BasicContext` or `Context(rounding=...)`.
+
+A change that's made by another module, by `exec`, or by the code that calls your script isn't seen.
+
 A step that can't be reversed is named, and nothing is written:
 
     $ tmp/main examples/battery.py backup_hours load_watts
@@ -219,6 +231,7 @@ The proofs don't rule out a crash, or a run that takes too long. These are only 
   number that's read from text.
 - Which values and keys are infinite, which steps need finite ones, and `min`, `max`, `abs` and a
   change of sign on infinity. Also that the module gives Python's answers for an infinite input.
+- Finding the lines that may set Decimal's rounding, and refusing `round` for them.
 - That a step which can't be reversed is refused, and named with its line. Also that a function
   isn't refused needlessly, as for a step that no input reaches.
 - That a branch rules out a zero divisor before it divides. Also that the reverse checks that an

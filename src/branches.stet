@@ -1104,6 +1104,11 @@ fn Explorer.builtin(
     :max => return @pick(numbers, :above, region)
     :abs => return @pick([first, first.negated()], :above, region)
     :plus => first
+    :round_to_units
+      if first.kind.may_be_decimal() and @script.rounding_line is some(line) => fail Refusal {
+        site,
+        reason: "the value may be a Decimal, and line {line} may set Decimal's rounding",
+      }
     :round_to_units => Number { ..@rounded(:nearest, first), kind: first.kind }
     :convert(:int) => @rounded(:truncate, first)
     :convert(:decimal) => Number { formula: first.formula, kind: :decimal }

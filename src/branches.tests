@@ -199,6 +199,15 @@ test "a remainder or a power of the chosen input is refused" {
     == "2 ** 0.5: the exponent isn't a whole number between -10000 and 10000"
 }
 
+test "a context may come from a module that isn't Python's own" {
+  before =
+    each("from money import context", "import money.context as context", "from . import context")
+  expect refusal(
+    "return round(Decimal(x), 1)",
+    "from decimal import Decimal\n{before}\ncontext.rounding = 1",
+  ) == "round(Decimal(x), 1): the value may be a Decimal, and line 3 may set Decimal's rounding"
+}
+
 test "text and None are compared as Python does" {
   helper = "def g(y):\n if y > 0: return y"
   expect results("return 9 if g(x) is None else g(x)", helper) == "9 9 9 1 2 3 4"

@@ -24,6 +24,8 @@ pub fn Kind.of_input(name: Str) -> Kind { :follows(Sources { inputs: [name] }) }
 // Whether it's a Decimal, for a number that depends on no input.
 pub fn Kind.is_decimal(self) -> Bool { self is :decimal | :either(true) }
 
+pub fn Kind.may_be_decimal(self) -> Bool { self != Kind.plain() }
+
 // Returns the kind that arithmetic on the two gives.
 pub fn Kind.combined(self, other: Kind) -> Kind {
   match (self, other) {

@@ -7,6 +7,7 @@ import importlib.util
 import inspect
 import re
 import symtable
+import sys
 import types
 import warnings
 from decimal import Decimal
@@ -39,6 +40,10 @@ READING_FUNCTIONS = {"print", "len", "str", "repr", "dict", "list", "tuple", "se
                      "enumerate", "zip", "iter", "json.dump", "json.dumps", "pprint.pprint"}
 READING_SYNTAX = (ast.Compare, ast.BinOp, ast.UnaryOp, ast.If, ast.Assert, ast.For, ast.comprehension, ast.Starred,
                   ast.FormattedValue)
+
+# What the decimal module has that gives a context, which holds the way of rounding, or that puts one to use.
+CONTEXT_SETTERS = {"setcontext", "localcontext"}
+CONTEXT_NAMES = {*CONTEXT_SETTERS, "getcontext", "Context", "DefaultContext", "BasicContext", "ExtendedContext"}
 
 
 class Unsupported(Exception):
@@ -167,6 +172,80 @@ def readings(text):
             yield Reading(conversion, Expr(Site(0, text), converted_text(text, name)))
 
 
+class Contexts:
+    """Finds what a script does with Decimal's contexts. It goes by names alone, whatever scope they're in."""
+
+    def __init__(self, tree):
+        self.nodes = list(ast.walk(tree))
+        self.originals = {node.asname: node.name for node in self.nodes if isinstance(node, ast.alias) and node.asname}
+        self.calls = {node.func: node for node in self.nodes if isinstance(node, ast.Call)}
+        self.assigned = {target: node.value for node in self.nodes if isinstance(node, (ast.Assign, ast.AnnAssign))
+                         for target in targets(node)}
+
+    def first_rounding_line(self):
+        """Returns the first line that may set the rounding, or None."""
+        if not any(map(self.may_give_context, self.nodes)):
+            return None
+        return min((node.lineno for node in self.nodes if self.may_set_rounding(node)), default=None)
+
+    def name(self, node):
+        """Returns the last part of the name that the node reads, as it was before any `import ... as`."""
+        match node:
+            case ast.Name(ctx=ast.Load()):
+                return self.originals.get(node.id, node.id)
+            case ast.Attribute():
+                return node.attr
+        return None
+
+    def may_give_context(self, node):
+        match node:
+            case ast.Import():
+                return any(alias.name.partition(".")[0] not in sys.stdlib_module_names for alias in node.names)
+            case ast.ImportFrom():
+                return node.level > 0 or node.module.partition(".")[0] not in sys.stdlib_module_names
+            case ast.Constant():  # getattr(decimal, "getcontext")
+                return node.value in CONTEXT_NAMES
+        return self.name(node) in CONTEXT_NAMES
+
+    def may_set_rounding(self, node):
+        match node:
+            case ast.Attribute(attr="rounding", ctx=ast.Store()):
+                return True
+            case ast.Call() if self.name(node.func) in ("setattr", "__setattr__"):
+                return not (len(node.args) >= 2 and isinstance(key := node.args[-2], ast.Constant)
+                            and key.value != "rounding")
+        return self.name(node) in CONTEXT_SETTERS and not self.is_plain(self.calls.get(node), set())
+
+    def is_plain(self, node, seen):
+        """Whether this context, or this call that sets one, plainly has no rounding of its own."""
+        match node:
+            case ast.Call(func=ast.Attribute(attr="copy", value=context)):
+                return self.is_plain(context, seen)
+            case ast.Call() if any(keyword.arg in ("rounding", None) for keyword in node.keywords):
+                return False
+            case ast.Call() if self.name(node.func) == "Context":  # Its second parameter is the rounding.
+                return len(node.args) <= 1 and not any(isinstance(each, ast.Starred) for each in node.args)
+            case ast.Call() if self.name(node.func) in ("getcontext", *CONTEXT_SETTERS):
+                given = node.args + [keyword.value for keyword in node.keywords if keyword.arg == "ctx"]
+                return all(self.is_plain(context, seen) for context in given)
+            case ast.Name() if node.id in seen:
+                return True
+            case ast.Name():
+                seen.add(node.id)
+                values = list(self.values_of(node.id))
+                return bool(values) and all(self.is_plain(value, seen) for value in values)
+        return False
+
+    def values_of(self, name):
+        """Yields the value of each variable with this name, or None where that isn't a plain assignment."""
+        for node in self.nodes:
+            match node:
+                case ast.Name(id=bound, ctx=ast.Store()) | ast.arg(arg=bound) if bound == name:
+                    yield self.assigned.get(node)
+                case ast.alias() if (node.asname or node.name) == name:
+                    yield None
+
+
 class Module:
     def __init__(self, text):
         self.tree = ast.parse(text)
@@ -224,7 +303,8 @@ class Module:
                       {name: self.top_level(node) for name, node in self.constants.items()},
                       {name: self.rows(node) for name, node in self.tables.items()},
                       {ascii(node.value): list(readings(node.value)) for node in ast.walk(self.tree)
-                       if isinstance(node, ast.Constant) and isinstance(node.value, str)})
+                       if isinstance(node, ast.Constant) and isinstance(node.value, str)},
+                      Contexts(self.tree).first_rounding_line())
 
     def top_level(self, node):
         return Scope(self, set()).expression(node, 0)
@@ -538,10 +618,14 @@ def arguments_by_name(function, call):
     return given
 
 
+def targets(assignment):
+    return assignment.targets if isinstance(assignment, ast.Assign) else [assignment.target]
+
+
 def assignments(node):
     """Returns each name that an assignment sets, with its value."""
     pairs = []
-    for target in node.targets if isinstance(node, ast.Assign) else [node.target]:
+    for target in targets(node):
         is_parallel = (isinstance(target, ast.Tuple) and isinstance(node.value, ast.Tuple)
                        and len(target.elts) == len(node.value.elts)
                        and not any(isinstance(item, ast.Starred) for item in node.value.elts))

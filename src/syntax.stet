@@ -79,6 +79,7 @@ pub data Script {
   constants: Map<Text, Expr>,
   tables: Map<Text, List<Row>>,
   readings: Map<Text, List<Reading>>,  // by the text, written as Python
+  rounding_line: Int?,                 // the first that may set how a Decimal is rounded to digits
 }
 
 pub fn Script.number_in(self, literal: Str, conversion: Conversion) -> Expr? {

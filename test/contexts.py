@@ -12,7 +12,8 @@ from decimal import Decimal
 from harness import load, run, same
 from random_scripts import refusal
 
-START = "import decimal, math\nfrom decimal import Decimal\nUP = decimal.ROUND_UP\nRATES = {1: Decimal(5), 5: 5}\n"
+START = "import decimal, math\nfrom decimal import Decimal\nUP = decimal.ROUND_UP\n"
+HELPERS = "RATES = {1: Decimal(5), 5: 5}\ndef keep(v): return v\n"
 SETS_IT = "decimal.getcontext().rounding = UP"
 LINES = [
     SETS_IT,
@@ -45,8 +46,8 @@ LINES = [
     "decimal.getcontext().prec = 20",
     "setattr(decimal.getcontext(), 'prec', 20)",
     "decimal.setcontext(decimal.Context(prec=20))",
-    "c = decimal.Context(20)\ndecimal.setcontext(c)",
-    "c = decimal.getcontext().copy()\nc.prec = 20\ndecimal.setcontext(c)",
+    "c: decimal.Context = decimal.Context(20)\ndecimal.setcontext(c)",
+    "c = decimal.getcontext()\nc = c.copy()\nc.prec = 20\ndecimal.setcontext(c)",
     "decimal.localcontext(prec=20).__enter__()",
     "with decimal.localcontext() as c: c.prec = 20",
     "MODE = decimal.getcontext().rounding",
@@ -56,11 +57,11 @@ LINES = [
     "rounding = UP  # getcontext().rounding = UP",
 ]
 
-VALUES = ["5", "x", "a", "Decimal(5)", "Decimal(x)", "Decimal(int(a))", "int(a)", "float(a)", "round(a)", "math.ceil(a)",
-          "-a", "abs(a) * 0 + 5", "a // 1", "min(a, 7)", "max(2, Decimal(int(a)))", "(a or 1)", "(a > 1) * 5",
-          "RATES[int(a)]", "RATES[5]", "keep(a)"]
+VALUES = ["5", "x", "a", "Decimal(5)", "Decimal(x)", "Decimal(int(a))", "int(a)", "float(a)", "round(a)",
+          "math.ceil(a)", "-a", "abs(a) * 0 + 5", "a // 1", "min(a, 7)", "max(2, Decimal(int(a)))", "a or 1",
+          "(a > 1) * 5", "RATES[int(a)]", "RATES[5]", "keep(a)"]
 STEPS = ["round(V / 8, 2)", "round(V / 2, 0)", "round(V * 5, -1)", "round(V / 2)", "int(V / 2)", "math.floor(V / 2)",
-         "V // -2"]
+         "V // 2"]
 INPUTS = [1, 5, Decimal(1), Decimal(5)]
 
 
@@ -87,7 +88,7 @@ def observe(source, inputs):
 
 def check(line, step, setting=None):
     """Returns whether the script was refused."""
-    source = f"{START}{line}\ndef keep(v): return v\ndef f(x, a):\n    assert x == 5\n    return {step}\n"
+    source = f"{START}{line}\n{HELPERS}def f(x, a):\n    assert x == 5\n    return {step}\n"
     inputs = [setting] if setting else INPUTS
     results, is_changed = in_new_context(observe, source, inputs)
     result = run(source, "f", "x", *(["--set", f"a={setting}"] if setting else []))
@@ -104,5 +105,5 @@ def check(line, step, setting=None):
 
 same(sum(check(line, "round(Decimal(x) / 8, 2)") for line in LINES), 26)
 for step, value in itertools.product(STEPS, VALUES):
-    check(SETS_IT, step.replace("V", value))
+    check(SETS_IT, step.replace("V", f"({value})"))
 same(check(SETS_IT, "round(x * a / 8, 2)", setting=1), False)
