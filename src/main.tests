@@ -11,6 +11,9 @@ const script = """
   def cost(units, price):
       return units * price
 
+  def price(kwh, member=False):
+      return kwh * 0.8 if member else kwh
+
   """
 
 fn with_tool(scene: fn()) {
@@ -64,7 +67,7 @@ test "a mistake in the command is explained" with scenarios {
     expect run_command("bad.py f x")
       == failure(2, "bad.py isn't valid Python: line 1: invalid syntax")
     expect run_command("s.py f x")
-      == failure(2, "the script has no function named f (it has hours, area, cost)")
+      == failure(2, "the script has no function named f (it has hours, area, cost, price)")
     expect run_command("s.py hours x") == failure(2, "hours has no input named x (it has battery)")
     expect run_command("s.py hours").exit_code == 2
   })
@@ -83,5 +86,13 @@ test "a mistake in --set is explained" with scenarios {
     expect run_command("{set} price=1e100000")
       == failure(2, "price can't be set to 1e100000: its exponent is too large")
     expect run_command("{set} price").stderr.contains("needs a name and a value")
+  })
+}
+
+test "false in --set is a mistake, and isn't taken for text" with scenarios {
+  with_tool(() => {
+    expect run_command("s.py price kwh --set member=false -o out.py")
+      == failure(2, `member can't be set to false: write False, or '"false"' if it's text`)
+    expect read_file("out.py") is none
   })
 }
