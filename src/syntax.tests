@@ -94,3 +94,30 @@ test "a value from the command line keeps a quote mark that has no partner" {
 
   expect Syntax.parse_value(value).form == :literal(text)
 }
+
+test "True, False or None in any letter case is never text, unless it's in quotes" {
+  (word, meaning) =
+    each(("True", number(1, 1)), ("False", number(0, 1)), ("None", Form.literal("None")))
+  capitals = each(0..(1 << word.size))
+  var spelled = ""
+  for at in 0..word.size {
+    letter = word[at..at + 1]
+    spelled.add(if (capitals >> at) & 1 == 1 { letter.upper_ascii() } else { letter.lower_ascii() })
+  }
+
+  form = Syntax.parse_value(spelled).form
+  if spelled == word {
+    expect form == meaning
+  } else {
+    expect form is :unsupported(advice)
+      and advice.contains(word)
+      and advice.contains("\"{spelled}\"")
+  }
+
+  expect Syntax.parse_value("\"{spelled}\"").form == :literal("'{spelled}'")
+}
+
+test "any other word from the command line is text" {
+  word = each("no", "off", "null", "falsey", "nonet", "untrue", "t")
+  expect Syntax.parse_value(word).form == :literal("'{word}'")
+}
