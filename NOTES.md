@@ -75,8 +75,9 @@
   `a * -1` is arithmetic.
 - Only the spellings in README.md are infinity in a script. Another, such as `Decimal("Infinity")`,
   is refused in a step, and makes a default a required parameter.
-- A `--set` value that isn't a number, `inf`, `-inf`, `True`, `False` or `None` is text. So is
-  whatever is between two of the same quote mark, just as it stands, with no escapes.
+- A `--set` value that isn't a number, `inf`, `-inf`, `True`, `False` or `None` is text, unless it's
+  one of the last three in another letter case. Whatever is between two of the same quote mark is text,
+  just as it stands, with no escapes.
 - A default that can't be worked out from the script becomes a required parameter.
 - An input named like something that the module needs, such as `Range` or `math`, gains an underscore.
 - A name from outside the function has to be set just once, by a plain top-level assignment, `def`

@@ -49,6 +49,9 @@ To fix an input at text that looks like something else, put it in quotes, and ke
 removing them: `--set zone='"1"'` is the text `1`, and `--set zone=1` is the number. The same goes for
 `'"None"'` and `'"inf"'`.
 
+Spell `True`, `False` and `None` as Python does. In any other letter case, such as `--set member=false`,
+they're a bad command line. **Other words are text, so `no` and `off` count as true.**
+
 On any call, each other input may be a number, text or `None`, so an optional `cap=None` or a coupon
 code works as it does in the script. If some value of the chosen input would make the script do
 arithmetic on text or `None`, or put it in order, all three functions raise TypeError:

@@ -77,6 +77,8 @@ def value_form(text):
         return Form.literal(ascii(text[1:-1]))
     if text in INFINITIES:
         return INFINITIES[text]
+    if text.capitalize() in ("True", "False", "None") and text != text.capitalize():
+        return Form.unsupported(f"""write {text.capitalize()}, or '"{text}"' if it's text""")
     try:
         return written_number({"True": "1", "False": "0"}.get(text, text))
     except TooLarge as reason:

@@ -92,7 +92,8 @@ pub port Syntax {
   parse(source: [u8]) readonly -> Script fails InvalidPython
 
   // Reads a value from the command line: a number such as 0.9 or 2/3, inf, -inf, True, False, None
-  // or text, which may be in quotes. A number that's too large is `unsupported`.
+  // or text, which may be in quotes. A number that's too large is `unsupported`, and so is a word
+  // such as `false`, which would be true as text.
   parse_value(text: Str) readonly -> Expr
 
   // Returns what each conversion reads from text or None that's written as Python.
