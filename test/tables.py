@@ -154,6 +154,16 @@ def bill(kwh, zone, period):
          "4: can't reverse `RATES[zone][period]`: it looks in a list or a table that's inside another")
 
 
+def test_the_chosen_input_is_not_looked_up_among_text():
+    same(refusal(HOURS, "hours", "chem", "--set", "wh=4000", "--set", "load=400"),
+         "7: can't reverse `DOD[chem]`: it tests chem against text, but the chosen input has to be a number")
+
+
+def test_the_chosen_input_is_not_compared_with_text():
+    same(refusal('def hours(chem):\n    if chem == "lfp":\n        return 9\n    return 5', "hours", "chem"),
+         """2: can't reverse `chem == "lfp"`: it tests chem against text, but the chosen input has to be a number""")
+
+
 for name, test in list(globals().items()):
     if name.startswith("test_"):
         test()
