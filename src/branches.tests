@@ -445,3 +445,64 @@ test "a table may have two names, and is changed through either" {
 }
 
 expect refusal("return T[1]", `T, U = both = {1: 1}, {}`).starts_with("T[1]: it isn't linear")
+
+const texts = """
+  WORD = 'lfp'
+  WORDS = \{1: 2, None: 3, WORD: 4}
+  NAMES = \{1: 'lfp'}
+  NUMBERS = \{1: 2, None: 3}
+  def keep(v): return v
+  def name(v='lfp'): return v
+  """
+
+// Puts the value in place of V in the step. The input `fixed` is set to text, and `free` isn't set.
+fn text_refusal(step: Str, value: Str) -> Refusal? {
+  script = Syntax.parse(
+    "{texts}\ndef f(x, fixed, free='lfp'):\n y = x\n return {step.replace("V", "({value})")}"
+  )
+
+  _ = explore(script, script.functions["f"], "x", Map.of_pairs([
+    ("fixed", :literal("'lfp'")),
+  ])) catch e {
+    return e
+  }
+
+  none
+}
+
+test "the chosen input is never tested against the script's text, however the two get there" {
+  value = each("x", "y", "keep(x)", "x or 1", "1 if free else x", "min([x])", "NUMBERS.get(0, x)")
+  text = each("'lfp'", "''", "WORD", "NAMES[1]", "name()", "fixed", "(free or 'lfp')")
+  step = each("V == T", "T != V", "V < T", "T >= V", "0 < V == T").replace("T", text)
+  expect text_refusal(step, value) is some(Refusal { site, reason })
+    and site.excerpt == step.replace("V", "({value})")
+    and reason == "it tests x against text, but the chosen input has to be a number"
+}
+
+test "the chosen input is never looked up among text" {
+  value = each("x", "y", "keep(x)", "x or 1", "1 if free else x", "min([x])", "NUMBERS.get(0, x)")
+  step = each(
+    "WORDS[V]",
+    "WORDS.get(V)",
+    "WORDS.get(V, 0)",
+    "V in WORDS",
+    "V not in WORDS",
+    "V in (1, 'lfp')",
+    "V not in ['lfp']",
+  )
+
+  expect text_refusal(step, value) is some(Refusal { site, reason })
+    and site.excerpt == step.replace("V", "({value})")
+    and reason == "it tests x against text, but the chosen input has to be a number"
+}
+
+test "a number that's worked out from the chosen input may be tested against text" {
+  value = each("x + 0", "1 * x", "--x", "+x", "abs(x)", "min(x, 5)", "float(x)", "int(x)", "x > 0")
+  expect text_refusal(each("V == 'lfp'", "fixed != V", "WORDS[V]", "V in WORDS"), value) is none
+}
+
+test "the chosen input may be tested against None or another input" {
+  step =
+    each("V is None", "V in (1, None)", "V == free", "NUMBERS[V]", "NAMES[V]", "WORDS.get(1, V)")
+  expect text_refusal(step, "x") is none
+}
