@@ -33,6 +33,10 @@
 - A decimal in the script means what is written, so `0.1` is a tenth, and not the nearest float.
 - The chosen input may be any fraction that the script accepts, even a negative one, but never
   infinity. An annotation such as `int` is ignored.
+- The chosen input is still itself, and so can't be tested against text, after it's passed through a
+  variable, a helper, `and`, `or` or a choice. After any step that needs a number, even `+x`, `float(x)`
+  or `min(x, 5)`, it's just a number, which equals no text. It may be tested against `None`, and against
+  an input that isn't fixed, even one whose default is text.
 - Dividing by the chosen input is refused.
 - So are digits of `round` that depend on another input. The message says that `--set` can fix it.
 - Two values are the same rounded value if they round the same formula in the same way. So `x // 2`

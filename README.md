@@ -160,6 +160,10 @@ a constant may be. `DOD[key]`, `DOD.get(key)`, `DOD.get(key, fallback)`, `key in
 `key not in DOD` all work. The key may come from any input, even the chosen one, as in
 `KITS[math.ceil(wh / 4800)]`. Keys match as `==` does, so 48.0 finds 48, and `"48"` doesn't.
 
+**The chosen input has to be a number.** So `DOD[chem]` is refused if you choose `chem`, as is any lookup
+of the chosen input itself in a table that has a text key. So is a test of it against text from the
+script or `--set`, such as `chem == "lfp"`.
+
 Lists, and tables inside tables, are refused. So is a table that the script may change, or that it
 hands to other code.
 

@@ -44,7 +44,13 @@ pub data Refusal { site: Site, reason: Text }
 type Value = number(Number) | literal(Text) | input(Text)
 type Locals = Map<Text, Value>
 
-data Number { formula: Linear, kind: Kind = Kind.plain(), extent: Extent = :finite }
+data Number {
+  formula: Linear,
+  kind: Kind = Kind.plain(),
+  extent: Extent = :finite,
+  // It's that input itself, and no step has needed it to be a number.
+  is_chosen_input: Bool = false,
+}
 
 type Extent =
   | finite
@@ -82,6 +88,9 @@ spec fn Value.infinity(self, inputs: Inputs) -> Int {
 fn Value.own_infinity(self) -> Sign? {
   if self is :number(Number { extent: :infinity(sign), .. }) { sign } else { none }
 }
+
+// Whether it's text from the script or --set.
+fn Value.is_own_text(self) -> Bool { self is :literal(text) and text != "None" }
 
 spec fn Value.meets(self, need: Need, inputs: Inputs) -> Bool {
   match self {
@@ -196,7 +205,7 @@ fn Explorer.explore(edit self, function: Function, fixed: Map<Text, Constant>) -
     locals[name] = if fixed.get(name) is some(constant) {
       constant.as_value()
     } else if name == @unknown {
-      :number(Number { formula: Linear.unknown() })
+      :number(Number { formula: Linear.unknown(), is_chosen_input: true })
     } else {
       _ = @atoms.known(:input(name))  // Formulas list the inputs in this order.
       @inputs.push(name)
@@ -318,7 +327,7 @@ fn Explorer.as_numbers(
           rest = try @checked(site, name, need, rest)
         }
 
-        operands.push(number)
+        operands.push(Number { ..number, is_chosen_input: false })
       }
       :input(name) => {
         rest = try @checked(site, name, need, rest)
@@ -526,6 +535,7 @@ fn Explorer.evaluate(
     :call(name, arguments) => @call(expr.site, name, arguments, locals, region)
     :lookup(name, lookup, arguments) => @evaluate_all(arguments, locals, region).flat_map(each => {
       entries = @entries(expr.site, name, each.region) else return []
+      for entry in entries { @check_text(expr.site, each.value[0], entry.key) }
       @look_up(entries, lookup, each.value, each.region)
     })
     :unsupported(reason) => fail Refusal { site: expr.site, reason }
@@ -869,6 +879,17 @@ fn Explorer.check_mixing(self, site: Site, values: [Value]) fails Refusal {
   }
 }
 
+// Refuses a step that tests the chosen input against text. No number equals text, so the reverse
+// would say that nothing gives the results that text does.
+fn Explorer.check_text(self, site: Site, value: Value, other: Value) fails Refusal {
+  if value is :number(Number { is_chosen_input: true, .. }) and other.is_own_text() {
+    fail Refusal {
+      site,
+      reason: "it tests {@unknown} against text, but the chosen input has to be a number",
+    }
+  }
+}
+
 // A chain such as `0 < x < 10` stops at its first false link.
 fn Explorer.comparison(
   edit self,
@@ -935,6 +956,8 @@ fn Explorer.compare(
   }
 
   @check_mixing(site, [left, right])
+  @check_text(site, left, right)
+  @check_text(site, right, left)
   if relation == :equal { return @equality(region, left, right) }
   if relation == :unequal { return @equality(region, left, right).swapped() }
   operands = @as_numbers(site, [left, right], :number, region) else return Split {}

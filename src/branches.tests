@@ -304,21 +304,22 @@ test "a power is refused at the step that takes it past the limit" (steps: List<
   expect refused == line
 }
 
+// The chosen input itself can't be looked up in a table that has a text key, but `+x` can.
 const table_t = `T = {-1: 5, 1.0: 6, '2': 7, None: 8, 1 + 2: 9}`
 
-expect results("return T[x]", table_t) == "- 5 - 6 - 9 -"
+expect results("return T[+x]", table_t) == "- 5 - 6 - 9 -"
 expect results("return T[x // 2]", table_t) == "5 5 - - 6 6 -"
 expect results("return T['2' if x < 0 else None if x < 2 else 2]", table_t) == "7 7 8 8 - - -"
 expect results("return T[x]", `T = {}`) == "- - - - - - -"
 
-expect results("return T.get(x)", table_t) == "- 5 - 6 - 9 -"
-expect results("return T.get(x) is None", table_t) == "1 0 1 0 1 0 1"
-expect results("return T.get(x, 2 * x)", table_t) == "-4 5 0 6 4 9 8"
-expect results("return (x in T) + 2 * (x + 2 not in T)", table_t) == "2 1 2 1 2 3 2"
+expect results("return T.get(+x)", table_t) == "- 5 - 6 - 9 -"
+expect results("return T.get(+x) is None", table_t) == "1 0 1 0 1 0 1"
+expect results("return T.get(+x, 2 * x)", table_t) == "-4 5 0 6 4 9 8"
+expect results("return (+x in T) + 2 * (x + 2 not in T)", table_t) == "2 1 2 1 2 3 2"
 expect results("return T.get(x, 3) + (x in T)", `T = {}`) == "3 3 3 3 3 3 3"
 
 // The fallback is worked out even if it isn't needed.
-expect results("return T.get(1, T[x])", table_t) == "- 6 - 6 - 6 -"
+expect results("return T.get(1, T[+x])", table_t) == "- 6 - 6 - 6 -"
 expect refusal("return T.get(1, x * x)", table_t) == "x * x: both factors depend on x"
 
 test "get takes a key and a fallback, by position" {
@@ -327,7 +328,7 @@ test "get takes a key and a fallback, by position" {
 }
 
 test "a key that has been found is never missing, or another key" {
-  key = each("k", "x", "int(k)", "round(x)")
+  key = each("k", "+x", "int(k)", "round(x)")
   source = "{table_t}\ndef f(x, k):\n if {key} in T: return T.get({key}) + T[{key}]"
   expect explore_source(source).branches.size == if key == "k" { 5 } else { 3 }
 }
@@ -471,7 +472,7 @@ fn text_refusal(step: Str, value: Str) -> Refusal? {
 }
 
 test "the chosen input is never tested against the script's text, however the two get there" {
-  value = each("x", "y", "keep(x)", "x or 1", "1 if free else x", "min([x])", "NUMBERS.get(0, x)")
+  value = each("x", "y", "keep(x)", "x or 1", "y if free else x", "min([x])", "NUMBERS.get(0, x)")
   text = each("'lfp'", "''", "WORD", "NAMES[1]", "name()", "fixed", "(free or 'lfp')")
   step = each("V == T", "T != V", "V < T", "T >= V", "0 < V == T").replace("T", text)
   expect text_refusal(step, value) is some(Refusal { site, reason })
@@ -480,7 +481,7 @@ test "the chosen input is never tested against the script's text, however the tw
 }
 
 test "the chosen input is never looked up among text" {
-  value = each("x", "y", "keep(x)", "x or 1", "1 if free else x", "min([x])", "NUMBERS.get(0, x)")
+  value = each("x", "y", "keep(x)", "x or 1", "y if free else x", "min([x])", "NUMBERS.get(0, x)")
   step = each(
     "WORDS[V]",
     "WORDS.get(V)",

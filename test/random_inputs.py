@@ -140,7 +140,16 @@ class Watched:
     def __ge__(self, other): return self.compare(operator.ge, other)
 
 
-def every_way():
+class Wary(Watched):
+    """An x that can't even be tested for equality with text, though what's worked out from it can."""
+
+    def compare(self, relation, other):
+        if isinstance(other, str):
+            raise TypeError
+        return super().compare(relation, other)
+
+
+def every_way(kind=Watched):
     """Yields x at, between and beyond the turns, until running the original on them finds no new ones."""
     turns, tried = {Fraction(0)}, set()
     while True:
@@ -149,14 +158,14 @@ def every_way():
         if tried.issuperset(points):
             return
         for x in set(points) - tried:
-            yield Watched(x, Fraction(1), x, turns)
+            yield kind(x, Fraction(1), x, turns)
             tried.add(x)
 
 
-def lines_that_raise(error_type, forward, others, tolerated=()):
+def lines_that_raise(error_type, forward, others, tolerated=(), kind=Watched):
     """Returns each line of the script at which some x causes this error."""
     lines = set()
-    for x in every_way():
+    for x in every_way(kind):
         try:
             forward(x, others)
         except error_type as error:

@@ -14,7 +14,7 @@ import sys
 from harness import run
 from random_formulas import original
 from random_inputs import CONVERSIONS, lines_that_raise
-from random_scripts import MISUSE, Choices, ScriptAuthor, check_misuse, check_reversed, loadable, refusal
+from random_scripts import MISUSE, TESTS_TEXT, Choices, ScriptAuthor, check_misuse, check_reversed, loadable, refusal
 
 NOT_LINEAR = "it isn't linear arithmetic, a comparison, a cap or a minimum"
 NOT_A_STATEMENT = "it isn't an assignment, if, return, raise or assert"
@@ -67,7 +67,7 @@ PLACES = [(lines, "") for lines in (
     "y = STEP", "y += (STEP)", "unused = STEP", "return STEP", "assert STEP", "return 0 * (STEP)",
     "if (STEP) > 1: return V", "if C: return V\n    elif STEP: y = K", "y = (V if C else STEP)", "y = (C and (STEP))",
     "y = (C or (STEP))", "if V R K R (STEP): y = K", "y = max(\n    V,  # größe\n\n    STEP)",
-    "y = ('größe' != y) + (STEP)", "y = V + \\\n    (STEP)",
+    "y = ('größe' != 0) + (STEP)", "y = V + \\\n    (STEP)",
 )] + [
     ("y = inner(w, y)", "def inner(w, y):\n    if y > 1: return y\n    return STEP\n"),
     ("y = outer(w)", "def outer(v):\n    return 1 + inner(w=v)\ndef inner(w):\n    unused = STEP\n    return w\n"),
@@ -129,8 +129,8 @@ def check(rng):
 
         assert out.read_text() == "as it was"
         named = refusal(result, source)
-        if named[2] == MISUSE:
-            check_misuse(named[0], forward, choices, tolerated=Reached)
+        if named[2] in (MISUSE, TESTS_TEXT):
+            check_misuse(named[0], named[2], forward, choices.free, tolerated=Reached)
             return "misused"
 
         assert named == (line, excerpt, reason), f"line {line} has {step}, but the command said {result.stderr}"

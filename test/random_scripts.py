@@ -13,12 +13,13 @@ from fractions import Fraction
 
 from harness import load, run
 from random_formulas import NO_RESULT, NUMBERS, Word, original
-from random_inputs import CONVERSIONS, IMPORTS, VALUES, AnyInputAuthor, check_any, lines_that_raise
+from random_inputs import CONVERSIONS, IMPORTS, VALUES, AnyInputAuthor, Wary, Watched, check_any, lines_that_raise
 
 SETTINGS = {**{text: Fraction(text) for text in [*NUMBERS, "2/3", "1e1"]},
             "True": Fraction(1), "False": Fraction(0), "None": None, "red": Word("red"), "": Word("")}
 UNKNOWN_DEFAULT = "len('ab')"
 MISUSE = "it uses text or None as a number"
+TESTS_TEXT = "it tests x against text, but the chosen input has to be a number"
 
 
 class ScriptAuthor(AnyInputAuthor):
@@ -152,9 +153,10 @@ def refusal(result, source):
     return int(line), step, reason
 
 
-def check_misuse(line, forward, choices, tolerated=()):
+def check_misuse(line, reason, forward, free, tolerated=()):
     """With other inputs left, a misuse may be refused on a path that can't really happen."""
-    assert choices.free or line in lines_that_raise(TypeError, forward, {}, tolerated), f"line {line} misuses nothing"
+    kind = Wary if reason == TESTS_TEXT else Watched
+    assert free or line in lines_that_raise(TypeError, forward, {}, tolerated, kind), f"line {line} misuses nothing"
 
 
 def main(count=300, first_seed=0):
@@ -169,8 +171,8 @@ def main(count=300, first_seed=0):
                 check_reversed(result, choices.applied(forward), choices)
             else:
                 line, _, reason = refusal(result, source)
-                assert reason == MISUSE, result.stderr
-                check_misuse(line, choices.applied(forward), choices)
+                assert reason in (MISUSE, TESTS_TEXT), result.stderr
+                check_misuse(line, reason, choices.applied(forward), choices.free)
                 refused += 1
         except Exception:
             print(f"seed {seed}, with {choices.options}:\n{source}")

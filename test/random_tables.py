@@ -15,8 +15,8 @@ from fractions import Fraction
 from harness import load, run
 from random_formulas import NUMBERS, Word
 from random_infinities import INFINITY, check_call, with_infinite, with_real_infinities
-from random_inputs import IMPORTS, REACH, AnyInputAuthor, lines_that_raise
-from random_scripts import refusal
+from random_inputs import IMPORTS, REACH, AnyInputAuthor
+from random_scripts import MISUSE, TESTS_TEXT, check_misuse, refusal
 
 KEYS = ["0", "1", "1.0", "True", "2", "1 + 1", "-1", "0.5", "Decimal('0.5')", "'red'", '"red"', "'blue'", "'1'", "''",
         "None", "math.inf", "-math.inf"]
@@ -24,7 +24,7 @@ U_VALUES = ["0", "1", "2", "-1.5", "C0", "None", "'red'", "'1'", "math.inf"]
 SETTINGS = {"1": Fraction(1), "0.5": Fraction(1, 2), "7": Fraction(7), "'1'": Word("1"), "red": Word("red"),
             "green": Word("green"), "None": None, "inf": INFINITY}
 VALUES = [*SETTINGS.values(), *map(Fraction, [0, 1, 2, -1]), Word("blue"), Word(""), -INFINITY]
-MISUSES = ["it uses text or None as a number", "it does arithmetic on infinity"]
+MISUSES = [MISUSE, TESTS_TEXT, "it does arithmetic on infinity"]
 
 
 class Table:
@@ -37,7 +37,7 @@ class Table:
         return [fallback, *(value for each, value in self.rows if key == each)][-1]
 
     def __contains__(self, key):
-        return any(key == each for each, _ in self.rows)
+        return any([key == each for each, _ in self.rows])
 
     def __getitem__(self, key):
         if key not in self:
@@ -54,7 +54,7 @@ class TableAuthor(AnyInputAuthor):
 
     def key(self, depth):
         if depth > 0 and self.rng.random() < 0.3:
-            return self.fill(depth, "V", "V", "math.floor(x)", "round(x / 2)", "K", f"U.get({self.key(0)})")
+            return self.fill(depth, "V", "(V + 0)", "math.floor(x)", "round(x / 2)", "K", f"U.get({self.key(0)})")
         return self.rng.choice([*self.others * 15, *KEYS])
 
     def known(self, depth):
@@ -101,7 +101,7 @@ def check_script(rng, source, settings):
     if result.returncode == 1:
         line, _, reason = refusal(result, source)
         assert reason in MISUSES, reason
-        assert free or line in lines_that_raise(TypeError, forward, {}), f"line {line} misuses nothing"
+        check_misuse(line, reason, forward, free)
         yield "refused"
         return
 
