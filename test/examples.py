@@ -451,6 +451,35 @@ def test_arithmetic_on_an_infinity_from_the_script_or_a_setting_is_refused():
         same((back.x_for(3, 2), type_error(back.x_for, 3, cap)), ([6], "can't do arithmetic on infinity"))
 
 
+def test_a_target_that_the_script_reaches_by_arithmetic_on_its_infinity_is_not_ruled_out():
+    result = run("""import math
+
+MAX_HOURS = {"lfp": math.inf, "lead": 24}
+
+def hours(wh, chem="lfp"):
+    return min(wh / 400, MAX_HOURS[chem] - 2)
+""", "hours", "wh")
+    same(result.stderr, "Some targets may be out of reach, depending on chem.\nunreachable_targets() lists them all.\n")
+    back = load(result.stdout)
+    same(back.__doc__, f"The reverse of hours() for wh, written by backward.\n\n{result.stderr}")
+    same(back.wh_for(22, chem="lead"), [back.Range(at_least=8800)])
+    same(back.unreachable_targets(chem="lead"), [back.Range(above=22)])
+    same(type_error(back.wh_for, 100), "can't do arithmetic on infinity")
+
+
+def test_a_target_that_the_script_reaches_by_putting_its_text_in_order_is_not_ruled_out():
+    result = run("""def bill(kwh, plan="pro", start="2024-06-01"):
+    if plan == "pro" and start < "2025-01-01":
+        return kwh
+    return min(kwh, 10)
+""", "bill", "kwh")
+    same(result.stderr,
+         "Some targets may be out of reach, depending on plan, start.\nunreachable_targets() lists them all.\n")
+    back = load(result.stdout)
+    same(back.kwh_for(10, plan="basic"), [back.Range(at_least=10)])
+    same(type_error(back.kwh_for, 50), "'2024-06-01' isn't a number")
+
+
 def test_an_infinite_target_and_nan_are_value_errors():
     back = reverse("def f(x, cap): return min(x, cap)")
     for kind in float, Decimal:
