@@ -11,7 +11,9 @@
 2. No answer is lost: a flat stretch comes back as one whole range, with the right ends, and
    separate solutions are all kept.
 3. A target is never called unreachable if some input reaches it, and every unreachable target can
-   be listed. What the command prints holds when the other inputs are infinite, text or `None` too.
+   be listed. What the command prints holds when the other inputs are infinite, text or `None` too,
+   unless the reverse raises TypeError for them. Even then, no target is called unreachable that my
+   script reaches with its own text or infinity.
 4. A step that can't be reversed is named with its line, and no reverse function is written.
 5. My script is only read. It's never run or overwritten.
 6. Whatever values my script accepts for its other inputs, defaults included, the reverse accepts too,
@@ -54,6 +56,12 @@
 - Arithmetic on infinity, text or `None` that comes from the script or from `--set` is refused. But
   if it plainly takes one of those in another input to get there, or a Decimal input's rounding, the
   reverse raises TypeError instead. A default of the reversed function counts as part of the call.
+- The script's own text or infinity includes an input that it has just found to equal one, as after
+  `if cap == math.inf`. It also includes a default that can't be worked out, if that's made from an
+  infinity, as `Decimal("Infinity")` is, or is written as text, as an f-string is.
+- The command keeps its list where Python itself would raise an error, as for `x * None`, `x / "a"` or
+  `round(math.inf)`. It also keeps it where an infinite default plainly can't get to the step, as in
+  `min(x, cap) * 2`.
 - `min([a])` and `max([a])` give `a` as it is, even if it's text or `None`.
 - `None`, empty text and zero are false, and other text is true. Text equals only the same text, so
   `"1"` isn't 1, and `None` equals only `None`.

@@ -80,6 +80,13 @@ nothing. These ways of setting it are seen:
 
 A change that's made by another module, by `exec`, or by the code that calls your script isn't seen.
 
+The command's list of unreachable targets, which is also in the module's description, has only what's
+certain. Python carries on past some of the steps that raise TypeError in the reverse, such as
+`math.inf - 2` and `start < "2025-01-01"`. If the script may do that on infinity or text of its own, from
+a constant, a table, a default or `--set`, the list is empty. **A list doesn't cover a call on which you
+pass other infinity or text to such a step,** or a default that brings those from outside the script.
+With `cap=100` as the default, it says nothing of what `cap - used` leads to if you pass `cap=math.inf`.
+
 A step that can't be reversed is named, and nothing is written:
 
     $ tmp/main examples/battery.py backup_hours load_watts
@@ -199,8 +206,8 @@ input as a number of its sign, however large.
   branch has ruled out dividing by zero. The ranges that the command works out for
   `unreachable_targets()` agree with those answers.
 - **A target that the command finds unreachable has no answer in any case,** with or without steps.
-  This leaves out calls on which the reverse raises TypeError. The script itself may reach such a
-  target on one of those, by arithmetic on infinity.
+  This leaves out calls on which the reverse raises TypeError. Finding whether the script may carry on
+  through one of those, on its own infinity or text, and then listing nothing, is only tested.
 - **Where the command undoes a rounding, a step's ends are exact,** halves included. It does that
   when a rounded value is compared with a constant, unless a Decimal input could change the rounding.
 - **A branch's conditions stay exact.** Adding, joining, simplifying or dropping one neither adds a

@@ -1,5 +1,7 @@
 // Follows every way through a function with its chosen input unknown. Each if, cap and minimum
 // splits the region in two, until the result is one linear formula in each part.
+part carrying_on
+
 import ./algebra { Atoms, Linear }
 import ./arithmetic { Obstacle, max_exponent }
 import ./fraction { Fraction }
@@ -10,8 +12,8 @@ import ./rational { Rational }
 import ./region { Need, Question, Region, is_true_literal }
 import ./rounding { Rounding }
 import ./syntax {
-  Alternative, Arm, Assignment, Builtin, Conversion, Expr, Function, Link, Lookup, Parameter,
-  Script, Site, Statement, Step,
+  Alternative, Arm, Assignment, Builtin, Conversion, Expr, Function, Link, Lookup, Operator,
+  Parameter, Script, Site, Statement, Step,
 }
 
 // In this region, the `return` at this site gives this formula.
@@ -136,11 +138,13 @@ type Explorer {
   atoms: Atoms,
   pass: Pass = :first,
   entered: List<Text> = [],  // The script's definitions that are being worked out.
-  inputs: List<Text> = [],   // The other inputs that aren't fixed.
+  inputs: List<Text> = [],  // The other inputs that aren't fixed.
+  defaults: Map<Text, List<Constant>> = Map(),  // What the default of each of those may be.
   misuses: List<Misuse> = [],
   constants: Map<Text, Value> = Map(),     // Those that have been worked out.
   tables: Map<Text, List<Entry>> = Map(),  // The same.
   rounds_unknown: Bool = false,
+  may_carry_on: Bool = false,
 }
 
 pub data Explored {
@@ -148,6 +152,7 @@ pub data Explored {
   misuses: List<Misuse>,
   atoms: Atoms,
   rounds_unknown: Bool,  // Some step does, even if no branch shows it.
+  may_carry_on: Bool,    // Python may get past a misuse of the script's own infinity or text.
 }
 
 pub type Constant = number(Fraction) | decimal(Fraction) | infinity(Sign) | literal(Text)
@@ -201,7 +206,8 @@ pub fn explore(
 fn Explorer.explore(edit self, function: Function, fixed: Map<Text, Constant>) -> Explored
     fails Refusal {
   var locals: Locals = Map()
-  for Parameter { name, .. } in function.parameters {
+  for parameter in function.parameters {
+    name = parameter.name
     locals[name] = if fixed.get(name) is some(constant) {
       constant.as_value()
     } else if name == @unknown {
@@ -209,6 +215,7 @@ fn Explorer.explore(edit self, function: Function, fixed: Map<Text, Constant>) -
     } else {
       _ = @atoms.known(:input(name))  // Formulas list the inputs in this order.
       @inputs.push(name)
+      @defaults[name] = possible_defaults(@script, parameter)
       :input(name)
     }
   }
@@ -226,6 +233,7 @@ fn Explorer.explore(edit self, function: Function, fixed: Map<Text, Constant>) -
     misuses: replace(edit @misuses, []),
     atoms: @atoms,
     rounds_unknown: @rounds_unknown,
+    may_carry_on: @may_carry_on,
   }
 }
 
@@ -825,6 +833,7 @@ fn Explorer.operate(
   right: Value,
   take region: Region,
 ) -> List<Outcome<Value>> fails Refusal {
+  @note_arithmetic(step.operator, left, right, region)
   operands = @as_numbers(step.site, [left, right], :finite, region) else return []
   (a, b) = (operands.value[0], operands.value[1])
   var kind = a.kind.combined(b.kind)
@@ -960,6 +969,7 @@ fn Explorer.compare(
   @check_text(site, right, left)
   if relation == :equal { return @equality(region, left, right) }
   if relation == :unequal { return @equality(region, left, right).swapped() }
+  @note_order([left, right], region)
   operands = @as_numbers(site, [left, right], :number, region) else return Split {}
   if left.own_infinity() is some(sign) {
     return @ordered(operands.region, left, relation, right, sign)
@@ -1111,6 +1121,9 @@ fn Explorer.builtin(
       and @script.number_in(text, conversion) is some(number) {
     return @evaluate(number, Map(), whole)
   }
+
+  if builtin is :min | :max { @note_order(values, whole) }
+  if builtin is :convert(conversion) { @note_conversion(conversion, values[0], whole) }
 
   need: Need = if builtin is :min | :max | :abs | :plus { :number } else { :finite }
   operands = if builtin is :convert(conversion) and values is [:input(name)] {

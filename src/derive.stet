@@ -58,6 +58,7 @@ pub fn derive(script: Script, request: Request) -> Reversal {
     checks,
     atoms: explored.atoms,
     rounds_unknown: explored.rounds_unknown,
+    may_carry_on: explored.may_carry_on,
   }
 }
 

@@ -173,6 +173,11 @@ pub fn NumberSet.is_everything(self) -> Bool {
   @ranges is [Range { low: none, high: none }]
 }
 
+// Whether the set goes on forever on the side of this sign.
+pub fn NumberSet.is_endless(self, side: Int) -> Bool {
+  @ranges.any(range => (if side > 0 { range.high } else { range.low }) is none)
+}
+
 pub fn NumberSet.has(self, x: Fraction) -> Bool {
   claim result == @holds(x.value())
 

@@ -429,6 +429,35 @@ pub fn Region.rules_out_finite(self, names: [Text], atoms: Atoms) -> Bool {
   false
 }
 
+// Whether the input may be the infinity of this sign. The unknown is finite, so no cap is infinite
+// where `x > cap`, or where `x > limit > cap`.
+pub fn Region.allows_infinity(self, input: Str, sign: Sign, atoms: Atoms) -> Bool {
+  var region = copy self, needed: List<(Text, Sign)> = [(input, sign)], done = 0
+  while done < needed.size {
+    (name, side) = copy needed[done]
+    done += 1
+    region = region.assuming(:is_infinity(name, side), true, atoms) else return false
+    for condition in region.conditions {
+      pull = side * condition.slant(name, atoms)
+      if pull == 0 or condition.allowed.is_endless(pull) { continue }
+
+      // A condition compares two values, so the other has to be as infinite.
+      rival = region.unbounded()
+          .first_where(each => each != name and condition.slant(each, atoms) != 0)
+        else return false
+      needed.push_unique((rival, if pull * condition.slant(rival, atoms) > 0 { -1 } else { 1 }))
+    }
+  }
+
+  true
+}
+
+// Returns the sign of the input's own term in the subject, or 0 if it has none.
+fn Condition.slant(self, input: Str, atoms: Atoms) -> Int {
+  factors = atoms.input(input).offset.terms[0].factors
+  @subject.offset.terms.first_where(term => term.factors == factors)?.coefficient.sign() else 0
+}
+
 // Returns the two regions as one, if they differ only in the answer to one question.
 pub fn Region.joined(self, other: Region) -> Region? {
   claim every inputs: Inputs, x: Rational {

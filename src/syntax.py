@@ -169,9 +169,16 @@ def converted_text(text, name):
 
 
 def readings(text):
-    for name, (conversion, _) in CONVERSIONS.items():
-        with contextlib.suppress(Unsupported):
+    for name, (conversion, convert) in CONVERSIONS.items():
+        try:
             yield Reading(conversion, Expr(Site(0, text), converted_text(text, name)))
+        except Unsupported as reason:
+            if isinstance(reason, TooLarge) or (convert in (float, Decimal) and is_spelled(text, "inf|infinity|nan")):
+                yield Reading(conversion, None)
+
+
+def is_spelled(text, words):
+    return re.fullmatch(rf"\s*[-+]?({words})\s*", text, re.IGNORECASE)
 
 
 class Contexts:
@@ -346,13 +353,41 @@ class Module:
                 raise Unsupported(f"line {self.changes[each]} may change {name}, or hands it to code that may")
 
     def function(self, node):
-        parameters = [Parameter(name, default and self.top_level(default)) for name, default in defaults(node).items()]
+        parameters = [Parameter(name, default and self.top_level(default), self.stand_ins(default) if default else [])
+                      for name, default in defaults(node).items()]
         try:
             self.check_plain(node)
         except Unsupported as reason:
             return Function(parameters, [Statement(self.site(node), Action.unsupported(str(reason)))])
 
         return Function(parameters, self.inside(node).block(node.body, 0))
+
+    def stand_ins(self, default):
+        """Returns both infinities if the default is made from one, and some text if it's written as text."""
+        forms = []
+        if any(map(self.mentions_infinity, self.made_from(default, ast.iter_child_nodes))):
+            forms += INFINITIES.values()
+        if any(map(gives_text, self.made_from(default, text_operands))):
+            forms.append(Form.literal(ascii(self.text(default))))
+        return [Expr(self.site(default), form) for form in forms]
+
+    def made_from(self, root, parts_of):
+        """Returns the node and its parts, with those of each constant, table and function that they name."""
+        definitions = collections.ChainMap(self.constants, self.tables, self.functions)
+        found, pending = set(), [root]
+        while pending:
+            if (node := pending.pop()) not in found:
+                found.add(node)
+                pending += parts_of(node)
+                if isinstance(node, ast.Name) and node.id in definitions:
+                    pending.append(definitions[node.id])
+        return found
+
+    def mentions_infinity(self, node):
+        match node:
+            case ast.Name(id=word) | ast.Attribute(attr=word) | ast.Constant(value=str(word)):
+                return is_spelled(self.imports.get(word, word).rpartition(".")[2], "inf|infinity")
+        return False
 
     def check_plain(self, node):
         if self.binding_counts[node.name] > 1:
@@ -586,6 +621,23 @@ def rounded_to_places(site, value, places):
     scale = combine(Expr(site, Form.number(10, 1)), Operator.to_digits, places)
     whole = Expr(site, Form.builtin(Builtin.round_to_units, [combine(value, Operator.multiply, scale)]))
     return combine(whole, Operator.divide, scale).form
+
+
+def text_operands(node):
+    """Returns the parts of a node that may make it text by being text, as in `a + b` and `a.strip()`."""
+    match node:
+        case ast.BinOp():
+            return [node.left, node.right]
+        case ast.Call(func=ast.Attribute(value=owner)):
+            return [owner]
+    return []
+
+
+def gives_text(node):
+    match node:
+        case ast.Constant(value=str()) | ast.JoinedStr() | ast.Call(func=ast.Name(id="str")):
+            return True
+    return False
 
 
 def check_depth(depth):

@@ -65,14 +65,20 @@ pub type Action =
 pub data Assignment { name: Text, value: Expr }
 pub data Arm { condition: Expr, body: List<Statement> }
 
-pub data Parameter { name: Text, default_value: Expr? }
+pub data Parameter {
+  name: Text,
+  default_value: Expr?,
+  stand_ins: List<Expr>,  // Infinities or text, if the default is written as though it may be one.
+}
+
 pub data Function { parameters: List<Parameter>, body: List<Statement> }
 
 // One `key: value` of a table.
 pub data Row { key: Expr, value: Expr }
 
-// The number that a conversion reads from some text in the script or from --set.
-pub data Reading { conversion: Conversion, number: Expr }
+// The number that a conversion reads from some text in the script or from --set. It's none if
+// it isn't finite, or would take too long to work out.
+pub data Reading { conversion: Conversion, number: Expr? }
 
 pub data Script {
   functions: Map<Text, Function>,
@@ -84,6 +90,11 @@ pub data Script {
 
 pub fn Script.number_in(self, literal: Str, conversion: Conversion) -> Expr? {
   (try @readings.get(literal)).first_where(reading => reading.conversion == conversion)?.number
+}
+
+// Whether the conversion reads this text as something that `number_in` doesn't have, such as "inf".
+pub fn Script.only_python_reads(self, literal: Str, conversion: Conversion) -> Bool {
+  @readings.get(literal)?.has(Reading { conversion, number: none }) else false
 }
 
 pub data InvalidPython { message: Text }

@@ -22,6 +22,7 @@ pub data Reversal {
   checks: List<Check>,
   atoms: Atoms,
   rounds_unknown: Bool,
+  may_carry_on: Bool,  // The script may give any result on a call that the cases leave out.
 }
 
 pub fn write_module(reversal: Reversal) -> Text {
@@ -45,7 +46,12 @@ pub fn write_module(reversal: Reversal) -> Text {
 
 // Lists the unreachable targets for a person to read.
 pub fn reach_report(reversal: Reversal) -> Text {
-  gaps = reverse.never_reached(reversal.cases).ranges
+  gaps: List<Range> = if reversal.may_carry_on {
+    []
+  } else {
+    reverse.never_reached(reversal.cases).ranges
+  }
+
   var lines = gaps.map(range => "  {describe(range)}")
   if not gaps.is_empty() { lines.insert(0, "No value of {reversal.unknown} gives:") }
 

@@ -13,8 +13,8 @@ START = "import math\nfrom decimal import Decimal\nfrom fractions import Fractio
 VALUES = {"math.inf": "inf", "-math.inf": "-inf", "'5%s'": "5%s", "'inf'": "'inf'", "None": "None"}  # And for --set.
 STEPS = ["v - 2", "2 + v", "v * 2", "x * v", "v * 0.5", "1 / v", "v // 2", "v % 2", "2 % v", "v ** 2", "v + v", "v * v",
          "v + b", "b - v", "v - None", "-v", "abs(v) - 1", "v < v", "v >= b", "v > 2", "v < None", "min(v, v)",
-         "max(b, v)", "min(v, 2)", "round(v)", "round(2, v)", "math.ceil(v)", "int(v)", "float(v)", "Decimal(v)",
-         "Fraction(v)"]
+         "max(b, v)", "min(v, 2)", "round(v)", "math.ceil(v)"]
+CONVERSIONS = ["int(v)", "float(v)", "Decimal(v)", "Fraction(v)"]
 
 # The ways for a script's own value to become v: lines above f, f's last parameter, an expression and options.
 SOURCES = [
@@ -62,8 +62,14 @@ def check(above, parameters, lines, calls, options=()):
 
 
 def steps():
-    """Each step meets each value, and the sources take turns."""
-    for (step, value), source in zip(itertools.product(STEPS, VALUES), itertools.cycle(SOURCES)):
+    """Each step meets each value, and the sources take turns.
+
+    Only the call says whether another input's text can be converted, so the command never rules out what follows that.
+    """
+    cases = [*zip(itertools.product(STEPS, VALUES), itertools.cycle(SOURCES)),
+             *zip(itertools.product(CONVERSIONS, VALUES), itertools.cycle(SOURCES[:-1])),
+             *(((step, "math.inf"), SOURCES[-1]) for step in CONVERSIONS)]
+    for (step, value), source in cases:
         above, parameter, own, options = source
         options = [option.replace("SETTING", VALUES[value]) for option in options]
         calls = [{"b": b, **({"a": eval(value)} if options else {})} for b in (2, "b")]
@@ -76,13 +82,15 @@ def other_ways():
         lines = [f"unused = {step}", "if a in (math.inf, -math.inf, '2024', '2024-06'): return x"]
         yield check(HARD_START, f"b=2, a={default}", lines, [{"b": 2}, {"b": "b"}])
 
+    yield check("", "a=0", ["unused = round(2, math.inf)", "return x"], [{}])
+
     # A default only counts where it can get to the step.
     for guard, default in itertools.product(GUARDS, ["math.inf", "-math.inf"]):
         lines = [f"if {guard}:", "    unused = a - 1", f"    if a == {default}: return x"]
         yield check("", f"b=2, a={default}", lines, [{"b": b} for b in (-math.inf, 2, 99, math.inf)])
 
     # The caller brings a value that the script has itself.
-    for value, step in itertools.product(["math.inf", "'ab'"], ["a * 2", "a / 2", "a < a", "int(a)"]):
+    for value, step in itertools.product(["math.inf", "'ab'"], ["a * 2", "a / 2", "a < a", "round(a)"]):
         yield check("", "a=0", [f"if a == {value}:", f"    unused = {step}", "    return x"], [{"a": eval(value)}])
 
 
