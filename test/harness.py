@@ -8,10 +8,10 @@ import types
 TIME_LIMIT = 90  # seconds
 
 
-def run(source, *arguments):
+def run(source, *arguments, time_limit=TIME_LIMIT):
     pathlib.Path("script.py").write_text(source)
     command = [os.environ["PROGRAM"], "script.py", *arguments]
-    return subprocess.run(command, capture_output=True, text=True, timeout=TIME_LIMIT)
+    return subprocess.run(command, capture_output=True, text=True, timeout=time_limit)
 
 
 def load(text):
