@@ -110,6 +110,8 @@
   value is never used, but not if it plainly can't be reached. One that only infinity, text or
   `None` in another input can reach is refused too, and so is one that only a Decimal input's
   rounding can reach, such as `x * x` behind `a // 2 != math.floor(a / 2)`.
+- A way through the function counts toward the limit of 10,000 unless it plainly can't happen. The
+  refusal names every other input that isn't fixed, and offers no `--set` if there's none.
 - Also refused: nesting more than 50 levels deep, an exponent beyond 10,000 either way, steps that
   build up such a power of another input, and a number written with an exponent of six digits or
   more.

@@ -188,10 +188,15 @@ hands to other code.
 - Testing whether another input is true, or equals a number, text, `None` or another input.
 
 Each way through the function gets a case. A thousand tiers at fixed points take a few seconds. If
-the points move with another input, so do eighty, and two hundred take minutes. Each independent
-yes-or-no input doubles the size of the output, and each one that's a key multiplies it by the size
-of its table. A table of a thousand keys takes under a second, or about ten if they're numbers and
-it's looked up again. So `--set` the inputs that you know.
+the points move with another input, as `10 * days` and `20 * days` do, so do eighty, and two hundred
+take minutes. Each independent yes-or-no input doubles the size of the output, and each one that's a
+key multiplies it by the size of its table. A table of a thousand keys takes under a second, or about
+ten if they're numbers and it's looked up again. So `--set` the inputs that you know.
+
+**A function may have at most 10,000 ways through it,** counting those that end in an error. The step
+that goes past that is refused, and the message names the inputs that `--set` can fix. Caps whose
+order the command can't tell double the ways too. So a sum of `min(kwh * (1 - fade) ** year, 5000)` is
+reversed for up to thirteen years, and for more with `--set fade=0.02`.
 
 ## What's proved, and what's tested
 
@@ -245,6 +250,7 @@ The proofs don't rule out a crash, or a run that takes too long. These are only 
   number that's read from text.
 - Which values and keys are infinite, which steps need finite ones, and `min`, `max`, `abs` and a
   change of sign on infinity. Also that the module gives Python's answers for an infinite input.
+- That a function with more than 10,000 ways through it is refused, before they fill memory.
 - Finding the lines that may set Decimal's rounding, and refusing `round` for them.
 - That a step which can't be reversed is refused, and named with its line. Also that a function
   isn't refused needlessly, as for a step that no input reaches.

@@ -20,8 +20,10 @@ pub type Obstacle =
   | free_exponent
   | free_digits
   | either_kind
+  | too_many_ways
 
 pub const max_exponent = 10_000
+pub const max_ways = 10_000  // through one function
 
 pub fn Obstacle.reason(self, unknown: Str) -> Text {
   match self {
@@ -34,6 +36,7 @@ pub fn Obstacle.reason(self, unknown: Str) -> Text {
     :free_exponent => "the exponent depends on another input, which --set can fix"
     :free_digits => "the digits depend on another input, which --set can fix"
     :either_kind => "the quotient may be negative, and an operand may or may not be a Decimal"
+    :too_many_ways => "the function has more than {max_ways.with_commas()} ways through it"
   }
 }
 
@@ -136,9 +139,12 @@ fn quotients_by_call(
   // An atom can't depend on the unknown, so a tie that does is settled here. Stairs have no ties at
   // all, or the same quotient could look different once a later test has settled one.
   if sources.gaps().first_where(gap => not (gap.is_flat() and ratio.is_flat())) is some(gap) {
-    return by_zero(gap, region, atoms).flat_map(((part, is_tied)) => {
+    pieces = by_zero(gap, region, atoms).flat_map(((part, is_tied)) => {
       quotients(ratio, :follows(sources.settled(gap, is_tied)), part, edit atoms)
     })
+
+    if pieces.size > max_ways { fail Obstacle.too_many_ways }
+    return pieces
   }
 
   if not ratio.is_flat() {

@@ -3,7 +3,7 @@
 part carrying_on
 
 import ./algebra { Atoms, Linear }
-import ./arithmetic { Obstacle, max_exponent }
+import ./arithmetic { Obstacle, max_exponent, max_ways }
 import ./fraction { Fraction }
 import ./inputs { Given, Inputs }
 import ./kind { Kind }
@@ -145,6 +145,7 @@ type Explorer {
   tables: Map<Text, List<Entry>> = Map(),  // The same.
   rounds_unknown: Bool = false,
   may_carry_on: Bool = false,
+  ways: Int = 1,  // How many there are so far, with those that have ended in an error.
 }
 
 pub data Explored {
@@ -258,6 +259,21 @@ fn Explorer.as_branch(self, site: Site, value: Value, take region: Region) -> Br
     }
     :literal(_) => none
   }
+}
+
+fn Explorer.refusal(self, site: Site, obstacle: Obstacle) -> Refusal {
+  var reason = obstacle.reason(@unknown)
+  if obstacle == :too_many_ways and not @inputs.is_empty() {
+    reason.add(", so try fixing {@inputs.join(", ")} with --set")
+  }
+
+  Refusal { site, reason }
+}
+
+// Every step that splits a way has to call this, or the ways could double until memory is full.
+fn Explorer.count_split(edit self, site: Site, parts: Int) fails Refusal {
+  if parts > 1 { @ways += parts - 1 }
+  if @ways > max_ways { fail @refusal(site, :too_many_ways) }
 }
 
 fn only<T>(take region: Region, take value: T) -> List<Outcome<T>> { [Outcome { region, value }] }
@@ -458,6 +474,7 @@ fn Explorer.decide(edit self, condition: Expr, locals: Locals, regions: [Region]
   for region in regions {
     for outcome in @evaluate(condition, locals, region) {
       Split { yes, no } = @truth(outcome.region, outcome.value)
+      @count_split(condition.site, yes.size + no.size)
       split.yes.append(yes)
       split.no.append(no)
     }
@@ -544,7 +561,9 @@ fn Explorer.evaluate(
     :lookup(name, lookup, arguments) => @evaluate_all(arguments, locals, region).flat_map(each => {
       entries = @entries(expr.site, name, each.region) else return []
       for entry in entries { @check_text(expr.site, each.value[0], entry.key) }
-      @look_up(entries, lookup, each.value, each.region)
+      outcomes = @look_up(entries, lookup, each.value, each.region)
+      @count_split(expr.site, outcomes.size)
+      outcomes
     })
     :unsupported(reason) => fail Refusal { site: expr.site, reason }
   }
@@ -846,9 +865,10 @@ fn Explorer.operate(
     operands.region,
     edit @atoms,
   ) catch obstacle {
-    fail Refusal { site: step.site, reason: obstacle.reason(@unknown) }
+    fail @refusal(step.site, obstacle)
   }
 
+  @count_split(step.site, pieces.size)
   var outcomes = List<Outcome<Value>>()
   for piece in take pieces {
     // Step by step, a power could otherwise outgrow an Int.
@@ -881,7 +901,7 @@ fn Explorer.check_mixing(self, site: Site, values: [Value]) fails Refusal {
   for value in values {
     :number(Number { formula, .. }) = value else continue
     if varying is some(earlier) and not earlier.mixes_with(formula) {
-      fail Refusal { site, reason: Obstacle.unmixed.reason(@unknown) }
+      fail @refusal(site, :unmixed)
     }
 
     if not formula.is_flat() { varying = formula }
@@ -913,6 +933,7 @@ fn Explorer.comparison(
     holding = holding.flat_map(
       left => @evaluate(link.operand, locals, left.region).flat_map(right => {
         Split { yes, no } = @compare(site, left.value, link.relation, right.value, right.region)
+        @count_split(site, yes.size + no.size)
         broken.append(no)
         yes.map(part => Outcome { region: part, value: right.value })
       })
@@ -1081,6 +1102,7 @@ fn Explorer.first_that_is(
     undecided = reached.flat_map(outcome => {
       split = @truth(outcome.region, outcome.value)
       Split { yes, no } = if wanted { split } else { split.swapped() }
+      @count_split(operand.site, yes.size + no.size)
       outcomes.append(yes.map(part => Outcome { region: part, value: outcome.value }))
       no
     })
@@ -1136,9 +1158,9 @@ fn Explorer.builtin(
   @check_mixing(site, values)
   first = numbers[0]
   number = match builtin {
-    :min => return @pick(numbers, :below, region)
-    :max => return @pick(numbers, :above, region)
-    :abs => return @pick([first, first.negated()], :above, region)
+    :min => return @pick(site, numbers, :below, region)
+    :max => return @pick(site, numbers, :above, region)
+    :abs => return @pick(site, [first, first.negated()], :above, region)
     :plus => first
     :round_to_units
       if first.kind.may_be_decimal() and @script.rounding_line is some(line) => fail Refusal {
@@ -1155,7 +1177,13 @@ fn Explorer.builtin(
 }
 
 // Finds the number that beats the others, with the kind that Python gives it.
-fn Explorer.pick(self, given: [Number], beats: Relation, region: Region) -> List<Outcome<Value>> {
+fn Explorer.pick(
+  edit self,
+  site: Site,
+  given: [Number],
+  beats: Relation,
+  region: Region,
+) -> List<Outcome<Value>> fails Refusal {
   proved require beats is :below | :above
 
   // The script's own infinity beats everything or nothing.
@@ -1165,7 +1193,7 @@ fn Explorer.pick(self, given: [Number], beats: Relation, region: Region) -> List
   if numbers.is_empty() { return only(region, :number(given[0])) }
 
   (formulas, kinds) = (numbers.map(each => each.formula), numbers.map(each => each.kind))
-  @extreme(formulas, beats, region).map(winner => {
+  @extreme(site, formulas, beats, region).map(winner => {
     number =
       numbers.first_where(each => each.formula == winner.value) else panic("it's one of them")
     kind = Kind.picked(kinds, formulas, winner.value, winner.region, @atoms)
@@ -1228,21 +1256,26 @@ spec fn all_win(
 
 // Finds the number that beats the others.
 fn Explorer.extreme(
-  self,
+  edit self,
+  site: Site,
   numbers: [Linear],
   beats: Relation,
   region: Region,
-) -> List<Outcome<Linear>> {
+) -> List<Outcome<Linear>> fails Refusal {
   proved require beats is :below | :above
   claim every inputs: Inputs, x: Rational {
-    if @atoms.agree_with(inputs) {
+    if succeeds and @atoms.agree_with(inputs) {
       covers(result, inputs, x) == region.holds(inputs, x)
         and all_win(result, numbers, beats, inputs, x)
     }
   }
 
   var outcomes = only(region, numbers[0])
-  for at in 1..numbers.size { outcomes = @contest(outcomes, numbers[..at + 1], beats) }
+  for at in 1..numbers.size {
+    before = outcomes.size
+    outcomes = @contest(outcomes, numbers[..at + 1], beats)
+    @count_split(site, 1 + outcomes.size - before)
+  }
 
   outcomes
 }
