@@ -222,6 +222,16 @@ def test_other_steps_are_reversed_if_the_script_sets_the_rounding():
     same(back.kwh_for(2), [back.Range(above=8, at_most=16)])
 
 
+def test_the_tighter_of_two_ends_on_one_side_counts():
+    back = load(run(PRICE, "price", "wh", "--set", "pack=4800").stdout)
+    Range = back.Range
+    for below, at_most in (8000, 10000), (8100, 8100), (9000, 5900):
+        same(back.wh_for(Range(below=below, at_most=at_most)), [Range(above=0, at_most=9600)])
+    for above, at_least in (5900, 3700), (3700, 8100):
+        same(back.wh_for(Range(above=above, at_least=at_least, at_most=8100)), [Range(above=9600, at_most=14400)])
+    same(back.unreachable_in(Range(above=8100, at_least=8000, below=9000)), [Range(above=8100, below=9000)])
+
+
 for name, test in list(globals().items()):
     if name.startswith("test_"):
         test()
