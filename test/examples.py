@@ -1,12 +1,15 @@
 #!/usr/bin/env python3
 """Calls reverse functions whose answers were worked out by hand."""
 import ast
+import itertools
 import math
+import operator
 import pathlib
 from decimal import Decimal
 from fractions import Fraction
 
 from harness import load, raised, reverse, run, same, type_error
+from random_formulas import has
 
 
 def test_answers_are_exact():
@@ -40,6 +43,21 @@ def test_a_range_knows_its_ends():
     same(repr(stretch), "Range(above=Fraction(1, 10), at_most=2)")
     same([x in stretch for x in (0.1, 1, 2, 3)], [False, True, True, False])
     same((stretch.low, stretch.includes_low, stretch.high, stretch.includes_high), (Fraction(1, 10), False, 2, True))
+
+
+def test_a_number_is_in_a_range_just_if_every_end_allows_it():
+    back = reverse("def f(x): return x")
+    relations = {"above": operator.gt, "at_least": operator.ge, "below": operator.lt, "at_most": operator.le}
+    for given in itertools.product([None, 0, 0.1, Fraction(1, 10), Decimal(1)], repeat=4):
+        ends = {name: end for name, end in zip(relations, given) if end is not None}
+        target = back.Range(**ends)
+        answers = back.x_for(target)
+        for number in (Fraction(n, 20) for n in (-1, 0, 1, 2, 3, 20, 21)):
+            is_in = all(relations[name](number, Fraction(str(end))) for name, end in ends.items())
+            same((ends, number in target, has(answers, number)), (ends, is_in, is_in))
+
+    for name, end in itertools.product(relations, [math.inf, -math.inf, math.nan]):
+        raised(ValueError, back.Range, **{**dict.fromkeys(relations, 0), name: end})
 
 
 def test_another_input_may_flip_or_flatten_the_slope():
