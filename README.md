@@ -35,8 +35,9 @@ Answers are in rising order. A `Range` works with `in`, and has `low`, `high`, `
 `--set load_watts=435`. When none is left, the command's own list of unreachable targets is complete,
 apart from any gaps between steps.
 
-The target may be a `Range` too, with any of `above`, `at_least`, `below` and `at_most`. That gives
-every input whose result is in the range, so `Range()` gives every input that has a result. And
+The target may be a `Range` too, with any of `above`, `at_least`, `below` and `at_most`. Every end has
+to hold, so of two on one side the tighter counts, and if they're equal, that end is left out. A range
+gives every input whose result is in it, so `Range()` gives every input that has a result. And
 `unreachable_in` lists just the unreachable targets within a range:
 
     >>> from sizing import Range, unreachable_in

@@ -17,6 +17,11 @@ class Range:
     """Every number between two ends, as in Range(above=0, at_most=5). A missing end is infinite."""
 
     def __init__(self, *, above=None, at_least=None, below=None, at_most=None):
+        # Of two ends on one side, the tighter counts.
+        if above is not None and at_least is not None and _end(above) >= _end(at_least):
+            at_least = None
+        if below is not None and at_most is not None and _end(below) <= _end(at_most):
+            at_most = None
         low = above if at_least is None else at_least
         high = below if at_most is None else at_most
         self.low = -math.inf if low is None else _end(low)
