@@ -1,9 +1,7 @@
 # Notes
 
 ## Open questions
-- **Should a table be trusted if the script hands it to other code?** After `show(DOD)` or
-  `choices=DOD`, anywhere in the script, `DOD[chem]` is refused, since that code could change the
-  table and make the answers wrong. Handing over `dict(DOD)` or `list(DOD)` is fine.
+None.
 
 ## Rules that must always hold
 1. Any answer that I put through the original formula gives exactly the result that I asked for,
@@ -16,8 +14,8 @@
    script reaches with its own text or infinity.
 4. A step that can't be reversed is named with its line, and no reverse function is written.
 5. My script is only read. It's never run or overwritten.
-6. Whatever values my script accepts for its other inputs, defaults included, the reverse accepts too,
-   except NaN and as rules 7 and 8 say, and its answers are exact and complete.
+6. Other inputs are numbers, text or `None`. Whichever of those my script accepts, defaults included,
+   the reverse accepts too, except NaN and as rules 7 and 8 say, and its answers are exact and complete.
 7. If some value of the chosen input would make the script do arithmetic on text or `None`, or put it
    in order, the reverse raises TypeError, whatever the target. That never looks like "no answer".
    It goes for `"a" + "b"` and `"a" < "b"` too, though Python allows them.
@@ -104,8 +102,9 @@
 - If one key or value of a table can't be worked out, every lookup in that table is refused. So is a
   lookup in a table that's written with `**`.
 - A lookup is refused if any line of the script may change the table, even one that never runs. That
-  is a line that sets or deletes a key, calls a method such as `update`, or hands the table on. It may
-  be printed, compared, copied, looped over, or given a second name at the top level.
+  is a line that sets or deletes a key, calls a method such as `update`, or hands the table on, as
+  `show(DOD)` does. It may be printed, compared, copied, looped over, or given a second name at the
+  top level.
 - Loops, recursion, decorators and calls such as `print` are refused. A step is refused even if its
   value is never used, but not if it plainly can't be reached. One that only infinity, text or
   `None` in another input can reach is refused too, and so is one that only a Decimal input's

@@ -126,6 +126,10 @@ between two steps has no answer:
     >>> unreachable_in(Range(at_least=8000, at_most=10300))
     [Range(at_least=8000, below=8100), Range(above=8100, below=10000), Range(above=10000, below=10300)]
 
+**Your script's floats may land on the other side of a step's end,** since the reverse's arithmetic is
+exact and theirs isn't. With `math.ceil(wh / 0.7 / 4800)`, three packs cover up to exactly 10,080, but
+the script itself gives four for 10080.
+
 The command's own list may leave out the gaps between steps, and then it says so. The module's lists
 have them all. Where the script rounds the chosen input, a list that would be endless, or have more
 than 10,000 entries, raises ValueError. So here `unreachable_targets()` does.
@@ -279,6 +283,10 @@ it as it's written.
 | random_decimals.py | 300 | `//` and `%` on a mix of ints and Decimals |
 | random_decimal_inputs.py | 400 | the same on inputs and defaults, with ties in `min` and `max`, and `//` on the chosen input |
 | random_names.py | 600 | names that are set and imported in any order |
+
+Two more run scripts as they're written, with Python's real Decimal, infinity and text. contexts.py tries
+ways of setting Decimal's rounding, and lists.py judges the printed list where Python may carry on past a
+step that the reverse raises TypeError for.
 
 src/inputs.stet, src/rational.stet and src/rounding.stet have the terms that the claims use, and
 src/proofs/ most of the lemmas.
