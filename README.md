@@ -73,7 +73,7 @@ does.
 is refused wherever the value may be a Decimal. That includes a value that's worked out from another
 input, unless you `--set` it. Other steps are reversed as usual, and setting only the precision changes
 nothing. These ways of setting it are seen:
-- Assigning to `.rounding` on anything, as in `getcontext().rounding = ROUND_HALF_UP`. So is a `setattr`
+- Assigning to `.rounding` on anything, as in `getcontext().rounding = ROUND_HALF_UP`, or a `setattr`
   that may do that. Neither counts in a script that names none of decimal's contexts or their functions,
   and imports only from Python's standard library.
 - `localcontext(rounding=...)`, or giving `setcontext` or `localcontext` a context that may have its own

@@ -237,6 +237,8 @@ class Contexts:
             case ast.Call() if self.name(node.func) in ("getcontext", *CONTEXT_SETTERS):
                 given = node.args + [keyword.value for keyword in node.keywords if keyword.arg == "ctx"]
                 return all(self.is_plain(context, seen) for context in given)
+            case _ if self.name(node) in ("DefaultContext", "ExtendedContext"):  # These round halves to even.
+                return True
             case ast.Name() if node.id in seen:
                 return True
             case ast.Name():

@@ -48,6 +48,8 @@ LINES = [
     "decimal.setcontext(decimal.Context(prec=20))",
     "c: decimal.Context = decimal.Context(20)\ndecimal.setcontext(c)",
     "c = decimal.getcontext()\nc = c.copy()\nc.prec = 20\ndecimal.setcontext(c)",
+    "decimal.DefaultContext.prec = 28\ndecimal.setcontext(decimal.DefaultContext)",
+    "from decimal import ExtendedContext\nExtendedContext.prec = 20\ndecimal.setcontext(ExtendedContext)",
     "decimal.localcontext(prec=20).__enter__()",
     "with decimal.localcontext() as c: c.prec = 20",
     "MODE = decimal.getcontext().rounding",
