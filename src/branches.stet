@@ -1270,6 +1270,9 @@ fn Explorer.extreme(
     }
   }
 
+  // It's only refused for having too many ways, and none of its ways goes uncounted.
+  claim if fails { @ways > max_ways } else { @ways >= old @ways + result.size - 1 }
+
   var outcomes = only(region, numbers[0])
   for at in 1..numbers.size {
     before = outcomes.size
