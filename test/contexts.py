@@ -9,8 +9,7 @@ import itertools
 from concurrent.futures import ThreadPoolExecutor
 from decimal import Decimal
 
-from harness import load, run, same
-from random_scripts import refusal
+from common.harness import load, refusal, run, same
 
 START = "import decimal, math\nfrom decimal import Decimal\nUP = decimal.ROUND_UP\n"
 HELPERS = "RATES = {1: Decimal(5), 5: 5}\ndef keep(v): return v\n"

@@ -8,7 +8,7 @@ import pathlib
 from decimal import Decimal
 from fractions import Fraction
 
-from harness import load, raised, reverse, run, same, type_error
+from common.harness import load, raised, reverse, run, run_tests, same, type_error
 from random_formulas import has
 
 
@@ -619,6 +619,4 @@ def test_the_script_is_not_overwritten_through_a_link():
         same(script.read_text(), source)
 
 
-for name, test in list(globals().items()):
-    if name.startswith("test_"):
-        test()
+run_tests(globals())

@@ -5,7 +5,7 @@ import random
 from decimal import Decimal
 from fractions import Fraction
 
-from harness import load, raised, reverse, same, type_error
+from common.harness import load, raised, reverse, same, type_error
 
 
 def function(parameters, lines):

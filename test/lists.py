@@ -7,7 +7,7 @@ unless it gets past such a step. So `target > 10` has to be listed just if it ca
 import itertools
 import math
 
-from harness import load, run
+from common.harness import load, run
 
 START = "import math\nfrom decimal import Decimal\nfrom fractions import Fraction\n"
 VALUES = {"math.inf": "inf", "-math.inf": "-inf", "'5%s'": "5%s", "'inf'": "'inf'", "None": "None"}  # And for --set.

@@ -11,7 +11,7 @@ import random
 import sys
 from fractions import Fraction
 
-from harness import load, run
+from common.harness import load, run
 from random_formulas import Word, original
 from random_inputs import check_any, lines_that_raise
 from random_refusals import Reached, reached

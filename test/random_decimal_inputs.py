@@ -13,7 +13,7 @@ import sys
 from decimal import Decimal
 from fractions import Fraction
 
-from harness import load, reverse
+from common.harness import load, reverse
 from random_formulas import has
 
 START = "import math\nfrom decimal import Decimal\nDEBT = Decimal('-3')\ndef keep(v): return v\n"

@@ -12,7 +12,7 @@ import sys
 from decimal import Decimal
 from fractions import Fraction
 
-from harness import load, run, same
+from common.harness import load, run, same
 
 START = "import math\nfrom decimal import Decimal\nSTEP = Decimal('-2.5')\ndef keep(v): return v\n"
 OPERANDS = ["a", "b", "2", "3", "-7", "Decimal(a)", "Decimal(b)", "Decimal('2')", "STEP"]

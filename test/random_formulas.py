@@ -10,7 +10,7 @@ import re
 import sys
 from fractions import Fraction
 
-from harness import load, run
+from common.harness import load, run
 
 NUMBERS = ["0", "1", "1", "2", "3", "-1", "-2", "0.5", "0.1", "1.5"]  # Few, so that ties are common.
 RELATIONS = ["<", "<=", "==", "!=", ">=", ">"]

@@ -15,10 +15,9 @@ import types
 from decimal import Decimal
 from fractions import Fraction
 
-from harness import load, run, same, type_error
+from common.harness import load, refusal, run, same, type_error
 from random_formulas import Word, check, original
 from random_inputs import CONVERSIONS, AnyInputAuthor, Watched, lines_that_raise
-from random_scripts import refusal
 
 
 class Infinite:

@@ -15,7 +15,7 @@ import traceback
 from decimal import Decimal
 from fractions import Fraction
 
-from harness import load, run, type_error
+from common.harness import load, run, type_error
 from random_formulas import Author, Word, check, original
 
 IMPORTS = "import math\nfrom decimal import Decimal\nfrom fractions import Fraction\n"

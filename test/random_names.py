@@ -8,7 +8,7 @@ usage: random_names.py [COUNT [FIRST_SEED]]
 import random
 import sys
 
-from harness import load, run, same
+from common.harness import load, run, same
 
 OVERRIDES = "A = 11\ndef round(v): return 12\ndef f(x): return 13 - x\n"
 STATEMENTS = ["import math", "from math import floor as round", "from math import ceil", "from overrides import *",

@@ -11,10 +11,10 @@ import pathlib
 import random
 import sys
 
-from harness import run
+from common.harness import refusal, run
 from random_formulas import original
 from random_inputs import CONVERSIONS, lines_that_raise
-from random_scripts import MISUSE, TESTS_TEXT, Choices, ScriptAuthor, check_misuse, check_reversed, loadable, refusal
+from random_scripts import MISUSE, TESTS_TEXT, Choices, ScriptAuthor, check_misuse, check_reversed, loadable
 
 NOT_LINEAR = "it isn't linear arithmetic, a comparison, a cap or a minimum"
 NOT_A_STATEMENT = "it isn't an assignment, if, return, raise or assert"

@@ -7,11 +7,10 @@ usage: random_scripts.py [COUNT [FIRST_SEED]]
 """
 import inspect
 import random
-import re
 import sys
 from fractions import Fraction
 
-from harness import load, run
+from common.harness import load, refusal, run
 from random_formulas import NO_RESULT, NUMBERS, Word, original
 from random_inputs import CONVERSIONS, IMPORTS, VALUES, AnyInputAuthor, Wary, Watched, check_any, lines_that_raise
 
@@ -142,15 +141,6 @@ def check_reversed(result, forward, choices):
         check_any(forward, back, result.stderr, others, is_complete=not choices.free)
         if all(isinstance(others.get(name), Fraction) for name in choices.free):
             assert not lines_that_raise(TypeError, forward, others), f"a misuse with {others} wasn't refused"
-
-
-def refusal(result, source):
-    """Returns the line, the step and the reason that the command gave."""
-    assert (result.returncode, result.stdout) == (1, ""), result.stderr
-    message = r"backward: script\.py:(\d+): can't reverse `(.*)`: (.*)\n"
-    line, step, reason = re.fullmatch(message, result.stderr).groups()
-    assert step.removesuffix(" ...") in source.split("\n")[int(line) - 1], f"{step} isn't on line {line}"
-    return int(line), step, reason
 
 
 def check_misuse(line, reason, forward, free, tolerated=()):

@@ -9,10 +9,10 @@ import random
 import re
 import sys
 
-from harness import load, reverse, run, same
+from common.harness import load, refusal, reverse, run, same
 from random_formulas import Word, original
 from random_inputs import CONVERSIONS, IMPORTS
-from random_scripts import MISUSE, refusal
+from random_scripts import MISUSE
 
 PIECES = ["1", "0", "02134", "-", ".5", "/2", "e3", "inf", "None", "True", "red",
           "'", '"', "\\", "\\n", "\n", " ", "=", "ö"]

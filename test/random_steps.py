@@ -11,7 +11,7 @@ import random
 import sys
 from fractions import Fraction
 
-from harness import load, run, type_error
+from common.harness import load, run, type_error
 from random_formulas import (GRID, NUMBERS, Author, check_apart, check_cut, check_range, has, is_listed, original,
                              probes, ranges_between)
 from random_infinities import VALUES, Infinite, LimitAuthor, with_real_infinities

@@ -12,11 +12,11 @@ import re
 import sys
 from fractions import Fraction
 
-from harness import load, run
+from common.harness import load, refusal, run
 from random_formulas import NUMBERS, Word
 from random_infinities import INFINITY, check_call, with_infinite, with_real_infinities
-from random_inputs import IMPORTS, REACH, AnyInputAuthor
-from random_scripts import MISUSE, TESTS_TEXT, check_misuse, refusal
+from random_inputs import REACH, AnyInputAuthor
+from random_scripts import MISUSE, TESTS_TEXT, check_misuse
 
 KEYS = ["0", "1", "1.0", "True", "2", "1 + 1", "-1", "0.5", "Decimal('0.5')", "'red'", '"red"', "'blue'", "'1'", "''",
         "None", "math.inf", "-math.inf"]

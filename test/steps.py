@@ -5,7 +5,7 @@ import pathlib
 from decimal import Decimal
 from fractions import Fraction
 
-from harness import load, raised, reverse, run, same, type_error
+from common.harness import load, raised, reverse, run, run_tests, same, type_error
 
 BETWEEN_STEPS = "Targets between steps may be out of reach.\n"
 
@@ -232,6 +232,4 @@ def test_the_tighter_of_two_ends_on_one_side_counts():
     same(back.unreachable_in(Range(above=8100, at_least=8000, below=9000)), [Range(above=8100, below=9000)])
 
 
-for name, test in list(globals().items()):
-    if name.startswith("test_"):
-        test()
+run_tests(globals())

@@ -4,15 +4,9 @@ import math
 import pathlib
 from decimal import Decimal
 
-from harness import load, reverse, run, same, type_error
+from common.harness import load, refuse, reverse, run, run_tests, same, type_error
 
 HOURS = (pathlib.Path(__file__).parent / "../examples/chemistry.py").read_text()
-
-
-def refusal(source, *arguments):
-    result = run(source, *arguments, "-o", "reverse.py")
-    assert result.returncode == 1 and not pathlib.Path("reverse.py").exists(), result.stderr
-    return result.stderr.removeprefix("backward: script.py:").rstrip()
 
 
 def test_a_key_may_be_set():
@@ -86,7 +80,7 @@ def credit(kwh, plan="basic"):
 
 def test_arithmetic_on_a_missing_key_is_refused():
     source = "RATES = {'day': 3}\ndef f(x, plan): return x * RATES.get(plan)"
-    same(refusal(source, "f", "x"), "2: can't reverse `x * RATES.get(plan)`: it uses text or None as a number")
+    same(refuse(source, "f", "x"), (2, "x * RATES.get(plan)", "it uses text or None as a number"))
     same(reverse(source, "--set", "plan=day").x_for(6), [2])
 
 
@@ -128,8 +122,8 @@ def test_what_is_looked_up_may_be_a_decimal_text_or_none():
     same(type_error(back.x_for, 0, "c"), "'2.5' isn't a number")
     same(type_error(back.x_for, 0, "d"), "None isn't a number")
     same(reverse(start + "def f(x, k): return x * float(T[k])").x_for(5, "c"), [2])
-    same(refusal(start + "def f(x, k): return x * T[k]", "f", "x", "--set", "k=d"),
-         "3: can't reverse `x * T[k]`: it uses text or None as a number")
+    same(refuse(start + "def f(x, k): return x * T[k]", "f", "x", "--set", "k=d"),
+         (3, "x * T[k]", "it uses text or None as a number"))
 
 
 def test_a_missing_key_stops_the_script_before_a_later_misuse():
@@ -150,20 +144,18 @@ def test_a_table_inside_a_table_is_refused():
 def bill(kwh, zone, period):
     return kwh * RATES[zone][period]
 """
-    same(refusal(source, "bill", "kwh"),
-         "4: can't reverse `RATES[zone][period]`: it looks in a list or a table that's inside another")
+    same(refuse(source, "bill", "kwh"),
+         (4, "RATES[zone][period]", "it looks in a list or a table that's inside another"))
 
 
 def test_the_chosen_input_is_not_looked_up_among_text():
-    same(refusal(HOURS, "hours", "chem", "--set", "wh=4000", "--set", "load=400"),
-         "7: can't reverse `DOD[chem]`: it tests chem against text, but the chosen input has to be a number")
+    same(refuse(HOURS, "hours", "chem", "--set", "wh=4000", "--set", "load=400"),
+         (7, "DOD[chem]", "it tests chem against text, but the chosen input has to be a number"))
 
 
 def test_the_chosen_input_is_not_compared_with_text():
-    same(refusal('def hours(chem):\n    if chem == "lfp":\n        return 9\n    return 5', "hours", "chem"),
-         """2: can't reverse `chem == "lfp"`: it tests chem against text, but the chosen input has to be a number""")
+    same(refuse('def hours(chem):\n    if chem == "lfp":\n        return 9\n    return 5', "hours", "chem"),
+         (2, 'chem == "lfp"', "it tests chem against text, but the chosen input has to be a number"))
 
 
-for name, test in list(globals().items()):
-    if name.startswith("test_"):
-        test()
+run_tests(globals())

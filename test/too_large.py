@@ -3,8 +3,7 @@
 import pathlib
 from fractions import Fraction
 
-from harness import load, run, same
-from random_scripts import refusal
+from common.harness import load, refusal, run, run_tests, same
 
 TOO_LARGE = "the function has more than 10,000 ways through it"
 TABLE = {f"key {n}": n for n in range(100)}
@@ -81,6 +80,4 @@ def test_set_is_not_offered_if_no_input_is_left():
     same(refusal(run(source, "f", "x", time_limit=20), source)[2], TOO_LARGE)
 
 
-for name, test in list(globals().items()):
-    if name.startswith("test_"):
-        test()
+run_tests(globals())

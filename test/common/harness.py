@@ -2,6 +2,7 @@
 import functools
 import os
 import pathlib
+import re
 import subprocess
 import types
 
@@ -27,6 +28,22 @@ def reverse(source, *options):
     return load(result.stdout)
 
 
+def refusal(result, source):
+    """Returns the line, the step and the reason that the command gave."""
+    assert (result.returncode, result.stdout) == (1, ""), result.stderr
+    message = r"backward: script\.py:(\d+): can't reverse `(.*)`: (.*)\n"
+    line, step, reason = re.fullmatch(message, result.stderr).groups()
+    assert step.removesuffix(" ...") in source.split("\n")[int(line) - 1], f"{step} isn't on line {line}"
+    return int(line), step, reason
+
+
+def refuse(source, *arguments):
+    """Returns the `refusal` of a run that has to write no file."""
+    result = run(source, *arguments, "-o", "reverse.py")
+    assert not pathlib.Path("reverse.py").exists(), result.stderr
+    return refusal(result, source)
+
+
 def same(actual, expected):
     assert actual == expected, f"expected {expected!r}, but got {actual!r}"
 
@@ -41,3 +58,10 @@ def raised(error_type, call, /, *arguments, **named):
 
 
 type_error = functools.partial(raised, TypeError)
+
+
+def run_tests(names):
+    """Calls each `test_` function among a script's globals."""
+    for name, test in list(names.items()):
+        if name.startswith("test_"):
+            test()
