@@ -5,13 +5,12 @@ Each test is about one input, so a few values of each find every way through the
 
 usage: random_conditions.py [COUNT [FIRST_SEED]]
 """
-import collections
 import itertools
 import random
 import sys
 from fractions import Fraction
 
-from common.harness import load, run
+from common.harness import load, run, try_seeds
 from random_formulas import Word, original
 from random_inputs import check_any, lines_that_raise
 from random_refusals import Reached, reached
@@ -32,8 +31,9 @@ def condition(rng, depth):
     return rng.choice(["", "not "]) + rng.choice(TESTS).replace("I", rng.choice("aaaab"))
 
 
-def check(rng):
-    """Returns the step, and whether it was refused."""
+def check_seed(seed):
+    """Yields the step, with whether it was refused."""
+    rng = random.Random(seed)
     step = rng.choice(list(STEPS))
     template = f"def f(x, a, b):\n    if {condition(rng, 2)} and {condition(rng, 1)}: return STEP\n    return x\n"
     source = template.replace("STEP", step)
@@ -45,17 +45,11 @@ def check(rng):
         forward, back = original(source), load(result.stdout)
         for call in rng.sample(CALLS, 6):
             check_any(forward, back, result.stderr, call)
-    return step, is_reached
+    yield step, is_reached
 
 
 def main(count=300, first_seed=0):
-    endings = collections.Counter()
-    for seed in range(first_seed, first_seed + count):
-        try:
-            endings[check(random.Random(seed))] += 1
-        except Exception:
-            print(f"seed {seed}")
-            raise
+    endings = try_seeds(check_seed, count, first_seed)
     assert all(endings[step, is_refused] >= count // 20 for step in STEPS for is_refused in (False, True)), endings
 
 

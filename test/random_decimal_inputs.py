@@ -13,7 +13,7 @@ import sys
 from decimal import Decimal
 from fractions import Fraction
 
-from common.harness import load, reverse
+from common.harness import load, reverse, showing, try_seeds
 from random_formulas import has
 
 START = "import math\nfrom decimal import Decimal\nDEBT = Decimal('-3')\ndef keep(v): return v\n"
@@ -71,14 +71,14 @@ def check(source):
             assert has(unreachable, target) == (not answers), f"{where}, but {unreachable} are unreachable"
 
 
+def check_seed(seed):
+    for source in script(random.Random(seed)), stepped_script(random.Random(seed)):
+        with showing(source):
+            check(source)
+
+
 def main(count=200, first_seed=0):
-    for seed in range(first_seed, first_seed + count):
-        for source in script(random.Random(seed)), stepped_script(random.Random(seed)):
-            try:
-                check(source)
-            except Exception:
-                print(f"seed {seed}:\n{source}")
-                raise
+    try_seeds(check_seed, count, first_seed)
 
 
 if __name__ == "__main__":

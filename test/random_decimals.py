@@ -12,7 +12,7 @@ import sys
 from decimal import Decimal
 from fractions import Fraction
 
-from common.harness import load, run, same
+from common.harness import load, run, same, showing, try_seeds
 
 START = "import math\nfrom decimal import Decimal\nSTEP = Decimal('-2.5')\ndef keep(v): return v\n"
 OPERANDS = ["a", "b", "2", "3", "-7", "Decimal(a)", "Decimal(b)", "Decimal('2')", "STEP"]
@@ -45,17 +45,16 @@ def check(source):
     return True
 
 
+def check_seed(seed):
+    rng = random.Random(seed)
+    formula = f"{expression(rng, 2)} {rng.choice(['//', '%'])} {expression(rng, 1)}"
+    source = f"{START}def f(x, a, b): return {formula} - x\n"
+    with showing(source):
+        yield "reversed" if check(source) else "refused"
+
+
 def main(count=300, first_seed=0):
-    refused = 0
-    for seed in range(first_seed, first_seed + count):
-        rng = random.Random(seed)
-        formula = f"{expression(rng, 2)} {rng.choice(['//', '%'])} {expression(rng, 1)}"
-        source = f"{START}def f(x, a, b): return {formula} - x\n"
-        try:
-            refused += not check(source)
-        except Exception:
-            print(f"seed {seed}:\n{source}")
-            raise
+    refused = try_seeds(check_seed, count, first_seed)["refused"]
     assert refused <= count / 10, f"{refused} of {count} were refused"
 
 

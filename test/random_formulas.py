@@ -10,7 +10,7 @@ import re
 import sys
 from fractions import Fraction
 
-from common.harness import load, run
+from common.harness import load, run, showing, try_seeds
 
 NUMBERS = ["0", "1", "1", "2", "3", "-1", "-2", "0.5", "0.1", "1.5"]  # Few, so that ties are common.
 RELATIONS = ["<", "<=", "==", "!=", ">=", ">"]
@@ -171,21 +171,21 @@ def check(forward, back, report, others, is_complete):
         check_cut(unreachable, target, back.unreachable_in(target, **others))
 
 
+def check_seed(seed):
+    rng = random.Random(seed)
+    author = Author(rng)
+    source = author.script()
+    with showing(source):
+        result = run(source, "f", "x")
+        assert result.returncode == 0, result.stderr
+        forward, back = original(source), load(result.stdout)
+        for _ in range(3 ** len(author.others)):
+            others = {name: Fraction(rng.choice(NUMBERS)) for name in author.others}
+            check(forward, back, result.stderr, others, is_complete=not others)
+
+
 def main(count=300, first_seed=0):
-    for seed in range(first_seed, first_seed + count):
-        rng = random.Random(seed)
-        author = Author(rng)
-        source = author.script()
-        try:
-            result = run(source, "f", "x")
-            assert result.returncode == 0, result.stderr
-            forward, back = original(source), load(result.stdout)
-            for _ in range(3 ** len(author.others)):
-                others = {name: Fraction(rng.choice(NUMBERS)) for name in author.others}
-                check(forward, back, result.stderr, others, is_complete=not others)
-        except Exception:
-            print(f"seed {seed}:\n{source}")
-            raise
+    try_seeds(check_seed, count, first_seed)
 
 
 if __name__ == "__main__":

@@ -5,7 +5,6 @@ Every other script also has infinity in its own steps, constants and defaults, o
 
 usage: random_infinities.py [COUNT [FIRST_SEED]]
 """
-import collections
 import math
 import operator
 import random
@@ -15,7 +14,7 @@ import types
 from decimal import Decimal
 from fractions import Fraction
 
-from common.harness import load, refusal, run, same, type_error
+from common.harness import load, refusal, run, same, showing, try_seeds, type_error
 from random_formulas import Word, check, original
 from random_inputs import CONVERSIONS, AnyInputAuthor, Watched, lines_that_raise
 
@@ -149,17 +148,16 @@ def check_script(rng, source, settings):
         yield ending
 
 
+def check_seed(seed):
+    rng = random.Random(seed)
+    source = (InfinityAuthor if seed % 2 else LimitAuthor)(rng).script()
+    settings = {name: rng.choice(list(SETTINGS)) for name in rng.sample("abc", rng.randrange(4)) if seed % 2}
+    with showing(f"with {settings}:\n{source}"):
+        yield from check_script(rng, source, settings)
+
+
 def main(count=400, first_seed=0):
-    endings = collections.Counter()
-    for seed in range(first_seed, first_seed + count):
-        rng = random.Random(seed)
-        source = (InfinityAuthor if seed % 2 else LimitAuthor)(rng).script()
-        settings = {name: rng.choice(list(SETTINGS)) for name in rng.sample("abc", rng.randrange(4)) if seed % 2}
-        try:
-            endings.update(check_script(rng, source, settings))
-        except Exception:
-            print(f"seed {seed}, with {settings}:\n{source}")
-            raise
+    endings = try_seeds(check_seed, count, first_seed)
     assert endings["answered"] >= 2 * count and endings["raised"] >= count, endings
     assert count / 50 <= endings["refused"] <= count / 4, endings
 

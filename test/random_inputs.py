@@ -15,7 +15,7 @@ import traceback
 from decimal import Decimal
 from fractions import Fraction
 
-from common.harness import load, run, type_error
+from common.harness import load, run, showing, try_seeds, type_error
 from random_formulas import Author, Word, check, original
 
 IMPORTS = "import math\nfrom decimal import Decimal\nfrom fractions import Fraction\n"
@@ -189,21 +189,22 @@ def check_any(forward, back, report, others, is_complete=False):
         check(number_or_none, back, report, others, is_complete)
 
 
-def main(count=200, first_seed=0):
-    for seed in range(first_seed, first_seed + count):
-        rng = random.Random(seed)
-        author = AnyInputAuthor(rng)
-        source, others = author.script(), None
-        try:
-            result = run(source, "f", "x")
-            assert result.returncode == 0, result.stderr
-            forward, back = original(source, CONVERSIONS), load(result.stdout)
-            for _ in range(12):
-                others = {name: rng.choice(VALUES) for name in author.others}
+def check_seed(seed):
+    rng = random.Random(seed)
+    author = AnyInputAuthor(rng)
+    source = author.script()
+    with showing(source):
+        result = run(source, "f", "x")
+        assert result.returncode == 0, result.stderr
+        forward, back = original(source, CONVERSIONS), load(result.stdout)
+        for _ in range(12):
+            others = {name: rng.choice(VALUES) for name in author.others}
+            with showing(f"with {others}"):
                 check_any(forward, back, result.stderr, others)
-        except Exception:
-            print(f"seed {seed}, with {others}:\n{source}")
-            raise
+
+
+def main(count=200, first_seed=0):
+    try_seeds(check_seed, count, first_seed)
 
 
 if __name__ == "__main__":

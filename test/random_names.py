@@ -8,7 +8,7 @@ usage: random_names.py [COUNT [FIRST_SEED]]
 import random
 import sys
 
-from common.harness import load, run, same
+from common.harness import load, run, same, showing, try_seeds
 
 OVERRIDES = "A = 11\ndef round(v): return 12\ndef f(x): return 13 - x\n"
 STATEMENTS = ["import math", "from math import floor as round", "from math import ceil", "from overrides import *",
@@ -42,16 +42,16 @@ def check(source):
     return True
 
 
+def check_seed(seed):
+    source = script(random.Random(seed))
+    with showing(source):
+        if check(source):
+            yield "reversed"
+
+
 def main(count=600, first_seed=0):
     sys.modules["overrides"] = load(OVERRIDES)
-    reversed_count = 0
-    for seed in range(first_seed, first_seed + count):
-        source = script(random.Random(seed))
-        try:
-            reversed_count += check(source)
-        except Exception:
-            print(f"seed {seed}:\n{source}")
-            raise
+    reversed_count = try_seeds(check_seed, count, first_seed)["reversed"]
     assert reversed_count >= count // 5, f"only {reversed_count} of {count} were reversed"
 
 

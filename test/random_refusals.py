@@ -6,12 +6,11 @@ be right. With no other inputs left, it has to write one unless the step is reac
 
 usage: random_refusals.py [COUNT [FIRST_SEED]]
 """
-import collections
 import pathlib
 import random
 import sys
 
-from common.harness import refusal, run
+from common.harness import refusal, run, showing, try_seeds
 from random_formulas import original
 from random_inputs import CONVERSIONS, lines_that_raise
 from random_scripts import MISUSE, TESTS_TEXT, Choices, ScriptAuthor, check_misuse, check_reversed, loadable
@@ -106,8 +105,9 @@ class PlantingAuthor(ScriptAuthor):
         return self.rng.choice(PADDING) + above + super().definition(function)
 
 
-def check(rng):
-    """Returns how the command ended."""
+def check_seed(seed):
+    """Yields how the command ended."""
+    rng = random.Random(seed)
     step, reason = rng.choice([*EXPRESSIONS.items(), *STATEMENTS.items()])
     author, template, _ = loadable(lambda: PlantingAuthor(rng, step in STATEMENTS))
     line = template.partition("STEP")[0].count("\n") + 1
@@ -120,35 +120,28 @@ def check(rng):
     line_end = rng.choice(["\n", "\n", "\r\n", "\r"])
     out = pathlib.Path("out.py")
     out.write_text("as it was")
-    try:
+    with showing(f"with {choices.options}:\n{source}"):
         result = run(source.replace("\n", line_end), "f", "x", *choices.options, "-o", out)
         if result.returncode == 0:
             result.stdout = out.read_text()
             check_reversed(result, forward, choices)  # This raises Reached if the step should have been refused.
-            return "reversed"
+            yield "reversed"
+            return
 
         assert out.read_text() == "as it was"
         named = refusal(result, source)
         if named[2] in (MISUSE, TESTS_TEXT):
             check_misuse(named[0], named[2], forward, choices.free, tolerated=Reached)
-            return "misused"
+            yield "misused"
+            return
 
         assert named == (line, excerpt, reason), f"line {line} has {step}, but the command said {result.stderr}"
         assert choices.free or lines_that_raise(Reached, forward, {}, tolerated=TypeError), f"no x reaches line {line}"
-        return "refused"
-    except Exception:
-        print(f"with {choices.options}:\n{source}")
-        raise
+        yield "refused"
 
 
 def main(count=400, first_seed=0):
-    endings = collections.Counter()
-    for seed in range(first_seed, first_seed + count):
-        try:
-            endings[check(random.Random(seed))] += 1
-        except Exception:
-            print(f"seed {seed}")
-            raise
+    endings = try_seeds(check_seed, count, first_seed)
     assert endings["refused"] >= count // 2 and endings["reversed"] >= count // 20, endings
 
 

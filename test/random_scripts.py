@@ -10,7 +10,7 @@ import random
 import sys
 from fractions import Fraction
 
-from common.harness import load, refusal, run
+from common.harness import load, refusal, run, showing, try_seeds
 from random_formulas import NO_RESULT, NUMBERS, Word, original
 from random_inputs import CONVERSIONS, IMPORTS, VALUES, AnyInputAuthor, Wary, Watched, check_any, lines_that_raise
 
@@ -149,24 +149,23 @@ def check_misuse(line, reason, forward, free, tolerated=()):
     assert free or line in lines_that_raise(TypeError, forward, {}, tolerated, kind), f"line {line} misuses nothing"
 
 
+def check_seed(seed):
+    rng = random.Random(seed)
+    author, source, forward = loadable(lambda: ScriptAuthor(rng))
+    choices = Choices(rng, author.defaults["f"])
+    with showing(f"with {choices.options}:\n{source}"):
+        result = run(source, "f", "x", *choices.options)
+        if result.returncode == 0:
+            check_reversed(result, choices.applied(forward), choices)
+        else:
+            line, _, reason = refusal(result, source)
+            assert reason in (MISUSE, TESTS_TEXT), result.stderr
+            check_misuse(line, reason, choices.applied(forward), choices.free)
+            yield "refused"
+
+
 def main(count=300, first_seed=0):
-    refused = 0
-    for seed in range(first_seed, first_seed + count):
-        rng = random.Random(seed)
-        author, source, forward = loadable(lambda: ScriptAuthor(rng))
-        choices = Choices(rng, author.defaults["f"])
-        try:
-            result = run(source, "f", "x", *choices.options)
-            if result.returncode == 0:
-                check_reversed(result, choices.applied(forward), choices)
-            else:
-                line, _, reason = refusal(result, source)
-                assert reason in (MISUSE, TESTS_TEXT), result.stderr
-                check_misuse(line, reason, choices.applied(forward), choices.free)
-                refused += 1
-        except Exception:
-            print(f"seed {seed}, with {choices.options}:\n{source}")
-            raise
+    refused = try_seeds(check_seed, count, first_seed)["refused"]
     assert refused <= 1 + count / 10, f"{refused} of {count} were refused"
 
 

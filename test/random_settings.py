@@ -9,7 +9,7 @@ import random
 import re
 import sys
 
-from common.harness import load, refusal, reverse, run, same
+from common.harness import load, refusal, reverse, run, same, try_seeds
 from random_formulas import Word, original
 from random_inputs import CONVERSIONS, IMPORTS
 from random_scripts import MISUSE
@@ -18,7 +18,8 @@ PIECES = ["1", "0", "02134", "-", ".5", "/2", "e3", "inf", "None", "True", "red"
           "'", '"', "\\", "\\n", "\n", " ", "=", "ö"]
 
 
-def check(rng):
+def check_seed(seed):
+    rng = random.Random(seed)
     text = "".join(rng.choices(PIECES[:rng.choice([7, len(PIECES)])], k=rng.choice([0, 1, 1, 1, 2, 2, 3])))
     quote = rng.choice("'\"")
     setting = "--set", f"a={quote}{text}{quote}"
@@ -38,12 +39,7 @@ def check(rng):
 
 
 def main(count=100, first_seed=0):
-    for seed in range(first_seed, first_seed + count):
-        try:
-            check(random.Random(seed))
-        except Exception:
-            print(f"seed {seed}")
-            raise
+    try_seeds(check_seed, count, first_seed)
 
 
 if __name__ == "__main__":

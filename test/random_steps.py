@@ -6,12 +6,11 @@ inputs may be text, None or infinite. The rest accept any x, and their other inp
 
 usage: random_steps.py [COUNT [FIRST_SEED]]
 """
-import collections
 import random
 import sys
 from fractions import Fraction
 
-from common.harness import load, run, type_error
+from common.harness import load, run, showing, try_seeds, type_error
 from random_formulas import (GRID, NUMBERS, Author, check_apart, check_cut, check_range, has, is_listed, original,
                              probes, ranges_between)
 from random_infinities import VALUES, Infinite, LimitAuthor, with_real_infinities
@@ -125,7 +124,7 @@ def check_script(rng, author, source, is_bounded):
     for _ in range(1 + len(author.others)):
         others = {name: rng.choice(numbers if isinstance(author, NumberSteps) else numbers + VALUES)
                   for name in author.others}
-        try:
+        with showing(f"with {others}"):
             if lines_that_raise(TypeError, forward, others):
                 type_error(back.x_for, back.Range(), **others)
                 type_error(back.unreachable_in, back.Range(), **others)
@@ -133,9 +132,6 @@ def check_script(rng, author, source, is_bounded):
             else:
                 check(rng, forward, back, result.stderr, others, is_bounded)
                 yield "stepped" if "between steps" in result.stderr else "plain"
-        except Exception:
-            print(f"with {others}")
-            raise
 
 
 def check_refusal(rng):
@@ -151,20 +147,19 @@ def check_refusal(rng):
     return "refused" if is_reached else "unreached"
 
 
+def check_seed(seed):
+    rng = random.Random(seed)
+    author = [NumberSteps, NumberSteps, AnyInputSteps, LimitSteps][seed % 4](rng)
+    is_bounded = seed % 4 != 0
+    source = author.script(is_bounded)
+    with showing(source):
+        yield from check_script(rng, author, source, is_bounded)
+    if seed % 2:
+        yield check_refusal(rng)
+
+
 def main(count=200, first_seed=0):
-    endings = collections.Counter()
-    for seed in range(first_seed, first_seed + count):
-        rng = random.Random(seed)
-        author = [NumberSteps, NumberSteps, AnyInputSteps, LimitSteps][seed % 4](rng)
-        is_bounded = seed % 4 != 0
-        source = author.script(is_bounded)
-        try:
-            endings.update(check_script(rng, author, source, is_bounded))
-            if seed % 2:
-                endings[check_refusal(rng)] += 1
-        except Exception:
-            print(f"seed {seed}:\n{source}")
-            raise
+    endings = try_seeds(check_seed, count, first_seed)
     assert endings["stepped"] >= count, endings
     assert all(endings[ending] >= count // 10 for ending in ("plain", "raised", "refused", "unreached")), endings
 

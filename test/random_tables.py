@@ -6,13 +6,12 @@ inputs, by x and by a rounded x, in the function, a helper, a default, a constan
 
 usage: random_tables.py [COUNT [FIRST_SEED]]
 """
-import collections
 import random
 import re
 import sys
 from fractions import Fraction
 
-from common.harness import load, refusal, run
+from common.harness import load, refusal, run, showing, try_seeds
 from random_formulas import NUMBERS, Word
 from random_infinities import INFINITY, check_call, with_infinite, with_real_infinities
 from random_inputs import REACH, AnyInputAuthor
@@ -109,28 +108,24 @@ def check_script(rng, source, settings):
     back = with_real_infinities(rng, load(result.stdout))
     for _ in range(8 if free else 1):
         others = {name: rng.choice(VALUES) for name in free if name != "c" or rng.random() < 0.7}
-        try:
+        with showing(f"with {others}"):
             ending = check_call(forward, back, result.stderr, others, is_complete=not free, has_own_infinity=True,
                                 has_own_text=True)
             is_finite = all(isinstance(others.get(name), Fraction) for name in free)
             assert not (is_finite and ending == "raised"), "a misuse wasn't refused"
-        except Exception:
-            print(f"with {others}")
-            raise
         yield ending
 
 
+def check_seed(seed):
+    rng = random.Random(seed)
+    source = TableAuthor(rng).script()
+    settings = {name: rng.choice(list(SETTINGS)) for name in rng.sample("abc", rng.randrange(4))}
+    with showing(f"with {settings}:\n{source}"):
+        yield from check_script(rng, source, settings)
+
+
 def main(count=300, first_seed=0):
-    endings = collections.Counter()
-    for seed in range(first_seed, first_seed + count):
-        rng = random.Random(seed)
-        source = TableAuthor(rng).script()
-        settings = {name: rng.choice(list(SETTINGS)) for name in rng.sample("abc", rng.randrange(4))}
-        try:
-            endings.update(check_script(rng, source, settings))
-        except Exception:
-            print(f"seed {seed}, with {settings}:\n{source}")
-            raise
+    endings = try_seeds(check_seed, count, first_seed)
     assert endings["answered"] >= 4 * count and endings["raised"] >= count // 100, endings
     assert count // 100 <= endings["refused"] <= count // 8, endings
 

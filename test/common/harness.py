@@ -1,4 +1,6 @@
 """Runs the built program on a script, and loads the module that it writes."""
+import collections
+import contextlib
 import functools
 import os
 import pathlib
@@ -65,3 +67,22 @@ def run_tests(names):
     for name, test in list(names.items()):
         if name.startswith("test_"):
             test()
+
+
+@contextlib.contextmanager
+def showing(text):
+    """Prints the text if the block fails."""
+    try:
+        yield
+    except Exception:
+        print(text)
+        raise
+
+
+def try_seeds(check_seed, count, first_seed):
+    """Checks each seed in turn, and counts the endings that the checks yield."""
+    endings = collections.Counter()
+    for seed in range(first_seed, first_seed + count):
+        with showing(f"seed {seed}"):
+            endings.update(check_seed(seed))
+    return endings
