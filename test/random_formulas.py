@@ -3,20 +3,18 @@
 
 usage: random_formulas.py [COUNT [FIRST_SEED]]
 """
-import ast
-import math
 import random
 import re
 import sys
 from fractions import Fraction
 
 from common.harness import load, run, showing, try_seeds
+from common.originals import original
 
 NUMBERS = ["0", "1", "1", "2", "3", "-1", "-2", "0.5", "0.1", "1.5"]  # Few, so that ties are common.
 RELATIONS = ["<", "<=", "==", "!=", ">=", ">"]
 GRID = [Fraction(n, 2) for n in range(-8, 9)] + [Fraction(-10 ** 6), Fraction(10 ** 6)]
 NEARBY = Fraction(1, 10 ** 9)
-NO_RESULT = (ZeroDivisionError, AssertionError, ValueError, UnboundLocalError)
 
 
 class Author:
@@ -55,49 +53,6 @@ class Author:
         lines = ["y = x", *lines, self.fill(4, "return V")]
         start = f"import math\nfrom fractions import Fraction\ndef f({', '.join(['x', *self.others])}):\n"
         return start + "".join(f"    {line}\n" for line in lines)
-
-
-class Word(str):
-    """Text that refuses arithmetic and ordering, some of which Python's own allows."""
-
-    def refuse(self, _):
-        raise TypeError
-
-    __add__ = __mul__ = __rmul__ = __mod__ = __lt__ = __le__ = __gt__ = __ge__ = refuse
-
-
-class Exactly(ast.NodeTransformer):
-    """Makes each number a Fraction and each text a Word, and keeps every step on its line."""
-
-    def visit_Import(self, node):
-        return None  # `original` gives these names their values.
-
-    visit_ImportFrom = visit_Import
-
-    def visit_Call(self, node):
-        if isinstance(node.func, ast.Name) and node.func.id == "round":
-            node.args[0] = self.visit(node.args[0])  # The number of places has to stay an int.
-            return node
-        return self.generic_visit(node)
-
-    def visit_Constant(self, node):
-        if node.value is None:
-            return node
-        kind, text = ("Word", node.value) if isinstance(node.value, str) else ("Fraction", str(+node.value))
-        return ast.copy_location(ast.Call(ast.Name(kind, ast.Load()), [ast.Constant(text)], []), node)
-
-
-def original(source, replaced_names=()):
-    """Returns the function in exact arithmetic. It gives None where it would raise an error."""
-    names = {"math": math, "Fraction": Fraction, "Word": Word, **dict(replaced_names)}
-    exec(compile(ast.fix_missing_locations(Exactly().visit(ast.parse(source))), "script.py", "exec"), names)
-
-    def call(x, others):
-        try:
-            return names["f"](x=x, **others)
-        except NO_RESULT:
-            return None
-    return call
 
 
 def has(items, number):

@@ -5,8 +5,6 @@ Every other script also has infinity in its own steps, constants and defaults, o
 
 usage: random_infinities.py [COUNT [FIRST_SEED]]
 """
-import math
-import operator
 import random
 import re
 import sys
@@ -15,31 +13,11 @@ from decimal import Decimal
 from fractions import Fraction
 
 from common.harness import load, refusal, run, same, showing, try_seeds, type_error
-from random_formulas import Word, check, original
-from random_inputs import CONVERSIONS, AnyInputAuthor, Watched, lines_that_raise
+from common.originals import INFINITY, Infinite, Word, with_infinite
+from common.watching import lines_that_raise
+from random_formulas import check
+from random_inputs import AnyInputAuthor
 
-
-class Infinite:
-    """Python's infinity, with none of its arithmetic, rounding or conversions."""
-
-    def __init__(self, value):
-        self.value = value
-
-    def compare(self, relation, other):
-        return relation(self.value, other.value if isinstance(other, (Infinite, Watched)) else other)
-
-    def __repr__(self): return repr(self.value)
-    def __neg__(self): return Infinite(-self.value)
-    def __pos__(self): return self
-    def __abs__(self): return Infinite(math.inf)
-    def __eq__(self, other): return self.compare(operator.eq, other)
-    def __lt__(self, other): return self.compare(operator.lt, other)
-    def __le__(self, other): return self.compare(operator.le, other)
-    def __gt__(self, other): return self.compare(operator.gt, other)
-    def __ge__(self, other): return self.compare(operator.ge, other)
-
-
-INFINITY = Infinite(math.inf)
 VALUES = [*[INFINITY] * 5, *[-INFINITY] * 3, *map(Fraction, [0, 0, 1, 2, -1, "1/2"]), None, Word("1")]
 SETTINGS = {"inf": INFINITY, "-inf": -INFINITY, "0": Fraction(0), "2": Fraction(2)}
 SPELLINGS = ["math.inf", "-math.inf", "inf", "float('inf')", "float('-inf')", "NO_CAP", "FLOOR"]
@@ -81,12 +59,6 @@ class InfinityAuthor(LimitAuthor):
     def script(self):
         header = f"{START}def f(x, a, b, c={self.rng.choice(SPELLINGS)})"
         return super().script().replace("def f(x, a, b, c)", header)
-
-
-def with_infinite(source, **names):
-    """Returns the original function, with an Infinite wherever the script writes infinity."""
-    plain = re.sub(r"math\.inf|float\('(-?)inf'\)", lambda found: f"({found[1] or ''}inf)", source)
-    return original(plain, {**CONVERSIONS, "inf": INFINITY, **names})
 
 
 def with_real_infinities(rng, back):

@@ -11,8 +11,8 @@ import random
 import sys
 
 from common.harness import refusal, run, showing, try_seeds
-from random_formulas import original
-from random_inputs import CONVERSIONS, lines_that_raise
+from common.originals import CONVERSIONS, Reached, original, reached
+from common.watching import lines_that_raise
 from random_scripts import MISUSE, TESTS_TEXT, Choices, ScriptAuthor, check_misuse, check_reversed, loadable
 
 NOT_LINEAR = "it isn't linear arithmetic, a comparison, a cap or a minimum"
@@ -74,14 +74,6 @@ PLACES = [(lines, "") for lines in (
 
 # Python counts none of these characters as the end of a line, though other programs do.
 PADDING = ["", "\n\n", "# größe\n", '"""Two\nlines."""\n', "# a\x0bb\x1cc\x85d\u2028e\n", "\x0c\n"]
-
-
-class Reached(Exception):
-    pass
-
-
-def reached():
-    raise Reached
 
 
 class PlantingAuthor(ScriptAuthor):

@@ -11,8 +11,10 @@ import sys
 from fractions import Fraction
 
 from common.harness import load, refusal, run, showing, try_seeds
-from random_formulas import NO_RESULT, NUMBERS, Word, original
-from random_inputs import CONVERSIONS, IMPORTS, VALUES, AnyInputAuthor, Wary, Watched, check_any, lines_that_raise
+from common.originals import CONVERSIONS, NO_RESULT, Word, original
+from common.watching import Wary, Watched, lines_that_raise
+from random_formulas import NUMBERS
+from random_inputs import IMPORTS, VALUES, AnyInputAuthor, check_any
 
 SETTINGS = {**{text: Fraction(text) for text in [*NUMBERS, "2/3", "1e1"]},
             "True": Fraction(1), "False": Fraction(0), "None": None, "red": Word("red"), "": Word("")}

@@ -10,8 +10,8 @@ import re
 import sys
 
 from common.harness import load, refusal, reverse, run, same, try_seeds
-from random_formulas import Word, original
-from random_inputs import CONVERSIONS, IMPORTS
+from common.originals import CONVERSIONS, Word, original
+from random_inputs import IMPORTS
 from random_scripts import MISUSE
 
 PIECES = ["1", "0", "02134", "-", ".5", "/2", "e3", "inf", "None", "True", "red",

@@ -11,11 +11,12 @@ import sys
 from fractions import Fraction
 
 from common.harness import load, run, showing, try_seeds, type_error
-from random_formulas import (GRID, NUMBERS, Author, check_apart, check_cut, check_range, has, is_listed, original,
-                             probes, ranges_between)
-from random_infinities import VALUES, Infinite, LimitAuthor, with_real_infinities
-from random_inputs import CONVERSIONS, IMPORTS, REACH, AnyInputAuthor, every_way, lines_that_raise
-from random_refusals import Reached, reached
+from common.originals import CONVERSIONS, Infinite, Reached, original, reached
+from common.watching import REACH, every_way, lines_that_raise
+from random_formulas import (GRID, NUMBERS, Author, check_apart, check_cut, check_range, has, is_listed, probes,
+                             ranges_between)
+from random_infinities import VALUES, LimitAuthor, with_real_infinities
+from random_inputs import IMPORTS, AnyInputAuthor
 
 ROUNDINGS = ["round(V)", "round(V)", "round(V, 1)", "round(V * 5, -1)", "int(V)", "math.floor(V)", "math.ceil(V)",
              "math.trunc(V)", "(V // K)", "math.ceil(V / K)", "round(V * K + K)", "int(V * 1.5 - 0.5)"]
