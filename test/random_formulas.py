@@ -8,51 +8,12 @@ import re
 import sys
 from fractions import Fraction
 
+from common.authors import NUMBERS, Author
 from common.harness import load, run, showing, try_seeds
 from common.originals import original
 
-NUMBERS = ["0", "1", "1", "2", "3", "-1", "-2", "0.5", "0.1", "1.5"]  # Few, so that ties are common.
-RELATIONS = ["<", "<=", "==", "!=", ">=", ">"]
 GRID = [Fraction(n, 2) for n in range(-8, 9)] + [Fraction(-10 ** 6), Fraction(10 ** 6)]
 NEARBY = Fraction(1, 10 ** 9)
-
-
-class Author:
-    """Writes a function f(x, ...) that's linear in x, piece by piece."""
-
-    def __init__(self, rng):
-        self.rng = rng
-        self.others = ["a", "b"][:rng.randrange(3)]
-
-    def fill(self, depth, *templates):
-        """Chooses a template. In it, K is free of x, V may depend on x, C is a condition, and R a relation."""
-        parts = {"K": self.known, "V": self.value, "C": self.condition, "R": lambda _: self.rng.choice(RELATIONS)}
-        return re.sub(r"\b[KVCR]\b", lambda found: parts[found[0]](depth - 1), self.rng.choice(templates))
-
-    def known(self, depth):
-        if depth <= 0 or self.rng.random() < 0.6:
-            return self.rng.choice(NUMBERS + self.others * 4)
-        return self.fill(depth, "(K + K)", "(K - K)", "(K * K)", "(K / K)", "max(K, K)",
-                         "Fraction(K // K)", "(K % K)", "(K ** 2)", "(K ** -1)", "Fraction(round(K))", "round(K, 1)",
-                         "Fraction(int(K))", "Fraction(math.ceil(K))")
-
-    def value(self, depth):
-        if depth <= 0:
-            return self.rng.choice(["x", "x", "y"])
-        return self.fill(depth, "(V + K)", "(K - V)", "(V + V)", "(V - V)", "(V * K)", "(K * V)", "(V / K)",
-                         "min(V, K)", "max(K, V)", "min(V, V, K)", "abs(V)", "(-V)", "(V if C else K)", "(V or K)")
-
-    def condition(self, depth):
-        return self.fill(depth, "V R K", "V R K", "V R V", "K R K", "K R V R K",
-                         "(V R K and V R K)", "(K R K or not V R K)", "V")
-
-    def script(self):
-        lines = [self.fill(3, "y = V", "y += V", "y *= K", "x, y = y, V", "assert C", "if C: return K",
-                           "if C: return V", "if C: y = V\n    elif C: y = K", "if C: raise ValueError")
-                 for _ in range(self.rng.randrange(4))]
-        lines = ["y = x", *lines, self.fill(4, "return V")]
-        start = f"import math\nfrom fractions import Fraction\ndef f({', '.join(['x', *self.others])}):\n"
-        return start + "".join(f"    {line}\n" for line in lines)
 
 
 def has(items, number):

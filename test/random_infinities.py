@@ -6,50 +6,20 @@ Every other script also has infinity in its own steps, constants and defaults, o
 usage: random_infinities.py [COUNT [FIRST_SEED]]
 """
 import random
-import re
 import sys
 import types
 from decimal import Decimal
 from fractions import Fraction
 
+from common.authors import LIMIT_VALUES, LimitAuthor
 from common.harness import load, refusal, run, same, showing, try_seeds, type_error
-from common.originals import INFINITY, Infinite, Word, with_infinite
+from common.originals import INFINITY, Infinite, with_infinite
 from common.watching import lines_that_raise
 from random_formulas import check
-from random_inputs import AnyInputAuthor
 
-VALUES = [*[INFINITY] * 5, *[-INFINITY] * 3, *map(Fraction, [0, 0, 1, 2, -1, "1/2"]), None, Word("1")]
 SETTINGS = {"inf": INFINITY, "-inf": -INFINITY, "0": Fraction(0), "2": Fraction(2)}
 SPELLINGS = ["math.inf", "-math.inf", "inf", "float('inf')", "float('-inf')", "NO_CAP", "FLOOR"]
 START = "from math import inf\nNO_CAP = math.inf\nFLOOR = min(0, -NO_CAP)\n"
-
-
-class LimitAuthor(AnyInputAuthor):
-    """Mostly uses the other inputs in the ways that infinity allows. In a template, L is such a use."""
-
-    def fill(self, depth, *templates):
-        return re.sub(r"\bL\b", lambda _: self.limit(depth - 1), super().fill(depth, *templates))
-
-    def limit(self, depth):
-        if depth <= 0 or self.rng.random() < 0.5:
-            return self.rng.choice(self.others)
-        return self.choose(depth, "(-L)", "(-L)", "abs(L)", "(+L)", "min(L, L)", "max(L, K)",
-                           "min(K, L, L)", "(L or L)")
-
-    def known(self, depth):
-        if self.rng.random() < 0.6:
-            return self.rng.choice(["0", "1", "2", "-1"])
-        return super().known(depth) if self.rng.random() < 0.6 else self.limit(depth)
-
-    def value(self, depth):
-        if depth > 0 and self.rng.random() < 0.4:
-            return self.fill(depth, "min(V, L)", "min(L, V)", "max(V, -L)", "max(-L, min(V, L))")
-        return super().value(depth)
-
-    def condition(self, depth):
-        if self.rng.random() < 0.3:
-            return super().condition(depth)
-        return self.fill(depth + 1, "V R L", "V R L", "L R L", "L R K", "L R V R L", "L")
 
 
 class InfinityAuthor(LimitAuthor):
@@ -112,7 +82,7 @@ def check_script(rng, source, settings):
     assert result.returncode == 0, result.stderr
     back = with_real_infinities(rng, load(result.stdout))
     for _ in range(12 if free else 1):
-        others = {name: rng.choice(VALUES) for name in free if name != "c" or START not in source or rng.random() < 0.7}
+        others = {name: rng.choice(LIMIT_VALUES) for name in free if name != "c" or START not in source or rng.random() < 0.7}
         ending = check_call(forward, back, result.stderr, others, is_complete=not free,
                             has_own_infinity=START in source)
         is_finite = all(isinstance(others.get(name), Fraction) for name in free)

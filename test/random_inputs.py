@@ -8,56 +8,12 @@ usage: random_inputs.py [COUNT [FIRST_SEED]]
 """
 import random
 import sys
-from fractions import Fraction
 
+from common.authors import ANY_VALUES, AnyInputAuthor
 from common.harness import load, run, showing, try_seeds, type_error
-from common.originals import CONVERSIONS, Word, original
+from common.originals import CONVERSIONS, original
 from common.watching import lines_that_raise
-from random_formulas import Author, check
-
-IMPORTS = "import math\nfrom decimal import Decimal\nfrom fractions import Fraction\n"
-VALUES = [None, None, *map(Word, ["", "", "red", "blue", "None", "0", "1", "0.5", "1/2"]),
-          *map(Fraction, [0, 0, 1, 1, 2, -1, "1/2"])]
-
-
-class AnyInputAuthor(Author):
-    """Also uses the other inputs in the ways that text and None allow."""
-
-    def __init__(self, rng):
-        super().__init__(rng)
-        self.others = ["a", "b", "c"]
-
-    def choose(self, depth, *templates):
-        """As fill. In a template, I is an input or an expression that gives one, and E is == or !=."""
-        parts = {"I": lambda: self.rng.choice([*self.others * 4, "(a or b)", "(b and c)", "min([a])"]),
-                 "E": lambda: self.rng.choice(["==", "!="])}
-        words = self.rng.choice(templates).split(" ")
-        return self.fill(depth, " ".join(parts[word]() if word in parts else word for word in words))
-
-    def known(self, depth):
-        if self.rng.random() < 0.4:
-            return self.rng.choice(["0", "1", "2"])
-        if depth > 0 and self.rng.random() < 0.3:
-            return self.choose(depth, "( I or K)", "( I and K)", "(K if I is None else I )", "(+ I )", "abs( I )",
-                               "float( I )", "int( I )", "Fraction( I )", "Decimal( I )")
-        return super().known(depth)
-
-    def condition(self, depth):
-        if self.rng.random() < 0.3:
-            return super().condition(depth)
-        return self.choose(depth, "I", "not I", "I is None", "I is not None", "I E 'red'", "I E ''", "I E 0",
-                           "I E K", "I E I", "I E I", "I E V", "V E I", "I E I E I", "I in ('blue', 1, None)",
-                           "(C and C)", "(C or C)")
-
-    def statement(self, depth):
-        return self.choose(depth, "if C: return V", "if C: return K", "if C: return I",
-                           "if C: y = V", "if C: y = V\n    elif C: y = K", "if C: unused = V", "if C: c = I",
-                           "assert C", "if C: raise ValueError")
-
-    def script(self):
-        lines = [self.statement(self.rng.choice([1, 2, 2, 3])) for _ in range(1 + self.rng.randrange(4))]
-        lines = ["y = x", *lines, self.fill(self.rng.randrange(1, 4), "return V")]
-        return IMPORTS + "def f(x, a, b, c):\n" + "".join(f"    {line}\n" for line in lines)
+from random_formulas import check
 
 
 def check_any(forward, back, report, others, is_complete=False):
@@ -82,7 +38,7 @@ def check_seed(seed):
         assert result.returncode == 0, result.stderr
         forward, back = original(source, CONVERSIONS), load(result.stdout)
         for _ in range(12):
-            others = {name: rng.choice(VALUES) for name in author.others}
+            others = {name: rng.choice(ANY_VALUES) for name in author.others}
             with showing(f"with {others}"):
                 check_any(forward, back, result.stderr, others)
 

@@ -10,103 +10,16 @@ import random
 import sys
 from fractions import Fraction
 
+from common.authors import ANY_VALUES, NUMBERS, UNKNOWN_DEFAULT, ScriptAuthor, loadable
 from common.harness import load, refusal, run, showing, try_seeds
-from common.originals import CONVERSIONS, NO_RESULT, Word, original
+from common.originals import Word
 from common.watching import Wary, Watched, lines_that_raise
-from random_formulas import NUMBERS
-from random_inputs import IMPORTS, VALUES, AnyInputAuthor, check_any
+from random_inputs import check_any
 
 SETTINGS = {**{text: Fraction(text) for text in [*NUMBERS, "2/3", "1e1"]},
             "True": Fraction(1), "False": Fraction(0), "None": None, "red": Word("red"), "": Word("")}
-UNKNOWN_DEFAULT = "len('ab')"
 MISUSE = "it uses text or None as a number"
 TESTS_TEXT = "it tests x against text, but the chosen input has to be a number"
-
-
-class ScriptAuthor(AnyInputAuthor):
-    """Writes the constants a, b and c, and functions that each take some of those names as parameters."""
-
-    def __init__(self, rng):
-        super().__init__(rng)
-        self.constants = []  # Those that no parameter hides.
-        self.defaults = {}  # For each function, its parameters in order, each with its default or None.
-        self.positional = {}  # For each function, the parameters that come before its `*`.
-
-    def known(self, depth):
-        if self.constants and self.rng.random() < 0.1:
-            return self.rng.choice(self.constants)
-        if self.rng.random() < 0.02:
-            return f"{self.rng.choice(list(CONVERSIONS))}(TEXT)"
-        if self.defaults and depth > 0 and self.rng.random() < 0.1:
-            return self.call("K")
-        return super().known(depth)
-
-    def value(self, depth):
-        if self.defaults and depth > 0 and self.rng.random() < 0.4:
-            return self.call("V")
-        return super().value(depth)
-
-    def call(self, kind):
-        """Calls a helper with a value of this kind for its x."""
-        helper = self.rng.choice(list(self.defaults))
-        arguments = {name: self.choose(self.rng.choice([1, 1, 2]), *([kind] if name == "x" else ["K", "I"]))
-                     for name in self.defaults[helper]}
-        by_position = self.positional[helper][:self.rng.randrange(4)]
-        by_keyword = [f"{name}={arguments[name]}" for name, default in self.defaults[helper].items()
-                      if name not in by_position and (default is None or self.rng.random() < 0.4)]
-        self.rng.shuffle(by_keyword)
-        return f"{helper}({', '.join([arguments[name] for name in by_position] + by_keyword)})"
-
-    def default(self, function):
-        if function == "f" and self.rng.random() < 0.4:
-            return self.rng.choice(["None", "''", "'red'", "True", UNKNOWN_DEFAULT])
-        return self.choose(2, *["K"] * 12, "None", "'red'", "'2'", "'1/2'")
-
-    def body(self, function):
-        lines = [self.statement(self.rng.choice([1, 2, 2])) for _ in range(self.rng.randrange(3))]
-        if function == "f":
-            return ["y = x", *lines, self.fill(3, "return V")]
-        return ["y = x", *lines[:1], self.fill(2, *["return V"] * 9, "if C: return V")]
-
-    def definition(self, function):
-        names = self.rng.sample(["a", "b", "c"], self.rng.randrange(4))
-        names.insert(self.rng.randrange(len(names) + 1), "x")
-        positional = names[:self.rng.randrange(1, 6)]
-        first_optional = self.rng.randrange(len(names) + 1)
-        defaults = {}
-        for at, name in enumerate(names):
-            is_optional = at >= first_optional if name in positional else self.rng.random() < 0.6
-            defaults[name] = self.default(function) if is_optional else None
-
-        parameters = [name if default is None else f"{name}={default}" for name, default in defaults.items()]
-        if positional != names:
-            parameters.insert(len(positional), "*")
-        body = "".join(f"    {line}\n" for line in self.body(function))
-        self.defaults[function], self.positional[function] = defaults, positional
-        return f"def {function}({', '.join(parameters)}):\n{body}"
-
-    def constant(self, name):
-        definition = self.fill(3, f"{name} = K\n", f"{name}: float = K\n", f"{name}, _{name} = K, K\n")
-        self.constants.append(name)
-        return definition
-
-    def script(self):
-        a, b, c = (self.rng.choice(NUMBERS) for _ in range(3))
-        text = self.rng.choice(["2", "2", "-3", " 1_0 ", "0.5", "1/2"])
-        start = f"{IMPORTS}a, b = {a}, {b}\nc = {c}\nTEXT = {text!r}\n"
-        return "".join([start, self.constant("LOW"), self.definition("g"), self.constant("HIGH"),
-                        self.definition("h"), self.definition("f")])
-
-
-def loadable(new_author, names=CONVERSIONS):
-    """Returns an author, its script and the original function. A script whose top level raises is drawn again."""
-    while True:
-        author = new_author()
-        source = author.script()
-        try:
-            return author, source, original(source, names)
-        except (*NO_RESULT, TypeError):
-            pass
 
 
 class Choices:
@@ -123,7 +36,7 @@ class Choices:
 
     def calls(self):
         """Returns the other inputs of a few calls, which often leave a default as it is."""
-        return [{name: self.rng.choice(VALUES if self.rng.random() < 0.5 else [*map(Fraction, NUMBERS)])
+        return [{name: self.rng.choice(ANY_VALUES if self.rng.random() < 0.5 else [*map(Fraction, NUMBERS)])
                  for name in self.free if name in self.required or self.rng.random() < 0.6}
                 for _ in range(8 if self.free else 1)]
 

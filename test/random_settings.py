@@ -9,9 +9,9 @@ import random
 import re
 import sys
 
+from common.authors import IMPORTS
 from common.harness import load, refusal, reverse, run, same, try_seeds
 from common.originals import CONVERSIONS, Word, original
-from random_inputs import IMPORTS
 from random_scripts import MISUSE
 
 PIECES = ["1", "0", "02134", "-", ".5", "/2", "e3", "inf", "None", "True", "red",

@@ -11,12 +11,11 @@ import re
 import sys
 from fractions import Fraction
 
+from common.authors import NUMBERS, AnyInputAuthor
 from common.harness import load, refusal, run, showing, try_seeds
 from common.originals import INFINITY, Word, with_infinite
 from common.watching import REACH
-from random_formulas import NUMBERS
 from random_infinities import check_call, with_real_infinities
-from random_inputs import AnyInputAuthor
 from random_scripts import MISUSE, TESTS_TEXT, check_misuse
 
 KEYS = ["0", "1", "1.0", "True", "2", "1 + 1", "-1", "0.5", "Decimal('0.5')", "'red'", '"red"', "'blue'", "'1'", "''",
