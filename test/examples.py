@@ -9,7 +9,7 @@ from decimal import Decimal
 from fractions import Fraction
 
 from common.harness import load, raised, reverse, run, run_tests, same, type_error
-from random_formulas import has
+from common.judges import has
 
 
 def test_answers_are_exact():

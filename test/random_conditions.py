@@ -11,9 +11,9 @@ import sys
 from fractions import Fraction
 
 from common.harness import load, run, try_seeds
+from common.judges import check_any
 from common.originals import Reached, Word, original, reached
 from common.watching import lines_that_raise
-from random_inputs import check_any
 
 TESTS = ["I", "I", "I is None", "I == ''", "I == 'red'", "I in ('red', 'blue')", "I in (None, '', 0)",
          "I == 0", "I == 1", "I > 0", "-I"]

@@ -14,7 +14,7 @@ from decimal import Decimal
 from fractions import Fraction
 
 from common.harness import load, reverse, showing, try_seeds
-from random_formulas import has
+from common.judges import has
 
 START = "import math\nfrom decimal import Decimal\nDEBT = Decimal('-3')\ndef keep(v): return v\n"
 DEFAULTS = ["-3", "DEBT", "Decimal('-2.5')", "DEBT * 2 + 3", "int(DEBT)", "min(DEBT, -3)", "max(-3, DEBT) + 0"]

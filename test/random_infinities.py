@@ -7,15 +7,13 @@ usage: random_infinities.py [COUNT [FIRST_SEED]]
 """
 import random
 import sys
-import types
-from decimal import Decimal
 from fractions import Fraction
 
 from common.authors import LIMIT_VALUES, LimitAuthor
-from common.harness import load, refusal, run, same, showing, try_seeds, type_error
-from common.originals import INFINITY, Infinite, with_infinite
+from common.harness import load, refusal, run, same, showing, try_seeds
+from common.infinities import check_call, with_real_infinities
+from common.originals import INFINITY, with_infinite
 from common.watching import lines_that_raise
-from random_formulas import check
 
 SETTINGS = {"inf": INFINITY, "-inf": -INFINITY, "0": Fraction(0), "2": Fraction(2)}
 SPELLINGS = ["math.inf", "-math.inf", "inf", "float('inf')", "float('-inf')", "NO_CAP", "FLOOR"]
@@ -29,37 +27,6 @@ class InfinityAuthor(LimitAuthor):
     def script(self):
         header = f"{START}def f(x, a, b, c={self.rng.choice(SPELLINGS)})"
         return super().script().replace("def f(x, a, b, c)", header)
-
-
-def with_real_infinities(rng, back):
-    """Returns the reverse's functions, which get a float or a Decimal for each Infinite."""
-    def real(others):
-        return {name: rng.choice([float, Decimal])(given.value) if isinstance(given, Infinite) else given
-                for name, given in others.items()}
-
-    def calling(function):
-        return lambda *target, **others: function(*target, **real(others))
-
-    return types.SimpleNamespace(Range=back.Range, x_for=calling(back.x_for),
-                                 unreachable_in=calling(back.unreachable_in),
-                                 unreachable_targets=calling(back.unreachable_targets))
-
-
-def check_call(forward, back, report, others, is_complete, has_own_infinity, has_own_text=False):
-    """Returns how the call ended."""
-    def finite_result(x, others):
-        result = forward(x, others)
-        return None if isinstance(result, (str, Infinite)) else result
-
-    has_infinity = has_own_infinity or any(isinstance(given, Infinite) for given in others.values())
-    has_text = has_own_text or any(given is None or isinstance(given, str) for given in others.values())
-    if not lines_that_raise(TypeError, forward, others):
-        check(finite_result, back, report, others, is_complete)
-        return "answered" if has_infinity else "finite"
-
-    for message in type_error(back.x_for, 1, **others), type_error(back.unreachable_targets, **others):
-        assert has_infinity if "infinity" in message else has_text and message.endswith("isn't a number"), message
-    return "raised"
 
 
 def check_script(rng, source, settings):

@@ -10,23 +10,9 @@ import random
 import sys
 
 from common.authors import ANY_VALUES, AnyInputAuthor
-from common.harness import load, run, showing, try_seeds, type_error
+from common.harness import load, run, showing, try_seeds
+from common.judges import check_any
 from common.originals import CONVERSIONS, original
-from common.watching import lines_that_raise
-from random_formulas import check
-
-
-def check_any(forward, back, report, others, is_complete=False):
-    def number_or_none(x, others):
-        result = forward(x, others)
-        return None if isinstance(result, str) else result
-
-    if lines_that_raise(TypeError, forward, others):
-        assert type_error(back.x_for, 1, **others).endswith("isn't a number")
-        assert type_error(back.x_for, back.Range(), **others).endswith("isn't a number")
-        assert type_error(back.unreachable_targets, **others).endswith("isn't a number")
-    else:
-        check(number_or_none, back, report, others, is_complete)
 
 
 def check_seed(seed):

@@ -11,10 +11,11 @@ import random
 import sys
 
 from common.authors import ScriptAuthor, loadable
+from common.choices import Choices, check_reversed
 from common.harness import refusal, run, showing, try_seeds
+from common.judges import MISUSE, TESTS_TEXT, check_misuse
 from common.originals import CONVERSIONS, Reached, original, reached
 from common.watching import lines_that_raise
-from random_scripts import MISUSE, TESTS_TEXT, Choices, check_misuse, check_reversed
 
 NOT_LINEAR = "it isn't linear arithmetic, a comparison, a cap or a minimum"
 NOT_A_STATEMENT = "it isn't an assignment, if, return, raise or assert"

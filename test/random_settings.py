@@ -11,8 +11,8 @@ import sys
 
 from common.authors import IMPORTS
 from common.harness import load, refusal, reverse, run, same, try_seeds
+from common.judges import MISUSE
 from common.originals import CONVERSIONS, Word, original
-from random_scripts import MISUSE
 
 PIECES = ["1", "0", "02134", "-", ".5", "/2", "e3", "inf", "None", "True", "red",
           "'", '"', "\\", "\\n", "\n", " ", "=", "ö"]

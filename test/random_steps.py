@@ -12,10 +12,10 @@ from fractions import Fraction
 
 from common.authors import IMPORTS, LIMIT_VALUES, NUMBERS, AnyInputAuthor, Author, LimitAuthor
 from common.harness import load, run, showing, try_seeds, type_error
+from common.infinities import with_real_infinities
+from common.judges import GRID, check_apart, check_cut, check_range, has, is_listed, probes, ranges_between
 from common.originals import CONVERSIONS, Infinite, Reached, original, reached
 from common.watching import REACH, every_way, lines_that_raise
-from random_formulas import GRID, check_apart, check_cut, check_range, has, is_listed, probes, ranges_between
-from random_infinities import with_real_infinities
 
 ROUNDINGS = ["round(V)", "round(V)", "round(V, 1)", "round(V * 5, -1)", "int(V)", "math.floor(V)", "math.ceil(V)",
              "math.trunc(V)", "(V // K)", "math.ceil(V / K)", "round(V * K + K)", "int(V * 1.5 - 0.5)"]

@@ -13,10 +13,10 @@ from fractions import Fraction
 
 from common.authors import NUMBERS, AnyInputAuthor
 from common.harness import load, refusal, run, showing, try_seeds
+from common.infinities import check_call, with_real_infinities
+from common.judges import MISUSE, TESTS_TEXT, check_misuse
 from common.originals import INFINITY, Word, with_infinite
 from common.watching import REACH
-from random_infinities import check_call, with_real_infinities
-from random_scripts import MISUSE, TESTS_TEXT, check_misuse
 
 KEYS = ["0", "1", "1.0", "True", "2", "1 + 1", "-1", "0.5", "Decimal('0.5')", "'red'", '"red"', "'blue'", "'1'", "''",
         "None", "math.inf", "-math.inf"]
