@@ -10,14 +10,17 @@ import sys
 from fractions import Fraction
 
 from common.authors import LIMIT_VALUES, LimitAuthor
-from common.harness import load, refusal, run, same, showing, try_seeds
-from common.infinities import check_call, with_real_infinities
+from common.harness import showing, try_seeds
+from common.infinities import Family, check_script
+from common.judges import ON_INFINITY
 from common.originals import INFINITY, with_infinite
-from common.watching import lines_that_raise
 
 SETTINGS = {"inf": INFINITY, "-inf": -INFINITY, "0": Fraction(0), "2": Fraction(2)}
 SPELLINGS = ["math.inf", "-math.inf", "inf", "float('inf')", "float('-inf')", "NO_CAP", "FLOOR"]
 START = "from math import inf\nNO_CAP = math.inf\nFLOOR = min(0, -NO_CAP)\n"
+
+IN_INPUTS = Family({}, LIMIT_VALUES, calls=12)
+IN_SCRIPT = Family(SETTINGS, LIMIT_VALUES, calls=12, reasons=(ON_INFINITY,), optional=("c",), has_own_infinity=True)
 
 
 class InfinityAuthor(LimitAuthor):
@@ -29,40 +32,13 @@ class InfinityAuthor(LimitAuthor):
         return super().script().replace("def f(x, a, b, c)", header)
 
 
-def check_script(rng, source, settings):
-    """Yields how each call ended, or that the script was refused."""
-    fixed = {name: SETTINGS[text] for name, text in settings.items()}
-    free = [name for name in "abc" if name not in fixed]
-    unfixed = with_infinite(source)
-
-    def forward(x, others):
-        return unfixed(x, fixed | others)
-
-    result = run(source, "f", "x", *(word for name, text in settings.items() for word in ("--set", f"{name}={text}")))
-    if START in source and result.returncode == 1:
-        line, _, reason = refusal(result, source)
-        same(reason, "it does arithmetic on infinity")
-        assert free or line in lines_that_raise(TypeError, forward, {}), f"line {line} misuses nothing"
-        yield "refused"
-        return
-
-    assert result.returncode == 0, result.stderr
-    back = with_real_infinities(rng, load(result.stdout))
-    for _ in range(12 if free else 1):
-        others = {name: rng.choice(LIMIT_VALUES) for name in free if name != "c" or START not in source or rng.random() < 0.7}
-        ending = check_call(forward, back, result.stderr, others, is_complete=not free,
-                            has_own_infinity=START in source)
-        is_finite = all(isinstance(others.get(name), Fraction) for name in free)
-        assert not (is_finite and ending == "raised"), f"a misuse with {others} wasn't refused"
-        yield ending
-
-
 def check_seed(seed):
     rng = random.Random(seed)
-    source = (InfinityAuthor if seed % 2 else LimitAuthor)(rng).script()
-    settings = {name: rng.choice(list(SETTINGS)) for name in rng.sample("abc", rng.randrange(4)) if seed % 2}
+    family, author = (IN_SCRIPT, InfinityAuthor(rng)) if seed % 2 else (IN_INPUTS, LimitAuthor(rng))
+    source = author.script()
+    settings = family.draw_settings(rng)
     with showing(f"with {settings}:\n{source}"):
-        yield from check_script(rng, source, settings)
+        yield from check_script(rng, family, source, with_infinite(source), settings)
 
 
 def main(count=400, first_seed=0):

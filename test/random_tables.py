@@ -12,9 +12,9 @@ import sys
 from fractions import Fraction
 
 from common.authors import NUMBERS, AnyInputAuthor
-from common.harness import load, refusal, run, showing, try_seeds
-from common.infinities import check_call, with_real_infinities
-from common.judges import MISUSE, TESTS_TEXT, check_misuse
+from common.harness import showing, try_seeds
+from common.infinities import Family, check_script
+from common.judges import MISUSE, ON_INFINITY, TESTS_TEXT
 from common.originals import INFINITY, Word, with_infinite
 from common.watching import REACH
 
@@ -24,7 +24,8 @@ U_VALUES = ["0", "1", "2", "-1.5", "C0", "None", "'red'", "'1'", "math.inf"]
 SETTINGS = {"1": Fraction(1), "0.5": Fraction(1, 2), "7": Fraction(7), "'1'": Word("1"), "red": Word("red"),
             "green": Word("green"), "None": None, "inf": INFINITY}
 VALUES = [*SETTINGS.values(), *map(Fraction, [0, 1, 2, -1]), Word("blue"), Word(""), -INFINITY]
-MISUSES = [MISUSE, TESTS_TEXT, "it does arithmetic on infinity"]
+WITH_TABLES = Family(SETTINGS, VALUES, calls=8, reasons=(MISUSE, TESTS_TEXT, ON_INFINITY), optional=("c",),
+                     has_own_infinity=True, has_own_text=True)
 
 
 class Table:
@@ -87,42 +88,18 @@ class TableAuthor(AnyInputAuthor):
         return super().script().replace("def f(x, a, b, c):\n", start)
 
 
-def check_script(rng, source, settings):
-    """Yields how each call ended, or that the script was refused."""
-    fixed = {name: SETTINGS[text] for name, text in settings.items()}
-    free = [name for name in "abc" if name not in fixed]
+def with_tables(source):
+    """Returns the original function, with a Table wherever the script writes a dict."""
     modeled = re.sub(r"\{(.*)\}", lambda rows: f"Table({rows[1].replace(':', ',')})", source)
-    unfixed = with_infinite(modeled, Table=Table)
-
-    def forward(x, others):
-        return unfixed(x, fixed | others)
-
-    result = run(source, "f", "x", *(word for name, text in settings.items() for word in ("--set", f"{name}={text}")))
-    if result.returncode == 1:
-        line, _, reason = refusal(result, source)
-        assert reason in MISUSES, reason
-        check_misuse(line, reason, forward, free)
-        yield "refused"
-        return
-
-    assert result.returncode == 0, result.stderr
-    back = with_real_infinities(rng, load(result.stdout))
-    for _ in range(8 if free else 1):
-        others = {name: rng.choice(VALUES) for name in free if name != "c" or rng.random() < 0.7}
-        with showing(f"with {others}"):
-            ending = check_call(forward, back, result.stderr, others, is_complete=not free, has_own_infinity=True,
-                                has_own_text=True)
-            is_finite = all(isinstance(others.get(name), Fraction) for name in free)
-            assert not (is_finite and ending == "raised"), "a misuse wasn't refused"
-        yield ending
+    return with_infinite(modeled, Table=Table)
 
 
 def check_seed(seed):
     rng = random.Random(seed)
     source = TableAuthor(rng).script()
-    settings = {name: rng.choice(list(SETTINGS)) for name in rng.sample("abc", rng.randrange(4))}
+    settings = WITH_TABLES.draw_settings(rng)
     with showing(f"with {settings}:\n{source}"):
-        yield from check_script(rng, source, settings)
+        yield from check_script(rng, WITH_TABLES, source, with_tables(source), settings)
 
 
 def main(count=300, first_seed=0):

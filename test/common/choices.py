@@ -3,7 +3,7 @@ import inspect
 from fractions import Fraction
 
 from common.authors import ANY_VALUES, NUMBERS, UNKNOWN_DEFAULT
-from common.harness import load
+from common.harness import load, set_options
 from common.judges import check_any
 from common.originals import Word
 from common.watching import lines_that_raise
@@ -19,7 +19,7 @@ class Choices:
         self.rng = rng
         others = [name for name in defaults if name != "x"]
         settings = {name: rng.choice(list(SETTINGS)) for name in others if rng.random() < 0.35}
-        self.options = [word for name, text in settings.items() for word in ("--set", f"{name}={text}")]
+        self.options = set_options(settings)
         self.fixed = {name: SETTINGS[text] for name, text in settings.items()}
         self.free = [name for name in others if name not in settings]
         self.required = [name for name in self.free if defaults[name] in (None, UNKNOWN_DEFAULT)]

@@ -17,6 +17,10 @@ def run(source, *arguments, time_limit=TIME_LIMIT):
     return subprocess.run(command, capture_output=True, text=True, timeout=time_limit)
 
 
+def set_options(settings):
+    return [word for name, text in settings.items() for word in ("--set", f"{name}={text}")]
+
+
 def load(text):
     module = types.ModuleType("reverse")
     exec(text, vars(module))

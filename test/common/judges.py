@@ -9,6 +9,7 @@ from common.watching import Wary, Watched, lines_that_raise
 GRID = [Fraction(n, 2) for n in range(-8, 9)] + [Fraction(-10 ** 6), Fraction(10 ** 6)]
 NEARBY = Fraction(1, 10 ** 9)
 MISUSE = "it uses text or None as a number"
+ON_INFINITY = "it does arithmetic on infinity"
 TESTS_TEXT = "it tests x against text, but the chosen input has to be a number"
 
 
