@@ -8,7 +8,7 @@ import pathlib
 from decimal import Decimal
 from fractions import Fraction
 
-from common.harness import load, raised, reverse, run, run_tests, same, type_error
+from common.harness import load, raised, refuse, reverse, run, run_tests, same, type_error
 from common.judges import has
 
 
@@ -617,6 +617,67 @@ def test_the_script_is_not_overwritten_through_a_link():
         result = run(source, "f", "x", "-o", out)
         same((result.returncode, result.stderr), (2, "backward: --out would overwrite the script\n"))
         same(script.read_text(), source)
+
+
+def test_the_script_is_not_overwritten_by_another_spelling_of_its_name():
+    source = "def hours(wh):\n    return min(wh / 400, 72)\n"
+    result = run(source, "hours", "wh", "-o", "./script.py")
+    same((result.returncode, result.stdout, result.stderr), (2, "", "backward: --out would overwrite the script\n"))
+    same(pathlib.Path("script.py").read_text(), source)
+
+
+def test_a_loop_is_refused():
+    source = """def bill(kwh):
+    total = 0
+    for limit in (100, 200):
+        total += min(kwh, limit)
+    return total
+"""
+    same(refuse(source, "bill", "kwh"), (3, "for limit in (100, 200): ...", "it's a loop"))
+
+
+def test_a_bonus_is_only_missing_for_a_negative_decimal():
+    result = run("""import math
+
+def pay(hours, months):
+    bonus = 5 if math.floor(months / 12) >= 0 else None
+    return hours + bonus if months // 12 >= 0 else hours
+""", "pay", "hours")
+    assert "depending on months" in result.stderr
+    back = load(result.stdout)
+    same((back.hours_for(9, 6), back.hours_for(9, -6)), ([4], [9]))
+    same(type_error(back.hours_for, 9, Decimal(-6)), "None isn't a number")
+
+
+def test_an_infinite_default_that_never_gets_to_arithmetic_leaves_the_list():
+    result = run("import math\n\ndef hours(wh, cap=math.inf):\n    return min(min(wh, cap) / 400, 72)\n", "hours", "wh")
+    assert "target > 72" in result.stderr
+    back = load(result.stdout)
+    same(back.wh_for(72), [back.Range(at_least=28800)])
+
+
+def test_a_default_that_only_looks_infinite_empties_the_list():
+    result = run("""import math
+from decimal import Decimal
+
+def hours(wh, cap=Decimal("Infinity")):
+    if cap - 2 > 0 and cap == math.inf:
+        return wh / 400
+    return min(wh / 400, 24)
+""", "hours", "wh")
+    same(result.stderr, "Some targets may be out of reach, depending on cap.\nunreachable_targets() lists them all.\n")
+    same(load(result.stdout).wh_for(10, cap=5), [4000])
+
+
+def test_none_in_quotes_is_text():
+    result = run("""def price(kwh, coupon):
+    if coupon is None:
+        return kwh
+    return min(kwh * 0.9, 45) if coupon else 0
+""", "price", "kwh", "--set", 'coupon="None"')
+    same(result.stderr, "No value of kwh gives:\n  target > 45\n")
+    back = load(result.stdout)
+    same(back.kwh_for(45), [back.Range(at_least=50)])
 
 
 run_tests(globals())

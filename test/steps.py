@@ -232,4 +232,12 @@ def test_the_tighter_of_two_ends_on_one_side_counts():
     same(back.unreachable_in(Range(above=8100, at_least=8000, below=9000)), [Range(above=8100, below=9000)])
 
 
+def test_a_quote_is_rounded_to_hundreds():
+    result = run("def quote(wh):\n    assert wh >= 0\n    return min(round(wh * 0.5, -2), 9000)\n", "quote", "wh")
+    assert "target > 9000" in result.stderr
+    back = load(result.stdout)
+    same(back.wh_for(4400), [back.Range(at_least=8700, at_most=8900)])
+    same(back.wh_for(4500), [back.Range(above=8900, below=9100)])
+
+
 run_tests(globals())

@@ -158,4 +158,14 @@ def test_the_chosen_input_is_not_compared_with_text():
          (2, 'chem == "lfp"', "it tests chem against text, but the chosen input has to be a number"))
 
 
+def test_a_table_that_the_script_changes_is_refused():
+    source = """DOD = {"lfp": 0.9, "lead": 0.5}
+DOD["lead"] = 0.6
+
+def hours(wh, chem):
+    return wh * DOD[chem] / 400
+"""
+    same(refuse(source, "hours", "wh"), (5, "DOD[chem]", "line 2 may change DOD, or hands it to code that may"))
+
+
 run_tests(globals())
