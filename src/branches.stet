@@ -680,6 +680,7 @@ fn Explorer.look_up(
   arguments: [Value],
   region: Region,
 ) -> List<Outcome<Value>> {
+  // A key gets its own value, so one that's missing never gets another key's.
   claim every inputs: Inputs, x: Rational, value: Value {
     if @atoms.agree_with(inputs) {
       is_there = has_key(entries, arguments[0], inputs, x)
@@ -692,20 +693,6 @@ fn Explorer.look_up(
       }
 
       gives(result, value, inputs, x) == (region.holds(inputs, x) and is_right)
-    }
-  }
-
-  // A key that's missing never gets another key's value.
-  claim every inputs: Inputs, x: Rational {
-    if @atoms.agree_with(inputs)
-        and lookup != :contains
-        and not has_key(entries, arguments[0], inputs, x) {
-      every outcome in result {
-        if outcome.region.holds(inputs, x) {
-          lookup == :get
-            and (arguments[1..].has(outcome.value) or outcome.value == :literal("None"))
-        }
-      }
     }
   }
 

@@ -114,14 +114,7 @@ pub fn NumberSet.of(ranges: [Range]) -> NumberSet {
 
 pub type Sign = Int where it == 1 or it == -1
 
-pub table Relation | symbol: Str {
-  below            | "<"
-  at_most          | "<="
-  equal            | "=="
-  unequal          | "!="
-  at_least         | ">="
-  above            | ">"
-}
+pub type Relation = below | at_most | equal | unequal | at_least | above
 
 // Whether a number with this sign has this relation to zero.
 pub spec fn Relation.has_sign(self, sign: Int) -> Bool {

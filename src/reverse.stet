@@ -218,8 +218,8 @@ fn add_joining(edit regions: List<Region>, added: Region) {
   regions.push(region)
 }
 
-// Returns targets that are out of reach whatever the other inputs are. If there are no others,
-// these are all of the unreachable targets.
+// Returns targets that are out of reach whatever the other inputs are. It may leave some out: those
+// that depend on another input, and the gaps between steps (see `has_gaps`).
 pub fn never_reached(cases: [Case]) -> NumberSet {
   claim every inputs: Inputs, target: Rational {
     if result.holds(target) {
