@@ -7,9 +7,10 @@ import ./arithmetic { Obstacle, max_exponent, max_ways }
 import ./fraction { Fraction }
 import ./inputs { Given, Inputs }
 import ./kind { Kind }
+import ./literal { Literal }
 import ./numbers { Relation, Sign }
 import ./rational { Rational }
-import ./region { Need, Question, Region, is_true_literal }
+import ./region { Need, Question, Region }
 import ./rounding { Rounding }
 import ./syntax {
   Alternative, Arm, Assignment, Builtin, Conversion, Expr, Function, Link, Lookup, Operator,
@@ -37,13 +38,13 @@ pub spec fn Branch.is_guarded(self, inputs: Inputs) -> Bool {
 // In this region, the step at this site does arithmetic on infinity, text or None, or puts text or
 // None in order.
 pub data Misuse { site: Site, region: Region, culprit: Culprit }
-pub type Culprit = input(Text) | literal(Text) | infinity
+pub type Culprit = input(Text) | literal(Literal) | infinity
 
 // A step that can't be reversed.
 pub data Refusal { site: Site, reason: Text }
 
 // Another input may be a number, even an infinite one, text or None.
-type Value = number(Number) | literal(Text) | input(Text)
+type Value = number(Number) | literal(Literal) | input(Text)
 type Locals = Map<Text, Value>
 
 data Number {
@@ -71,7 +72,7 @@ data Split { yes: List<Region> = [], no: List<Region> = [] }
 spec fn Value.given(self, inputs: Inputs, x: Rational) -> Given {
   match self {
     :number(number) => :number(number.formula.value(inputs, x))
-    :literal(text) => :literal(text)
+    :literal(literal) => :literal(literal)
     :input(name) => inputs.given(name)
   }
 }
@@ -92,7 +93,7 @@ fn Value.own_infinity(self) -> Sign? {
 }
 
 // Whether it's text from the script or --set.
-fn Value.is_own_text(self) -> Bool { self is :literal(text) and text != "None" }
+fn Value.is_own_text(self) -> Bool { self is :literal(:text(_)) }
 
 spec fn Value.meets(self, need: Need, inputs: Inputs) -> Bool {
   match self {
@@ -156,14 +157,14 @@ pub data Explored {
   may_carry_on: Bool,    // Python may get past a misuse of the script's own infinity or text.
 }
 
-pub type Constant = number(Fraction) | decimal(Fraction) | infinity(Sign) | literal(Text)
+pub type Constant = number(Fraction) | decimal(Fraction) | infinity(Sign) | literal(Literal)
 
 fn Constant.as_value(self) -> Value {
   match self {
     :number(number) => :number(Number.constant(number))
     :decimal(number) => :number(Number { formula: Linear.constant(number), kind: :decimal })
     :infinity(sign) => :number(Number.infinity(sign))
-    :literal(text) => :literal(text)
+    :literal(literal) => :literal(literal)
   }
 }
 
@@ -178,7 +179,7 @@ pub fn constant_value(script: Script, expr: Expr) -> Constant? {
       constant = try formula.offset.as_constant()
       if kind.is_decimal() { :decimal(constant) } else { :number(constant) }
     }
-    :literal(text) => :literal(text)
+    :literal(literal) => :literal(literal)
     :input(_) => panic("there are no inputs outside a function")
   }
 }
@@ -357,8 +358,8 @@ fn Explorer.as_numbers(
         rest = try @checked(site, name, need, rest)
         operands.push(Number.of_input(name, @atoms))
       }
-      :literal(text) => {
-        @misused(site, :literal(text), rest, "it uses text or None as a number")
+      :literal(literal) => {
+        @misused(site, :literal(literal), rest, "it uses text or None as a number")
         return none
       }
     }
@@ -397,7 +398,7 @@ fn Explorer.truth(self, region: Region, value: Value) -> Split {
 
   match value {
     :number(number) => @split(region, number.formula, :unequal)
-    :literal(text) => Split.settled(region, is_true_literal(text))
+    :literal(literal) => Split.settled(region, literal.is_true())
     :input(name) => @ask(region, :is_true(name))
   }
 }
@@ -533,7 +534,7 @@ fn Explorer.evaluate(
   match expr.form {
     :number(top, bottom) => only(region, :number(Number.constant(Fraction.ratio(top, bottom))))
     :infinity => only(region, :number(Number.infinity(1)))
-    :literal(text) => only(region, :literal(text))
+    :literal(literal) => only(region, :literal(literal))
 
     // Python raises an error for a variable that has no value yet.
     :local(name) => if locals.get(name) is some(value) { only(region, value) } else { [] }
@@ -689,7 +690,7 @@ fn Explorer.look_up(
       } else if is_there {
         has_entry(entries, arguments[0], value, inputs, x)
       } else {
-        lookup == :get and value == (arguments.get(1) else :literal("None"))
+        lookup == :get and value == (arguments.get(1) else :literal(:none_value))
       }
 
       gives(result, value, inputs, x) == (region.holds(inputs, x) and is_right)
@@ -729,7 +730,7 @@ fn Explorer.look_up(
     return split.outcomes(truth_value(true), truth_value(false))
   }
 
-  fallback: Value = if arguments is [_, given, ..] { given } else { :literal("None") }
+  fallback: Value = if arguments is [_, given, ..] { given } else { :literal(:none_value) }
   outcomes + missing.map(part => Outcome { region: part, value: fallback })
 }
 
@@ -811,7 +812,7 @@ fn Explorer.call(
   _ = @entered.pop()
 
   returns.map(each => Outcome { region: each.region, value: each.value.value })
-    + ends.map(end => Outcome { region: end.region, value: Value.literal("None") })
+    + ends.map(end => Outcome { region: end.region, value: Value.literal(:none_value) })
 }
 
 fn Explorer.arithmetic(
@@ -1052,8 +1053,8 @@ fn Explorer.equality(self, region: Region, left: Value, right: Value) -> Split {
     (:input(a), :input(b)) => @ask(region, if a < b { :are_same(a, b) } else { :are_same(b, a) })
     (:input(name), :number(number)) | (:number(number), :input(name)) =>
       @ask(region, :equals(name, number.formula))
-    (:input(name), :literal(text)) | (:literal(text), :input(name)) =>
-      @ask(region, :matches(name, text))
+    (:input(name), :literal(literal)) | (:literal(literal), :input(name)) =>
+      @ask(region, :matches(name, literal))
   }
 }
 
@@ -1126,7 +1127,7 @@ fn Explorer.builtin(
   if builtin is :min | :max and values is [item] { return only(whole, item) }
 
   if builtin is :convert(conversion)
-      and values is [:literal(text)]
+      and values is [:literal(:text(text))]
       and @script.number_in(text, conversion) is some(number) {
     return @evaluate(number, Map(), whole)
   }

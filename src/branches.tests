@@ -463,7 +463,7 @@ fn text_refusal(step: Str, value: Str) -> Refusal? {
   )
 
   _ = explore(script, script.functions["f"], "x", Map.of_pairs([
-    ("fixed", :literal("'lfp'")),
+    ("fixed", :literal(:text("'lfp'"))),
   ])) catch e {
     return e
   }

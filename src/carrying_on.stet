@@ -16,7 +16,7 @@ fn possible_defaults(script: Script, parameter: Parameter) -> List<Constant> {
 fn Explorer.own_values(self, name: Str, region: Region) -> List<Constant> {
   @defaults[name] + region.facts.filter_map(fact => match fact.question {
     :is_infinity(input, sign) if fact.is_so and input == name => Constant.infinity(sign)
-    :matches(input, text) if fact.is_so and input == name => Constant.literal(text)
+    :matches(input, literal) if fact.is_so and input == name => Constant.literal(literal)
     else => none
   })
 }
@@ -32,10 +32,10 @@ fn Explorer.may_be_own_infinity(self, value: Value, region: Region) -> Bool {
 // Returns each text of the script's that the value may be, written as Python.
 fn Explorer.own_texts(self, value: Value, region: Region) -> List<Text> {
   match value {
-    :literal(text) if value.is_own_text() => [text]
+    :literal(:text(text)) => [text]
     :input(name) => @own_values(name, region).filter_map(own => {
-      :literal(text) = own else return none
-      if text == "None" or @ask(region, :matches(name, text)).yes.is_empty() { none } else { text }
+      :literal(:text(text)) = own else return none
+      if @ask(region, :matches(name, :text(text))).yes.is_empty() { none } else { text }
     })
     else => []
   }

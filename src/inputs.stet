@@ -1,10 +1,11 @@
 // One call of the reverse function, as claims see it. None of this is built.
+import ./literal { Literal }
 import ./rational { Rational, whole }
 import ./syntax { Conversion }
 
-// Text and None are written as Python, as the script's own are. Infinity is only compared, so a
-// number of its sign stands in for it, and claims hold however large that is.
-pub spec type Given = number(Rational) | literal(Text)
+// Infinity is only compared, so a number of its sign stands in for it, and claims hold however
+// large that is.
+pub spec type Given = number(Rational) | literal(Literal)
 
 // What the other inputs are, and what that makes of each atom. `Atoms.agree_with` ties the two.
 pub spec data Inputs {
@@ -18,7 +19,7 @@ pub spec data Inputs {
 
 pub spec fn Inputs.given(self, name: Text) -> Given {
   opaque
-  @by_name.get(name) else :literal("None")
+  @by_name.get(name) else :literal(:none_value)
 }
 
 pub spec fn Inputs.value_of(self, atom: Size) -> Rational {
@@ -29,7 +30,8 @@ pub spec fn Inputs.value_of(self, atom: Size) -> Rational {
 pub spec fn Given.is_true(self) -> Bool {
   match self {
     :number(number) => number.sign() != 0
-    :literal(text) => text != "None" and text != "''"
+    :literal(:text(text)) => text != "''"
+    :literal(:none_value) => false
   }
 }
 

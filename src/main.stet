@@ -64,7 +64,9 @@ fn run(options: Options) {
   var script = Syntax.parse(source)
   settings = options.settings.map(setting => read_setting(setting))
   for setting in settings {
-    if setting.value.form is :literal(text) { script.readings[text] = Syntax.read_numbers(text) }
+    if setting.value.form is :literal(:text(text)) {
+      script.readings[text] = Syntax.read_numbers(text)
+    }
   }
 
   reversal = derive.derive(script, Request {

@@ -235,7 +235,7 @@ fn Namespace.fact(edit self, fact: Fact) -> Text {
     }
     :is_true(input) => @given(input)
     :matches(input, literal) =>
-      return "{@given(input)} {if fact.is_so { "==" } else { "!=" }} {literal}"
+      return "{@given(input)} {if fact.is_so { "==" } else { "!=" }} {literal.python()}"
     :are_same(first, second) => "_same({@given(first)}, {@given(second)})"
     :equals(input, value) => "_same({@given(input)}, {@linear(value)})"
   }

@@ -2,6 +2,7 @@
 import ./algebra { Atoms, Factor, Known, Linear, Stairs, Term }
 import ./fraction { Fraction }
 import ./inputs { Inputs }
+import ./literal { Literal, empty_text }
 import ./numbers { NumberSet, Relation, Sign }
 import ./rational { Rational, whole }
 import ./rounding { Rounding }
@@ -18,7 +19,7 @@ pub type Question =
   | is_infinity(Text, Sign)
   | converts(Text, Conversion)  // It's a finite number, or text that this reads as one.
   | is_true(Text)
-  | matches(input: Text, literal: Text)
+  | matches(input: Text, Literal)
   | are_same(Text, Text)         // two inputs, in order of their names
   | equals(input: Text, Linear)  // A region only has this as a fact that isn't so.
 
@@ -55,7 +56,7 @@ pub spec fn Question.answer(self, inputs: Inputs, x: Rational) -> Bool {
     :is_infinity(input, sign) => inputs.infinity(input) == sign
     :converts(input, conversion) => inputs.converts(input, conversion)
     :is_true(input) => inputs.given(input).is_true()
-    :matches(input, literal) => inputs.given(input) is :literal(text) and text == literal
+    :matches(input, literal) => inputs.given(input) == :literal(literal)
     :are_same(first, second) => inputs.given(first) == inputs.given(second)
     :equals(input, value) => inputs.given(input) == :number(value.value(inputs, x))
   }
@@ -215,11 +216,8 @@ fn Question.awaits(self, name: Str) -> Bool {
   }
 }
 
-// Whether Python takes this text or None to be true.
-pub fn is_true_literal(literal: Str) -> Bool { literal != "None" and literal != "''" }
-
 // Returns the answer, if it's settled by this input being this text or None.
-fn Question.answer_for(self, name: Str, literal: Str) -> Bool? {
+fn Question.answer_for(self, name: Str, literal: Literal) -> Bool? {
   claim every inputs: Inputs, x: Rational {
     if result is some(is_so) and inputs.given(name) == :literal(literal) {
       @answer(inputs, x) == is_so
@@ -229,8 +227,8 @@ fn Question.answer_for(self, name: Str, literal: Str) -> Bool? {
   match self {
     :is_number(input) | :is_finite(input) | :is_infinity(input, _) | :equals(input, _)
       if input == name => false
-    :converts(input, _) if input == name and not is_true_literal(literal) => false
-    :is_true(input) if input == name => is_true_literal(literal)
+    :converts(input, _) if input == name and not literal.is_true() => false
+    :is_true(input) if input == name => literal.is_true()
     :matches(input, other) if input == name => other == literal
     else => none
   }
@@ -259,7 +257,7 @@ fn Region.answer_to(self, question: Question) -> Bool? {
 }
 
 // Whether the input plainly isn't this text or None.
-fn Region.rules_out(self, input: Str, literal: Str) -> Bool {
+fn Region.rules_out(self, input: Str, literal: Literal) -> Bool {
   claim every inputs: Inputs, x: Rational {
     if result and @holds(inputs, x) { inputs.given(input) != :literal(literal) }
   }
@@ -330,8 +328,8 @@ fn Region.is_zero(self, input: Str) -> Bool {
   }
 
   @facts.has(Fact { question: :is_true(input), is_so: false })
-    and @rules_out(input, "None")
-    and @rules_out(input, "''")
+    and @rules_out(input, :none_value)
+    and @rules_out(input, empty_text)
 }
 
 fn Region.with_fact(take self, question: Question, is_so: Bool) -> Region? {

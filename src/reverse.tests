@@ -46,5 +46,5 @@ test "yes-or-no inputs that a step doesn't depend on don't multiply its checks" 
   var explored = branches.explore(script, script.functions["f"], "x")
   [check] = checks(explored.misuses, edit explored.atoms) else panic("there's one check")
   expect check.region.facts.map(fact => (fact.question, fact.is_so))
-    == [(:matches("c", "None"), false), (:is_finite("load"), false)]
+    == [(:matches("c", :none_value), false), (:is_finite("load"), false)]
 }

@@ -14,7 +14,7 @@ from decimal import Decimal
 from fractions import Fraction
 
 from stet import (Action, Alternative, Arm, Assignment, Builtin, Conversion, Expr, Form, Function,
-                  InvalidPython, Link, Lookup, Operator, Parameter, Reading, Relation, Rounding, Row, Script,
+                  InvalidPython, Link, Literal, Lookup, Operator, Parameter, Reading, Relation, Rounding, Row, Script,
                   Site, Statement, Step)
 
 MAX_DEPTH = 50  # A deeper tree may not be able to cross into Stet.
@@ -74,7 +74,7 @@ def parse_value(text):
 
 def value_form(text):
     if len(text) >= 2 and text[0] == text[-1] and text[0] in "'\"":
-        return Form.literal(ascii(text[1:-1]))
+        return literal(text[1:-1])
     if text in INFINITIES:
         return INFINITIES[text]
     if text.capitalize() in ("True", "False", "None") and text != text.capitalize():
@@ -84,12 +84,16 @@ def value_form(text):
     except TooLarge as reason:
         return Form.unsupported(str(reason))
     except Unsupported:
-        return Form.literal(text if text == "None" else ascii(text))
+        return literal(None if text == "None" else text)
 
 
-def read_numbers(literal):
-    text = ast.literal_eval(literal)
-    return [] if text is None else list(readings(text))
+def read_numbers(text):
+    return list(readings(ast.literal_eval(text)))
+
+
+def literal(value):
+    """Returns the form of text or None."""
+    return Form.literal(Literal.none_value if value is None else Literal.text(ascii(value)))
 
 
 def names_bound(tree):
@@ -370,7 +374,7 @@ class Module:
         if any(map(self.mentions_infinity, self.made_from(default, ast.iter_child_nodes))):
             forms += INFINITIES.values()
         if any(map(gives_text, self.made_from(default, text_operands))):
-            forms.append(Form.literal(ascii(self.text(default))))
+            forms.append(literal(self.text(default)))
         return [Expr(self.site(default), form) for form in forms]
 
     def made_from(self, root, parts_of):
@@ -467,7 +471,7 @@ class Scope:
             case ast.Constant(value=float()):
                 return written_number(self.module.text(node))
             case ast.Constant(value=str() | None):
-                return Form.literal(ascii(node.value))
+                return literal(node.value)
             case ast.Name() | ast.Attribute() | ast.Call() if (infinity := self.infinity(node)) is not None:
                 return infinity
             case ast.Name():

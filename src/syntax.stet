@@ -4,6 +4,7 @@
 //
 // Chains such as `a + b + c` and `elif` are lists here, since a tree from Python can't be deep.
 import big { Integer }
+import ./literal { Literal }
 import ./numbers { Relation }
 import ./rounding { Rounding }
 
@@ -15,7 +16,7 @@ pub data Expr { site: Site, form: Form }
 pub type Form =
   | number(numerator: Integer, denominator: Integer)
   | infinity
-  | literal(Text)  // a string or None, written as Python
+  | literal(Literal)
   | local(Text)
   | constant(Text)
   | negate(Expr)
@@ -88,13 +89,13 @@ pub data Script {
   rounding_line: Int?,                 // the first that may set how a Decimal is rounded to digits
 }
 
-pub fn Script.number_in(self, literal: Str, conversion: Conversion) -> Expr? {
-  (try @readings.get(literal)).first_where(reading => reading.conversion == conversion)?.number
+pub fn Script.number_in(self, text: Str, conversion: Conversion) -> Expr? {
+  (try @readings.get(text)).first_where(reading => reading.conversion == conversion)?.number
 }
 
 // Whether the conversion reads this text as something that `number_in` doesn't have, such as "inf".
-pub fn Script.only_python_reads(self, literal: Str, conversion: Conversion) -> Bool {
-  @readings.get(literal)?.has(Reading { conversion, number: none }) else false
+pub fn Script.only_python_reads(self, text: Str, conversion: Conversion) -> Bool {
+  @readings.get(text)?.has(Reading { conversion, number: none }) else false
 }
 
 pub data InvalidPython { message: Text }
@@ -107,6 +108,6 @@ pub port Syntax {
   // such as `false`, which would be true as text.
   parse_value(text: Str) readonly -> Expr
 
-  // Returns what each conversion reads from text or None that's written as Python.
-  read_numbers(literal: Str) readonly -> List<Reading>
+  // Returns what each conversion reads from text that's written as Python.
+  read_numbers(text: Str) readonly -> List<Reading>
 }

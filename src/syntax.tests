@@ -92,12 +92,12 @@ test "a value from the command line keeps a quote mark that has no partner" {
     (` "1"`, `' "1"'`),
   )
 
-  expect Syntax.parse_value(value).form == :literal(text)
+  expect Syntax.parse_value(value).form == :literal(:text(text))
 }
 
 test "True, False or None in any letter case is never text, unless it's in quotes" {
   (word, meaning) =
-    each(("True", number(1, 1)), ("False", number(0, 1)), ("None", Form.literal("None")))
+    each(("True", number(1, 1)), ("False", number(0, 1)), ("None", Form.literal(:none_value)))
   capitals = each(0..(1 << word.size))
   var spelled = ""
   for at in 0..word.size {
@@ -114,10 +114,10 @@ test "True, False or None in any letter case is never text, unless it's in quote
       and advice.contains("\"{spelled}\"")
   }
 
-  expect Syntax.parse_value("\"{spelled}\"").form == :literal("'{spelled}'")
+  expect Syntax.parse_value("\"{spelled}\"").form == :literal(:text("'{spelled}'"))
 }
 
 test "any other word from the command line is text" {
   word = each("no", "off", "null", "falsey", "nonet", "untrue", "t")
-  expect Syntax.parse_value(word).form == :literal("'{word}'")
+  expect Syntax.parse_value(word).form == :literal(:text("'{word}'"))
 }

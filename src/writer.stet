@@ -184,7 +184,7 @@ fn check_function(reversal: Reversal) -> Text {
   for check in reversal.checks {
     culprit = match check.culprit {
       :input(name) => names.given(name)
-      :literal(text) => text
+      :literal(literal) => literal.python()
       :infinity => "math.inf"
     }
 
@@ -244,7 +244,7 @@ fn written(value: Constant) -> Text {
     :number(number) => python.constant(number)
     :decimal(number) => python.decimal(number)
     :infinity(sign) => python.infinity(sign)
-    :literal(text) => text
+    :literal(literal) => literal.python()
   }
 }
 
