@@ -5,40 +5,14 @@ import ./fraction { Fraction }
 import ./inputs { Inputs }
 import ./kind { Kind, Sources }
 import ./numbers { Relation }
+import ./obstacle { Obstacle }
 import ./rational { Rational }
 import ./region { Region }
 import ./rounding { Rounding }
 import ./syntax { Operator }
 
-pub type Obstacle =
-  | product
-  | divisor
-  | remainder
-  | unmixed
-  | power
-  | exponent
-  | free_exponent
-  | free_digits
-  | either_kind
-  | too_many_ways
-
 pub const max_exponent = 10_000
 pub const max_ways = 10_000  // through one function
-
-pub fn Obstacle.reason(self, unknown: Str) -> Text {
-  match self {
-    :product => "both factors depend on {unknown}"
-    :divisor => "the divisor depends on {unknown}"
-    :remainder => "it rounds a value that depends on {unknown} to find a remainder"
-    :unmixed => "two of its values depend on {unknown}, but not through the same rounded value"
-    :power => "a power isn't linear in {unknown}"
-    :exponent => "the exponent isn't a whole number between -{max_exponent} and {max_exponent}"
-    :free_exponent => "the exponent depends on another input, which --set can fix"
-    :free_digits => "the digits depend on another input, which --set can fix"
-    :either_kind => "the quotient may be negative, and an operand may or may not be a Decimal"
-    :too_many_ways => "the function has more than {max_ways.with_commas()} ways through it"
-  }
-}
 
 // What Python's +, -, * or / gives in exact arithmetic, or none for a division by zero.
 spec fn exact_result(operator: Operator, a: Rational, b: Rational) -> Rational? {

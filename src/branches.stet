@@ -3,12 +3,13 @@
 part carrying_on
 
 import ./algebra { Atoms, Linear }
-import ./arithmetic { Obstacle, max_exponent, max_ways }
+import ./arithmetic { max_exponent, max_ways }
 import ./fraction { Fraction }
 import ./inputs { Given, Inputs }
 import ./kind { Kind }
 import ./literal { Literal }
 import ./numbers { Relation, Sign }
+import ./obstacle { Obstacle }
 import ./rational { Rational }
 import ./region { Need, Question, Region }
 import ./rounding { Rounding }
@@ -263,12 +264,7 @@ fn Explorer.as_branch(self, site: Site, value: Value, take region: Region) -> Br
 }
 
 fn Explorer.refusal(self, site: Site, obstacle: Obstacle) -> Refusal {
-  var reason = obstacle.reason(@unknown)
-  if obstacle == :too_many_ways and not @inputs.is_empty() {
-    reason.add(", so try fixing {@inputs.join(", ")} with --set")
-  }
-
-  Refusal { site, reason }
+  Refusal { site, reason: obstacle.reason(@unknown, @inputs) }
 }
 
 // Every step that splits a way has to call this, or the ways could double until memory is full.
@@ -344,7 +340,7 @@ fn Explorer.as_numbers(
 
     match value {
       :number(Number { extent: :infinity(_), .. }) if need == :finite => {
-        @misused(site, :infinity, rest, "it does arithmetic on infinity")
+        @misused(site, :infinity, rest)
         return none
       }
       :number(number) => {
@@ -359,7 +355,7 @@ fn Explorer.as_numbers(
         operands.push(Number.of_input(name, @atoms))
       }
       :literal(literal) => {
-        @misused(site, :literal(literal), rest, "it uses text or None as a number")
+        @misused(site, :literal(literal), rest)
         return none
       }
     }
@@ -370,10 +366,9 @@ fn Explorer.as_numbers(
 
 // Refuses a step that misuses a value from the script or --set. But if finite numbers alone never
 // get there, the function is still worth reversing.
-fn Explorer.misused(edit self, site: Site, culprit: Culprit, take region: Region, reason: Str)
-    fails Refusal {
+fn Explorer.misused(edit self, site: Site, culprit: Culprit, take region: Region) fails Refusal {
   if @pass != :allowing_misuse and not region.rules_out_finite(@inputs, @atoms) {
-    fail Refusal { site, reason }
+    fail @refusal(site, if culprit == :infinity { :misused_infinity } else { :misused_literal })
   }
 
   @misuses.push(Misuse { site, region, culprit })
@@ -424,7 +419,7 @@ fn Explorer.run(
           returns.push(Outcome { region, value: Returned { site: statement.site, value } })
         }
         :raise_error => {}
-        :unsupported(reason) => fail Refusal { site: statement.site, reason }
+        :unsupported(reason) => fail @refusal(statement.site, :unsupported(reason))
       }
     }
 
@@ -566,7 +561,7 @@ fn Explorer.evaluate(
       @count_split(expr.site, outcomes.size)
       outcomes
     })
-    :unsupported(reason) => fail Refusal { site: expr.site, reason }
+    :unsupported(reason) => fail @refusal(expr.site, :unsupported(reason))
   }
 }
 
@@ -601,10 +596,7 @@ fn Explorer.evaluate_number(
 }
 
 fn Explorer.enter(edit self, site: Site, name: Str) fails Refusal {
-  if @entered.has(name) {
-    fail Refusal { site, reason: "{name} is defined in terms of itself" }
-  }
-
+  if @entered.has(name) { fail @refusal(site, :recursion(name)) }
   @entered.push(name)
 }
 
@@ -638,8 +630,7 @@ fn Explorer.entries(edit self, site: Site, name: Str, region: Region) -> List<En
   var by_key = Map<Value, Value>()
   for row in script.tables[name] {
     outcomes = @evaluate_all([row.key, row.value], Map(), region) catch e {
-      reason = "{name} has `{e.site.excerpt}` on line {e.site.line}, and {e.reason}"
-      fail Refusal { site, reason }
+      fail @refusal(site, :bad_row(name, e.site, e.reason))
     }
 
     outcome = outcomes.first() else {
@@ -860,13 +851,7 @@ fn Explorer.operate(
   var outcomes = List<Outcome<Value>>()
   for piece in take pieces {
     // Step by step, a power could otherwise outgrow an Int.
-    if piece.formula.has_power_beyond(max_exponent) {
-      fail Refusal {
-        site: step.site,
-        reason: "it takes another input to a power beyond {max_exponent}",
-      }
-    }
-
+    if piece.formula.has_power_beyond(max_exponent) { fail @refusal(step.site, :built_up_power) }
     if piece.formula.stairs is not none { @rounds_unknown = true }
     outcomes.push(Outcome {
       region: piece.region,
@@ -900,10 +885,7 @@ fn Explorer.check_mixing(self, site: Site, values: [Value]) fails Refusal {
 // would say that nothing gives the results that text does.
 fn Explorer.check_text(self, site: Site, value: Value, other: Value) fails Refusal {
   if value is :number(Number { is_chosen_input: true, .. }) and other.is_own_text() {
-    fail Refusal {
-      site,
-      reason: "it tests {@unknown} against text, but the chosen input has to be a number",
-    }
+    fail @refusal(site, :tests_text)
   }
 }
 
@@ -1150,11 +1132,8 @@ fn Explorer.builtin(
     :max => return @pick(site, numbers, :above, region)
     :abs => return @pick(site, [first, first.negated()], :above, region)
     :plus => first
-    :round_to_units
-      if first.kind.may_be_decimal() and @script.rounding_line is some(line) => fail Refusal {
-        site,
-        reason: "the value may be a Decimal, and line {line} may set Decimal's rounding",
-      }
+    :round_to_units if first.kind.may_be_decimal() and @script.rounding_line is some(line) =>
+      fail @refusal(site, :decimal_rounding(line))
     :round_to_units => Number { ..@rounded(:nearest, first), kind: first.kind }
     :convert(:int) => @rounded(:truncate, first)
     :convert(:decimal) => Number { formula: first.formula, kind: :decimal }
