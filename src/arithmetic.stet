@@ -10,9 +10,9 @@ import ./rational { Rational }
 import ./region { Region }
 import ./rounding { Rounding }
 import ./syntax { Operator }
+import ./ways { check_ways }
 
 pub const max_exponent = 10_000
-pub const max_ways = 10_000  // through one function
 
 // What Python's +, -, * or / gives in exact arithmetic, or none for a division by zero.
 spec fn exact_result(operator: Operator, a: Rational, b: Rational) -> Rational? {
@@ -117,7 +117,7 @@ fn quotients_by_call(
       quotients(ratio, :follows(sources.settled(gap, is_tied)), part, edit atoms)
     })
 
-    if pieces.size > max_ways { fail Obstacle.too_many_ways }
+    check_ways(pieces.size)  // Each tie doubles them, so this can't wait for the caller's count.
     return pieces
   }
 

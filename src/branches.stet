@@ -3,7 +3,7 @@
 part carrying_on
 
 import ./algebra { Atoms, Linear }
-import ./arithmetic { max_exponent, max_ways }
+import ./arithmetic { max_exponent }
 import ./fraction { Fraction }
 import ./inputs { Given, Inputs }
 import ./kind { Kind }
@@ -17,6 +17,7 @@ import ./syntax {
   Alternative, Arm, Assignment, Builtin, Conversion, Expr, Function, Link, Lookup, Operator,
   Parameter, Script, Site, Statement, Step,
 }
+import ./ways { check_ways, max_ways }
 
 // In this region, the `return` at this site gives this formula.
 pub data Branch { site: Site, region: Region, formula: Linear }
@@ -267,10 +268,10 @@ fn Explorer.refusal(self, site: Site, obstacle: Obstacle) -> Refusal {
   Refusal { site, reason: obstacle.reason(@unknown, @inputs) }
 }
 
-// Every step that splits a way has to call this, or the ways could double until memory is full.
+// Every step that splits a way has to call this.
 fn Explorer.count_split(edit self, site: Site, parts: Int) fails Refusal {
   if parts > 1 { @ways += parts - 1 }
-  if @ways > max_ways { fail @refusal(site, :too_many_ways) }
+  check_ways(@ways) catch obstacle { fail @refusal(site, obstacle) }
 }
 
 fn only<T>(take region: Region, take value: T) -> List<Outcome<T>> { [Outcome { region, value }] }

@@ -1,6 +1,7 @@
 // Every reason for refusing a step, with the words that the user sees.
-import ./arithmetic { max_exponent, max_ways }
+import ./arithmetic { max_exponent }
 import ./syntax { Site }
+import ./ways { max_ways }
 
 pub type Obstacle =
   | unsupported(reason: Text)  // The script's reader found it, and has worded it.
