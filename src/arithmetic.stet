@@ -79,9 +79,7 @@ pub fn apply(
         Piece { ..piece, formula: left.minus(piece.formula.times(right.offset, edit atoms)) }
       })
     }
-    :to_digits if right.is_flat() and right.offset.as_constant() is none =>
-      fail Obstacle.free_digits
-    :power | :to_digits => power(left, right, region, edit atoms) else return []
+    :power => power(left, right, region, edit atoms) else return []
   }
 
   [Piece { region: safe, formula }]
@@ -161,14 +159,19 @@ fn power(
   if constant == Fraction(1) { return (region, base) }
   if not base.is_flat() { fail Obstacle.power }
 
-  count = constant.numerator.to_int() else fail Obstacle.exponent
-  if not (constant.is_whole() and -max_exponent <= count <= max_exponent) { fail Obstacle.exponent }
+  count = as_exponent(constant)
   raised = Linear.flat(repeated_product(base.offset, count.abs(), edit atoms))
   if count < 0 {
     divide(Linear.constant(Fraction(1)), raised, region, edit atoms)
   } else {
     (region, raised)
   }
+}
+
+pub fn as_exponent(constant: Fraction) -> Int fails Obstacle {
+  count = constant.numerator.to_int() else fail Obstacle.exponent
+  if not (constant.is_whole() and -max_exponent <= count <= max_exponent) { fail Obstacle.exponent }
+  count
 }
 
 fn repeated_product(base: Known, count: Int, edit atoms: Atoms) -> Known {

@@ -1,6 +1,6 @@
 // Follows every way through a function with its chosen input unknown. Each if, cap and minimum
 // splits the region in two, until the result is one linear formula in each part.
-part carrying_on
+part branches/digits, carrying_on
 
 import ./algebra { Atoms, Linear }
 import ./arithmetic { max_exponent }
@@ -545,6 +545,8 @@ fn Explorer.evaluate(
         whole = @rounded(rounding, outcome.value)
         Outcome { region: outcome.region, value: Value.number(whole) }
       })
+    :rounded_to_digits(operand, digits) =>
+      @round_to_digits(expr.site, operand, digits, locals, region)
     :arithmetic(first, steps) => @arithmetic(first, steps, locals, region)
     :comparison(first, links) => @comparison(expr.site, first, links, locals, region)
     :invert(operand) =>
@@ -817,8 +819,9 @@ fn Explorer.arithmetic(
   var outcomes = @evaluate(first, locals, region)
   for step in steps {
     outcomes = outcomes.flat_map(
-      left => @evaluate(step.operand, locals, left.region)
-        .flat_map(right => @operate(step, left.value, right.value, right.region))
+      left => @evaluate(step.operand, locals, left.region).flat_map(
+        right => @operate(step.site, left.value, step.operator, right.value, right.region)
+      )
     )
   }
 
@@ -827,32 +830,33 @@ fn Explorer.arithmetic(
 
 fn Explorer.operate(
   edit self,
-  step: Step,
+  site: Site,
   left: Value,
+  operator: Operator,
   right: Value,
   take region: Region,
 ) -> List<Outcome<Value>> fails Refusal {
-  @note_arithmetic(step.operator, left, right, region)
-  operands = @as_numbers(step.site, [left, right], :finite, region) else return []
+  @note_arithmetic(operator, left, right, region)
+  operands = @as_numbers(site, [left, right], :finite, region) else return []
   (a, b) = (operands.value[0], operands.value[1])
   var kind = a.kind.combined(b.kind)
   if @pass == :without_decimal_inputs and kind is :follows(_) { kind = Kind.plain() }
   pieces = arithmetic.apply(
-    step.operator,
+    operator,
     kind,
     a.formula,
     b.formula,
     operands.region,
     edit @atoms,
   ) catch obstacle {
-    fail @refusal(step.site, obstacle)
+    fail @refusal(site, obstacle)
   }
 
-  @count_split(step.site, pieces.size)
+  @count_split(site, pieces.size)
   var outcomes = List<Outcome<Value>>()
   for piece in take pieces {
     // Step by step, a power could otherwise outgrow an Int.
-    if piece.formula.has_power_beyond(max_exponent) { fail @refusal(step.site, :built_up_power) }
+    if piece.formula.has_power_beyond(max_exponent) { fail @refusal(site, :built_up_power) }
     if piece.formula.stairs is not none { @rounds_unknown = true }
     outcomes.push(Outcome {
       region: piece.region,
@@ -1133,9 +1137,6 @@ fn Explorer.builtin(
     :max => return @pick(site, numbers, :above, region)
     :abs => return @pick(site, [first, first.negated()], :above, region)
     :plus => first
-    :round_to_units if first.kind.may_be_decimal() and @script.rounding_line is some(line) =>
-      fail @refusal(site, :decimal_rounding(line))
-    :round_to_units => Number { ..@rounded(:nearest, first), kind: first.kind }
     :convert(:int) => @rounded(:truncate, first)
     :convert(:decimal) => Number { formula: first.formula, kind: :decimal }
     :convert(:float | :fraction) => Number { formula: first.formula }

@@ -67,7 +67,7 @@ fn Explorer.note_arithmetic(
   right: Value,
   region: Region,
 ) {
-  if @may_carry_on or operator == :to_digits { return }
+  if @may_carry_on { return }
 
   is_on_infinity = left is not :literal(_)
     and right is not :literal(_)

@@ -589,8 +589,8 @@ class Scope:
             raise Unsupported(f"{name} can't be reversed with keyword arguments")
 
         match name, node.args:
-            case "round", [value, places]:
-                return rounded_to_places(self.module.site(node), inner(value, added_levels=2), inner(places, 3))
+            case "round", [value, digits]:  # It's several steps, which count toward MAX_DEPTH.
+                return Form.rounded_to_digits(inner(value, added_levels=2), inner(digits, added_levels=3))
             case _, [value] if name in ROUNDINGS:
                 return Form.rounded(ROUNDINGS[name], inner(value))
             case "min" | "max", [ast.List(elts=[_, *_] as items) | ast.Tuple(elts=[_, *_] as items)]:
@@ -617,16 +617,6 @@ class Scope:
             if is_builtin(node.id):
                 return node.id
         return None
-
-
-def rounded_to_places(site, value, places):
-    """Returns round(value * 10 ** places, 0) / 10 ** places."""
-    def combine(left, operator, right):
-        return Expr(site, Form.arithmetic(left, [Step(site, operator, right)]))
-
-    scale = combine(Expr(site, Form.number(10, 1)), Operator.to_digits, places)
-    whole = Expr(site, Form.builtin(Builtin.round_to_units, [combine(value, Operator.multiply, scale)]))
-    return combine(whole, Operator.divide, scale).form
 
 
 def text_operands(node):

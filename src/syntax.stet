@@ -27,19 +27,19 @@ pub type Form =
   | disjunction(List<Expr>)  // or
   | choice(List<Alternative>, otherwise: Expr)
   | rounded(Rounding, Expr)
+  | rounded_to_digits(Expr, digits: Expr)  // round(a, digits)
   | builtin(Builtin, List<Expr>)
   | call(Text, List<Assignment>)  // of the script's own function, with the arguments that are given
   | lookup(table: Text, Lookup, List<Expr>)  // The key comes first, and then any fallback.
   | unsupported(reason: Text)
 
-// `to_digits` is the power of ten that `round(a, digits)` scales by.
-pub type Operator = add | subtract | multiply | divide | floor_divide | modulo | power | to_digits
+pub type Operator = add | subtract | multiply | divide | floor_divide | modulo | power
 
 // `T[key]`, `T.get(key)` and `key in T`
 pub type Lookup = index | get | contains
 
-// `plus` is the sign in `+a`. `round_to_units` is `round(a, 0)`, which leaves a Decimal a Decimal.
-pub type Builtin = min | max | abs | plus | round_to_units | convert(Conversion)
+// `plus` is the sign in `+a`.
+pub type Builtin = min | max | abs | plus | convert(Conversion)
 
 // Each of these reads text too. Only `int` changes a number, since arithmetic is exact.
 pub table Conversion | python: Str {
