@@ -17,6 +17,7 @@ import ./syntax {
   Alternative, Arm, Assignment, Builtin, Conversion, Expr, Function, Link, Lookup, Operator,
   Parameter, Script, Site, Statement, Step,
 }
+import ./value { Constant, Number, Outcome, Value, only, truth_value }
 import ./ways { check_ways, max_ways }
 
 // In this region, the `return` at this site gives this formula.
@@ -45,87 +46,11 @@ pub type Culprit = input(Text) | literal(Literal) | infinity
 // A step that can't be reversed.
 pub data Refusal { site: Site, reason: Text }
 
-// Another input may be a number, even an infinite one, text or None.
-type Value = number(Number) | literal(Literal) | input(Text)
 type Locals = Map<Text, Value>
-
-data Number {
-  formula: Linear,
-  kind: Kind = Kind.plain(),
-  extent: Extent = :finite,
-  // It's that input itself, and no step has needed it to be a number.
-  is_chosen_input: Bool = false,
-}
-
-type Extent =
-  | finite
-  | input(Text, Sign)  // It's this input, times the sign, and so is infinite if that is.
-  | infinity(Sign)     // It's from the script or --set. Its formula is just the sign.
-
-// A list of outcomes has regions that don't overlap. They leave out the points at which Python
-// would raise an error, since the function has no result there.
-data Outcome<T> { region: Region, value: T }
 
 data Entry { key: Value, value: Value }
 data Returned { site: Site, value: Value }
 data Split { yes: List<Region> = [], no: List<Region> = [] }
-
-// What Python has for this value, when the chosen input is x.
-spec fn Value.given(self, inputs: Inputs, x: Rational) -> Given {
-  match self {
-    :number(number) => :number(number.formula.value(inputs, x))
-    :literal(literal) => :literal(literal)
-    :input(name) => inputs.given(name)
-  }
-}
-
-// Returns 1 or -1 for a value that's infinite, and 0 for any other.
-spec fn Value.infinity(self, inputs: Inputs) -> Int {
-  match self {
-    :number(Number { extent: :infinity(sign), .. }) => sign
-    :number(Number { extent: :input(name, sign), .. }) => sign * inputs.infinity(name)
-    :input(name) => inputs.infinity(name)
-    else => 0
-  }
-}
-
-// Returns the sign, for an infinity from the script or --set.
-fn Value.own_infinity(self) -> Sign? {
-  if self is :number(Number { extent: :infinity(sign), .. }) { sign } else { none }
-}
-
-// Whether it's text from the script or --set.
-fn Value.is_own_text(self) -> Bool { self is :literal(:text(_)) }
-
-spec fn Value.meets(self, need: Need, inputs: Inputs) -> Bool {
-  match self {
-    :number(Number { extent: :input(name, _), .. }) if need == :finite => inputs.is_finite(name)
-    :number(Number { extent: :infinity(_), .. }) => need == :number
-    :number(_) => true
-    :literal(_) => false
-    :input(name) => if need == :finite { inputs.is_finite(name) } else { inputs.is_number(name) }
-  }
-}
-
-fn Number.constant(value: Fraction) -> Number { Number { formula: Linear.constant(value) } }
-
-fn Number.of_input(name: Str, atoms: Atoms) -> Number {
-  Number { formula: atoms.input(name), kind: Kind.of_input(name), extent: :input(name, 1) }
-}
-
-fn Number.infinity(sign: Sign) -> Number {
-  Number { formula: Linear.constant(Fraction(sign)), extent: :infinity(sign) }
-}
-
-fn Number.negated(self) -> Number {
-  extent: Extent = match @extent {
-    :finite => :finite
-    :input(name, sign) => :input(name, -sign)
-    :infinity(sign) => :infinity(-sign)
-  }
-
-  Number { formula: @formula.negated(), kind: @kind, extent }
-}
 
 // Whether a point of the region is on just the side that it should be, and no other is on either.
 spec fn Split.divides(self, region: Region, inputs: Inputs, x: Rational, is_yes: Bool) -> Bool {
@@ -157,17 +82,6 @@ pub data Explored {
   atoms: Atoms,
   rounds_unknown: Bool,  // Some step does, even if no branch shows it.
   may_carry_on: Bool,    // Python may get past a misuse of the script's own infinity or text.
-}
-
-pub type Constant = number(Fraction) | decimal(Fraction) | infinity(Sign) | literal(Literal)
-
-fn Constant.as_value(self) -> Value {
-  match self {
-    :number(number) => :number(Number.constant(number))
-    :decimal(number) => :number(Number { formula: Linear.constant(number), kind: :decimal })
-    :infinity(sign) => :number(Number.infinity(sign))
-    :literal(literal) => :literal(literal)
-  }
 }
 
 // Works out an expression from outside any function. Returns none if it has no value, or isn't one
@@ -273,8 +187,6 @@ fn Explorer.count_split(edit self, site: Site, parts: Int) fails Refusal {
   if parts > 1 { @ways += parts - 1 }
   check_ways(@ways) catch obstacle { fail @refusal(site, obstacle) }
 }
-
-fn only<T>(take region: Region, take value: T) -> List<Outcome<T>> { [Outcome { region, value }] }
 
 spec fn Explorer.has_misuse(self, inputs: Inputs, x: Rational) -> Bool {
   any misuse in @misuses { misuse.region.holds(inputs, x) }
@@ -397,10 +309,6 @@ fn Explorer.truth(self, region: Region, value: Value) -> Split {
     :literal(literal) => Split.settled(region, literal.is_true())
     :input(name) => @ask(region, :is_true(name))
   }
-}
-
-fn truth_value(is_true: Bool) -> Value {
-  :number(Number.constant(Fraction(if is_true { 1 } else { 0 })))
 }
 
 // Runs a block from each of these states, and returns the states that reach its end.
@@ -615,12 +523,6 @@ fn Explorer.constant(edit self, site: Site, name: Str, take region: Region) -> L
   // It sees no inputs, so it has this value in every region.
   if outcomes is [outcome] { @constants[name] = outcome.value }
   outcomes
-}
-
-// Equal constants are the same key, even if only one of them is a Decimal.
-fn Value.as_key(self) -> Value {
-  :number(number) = self else return self
-  :number(Number { ..number, kind: Kind.plain() })
 }
 
 // Works out a whole table, as Python does before any lookup. Returns none if that raises an error.
@@ -919,17 +821,6 @@ fn Explorer.comparison(
     truth_value(true),
     truth_value(false),
   )
-}
-
-// What stands for the value when it's compared with the other. Beside the script's own infinity,
-// all that matters of a number is whether it's infinite too.
-spec fn Value.beside(self, other: Value, inputs: Inputs, x: Rational) -> Given {
-  has_infinity = @own_infinity() is not none or other.own_infinity() is not none
-  if has_infinity and @given(inputs, x) is :number(_) {
-    return :number(rational.whole(@infinity(inputs)))
-  }
-
-  @given(inputs, x)
 }
 
 // What Python's comparison gives, or none for a type error.

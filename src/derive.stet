@@ -1,9 +1,10 @@
 // From a script and the user's choices to the cases of the reverse function.
-import ./branches { Constant }
+import ./branches
 import ./inputs { Inputs }
 import ./rational { Rational }
 import ./reverse
 import ./syntax { Assignment, Script }
+import ./value { Constant }
 import ./writer { Input, Reversal }
 
 pub data Request { function: Text, unknown: Text, settings: List<Assignment> }

@@ -1,10 +1,10 @@
 // Writes the reverse function as a Python module, which needs only Python's standard library.
 import ./algebra { Atoms, Linear }
-import ./branches { Constant }
 import ./numbers { Range }
 import ./python { Namespace, or_equal }
 import ./region { Region }
 import ./reverse { Case, Check, Limit }
+import ./value { Constant }
 
 // The code that every module has: its imports, Range, and the helpers that its functions call.
 const support: Str = embed "support.py"
