@@ -13,6 +13,7 @@ import ./obstacle { Obstacle }
 import ./rational { Rational }
 import ./region { Need, Question, Region }
 import ./rounding { Rounding }
+import ./split { Split }
 import ./syntax {
   Alternative, Arm, Assignment, Builtin, Conversion, Expr, Function, Link, Lookup, Operator,
   Parameter, Script, Site, Statement, Step,
@@ -50,13 +51,6 @@ type Locals = Map<Text, Value>
 
 data Entry { key: Value, value: Value }
 data Returned { site: Site, value: Value }
-data Split { yes: List<Region> = [], no: List<Region> = [] }
-
-// Whether a point of the region is on just the side that it should be, and no other is on either.
-spec fn Split.divides(self, region: Region, inputs: Inputs, x: Rational, is_yes: Bool) -> Bool {
-  (any part in @yes { part.holds(inputs, x) }) == (region.holds(inputs, x) and is_yes)
-    and (any part in @no { part.holds(inputs, x) }) == (region.holds(inputs, x) and not is_yes)
-}
 
 type Pass = first | without_decimal_inputs | allowing_misuse
 
@@ -296,21 +290,6 @@ fn Explorer.checked(edit self, site: Site, name: Str, need: Need, take region: R
   region.after_step(name, need, @atoms)
 }
 
-// Divides a region by whether Python takes the value to be true.
-fn Explorer.truth(self, region: Region, value: Value) -> Split {
-  claim every inputs: Inputs, x: Rational {
-    if @atoms.agree_with(inputs) {
-      result.divides(region, inputs, x, value.given(inputs, x).is_true())
-    }
-  }
-
-  match value {
-    :number(number) => @split(region, number.formula, :unequal)
-    :literal(literal) => Split.settled(region, literal.is_true())
-    :input(name) => @ask(region, :is_true(name))
-  }
-}
-
 // Runs a block from each of these states, and returns the states that reach its end.
 fn Explorer.run(
   edit self,
@@ -378,7 +357,7 @@ fn Explorer.decide(edit self, condition: Expr, locals: Locals, regions: [Region]
   var split = Split {}
   for region in regions {
     for outcome in @evaluate(condition, locals, region) {
-      Split { yes, no } = @truth(outcome.region, outcome.value)
+      Split { yes, no } = Split.by_truth(outcome.region, outcome.value, @atoms)
       @count_split(condition.site, yes.size + no.size)
       split.yes.append(yes)
       split.no.append(no)
@@ -386,47 +365,6 @@ fn Explorer.decide(edit self, condition: Expr, locals: Locals, regions: [Region]
   }
 
   split
-}
-
-// Divides a region by whether the value has this relation to zero.
-fn Explorer.split(self, region: Region, value: Linear, relation: Relation) -> Split {
-  claim every inputs: Inputs, x: Rational {
-    if @atoms.agree_with(inputs) {
-      result.divides(region, inputs, x, relation.has_sign(value.value(inputs, x).sign()))
-    }
-  }
-
-  var split = Split {}
-  allowed = relation.to_zero()
-  if region.restricted(value, allowed, @atoms) is some(part) { split.yes.push(part) }
-  if region.restricted(value, allowed.complement(), @atoms) is some(part) { split.no.push(part) }
-  split
-}
-
-// Divides a region by the answer to a question about another input.
-fn Explorer.ask(self, region: Region, question: Question) -> Split {
-  claim result.yes.size <= 1
-  claim every inputs: Inputs, x: Rational {
-    if @atoms.agree_with(inputs) {
-      result.divides(region, inputs, x, question.answer(inputs, x))
-    }
-  }
-
-  var split = Split {}
-  if region.assuming(question, true, @atoms) is some(part) { split.yes.push(part) }
-  if region.assuming(question, false, @atoms) is some(part) { split.no.push(part) }
-  split
-}
-
-fn Split.settled(take region: Region, is_yes: Bool) -> Split {
-  if is_yes { Split { yes: [region] } } else { Split { no: [region] } }
-}
-
-fn Split.swapped(take self) -> Split { Split { yes: take @no, no: take @yes } }
-
-fn Split.outcomes<T: Copy>(self, if_yes: T, if_no: T) -> List<Outcome<T>> {
-  @yes.map(region => Outcome { region, value: if_yes })
-    + @no.map(region => Outcome { region, value: if_no })
 }
 
 fn Explorer.evaluate(
@@ -649,7 +587,7 @@ fn Explorer.found(self, entries: [Entry], key: Value, region: Region) -> List<Ou
       }
     }
 
-    parts = @equality(region, key, entry.key).yes
+    parts = Split.by_equality(region, key, entry.key, @atoms).yes
     outcomes.append(parts.map(part => Outcome { region: part, value: entry.value }))
   }
 
@@ -674,7 +612,7 @@ fn Explorer.missing(self, entries: [Entry], key: Value, region: Region) -> List<
       }
     }
 
-    parts = parts.flat_map(part => @equality(part, key, entry.key).no)
+    parts = parts.flat_map(part => Split.by_equality(part, key, entry.key, @atoms).no)
   }
 
   parts
@@ -854,102 +792,28 @@ fn Explorer.compare(
   @check_mixing(site, [left, right])
   @check_text(site, left, right)
   @check_text(site, right, left)
-  if relation == :equal { return @equality(region, left, right) }
-  if relation == :unequal { return @equality(region, left, right).swapped() }
+  if relation == :equal { return Split.by_equality(region, left, right, @atoms) }
+  if relation == :unequal {
+    return Split.by_equality(region, left, right, @atoms).swapped()
+  }
+
   @note_order([left, right], region)
   operands = @as_numbers(site, [left, right], :number, region) else return Split {}
   if left.own_infinity() is some(sign) {
-    return @ordered(operands.region, left, relation, right, sign)
+    return Split.by_order(operands.region, left, relation, right, sign, @atoms)
   }
 
   if right.own_infinity() is some(sign) {
-    return @ordered(operands.region, left, relation, right, -sign)
+    return Split.by_order(operands.region, left, relation, right, -sign, @atoms)
   }
 
-  @compare_numbers(operands.region, operands.value[0].formula, relation, operands.value[1].formula)
-}
-
-// Compares two numbers whose difference has this sign, unless they're equal.
-fn Explorer.ordered(
-  self,
-  region: Region,
-  left: Value,
-  relation: Relation,
-  right: Value,
-  sign: Sign,
-) -> Split {
-  allowed = relation.to_zero()
-  (if_equal, otherwise) = (allowed.has(Fraction(0)), allowed.has(Fraction(sign)))
-  if if_equal == otherwise { return Split.settled(region, if_equal) }
-  equal = @equality(region, left, right)
-  if if_equal { equal } else { equal.swapped() }
-}
-
-fn Explorer.compare_numbers(
-  self,
-  region: Region,
-  left: Linear,
-  relation: Relation,
-  right: Linear,
-) -> Split {
-  claim every inputs: Inputs, x: Rational {
-    if @atoms.agree_with(inputs) {
-      result.divides(
-        region,
-        inputs,
-        x,
-        relation.relates(left.value(inputs, x), right.value(inputs, x)),
-      )
-    }
-  } by {
-    rational.sign_of_difference(left.value(inputs, x), right.value(inputs, x))
-  }
-
-  @split(region, left.minus(right), relation)
-}
-
-// Divides a region by whether the values are equal.
-fn Explorer.equality(self, region: Region, left: Value, right: Value) -> Split {
-  claim every inputs: Inputs, x: Rational {
-    if @atoms.agree_with(inputs) {
-      result.divides(
-        region,
-        inputs,
-        x,
-        left.beside(right, inputs, x) == right.beside(left, inputs, x),
-      )
-    }
-  }
-
-  if left.own_infinity() is some(sign) { return @where_infinite(region, right, sign) }
-  if right.own_infinity() is some(sign) { return @where_infinite(region, left, sign) }
-  match (left, right) {
-    (:number(a), :number(b)) => @compare_numbers(region, a.formula, :equal, b.formula)
-    (:literal(a), :literal(b)) => Split.settled(region, a == b)
-    (:number(_), :literal(_)) | (:literal(_), :number(_)) => Split.settled(region, false)
-    (:input(a), :input(b)) if a == b => Split.settled(region, true)
-    (:input(a), :input(b)) => @ask(region, if a < b { :are_same(a, b) } else { :are_same(b, a) })
-    (:input(name), :number(number)) | (:number(number), :input(name)) =>
-      @ask(region, :equals(name, number.formula))
-    (:input(name), :literal(literal)) | (:literal(literal), :input(name)) =>
-      @ask(region, :matches(name, literal))
-  }
-}
-
-// Divides a region by whether the value is the infinity of this sign.
-fn Explorer.where_infinite(self, region: Region, value: Value, sign: Sign) -> Split {
-  claim every inputs: Inputs, x: Rational {
-    if @atoms.agree_with(inputs) {
-      result.divides(region, inputs, x, value.infinity(inputs) == sign)
-    }
-  }
-
-  match value {
-    :input(name) => @ask(region, :is_infinity(name, sign))
-    :number(Number { extent: :input(name, flip), .. }) =>
-      @ask(region, :is_infinity(name, sign * flip))
-    else => Split.settled(region, value.own_infinity() == sign)
-  }
+  Split.by_relation(
+    operands.region,
+    operands.value[0].formula,
+    relation,
+    operands.value[1].formula,
+    @atoms,
+  )
 }
 
 // `and` gives its first false operand, and `or` its first true one, or else the last.
@@ -966,7 +830,7 @@ fn Explorer.first_that_is(
     if at == operands.size - 1 { return outcomes + reached }
 
     undecided = reached.flat_map(outcome => {
-      split = @truth(outcome.region, outcome.value)
+      split = Split.by_truth(outcome.region, outcome.value, @atoms)
       Split { yes, no } = if wanted { split } else { split.swapped() }
       @count_split(operand.site, yes.size + no.size)
       outcomes.append(yes.map(part => Outcome { region: part, value: outcome.value }))
@@ -1079,7 +943,7 @@ fn Explorer.converted(
     }
   }
 
-  Split { yes, no } = @ask(region, :converts(name, conversion))
+  Split { yes, no } = Split.by_answer(region, :converts(name, conversion), @atoms)
   @misuses.append(no.map(part => Misuse { site, region: part, culprit: :input(name) }))
   Outcome { region: try yes.first(), value: [Number { formula: @atoms.input(name) }] }
 }
@@ -1182,7 +1046,9 @@ fn Explorer.contest(
       }
     }
 
-    outcomes.append(@compare_numbers(best.region, rival, beats, favorite).outcomes(rival, favorite))
+    outcomes.append(
+      Split.by_relation(best.region, rival, beats, favorite, @atoms).outcomes(rival, favorite)
+    )
   }
 
   outcomes

@@ -35,7 +35,11 @@ fn Explorer.own_texts(self, value: Value, region: Region) -> List<Text> {
     :literal(:text(text)) => [text]
     :input(name) => @own_values(name, region).filter_map(own => {
       :literal(:text(text)) = own else return none
-      if @ask(region, :matches(name, :text(text))).yes.is_empty() { none } else { text }
+      if Split.by_answer(region, :matches(name, :text(text)), @atoms).yes.is_empty() {
+        none
+      } else {
+        text
+      }
     })
     else => []
   }
@@ -45,7 +49,7 @@ fn Explorer.own_texts(self, value: Value, region: Region) -> List<Text> {
 fn Explorer.may_be_texts(self, values: [Value], region: Region) -> Bool {
   values.any(value => not @own_texts(value, region).is_empty())
     and values.all(value => match value {
-      :input(name) => not @ask(region, :is_number(name)).no.is_empty()
+      :input(name) => not Split.by_answer(region, :is_number(name), @atoms).no.is_empty()
       else => value.is_own_text()
     })
 }
