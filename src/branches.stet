@@ -1,6 +1,6 @@
 // Follows every way through a function with its chosen input unknown. Each if, cap and minimum
 // splits the region in two, until the result is one linear formula in each part.
-part branches/digits, carrying_on
+part branches/digits, branches/tables, carrying_on
 
 import ./algebra { Atoms, Linear }
 import ./arithmetic { max_exponent }
@@ -8,6 +8,7 @@ import ./fraction { Fraction }
 import ./inputs { Given, Inputs }
 import ./kind { Kind }
 import ./literal { Literal }
+import ./lookup { Entry, look_up }
 import ./numbers { Relation, Sign }
 import ./obstacle { Obstacle }
 import ./rational { Rational }
@@ -49,7 +50,6 @@ pub data Refusal { site: Site, reason: Text }
 
 type Locals = Map<Text, Value>
 
-data Entry { key: Value, value: Value }
 data Returned { site: Site, value: Value }
 
 type Pass = first | without_decimal_inputs | allowing_misuse
@@ -403,13 +403,8 @@ fn Explorer.evaluate(
     :builtin(builtin, arguments) => @evaluate_all(arguments, locals, region)
       .flat_map(outcome => @builtin(expr.site, builtin, outcome.value, outcome.region))
     :call(name, arguments) => @call(expr.site, name, arguments, locals, region)
-    :lookup(name, lookup, arguments) => @evaluate_all(arguments, locals, region).flat_map(each => {
-      entries = @entries(expr.site, name, each.region) else return []
-      for entry in entries { @check_text(expr.site, each.value[0], entry.key) }
-      outcomes = @look_up(entries, lookup, each.value, each.region)
-      @count_split(expr.site, outcomes.size)
-      outcomes
-    })
+    :lookup(name, lookup, arguments) => @evaluate_all(arguments, locals, region)
+      .flat_map(outcome => @look_in(expr.site, name, lookup, outcome.value, outcome.region))
     :unsupported(reason) => fail @refusal(expr.site, :unsupported(reason))
   }
 }
@@ -461,161 +456,6 @@ fn Explorer.constant(edit self, site: Site, name: Str, take region: Region) -> L
   // It sees no inputs, so it has this value in every region.
   if outcomes is [outcome] { @constants[name] = outcome.value }
   outcomes
-}
-
-// Works out a whole table, as Python does before any lookup. Returns none if that raises an error.
-fn Explorer.entries(edit self, site: Site, name: Str, region: Region) -> List<Entry>?
-    fails Refusal {
-  if @tables.get(name) is some(entries) { return entries }
-
-  @enter(site, name)
-  script = @script
-  var by_key = Map<Value, Value>()
-  for row in script.tables[name] {
-    outcomes = @evaluate_all([row.key, row.value], Map(), region) catch e {
-      fail @refusal(site, :bad_row(name, e.site, e.reason))
-    }
-
-    outcome = outcomes.first() else {
-      _ = @entered.pop()
-      return none
-    }
-
-    by_key[outcome.value[0].as_key()] = outcome.value[1]  // Of equal keys, the last one counts.
-  }
-
-  _ = @entered.pop()
-  entries = by_key.map((key, value) => Entry { key, value })
-  @tables[name] = entries
-  entries
-}
-
-// Whether Python's == holds between the key and this entry's.
-spec fn Entry.is_for(self, key: Value, inputs: Inputs, x: Rational) -> Bool {
-  key.beside(@key, inputs, x) == @key.beside(key, inputs, x)
-}
-
-spec fn has_key(entries: [Entry], key: Value, inputs: Inputs, x: Rational) -> Bool {
-  any entry in entries { entry.is_for(key, inputs, x) }
-}
-
-spec fn has_entry(entries: [Entry], key: Value, value: Value, inputs: Inputs, x: Rational) -> Bool {
-  any entry in entries { entry.is_for(key, inputs, x) and entry.value == value }
-}
-
-spec fn gives(outcomes: [Outcome<Value>], value: Value, inputs: Inputs, x: Rational) -> Bool {
-  any outcome in outcomes { outcome.region.holds(inputs, x) and outcome.value == value }
-}
-
-// The arguments are the key, and any fallback.
-fn Explorer.look_up(
-  self,
-  entries: [Entry],
-  lookup: Lookup,
-  arguments: [Value],
-  region: Region,
-) -> List<Outcome<Value>> {
-  // A key gets its own value, so one that's missing never gets another key's.
-  claim every inputs: Inputs, x: Rational, value: Value {
-    if @atoms.agree_with(inputs) {
-      is_there = has_key(entries, arguments[0], inputs, x)
-      is_right = if lookup == :contains {
-        value == if is_there { truth_value(true) } else { truth_value(false) }
-      } else if is_there {
-        has_entry(entries, arguments[0], value, inputs, x)
-      } else {
-        lookup == :get and value == (arguments.get(1) else :literal(:none_value))
-      }
-
-      gives(result, value, inputs, x) == (region.holds(inputs, x) and is_right)
-    }
-  }
-
-  key = arguments[0]
-  outcomes = @found(entries, key, region)
-  if lookup == :index { return outcomes }  // Python raises an error for a missing key.
-
-  missing = @missing(entries, key, region)
-  if lookup == :contains {
-    split = Split { yes: outcomes.map(each => each.region), no: missing }
-    prove every inputs: Inputs, x: Rational {
-      if @atoms.agree_with(inputs) {
-        (every outcome in outcomes {
-          if outcome.region.holds(inputs, x) {
-            gives(outcomes, outcome.value, inputs, x)
-              and has_entry(entries, key, outcome.value, inputs, x)
-              and region.holds(inputs, x)
-          }
-        })
-          and every entry in entries {
-            if region.holds(inputs, x) and entry.is_for(key, inputs, x) {
-              gives(outcomes, entry.value, inputs, x)
-            }
-          }
-      }
-    }
-
-    prove every inputs: Inputs, x: Rational {
-      if @atoms.agree_with(inputs) {
-        split.divides(region, inputs, x, has_key(entries, key, inputs, x))
-      }
-    }
-
-    return split.outcomes(truth_value(true), truth_value(false))
-  }
-
-  fallback: Value = if arguments is [_, given, ..] { given } else { :literal(:none_value) }
-  outcomes + missing.map(part => Outcome { region: part, value: fallback })
-}
-
-// Returns each entry's value, where the key equals its own. No two entries have equal keys, so a
-// region needn't rule out the earlier ones, as it does after a run of `if` lines.
-fn Explorer.found(self, entries: [Entry], key: Value, region: Region) -> List<Outcome<Value>> {
-  claim every inputs: Inputs, x: Rational, value: Value {
-    if @atoms.agree_with(inputs) {
-      gives(result, value, inputs, x)
-        == (region.holds(inputs, x) and has_entry(entries, key, value, inputs, x))
-    }
-  }
-
-  var outcomes = List<Outcome<Value>>()
-  for at, entry in entries {
-    invariant every inputs: Inputs, x: Rational, value: Value {
-      if @atoms.agree_with(inputs) {
-        gives(outcomes, value, inputs, x)
-          == (region.holds(inputs, x) and has_entry(entries[..at], key, value, inputs, x))
-      }
-    }
-
-    parts = Split.by_equality(region, key, entry.key, @atoms).yes
-    outcomes.append(parts.map(part => Outcome { region: part, value: entry.value }))
-  }
-
-  outcomes
-}
-
-// Returns the part of the region where the key equals none of the entries' keys.
-fn Explorer.missing(self, entries: [Entry], key: Value, region: Region) -> List<Region> {
-  claim every inputs: Inputs, x: Rational {
-    if @atoms.agree_with(inputs) {
-      (any part in result { part.holds(inputs, x) })
-        == (region.holds(inputs, x) and not has_key(entries, key, inputs, x))
-    }
-  }
-
-  var parts: List<Region> = [region]
-  for at, entry in entries {
-    invariant every inputs: Inputs, x: Rational {
-      if @atoms.agree_with(inputs) {
-        (any part in parts { part.holds(inputs, x) })
-          == (region.holds(inputs, x) and not has_key(entries[..at], key, inputs, x))
-      }
-    }
-
-    parts = parts.flat_map(part => Split.by_equality(part, key, entry.key, @atoms).no)
-  }
-
-  parts
 }
 
 fn Explorer.call(
