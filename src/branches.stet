@@ -1,6 +1,6 @@
 // Follows every way through a function with its chosen input unknown. Each if, cap and minimum
 // splits the region in two, until the result is one linear formula in each part.
-part branches/digits, branches/tables, carrying_on
+part branches/builtins, branches/digits, branches/extremes, branches/tables, carrying_on
 
 import ./algebra { Atoms, Linear }
 import ./arithmetic { max_exponent }
@@ -271,6 +271,17 @@ fn Explorer.as_numbers(
   Outcome { region: rest, value: operands }
 }
 
+fn Explorer.as_number(
+  edit self,
+  site: Site,
+  value: Value,
+  need: Need,
+  take region: Region,
+) -> Outcome<Number>? fails Refusal {
+  operands = try @as_numbers(site, [value], need, region)
+  Outcome { region: operands.region, value: operands.value[0] }
+}
+
 // Refuses a step that misuses a value from the script or --set. But if finite numbers alone never
 // get there, the function is still worth reversing.
 fn Explorer.misused(edit self, site: Site, culprit: Culprit, take region: Region) fails Refusal {
@@ -433,10 +444,8 @@ fn Explorer.evaluate_number(
   locals: Locals,
   take region: Region,
 ) -> List<Outcome<Number>> fails Refusal {
-  @evaluate(expr, locals, region).filter_map(each => {
-    operands = try @as_numbers(site, [each.value], need, each.region)
-    Outcome { region: operands.region, value: operands.value[0] }
-  })
+  @evaluate(expr, locals, region)
+    .filter_map(each => @as_number(site, each.value, need, each.region))
 }
 
 fn Explorer.enter(edit self, site: Site, name: Str) fails Refusal {
@@ -698,81 +707,14 @@ fn Explorer.choice(
   outcomes + undecided.flat_map(part => @evaluate(otherwise, locals, part))
 }
 
-fn Explorer.builtin(
-  edit self,
-  site: Site,
-  builtin: Builtin,
-  values: [Value],
-  take whole: Region,
-) -> List<Outcome<Value>> fails Refusal {
-  // Python doesn't look at the only item in min([a]).
-  if builtin is :min | :max and values is [item] { return only(whole, item) }
-
-  if builtin is :convert(conversion)
-      and values is [:literal(:text(text))]
-      and @script.number_in(text, conversion) is some(number) {
-    return @evaluate(number, Map(), whole)
-  }
-
-  if builtin is :min | :max { @note_order(values, whole) }
-  if builtin is :convert(conversion) { @note_conversion(conversion, values[0], whole) }
-
-  need: Need = if builtin is :min | :max | :abs | :plus { :number } else { :finite }
-  operands = if builtin is :convert(conversion) and values is [:input(name)] {
-    @converted(site, name, conversion, whole)
-  } else {
-    @as_numbers(site, values, need, whole)
-  }
-
-  Outcome { region, value: numbers } = operands else return []
-  @check_mixing(site, values)
-  first = numbers[0]
-  number = match builtin {
-    :min => return @pick(site, numbers, :below, region)
-    :max => return @pick(site, numbers, :above, region)
-    :abs => return @pick(site, [first, first.negated()], :above, region)
-    :plus => first
-    :convert(:int) => @rounded(:truncate, first)
-    :convert(:decimal) => Number { formula: first.formula, kind: :decimal }
-    :convert(:float | :fraction) => Number { formula: first.formula }
-  }
-
-  only(region, :number(number))
-}
-
-// Finds the number that beats the others, with the kind that Python gives it.
-fn Explorer.pick(
-  edit self,
-  site: Site,
-  given: [Number],
-  beats: Relation,
-  region: Region,
-) -> List<Outcome<Value>> fails Refusal {
-  proved require beats is :below | :above
-
-  // The script's own infinity beats everything or nothing.
-  best = Number.infinity(if beats == :above { 1 } else { -1 })
-  if given.any(each => each.extent == best.extent) { return only(region, :number(best)) }
-  numbers = given.filter(each => each.extent is not :infinity(_))
-  if numbers.is_empty() { return only(region, :number(given[0])) }
-
-  (formulas, kinds) = (numbers.map(each => each.formula), numbers.map(each => each.kind))
-  @extreme(site, formulas, beats, region).map(winner => {
-    number =
-      numbers.first_where(each => each.formula == winner.value) else panic("it's one of them")
-    kind = Kind.picked(kinds, formulas, winner.value, winner.region, @atoms)
-    Outcome { region: winner.region, value: Value.number(Number { ..number, kind }) }
-  })
-}
-
-// Does as `as_numbers` does for one input, but also accepts text that the conversion reads.
-fn Explorer.converted(
+// Does as `as_number` does for an input, but also accepts text that the conversion reads.
+fn Explorer.as_converted(
   edit self,
   site: Site,
   name: Str,
   conversion: Conversion,
   region: Region,
-) -> Outcome<List<Number>>? {
+) -> Outcome<Number>? {
   claim every inputs: Inputs, x: Rational {
     if @atoms.agree_with(inputs) {
       is_read = inputs.converts(name, conversion)
@@ -785,111 +727,5 @@ fn Explorer.converted(
 
   Split { yes, no } = Split.by_answer(region, :converts(name, conversion), @atoms)
   @misuses.append(no.map(part => Misuse { site, region: part, culprit: :input(name) }))
-  Outcome { region: try yes.first(), value: [Number { formula: @atoms.input(name) }] }
-}
-
-// Whether the best is one of the numbers, and none of them beats it.
-spec fn wins(
-  best: Linear,
-  numbers: [Linear],
-  beats: Relation,
-  inputs: Inputs,
-  x: Rational,
-) -> Bool {
-  opaque
-  numbers.has(best) and every number in numbers {
-    not beats.relates(number.value(inputs, x), best.value(inputs, x))
-  }
-}
-
-spec fn covers(outcomes: [Outcome<Linear>], inputs: Inputs, x: Rational) -> Bool {
-  any outcome in outcomes { outcome.region.holds(inputs, x) }
-}
-
-spec fn all_win(
-  outcomes: [Outcome<Linear>],
-  numbers: [Linear],
-  beats: Relation,
-  inputs: Inputs,
-  x: Rational,
-) -> Bool {
-  every outcome in outcomes {
-    if outcome.region.holds(inputs, x) { wins(outcome.value, numbers, beats, inputs, x) }
-  }
-}
-
-// Finds the number that beats the others.
-fn Explorer.extreme(
-  edit self,
-  site: Site,
-  numbers: [Linear],
-  beats: Relation,
-  region: Region,
-) -> List<Outcome<Linear>> fails Refusal {
-  proved require beats is :below | :above
-  claim every inputs: Inputs, x: Rational {
-    if succeeds and @atoms.agree_with(inputs) {
-      covers(result, inputs, x) == region.holds(inputs, x)
-        and all_win(result, numbers, beats, inputs, x)
-    }
-  }
-
-  // It's only refused for having too many ways, and none of its ways goes uncounted.
-  claim if fails { @ways > max_ways } else { @ways >= old @ways + result.size - 1 }
-
-  var outcomes = only(region, numbers[0])
-  for at in 1..numbers.size {
-    before = outcomes.size
-    outcomes = @contest(outcomes, numbers[..at + 1], beats)
-    @count_split(site, 1 + outcomes.size - before)
-  }
-
-  outcomes
-}
-
-// Sets the last of the numbers against the best of the others. A tie goes to the flat one, so that
-// a cap's range is in one piece in the reverse function.
-fn Explorer.contest(
-  self,
-  leaders: [Outcome<Linear>],
-  numbers: [Linear],
-  beats: Relation,
-) -> List<Outcome<Linear>> {
-  proved require numbers.size > 0 and beats is :below | :above
-  claim every inputs: Inputs, x: Rational {
-    if @atoms.agree_with(inputs)
-        and all_win(leaders, numbers[..numbers.size - 1], beats, inputs, x) {
-      covers(result, inputs, x) == covers(leaders, inputs, x)
-        and all_win(result, numbers, beats, inputs, x)
-    }
-  }
-
-  number = numbers[numbers.size - 1]
-  var outcomes = List<Outcome<Linear>>()
-  for at, best in leaders {
-    invariant every inputs: Inputs, x: Rational {
-      if @atoms.agree_with(inputs)
-          and all_win(leaders, numbers[..numbers.size - 1], beats, inputs, x) {
-        covers(outcomes, inputs, x) == covers(leaders[..at], inputs, x)
-          and all_win(outcomes, numbers, beats, inputs, x)
-      }
-    }
-
-    (rival, favorite) = if number.is_flat() { (best.value, number) } else { (number, best.value) }
-    prove every inputs: Inputs, x: Rational {
-      if wins(best.value, numbers[..numbers.size - 1], beats, inputs, x) {
-        if beats.relates(rival.value(inputs, x), favorite.value(inputs, x)) {
-          wins(rival, numbers, beats, inputs, x)
-        } else {
-          wins(favorite, numbers, beats, inputs, x)
-        }
-      }
-    }
-
-    outcomes.append(
-      Split.by_relation(best.region, rival, beats, favorite, @atoms).outcomes(rival, favorite)
-    )
-  }
-
-  outcomes
+  Outcome { region: try yes.first(), value: Number { formula: @atoms.input(name) } }
 }

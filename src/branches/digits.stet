@@ -36,9 +36,9 @@ fn Explorer.rescale(
 // on past one.
 fn Explorer.scale_for(edit self, site: Site, digits: Outcome<Value>) -> Outcome<Value>?
     fails Refusal {
-  Outcome { region, value: numbers } = try @as_numbers(site, [digits.value], :finite, digits.region)
-  scale = power_of_ten(numbers[0].formula) catch obstacle { fail @refusal(site, obstacle) }
-  Outcome { region, value: :number(Number { ..Number.constant(scale), kind: numbers[0].kind }) }
+  Outcome { region, value: count } = try @as_number(site, digits.value, :finite, digits.region)
+  scale = power_of_ten(count.formula) catch obstacle { fail @refusal(site, obstacle) }
+  Outcome { region, value: :number(Number { ..Number.constant(scale), kind: count.kind }) }
 }
 
 // The digits have to be a constant whole number.
