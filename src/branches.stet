@@ -1,11 +1,13 @@
 // Follows every way through a function with its chosen input unknown. Each if, cap and minimum
 // splits the region in two, until the result is one linear formula in each part.
 part branches/builtins
+part branches/calls
 part branches/carrying_on
 part branches/comparisons
 part branches/digits
 part branches/extremes
 part branches/misuse
+part branches/statements
 part branches/tables
 
 import ./algebra { Atoms, Linear }
@@ -48,10 +50,6 @@ pub spec fn Branch.is_guarded(self, inputs: Inputs) -> Bool {
 
 // A step that can't be reversed.
 pub data Refusal { site: Site, reason: Text }
-
-type Locals = Map<Text, Value>
-
-data Returned { site: Site, value: Value }
 
 type Pass = first | without_decimal_inputs | allowing_misuse
 
@@ -183,67 +181,6 @@ fn Explorer.count_split(edit self, site: Site, parts: Int) fails Refusal {
   check_ways(@ways) catch obstacle { fail @refusal(site, obstacle) }
 }
 
-// Runs a block from each of these states, and returns the states that reach its end.
-fn Explorer.run(
-  edit self,
-  block: [Statement],
-  take states: List<Outcome<Locals>>,
-  edit returns: List<Outcome<Returned>>,
-) -> List<Outcome<Locals>> fails Refusal {
-  for statement in block {
-    var next = List<Outcome<Locals>>()
-    for state in take states {
-      match statement.action {
-        :assign(assignments) => next.append(@assign(assignments, state, into: state.value))
-        :branch(arms, otherwise) => next.append(@branch(arms, otherwise, state, edit returns))
-        :give(expr) => for Outcome { region, value } in @evaluate(expr, state.value, state.region) {
-          returns.push(Outcome { region, value: Returned { site: statement.site, value } })
-        }
-        :raise_error => {}
-        :unsupported(reason) => fail @refusal(statement.site, :unsupported(reason))
-      }
-    }
-
-    states = next
-  }
-
-  states
-}
-
-// Works out the values in this state, and adds them to `into`.
-fn Explorer.assign(
-  edit self,
-  assignments: [Assignment],
-  state: Outcome<Locals>,
-  into: Locals,
-) -> List<Outcome<Locals>> fails Refusal {
-  @evaluate_all(assignments.map(each => each.value), state.value, state.region).map(outcome => {
-    var locals = into
-    for at, assignment in assignments { locals[assignment.name] = outcome.value[at] }
-    Outcome { region: outcome.region, value: locals }
-  })
-}
-
-fn Explorer.branch(
-  edit self,
-  arms: [Arm],
-  otherwise: [Statement],
-  state: Outcome<Locals>,
-  edit returns: List<Outcome<Returned>>,
-) -> List<Outcome<Locals>> fails Refusal {
-  var ends = List<Outcome<Locals>>(), undecided: List<Region> = [state.region]
-  for arm in arms {
-    Split { yes, no } = @decide(arm.condition, state.value, undecided)
-    ends.append(
-      @run(arm.body, yes.map(region => Outcome { region, value: state.value }), edit returns)
-    )
-    undecided = no
-  }
-
-  ends
-    + @run(otherwise, undecided.map(region => Outcome { region, value: state.value }), edit returns)
-}
-
 fn Explorer.evaluate(
   edit self,
   expr: Expr,
@@ -312,56 +249,6 @@ fn Explorer.evaluate_number(
 ) -> List<Outcome<Number>> fails Refusal {
   @evaluate(expr, locals, region)
     .filter_map(each => @as_number(site, each.value, need, each.region))
-}
-
-fn Explorer.enter(edit self, site: Site, name: Str) fails Refusal {
-  if @entered.has(name) { fail @refusal(site, :recursion(name)) }
-  @entered.push(name)
-}
-
-fn Explorer.constant(edit self, site: Site, name: Str, take region: Region) -> List<Outcome<Value>>
-    fails Refusal {
-  if @constants.get(name) is some(value) { return only(region, value) }
-
-  @enter(site, name)
-  script = @script
-  outcomes = @evaluate(script.constants[name], Map(), region)
-  _ = @entered.pop()
-
-  // It sees no inputs, so it has this value in every region.
-  if outcomes is [outcome] { @constants[name] = outcome.value }
-  outcomes
-}
-
-fn Explorer.call(
-  edit self,
-  site: Site,
-  name: Str,
-  arguments: [Assignment],
-  locals: Locals,
-  take region: Region,
-) -> List<Outcome<Value>> fails Refusal {
-  script = @script
-  function = script.functions[name]
-  var states = @assign(arguments, Outcome { region, value: locals }, into: Map())
-
-  @enter(site, name)
-  defaults = function.parameters
-    .filter(each => not arguments.any(given => given.name == each.name))
-    .map(each => {
-      Assignment {
-        name: each.name,
-        value: each.default_value else panic("syntax.py checks the call"),
-      }
-    })
-
-  states = states.flat_map(state => @assign(defaults, state, into: state.value))
-  var returns = List<Outcome<Returned>>()
-  ends = @run(function.body, states, edit returns)
-  _ = @entered.pop()
-
-  returns.map(each => Outcome { region: each.region, value: each.value.value })
-    + ends.map(end => Outcome { region: end.region, value: Value.literal(:none_value) })
 }
 
 fn Explorer.arithmetic(
