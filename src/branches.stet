@@ -21,7 +21,7 @@ import ./lookup { Entry, look_up }
 import ./numbers { Relation, Sign }
 import ./obstacle { Obstacle }
 import ./rational { Rational }
-import ./region { Need, Question, Region }
+import ./region { Need, Region }
 import ./rounding { Rounding }
 import ./split { Split }
 import ./syntax {
@@ -52,13 +52,26 @@ pub spec fn Branch.is_guarded(self, inputs: Inputs) -> Bool {
 // A step that can't be reversed.
 pub data Refusal { site: Site, reason: Text }
 
-type Pass = first | without_decimal_inputs | allowing_misuse
+// What is assumed on one pass through the function. `explore` says when each is needed.
+type Pass =
+  // Any other input may be a Decimal. A misuse of the script's own value is refused, if finite
+  // numbers may get there.
+  | strict
 
+  // The same, but no other input is a Decimal. Its ways are wrong for one that is, so this pass is
+  // only run to see whether it's refused.
+  | without_decimal_inputs
+
+  // Any other input may be a Decimal. No misuse is refused, and the reverse raises TypeError for
+  // each.
+  | allowing_misuse
+
+// What one pass has found so far. Each of the parts above follows one kind of step.
 type Explorer {
   script: read Script,
   unknown: Text,
   atoms: Atoms,
-  pass: Pass = :first,
+  pass: Pass,
   entered: List<Text> = [],  // The script's definitions that are being worked out.
   inputs: List<Text> = [],  // The other inputs that aren't fixed.
   defaults: Map<Text, List<Constant>> = Map(),  // What the default of each of those may be.
@@ -68,6 +81,10 @@ type Explorer {
   rounds_unknown: Bool = false,
   may_carry_on: Bool = false,
   ways: Int = 1,  // How many there are so far, with those that have ended in an error.
+}
+
+fn Explorer.new(script: Script, unknown: Str, pass: Pass) -> Explorer {
+  Explorer { script, unknown, atoms: Atoms(), pass }
 }
 
 pub data Explored {
@@ -81,7 +98,7 @@ pub data Explored {
 // Works out an expression from outside any function. Returns none if it has no value, or isn't one
 // that can be followed.
 pub fn constant_value(script: Script, expr: Expr) -> Constant? {
-  var explorer = Explorer { script, unknown: "", atoms: Atoms() }
+  var explorer = Explorer(script, "", :strict)
   outcomes = explorer.evaluate(expr, Map(), Region.everywhere()) catch _ { return none }
   match (try outcomes.first()).value {
     :number(Number { extent: :infinity(sign), .. }) => :infinity(sign)
@@ -101,22 +118,33 @@ pub fn explore(
   unknown: Str,
   fixed: Map<Text, Constant> = Map(),
 ) -> Explored fails Refusal {
-  var explorer = Explorer { script, unknown, atoms: Atoms() }
-  explorer.explore(function, fixed) catch refusal {
-    has_quotient = explorer.atoms.all.any(atom => atom is :quotient(_, _))
-    if not (has_quotient or explorer.rounds_unknown) { fail refusal }
+  var explorer = Explorer(script, unknown, :strict)
+  returns = explorer.follow(function, fixed) catch refusal {
+    if not explorer.may_depend_on_decimals() { fail refusal }
 
-    // If the function is only refused for what a Decimal input might do, a misuse can wait for a
-    // call.
-    explorer = Explorer { script, unknown, atoms: Atoms(), pass: :without_decimal_inputs }
-    _ = explorer.explore(function, fixed)
-    explorer = Explorer { script, unknown, atoms: Atoms(), pass: :allowing_misuse }
-    explorer.explore(function, fixed)
+    // Perhaps only a Decimal input's rounding leads to the step. If it's a misuse, it can then wait
+    // for such a call. So the function is refused for whatever other numbers would meet, and then
+    // for whatever isn't a misuse.
+    explorer = Explorer(script, unknown, :without_decimal_inputs)
+    _ = explorer.follow(function, fixed)
+    explorer = Explorer(script, unknown, :allowing_misuse)
+    explorer.follow(function, fixed)
   }
+
+  explorer.finish(returns)
 }
 
-fn Explorer.explore(edit self, function: Function, fixed: Map<Text, Constant>) -> Explored
-    fails Refusal {
+// Whether some step so far may be rounded another way for a Decimal input.
+fn Explorer.may_depend_on_decimals(self) -> Bool {
+  @rounds_unknown or @atoms.all.any(atom => atom is :quotient(_, _))
+}
+
+// Returns what the function gives on each way through it that ends in a `return`.
+fn Explorer.follow(
+  edit self,
+  function: Function,
+  fixed: Map<Text, Constant>,
+) -> List<Outcome<Returned>> fails Refusal {
   var locals: Locals = Map()
   for parameter in function.parameters {
     name = parameter.name
@@ -134,7 +162,10 @@ fn Explorer.explore(edit self, function: Function, fixed: Map<Text, Constant>) -
 
   var returns = List<Outcome<Returned>>()
   _ = @run(function.body, only(Region.everywhere(), locals), edit returns)
+  returns
+}
 
+fn Explorer.finish(take self, take returns: List<Outcome<Returned>>) -> Explored {
   var branches = List<Branch>()
   for Outcome { region, value: Returned { site, value } } in take returns {
     if @as_branch(site, value, region) is some(branch) { branches.push(branch) }
@@ -142,7 +173,7 @@ fn Explorer.explore(edit self, function: Function, fixed: Map<Text, Constant>) -
 
   Explored {
     branches,
-    misuses: replace(edit @misuses, []),
+    misuses: @misuses,
     atoms: @atoms,
     rounds_unknown: @rounds_unknown,
     may_carry_on: @may_carry_on,
