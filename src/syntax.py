@@ -5,17 +5,17 @@ import collections
 import contextlib
 import importlib.util
 import inspect
-import re
 import symtable
-import sys
 import types
 import warnings
-from decimal import Decimal
-from fractions import Fraction
 
-from stet import (Action, Alternative, Arm, Assignment, Builtin, Conversion, Expr, Form, Function,
-                  InvalidPython, Link, Literal, Lookup, Operator, Parameter, Reading, Relation, Rounding, Row, Script,
-                  Site, Statement, Step)
+from stet import (Action, Alternative, Arm, Assignment, Builtin, Expr, Form, Function, InvalidPython, Link, Lookup,
+                  Operator, Parameter, Relation, Rounding, Row, Script, Site, Statement, Step)
+
+from reader.contexts import Contexts
+from reader.literals import CONVERSIONS, INFINITIES, converted_text, is_spelled, literal, readings, written_number
+from reader.nodes import Unsupported, assignments, defaults, position
+from reader.settings import value_form
 
 MAX_DEPTH = 50  # A deeper tree may not be able to cross into Stet.
 MAX_EXCERPT = 80
@@ -25,13 +25,10 @@ OPERATORS = {ast.Add: Operator.add, ast.Sub: Operator.subtract, ast.Mult: Operat
              ast.Pow: Operator.power}
 RELATIONS = {ast.Lt: Relation.below, ast.LtE: Relation.at_most, ast.Eq: Relation.equal,
              ast.NotEq: Relation.unequal, ast.GtE: Relation.at_least, ast.Gt: Relation.above}
-CONVERSIONS = {"int": (Conversion.int, int), "float": (Conversion.float, float),
-               "fractions.Fraction": (Conversion.fraction, Fraction), "decimal.Decimal": (Conversion.decimal, Decimal)}
 BUILTINS = {"min": Builtin.min, "max": Builtin.max, "abs": Builtin.abs,
             **{name: Builtin.convert(conversion) for name, (conversion, _) in CONVERSIONS.items()}}
 ROUNDINGS = {"math.floor": Rounding.floor, "math.ceil": Rounding.ceiling, "math.trunc": Rounding.truncate,
              "round": Rounding.nearest}
-INFINITIES = {"inf": Form.infinity, "-inf": Form.negate(Expr(Site(0, "inf"), Form.infinity))}
 DEFINITIONS = (ast.FunctionDef, ast.AsyncFunctionDef, ast.ClassDef)
 
 # None of these changes a table that it's given, or keeps hold of it.
@@ -40,18 +37,6 @@ READING_FUNCTIONS = {"print", "len", "str", "repr", "dict", "list", "tuple", "se
                      "enumerate", "zip", "iter", "json.dump", "json.dumps", "pprint.pprint"}
 READING_SYNTAX = (ast.Compare, ast.BinOp, ast.UnaryOp, ast.If, ast.Assert, ast.For, ast.comprehension, ast.Starred,
                   ast.FormattedValue)
-
-# What the decimal module has that gives a context, which holds the way of rounding, or that puts one to use.
-CONTEXT_SETTERS = {"setcontext", "localcontext"}
-CONTEXT_NAMES = {*CONTEXT_SETTERS, "getcontext", "Context", "DefaultContext", "BasicContext", "ExtendedContext"}
-
-
-class Unsupported(Exception):
-    """Holds the reason, which goes into the tree in place of the node."""
-
-
-class TooLarge(Unsupported):
-    """The text is a number, but it would take too long to work out."""
 
 
 def parse(source):
@@ -72,28 +57,8 @@ def parse_value(text):
     return Expr(Site(0, text), value_form(text))
 
 
-def value_form(text):
-    if len(text) >= 2 and text[0] == text[-1] and text[0] in "'\"":
-        return literal(text[1:-1])
-    if text in INFINITIES:
-        return INFINITIES[text]
-    if text.capitalize() in ("True", "False", "None") and text != text.capitalize():
-        return Form.unsupported(f"""write {text.capitalize()}, or '"{text}"' if it's text""")
-    try:
-        return written_number({"True": "1", "False": "0"}.get(text, text))
-    except TooLarge as reason:
-        return Form.unsupported(str(reason))
-    except Unsupported:
-        return literal(None if text == "None" else text)
-
-
 def read_numbers(text):
     return list(readings(ast.literal_eval(text)))
-
-
-def literal(value):
-    """Returns the form of text or None."""
-    return Form.literal(Literal.none_value if value is None else Literal.text(ascii(value)))
 
 
 def names_bound(tree):
@@ -118,10 +83,6 @@ def names_bound(tree):
             pending.extend(child for child in ast.iter_child_nodes(node) if not isinstance(child, ast.stmt))
         else:
             pending.extend(ast.iter_child_nodes(node))
-
-
-def position(node):
-    return node.lineno, node.col_offset
 
 
 def builtins_replaced_late(tree):
@@ -150,115 +111,6 @@ def imported_names(tree):
             yield from ((alias.asname or alias.name, alias.name) for alias in node.names)
         elif isinstance(node, ast.ImportFrom) and node.level == 0:
             yield from ((alias.asname or alias.name, f"{node.module}.{alias.name}") for alias in node.names)
-
-
-def written_number(text):
-    """Returns a number's value as it's written, so that 0.1 is a tenth."""
-    if re.fullmatch(r"[-+]?(\d+(\.\d*)?|\.\d+)[eE][-+]?0*[1-9]\d{5,}", text.replace("_", "").strip()):
-        raise TooLarge("its exponent is too large")
-    try:
-        return Form.number(*Fraction(text).as_integer_ratio())
-    except (ValueError, ZeroDivisionError):
-        raise Unsupported("it can't be read as a finite number")
-
-
-def converted_text(text, name):
-    """Returns the named conversion of the number that it reads from the text, without rounding."""
-    number = written_number(text)
-    try:
-        CONVERSIONS[name][1](text)
-    except (ValueError, ArithmeticError):
-        raise Unsupported("it can't be read as a finite number")
-    return Form.builtin(BUILTINS[name], [Expr(Site(0, text), number)])
-
-
-def readings(text):
-    for name, (conversion, convert) in CONVERSIONS.items():
-        try:
-            yield Reading(conversion, Expr(Site(0, text), converted_text(text, name)))
-        except Unsupported as reason:
-            if isinstance(reason, TooLarge) or (convert in (float, Decimal) and is_spelled(text, "inf|infinity|nan")):
-                yield Reading(conversion, None)
-
-
-def is_spelled(text, words):
-    return re.fullmatch(rf"\s*[-+]?({words})\s*", text, re.IGNORECASE)
-
-
-class Contexts:
-    """Finds what a script does with Decimal's contexts. It goes by names alone, whatever scope they're in."""
-
-    def __init__(self, tree):
-        self.nodes = list(ast.walk(tree))
-        self.originals = {node.asname: node.name for node in self.nodes if isinstance(node, ast.alias) and node.asname}
-        self.calls = {node.func: node for node in self.nodes if isinstance(node, ast.Call)}
-        self.assigned = {target: node.value for node in self.nodes if isinstance(node, (ast.Assign, ast.AnnAssign))
-                         for target in targets(node)}
-
-    def first_rounding_line(self):
-        """Returns the first line that may set the rounding, or None."""
-        if not any(map(self.may_give_context, self.nodes)):
-            return None
-        return min((node.lineno for node in self.nodes if self.may_set_rounding(node)), default=None)
-
-    def name(self, node):
-        """Returns the last part of the name that the node reads, as it was before any `import ... as`."""
-        match node:
-            case ast.Name(ctx=ast.Load()):
-                return self.originals.get(node.id, node.id)
-            case ast.Attribute():
-                return node.attr
-        return None
-
-    def may_give_context(self, node):
-        match node:
-            case ast.Import():
-                return any(alias.name.partition(".")[0] not in sys.stdlib_module_names for alias in node.names)
-            case ast.ImportFrom():
-                return node.level > 0 or node.module.partition(".")[0] not in sys.stdlib_module_names
-            case ast.Constant():  # getattr(decimal, "getcontext")
-                return node.value in CONTEXT_NAMES
-        return self.name(node) in CONTEXT_NAMES
-
-    def may_set_rounding(self, node):
-        match node:
-            case ast.Attribute(attr="rounding", ctx=ast.Store()):
-                return True
-            case ast.Call() if self.name(node.func) in ("setattr", "__setattr__"):
-                return not (len(node.args) >= 2 and isinstance(key := node.args[-2], ast.Constant)
-                            and key.value != "rounding")
-        return self.name(node) in CONTEXT_SETTERS and not self.is_plain(self.calls.get(node), set())
-
-    def is_plain(self, node, seen):
-        """Whether this context, or this call that sets one, plainly has no rounding of its own."""
-        match node:
-            case ast.Call(func=ast.Attribute(attr="copy", value=context)):
-                return self.is_plain(context, seen)
-            case ast.Call() if any(keyword.arg in ("rounding", None) for keyword in node.keywords):
-                return False
-            case ast.Call() if self.name(node.func) == "Context":  # Its second parameter is the rounding.
-                return len(node.args) <= 1 and not any(isinstance(each, ast.Starred) for each in node.args)
-            case ast.Call() if self.name(node.func) in ("getcontext", *CONTEXT_SETTERS):
-                given = node.args + [keyword.value for keyword in node.keywords if keyword.arg == "ctx"]
-                return all(self.is_plain(context, seen) for context in given)
-            case _ if self.name(node) in ("DefaultContext", "ExtendedContext"):  # These round halves to even.
-                return True
-            case ast.Name() if node.id in seen:
-                return True
-            case ast.Name():
-                seen.add(node.id)
-                values = list(self.values_of(node.id))
-                return bool(values) and all(self.is_plain(value, seen) for value in values)
-        return False
-
-    def values_of(self, name):
-        """Yields the value of each variable with this name, or None where that isn't a plain assignment."""
-        for node in self.nodes:
-            match node:
-                case ast.Name(id=bound, ctx=ast.Store()) | ast.arg(arg=bound) if bound == name:
-                    yield self.assigned.get(node)
-                case ast.alias() if (node.asname or node.name) == name:
-                    yield None
 
 
 class Module:
@@ -648,14 +500,6 @@ def does_nothing(node):
     return False
 
 
-def defaults(function):
-    """Maps each of a function's named parameters to its default, or to None."""
-    args = function.args
-    positional = args.posonlyargs + args.args
-    values = [None] * (len(positional) - len(args.defaults)) + args.defaults + args.kw_defaults
-    return {arg.arg: value for arg, value in zip(positional + args.kwonlyargs, values)}
-
-
 def arguments_by_name(function, call):
     args = function.args
     by_position = {arg.arg: value for arg, value in zip(args.posonlyargs + args.args, call.args)}
@@ -666,20 +510,3 @@ def arguments_by_name(function, call):
     if len(by_position) < len(call.args) or not by_keyword.keys() <= free or not is_complete:
         raise Unsupported(f"its arguments can't be matched with the parameters of {function.name}")
     return given
-
-
-def targets(assignment):
-    return assignment.targets if isinstance(assignment, ast.Assign) else [assignment.target]
-
-
-def assignments(node):
-    """Returns each name that an assignment sets, with its value."""
-    pairs = []
-    for target in targets(node):
-        is_parallel = (isinstance(target, ast.Tuple) and isinstance(node.value, ast.Tuple)
-                       and len(target.elts) == len(node.value.elts)
-                       and not any(isinstance(item, ast.Starred) for item in node.value.elts))
-        pairs += zip(target.elts, node.value.elts) if is_parallel else [(target, node.value)]
-    if not all(isinstance(target, ast.Name) for target, _ in pairs):
-        raise Unsupported("it doesn't give each name a value of its own")
-    return [(target.id, value) for target, value in pairs]

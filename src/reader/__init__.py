@@ -1,0 +1,1 @@
+"""Reads a script for syntax.py, without running it."""
