@@ -1,24 +1,20 @@
 """The Python side of syntax.stet: turns Python's tree into ours, and decides what each name means."""
 import ast
-import builtins
-import collections
-import contextlib
 import importlib.util
-import inspect
-import symtable
-import types
 import warnings
 
 from stet import (Action, Alternative, Arm, Assignment, Builtin, Expr, Form, Function, InvalidPython, Link, Lookup,
                   Operator, Parameter, Relation, Rounding, Row, Script, Site, Statement, Step)
 
 from reader.contexts import Contexts
-from reader.literals import CONVERSIONS, INFINITIES, converted_text, is_spelled, literal, readings, written_number
+from reader.guesses import stand_ins
+from reader.literals import CONVERSIONS, INFINITIES, converted_text, literal, readings, written_number
+from reader.names import Module, Scope
 from reader.nodes import Unsupported, assignments, defaults, position
 from reader.settings import value_form
+from reader.table_changes import TableChanges
 
 MAX_DEPTH = 50  # A deeper tree may not be able to cross into Stet.
-MAX_EXCERPT = 80
 
 OPERATORS = {ast.Add: Operator.add, ast.Sub: Operator.subtract, ast.Mult: Operator.multiply,
              ast.Div: Operator.divide, ast.FloorDiv: Operator.floor_divide, ast.Mod: Operator.modulo,
@@ -29,14 +25,6 @@ BUILTINS = {"min": Builtin.min, "max": Builtin.max, "abs": Builtin.abs,
             **{name: Builtin.convert(conversion) for name, (conversion, _) in CONVERSIONS.items()}}
 ROUNDINGS = {"math.floor": Rounding.floor, "math.ceil": Rounding.ceiling, "math.trunc": Rounding.truncate,
              "round": Rounding.nearest}
-DEFINITIONS = (ast.FunctionDef, ast.AsyncFunctionDef, ast.ClassDef)
-
-# None of these changes a table that it's given, or keeps hold of it.
-READING_METHODS = {"get", "keys", "values", "items", "copy"}
-READING_FUNCTIONS = {"print", "len", "str", "repr", "dict", "list", "tuple", "set", "frozenset", "sorted", "reversed",
-                     "enumerate", "zip", "iter", "json.dump", "json.dumps", "pprint.pprint"}
-READING_SYNTAX = (ast.Compare, ast.BinOp, ast.UnaryOp, ast.If, ast.Assert, ast.For, ast.comprehension, ast.Starred,
-                  ast.FormattedValue)
 
 
 def parse(source):
@@ -50,7 +38,7 @@ def parse(source):
         raise InvalidPython(str(error))
     except (RecursionError, MemoryError):
         raise InvalidPython("it's nested too deeply for Python to read")
-    return module.script()
+    return translate(module)
 
 
 def parse_value(text):
@@ -61,211 +49,56 @@ def read_numbers(text):
     return list(readings(ast.literal_eval(text)))
 
 
-def names_bound(tree):
-    """Yields a name each time that the top level binds it, or that a function declares it global."""
-    pending = [tree]
-    while pending:
-        match node := pending.pop():
-            case ast.Name(ctx=ast.Store() | ast.Del()):
-                yield node.id
-            case ast.alias():
-                yield node.asname or node.name.partition(".")[0]
-            case ast.ExceptHandler(name=name) | ast.MatchAs(name=name) | ast.MatchStar(name=name):
-                yield name
-            case ast.MatchMapping():
-                yield node.rest
-        if isinstance(node, DEFINITIONS):
-            yield node.name
-            for inner in ast.walk(node):
-                if isinstance(inner, ast.Global):
-                    yield from inner.names
-            # Defaults and decorators run at the top level.
-            pending.extend(child for child in ast.iter_child_nodes(node) if not isinstance(child, ast.stmt))
-        else:
-            pending.extend(ast.iter_child_nodes(node))
+def translate(module):
+    changes = TableChanges(module)
+    top_level = Translator(Scope(module), changes)
+    return Script({name: top_level.function(node) for name, node in module.functions.items()},
+                  {name: top_level.expression(node, 0) for name, node in module.constants.items()},
+                  {name: top_level.rows(node) for name, node in module.tables.items()},
+                  {ascii(node.value): list(readings(node.value)) for node in ast.walk(module.tree)
+                   if isinstance(node, ast.Constant) and isinstance(node.value, str)},
+                  Contexts(module.tree).first_rounding_line())
 
 
-def builtins_replaced_late(tree):
-    """Yields each built-in name that's used above the script's own definition or import, where it may mean either."""
-    for node in tree.body:
-        if isinstance(node, DEFINITIONS):
-            names = [node.name]
-        elif isinstance(node, (ast.Import, ast.ImportFrom)):
-            names = names_bound(node)
-        else:
-            continue
-        for name in filter(is_builtin, names):
-            uses = (inner for inner in ast.walk(tree) if isinstance(inner, ast.Name) and inner.id == name)
-            if any(position(use) < position(node) for use in uses):
-                yield name
+class Translator:
+    """Translates the code of one function, or of the top level."""
 
-
-def is_builtin(name):
-    return hasattr(builtins, name)
-
-
-def imported_names(tree):
-    """Yields each name that the top level imports, with its full name, such as fractions.Fraction."""
-    for node in tree.body:
-        if isinstance(node, ast.Import):
-            yield from ((alias.asname or alias.name, alias.name) for alias in node.names)
-        elif isinstance(node, ast.ImportFrom) and node.level == 0:
-            yield from ((alias.asname or alias.name, f"{node.module}.{alias.name}") for alias in node.names)
-
-
-class Module:
-    def __init__(self, text):
-        self.tree = ast.parse(text)
-        self.lines = text.encode().split(b"\n")  # The tree's columns count bytes.
-        self.binding_counts = collections.Counter([*names_bound(self.tree), *builtins_replaced_late(self.tree)])
-        self.symbols = {(table.get_name(), table.get_lineno()): table
-                        for table in symtable.symtable(text, "script", "exec").get_children()}
-        self.imports = dict(imported_names(self.tree))
-        self.stars = [node for node in ast.walk(self.tree) if isinstance(node, ast.alias) and node.name == "*"]
-        self.functions = {node.name: node for node in self.tree.body
-                          if isinstance(node, (ast.FunctionDef, ast.AsyncFunctionDef))}
-        self.constants = {}
-        self.tables = {}
-        self.table_names = collections.defaultdict(list)  # Every name that a table has had.
-        self.namings = set()  # The nodes that are assigned to those names.
-        for node in self.tree.body:
-            if isinstance(node, (ast.Assign, ast.AnnAssign)) and node.value:
-                with contextlib.suppress(Unsupported):  # Its names are refused where they're read.
-                    self.define(node)
-        self.changes = dict(self.table_changes()) if self.tables else {}
-
-        # Compiling finds the errors that parsing misses, and says which functions are generators.
-        code = compile(text, "script", "exec")
-        self.generators = {inner.co_name for inner in code.co_consts
-                           if isinstance(inner, types.CodeType) and inspect.CO_GENERATOR & inner.co_flags}
-
-    def define(self, assignment):
-        pairs = assignments(assignment)
-        # After `A, B = both = {}, {}`, a table could be changed through `both`.
-        is_held = any(value is assignment.value and isinstance(value, ast.Tuple) for _, value in pairs)
-        for name, value in pairs:
-            table = self.tables.get(value.id) if isinstance(value, ast.Name) else value
-            if isinstance(table, ast.Dict) and not is_held:
-                self.tables[name] = table
-                self.table_names[table].append(name)
-                self.namings.add(value)
-            else:
-                self.constants[name] = value
-
-    def table_changes(self):
-        """Yields a table's name and a line, wherever the script may change it or hands it to code that may."""
-        pending = [(self.tree, Scope(self, set()))]
-        while pending:
-            parent, outer = pending.pop()
-            is_function = isinstance(parent, ast.FunctionDef) and self.functions.get(parent.name) is parent
-            inner = self.inside(parent) if is_function else outer
-            for node in ast.iter_child_nodes(parent):
-                scope = inner if isinstance(node, ast.stmt) else outer  # Defaults don't see a function's locals.
-                if scope.is_table(node) and not scope.only_reads(parent, node):
-                    yield node.id, node.lineno
-                pending.append((node, scope))
-
-    def script(self):
-        return Script({name: self.function(node) for name, node in self.functions.items()},
-                      {name: self.top_level(node) for name, node in self.constants.items()},
-                      {name: self.rows(node) for name, node in self.tables.items()},
-                      {ascii(node.value): list(readings(node.value)) for node in ast.walk(self.tree)
-                       if isinstance(node, ast.Constant) and isinstance(node.value, str)},
-                      Contexts(self.tree).first_rounding_line())
-
-    def top_level(self, node):
-        return Scope(self, set()).expression(node, 0)
-
-    def inside(self, function):
-        return Scope(self, set(self.symbols[function.name, function.lineno].get_locals()))
-
-    def rows(self, table):
-        return [Row(self.top_level(key) if key else self.spread(value), self.top_level(value))
-                for key, value in zip(table.keys, table.values)]
-
-    def spread(self, node):
-        return Expr(self.site(node), Form.unsupported("`**` doesn't write its keys out"))
-
-    def text(self, node):
-        """Returns the part of the node that's on its first line."""
-        end = node.end_col_offset if node.end_lineno == node.lineno else None
-        return self.lines[node.lineno - 1][node.col_offset:end].decode().strip()
-
-    def site(self, node):
-        text = self.text(node)
-        is_cut = len(text) > MAX_EXCERPT or node.end_lineno > node.lineno
-        return Site(node.lineno, text[:MAX_EXCERPT] + (" ..." if is_cut else ""))
-
-    def check_stable(self, name):
-        """Refuses a name from outside the function, unless it can only mean one thing."""
-        if self.binding_counts[name] > 1:
-            raise Unsupported(f"the script sets {name} in more than one place")
-        if self.stars:
-            raise Unsupported(f"an `import *` may have replaced {name}")
-
-    def check_unchanged(self, name):
-        """Refuses a table, unless it's sure to have just the rows that are written in it."""
-        for each in self.table_names[self.tables[name]]:
-            self.check_stable(each)
-            if each in self.changes:
-                raise Unsupported(f"line {self.changes[each]} may change {name}, or hands it to code that may")
+    def __init__(self, scope, changes):
+        self.scope = scope
+        self.module = scope.module
+        self.changes = changes
 
     def function(self, node):
-        parameters = [Parameter(name, default and self.top_level(default), self.stand_ins(default) if default else [])
-                      for name, default in defaults(node).items()]
+        """This is for the top level's translator, since that's where the defaults are worked out."""
+        parameters = [self.parameter(name, default) for name, default in defaults(node).items()]
         try:
             self.check_plain(node)
         except Unsupported as reason:
-            return Function(parameters, [Statement(self.site(node), Action.unsupported(str(reason)))])
+            return Function(parameters, [Statement(self.module.site(node), Action.unsupported(str(reason)))])
 
-        return Function(parameters, self.inside(node).block(node.body, 0))
+        inside = Translator(Scope(self.module, node), self.changes)
+        return Function(parameters, inside.block(node.body, 0))
 
-    def stand_ins(self, default):
-        """Returns both infinities if the default is made from one, and some text if it's written as text."""
-        forms = []
-        if any(map(self.mentions_infinity, self.made_from(default, ast.iter_child_nodes))):
-            forms += INFINITIES.values()
-        if any(map(gives_text, self.made_from(default, text_operands))):
-            forms.append(literal(self.text(default)))
-        return [Expr(self.site(default), form) for form in forms]
+    def parameter(self, name, default):
+        if default is None:
+            return Parameter(name, None, [])
+        return Parameter(name, self.expression(default, 0), stand_ins(self.module, default))
 
-    def made_from(self, root, parts_of):
-        """Returns the node and its parts, with those of each constant, table and function that they name."""
-        definitions = collections.ChainMap(self.constants, self.tables, self.functions)
-        found, pending = set(), [root]
-        while pending:
-            if (node := pending.pop()) not in found:
-                found.add(node)
-                pending += parts_of(node)
-                if isinstance(node, ast.Name) and node.id in definitions:
-                    pending.append(definitions[node.id])
-        return found
-
-    def mentions_infinity(self, node):
-        match node:
-            case ast.Name(id=word) | ast.Attribute(attr=word) | ast.Constant(value=str(word)):
-                return is_spelled(self.imports.get(word, word).rpartition(".")[2], "inf|infinity")
-        return False
-
-    def check_plain(self, node):
-        if self.binding_counts[node.name] > 1:
-            raise Unsupported(f"the script sets {node.name} in more than one place")
-        if any(position(star) > position(node) for star in self.stars):
-            raise Unsupported(f"an `import *` may have replaced {node.name}")
-        if node.decorator_list:
+    def check_plain(self, function):
+        self.module.check_stable(function.name, set_at=position(function))
+        if function.decorator_list:
             raise Unsupported("a decorator may change what it returns")
-        if isinstance(node, ast.AsyncFunctionDef) or node.name in self.generators:
+        if isinstance(function, ast.AsyncFunctionDef) or function.name in self.module.generators:
             raise Unsupported("an async function or a generator doesn't return a number")
-        if node.args.vararg or node.args.kwarg:
+        if function.args.vararg or function.args.kwarg:
             raise Unsupported("it takes any number of arguments")
 
+    def rows(self, table):
+        return [Row(self.expression(key, 0) if key else self.spread(value), self.expression(value, 0))
+                for key, value in zip(table.keys, table.values)]
 
-class Scope:
-    """Translates the code of one function, or of the top level, which has no locals."""
-
-    def __init__(self, module, local_names):
-        self.module = module
-        self.local_names = local_names
+    def spread(self, node):
+        return Expr(self.module.site(node), Form.unsupported("`**` doesn't write its keys out"))
 
     def block(self, nodes, depth):
         return [self.statement(node, depth + 1) for node in nodes if not does_nothing(node)]
@@ -351,13 +184,13 @@ class Scope:
                 found = Form.disjunction([Expr(site, Form.comparison(left, [Link(Relation.equal, inner(item, 2))]))
                                           for item in items.elts])
                 return found if isinstance(op, ast.In) else Form.invert(Expr(site, found))
-            case ast.Subscript(value=table) if self.is_table(table):
+            case ast.Subscript(value=table) if self.scope.is_table(table):
                 return self.lookup(table.id, Lookup.index, [inner(node.slice)])
-            case ast.Call(func=ast.Attribute(value=table, attr="get")) if self.is_table(table):
+            case ast.Call(func=ast.Attribute(value=table, attr="get")) if self.scope.is_table(table):
                 if node.keywords or len(node.args) not in (1, 2):
                     raise Unsupported("get can't be reversed with these arguments")
                 return self.lookup(table.id, Lookup.get, [inner(argument) for argument in node.args])
-            case ast.Compare(ops=[ast.In() | ast.NotIn() as op], comparators=[table]) if self.is_table(table):
+            case ast.Compare(ops=[ast.In() | ast.NotIn() as op], comparators=[table]) if self.scope.is_table(table):
                 found = self.lookup(table.id, Lookup.contains, [inner(node.left, added_levels=1)])
                 return found if isinstance(op, ast.In) else Form.invert(Expr(self.module.site(node), found))
             case ast.Subscript(value=ast.Subscript()):
@@ -371,7 +204,7 @@ class Scope:
                     alternatives.append(Alternative(inner(node.test), inner(node.body)))
                     node = node.orelse
                 return Form.choice(alternatives, inner(node))
-            case ast.Call(func=ast.Name(id=name)) if name in self.module.functions and name not in self.local_names:
+            case ast.Call(func=ast.Name(id=name)) if name in self.module.functions and name not in self.scope.local_names:
                 self.module.check_stable(name)
                 arguments = arguments_by_name(self.module.functions[name], node)
                 return Form.call(name, [Assignment(key, inner(value)) for key, value in arguments.items()])
@@ -380,7 +213,7 @@ class Scope:
         raise Unsupported("it isn't linear arithmetic, a comparison, a cap or a minimum")
 
     def name(self, name):
-        if name in self.local_names:
+        if name in self.scope.local_names:
             return Form.local(name)
         self.module.check_stable(name)
         if name in self.module.constants:
@@ -389,40 +222,17 @@ class Scope:
             raise Unsupported("a table can only have a key looked up in it")
         raise Unsupported("it isn't an input, a variable or a constant of this script")
 
-    def is_table(self, node):
-        return (isinstance(node, ast.Name) and isinstance(node.ctx, ast.Load)
-                and node.id in self.module.tables and node.id not in self.local_names)
-
     def lookup(self, name, kind, arguments):
-        self.module.check_unchanged(name)
+        self.changes.check_unchanged(name)
         return Form.lookup(name, kind, arguments)
-
-    def only_reads(self, parent, table):
-        """Whether the parent plainly can't change the table that this child of it names."""
-        match parent:
-            case ast.Subscript(ctx=ast.Load()):
-                return parent.value is table
-            case ast.Attribute():
-                return parent.attr in READING_METHODS
-            case ast.keyword():
-                return parent.arg is None  # **table
-            case ast.Dict():
-                return (None, table) in zip(parent.keys, parent.values)
-            case ast.Call(func=ast.Attribute(value=ast.Constant(value=str()))):  # ", ".join(table)
-                return True
-            case ast.Call():
-                with contextlib.suppress(Unsupported):
-                    name = self.library_name(parent.func)
-                    return name in READING_FUNCTIONS or (name in ("min", "max") and len(parent.args) == 1)
-        return isinstance(parent, READING_SYNTAX) or table in self.module.namings
 
     def infinity(self, node):
         """Returns the infinity that the node spells, or None."""
         match node:
-            case ast.Name() | ast.Attribute(attr="inf") if self.library_name(node) == "math.inf":
+            case ast.Name() | ast.Attribute(attr="inf") if self.scope.library_name(node) == "math.inf":
                 return Form.infinity
             case ast.Call(args=[ast.Constant(value=text)], keywords=[]) if text in INFINITIES:
-                return INFINITIES[text] if self.library_name(node.func) == "float" else None
+                return INFINITIES[text] if self.scope.library_name(node.func) == "float" else None
         return None
 
     def lists_literals(self, node):
@@ -434,7 +244,7 @@ class Scope:
                 and all(map(is_literal, node.elts)))
 
     def library_call(self, node, inner):
-        name = self.library_name(node.func)
+        name = self.scope.library_name(node.func)
         if name not in BUILTINS and name not in ROUNDINGS:
             raise Unsupported("it calls a function whose reverse isn't known")
         if node.keywords:
@@ -456,36 +266,6 @@ class Scope:
             case _, [argument] if name not in ("min", "max"):
                 return Form.builtin(BUILTINS[name], [inner(argument)])
         raise Unsupported(f"{name} can't be reversed with these arguments")
-
-    def library_name(self, node):
-        """Returns the full name of the built-in or imported function that the node means, or None."""
-        if isinstance(node, ast.Attribute) and isinstance(node.value, ast.Name):
-            module = self.library_name(node.value)
-            return module and f"{module}.{node.attr}"
-        if isinstance(node, ast.Name) and node.id not in self.local_names:
-            self.module.check_stable(node.id)
-            if self.module.binding_counts[node.id]:
-                return self.module.imports.get(node.id)
-            if is_builtin(node.id):
-                return node.id
-        return None
-
-
-def text_operands(node):
-    """Returns the parts of a node that may make it text by being text, as in `a + b` and `a.strip()`."""
-    match node:
-        case ast.BinOp():
-            return [node.left, node.right]
-        case ast.Call(func=ast.Attribute(value=owner)):
-            return [owner]
-    return []
-
-
-def gives_text(node):
-    match node:
-        case ast.Constant(value=str()) | ast.JoinedStr() | ast.Call(func=ast.Name(id="str")):
-            return True
-    return False
 
 
 def check_depth(depth):
