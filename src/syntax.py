@@ -1,4 +1,4 @@
-"""The Python side of syntax.stet: turns Python's tree into ours, and decides what each name means."""
+"""The Python side of syntax.stet: turns Python's tree into ours. What that has to find out first is in reader/."""
 import ast
 import importlib.util
 import warnings
@@ -15,6 +15,7 @@ from reader.settings import value_form
 from reader.table_changes import TableChanges
 
 MAX_DEPTH = 50  # A deeper tree may not be able to cross into Stet.
+NOT_LINEAR = "it isn't linear arithmetic, a comparison, a cap or a minimum"
 
 OPERATORS = {ast.Add: Operator.add, ast.Sub: Operator.subtract, ast.Mult: Operator.multiply,
              ast.Div: Operator.divide, ast.FloorDiv: Operator.floor_divide, ast.Mod: Operator.modulo,
@@ -144,73 +145,54 @@ class Translator:
             form = Form.unsupported(str(reason))
         return Expr(self.module.site(node), form)
 
+    def expressions(self, nodes, depth):
+        return [self.expression(node, depth) for node in nodes]
+
     def form(self, node, depth):
         check_depth(depth)
-
-        def inner(child, added_levels=0):
-            return self.expression(child, depth + added_levels)
+        if (infinity := self.infinity(node)) is not None:
+            return infinity
 
         match node:
-            case ast.Constant(value=int()):
-                return Form.number(int(node.value), 1)
-            case ast.Constant(value=float()):
-                return written_number(self.module.text(node))
-            case ast.Constant(value=str() | None):
-                return literal(node.value)
-            case ast.Name() | ast.Attribute() | ast.Call() if (infinity := self.infinity(node)) is not None:
-                return infinity
+            case ast.Constant():
+                return self.constant(node)
             case ast.Name():
                 return self.name(node.id)
-            case ast.UnaryOp(op=ast.UAdd()):
-                return Form.builtin(Builtin.plus, [inner(node.operand)])
-            case ast.UnaryOp(op=ast.USub()):
-                return Form.negate(inner(node.operand))
-            case ast.UnaryOp(op=ast.Not()):
-                return Form.invert(inner(node.operand))
+            case ast.UnaryOp():
+                return self.unary(node, depth)
             case ast.BinOp() if type(node.op) in OPERATORS:
-                steps = []
-                while isinstance(node, ast.BinOp) and type(node.op) in OPERATORS:
-                    steps.append(Step(self.module.site(node), OPERATORS[type(node.op)], inner(node.right)))
-                    node = node.left
-                return Form.arithmetic(inner(node), steps[::-1])
-            case ast.Compare() if all(type(op) in RELATIONS for op in node.ops):
-                links = [Link(RELATIONS[type(op)], inner(operand)) for op, operand in zip(node.ops, node.comparators)]
-                return Form.comparison(inner(node.left), links)
-            case ast.Compare(ops=[ast.Is() | ast.IsNot() as op], comparators=[ast.Constant(value=None) as none]):
-                relation = Relation.equal if isinstance(op, ast.Is) else Relation.unequal
-                return Form.comparison(inner(node.left), [Link(relation, inner(none))])
-            case ast.Compare(ops=[ast.In() | ast.NotIn() as op], comparators=[items]) if self.lists_literals(items):
-                site, left = self.module.site(node), inner(node.left, added_levels=2)
-                found = Form.disjunction([Expr(site, Form.comparison(left, [Link(Relation.equal, inner(item, 2))]))
-                                          for item in items.elts])
-                return found if isinstance(op, ast.In) else Form.invert(Expr(site, found))
-            case ast.Subscript(value=table) if self.scope.is_table(table):
-                return self.lookup(table.id, Lookup.index, [inner(node.slice)])
-            case ast.Call(func=ast.Attribute(value=table, attr="get")) if self.scope.is_table(table):
-                if node.keywords or len(node.args) not in (1, 2):
-                    raise Unsupported("get can't be reversed with these arguments")
-                return self.lookup(table.id, Lookup.get, [inner(argument) for argument in node.args])
-            case ast.Compare(ops=[ast.In() | ast.NotIn() as op], comparators=[table]) if self.scope.is_table(table):
-                found = self.lookup(table.id, Lookup.contains, [inner(node.left, added_levels=1)])
-                return found if isinstance(op, ast.In) else Form.invert(Expr(self.module.site(node), found))
-            case ast.Subscript(value=ast.Subscript()):
-                raise Unsupported("it looks in a list or a table that's inside another")
+                return self.arithmetic(node, depth)
+            case ast.Compare():
+                return self.comparison(node, depth)
             case ast.BoolOp():
                 join = Form.conjunction if isinstance(node.op, ast.And) else Form.disjunction
-                return join([inner(value) for value in node.values])
+                return join(self.expressions(node.values, depth))
             case ast.IfExp():
-                alternatives = []
-                while isinstance(node, ast.IfExp):
-                    alternatives.append(Alternative(inner(node.test), inner(node.body)))
-                    node = node.orelse
-                return Form.choice(alternatives, inner(node))
-            case ast.Call(func=ast.Name(id=name)) if name in self.module.functions and name not in self.scope.local_names:
-                self.module.check_stable(name)
-                arguments = arguments_by_name(self.module.functions[name], node)
-                return Form.call(name, [Assignment(key, inner(value)) for key, value in arguments.items()])
+                return self.choice(node, depth)
+            case ast.Subscript():
+                return self.subscript(node, depth)
             case ast.Call():
-                return self.library_call(node, inner)
-        raise Unsupported("it isn't linear arithmetic, a comparison, a cap or a minimum")
+                return self.call(node, depth)
+        raise Unsupported(NOT_LINEAR)
+
+    def infinity(self, node):
+        """Returns the infinity that the node spells, or None."""
+        match node:
+            case ast.Name() | ast.Attribute(attr="inf") if self.scope.library_name(node) == "math.inf":
+                return Form.infinity
+            case ast.Call(args=[ast.Constant(value=text)], keywords=[]) if text in INFINITIES:
+                return INFINITIES[text] if self.scope.library_name(node.func) == "float" else None
+        return None
+
+    def constant(self, node):
+        match node.value:
+            case int():
+                return Form.number(int(node.value), 1)
+            case float():
+                return written_number(self.module.text(node))
+            case str() | None:
+                return literal(node.value)
+        raise Unsupported(NOT_LINEAR)
 
     def name(self, name):
         if name in self.scope.local_names:
@@ -222,18 +204,52 @@ class Translator:
             raise Unsupported("a table can only have a key looked up in it")
         raise Unsupported("it isn't an input, a variable or a constant of this script")
 
-    def lookup(self, name, kind, arguments):
-        self.changes.check_unchanged(name)
-        return Form.lookup(name, kind, arguments)
+    def unary(self, node, depth):
+        match node.op:
+            case ast.UAdd():
+                return Form.builtin(Builtin.plus, [self.expression(node.operand, depth)])
+            case ast.USub():
+                return Form.negate(self.expression(node.operand, depth))
+            case ast.Not():
+                return Form.invert(self.expression(node.operand, depth))
+        raise Unsupported(NOT_LINEAR)
 
-    def infinity(self, node):
-        """Returns the infinity that the node spells, or None."""
-        match node:
-            case ast.Name() | ast.Attribute(attr="inf") if self.scope.library_name(node) == "math.inf":
-                return Form.infinity
-            case ast.Call(args=[ast.Constant(value=text)], keywords=[]) if text in INFINITIES:
-                return INFINITIES[text] if self.scope.library_name(node.func) == "float" else None
-        return None
+    def arithmetic(self, node, depth):
+        steps = []
+        while isinstance(node, ast.BinOp) and type(node.op) in OPERATORS:
+            steps.append(Step(self.module.site(node), OPERATORS[type(node.op)], self.expression(node.right, depth)))
+            node = node.left
+        return Form.arithmetic(self.expression(node, depth), steps[::-1])
+
+    def comparison(self, node, depth):
+        match node.ops, node.comparators:
+            case _ if all(type(op) in RELATIONS for op in node.ops):
+                relations = [RELATIONS[type(op)] for op in node.ops]
+            case [ast.Is()], [ast.Constant(value=None)]:
+                relations = [Relation.equal]
+            case [ast.IsNot()], [ast.Constant(value=None)]:
+                relations = [Relation.unequal]
+            case [ast.In()], _:
+                return self.membership(node, depth)
+            case [ast.NotIn()], _:
+                return Form.invert(Expr(self.module.site(node), self.membership(node, depth)))
+            case _:
+                raise Unsupported(NOT_LINEAR)
+
+        links = list(map(Link, relations, self.expressions(node.comparators, depth)))
+        return Form.comparison(self.expression(node.left, depth), links)
+
+    def membership(self, node, depth):
+        """Returns the test that `in` makes. Its operands are deeper in our tree than in Python's."""
+        [items] = node.comparators
+        if self.scope.is_table(items):
+            return self.lookup(items.id, Lookup.contains, [node.left], depth + 1)
+        if not self.lists_literals(items):
+            raise Unsupported(NOT_LINEAR)
+
+        site, left = self.module.site(node), self.expression(node.left, depth + 2)
+        return Form.disjunction([Expr(site, Form.comparison(left, [Link(Relation.equal, item)]))
+                                 for item in self.expressions(items.elts, depth + 2)])
 
     def lists_literals(self, node):
         def is_literal(item):
@@ -243,7 +259,37 @@ class Translator:
         return (isinstance(node, (ast.Tuple, ast.List, ast.Set)) and len(node.elts) > 0
                 and all(map(is_literal, node.elts)))
 
-    def library_call(self, node, inner):
+    def choice(self, node, depth):
+        alternatives = []
+        while isinstance(node, ast.IfExp):
+            alternatives.append(Alternative(self.expression(node.test, depth), self.expression(node.body, depth)))
+            node = node.orelse
+        return Form.choice(alternatives, self.expression(node, depth))
+
+    def subscript(self, node, depth):
+        if self.scope.is_table(node.value):
+            return self.lookup(node.value.id, Lookup.index, [node.slice], depth)
+        if isinstance(node.value, ast.Subscript):
+            raise Unsupported("it looks in a list or a table that's inside another")
+        raise Unsupported(NOT_LINEAR)
+
+    def lookup(self, name, kind, arguments, depth):
+        self.changes.check_unchanged(name)
+        return Form.lookup(name, kind, self.expressions(arguments, depth))
+
+    def call(self, node, depth):
+        match node.func:
+            case ast.Attribute(value=table, attr="get") if self.scope.is_table(table):
+                if node.keywords or len(node.args) not in (1, 2):
+                    raise Unsupported("get can't be reversed with these arguments")
+                return self.lookup(table.id, Lookup.get, node.args, depth)
+            case ast.Name(id=name) if name in self.module.functions and name not in self.scope.local_names:
+                self.module.check_stable(name)
+                given = arguments_by_name(self.module.functions[name], node)
+                return Form.call(name, [Assignment(key, self.expression(value, depth)) for key, value in given.items()])
+        return self.library_call(node, depth)
+
+    def library_call(self, node, depth):
         name = self.scope.library_name(node.func)
         if name not in BUILTINS and name not in ROUNDINGS:
             raise Unsupported("it calls a function whose reverse isn't known")
@@ -252,19 +298,20 @@ class Translator:
 
         match name, node.args:
             case "round", [value, digits]:  # It's several steps, which count toward MAX_DEPTH.
-                return Form.rounded_to_digits(inner(value, added_levels=2), inner(digits, added_levels=3))
+                return Form.rounded_to_digits(self.expression(value, depth + 2), self.expression(digits, depth + 3))
             case _, [value] if name in ROUNDINGS:
-                return Form.rounded(ROUNDINGS[name], inner(value))
+                return Form.rounded(ROUNDINGS[name], self.expression(value, depth))
             case "min" | "max", [ast.List(elts=[_, *_] as items) | ast.Tuple(elts=[_, *_] as items)]:
-                return Form.builtin(BUILTINS[name], [inner(item) for item in items])
+                return Form.builtin(BUILTINS[name], self.expressions(items, depth))
             case "min" | "max", [_, _, *_]:
-                return Form.builtin(BUILTINS[name], [inner(argument) for argument in node.args])
+                return Form.builtin(BUILTINS[name], self.expressions(node.args, depth))
             case "fractions.Fraction", [top, bottom]:
-                return Form.arithmetic(inner(top), [Step(self.module.site(node), Operator.divide, inner(bottom))])
+                division = Step(self.module.site(node), Operator.divide, self.expression(bottom, depth))
+                return Form.arithmetic(self.expression(top, depth), [division])
             case "float" | "fractions.Fraction" | "decimal.Decimal", [ast.Constant(value=str(text))]:
                 return converted_text(text, name)
             case _, [argument] if name not in ("min", "max"):
-                return Form.builtin(BUILTINS[name], [inner(argument)])
+                return Form.builtin(BUILTINS[name], [self.expression(argument, depth)])
         raise Unsupported(f"{name} can't be reversed with these arguments")
 
 
