@@ -3,7 +3,6 @@ import ast
 import builtins
 import collections
 import contextlib
-import inspect
 import symtable
 import types
 
@@ -12,6 +11,7 @@ from stet import Site
 from reader.nodes import Unsupported, assignments, position
 
 MAX_EXCERPT = 80
+CO_GENERATOR = 0x20  # As in inspect, which would add a tenth to the time of a short run if it were imported.
 DEFINITIONS = (ast.FunctionDef, ast.AsyncFunctionDef, ast.ClassDef)
 
 
@@ -40,7 +40,7 @@ class Module:
         # Compiling finds the errors that parsing misses, and says which functions are generators.
         code = compile(text, "script", "exec")
         self.generators = {inner.co_name for inner in code.co_consts
-                           if isinstance(inner, types.CodeType) and inspect.CO_GENERATOR & inner.co_flags}
+                           if isinstance(inner, types.CodeType) and CO_GENERATOR & inner.co_flags}
 
     def define(self, assignment):
         pairs = assignments(assignment)
