@@ -1,15 +1,24 @@
 # backward
 
-Writes the reverse of a Python function for one of its inputs. If a script says how long a battery
-lasts, the reverse says which batteries last that long. Branches and caps become conditions on the
-result that you want, and all arithmetic is in exact fractions.
+This command writes the reverse of a Python function for one of its inputs. If your script says how
+long a battery lasts, the reverse says which batteries last that long, and which numbers of hours no
+battery gives. All of its arithmetic is in exact fractions, and your script is only read, never run.
 
-    backward SCRIPT FUNCTION INPUT [--set NAME=VALUE]... [-o FILE]
+The solving is proved. Reading the script and the Python that's written are only tested.
+[What's proved, and what's tested](#whats-proved-and-whats-tested) has the details, and
+[Known limits](#known-limits) says what can go wrong.
 
-Build it with `stet build`, which needs Python 3.11 or later and a C compiler. That writes tmp/main,
-and the folder tmp/main.foreign that has to stay beside it.
+## Reversing a function
 
-## An example
+Build the command with `stet build`, which needs Python 3.11 or later and a C compiler. That writes
+tmp/main, and the folder tmp/main.foreign that has to stay beside it. You give it a script, the name
+of a function, and the input to solve for, which this page calls the chosen input:
+
+    tmp/main SCRIPT FUNCTION INPUT [--set NAME=VALUE]... [-o FILE]
+
+In examples/battery.py, `backup_hours(battery_wh, load_watts, efficiency=0.9)` says how many hours a
+battery lasts, up to a cap of 72. This reverses it for `battery_wh`, and prints the results, or
+targets, that no battery gives:
 
     $ tmp/main examples/battery.py backup_hours battery_wh -o tmp/sizing.py
     No value of battery_wh gives:
@@ -18,7 +27,8 @@ and the folder tmp/main.foreign that has to stay beside it.
     Other targets may be out of reach, depending on load_watts, efficiency.
     unreachable_targets() lists them all.
 
-The module that it writes needs only Python's standard library. In tmp/:
+The module that it writes needs only Python's standard library. Start `python3` in tmp/, and ask it
+which batteries last 10, 72 and 80 hours:
 
     >>> from sizing import battery_wh_for, unreachable_targets
     >>> battery_wh_for(10, load_watts=400)
@@ -30,12 +40,35 @@ The module that it writes needs only Python's standard library. In tmp/:
     >>> unreachable_targets(load_watts=435)
     [Range(below=0), Range(above=72)]
 
-Answers are in rising order. A `Range` works with `in`, and has `low`, `high`, `includes_low` and
-`includes_high`. The function's other inputs stay as parameters, unless you fix them, as in
-`--set load_watts=435`. When none is left, the command's own list of unreachable targets is complete,
-apart from any gaps between steps.
+So at 400 W, 10 hours take about 4,811 Wh. At 435 W, every battery from 36,200 Wh up reaches the cap,
+and none lasts 80 hours. Answers are in rising order. A `Range` works with `in`, and has `low`, `high`,
+`includes_low` and `includes_high`. The function's other inputs stay as parameters.
 
-The target may be a `Range` too, with any of `above`, `at_least`, `below` and `at_most`. Every end has
+If a step can't be reversed, the command names it, writes nothing, and exits with 1:
+
+    $ tmp/main examples/battery.py backup_hours load_watts
+    backward: examples/battery.py:12: can't reverse `usable_wh / (load_watts + IDLE_WATTS)`: the divisor depends on load_watts
+
+A bad command line, invalid Python or trouble with a file exits with 2. Without `-o`, the module goes
+to standard output. The list of targets always goes to standard error.
+
+## What it can reverse
+
+It can follow these steps:
+- `+`, `-`, `*` and `/` that are linear in the chosen input, and `min`, `max` and `abs`.
+- Assignments, `if`, `a if c else b`, comparisons, `and`, `or`, `not`, `return`, `raise` and `assert`.
+- The script's own constants, tables and functions, and `float`, `Fraction` and `Decimal`, which may
+  read text.
+- Infinity, written as `math.inf`, as `inf` from `math`, or as `float("inf")` or `float("-inf")`.
+- `round`, `int`, `//`, and `math.floor`, `ceil` and `trunc`, even on a value that's already rounded.
+  They're exact, and a half goes to the even side. The divisor can't depend on the chosen input, and
+  the digits have to be constant.
+- On values that don't depend on the chosen input: `%` and whole powers.
+- Testing whether another input is true, or equals a number, text, `None` or another input.
+
+## Asking about a range of targets
+
+The target may be a `Range` with any of `above`, `at_least`, `below` and `at_most`. Every end has
 to hold, so of two on one side the tighter counts, and if they're equal, that end is left out. A range
 gives every input whose result is in it, so `Range()` gives every input that has a result. And
 `unreachable_in` lists just the unreachable targets within a range:
@@ -46,6 +79,10 @@ gives every input whose result is in it, so `Range()` gives every input that has
     >>> unreachable_in(Range(at_least=48, at_most=96), load_watts=435)
     [Range(above=72, at_most=96)]
 
+## Fixing other inputs
+
+An option such as `--set load_watts=435` fixes another input, so that it's no longer a parameter.
+
 To fix an input at text that looks like something else, put it in quotes, and keep the shell from
 removing them: `--set zone='"1"'` is the text `1`, and `--set zone=1` is the number. The same goes for
 `'"None"'` and `'"inf"'`.
@@ -53,11 +90,15 @@ removing them: `--set zone='"1"'` is the text `1`, and `--set zone=1` is the num
 Spell `True`, `False` and `None` as Python does. In any other letter case, such as `--set member=false`,
 they're a bad command line. **Other words are text, so `no` and `off` count as true.**
 
+## Text, `None` and infinity
+
 On any call, each other input may be a number, text or `None`, so an optional `cap=None` or a coupon
 code works as it does in the script. If some value of the chosen input would make the script do
-arithmetic on text or `None`, or put it in order, all three functions raise TypeError:
+arithmetic on text or `None`, or put it in order, the module's three functions all raise TypeError:
 
     >>> battery_wh_for(10, load_watts="400")
+    Traceback (most recent call last):
+      ...
     TypeError: '400' isn't a number
 
 Another input may also be infinite, as a float or a Decimal, so `cap=math.inf` means no cap. Infinity
@@ -66,35 +107,17 @@ other arithmetic, rounding or conversion on it,** even where Python has one, as 
 some value of the chosen input gets to such a step, they all raise TypeError. If the infinity
 comes from the script or from `--set cap=inf`, the step is refused.
 
-If an input is a Decimal, as a default or on a call, `//` and `%` round it toward zero, as the script
-does.
+## The command's list of unreachable targets
 
-**If any line of the script may set Decimal's rounding,** even one that never runs, `round(value, digits)`
-is refused wherever the value may be a Decimal. That includes a value that's worked out from another
-input, unless you `--set` it. Other steps are reversed as usual, and setting only the precision changes
-nothing. These ways of setting it are seen:
-- Assigning to `.rounding` on anything, as in `getcontext().rounding = ROUND_HALF_UP`, or a `setattr`
-  that may do that. Neither counts in a script that names none of decimal's contexts or their functions,
-  and imports only from Python's standard library.
-- `localcontext(rounding=...)`, or giving `setcontext` or `localcontext` a context that may have its own
-  rounding, such as `BasicContext` or `Context(rounding=...)`.
+When no other input is left, the list that the command prints is complete, apart from any gaps between
+steps. Otherwise, the module's `unreachable_targets()` has the rest.
 
-A change that's made by another module, by `exec`, or by the code that calls your script isn't seen.
-
-The command's list of unreachable targets, which is also in the module's description, has only what's
+The command's list, which is also in the module's description, has only the targets of which it's
 certain. Python carries on past some of the steps that raise TypeError in the reverse, such as
 `math.inf - 2` and `start < "2025-01-01"`. If the script may do that on infinity or text of its own, from
 a constant, a table, a default or `--set`, the list is empty. **A list doesn't cover a call on which you
 pass other infinity or text to such a step,** or a default that brings those from outside the script.
 With `cap=100` as the default, it says nothing of what `cap - used` leads to if you pass `cap=math.inf`.
-
-A step that can't be reversed is named, and nothing is written:
-
-    $ tmp/main examples/battery.py backup_hours load_watts
-    backward: examples/battery.py:12: can't reverse `usable_wh / (load_watts + IDLE_WATTS)`: the divisor depends on load_watts
-
-That exits with 1. A bad command line, invalid Python or trouble with a file exits with 2. Without
-`-o`, the module goes to standard output. The list of targets always goes to standard error.
 
 ## Rounding, and whole packs
 
@@ -134,11 +157,28 @@ The command's own list may leave out the gaps between steps, and then it says so
 have them all. Where the script rounds the chosen input, a list that would be endless, or have more
 than 10,000 entries, raises ValueError. So here `unreachable_targets()` does.
 
-**There's one limit.** Two values that both depend on the chosen input may be added, subtracted,
+**Different roundings don't mix.** Two values that both depend on the chosen input may be added, subtracted,
 compared, or given to `min` or `max` only if neither has been rounded, or both are worked out from
 the same rounded value, with no further rounding. It may be written twice. So `total - packs * 500`
 is reversed, but `gross - round(gross * 0.2, 2)` is named and refused, and so is
 `math.ceil(wh / 4800) + math.ceil(wh / 15000)`. So is `%` on a value that depends on the chosen input.
+
+## Decimals
+
+If an input is a Decimal, as a default or on a call, `//` and `%` round it toward zero, as the script
+does.
+
+**If any line of the script may set Decimal's rounding,** even one that never runs, `round(value, digits)`
+is refused wherever the value may be a Decimal. That includes a value that's worked out from another
+input, unless you `--set` it. Other steps are reversed as usual, and setting only the precision changes
+nothing. These ways of setting it are seen:
+- Assigning to `.rounding` on anything, as in `getcontext().rounding = ROUND_HALF_UP`, or a `setattr`
+  that may do that. Neither counts in a script that names none of decimal's contexts or their functions,
+  and imports only from Python's standard library.
+- `localcontext(rounding=...)`, or giving `setcontext` or `localcontext` a context that may have its own
+  rounding, such as `BasicContext` or `Context(rounding=...)`.
+
+A change that's made by another module, by `exec`, or by the code that calls your script isn't seen.
 
 ## Rates in a table
 
@@ -179,18 +219,7 @@ script or `--set`, such as `chem == "lfp"`.
 Lists, and tables inside tables, are refused. So is a table that the script may change, or that it
 hands to other code.
 
-## What it can reverse
-
-- `+`, `-`, `*` and `/` that are linear in the chosen input, and `min`, `max` and `abs`.
-- Assignments, `if`, `a if c else b`, comparisons, `and`, `or`, `not`, `return`, `raise` and `assert`.
-- The script's own constants, tables and functions, and `float`, `Fraction` and `Decimal`, which may
-  read text.
-- Infinity, written as `math.inf`, as `inf` from `math`, or as `float("inf")` or `float("-inf")`.
-- `round`, `int`, `//`, and `math.floor`, `ceil` and `trunc`, even on a value that's already rounded.
-  They're exact, and a half goes to the even side. The divisor can't depend on the chosen input, and
-  the digits have to be constant.
-- On values that don't depend on the chosen input: `%` and whole powers.
-- Testing whether another input is true, or equals a number, text, `None` or another input.
+## Large functions
 
 Each way through the function gets a case. A thousand tiers at fixed points take a few seconds. If
 the points move with another input, as `10 * days` and `20 * days` do, so do eighty, and two hundred
@@ -202,6 +231,22 @@ ten if they're numbers and it's looked up again. So `--set` the inputs that you 
 that goes past that is refused, and the message names the inputs that `--set` can fix. Caps whose
 order the command can't tell double the ways too. So a sum of `min(kwh * (1 - fade) ** year, 5000)` is
 reversed for up to thirteen years, and for more with `--set fade=0.02`.
+
+## Known limits
+
+- **If a script tests for NaN by `a != a`, the reverse gives a wrong answer for NaN, with no error.** It
+  takes every input to equal itself.
+- A sum of 3,650 powers of another input, such as ten years of `x * (1 - fade) ** day`, writes a module
+  that Python can't import. The command gives no warning.
+- The limit of 10,000 counts ways, not time or bytes. A 120-month loan that stops at zero takes a minute
+  and writes 112 MB, unless its other inputs are fixed.
+- A constant that calls the function which uses it is refused as recursive, even if that call never
+  reads the constant. This happens with a helper function, as when the function that you reverse calls
+  `price`, which uses `REBATE = price(10, False)`.
+- A top-level comprehension's variable, or a bare `RATE: float`, counts as setting that name. So a
+  constant or a function of the same name is refused, as being set in more than one place.
+- Printing an answer of over 4,300 digits raises ValueError, which is Python's own limit. The answer is
+  there, and you can still calculate with it.
 
 ## What's proved, and what's tested
 
@@ -288,5 +333,14 @@ Two more run scripts as they're written, with Python's real Decimal, infinity an
 ways of setting Decimal's rounding, and lists.py judges the printed list where Python may carry on past a
 step that the reverse raises TypeError for.
 
-src/inputs.stet, src/rational.stet and src/rounding.stet have the terms that the claims use, and
-src/proofs/ most of the lemmas.
+## Where things are
+
+- src/syntax.py reads the script, with the help of src/reader/.
+- src/branches.stet follows each way through the function, and src/branches/ has a part for each kind
+  of step. src/obstacle.stet has its reasons for refusing one.
+- src/reverse.stet solves each branch. src/writer.stet writes the module, whose helpers are in
+  src/support.py.
+- src/inputs.stet, src/rational.stet and src/rounding.stet have the terms that the claims use, and
+  src/proofs/ has most of the lemmas.
+- The scripts in test/ run the built command, and what they share is in test/common/. Run them with
+  `stet test --scripts`, and check the proofs with `stet prove`.
